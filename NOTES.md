@@ -1,0 +1,11 @@
+# Notes
+
+## Open questions
+None.
+
+## Rules that must always hold
+1. A distance, alone or in a table, is the one that a plain shortest-path search finds under the same weights, on any graph.
+2. I'm told that a target is unreachable exactly when no open edges lead to it.
+3. A route is a connected run of my own open edges, from my source to my target, whose weights add up to its distance.
+4. Making or changing one weighting never changes another's answers.
+5. A weight that is negative, or large enough to overflow a distance, is refused. It never gives a wrong answer, and the refusal changes nothing.
