@@ -1,0 +1,54 @@
+// A list of short lists, stored end to end so that a row needs no allocation of its own.
+
+pub type Rows<T: Plain> { starts: List<Size>, items: List<T> }
+
+pub fn Rows.new() -> Rows<T> { Rows { starts: [0], items: [] } }
+
+// Puts each item in the row that it's paired with. A row's items stay in the order given.
+pub fn Rows.grouped(count: Size, pairs: [(u32, T)]) -> Rows<T> {
+  var starts = List<Size>.filled(count + 1, 0)
+  for (row, _) in pairs { starts[Int(row) + 1] += 1 }
+  for row in 0..count { starts[row + 1] += starts[row] }
+
+  var next = copy starts, items = pairs.map(pair => pair.1)
+  for (row, item) in pairs {
+    items[next[row]] = item
+    next[row] += 1
+  }
+
+  Rows { starts, items }
+}
+
+pub fn Rows.count(self) -> Size { @starts.size - 1 }
+
+pub fn Rows.row(self, index: Int) -> [T] { @items[@starts[index]..@starts[index + 1]] }
+
+// Adds an item to the row that `end_row` will finish.
+pub fn Rows.push(edit self, item: T) { @items.push(item) }
+
+pub fn Rows.end_row(edit self) { @starts.push(@items.size) }
+
+pub fn Rows.add_row(edit self, items: [T]) {
+  @items.extend(items)
+  @end_row()
+}
+
+// Returns each node's neighbors, without directions, loops or repeats.
+pub fn neighbor_rows(node_count: Size, edges: [(u32, u32)]) -> Rows<u32> {
+  var pairs = List<(u32, u32)>()
+  for (from, to) in edges {
+    if from != to { pairs.extend([(from, to), (to, from)]) }
+  }
+
+  with_repeats = Rows<u32>.grouped(node_count, pairs)
+  var neighbors = Rows<u32>.new(), row = List<u32>()
+  for node in 0..node_count {
+    row.clear()
+    row.extend(with_repeats.row(node))
+    row.sort()
+    row.dedup()
+    neighbors.add_row(row)
+  }
+
+  neighbors
+}

@@ -1,0 +1,171 @@
+// The shape of a contraction hierarchy, which doesn't depend on any weights.
+//
+// Contracting a node joins all its remaining neighbors to each other by arcs. Nodes are numbered
+// from the top here: node 0 is contracted last, and a node's arcs lead up to smaller numbers.
+//
+// A run of nodes with the same neighbors above them, such as a separator, forms a *block*. Those
+// neighbors are its *boundary*, and the boundary followed by the block's own members is its
+// *front*. Each member has an arc to every earlier position in the front. So a block's weights are
+// dense rows that vector loops can work on, and no arc has to store its ends.
+//
+// The blocks form a forest, in which a block's boundary lies within its parent's front.
+
+import ./rows { Rows }
+
+pub data Block { first_member: u32, boundary_size: u32, front_size: u32, parent: u32? }
+
+pub type Tree {
+  // Parents come before their children, and each subtree is one run of blocks.
+  pub readonly blocks: List<Block>,
+  pub readonly block_of: List<u32>,
+  // Each block's boundary, in ascending order, and where those nodes are in its parent's front.
+  pub readonly boundaries: Rows<u32>,
+  pub readonly positions_in_parent: Rows<u32>,
+  // The number that each node of the original graph was given.
+  pub readonly numbers: List<u32>,
+}
+
+// Contracts the nodes in the given order. Any order gives exact answers, and a good one few arcs.
+pub fn Tree.new(neighbors: Rows<u32>, order: [u32]) -> Tree {
+  require order.size == neighbors.count()
+
+  groups = contract(neighbors, order)
+  var tree = Tree {
+    blocks: [],
+    block_of: [],
+    boundaries: Rows<u32>.new(),
+    positions_in_parent: Rows<u32>.new(),
+    numbers: List.filled(order.size, u32(0)),
+  }
+
+  // A group's parent is the one that holds the lowest node of its boundary.
+  var pending = List<u32>(), children = List<(u32, u32)>()
+  group_of = groups_by_node(groups, order.size)
+  for index, group in groups {
+    match group.boundary.last() {
+      some(lowest) => children.push((group_of[order[Int(lowest)]], u32(index)))
+      none => pending.push(u32(index))
+    }
+  }
+
+  children_of = Rows<u32>.grouped(groups.size, children)
+  while pending.pop() is some(index) {
+    group = groups[index]
+    tree.add_block(group.members, group.boundary.map(rank => tree.numbers[order[rank]]))
+    pending.extend(children_of.row(index))
+  }
+
+  tree
+}
+
+fn Tree.add_block(edit self, members: [u32], boundary: [u32]) {
+  parent = boundary.last().map(lowest => @block_of[lowest])
+  if parent is some(above) {
+    for node in boundary { @positions_in_parent.push(u32(@position_of(node, above))) }
+  }
+
+  @positions_in_parent.end_row()
+  @boundaries.add_row(boundary)
+  first_member = u32(@block_of.size)
+  for node in reverse members {
+    @numbers[node] = u32(@block_of.size)
+    @block_of.push(u32(@blocks.size))
+  }
+
+  @blocks.push(Block {
+    first_member,
+    boundary_size: u32(boundary.size),
+    front_size: u32(boundary.size + members.size),
+    parent,
+  })
+}
+
+// Returns where a node is in a block's front, or none if it isn't there.
+pub fn Tree.find_position(self, node: u32, block: u32) -> Int? {
+  if @block_of[node] == block { return @blocks[block].member_position(node) }
+
+  boundary = @boundaries.row(block)
+  position = boundary.partition_point(other => other < node)
+  if boundary.get(position) == node { position } else { none }
+}
+
+pub fn Tree.position_of(self, node: u32, block: u32) -> Int {
+  @find_position(node, block) else panic("the node is in the block's front")
+}
+
+pub fn Tree.node_at(self, position: Int, block: u32) -> u32 {
+  boundary = @boundaries.row(block)
+  if position < boundary.size { return boundary[position] }
+  u32(Int(@blocks[block].first_member) + position - boundary.size)
+}
+
+pub fn Block.member_position(self, member: u32) -> Int {
+  Int(@boundary_size) + member - @first_member
+}
+
+// A block while it's being found. Its members are in the order of their contraction. Its boundary
+// holds ranks, which are positions in that order, from the highest to the lowest.
+data Group { members: List<u32>, boundary: List<u32> }
+
+// Finds the blocks without listing the arcs, of which there can be quadratically many more.
+fn contract(neighbors: Rows<u32>, order: [u32]) -> List<Group> {
+  ranks = ranks_of(order)
+
+  // Each group waits at the lowest node of its boundary, which may yet join it.
+  var groups = List<Group>(), waiting = List.filled(order.size, List<u32>())
+  var above = List<u32>()
+  for rank, node in order {
+    children = waiting[rank].take()
+    widest = children.max_by(child => groups[child].boundary.size)
+
+    above.clear()
+    for neighbor in neighbors.row(node) {
+      if ranks[neighbor] > rank { above.push(ranks[neighbor]) }
+    }
+
+    for child in children {
+      if child != widest { above.extend(but_last(groups[child].boundary)) }
+    }
+
+    var joined = u32(groups.size)
+    if widest is some(child) and above.all(other => has_rank(groups[child].boundary, other)) {
+      joined = child
+      groups[child].members.push(node)
+      groups[child].boundary.pop()
+    } else {
+      if widest is some(child) { above.extend(but_last(groups[child].boundary)) }
+      above.sort_with((a, b) => a > b)
+      above.dedup()
+      groups.push(Group { members: [node], boundary: above })
+    }
+
+    if groups[joined].boundary.last() is some(lowest) { waiting[lowest].push(joined) }
+  }
+
+  groups
+}
+
+fn ranks_of(order: [u32]) -> List<u32> {
+  var ranks = List.filled(order.size, u32(0))
+  for rank, node in order { ranks[node] = u32(rank) }
+  if not every node in 0..order.size { order[ranks[node]] == node } {
+    panic("an order has every node once")
+  }
+
+  ranks
+}
+
+fn groups_by_node(groups: [Group], node_count: Size) -> List<u32> {
+  var group_of = List.filled(node_count, u32(0))
+  for index, group in groups {
+    for node in group.members { group_of[node] = u32(index) }
+  }
+
+  group_of
+}
+
+fn but_last(boundary: [u32]) -> [u32] { boundary[..boundary.size - 1] }
+
+fn has_rank(boundary: [u32], rank: u32) -> Bool {
+  boundary.get(boundary.partition_point(other => other > rank)) == rank
+}
