@@ -12,7 +12,17 @@
 
 import ./rows { Rows }
 
-pub data Block { first_member: u32, boundary_size: u32, front_size: u32, parent: u32? }
+// An arc has a weight for going up it and one for going down it, each in a *slot* of one long list.
+pub type Direction = up | down
+
+// A block's slots are its members' upward rows, and then their downward rows.
+pub data Block {
+  first_member: u32,
+  boundary_size: u32,
+  front_size: u32,
+  parent: u32?,
+  first_slot: Size,
+}
 
 pub type Tree {
   // Parents come before their children, and each subtree is one run of blocks.
@@ -77,6 +87,7 @@ fn Tree.add_block(edit self, members: [u32], boundary: [u32]) {
     boundary_size: u32(boundary.size),
     front_size: u32(boundary.size + members.size),
     parent,
+    first_slot: @slot_count(),
   })
 }
 
@@ -102,6 +113,30 @@ pub fn Tree.node_at(self, position: Int, block: u32) -> u32 {
 pub fn Block.member_position(self, member: u32) -> Int {
   Int(@boundary_size) + member - @first_member
 }
+
+pub fn Tree.slot_count(self) -> Size { @blocks.last()?.end_slot() else 0 }
+
+// Returns the slot for going from one node to another, which must be joined by an arc.
+pub fn Tree.slot(self, from: u32, to: u32) -> Int {
+  (lower, upper) = (max(from, to), min(from, to))
+  block = @blocks[@block_of[lower]]
+  direction: Direction = if from == lower { :up } else { :down }
+  block.row_start(block.member_position(lower), direction) + @position_of(upper, @block_of[lower])
+}
+
+// Returns the slot of the arc from a member to position 0. Its other arcs follow in order.
+pub fn Block.row_start(self, position: Int, direction: Direction) -> Int {
+  skipped = if direction is :up { 0 } else { @arc_count() }
+  @first_slot + skipped + pair_count(position) - pair_count(@boundary_size)
+}
+
+pub fn Block.arc_count(self) -> Int { pair_count(@front_size) - pair_count(@boundary_size) }
+
+pub fn Block.end_slot(self) -> Size { @first_slot + 2 * @arc_count() }
+
+// Returns the number of pairs among `count` things, which is where row `count` of a triangle
+// starts.
+pub fn pair_count(count: Int) -> Int { count * (count - 1) / 2 }
 
 // A block while it's being found. Its members are in the order of their contraction. Its boundary
 // holds ranks, which are positions in that order, from the highest to the lowest.

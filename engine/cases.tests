@@ -1,0 +1,46 @@
+// Random small graphs for the engine's tests, each contracted in a random order.
+
+import random
+import ./costs { Cost, impassable }
+import ./rows { neighbor_rows }
+import ./shape { Shape }
+import ./tree { Tree }
+
+// The graph may have loops, parallel edges and several components.
+pub fn any_shape(edit rng: random.Rng) -> Shape {
+  node_count = 1 + rng.below(if rng.chance(0.2) { 48 } else { 14 })
+  ends = List.filled_by(rng.below(5 * node_count), _ => {
+    (u32(rng.below(node_count)), u32(rng.below(node_count)))
+  })
+
+  var order = List.filled_by(node_count, node => u32(node))
+  rng.shuffle(edit order)
+  Shape(Tree(neighbor_rows(node_count, ends), order), ends)
+}
+
+// Some of these have mostly ties and zeros, and some have hardly any.
+pub fn any_costs(edit rng: random.Rng, count: Size) -> List<Cost> {
+  limit = [1, 2, 5, 1000, 1 << 50][rng.below(5)]
+  List<Cost>.filled_by(count, _ => if rng.chance(0.15) { impassable } else { rng.below(limit) })
+}
+
+// Returns the cost of the cheapest path between each two nodes, by Floyd and Warshall's method.
+// A path may only pass through the nodes from `highest` down.
+pub fn plain_costs(shape: Shape, edge_costs: [Cost], highest: Int = 0) -> List<List<Int>> {
+  count = shape.tree.numbers.size
+  var costs = List.filled(count, List.filled(count, impassable))
+  for node in 0..count { costs[node][node] = 0 }
+  for edge, leg in shape.edges {
+    costs[leg.from][leg.to] = min(costs[leg.from][leg.to], edge_costs[edge])
+  }
+
+  for via in highest..count {
+    for from in 0..count {
+      for to in 0..count {
+        costs[from][to] = min(costs[from][to], costs[from][via] + costs[via][to])
+      }
+    }
+  }
+
+  costs
+}
