@@ -1,0 +1,84 @@
+fn road(from: Text, to: Text) -> Edge<Text, Text> { Edge { id: "{from}{to}", from, to } }
+
+// Two ways from a to c, one way back, and an island.
+fn town() -> Hierarchy<Text, Text> {
+  Hierarchy.new(
+    ["a", "b", "c", "z"],
+    [road("a", "b"), road("b", "c"), road("a", "c"), road("c", "a")],
+  )
+}
+
+fn usual(edge: Edge<Text, Text>) -> Weight {
+  :open(if edge.id == "ac" { 5 } else { 2 })
+}
+
+test "a distance follows the edges' directions" {
+  weighting = town().customize(usual)
+  expect weighting.distance("a", "c") == 4
+  expect weighting.distance("c", "b") == 4
+  expect weighting.distance("a", "b") == 2
+  expect weighting.distance("z", "z") == 0
+  expect weighting.distance("a", "z") is none
+}
+
+test "weightings of one hierarchy don't affect each other" {
+  hierarchy = town()
+  before = hierarchy.customize(usual)
+  after = hierarchy.customize(edge => if edge.id == "ab" { :closed } else { usual(edge) })
+  expect after.distance("a", "c") == 5 and after.distance("a", "b") is none
+  expect before.distance("a", "c") == 4 and before.distance("a", "b") == 2
+}
+
+test "a graph may be empty, and may list a node twice" {
+  expect Hierarchy<Int, Int>.new([], []).customize(_ => :closed).hierarchy.arc_count() == 0
+  expect Hierarchy<Int, Int>.new([7, 8, 7], []).node_count() == 2
+}
+
+test "unknown nodes and repeated edge ids are refused" {
+  expect Hierarchy<Text, Text>.new(["a"], [road("a", "b")]) fails UnknownNode { node: "b" }
+  expect Hierarchy<Text, Text>.new(["b"], [road("a", "b")]) fails UnknownNode { node: "a" }
+  expect Hierarchy<Text, Text>.new(["a"], [road("a", "a"), road("a", "a")]) fails DuplicateEdge {
+    edge: "aa",
+  }
+
+  weighting = town().customize(usual)
+  expect weighting.distance("q", "a") fails UnknownNode { node: "q" }
+  expect weighting.distance("a", "q") fails UnknownNode { node: "q" }
+}
+
+test "a weight outside the range is refused" {
+  hierarchy = town()
+  weight = each(-1, Int.min_value(), hierarchy.max_weight() + 1, Int.max_value())
+  expect hierarchy.customize(edge => if edge.id == "bc" {
+    :open(weight)
+  } else {
+    :closed
+  }) fails BadWeight { edge: "bc", .. }
+}
+
+test "the heaviest weights add up exactly along the longest path" {
+  count = each(2, 3, 50)
+  edges = List.filled_by(count, id => Edge { id, from: id, to: (id + 1) % count })
+  hierarchy = Hierarchy.new(List.filled_by(count, node => node), edges)
+  weighting = hierarchy.customize(_ => :open(hierarchy.max_weight()))
+  for from in 0..count {
+    expect weighting.distance((from + 1) % count, from) == (count - 1) * hierarchy.max_weight()
+  }
+}
+
+data NoReading {}
+
+test "the weight function's own failure is passed on" {
+  expect town().customize(edge => if edge.id == "ca" {
+    fail NoReading {}
+  } else {
+    :open(1)
+  }) fails NoReading {}
+}
+
+test "a refusal names what was wrong" {
+  expect "{UnknownNode { node: 7 }}" == "the graph has no node 7"
+  expect "{DuplicateEdge { edge: 7 }}" == "two edges have the id 7"
+  expect "{BadWeight { edge: 7, weight: -1, max_weight: 9 }}"
+    == "edge 7 has the weight -1, which isn't from 0 to 9"
+}
