@@ -9,6 +9,7 @@ pub module
 
 import ./engine/costs { Cost, impassable }
 import ./engine/fit { Metric, fit }
+import ./engine/paths { shortest_path }
 import ./engine/rows { neighbor_rows }
 import ./engine/search { meet }
 import ./engine/shape { Shape }
@@ -22,6 +23,10 @@ pub data Edge<Node, Id> { id: Id, from: Node, to: Node }
 
 // An open edge's weight is from 0 to its hierarchy's `max_weight()`.
 pub type Weight = open(Int) | closed
+
+// Each edge starts where the one before it ends, and no node is visited twice. A route from a node
+// to itself has no edges.
+pub data Route<Node, Id> { distance: Int, edges: List<Edge<Node, Id>> }
 
 pub data UnknownNode<Node> { node: Node }
 pub data DuplicateEdge<Id> { edge: Id }
@@ -114,6 +119,13 @@ pub fn Weighting.distance(self, from: Node, to: Node) -> Int? fails UnknownNode<
   graph = @hierarchy.graph
   meeting = try meet(graph.shape.tree, @metric.arc_costs, graph.number(from), graph.number(to))
   meeting.distance
+}
+
+// Returns a shortest path, or none if `to` can't be reached from `from`.
+pub fn Weighting.route(self, from: Node, to: Node) -> Route<Node, Id>? fails UnknownNode<Node> {
+  graph = @hierarchy.graph
+  path = try shortest_path(graph.shape, @metric, graph.number(from), graph.number(to))
+  Route { distance: path.distance, edges: path.edges.map(edge => graph.edges[edge]) }
 }
 
 fn Graph.number(self, node: Node) -> u32 { @shape.tree.numbers[index_of(node, @node_indexes)] }

@@ -21,6 +21,21 @@ test "a distance follows the edges' directions" {
   expect weighting.distance("a", "z") is none
 }
 
+test "a route is made of the user's own edges" {
+  weighting = town().customize(usual)
+  expect weighting.route("b", "a") == Route { distance: 4, edges: [road("b", "c"), road("c", "a")] }
+  expect weighting.route("a", "a") == Route<Text, Text> { distance: 0, edges: [] }
+  expect weighting.route("z", "a") is none
+  expect weighting.route("a", "q") fails UnknownNode { node: "q" }
+}
+
+test "a route takes the cheapest open one of parallel edges" {
+  hierarchy = Hierarchy<Int, Int>.new([0, 1], List.filled_by(4, id => Edge { id, from: 0, to: 1 }))
+  weights: List<Weight> = [:open(9), :closed, :open(3), :open(4)]
+  route = hierarchy.customize(edge => weights[edge.id]).route(0, 1)
+  expect route == Route { distance: 3, edges: [Edge { id: 2, from: 0, to: 1 }] }
+}
+
 test "weightings of one hierarchy don't affect each other" {
   hierarchy = town()
   before = hierarchy.customize(usual)

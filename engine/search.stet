@@ -7,15 +7,10 @@ import ./costs { Cost, impassable, relax_row, relaxed }
 import ./tree { Direction, Tree }
 
 // A block that a search has reached. Its front's labels begin at `first_label`.
-pub data Visit { block: u32, first_label: Size }
+data Visit { block: u32, first_label: Size }
 
 // A label is the cost of the best path yet from `start` if the direction is `:up`, or else to it.
-pub type Search {
-  pub readonly start: u32,
-  pub readonly direction: Direction,
-  pub readonly visits: List<Visit>,
-  pub readonly labels: List<Cost>,
-}
+pub type Search { start: u32, direction: Direction, visits: List<Visit>, labels: List<Cost> }
 
 // `node` is the top of a shortest path, and the lowest one if there's a tie.
 pub data Meeting { node: u32, distance: Cost, forward: Search, backward: Search }
@@ -44,7 +39,7 @@ pub fn meet(tree: Tree, arc_costs: [Cost], from: u32, to: u32) -> Meeting? {
     for position in reverse Int(block.boundary_size)..Int(block.front_size) {
       if ups[position] + downs[position] < distance {
         distance = ups[position] + downs[position]
-        node = tree.node_at(position, forward.block())
+        node = block.member_at(position)
       }
     }
 
@@ -94,6 +89,37 @@ fn Search.climb(edit self, tree: Tree) -> Bool {
 
   @visits.push(Visit { block: parent, first_label })
   true
+}
+
+// Returns the nodes between `top` and the search's start on a shortest path of arcs, with both of
+// those. Each is the lowest that could come next.
+pub fn Search.trace_back(self, tree: Tree, arc_costs: [Cost], top: u32) -> List<u32> {
+  var nodes: List<u32> = [top], node = top
+  while node != @start {
+    node = @node_before(tree, arc_costs, node)
+    nodes.push(node)
+  }
+
+  nodes
+}
+
+fn Search.node_before(self, tree: Tree, arc_costs: [Cost], node: u32) -> u32 {
+  home = tree.block_of[node]
+  home_visit = @visits.find_where(visit => visit.block == home) else panic("the node was reached")
+  label = @labels[@visits[home_visit].first_label + tree.position_of(node, home)]
+  for visit in @visits[..home_visit + 1] {
+    column = tree.find_position(node, visit.block) else continue
+    block = tree.blocks[visit.block]
+    for position in reverse max(Int(block.boundary_size), column + 1)..Int(block.front_size) {
+      before = @labels[visit.first_label + position]
+      if before <= label
+          and before + arc_costs[block.row_start(position, @direction) + column] == label {
+        return block.member_at(position)
+      }
+    }
+  }
+
+  panic("a label comes from a lower node's")
 }
 
 fn least(labels: [Cost]) -> Cost {

@@ -106,8 +106,11 @@ pub fn Tree.position_of(self, node: u32, block: u32) -> Int {
 
 pub fn Tree.node_at(self, position: Int, block: u32) -> u32 {
   boundary = @boundaries.row(block)
-  if position < boundary.size { return boundary[position] }
-  u32(Int(@blocks[block].first_member) + position - boundary.size)
+  if position < boundary.size { boundary[position] } else { @blocks[block].member_at(position) }
+}
+
+pub fn Block.member_at(self, position: Int) -> u32 {
+  u32(position - @boundary_size + @first_member)
 }
 
 pub fn Block.member_position(self, member: u32) -> Int {

@@ -1,0 +1,68 @@
+// Turns a shortest path of arcs into one of original edges.
+//
+// Every tie goes to an original edge, or else to the lowest node. That keeps a path from going
+// around a cycle of zero weight: if two parts of it shared a node, cutting the cycle out would give
+// a path as short whose top is lower. Other choices can make a path exponentially long.
+
+import ./costs { Cost, impassable }
+import ./fit { Metric }
+import ./search { meet }
+import ./shape { Leg, Shape }
+
+pub data Path { distance: Cost, edges: List<u32> }
+
+pub fn shortest_path(shape: Shape, metric: Metric, from: u32, to: u32) -> Path? {
+  claim if result is some(path) { is_walk(path, shape.edges, metric.edge_costs, from, to) }
+
+  meeting = try meet(shape.tree, metric.arc_costs, from, to)
+  ascent = meeting.forward.trace_back(shape.tree, metric.arc_costs, meeting.node)
+  descent = meeting.backward.trace_back(shape.tree, metric.arc_costs, meeting.node)
+  nodes = ascent.reversed() + descent[1..]
+  path = Path { distance: meeting.distance, edges: unpack(shape, metric, nodes) }
+  if not is_walk(path, shape.edges, metric.edge_costs, from, to) {
+    panic("an unpacked path is a walk of open edges that add up to its distance")
+  }
+
+  path
+}
+
+// Returns the original edges that the arcs between these nodes stand for.
+fn unpack(shape: Shape, metric: Metric, nodes: [u32]) -> List<u32> {
+  costs = metric.arc_costs
+  var edges = List<u32>(), pending = List<(Leg, Cost)>()
+  for i in reverse 1..nodes.size {
+    (from, to) = (nodes[i - 1], nodes[i])
+    pending.push((Leg { from, to }, costs[shape.tree.slot(from, to)]))
+  }
+
+  while pending.pop() is some((leg, cost)) {
+    if shape.cheapest_edge(leg, metric.edge_costs) is some(edge)
+        and metric.edge_costs[edge] == cost {
+      edges.push(edge)
+      continue
+    }
+
+    detour = shape.find_detour(
+      leg,
+      each => costs[each.first_slot] + costs[each.second_slot] == cost,
+    ) else panic("an arc's cost comes from an edge or a detour")
+
+    pending.push((Leg { from: detour.via, to: leg.to }, costs[detour.second_slot]))
+    pending.push((Leg { from: leg.from, to: detour.via }, costs[detour.first_slot]))
+  }
+
+  edges
+}
+
+// Says whether a path's edges are open, lead from `from` to `to`, and add up to its distance.
+fn is_walk(path: Path, legs: [Leg], edge_costs: [Cost], from: u32, to: u32) -> Bool {
+  var node = from, remaining: Int = path.distance
+  for edge in path.edges {
+    cost = edge_costs[edge]
+    if legs[edge].from != node or cost == impassable or cost > remaining { return false }
+    node = legs[edge].to
+    remaining -= cost
+  }
+
+  node == to and remaining == 0
+}
