@@ -18,7 +18,7 @@ pub fn Split.grown(mesh: Mesh, seed: u32) -> Split {
   var split = Split {
     sides: List<Side>.filled(mesh.node_count(), :right),
     separator: [seed],
-    totals: [0, mesh.weights.sum(weight => Int(weight)), 0],
+    totals: [0, mesh.total_weight(), 0],
   }
 
   split.move(seed, :separator, mesh)
@@ -38,6 +38,17 @@ pub fn Split.grown(mesh: Mesh, seed: u32) -> Split {
 
   split.separator.remove_range(0, next)
   split
+}
+
+// Returns the same split of the finer mesh that this one's was made from.
+pub fn Split.projected(self, merged_into: [u32]) -> Split {
+  sides = merged_into.map(merged => @sides[merged])
+  var separator = List<u32>()
+  for node, side in sides {
+    if side is :separator { separator.push(u32(node)) }
+  }
+
+  Split { sides, separator, totals: @totals }
 }
 
 // Lower is better. It trades a separator's weight against how evenly it divides the rest.
