@@ -14,6 +14,7 @@ import ./engine/rows { neighbor_rows }
 import ./engine/search { meet }
 import ./engine/shape { Shape }
 import ./engine/tree { Tree }
+import ./order/dissection { dissection_order }
 
 // The most nodes, and the most edges, that a graph may have. They're numbered in 32 bits.
 pub const max_count = 1 << 31
@@ -82,7 +83,7 @@ pub fn Hierarchy.new(nodes: [Node], take edges: List<Edge<Node, Id>>) -> Hierarc
 
   ends = edges.map(edge => (index_of(edge.from, node_indexes), index_of(edge.to, node_indexes)))
   neighbors = neighbor_rows(node_indexes.size, ends)
-  shape = Shape(Tree(neighbors, List.filled_by(neighbors.count(), node => u32(node))), ends)
+  shape = Shape(Tree(neighbors, dissection_order(neighbors)), ends)
   Hierarchy { graph: Frozen.of(Graph { node_indexes, edge_indexes, edges, shape }) }
 }
 

@@ -1,0 +1,75 @@
+// Orders nodes by nested dissection: a separator is contracted after the pieces that it separates,
+// so no shortcut ever joins two of those pieces.
+
+import parallel
+import ../engine/rows { Rows }
+import ./bisect { bisect }
+import ./mesh { Link, Mesh }
+
+// Returns every node once, in the order in which to contract them.
+pub fn dissection_order(neighbors: Rows<u32>) -> List<u32> {
+  nodes = List.filled_by(neighbors.count(), node => u32(node))
+  order_around(Cell { mesh: Mesh.of(neighbors), nodes }, separator: [])
+}
+
+// A part of the graph. `nodes` has the whole graph's number for each node of the mesh.
+data Cell { mesh: Mesh, nodes: List<u32> }
+
+// A smaller cell isn't worth handing to other threads.
+const min_parallel_nodes = 2000
+
+fn order_around(cell: Cell, separator: [u32]) -> List<u32> {
+  is_large = cell.nodes.size >= min_parallel_nodes
+  last = separator.map(node => cell.nodes[node])
+  pieces = cell.pieces(separator)
+  orders = if is_large {
+    parallel.map(pieces, order_connected)
+  } else {
+    pieces.map(order_connected)
+  }
+
+  orders.flatten() + last
+}
+
+fn order_connected(cell: Cell) -> List<u32> {
+  if cell.nodes.size <= 2 { return cell.nodes }
+  order_around(cell, bisect(cell.mesh).separator)
+}
+
+const unseen = u32.max_value()
+const removed = unseen - 1
+
+// Returns the connected pieces that are left without the separator. Each is numbered breadth first,
+// which keeps neighbors close in memory.
+fn Cell.pieces(self, separator: [u32]) -> List<Cell> {
+  var numbers = List.filled(@nodes.size, unseen), pieces = List<Cell>()
+  for node in separator { numbers[node] = removed }
+  for start in 0..@nodes.size {
+    if numbers[start] == unseen { pieces.push(@piece_at(u32(start), edit numbers)) }
+  }
+
+  pieces
+}
+
+fn Cell.piece_at(self, start: u32, edit numbers: [u32]) -> Cell {
+  var found: List<u32> = [start], links = Rows<Link>.new()
+  numbers[start] = 0
+  while found.get(links.count()) is some(node) {
+    for link in @mesh.links.row(node) {
+      if numbers[link.node] == removed { continue }
+      if numbers[link.node] == unseen {
+        numbers[link.node] = u32(found.size)
+        found.push(link.node)
+      }
+
+      links.push(Link { ..link, node: numbers[link.node] })
+    }
+
+    links.end_row()
+  }
+
+  Cell {
+    mesh: Mesh { links, weights: List.filled(found.size, u32(1)) },
+    nodes: found.map(node => @nodes[node]),
+  }
+}

@@ -1,0 +1,82 @@
+// A plain shortest-path search, written from the spec, and random graphs to try the package on.
+
+import cch { Edge, Hierarchy, Route, Weight }
+import random
+import ../samples/graphs { Sample }
+
+// Nodes and edges are numbered from 0, and `weights` has one for each edge.
+pub data Case { node_count: Size, edges: List<Edge<Int, Int>>, weights: List<Weight> }
+
+// A grid, a road network, a tree or a tangle, in which some links are one-way or doubled.
+pub fn any_case(edit rng: random.Rng, max_side: Int) -> Case {
+  (width, height) = (1 + rng.below(max_side), 1 + rng.below(max_side))
+  count = width * height
+  sample = match rng.below(4) {
+    0 => graphs.grid(width, height)
+    1 => graphs.roads(width, height)
+    2 => Sample {
+      node_count: count,
+      links: List.filled_by(count, i => (u32(i), u32(rng.below(i + 1)))),
+    }
+    else => {
+      links =
+        List.filled_by(rng.below(4 * count), _ => (u32(rng.below(count)), u32(rng.below(count))))
+      Sample { node_count: count, links }
+    }
+  }
+
+  var edges = List<Edge<Int, Int>>()
+  for (a, b) in sample.links {
+    for (from, to) in [(a, b), (b, a)] {
+      for _ in 0..[1, 1, 1, 1, 1, 1, 0, 2][rng.below(8)] {
+        edges.push(Edge { id: edges.size, from: Int(from), to: Int(to) })
+      }
+    }
+  }
+
+  // A low limit makes for ties and cycles of zero weight. The highest is the most that's allowed.
+  limit = [1, 3, 1000, ((1 << 62) - 2) / count + 1][rng.below(4)]
+  weights = List.filled_by(edges.size, _ => any_weight(edit rng, limit))
+  Case { node_count: count, edges, weights }
+}
+
+pub fn any_weight(edit rng: random.Rng, limit: Int) -> Weight {
+  if rng.chance(0.1) { :closed } else { :open(rng.below(limit)) }
+}
+
+pub fn Case.hierarchy(self) -> Hierarchy<Int, Int> {
+  Hierarchy.new(List.filled_by(@node_count, node => node), @edges)
+}
+
+// Bellman and Ford's method: tries every edge until none of them helps.
+pub fn Case.distances_from(self, source: Int) -> List<Int?> {
+  var distances = List<Int?>.filled(@node_count, none), has_changed = true
+  distances[source] = 0
+  while replace(edit has_changed, false) {
+    for edge in @edges {
+      :open(weight) = @weights[edge.id] else continue
+      offered = (distances[edge.from] else continue) + weight
+      if distances[edge.to] is some(known) and known <= offered { continue }
+      distances[edge.to] = offered
+      has_changed = true
+    }
+  }
+
+  distances
+}
+
+// Says whether a route is a run of the case's open edges that adds up and repeats no node.
+pub fn Case.has_route(self, route: Route<Int, Int>, source: Int, target: Int) -> Bool {
+  var visited: List<Int> = [source], total = 0
+  for edge in route.edges {
+    :open(weight) = @weights[edge.id] else return false
+    if edge != @edges[edge.id] or visited.last() != edge.from or visited.has(edge.to) {
+      return false
+    }
+
+    visited.push(edge.to)
+    total += weight
+  }
+
+  visited.last() == target and total == route.distance
+}
