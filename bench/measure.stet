@@ -1,0 +1,65 @@
+// Times each stage on one graph, and checks the answers against the graph library's Dijkstra.
+
+import cch { Edge, Hierarchy, Weighting }
+import graph { Network }
+import random
+import ../samples/graphs { Sample }
+
+pub data WrongAnswer { source: Int, target: Int }
+
+const query_count = 1000
+
+pub fn measure(sample: Sample) {
+  var rng = random.new(7), edges = List<Edge<Int, Int>>()
+  for (a, b) in sample.links {
+    edges.push(Edge { id: edges.size, from: Int(a), to: Int(b) })
+    edges.push(Edge { id: edges.size, from: Int(b), to: Int(a) })
+  }
+
+  nodes = List.filled_by(sample.node_count, node => node)
+  weights = edges.map(_ => u32(rng.between(10, 1000)))
+  sources = List.filled_by(query_count, _ => rng.below(nodes.size))
+  targets = List.filled_by(query_count, _ => rng.below(nodes.size))
+
+  hierarchy = timed("prepare", 1, () => Hierarchy.new(nodes, edges))
+  Console.print("{nodes.size} nodes, {edges.size} edges, {hierarchy.arc_count()} arcs")
+  weighting = timed("customize", 1, () => hierarchy.customize(edge => :open(weights[edge.id])))
+  distances = timed("distance", query_count, () => {
+    List.filled_by(query_count, i => weighting.distance(sources[i], targets[i]))
+  })
+
+  lengths = timed("route", query_count, () => {
+    List.filled_by(query_count, i => weighting.route(sources[i], targets[i])?.distance)
+  })
+
+  for i in 0..query_count {
+    if lengths[i] != distances[i] { fail WrongAnswer { source: sources[i], target: targets[i] } }
+  }
+
+  check(weighting, weights, sources[..5], targets)
+}
+
+fn check(weighting: Weighting<Int, Int>, weights: [u32], sources: [Int], targets: [Int]) {
+  ends = weighting.hierarchy.edges().map(edge => (edge.from, edge.to))
+  network = Network.from_edges(weighting.hierarchy.node_count(), ends) else panic("a sample fits")
+  trees = timed("Dijkstra to every node", sources.size, () => {
+    sources.map(source => network.shortest_paths([source], weights))
+  })
+
+  for i, source in sources {
+    for target in targets {
+      if weighting.distance(source, target) != trees[i].cost(target) {
+        fail WrongAnswer { source, target }
+      }
+    }
+  }
+}
+
+// Prints how long each of the `count` calls in `work` took.
+fn timed<T: Owned, E>(name: Str, count: Int, work: fn() -> T fails E) -> T fails E {
+  start = Clock.monotonic()
+  answer = work()
+  ms = (Clock.monotonic() - start).float_seconds() * 1000.0 / F64(count)
+  Console.print("{name.pad_end(28)}{ms.to_fixed(3).pad_start(10)} ms")
+  answer
+}
