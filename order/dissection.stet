@@ -5,11 +5,12 @@ import parallel
 import ../engine/rows { Rows }
 import ./bisect { bisect }
 import ./mesh { Link, Mesh }
+import ./peel { Peeling, peel }
 
 // Returns every node once, in the order in which to contract them.
 pub fn dissection_order(neighbors: Rows<u32>) -> List<u32> {
-  nodes = List.filled_by(neighbors.count(), node => u32(node))
-  order_around(Cell { mesh: Mesh.of(neighbors), nodes }, separator: [])
+  Peeling { order, core, core_nodes } = peel(neighbors)
+  order + order_around(Cell { mesh: Mesh.of(core), nodes: core_nodes }, separator: [])
 }
 
 // A part of the graph. `nodes` has the whole graph's number for each node of the mesh.

@@ -11,6 +11,7 @@ test "an order has every node once" (seed: u32) {
 }
 
 test "the middle of a path comes last, after the middles of its halves" {
-  order = dissection_order(neighbor_rows(7, List.filled_by(6, i => (u32(i), u32(i + 1)))))
-  expect order == [0, 2, 1, 4, 6, 5, 3]
+  mesh = Mesh.of(neighbor_rows(7, List.filled_by(6, i => (u32(i), u32(i + 1)))))
+  expect order_connected(Cell { mesh, nodes: List.filled_by(7, i => u32(i)) })
+    == [0, 2, 1, 4, 6, 5, 3]
 }
