@@ -13,6 +13,7 @@ import ./engine/paths { shortest_path }
 import ./engine/rows { neighbor_rows }
 import ./engine/search { meet }
 import ./engine/shape { Shape }
+import ./engine/table { distance_table }
 import ./engine/tree { Tree }
 import ./order/dissection { dissection_order }
 
@@ -127,6 +128,16 @@ pub fn Weighting.route(self, from: Node, to: Node) -> Route<Node, Id>? fails Unk
   graph = @hierarchy.graph
   path = try shortest_path(graph.shape, @metric, graph.number(from), graph.number(to))
   Route { distance: path.distance, edges: path.edges.map(edge => graph.edges[edge]) }
+}
+
+// Returns a row for each source, with its distance to each target, or none where there's no path.
+// It's much faster than asking for each distance.
+pub fn Weighting.table(self, sources: [Node], targets: [Node]) -> List<List<Int?>>
+    fails UnknownNode<Node> {
+  graph = @hierarchy.graph
+  starts = sources.map(node => graph.number(node))
+  ends = targets.map(node => graph.number(node))
+  distance_table(graph.shape.tree, @metric.arc_costs, starts, ends)
 }
 
 fn Graph.number(self, node: Node) -> u32 { @shape.tree.numbers[index_of(node, @node_indexes)] }

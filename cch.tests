@@ -36,6 +36,16 @@ test "a route takes the cheapest open one of parallel edges" {
   expect route == Route { distance: 3, edges: [Edge { id: 2, from: 0, to: 1 }] }
 }
 
+test "a table has a row for each source, and a column for each target" {
+  weighting = town().customize(usual)
+  expect weighting.table(["a", "z"], ["c", "z", "c"]) == [[4, none, 4], [none, 0, none]]
+  expect weighting.table(["a", "b", "c"], ["b"]) == [[2], [0], [4]]
+  expect weighting.table(["a", "b"], []) == [[], []]
+  expect weighting.table([], ["a"]) == []
+  expect weighting.table([], ["q"]) fails UnknownNode { node: "q" }
+  expect weighting.table(["q"], ["a"]) fails UnknownNode { node: "q" }
+}
+
 test "weightings of one hierarchy don't affect each other" {
   hierarchy = town()
   before = hierarchy.customize(usual)

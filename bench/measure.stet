@@ -36,6 +36,13 @@ pub fn measure(sample: Sample) {
     if lengths[i] != distances[i] { fail WrongAnswer { source: sources[i], target: targets[i] } }
   }
 
+  table =
+    timed("table of {query_count} by {query_count}", 1, () => weighting.table(sources, targets))
+  for i in 0..query_count {
+    if table[i][i] != distances[i] { fail WrongAnswer { source: sources[i], target: targets[i] } }
+  }
+
+  _ = timed("table of 1 by every node", 1, () => weighting.table(sources[..1], nodes))
   check(weighting, weights, sources[..5], targets)
 }
 
@@ -43,6 +50,7 @@ fn check(weighting: Weighting<Int, Int>, weights: [u32], sources: [Int], targets
   ends = weighting.hierarchy.edges().map(edge => (edge.from, edge.to))
   network = Network.from_edges(weighting.hierarchy.node_count(), ends) else panic("a sample fits")
   trees = timed("Dijkstra to every node", sources.size, () => {
+    // allow(slow-guard): the check loops over a list of one source.
     sources.map(source => network.shortest_paths([source], weights))
   })
 

@@ -58,6 +58,26 @@ fn Search.new(tree: Tree, start: u32, direction: Direction) -> Search {
   Search { start, direction, visits: [Visit { block: index, first_label: 0 }], labels }
 }
 
+// Searches all the way to the root, with nothing left out.
+pub fn Search.to_top(tree: Tree, arc_costs: [Cost], start: u32, direction: Direction) -> Search {
+  var search = Search(tree, start, direction)
+  loop {
+    search.relax(tree, arc_costs, limit: impassable - 1)
+    if not search.climb(tree) { return search }
+  }
+}
+
+// Returns the labels of a block's front, if that's the highest block that the search holds.
+pub fn Search.front_if_at(self, block: u32) -> [Cost]? {
+  if @visits.last()?.block == block { @front() } else { none }
+}
+
+// Forgets the highest block.
+pub fn Search.descend(edit self) {
+  @labels.truncate(@visit().first_label)
+  @visits.pop()
+}
+
 fn Search.visit(self) -> Visit { @visits[@visits.size - 1] }
 
 fn Search.block(self) -> u32 { @visit().block }

@@ -15,6 +15,10 @@ import ./rows { Rows }
 // An arc has a weight for going up it and one for going down it, each in a *slot* of one long list.
 pub type Direction = up | down
 
+pub fn Direction.opposite(self) -> Direction {
+  if self is :up { :down } else { :up }
+}
+
 // A block's slots are its members' upward rows, and then their downward rows.
 pub data Block {
   first_member: u32,

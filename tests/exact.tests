@@ -15,3 +15,17 @@ test "distances and routes agree with a plain search" (seed: u32) {
     }
   }
 }
+
+test "a table agrees with a plain search" (seed: u32) {
+  var rng = random.new(seed)
+  case = any_case(edit rng, max_side: 12)
+  weighting = case.hierarchy().customize(edge => case.weights[edge.id])
+  sources = List.filled_by(rng.below(20), _ => rng.below(case.node_count))
+  targets = List.filled_by(rng.below(30), _ => rng.below(case.node_count))
+  expected = sources.map(source => {
+    distances = case.distances_from(source)
+    targets.map(target => distances[target])
+  })
+
+  expect weighting.table(sources, targets) == expected
+}

@@ -1,0 +1,152 @@
+// Finds the distances between many nodes at once.
+//
+// Each node on the table's shorter side gets a search to the top of the tree. Its labels are then
+// swept down through just the blocks that lie above the nodes on the longer side. One sweep carries
+// a batch of searches, each in a vector lane, so it reads every arc once for all of them.
+
+import parallel
+import ./costs { Cost, impassable, relaxed }
+import ./search { Search }
+import ./tree { Block, Direction, Tree }
+
+const lane_count = 16
+
+type Lanes = [Cost; lane_count]
+
+// Returns a row for each source, with its distance to each target.
+pub fn distance_table(
+  tree: Tree,
+  arc_costs: [Cost],
+  sources: [u32],
+  targets: [u32],
+) -> List<List<Int?>> {
+  if sources.size <= targets.size {
+    batches = sweep_all(tree, arc_costs, sources, targets, :up)
+    List.filled_by(
+      sources.size,
+      row => List.filled_by(targets.size, column => cell(batches, row, column)),
+    )
+  } else {
+    batches = sweep_all(tree, arc_costs, targets, sources, :down)
+    List.filled_by(
+      sources.size,
+      row => List.filled_by(targets.size, column => cell(batches, column, row)),
+    )
+  }
+}
+
+fn cell(batches: [List<Lanes>], start: Int, end: Int) -> Int? {
+  cost = batches[start / lane_count][end][start % lane_count]
+  if cost == impassable { none } else { cost }
+}
+
+// Returns the labels at each of `ends`, for each batch of `starts`. The searches go in `direction`.
+fn sweep_all(
+  tree: Tree,
+  arc_costs: [Cost],
+  starts: [u32],
+  ends: [u32],
+  direction: Direction,
+) -> List<List<Lanes>> {
+  plan = Plan(tree, ends)
+  parallel.map(starts.chunks(lane_count).list(), batch => {
+    searches = batch.map(start => Search.to_top(tree, arc_costs, start, direction))
+    plan.sweep(tree, arc_costs, searches, direction.opposite())
+  })
+}
+
+// The blocks that a sweep goes through, from the top down and depth first. So it only needs the
+// fronts of one block's ancestors at a time, and keeps them on a stack.
+type Plan { steps: List<Step>, ends: List<End>, stack_size: Size }
+
+// The block's front goes at `base` in the stack.
+data Step { block: u32, base: Size, parent_base: Size }
+
+// A Plan's ends are sorted by node, and `index` says where each was before.
+data End { node: u32, index: Size }
+
+fn Plan.new(tree: Tree, nodes: [u32]) -> Plan {
+  var ends = List.filled_by(nodes.size, index => End { node: nodes[index], index })
+  ends.sort_by_int(end => end.node)
+
+  var plan = Plan { steps: [], ends: [], stack_size: 0 }, missing = List<u32>(), path = List<Step>()
+  for end in ends {
+    // The ends are in depth-first order, so a block that's numbered after the last step is new.
+    var next: u32? = tree.block_of[end.node]
+    while next is some(block)
+        and (plan.steps.is_empty() or block > plan.steps[plan.steps.size - 1].block) {
+      missing.push(block)
+      next = tree.blocks[block].parent
+    }
+
+    while path.last() is some(step) and step.block != next { path.pop() }
+    while missing.pop() is some(block) {
+      step = match path.last() {
+        some(above) => Step {
+          block,
+          base: above.base + tree.blocks[above.block].front_size,
+          parent_base: above.base,
+        }
+        none => Step { block, base: 0, parent_base: 0 }
+      }
+
+      plan.stack_size = max(plan.stack_size, step.base + tree.blocks[block].front_size)
+      plan.steps.push(step)
+      path.push(step)
+    }
+  }
+
+  Plan { ..plan, ends }
+}
+
+fn Plan.sweep(
+  self,
+  tree: Tree,
+  arc_costs: [Cost],
+  take searches: List<Search>,
+  direction: Direction,
+) -> List<Lanes> {
+  unreached: Lanes = [impassable; lane_count]
+  var stack = List.filled(@stack_size, unreached), found = List.filled(@ends.size, unreached)
+  var next_end = 0
+  for step in @steps {
+    block = tree.blocks[step.block]
+    for index, position in tree.positions_in_parent.row(step.block) {
+      stack[step.base + index] = stack[step.parent_base + position]
+    }
+
+    edit front = stack[step.base..][..block.front_size]
+    front[block.boundary_size..].fill(unreached)
+    for lane in 0..searches.size {
+      labels = searches[lane].front_if_at(step.block) else continue
+      for position in Int(block.boundary_size)..front.size {
+        front[position][lane] = labels[position]
+      }
+
+      searches[lane].descend()
+    }
+
+    sweep_block(edit front, block, arc_costs, direction)
+    while @ends.get(next_end) is some(end) and tree.block_of[end.node] == step.block {
+      found[end.index] = front[block.member_position(end.node)]
+      next_end += 1
+    }
+  }
+
+  found
+}
+
+// Finishes the members' labels from the top down. The boundary's are already final.
+simd fn sweep_block(edit front: [Lanes], block: Block, arc_costs: [Cost], direction: Direction) {
+  for position in Int(block.boundary_size)..front.size {
+    row = arc_costs[block.row_start(position, direction)..][..position]
+    var best = front[position]
+    for above in 0..position {
+      for lane in 0..lane_count {
+        best[lane] = relaxed(best[lane], row[above], front[above][lane])
+      }
+    }
+
+    front[position] = best
+  }
+}
