@@ -10,6 +10,7 @@ pub module
 import ./engine/costs { Cost, impassable }
 import ./engine/fit { Metric, fit }
 import ./engine/paths { shortest_path }
+import ./engine/repair { Change, repair, usual_budget }
 import ./engine/rows { neighbor_rows }
 import ./engine/search { meet }
 import ./engine/shape { Shape }
@@ -31,12 +32,17 @@ pub type Weight = open(Int) | closed
 pub data Route<Node, Id> { distance: Int, edges: List<Edge<Node, Id>> }
 
 pub data UnknownNode<Node> { node: Node }
+pub data UnknownEdge<Id> { edge: Id }
 pub data DuplicateEdge<Id> { edge: Id }
 pub data BadWeight<Id> { edge: Id, weight: Int, max_weight: Int }
 pub data TooLarge {}
 
 pub UnknownNode<Node: Shown> is Shown {
   fn text(self) -> Text { "the graph has no node {@node}" }
+}
+
+pub UnknownEdge<Id: Shown> is Shown {
+  fn text(self) -> Text { "the graph has no edge {@edge}" }
 }
 
 pub DuplicateEdge<Id: Shown> is Shown {
@@ -114,6 +120,22 @@ pub fn Hierarchy.customize<Node, Id, E>(
   max_weight = @max_weight()
   edge_costs = @graph.edges.map(edge => cost_of(edge.id, weigh(edge), max_weight))
   Weighting { hierarchy: self, metric: fit(@graph.shape, edge_costs) }
+}
+
+// Gives some edges new weights. For a few edges, that's much faster than `customize`, and it's
+// never much slower. If an edge is listed twice, its later weight counts.
+pub fn Weighting.update(edit self, weights: [(Id, Weight)]) fails UnknownEdge<Id> | BadWeight<Id> {
+  claim if fails { identical(self, old self) }
+  claim identical(@hierarchy, old @hierarchy)
+
+  max_weight = @hierarchy.max_weight()
+  graph = @hierarchy.graph
+  changes = weights.map(((id, weight)) => {
+    edge = graph.edge_indexes.get(id) else fail UnknownEdge { edge: id }
+    Change { edge, cost: cost_of(id, weight, max_weight) }
+  })
+
+  repair(edit @metric, graph.shape, changes, usual_budget(graph.shape))
 }
 
 // Returns the length of a shortest path, or none if `to` can't be reached from `from`.

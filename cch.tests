@@ -54,6 +54,27 @@ test "weightings of one hierarchy don't affect each other" {
   expect before.distance("a", "c") == 4 and before.distance("a", "b") == 2
 }
 
+test "an update changes one weighting, and not a copy of it or its sibling" {
+  hierarchy = town()
+  sibling = hierarchy.customize(usual)
+  var live = hierarchy.customize(usual)
+  snapshot = copy live
+  live.update([("ab", :open(0)), ("ab", :closed), ("ca", :open(7))])
+  expect live.table(["a", "c"], ["a", "b", "c"]) == [[0, none, 5], [7, none, 0]]
+  expect snapshot.table(["a", "c"], ["a", "b", "c"]) == [[0, 2, 4], [2, 4, 0]]
+  expect sibling.table(["a", "c"], ["a", "b", "c"]) == [[0, 2, 4], [2, 4, 0]]
+
+  live.update([("ab", :open(1))])
+  expect live.distance("a", "c") == 3
+}
+
+test "an update that's refused changes nothing" {
+  var weighting = town().customize(usual)
+  expect weighting.update([("ab", :closed), ("zz", :closed)]) fails UnknownEdge { edge: "zz" }
+  expect weighting.update([("ab", :closed), ("bc", :open(-1))]) fails BadWeight { edge: "bc", .. }
+  expect weighting.route("a", "c") == Route { distance: 4, edges: [road("a", "b"), road("b", "c")] }
+}
+
 test "a graph may be empty, and may list a node twice" {
   expect Hierarchy<Int, Int>.new([], []).customize(_ => :closed).hierarchy.arc_count() == 0
   expect Hierarchy<Int, Int>.new([7, 8, 7], []).node_count() == 2
@@ -103,6 +124,7 @@ test "the weight function's own failure is passed on" {
 
 test "a refusal names what was wrong" {
   expect "{UnknownNode { node: 7 }}" == "the graph has no node 7"
+  expect "{UnknownEdge { edge: 7 }}" == "the graph has no edge 7"
   expect "{DuplicateEdge { edge: 7 }}" == "two edges have the id 7"
   expect "{BadWeight { edge: 7, weight: -1, max_weight: 9 }}"
     == "edge 7 has the weight -1, which isn't from 0 to 9"

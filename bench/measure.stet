@@ -1,6 +1,6 @@
 // Times each stage on one graph, and checks the answers against the graph library's Dijkstra.
 
-import cch { Edge, Hierarchy, Weighting }
+import cch { Edge, Hierarchy, Weight, Weighting }
 import graph { Network }
 import random
 import ../samples/graphs { Sample }
@@ -17,13 +17,13 @@ pub fn measure(sample: Sample) {
   }
 
   nodes = List.filled_by(sample.node_count, node => node)
-  weights = edges.map(_ => u32(rng.between(10, 1000)))
+  var weights = edges.map(_ => any_weight(edit rng))
   sources = List.filled_by(query_count, _ => rng.below(nodes.size))
   targets = List.filled_by(query_count, _ => rng.below(nodes.size))
 
   hierarchy = timed("prepare", 1, () => Hierarchy.new(nodes, edges))
   Console.print("{nodes.size} nodes, {edges.size} edges, {hierarchy.arc_count()} arcs")
-  weighting = timed("customize", 1, () => hierarchy.customize(edge => :open(weights[edge.id])))
+  var weighting = timed("customize", 1, () => hierarchy.customize(edge => :open(weights[edge.id])))
   distances = timed("distance", query_count, () => {
     List.filled_by(query_count, i => weighting.distance(sources[i], targets[i]))
   })
@@ -43,8 +43,27 @@ pub fn measure(sample: Sample) {
   }
 
   _ = timed("table of 1 by every node", 1, () => weighting.table(sources[..1], nodes))
+  for (size, count) in [(1, 50), (100, 3), (10_000, 1)] {
+    timed("update of {size.with_noun("edge", "edges")}", count, () => {
+      for _ in 0..count { change_some(size, edit weighting, edit weights, edit rng) }
+    })
+  }
+
   check(weighting, weights, sources[..5], targets)
 }
+
+fn change_some(
+  count: Size,
+  edit weighting: Weighting<Int, Int>,
+  edit weights: [u32],
+  edit rng: random.Rng,
+) {
+  edges = List.filled_by(min(count, weights.size), _ => rng.below(weights.size))
+  for edge in edges { weights[edge] = any_weight(edit rng) }
+  weighting.update(edges.map(edge => (edge, Weight.open(weights[edge]))))
+}
+
+fn any_weight(edit rng: random.Rng) -> u32 { u32(rng.between(10, 1000)) }
 
 fn check(weighting: Weighting<Int, Int>, weights: [u32], sources: [Int], targets: [Int]) {
   ends = weighting.hierarchy.edges().map(edge => (edge.from, edge.to))

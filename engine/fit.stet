@@ -14,9 +14,17 @@ pub data Metric { edge_costs: List<Cost>, arc_costs: List<Cost> }
 pub fn fit(shape: Shape, take edge_costs: List<Cost>) -> Metric {
   require edge_costs.size == shape.edges.size
 
-  var arc_costs = List<Cost>.filled(shape.tree.slot_count(), impassable)
+  var metric = Metric { edge_costs, arc_costs: [] }
+  metric.refit(shape)
+  metric
+}
+
+// Works out every arc's cost from the edges' costs.
+pub fn Metric.refit(edit self, shape: Shape) {
+  @arc_costs.clear()
+  @arc_costs.grow_to(shape.tree.slot_count(), impassable)
   for edge, edge_slot in shape.edge_slots {
-    if edge_slot is some(slot) { arc_costs[slot] = min(arc_costs[slot], edge_costs[edge]) }
+    if edge_slot is some(slot) { @arc_costs[slot] = min(@arc_costs[slot], @edge_costs[edge]) }
   }
 
   var unclaimed = List<Front>()
@@ -25,12 +33,10 @@ pub fn fit(shape: Shape, take edge_costs: List<Cost>) -> Metric {
     fit_block(
       shape.tree,
       u32(index),
-      edit arc_costs[block.first_slot..block.end_slot()],
+      edit @arc_costs[block.first_slot..block.end_slot()],
       edit unclaimed,
     )
   }
-
-  Metric { edge_costs, arc_costs }
 }
 
 // The costs between the nodes of a block's front, as two triangles. Row p of each has the costs

@@ -1,5 +1,5 @@
 import random
-import ./plain { any_case }
+import ./plain { any_case, any_weight }
 
 test "distances and routes agree with a plain search" (seed: u32) {
   var rng = random.new(seed)
@@ -28,4 +28,28 @@ test "a table agrees with a plain search" (seed: u32) {
   })
 
   expect weighting.table(sources, targets) == expected
+}
+
+test "two weightings that are updated in turn each agree with a plain search" (seed: u32) {
+  var rng = random.new(seed)
+  first = any_case(edit rng, max_side: 12)
+  hierarchy = first.hierarchy()
+  var cases = [first, first]
+  var weightings = List.filled(2, hierarchy.customize(edge => first.weights[edge.id]))
+  for _ in 0..min(8, first.edges.size) {
+    turn = rng.below(2)
+    changes =
+      List.filled_by(1 + rng.below(3), _ => (rng.below(first.edges.size), any_weight(edit rng, 4)))
+    weightings[turn].update(changes)
+    for (edge, weight) in changes { cases[turn].weights[edge] = weight }
+
+    source = first.edges[changes[0].0].from
+    for i, case in cases {
+      for target, distance in case.distances_from(source) {
+        route = weightings[i].route(source, target)
+        expect route?.distance == distance
+        if route is some(found) { expect case.has_route(found, source, target) }
+      }
+    }
+  }
 }
