@@ -5,7 +5,9 @@
 // ×. A block's front is a dense matrix, from which its members are eliminated. What's left covers
 // its boundary, and is handed to its parent.
 
-import ./costs { Cost, impassable, relax_row }
+import arrays
+import cpu/simd512
+import ./costs { Cost, impassable, relax_row, relaxed }
 import ./shape { Shape }
 import ./tree { Block, Tree, pair_count }
 
@@ -86,14 +88,53 @@ fn Front.absorb(edit self, child: Front, positions: [u32]) {
   }
 }
 
+// The members are taken in panels, whose rows stay in the cache while all the others pass by.
+const panel_size = 16
+
 // Lets paths pass through each member in turn, from the lowest.
-fn Front.eliminate(edit self, block: Block) {
-  for pivot in reverse Int(block.boundary_size)..Int(block.front_size) {
-    split = pair_count(pivot)
-    for row in 1..pivot {
-      start = pair_count(row)
-      relax_row(edit @up[..split][start..start + row], @down[split + row], @up[split..][..row])
-      relax_row(edit @down[..split][start..start + row], @up[split + row], @down[split..][..row])
+simd fn Front.eliminate(edit self, block: Block) {
+  simd512.enable()
+  var end = Int(block.front_size)
+  while end > block.boundary_size {
+    start = max(end - panel_size, block.boundary_size)
+    for row in reverse 1..end - 1 {
+      pivots_start = max(start, row + 1)
+      relax_through(edit @up, @down, row, pivots_start, end)
+      relax_through(edit @down, @up, row, pivots_start, end)
     }
+
+    end = start
   }
+}
+
+// Offers a row of one triangle the paths through the positions from `start` up to `end`, whose own
+// rows are final. Each path's other half is in the opposite triangle.
+inline fn relax_through(edit costs: [Cost], opposite: [Cost], row: Int, start: Int, end: Int) {
+  split = pair_count(start)
+  costs.edit_split(split, (edit above, edit pivot_rows) => {
+    edit best = above[pair_count(row)..][..row]
+    var pivot = start, at = 0
+    while pivot + 4 <= end {
+      // Taking four at once saves three loads and stores of `best`.
+      ats = [at, at + pivot, at + 2 * pivot + 1, at + 3 * pivot + 3]
+      firsts = arrays.map(ats, each => opposite[split + each + row])
+      (a, b) = (pivot_rows[ats[0]..][..row], pivot_rows[ats[1]..][..row])
+      (c, d) = (pivot_rows[ats[2]..][..row], pivot_rows[ats[3]..][..row])
+      for i in 0..row {
+        best[i] = relaxed(
+          relaxed(relaxed(relaxed(best[i], firsts[0], a[i]), firsts[1], b[i]), firsts[2], c[i]),
+          firsts[3],
+          d[i],
+        )
+      }
+
+      at += 4 * pivot + 6
+      pivot += 4
+    }
+
+    for single in pivot..end {
+      relax_row(edit best, opposite[split + at + row], pivot_rows[at..][..row])
+      at += single
+    }
+  })
 }

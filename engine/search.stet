@@ -3,6 +3,7 @@
 // Some shortest path always goes up arcs and then down arcs, and all that's above a node is in its
 // block's ancestors. So a search needs no queue, and no memory beyond the fronts of those blocks.
 
+import cpu/simd512
 import ./costs { Cost, impassable, relax_row, relaxed }
 import ./tree { Direction, Tree }
 
@@ -85,7 +86,8 @@ fn Search.block(self) -> u32 { @visit().block }
 fn Search.front(self) -> [Cost] { @labels[@visit().first_label..] }
 
 // Follows the arcs of the current block's members, apart from those whose labels are over `limit`.
-fn Search.relax(edit self, tree: Tree, arc_costs: [Cost], limit: Int) {
+simd fn Search.relax(edit self, tree: Tree, arc_costs: [Cost], limit: Int) {
+  simd512.enable()
   block = tree.blocks[@block()]
   first_label = @visit().first_label
   edit front = @labels[first_label..]
