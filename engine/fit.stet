@@ -5,136 +5,119 @@
 // ×. A block's front is a dense matrix, from which its members are eliminated. What's left covers
 // its boundary, and is handed to its parent.
 
-import arrays
-import cpu/simd512
-import ./costs { Cost, impassable, relax_row, relaxed }
+import parallel
+import ./costs { Cost }
+import ./front { Front }
 import ./shape { Shape }
-import ./tree { Block, Tree, pair_count }
+import ./tree { Tree }
 
 pub data Metric { edge_costs: List<Cost>, arc_costs: List<Cost> }
 
-pub fn fit(shape: Shape, take edge_costs: List<Cost>) -> Metric {
+// Subtrees with fewer slots than this aren't worth sharing out among threads.
+const usual_job_size = 50_000
+
+// Deeper blocks are fitted by a loop, so a tall tree can't overflow the stack.
+const max_job_depth = 64
+
+pub fn fit(shape: Shape, take edge_costs: List<Cost>, job_size: Int = usual_job_size) -> Metric {
   require edge_costs.size == shape.edges.size
 
-  var metric = Metric { edge_costs, arc_costs: [] }
-  metric.refit(shape)
+  var metric = Metric { edge_costs, arc_costs: List<Cost>.filled(shape.tree.slot_count(), 0) }
+  metric.refit(shape, job_size)
   metric
 }
 
 // Works out every arc's cost from the edges' costs.
-pub fn Metric.refit(edit self, shape: Shape) {
-  @arc_costs.clear()
-  @arc_costs.grow_to(shape.tree.slot_count(), impassable)
-  for edge, edge_slot in shape.edge_slots {
-    if edge_slot is some(slot) { @arc_costs[slot] = min(@arc_costs[slot], @edge_costs[edge]) }
-  }
-
-  var unclaimed = List<Front>()
-  for index in reverse 0..shape.tree.blocks.size {
-    block = shape.tree.blocks[index]
-    fit_block(
-      shape.tree,
-      u32(index),
-      edit @arc_costs[block.first_slot..block.end_slot()],
-      edit unclaimed,
-    )
-  }
+pub fn Metric.refit(edit self, shape: Shape, job_size: Int = usual_job_size) {
+  fitter = Fitter { shape, edge_costs: @edge_costs, job_size }
+  _ = fitter.fit_subtrees(0, shape.tree.blocks.size, edit @arc_costs, depth: 0)
 }
 
-// The costs between the nodes of a block's front, as two triangles. Row p of each has the costs
-// between position p and those before it.
-type Front { block: u32, up: List<Cost>, down: List<Cost> }
+type Fitter { shape: read Shape, edge_costs: [Cost], job_size: Int }
 
-// Fits one block's slots. It takes its children's fronts off the end of `unclaimed`, and leaves its
-// own there if it has a parent.
-fn fit_block(tree: Tree, index: u32, edit slots: [Cost], edit unclaimed: List<Front>) {
-  block = tree.blocks[index]
-  arc_count = block.arc_count()
-  boundary_pairs = pair_count(block.boundary_size)
-  var front = Front {
-    block: index,
-    up: triangle(boundary_pairs, slots[..arc_count]),
-    down: triangle(boundary_pairs, slots[arc_count..]),
+// A fitted block whose parent still needs the paths that it found across its boundary.
+data Handover { block: u32, front: Front }
+
+// Fits the blocks from `first` up to `end`, which are the subtrees of some siblings. `slots` has
+// just their slots. Returns what the siblings hand to their parent.
+fn Fitter.fit_subtrees(
+  self,
+  first: Int,
+  end: Int,
+  edit slots: [Cost],
+  depth: Int,
+) -> List<Handover> {
+  tree = @shape.tree
+  base = tree.slots_before(first)
+  if slots.size <= @job_size or depth >= max_job_depth {
+    var handovers = List<Handover>()
+    for index in reverse first..end {
+      block = tree.blocks[index]
+      @fit_block(
+        u32(index),
+        edit slots[block.first_slot - base..block.end_slot() - base],
+        edit handovers,
+      )
+    }
+
+    return handovers
   }
 
-  while unclaimed.last() is some(child) and tree.blocks[child.block].parent == index {
-    front.absorb(child, tree.positions_in_parent.row(child.block))
-    unclaimed.pop()
+  if tree.blocks[first].subtree_end == end {
+    own = tree.blocks[first].end_slot() - base
+    var handovers = @fit_subtrees(first + 1, end, edit slots[own..], depth + 1)
+    @fit_block(u32(first), edit slots[..own], edit handovers)
+    return handovers
+  }
+
+  starts = job_starts(tree, first, end, @job_size)
+  bounds = starts.map(start => tree.slots_before(start) - base)
+
+  // allow(slow-guard): checking the bounds is little work beside the jobs.
+  parts = parallel.map_parts(edit slots, bounds, (job, edit part) => {
+    @fit_subtrees(starts[job], starts[job + 1], edit part, depth + 1)
+  })
+
+  var handovers = List<Handover>()
+  for part in take parts { handovers.append(part) }
+  handovers
+}
+
+// Divides siblings' subtrees into jobs, each of which is small or is one subtree. The list ends
+// with `end`.
+fn job_starts(tree: Tree, first: Int, end: Int, job_size: Int) -> List<Int> {
+  var starts: List<Int> = [first], start = first, sibling = first
+  while sibling < end {
+    next = tree.blocks[sibling].subtree_end
+    if sibling > start and tree.slots_before(next) - tree.slots_before(start) > job_size {
+      starts.push(sibling)
+      start = sibling
+    }
+
+    sibling = next
+  }
+
+  starts + [end]
+}
+
+// Fits one block's slots. It takes its children's handovers off the end of the list, and leaves its
+// own there.
+fn Fitter.fit_block(self, index: u32, edit slots: [Cost], edit handovers: List<Handover>) {
+  tree = @shape.tree
+  block = tree.blocks[index]
+  var front = Front(block)
+  for position in Int(block.boundary_size)..Int(block.front_size) {
+    for placed in @shape.edges_above.row(block.member_at(position)) {
+      front.add_edge(block, placed.slot, @edge_costs[placed.edge])
+    }
+  }
+
+  while handovers.last() is some(child) and tree.blocks[child.block].parent == index {
+    front.absorb(child.front, tree.positions_in_parent.row(child.block))
+    handovers.pop()
   }
 
   front.eliminate(block)
-  slots[..arc_count].copy_from(front.up[boundary_pairs..])
-  slots[arc_count..].copy_from(front.down[boundary_pairs..])
-  if block.parent is not none { unclaimed.push(front) }
-}
-
-fn triangle(boundary_pairs: Int, member_rows: [Cost]) -> List<Cost> {
-  var costs = List<Cost>()
-  costs.reserve_exact(boundary_pairs + member_rows.size)
-  costs.grow_by(boundary_pairs, impassable)
-  costs.extend(member_rows)
-  costs
-}
-
-// Takes in the paths that a child found between the nodes of its boundary.
-fn Front.absorb(edit self, child: Front, positions: [u32]) {
-  for row, position in positions {
-    (from, to) = (pair_count(row), pair_count(position))
-    for column in 0..row {
-      at = to + positions[column]
-      @up[at] = min(@up[at], child.up[from + column])
-      @down[at] = min(@down[at], child.down[from + column])
-    }
-  }
-}
-
-// The members are taken in panels, whose rows stay in the cache while all the others pass by.
-const panel_size = 16
-
-// Lets paths pass through each member in turn, from the lowest.
-simd fn Front.eliminate(edit self, block: Block) {
-  simd512.enable()
-  var end = Int(block.front_size)
-  while end > block.boundary_size {
-    start = max(end - panel_size, block.boundary_size)
-    for row in reverse 1..end - 1 {
-      pivots_start = max(start, row + 1)
-      relax_through(edit @up, @down, row, pivots_start, end)
-      relax_through(edit @down, @up, row, pivots_start, end)
-    }
-
-    end = start
-  }
-}
-
-// Offers a row of one triangle the paths through the positions from `start` up to `end`, whose own
-// rows are final. Each path's other half is in the opposite triangle.
-inline fn relax_through(edit costs: [Cost], opposite: [Cost], row: Int, start: Int, end: Int) {
-  split = pair_count(start)
-  costs.edit_split(split, (edit above, edit pivot_rows) => {
-    edit best = above[pair_count(row)..][..row]
-    var pivot = start, at = 0
-    while pivot + 4 <= end {
-      // Taking four at once saves three loads and stores of `best`.
-      ats = [at, at + pivot, at + 2 * pivot + 1, at + 3 * pivot + 3]
-      firsts = arrays.map(ats, each => opposite[split + each + row])
-      (a, b) = (pivot_rows[ats[0]..][..row], pivot_rows[ats[1]..][..row])
-      (c, d) = (pivot_rows[ats[2]..][..row], pivot_rows[ats[3]..][..row])
-      for i in 0..row {
-        best[i] = relaxed(
-          relaxed(relaxed(relaxed(best[i], firsts[0], a[i]), firsts[1], b[i]), firsts[2], c[i]),
-          firsts[3],
-          d[i],
-        )
-      }
-
-      at += 4 * pivot + 6
-      pivot += 4
-    }
-
-    for single in pivot..end {
-      relax_row(edit best, opposite[split + at + row], pivot_rows[at..][..row])
-      at += single
-    }
-  })
+  front.copy_to(edit slots)
+  if block.boundary_size >= 2 { handovers.push(Handover { block: index, front }) }
 }

@@ -7,7 +7,7 @@
 import ./costs { Cost, impassable }
 import ./fit { Metric }
 import ./search { meet }
-import ./shape { Leg, Shape }
+import ./shape { Arc, Leg, Shape }
 
 pub data Path { distance: Cost, edges: List<u32> }
 
@@ -29,26 +29,24 @@ pub fn shortest_path(shape: Shape, metric: Metric, from: u32, to: u32) -> Path? 
 // Returns the original edges that the arcs between these nodes stand for.
 fn unpack(shape: Shape, metric: Metric, nodes: [u32]) -> List<u32> {
   costs = metric.arc_costs
-  var edges = List<u32>(), pending = List<(Leg, Cost)>()
+  var edges = List<u32>(), pending = List<Arc>()
   for i in reverse 1..nodes.size {
-    (from, to) = (nodes[i - 1], nodes[i])
-    pending.push((Leg { from, to }, costs[shape.tree.slot(from, to)]))
+    pending.push(shape.arc(Leg { from: nodes[i - 1], to: nodes[i] }))
   }
 
-  while pending.pop() is some((leg, cost)) {
-    if shape.cheapest_edge(leg, metric.edge_costs) is some(edge)
+  while pending.pop() is some(arc) {
+    cost = costs[arc.slot]
+    if shape.cheapest_edge(arc, metric.edge_costs) is some(edge)
         and metric.edge_costs[edge] == cost {
       edges.push(edge)
       continue
     }
 
-    detour = shape.find_detour(
-      leg,
-      each => costs[each.first_slot] + costs[each.second_slot] == cost,
-    ) else panic("an arc's cost comes from an edge or a detour")
-
-    pending.push((Leg { from: detour.via, to: leg.to }, costs[detour.second_slot]))
-    pending.push((Leg { from: leg.from, to: detour.via }, costs[detour.first_slot]))
+    found =
+      shape.find_detour(arc.leg, each => costs[each.first_slot] + costs[each.second_slot] == cost)
+    detour = found else panic("an arc's cost comes from an edge or a detour")
+    pending.push(Arc { leg: Leg { ..arc.leg, from: detour.via }, slot: detour.second_slot })
+    pending.push(Arc { leg: Leg { ..arc.leg, to: detour.via }, slot: detour.first_slot })
   }
 
   edges

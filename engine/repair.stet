@@ -2,7 +2,7 @@
 
 import ./costs { Cost, impassable, relaxed }
 import ./fit { Metric }
-import ./shape { Leg, Shape }
+import ./shape { Arc, Leg, Shape }
 
 pub data Change { edge: u32, cost: Cost }
 
@@ -12,12 +12,11 @@ pub fn usual_budget(shape: Shape) -> Int { shape.tree.slot_count() / 4 }
 // Leaves the metric just as a fresh fit would. A change can spread to most of the hierarchy, so
 // after `budget` steps this gives up on following it, and does fit everything afresh.
 pub fn repair(edit metric: Metric, shape: Shape, changes: [Change], budget: Int) {
-  var stale = Heap<Stale>()
+  var stale = Heap<Arc>()
   for change in changes {
     if replace(edit metric.edge_costs[change.edge], change.cost) == change.cost { continue }
-    if shape.edge_slots[change.edge] is some(slot) {
-      stale.push(Stale { leg: shape.edges[change.edge], slot }, is_lower)
-    }
+    leg = shape.edges[change.edge]
+    if leg.from != leg.to { stale.push(shape.arc(leg), is_lower) }
   }
 
   var steps = 0
@@ -25,7 +24,7 @@ pub fn repair(edit metric: Metric, shape: Shape, changes: [Change], budget: Int)
     if stale.peek() == arc { continue }
     if steps >= budget { return metric.refit(shape) }
 
-    cost = recomputed(arc.leg, metric, shape, edit steps)
+    cost = recomputed(arc, metric, shape, edit steps)
     old_cost = replace(edit metric.arc_costs[arc.slot], cost)
     if cost != old_cost {
       steps += mark_dependents(arc, old_cost, metric, shape, edit stale)
@@ -33,19 +32,14 @@ pub fn repair(edit metric: Metric, shape: Shape, changes: [Change], budget: Int)
   }
 }
 
-// An arc, in one direction, whose cost may be out of date.
-data Stale { leg: Leg, slot: Int }
-
 // An arc depends only on arcs with lower ends, so each is recomputed once. Comparing the slots
 // brings an arc's repeats together.
-fn is_lower(a: Stale, b: Stale) -> Bool {
-  (a.leg.lower_end(), a.slot) > (b.leg.lower_end(), b.slot)
-}
+fn is_lower(a: Arc, b: Arc) -> Bool { (a.leg.lower_end(), a.slot) > (b.leg.lower_end(), b.slot) }
 
-fn recomputed(leg: Leg, metric: Metric, shape: Shape, edit steps: Int) -> Cost {
+fn recomputed(arc: Arc, metric: Metric, shape: Shape, edit steps: Int) -> Cost {
   var cost: Cost = impassable
-  if shape.cheapest_edge(leg, metric.edge_costs) is some(edge) { cost = metric.edge_costs[edge] }
-  _ = shape.find_detour(leg, detour => {
+  if shape.cheapest_edge(arc, metric.edge_costs) is some(edge) { cost = metric.edge_costs[edge] }
+  _ = shape.find_detour(arc.leg, detour => {
     cost = relaxed(cost, metric.arc_costs[detour.first_slot], metric.arc_costs[detour.second_slot])
     steps += 1
     false
@@ -57,11 +51,11 @@ fn recomputed(leg: Leg, metric: Metric, shape: Shape, edit steps: Int) -> Cost {
 
 // Marks the arcs whose best detour used to include `arc`, or now does. Returns how many it tried.
 fn mark_dependents(
-  arc: Stale,
+  arc: Arc,
   old_cost: Cost,
   metric: Metric,
   shape: Shape,
-  edit stale: Heap<Stale>,
+  edit stale: Heap<Arc>,
 ) -> Int {
   (tree, costs) = (shape.tree, metric.arc_costs)
   via = arc.leg.lower_end()
@@ -82,7 +76,7 @@ fn mark_dependents(
 
     slot = tree.slot(leg.from, leg.to)
     if old_cost + other_half == costs[slot] or costs[arc.slot] + other_half < costs[slot] {
-      stale.push(Stale { leg, slot }, is_lower)
+      stale.push(Arc { leg, slot }, is_lower)
     }
   }
 

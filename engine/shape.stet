@@ -4,19 +4,23 @@ import ./costs { Cost }
 import ./rows { Rows }
 import ./tree { Block, Tree }
 
-// An edge or an arc in one direction, between two of a Tree's node numbers.
+// A way from one to another of a Tree's node numbers.
 pub data Leg { from: u32, to: u32 }
+
+// An arc in one direction, with the slot for its cost.
+pub data Arc { leg: Leg, slot: Int }
 
 pub type Shape {
   pub readonly tree: Tree,
   pub readonly edges: List<Leg>,
-  // The slot of the arc that each edge runs along. A loop has none, as no shortest path needs it.
-  pub readonly edge_slots: List<Size?>,
-  // The edges whose lower end is each node.
-  edges_above: Rows<u32>,
+  // The edges whose lower end is each node. Loops are left out, as no shortest path needs one.
+  pub readonly edges_above: Rows<PlacedEdge>,
   // Where each node is in the boundaries below it, in the order of their blocks.
   places_below: Rows<Place>,
 }
+
+// An edge, and the slot of the arc that it runs along.
+pub data PlacedEdge { edge: u32, slot: Size }
 
 data Place { block: u32, position: u32 }
 
@@ -26,13 +30,13 @@ pub data Detour { via: u32, first_slot: Int, second_slot: Int }
 // `ends` has the original graph's numbers, from which `tree` was made.
 pub fn Shape.new(take tree: Tree, ends: [(u32, u32)]) -> Shape {
   edges = ends.map(((from, to)) => Leg { from: tree.numbers[from], to: tree.numbers[to] })
-  edge_slots = edges.map(edge => {
-    if edge.from == edge.to { none } else { some(Size(tree.slot(edge.from, edge.to))) }
-  })
-
-  node_count = tree.numbers.size
-  lower_ends = List.filled_by(edges.size, edge => (edges[edge].lower_end(), u32(edge)))
-  edges_above = Rows<u32>.grouped(node_count, lower_ends)
+  var placed = List<(u32, PlacedEdge)>()
+  for edge, leg in edges {
+    if leg.from == leg.to { continue }
+    placed.push(
+      (leg.lower_end(), PlacedEdge { edge: u32(edge), slot: tree.slot(leg.from, leg.to) })
+    )
+  }
 
   var places = List<(u32, Place)>()
   for block in 0..tree.blocks.size {
@@ -41,22 +45,21 @@ pub fn Shape.new(take tree: Tree, ends: [(u32, u32)]) -> Shape {
     }
   }
 
-  Shape {
-    tree,
-    edges,
-    edge_slots,
-    edges_above,
-    places_below: Rows<Place>.grouped(node_count, places),
-  }
+  edges_above = Rows<PlacedEdge>.grouped(tree.numbers.size, placed)
+  places_below = Rows<Place>.grouped(tree.numbers.size, places)
+  Shape { tree, edges, edges_above, places_below }
 }
+
+pub fn Shape.arc(self, leg: Leg) -> Arc { Arc { leg, slot: @tree.slot(leg.from, leg.to) } }
 
 pub fn Leg.lower_end(self) -> u32 { max(@from, @to) }
 
-// Returns the cheapest of the original edges that run along a leg, if there are any.
-pub fn Shape.cheapest_edge(self, leg: Leg, edge_costs: [Cost]) -> u32? {
+// Returns the cheapest of the original edges that run along an arc, if there are any.
+pub fn Shape.cheapest_edge(self, arc: Arc, edge_costs: [Cost]) -> u32? {
   var cheapest: u32? = none
-  for edge in @edges_above.row(leg.lower_end()) {
-    if @edges[edge] != leg { continue }
+  for placed in @edges_above.row(arc.leg.lower_end()) {
+    if placed.slot != arc.slot { continue }
+    edge = placed.edge
     if cheapest is some(other) and edge_costs[other] <= edge_costs[edge] { continue }
     cheapest = edge
   }

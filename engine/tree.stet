@@ -26,6 +26,8 @@ pub data Block {
   front_size: u32,
   parent: u32?,
   first_slot: Size,
+  // The block after its last descendant.
+  subtree_end: u32,
 }
 
 pub type Tree {
@@ -69,6 +71,12 @@ pub fn Tree.new(neighbors: Rows<u32>, order: [u32]) -> Tree {
     pending.extend(children_of.row(index))
   }
 
+  for index in reverse 0..tree.blocks.size {
+    block = tree.blocks[index]
+    edit parent = tree.blocks[block.parent else continue]
+    parent.subtree_end = max(parent.subtree_end, block.subtree_end)
+  }
+
   tree
 }
 
@@ -92,6 +100,7 @@ fn Tree.add_block(edit self, members: [u32], boundary: [u32]) {
     front_size: u32(boundary.size + members.size),
     parent,
     first_slot: @slot_count(),
+    subtree_end: u32(@blocks.size + 1),
   })
 }
 
@@ -121,7 +130,11 @@ pub fn Block.member_position(self, member: u32) -> Int {
   Int(@boundary_size) + member - @first_member
 }
 
-pub fn Tree.slot_count(self) -> Size { @blocks.last()?.end_slot() else 0 }
+pub fn Tree.slot_count(self) -> Size { @slots_before(@blocks.size) }
+
+pub fn Tree.slots_before(self, block: Int) -> Size {
+  if block == 0 { 0 } else { @blocks[block - 1].end_slot() }
+}
 
 // Returns the slot for going from one node to another, which must be joined by an arc.
 pub fn Tree.slot(self, from: u32, to: u32) -> Int {
