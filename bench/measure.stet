@@ -9,7 +9,8 @@ pub data WrongAnswer { source: Int, target: Int }
 
 const query_count = 1000
 
-pub fn measure(sample: Sample) {
+// Returns the number of arcs in the hierarchy.
+pub fn measure(sample: Sample) -> ignorable Int {
   var rng = random.new(7), edges = List<Edge<Int, Int>>()
   for (a, b) in sample.links {
     edges.push(Edge { id: edges.size, from: Int(a), to: Int(b) })
@@ -42,7 +43,12 @@ pub fn measure(sample: Sample) {
     if table[i][i] != distances[i] { fail WrongAnswer { source: sources[i], target: targets[i] } }
   }
 
-  _ = timed("table of 1 by every node", 1, () => weighting.table(sources[..1], nodes))
+  row = timed("table of 1 by every node", 1, () => weighting.table(sources[..1], nodes))[0]
+  for i, target in targets {
+    if row[target] != table[0][i] { fail WrongAnswer { source: sources[0], target } }
+  }
+
+  check(weighting, weights, sources[..5], targets)
   for (size, count) in [(1, 50), (100, 3), (10_000, 1)] {
     timed("update of {size.with_noun("edge", "edges")}", count, () => {
       for _ in 0..count { change_some(size, edit weighting, edit weights, edit rng) }
@@ -50,6 +56,7 @@ pub fn measure(sample: Sample) {
   }
 
   check(weighting, weights, sources[..5], targets)
+  hierarchy.arc_count()
 }
 
 fn change_some(

@@ -18,6 +18,33 @@ pub fn roads(width: Size, height: Size) -> Sample {
   )
 }
 
+// Each node is linked to the next, and the last to the first.
+pub fn ring(node_count: Size) -> Sample { linked_by(node_count, node => (node + 1) % node_count) }
+
+pub fn star(node_count: Size) -> Sample { linked_by(node_count, _ => 0) }
+
+pub fn tree(node_count: Size) -> Sample {
+  var rng = random.new(1)
+  linked_by(node_count, node => rng.below(node + 1))
+}
+
+// Random links, which leave no small separators once there are a few for each node.
+pub fn tangle(node_count: Size, link_count: Size, edit rng: random.Rng) -> Sample {
+  links = List.filled_by(link_count, _ => (u32(rng.below(node_count)), u32(rng.below(node_count))))
+  Sample { node_count, links }
+}
+
+// Adds a node that's linked to every `spacing`th one, which makes all distances in hops short.
+pub fn with_hub(sample: Sample, spacing: Size) -> Sample {
+  hub = u32(sample.node_count)
+  spokes = List.filled_by(sample.node_count / spacing, i => (u32(i * spacing), hub))
+  Sample { node_count: sample.node_count + 1, links: sample.links + spokes }
+}
+
+fn linked_by(node_count: Size, partner: fn(Int) -> Int) -> Sample {
+  Sample { node_count, links: List.filled_by(node_count, node => (u32(node), u32(partner(node)))) }
+}
+
 // `is_kept` is given the number of the row or column that a link leads into.
 fn thinned_grid(width: Size, height: Size, is_kept: fn(Int) -> Bool) -> Sample {
   var links = List<(u32, u32)>()

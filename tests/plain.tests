@@ -2,27 +2,21 @@
 
 import cch { Edge, Hierarchy, Route, Weight }
 import random
-import ../samples/graphs { Sample }
+import ../samples/graphs
 
 // Nodes and edges are numbered from 0, and `weights` has one for each edge.
 pub data Case { node_count: Size, edges: List<Edge<Int, Int>>, weights: List<Weight> }
 
-// A grid, a road network, a tree or a tangle, in which some links are one-way or doubled.
+// A grid, a road network, a tree with a hub or a tangle, in which some links are one-way or
+// doubled.
 pub fn any_case(edit rng: random.Rng, max_side: Int) -> Case {
   (width, height) = (1 + rng.below(max_side), 1 + rng.below(max_side))
   count = width * height
   sample = match rng.below(4) {
     0 => graphs.grid(width, height)
     1 => graphs.roads(width, height)
-    2 => Sample {
-      node_count: count,
-      links: List.filled_by(count, i => (u32(i), u32(rng.below(i + 1)))),
-    }
-    else => {
-      links =
-        List.filled_by(rng.below(4 * count), _ => (u32(rng.below(count)), u32(rng.below(count))))
-      Sample { node_count: count, links }
-    }
+    2 => graphs.with_hub(graphs.tree(count - 1), spacing: 1 + rng.below(3))
+    else => graphs.tangle(count, rng.below(4 * count), edit rng)
   }
 
   var edges = List<Edge<Int, Int>>()

@@ -1,0 +1,33 @@
+// Several threads make and update weightings of one hierarchy while they all query another. Each
+// has to get the answers that it gets alone.
+
+import cch { Edge, Hierarchy, Weight, Weighting }
+import parallel
+import ../samples/graphs
+
+data Interference {}
+
+fn main() {
+  sample = graphs.grid(100, 100)
+  var edges = List<Edge<Int, Int>>()
+  for (a, b) in sample.links {
+    edges.push(Edge { id: edges.size, from: Int(a), to: Int(b) })
+    edges.push(Edge { id: edges.size, from: Int(b), to: Int(a) })
+  }
+
+  hierarchy = Hierarchy.new(List.filled_by(sample.node_count, node => node), edges)
+  common = hierarchy.customize(edge => :open(edge.id % 17))
+  alone = List.filled_by(32, caller => answers(caller, common))
+  if parallel.filled_by(32, caller => answers(caller, common)) != alone { fail Interference {} }
+}
+
+fn answers(caller: Int, common: Weighting<Int, Int>) -> List<Int?> {
+  var own = common.hierarchy.customize(edge => :open(edge.id * (caller + 1) % 101))
+  var copied = copy common
+  closures = List.filled_by(20, i => (i * 1000 + caller, Weight.closed))
+  own.update(closures)
+  copied.update(closures)
+  List.filled_by(100, i => i * 100 + caller).flat_map(target => {
+    [own.distance(caller, target), copied.distance(caller, target), common.distance(caller, target)]
+  })
+}
