@@ -65,6 +65,8 @@ fn Fitter.fit_subtrees(
 
   if tree.blocks[first].subtree_end == end {
     own = tree.blocks[first].end_slot() - base
+
+    // allow(may-not-terminate): the recursion stops at max_job_depth.
     var handovers = @fit_subtrees(first + 1, end, edit slots[own..], depth + 1)
     @fit_block(u32(first), edit slots[..own], edit handovers)
     return handovers
@@ -75,6 +77,7 @@ fn Fitter.fit_subtrees(
 
   // allow(slow-guard): checking the bounds is little work beside the jobs.
   parts = parallel.map_parts(edit slots, bounds, (job, edit part) => {
+    // allow(may-not-terminate): the recursion stops at max_job_depth.
     @fit_subtrees(starts[job], starts[job + 1], edit part, depth + 1)
   })
 

@@ -1,6 +1,5 @@
 // The dense matrix of costs between the nodes of one block's front.
 
-import arrays
 import cpu/simd512
 import ./costs { Cost, impassable, relax_row, relaxed }
 import ./tree { Block, pair_count }
@@ -66,17 +65,15 @@ inline fn relax_through(edit costs: [Cost], opposite: [Cost], row: Int, start: I
     edit best = above[pair_count(row)..][..row]
     var pivot = start, at = 0
     while pivot + 4 <= end {
-      // Taking four at once saves three loads and stores of `best`.
-      ats = [at, at + pivot, at + 2 * pivot + 1, at + 3 * pivot + 3]
-      firsts = arrays.map(ats, each => opposite[split + each + row])
-      (a, b) = (pivot_rows[ats[0]..][..row], pivot_rows[ats[1]..][..row])
-      (c, d) = (pivot_rows[ats[2]..][..row], pivot_rows[ats[3]..][..row])
+      // Taking four pivots at once saves three loads and stores of `best`.
+      (at_b, at_c, at_d) = (at + pivot, at + 2 * pivot + 1, at + 3 * pivot + 3)
+      (a, to_a) = (pivot_rows[at..][..row], opposite[split + at + row])
+      (b, to_b) = (pivot_rows[at_b..][..row], opposite[split + at_b + row])
+      (c, to_c) = (pivot_rows[at_c..][..row], opposite[split + at_c + row])
+      (d, to_d) = (pivot_rows[at_d..][..row], opposite[split + at_d + row])
       for i in 0..row {
-        best[i] = relaxed(
-          relaxed(relaxed(relaxed(best[i], firsts[0], a[i]), firsts[1], b[i]), firsts[2], c[i]),
-          firsts[3],
-          d[i],
-        )
+        cost = relaxed(relaxed(best[i], to_a, a[i]), to_b, b[i])
+        best[i] = relaxed(relaxed(cost, to_c, c[i]), to_d, d[i])
       }
 
       at += 4 * pivot + 6

@@ -17,6 +17,7 @@ pub fn bisect(mesh: Mesh) -> Split {
   // Around a hub, most nodes find no partner, and more levels would only cost time.
   if 10 * coarser.mesh.node_count() > 9 * mesh.node_count() { return best_grown(mesh) }
 
+  // allow(may-not-terminate): each level has at most nine tenths as many nodes as the last.
   var split = bisect(coarser.mesh).projected(coarser.merged_into)
   split.refine(mesh)
   split

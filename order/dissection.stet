@@ -23,6 +23,8 @@ fn order_around(cell: Cell, separator: [u32]) -> List<u32> {
   is_large = cell.nodes.size >= min_parallel_nodes
   last = separator.map(node => cell.nodes[node])
   pieces = cell.pieces(separator)
+
+  // allow(may-not-terminate): a separator leaves no piece with over four fifths of its cell.
   orders = if is_large {
     parallel.map(pieces, order_connected)
   } else {
