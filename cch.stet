@@ -76,6 +76,8 @@ pub type Weighting<Node: Key + Copy + Owned, Id: Key + Copy + Owned> {
   pub readonly hierarchy: Hierarchy<Node, Id>,
   metric: Metric,
 }
+  // No weighting holds a weight that could make a distance overflow.
+  claim every cost in @metric.edge_costs { cost == impassable or cost <= @hierarchy.max_weight() }
 
 // Prepares a graph from its shape alone. A node may be listed more than once.
 pub fn Hierarchy.new(nodes: [Node], take edges: List<Edge<Node, Id>>) -> Hierarchy<Node, Id>
@@ -125,8 +127,29 @@ pub fn Hierarchy.customize<Node, Id, E>(
 // Gives some edges new weights. For a few edges, that's much faster than `customize`, and it's
 // never much slower. If an edge is listed twice, its later weight counts.
 pub fn Weighting.update(edit self, weights: [(Id, Weight)]) fails UnknownEdge<Id> | BadWeight<Id> {
+  claim succeeds == every i in 0..weights.size {
+    @hierarchy.graph.edge_indexes.has(weights[i].0) and @hierarchy.allows(weights[i].1)
+  }
+
   claim if fails { identical(self, old self) }
   claim identical(@hierarchy, old @hierarchy)
+
+  // Each edge's weight is the last one that was listed for it, or else the one that it had.
+  spec indexes = (old @hierarchy).graph.edge_indexes
+  claim if succeeds {
+    every i in 0..weights.size {
+      if every j in i + 1..weights.size { indexes[weights[j].0] != indexes[weights[i].0] } {
+        stands_for(@metric.edge_costs[indexes[weights[i].0]], weights[i].1)
+      }
+    }
+  }
+
+  claim @metric.edge_costs.size == old @metric.edge_costs.size
+  claim every edge in 0..@metric.edge_costs.size {
+    if every i in 0..weights.size { indexes.get(weights[i].0) != u32.of(edge) } {
+      @metric.edge_costs[edge] == (old @metric).edge_costs[edge]
+    }
+  }
 
   max_weight = @hierarchy.max_weight()
   graph = @hierarchy.graph
@@ -160,6 +183,20 @@ pub fn Weighting.table(self, sources: [Node], targets: [Node]) -> List<List<Int?
   starts = sources.map(node => graph.number(node))
   ends = targets.map(node => graph.number(node))
   distance_table(graph.shape.tree, @metric.arc_costs, starts, ends)
+}
+
+spec fn Hierarchy.allows(self, weight: Weight) -> Bool {
+  match weight {
+    :open(amount) => amount >= 0 and amount * max(@graph.node_indexes.size, 1) < impassable
+    :closed => true
+  }
+}
+
+spec fn stands_for(cost: Int, weight: Weight) -> Bool {
+  match weight {
+    :open(amount) => cost == amount and cost != impassable
+    :closed => cost == impassable
+  }
 }
 
 fn Graph.number(self, node: Node) -> u32 { @shape.tree.numbers[index_of(node, @node_indexes)] }

@@ -12,8 +12,12 @@ pub fn usual_budget(shape: Shape) -> Int { shape.tree.slot_count() / 4 }
 // Leaves the metric just as a fresh fit would. A change can spread to most of the hierarchy, so
 // after `budget` steps this gives up on following it, and does fit everything afresh.
 pub fn repair(edit metric: Metric, shape: Shape, changes: [Change], budget: Int) {
+  claim is_applied(changes, old metric.edge_costs, metric.edge_costs)
+
   var stale = Heap<Arc>()
-  for change in changes {
+  for done, change in changes {
+    invariant is_applied(changes[..done], old metric.edge_costs, metric.edge_costs)
+
     if replace(edit metric.edge_costs[change.edge], change.cost) == change.cost { continue }
     leg = shape.edges[change.edge]
     if leg.from != leg.to { stale.push(shape.arc(leg), is_lower) }
@@ -30,6 +34,19 @@ pub fn repair(edit metric: Metric, shape: Shape, changes: [Change], budget: Int)
       steps += mark_dependents(arc, old_cost, metric, shape, edit stale)
     }
   }
+}
+
+// Each edge has the cost of its last change, or else the one that it had before.
+pub spec fn is_applied(changes: [Change], before: [Cost], after: [Cost]) -> Bool {
+  after.size == before.size
+    and every i in 0..changes.size {
+      changes[i].edge < after.size
+        and (after[changes[i].edge] == changes[i].cost
+          or any j in i + 1..changes.size { changes[j].edge == changes[i].edge })
+    }
+    and every edge in 0..after.size {
+      after[edge] == before[edge] or any i in 0..changes.size { changes[i].edge == edge }
+    }
 }
 
 // An arc depends only on arcs with lower ends, so each is recomputed once. Comparing the slots
