@@ -53,7 +53,7 @@ A hierarchy also has `node_count()`, `edges()`, `arc_count()` and `max_weight()`
 **Weightings** are values. They share their hierarchy's memory, and changing one never affects another. A query only reads, so many threads can use one weighting at once.
 
 ## Speed
-These times are for two made-up graphs of a million nodes, with random weights and random ends, on four cores with AVX-512. Preparing, customizing and tables use several cores.
+These times are for two made-up graphs of a million nodes, with random weights and random ends, on four cores with AVX-512. Preparing, customizing and tables use several cores, and on a busy machine took two or three times as long.
 
 | | Roads cut by rivers | Full grid |
 |-|-:|-:|
