@@ -8,9 +8,8 @@
 pub module
 
 import ./engine/costs { Cost, impassable }
-import ./engine/fit { Metric, fit }
+import ./engine/fit { Change, Metric, fit }
 import ./engine/paths { shortest_path }
-import ./engine/repair { Change, repair, usual_budget }
 import ./engine/rows { neighbor_rows }
 import ./engine/search { meet }
 import ./engine/shape { Shape }
@@ -103,7 +102,7 @@ pub fn Hierarchy.edges(self) -> [Edge<Node, Id>] { @graph.edges }
 
 // Returns how many pairs of nodes are joined by an edge or a shortcut. A weighting takes 16 bytes
 // for each, so this shows whether a graph's separators are small enough before one is made.
-pub fn Hierarchy.arc_count(self) -> Size { @graph.shape.tree.slot_count() / 2 }
+pub fn Hierarchy.arc_count(self) -> Size { @graph.shape.tree.arc_count() }
 
 // Returns the largest weight that an edge may have, which is about 2^62 / node_count().
 pub fn Hierarchy.max_weight(self) -> Int {
@@ -127,16 +126,16 @@ pub fn Hierarchy.customize<Node, Id, E>(
 // Gives some edges new weights. For a few edges, that's much faster than `customize`, and it's
 // never much slower. If an edge is listed twice, its later weight counts.
 pub fn Weighting.update(edit self, weights: [(Id, Weight)]) fails UnknownEdge<Id> | BadWeight<Id> {
-  claim succeeds == every i in 0..weights.size {
+  tested claim succeeds == every i in 0..weights.size {
     @hierarchy.graph.edge_indexes.has(weights[i].0) and @hierarchy.allows(weights[i].1)
   }
 
-  claim if fails { identical(self, old self) }
-  claim identical(@hierarchy, old @hierarchy)
+  tested claim if fails { identical(self, old self) }
+  tested claim identical(@hierarchy, old @hierarchy)
 
   // Each edge's weight is the last one that was listed for it, or else the one that it had.
   spec indexes = (old @hierarchy).graph.edge_indexes
-  claim if succeeds {
+  tested claim if succeeds {
     every i in 0..weights.size {
       if every j in i + 1..weights.size { indexes[weights[j].0] != indexes[weights[i].0] } {
         stands_for(@metric.edge_costs[indexes[weights[i].0]], weights[i].1)
@@ -144,8 +143,8 @@ pub fn Weighting.update(edit self, weights: [(Id, Weight)]) fails UnknownEdge<Id
     }
   }
 
-  claim @metric.edge_costs.size == old @metric.edge_costs.size
-  claim every edge in 0..@metric.edge_costs.size {
+  tested claim @metric.edge_costs.size == old @metric.edge_costs.size
+  tested claim every edge in 0..@metric.edge_costs.size {
     if every i in 0..weights.size { indexes.get(weights[i].0) != u32.of(edge) } {
       @metric.edge_costs[edge] == (old @metric).edge_costs[edge]
     }
@@ -158,13 +157,13 @@ pub fn Weighting.update(edit self, weights: [(Id, Weight)]) fails UnknownEdge<Id
     Change { edge, cost: cost_of(id, weight, max_weight) }
   })
 
-  repair(edit @metric, graph.shape, changes, usual_budget(graph.shape))
+  @metric.change(graph.shape, changes)
 }
 
 // Returns the length of a shortest path, or none if `to` can't be reached from `from`.
 pub fn Weighting.distance(self, from: Node, to: Node) -> Int? fails UnknownNode<Node> {
   graph = @hierarchy.graph
-  meeting = try meet(graph.shape.tree, @metric.arc_costs, graph.number(from), graph.number(to))
+  meeting = try meet(graph.shape.tree, @metric, graph.number(from), graph.number(to))
   meeting.distance
 }
 
@@ -182,7 +181,7 @@ pub fn Weighting.table(self, sources: [Node], targets: [Node]) -> List<List<Int?
   graph = @hierarchy.graph
   starts = sources.map(node => graph.number(node))
   ends = targets.map(node => graph.number(node))
-  distance_table(graph.shape.tree, @metric.arc_costs, starts, ends)
+  distance_table(graph.shape.tree, @metric, starts, ends)
 }
 
 spec fn Hierarchy.allows(self, weight: Weight) -> Bool {

@@ -15,7 +15,10 @@ pub fn any_shape(edit rng: random.Rng) -> Shape {
 
   var order = List.filled_by(node_count, node => u32(node))
   rng.shuffle(edit order)
-  Shape(Tree(neighbor_rows(node_count, ends), order), ends)
+  Shape(
+    Tree(neighbor_rows(node_count, ends), order, part_work: [0, 500, 30_000][rng.below(3)]),
+    ends,
+  )
 }
 
 // Some of these have mostly ties and zeros, and some have hardly any.

@@ -5,122 +5,137 @@
 // ×. A block's front is a dense matrix, from which its members are eliminated. What's left covers
 // its boundary, and is handed to its parent.
 
-import parallel
 import ./costs { Cost }
 import ./front { Front }
 import ./shape { Shape }
-import ./tree { Tree }
+import ./tree { Block }
 
-pub data Metric { edge_costs: List<Cost>, arc_costs: List<Cost> }
+pub data Metric { edge_costs: List<Cost>, parts: List<Fitted> }
 
-// Subtrees with fewer slots than this aren't worth sharing out among threads.
-const usual_job_size = 50_000
+// A part's slots, and the summaries of its top blocks.
+pub data Fitted { costs: List<Cost> = [], summaries: List<Cost> = [] }
 
-// Deeper blocks are fitted by a loop, so a tall tree can't overflow the stack.
-const max_job_depth = 64
+pub data Change { edge: u32, cost: Cost }
 
-pub fn fit(shape: Shape, take edge_costs: List<Cost>, job_size: Int = usual_job_size) -> Metric {
+pub fn fit(shape: Shape, take edge_costs: List<Cost>) -> Metric {
   require edge_costs.size == shape.edges.size
 
-  var metric = Metric { edge_costs, arc_costs: List<Cost>.filled(shape.tree.slot_count(), 0) }
-  metric.refit(shape, job_size)
+  count = shape.tree.parts.list.size
+  var metric = Metric { edge_costs, parts: List.filled(count, Fitted {}) }
+  metric.refit(shape, List.filled_by(count, part => u32(part)))
   metric
 }
 
-// Works out every arc's cost from the edges' costs.
-pub fn Metric.refit(edit self, shape: Shape, job_size: Int = usual_job_size) {
-  fitter = Fitter { shape, edge_costs: @edge_costs, job_size }
-  _ = fitter.fit_subtrees(0, shape.tree.blocks.size, edit @arc_costs, depth: 0)
+// Returns the slots of a block's part.
+pub fn Metric.costs(self, block: Block) -> [Cost] { @parts[block.part].costs }
+
+// Changes some edges' costs, and leaves the metric just as a fresh fit would.
+pub fn Metric.change(edit self, shape: Shape, changes: [Change]) {
+  tested claim is_applied(changes, old @edge_costs, @edge_costs)
+
+  var stale = List<u32>()
+  for change in changes {
+    if replace(edit @edge_costs[change.edge], change.cost) == change.cost { continue }
+    lower_end = shape.edges[change.edge].lower_end()
+    stale.push(shape.tree.blocks[shape.tree.block_of[lower_end]].part)
+  }
+
+  @refit(shape, stale)
 }
 
-type Fitter { shape: read Shape, edge_costs: [Cost], job_size: Int }
+// Each edge has the cost of its last change, or else the one that it had before.
+pub spec fn is_applied(changes: [Change], before: [Cost], after: [Cost]) -> Bool {
+  after.size == before.size
+    and every i in 0..changes.size {
+      changes[i].edge < after.size
+        and (after[changes[i].edge] == changes[i].cost
+          or any j in i + 1..changes.size { changes[j].edge == changes[i].edge })
+    }
+    and every edge in 0..after.size {
+      after[edge] == before[edge] or any i in 0..changes.size { changes[i].edge == edge }
+    }
+}
 
-// A fitted block whose parent still needs the paths that it found across its boundary.
-data Handover { block: u32, front: Front }
+// A part that's been taken out of its metric to be fitted.
+data Job { part: u32, fitted: Fitted, has_new_summaries: Bool = false }
 
-// Fits the blocks from `first` up to `end`, which are the subtrees of some siblings. `slots` has
-// just their slots. Returns what the siblings hand to their parent.
-fn Fitter.fit_subtrees(
-  self,
-  first: Int,
-  end: Int,
-  edit slots: [Cost],
-  depth: Int,
-) -> List<Handover> {
-  tree = @shape.tree
-  base = tree.slots_before(first)
-  if slots.size <= @job_size or depth >= max_job_depth {
-    var handovers = List<Handover>()
-    for index in reverse first..end {
-      block = tree.blocks[index]
-      @fit_block(
-        u32(index),
-        edit slots[block.first_slot - base..block.end_slot() - base],
-        edit handovers,
-      )
+// Fits the stale parts, and those above them that they affect, from the lowest up.
+fn Metric.refit(edit self, shape: Shape, stale: [u32]) {
+  parts = shape.tree.parts.list
+  var waiting = List<List<u32>>()
+  for part in stale { wait(edit waiting, part, parts[part].height) }
+
+  var height = 0
+  while height < waiting.size {
+    var level = waiting[height].take()
+    level.sort()
+    level.dedup()
+
+    var jobs = level.map(part => Job { part, fitted: replace(edit @parts[part], Fitted {}) })
+    jobs.parallel_each((_, edit job) => {
+      before = job.fitted.summaries.take()
+      @fit_part(shape, job.part, edit job.fitted)
+      job.has_new_summaries = job.fitted.summaries != before
+    })
+
+    for job in take jobs {
+      if job.has_new_summaries and parts[job.part].parent is some(above) {
+        wait(edit waiting, above, parts[above].height)
+      }
+
+      @parts[job.part] = take job.fitted
     }
 
-    return handovers
+    height += 1
   }
-
-  if tree.blocks[first].subtree_end == end {
-    own = tree.blocks[first].end_slot() - base
-
-    // allow(may-not-terminate): the recursion stops at max_job_depth.
-    var handovers = @fit_subtrees(first + 1, end, edit slots[own..], depth + 1)
-    @fit_block(u32(first), edit slots[..own], edit handovers)
-    return handovers
-  }
-
-  starts = job_starts(tree, first, end, @job_size)
-  bounds = starts.map(start => tree.slots_before(start) - base)
-
-  // allow(slow-guard): checking the bounds is little work beside the jobs.
-  parts = parallel.map_parts(edit slots, bounds, (job, edit part) => {
-    // allow(may-not-terminate): the recursion stops at max_job_depth.
-    @fit_subtrees(starts[job], starts[job + 1], edit part, depth + 1)
-  })
-
-  var handovers = List<Handover>()
-  for part in take parts { handovers.append(part) }
-  handovers
 }
 
-// Divides siblings' subtrees into jobs, each of which is small or is one subtree. The list ends
-// with `end`.
-fn job_starts(tree: Tree, first: Int, end: Int, job_size: Int) -> List<Int> {
-  var starts: List<Int> = [first], start = first, sibling = first
-  while sibling < end {
-    next = tree.blocks[sibling].subtree_end
-    if sibling > start and tree.slots_before(next) - tree.slots_before(start) > job_size {
-      starts.push(sibling)
-      start = sibling
+fn wait(edit waiting: List<List<u32>>, part: u32, height: Int) {
+  waiting.grow_to(height + 1, [])
+  waiting[height].push(part)
+}
+
+// Fills a part's slots, and adds its summaries.
+fn Metric.fit_part(self, shape: Shape, part: u32, edit fitted: Fitted) {
+  tree = shape.tree
+  fitted.costs.grow_to(tree.parts.list[part].slot_count, 0)
+
+  // There's a front for each depth, which is opened when its block first needs it.
+  var fronts = List<Front>()
+  for step in tree.parts.steps.row(part) {
+    block = tree.blocks[step.block]
+    depth = Int(step.depth)
+    fronts.grow_to(depth + 1, Front.new())
+    if depth > 0 and block.parent is some(parent) { @open(edit fronts[depth - 1], shape, parent) }
+
+    positions = tree.positions_in_parent.row(step.block)
+    if block.part != part {
+      summary = @parts[block.part].summaries[step.summary_start..][..block.summary_size()]
+      fronts[depth - 1].absorb(summary[..summary.size / 2], summary[summary.size / 2..], positions)
+      continue
     }
 
-    sibling = next
+    @open(edit fronts[depth], shape, step.block)
+    fronts[depth].eliminate(block)
+    fronts[depth].copy_to(edit fitted.costs[block.first_slot..][..2 * block.arc_count()])
+    if depth > 0 {
+      fronts.edit_two(depth - 1, depth, (edit parent, edit child) => {
+        parent.absorb(child.up, child.down, positions)
+      })
+    } else {
+      fronts[depth].summarize(block, edit fitted.summaries)
+    }
   }
-
-  starts + [end]
 }
 
-// Fits one block's slots. It takes its children's handovers off the end of the list, and leaves its
-// own there.
-fn Fitter.fit_block(self, index: u32, edit slots: [Cost], edit handovers: List<Handover>) {
-  tree = @shape.tree
-  block = tree.blocks[index]
-  var front = Front(block)
+// Starts a block's front with its original edges, unless that's been done.
+fn Metric.open(self, edit front: Front, shape: Shape, index: u32) {
+  if front.block == index { return }
+  block = shape.tree.blocks[index]
+  front.reset(index, block)
   for position in Int(block.boundary_size)..Int(block.front_size) {
-    for placed in @shape.edges_above.row(block.member_at(position)) {
+    for placed in shape.edges_above.row(block.member_at(position)) {
       front.add_edge(block, placed.slot, @edge_costs[placed.edge])
     }
   }
-
-  while handovers.last() is some(child) and tree.blocks[child.block].parent == index {
-    front.absorb(child.front, tree.positions_in_parent.row(child.block))
-    handovers.pop()
-  }
-
-  front.eliminate(block)
-  front.copy_to(edit slots)
-  if block.boundary_size >= 2 { handovers.push(Handover { block: index, front }) }
 }

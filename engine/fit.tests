@@ -1,6 +1,11 @@
 import random
 import ./cases { any_costs, any_shape, plain_costs }
 import ./rows { neighbor_rows }
+import ./tree { Tree }
+
+fn Metric.cost(self, tree: Tree, from: u32, to: u32) -> Cost {
+  @costs(tree.blocks[tree.block_of[max(from, to)]])[tree.slot(from, to)]
+}
 
 test "each arc costs as much as the cheapest path below its ends" (seed: u32) {
   var rng = random.new(seed)
@@ -12,24 +17,32 @@ test "each arc costs as much as the cheapest path below its ends" (seed: u32) {
     expected = plain_costs(shape, metric.edge_costs, highest: node + 1)
     for position in 0..tree.position_of(lower, block) {
       upper = tree.node_at(position, block)
-      expect metric.arc_costs[tree.slot(lower, upper)] == expected[lower][upper]
-      expect metric.arc_costs[tree.slot(upper, lower)] == expected[upper][lower]
+      expect metric.cost(tree, lower, upper) == expected[lower][upper]
+      expect metric.cost(tree, upper, lower) == expected[upper][lower]
     }
   }
 }
 
-test "dividing the work into jobs doesn't change the result" (seed: u32) {
+test "changes give just what a fresh fit does" (seed: u32) {
   var rng = random.new(seed)
   shape = any_shape(edit rng)
-  edge_costs = any_costs(edit rng, shape.edges.size)
-  expect fit(shape, edge_costs, job_size: rng.below(40)) == fit(shape, edge_costs)
+  var edge_costs = any_costs(edit rng, shape.edges.size)
+  var metric = fit(shape, edge_costs)
+  for _ in 0..6 {
+    changes = any_costs(edit rng, min(edge_costs.size, 1 + rng.below(6)))
+      .map(cost => { Change { edge: u32(rng.below(edge_costs.size)), cost } })
+
+    for change in changes { edge_costs[change.edge] = change.cost }
+    metric.change(shape, changes)
+    expect metric == fit(shape, edge_costs)
+  }
 }
 
-test "a tree that's taller than jobs may be deep is fitted" {
+test "a tall tree is fitted, in one part or in many" {
   // A ring that's contracted in order is a tower of blocks.
-  count = 3 * max_job_depth
+  count = 192
   ends = List.filled_by(count, i => (u32(i), u32((i + 1) % count)))
-  shape = Shape(Tree(neighbor_rows(count, ends), List.filled_by(count, i => u32(i))), ends)
-  metric = fit(shape, List<Cost>.filled(count, 1), job_size: 0)
-  expect metric.arc_costs[shape.tree.slot(0, 1)] == count - 1
+  order = List.filled_by(count, i => u32(i))
+  shape = Shape(Tree(neighbor_rows(count, ends), order, part_work: each(0, 1_000_000)), ends)
+  expect fit(shape, List<Cost>.filled(count, 1)).cost(shape.tree, 0, 1) == count - 1
 }

@@ -6,11 +6,25 @@ import ./tree { Block, pair_count }
 
 // The matrix is kept as two triangles. Row p of each has the costs between position p and those
 // before it. So the members' rows come last, and are laid out as the block's slots are.
-pub type Front { up: List<Cost>, down: List<Cost> }
+pub type Front {
+  pub readonly block: u32? = none,
+  pub readonly up: List<Cost> = [],
+  pub readonly down: List<Cost> = [],
+}
 
-pub fn Front.new(block: Block) -> Front {
-  size = pair_count(block.front_size)
-  Front { up: List<Cost>.filled(size, impassable), down: List<Cost>.filled(size, impassable) }
+pub fn Front.new() -> Front { Front {} }
+
+pub fn Front.reset(edit self, index: u32, block: Block) {
+  @block = index
+  @up.clear()
+  @down.clear()
+  @up.grow_by(pair_count(block.front_size), impassable)
+  @down.grow_by(pair_count(block.front_size), impassable)
+}
+
+pub fn Front.summarize(self, block: Block, edit summaries: List<Cost>) {
+  summaries.extend(@up[..pair_count(block.boundary_size)])
+  summaries.extend(@down[..pair_count(block.boundary_size)])
 }
 
 // Offers the cost of an original edge to one of the block's slots.
@@ -27,13 +41,13 @@ pub fn Front.copy_to(self, edit slots: [Cost]) {
 }
 
 // Takes in the paths that a child found between the nodes of its boundary.
-pub fn Front.absorb(edit self, child: Front, positions: [u32]) {
+pub fn Front.absorb(edit self, up: [Cost], down: [Cost], positions: [u32]) {
   for row, position in positions {
     (from, to) = (pair_count(row), pair_count(position))
     for column in 0..row {
       at = to + positions[column]
-      @up[at] = min(@up[at], child.up[from + column])
-      @down[at] = min(@down[at], child.down[from + column])
+      @up[at] = min(@up[at], up[from + column])
+      @down[at] = min(@down[at], down[from + column])
     }
   }
 }

@@ -14,9 +14,9 @@ pub data Path { distance: Cost, edges: List<u32> }
 pub fn shortest_path(shape: Shape, metric: Metric, from: u32, to: u32) -> Path? {
   claim if result is some(path) { is_walk(path, shape.edges, metric.edge_costs, from, to) }
 
-  meeting = try meet(shape.tree, metric.arc_costs, from, to)
-  ascent = meeting.forward.trace_back(shape.tree, metric.arc_costs, meeting.node)
-  descent = meeting.backward.trace_back(shape.tree, metric.arc_costs, meeting.node)
+  meeting = try meet(shape.tree, metric, from, to)
+  ascent = meeting.forward.trace_back(shape.tree, metric, meeting.node)
+  descent = meeting.backward.trace_back(shape.tree, metric, meeting.node)
   nodes = ascent.reversed() + descent[1..]
   path = Path { distance: meeting.distance, edges: unpack(shape, metric, nodes) }
   if not is_walk(path, shape.edges, metric.edge_costs, from, to) {
@@ -28,22 +28,24 @@ pub fn shortest_path(shape: Shape, metric: Metric, from: u32, to: u32) -> Path? 
 
 // Returns the original edges that the arcs between these nodes stand for.
 fn unpack(shape: Shape, metric: Metric, nodes: [u32]) -> List<u32> {
-  costs = metric.arc_costs
   var edges = List<u32>(), pending = List<Arc>()
   for i in reverse 1..nodes.size {
     pending.push(shape.arc(Leg { from: nodes[i - 1], to: nodes[i] }))
   }
 
   while pending.pop() is some(arc) {
-    cost = costs[arc.slot]
+    cost = metric.costs(shape.tree.blocks[shape.tree.block_of[arc.leg.lower_end()]])[arc.slot]
     if shape.cheapest_edge(arc, metric.edge_costs) is some(edge)
         and metric.edge_costs[edge] == cost {
       edges.push(edge)
       continue
     }
 
-    found =
-      shape.find_detour(arc.leg, each => costs[each.first_slot] + costs[each.second_slot] == cost)
+    found = shape.find_detour(arc.leg, each => {
+      costs = metric.parts[each.part].costs
+      costs[each.first_slot] + costs[each.second_slot] == cost
+    })
+
     detour = found else panic("an arc's cost comes from an edge or a detour")
     pending.push(Arc { leg: Leg { ..arc.leg, from: detour.via }, slot: detour.second_slot })
     pending.push(Arc { leg: Leg { ..arc.leg, to: detour.via }, slot: detour.first_slot })

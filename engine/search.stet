@@ -5,6 +5,7 @@
 
 import cpu/simd512
 import ./costs { Cost, impassable, relax_row, relaxed }
+import ./fit { Metric }
 import ./tree { Direction, Tree }
 
 // A block that a search has reached. Its front's labels begin at `first_label`.
@@ -16,12 +17,12 @@ pub type Search { start: u32, direction: Direction, visits: List<Visit>, labels:
 // `node` is the top of a shortest path, and the lowest one if there's a tie.
 pub data Meeting { node: u32, distance: Cost, forward: Search, backward: Search }
 
-pub fn meet(tree: Tree, arc_costs: [Cost], from: u32, to: u32) -> Meeting? {
+pub fn meet(tree: Tree, metric: Metric, from: u32, to: u32) -> Meeting? {
   var forward = Search(tree, from, :up), backward = Search(tree, to, :down)
   while forward.block() != backward.block() {
     // The later block can't be an ancestor of the earlier one.
     edit lower = if forward.block() > backward.block() { forward } else { backward }
-    lower.relax(tree, arc_costs, limit: impassable - 1)
+    lower.relax(tree, metric, limit: impassable - 1)
     if not lower.climb(tree) { return none }
   }
 
@@ -32,8 +33,8 @@ pub fn meet(tree: Tree, arc_costs: [Cost], from: u32, to: u32) -> Meeting? {
     bound = min(min(distance, impassable - 1), least_sum(forward.front(), backward.front()))
     (least_forward, least_backward) = (least(forward.front()), least(backward.front()))
     if least_forward + least_backward > bound { break }
-    forward.relax(tree, arc_costs, limit: bound - least_backward)
-    backward.relax(tree, arc_costs, limit: bound - least_forward)
+    forward.relax(tree, metric, limit: bound - least_backward)
+    backward.relax(tree, metric, limit: bound - least_forward)
 
     block = tree.blocks[forward.block()]
     (ups, downs) = (forward.front(), backward.front())
@@ -60,10 +61,10 @@ fn Search.new(tree: Tree, start: u32, direction: Direction) -> Search {
 }
 
 // Searches all the way to the root, with nothing left out.
-pub fn Search.to_top(tree: Tree, arc_costs: [Cost], start: u32, direction: Direction) -> Search {
+pub fn Search.to_top(tree: Tree, metric: Metric, start: u32, direction: Direction) -> Search {
   var search = Search(tree, start, direction)
   loop {
-    search.relax(tree, arc_costs, limit: impassable - 1)
+    search.relax(tree, metric, limit: impassable - 1)
     if not search.climb(tree) { return search }
   }
 }
@@ -86,7 +87,7 @@ fn Search.block(self) -> u32 { @visit().block }
 fn Search.front(self) -> [Cost] { @labels[@visit().first_label..] }
 
 // Follows the arcs of the current block's members, apart from those whose labels are over `limit`.
-simd fn Search.relax(edit self, tree: Tree, arc_costs: [Cost], limit: Int) {
+simd fn Search.relax(edit self, tree: Tree, metric: Metric, limit: Int) {
   simd512.enable()
   block = tree.blocks[@block()]
   first_label = @visit().first_label
@@ -94,7 +95,7 @@ simd fn Search.relax(edit self, tree: Tree, arc_costs: [Cost], limit: Int) {
   for position in reverse Int(block.boundary_size)..Int(block.front_size) {
     label = front[position]
     if label > limit { continue }
-    row = arc_costs[block.row_start(position, @direction)..][..position]
+    row = metric.costs(block)[block.row_start(position, @direction)..][..position]
     relax_row(edit front[..position], label, row)
   }
 }
@@ -115,17 +116,17 @@ fn Search.climb(edit self, tree: Tree) -> Bool {
 
 // Returns the nodes between `top` and the search's start on a shortest path of arcs, with both of
 // those. Each is the lowest that could come next.
-pub fn Search.trace_back(self, tree: Tree, arc_costs: [Cost], top: u32) -> List<u32> {
+pub fn Search.trace_back(self, tree: Tree, metric: Metric, top: u32) -> List<u32> {
   var nodes: List<u32> = [top], node = top
   while node != @start {
-    node = @node_before(tree, arc_costs, node)
+    node = @node_before(tree, metric, node)
     nodes.push(node)
   }
 
   nodes
 }
 
-fn Search.node_before(self, tree: Tree, arc_costs: [Cost], node: u32) -> u32 {
+fn Search.node_before(self, tree: Tree, metric: Metric, node: u32) -> u32 {
   home = tree.block_of[node]
   home_visit = @visits.find_where(visit => visit.block == home) else panic("the node was reached")
   label = @labels[@visits[home_visit].first_label + tree.position_of(node, home)]
@@ -135,7 +136,8 @@ fn Search.node_before(self, tree: Tree, arc_costs: [Cost], node: u32) -> u32 {
     for position in reverse max(Int(block.boundary_size), column + 1)..Int(block.front_size) {
       before = @labels[visit.first_label + position]
       if before <= label
-          and before + arc_costs[block.row_start(position, @direction) + column] == label {
+          and before + metric.costs(block)[block.row_start(position, @direction) + column]
+            == label {
         return block.member_at(position)
       }
     }

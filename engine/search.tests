@@ -8,7 +8,7 @@ test "the searches meet at the plain distance, whatever the order" (seed: u32) {
   metric = fit(shape, any_costs(edit rng, shape.edges.size))
   for from, row in plain_costs(shape, metric.edge_costs) {
     for to, cost in row {
-      meeting = meet(shape.tree, metric.arc_costs, u32(from), u32(to))
+      meeting = meet(shape.tree, metric, u32(from), u32(to))
       expect meeting?.distance == if cost == impassable { none } else { some(cost) }
     }
   }

@@ -25,7 +25,7 @@ pub data PlacedEdge { edge: u32, slot: Size }
 data Place { block: u32, position: u32 }
 
 // A way from one end of an arc to the other, by two arcs that meet at a lower node.
-pub data Detour { via: u32, first_slot: Int, second_slot: Int }
+pub data Detour { via: u32, part: u32, first_slot: Int, second_slot: Int }
 
 // `ends` has the original graph's numbers, from which `tree` was made.
 pub fn Shape.new(take tree: Tree, ends: [(u32, u32)]) -> Shape {
@@ -91,6 +91,7 @@ fn find_in_block(block: Block, from: Int, to: Int, is_wanted: fn(Detour) -> Bool
   for position in reverse max(Int(block.boundary_size), max(from, to) + 1)..Int(block.front_size) {
     detour = Detour {
       via: block.member_at(position),
+      part: block.part,
       first_slot: block.row_start(position, :down) + from,
       second_slot: block.row_start(position, :up) + to,
     }

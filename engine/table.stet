@@ -7,6 +7,7 @@
 import parallel
 import ./costs { Cost, impassable, relaxed }
 import ./search { Search }
+import ./fit { Metric }
 import ./tree { Block, Direction, Tree }
 
 const lane_count = 16
@@ -16,18 +17,18 @@ type Lanes = [Cost; lane_count]
 // Returns a row for each source, with its distance to each target.
 pub fn distance_table(
   tree: Tree,
-  arc_costs: [Cost],
+  metric: Metric,
   sources: [u32],
   targets: [u32],
 ) -> List<List<Int?>> {
   if sources.size <= targets.size {
-    batches = sweep_all(tree, arc_costs, sources, targets, :up)
+    batches = sweep_all(tree, metric, sources, targets, :up)
     List.filled_by(
       sources.size,
       row => List.filled_by(targets.size, column => cell(batches, row, column)),
     )
   } else {
-    batches = sweep_all(tree, arc_costs, targets, sources, :down)
+    batches = sweep_all(tree, metric, targets, sources, :down)
     List.filled_by(
       sources.size,
       row => List.filled_by(targets.size, column => cell(batches, column, row)),
@@ -43,15 +44,15 @@ fn cell(batches: [List<Lanes>], start: Int, end: Int) -> Int? {
 // Returns the labels at each of `ends`, for each batch of `starts`. The searches go in `direction`.
 fn sweep_all(
   tree: Tree,
-  arc_costs: [Cost],
+  metric: Metric,
   starts: [u32],
   ends: [u32],
   direction: Direction,
 ) -> List<List<Lanes>> {
   plan = Plan(tree, ends)
   parallel.map(starts.chunks(lane_count).list(), batch => {
-    searches = batch.map(start => Search.to_top(tree, arc_costs, start, direction))
-    plan.sweep(tree, arc_costs, searches, direction.opposite())
+    searches = batch.map(start => Search.to_top(tree, metric, start, direction))
+    plan.sweep(tree, metric, searches, direction.opposite())
   })
 }
 
@@ -102,7 +103,7 @@ fn Plan.new(tree: Tree, nodes: [u32]) -> Plan {
 fn Plan.sweep(
   self,
   tree: Tree,
-  arc_costs: [Cost],
+  metric: Metric,
   take searches: List<Search>,
   direction: Direction,
 ) -> List<Lanes> {
@@ -126,7 +127,7 @@ fn Plan.sweep(
       searches[lane].descend()
     }
 
-    sweep_block(edit front, block, arc_costs, direction)
+    sweep_block(edit front, block, metric, direction)
     while @ends.get(next_end) is some(end) and tree.block_of[end.node] == step.block {
       found[end.index] = front[block.member_position(end.node)]
       next_end += 1
@@ -137,9 +138,9 @@ fn Plan.sweep(
 }
 
 // Finishes the members' labels from the top down. The boundary's are already final.
-simd fn sweep_block(edit front: [Lanes], block: Block, arc_costs: [Cost], direction: Direction) {
+simd fn sweep_block(edit front: [Lanes], block: Block, metric: Metric, direction: Direction) {
   for position in Int(block.boundary_size)..front.size {
-    row = arc_costs[block.row_start(position, direction)..][..position]
+    row = metric.costs(block)[block.row_start(position, direction)..][..position]
     var best = front[position]
     for above in 0..position {
       for lane in 0..lane_count {

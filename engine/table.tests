@@ -13,5 +13,5 @@ test "a table of any proportions has the plain distances, whatever the order" (s
     targets.map(to => if plain[from][to] == impassable { none } else { some(plain[from][to]) })
   })
 
-  expect distance_table(shape.tree, metric.arc_costs, sources, targets) == expected
+  expect distance_table(shape.tree, metric, sources, targets) == expected
 }

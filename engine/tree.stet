@@ -10,9 +10,11 @@
 //
 // The blocks form a forest, in which a block's boundary lies within its parent's front.
 
+import ./parts { Parts, divide, usual_part_work }
 import ./rows { Rows }
 
-// An arc has a weight for going up it and one for going down it, each in a *slot* of one long list.
+// An arc has a weight for going up it and one for going down it, each in a *slot* of its part's
+// list.
 pub type Direction = up | down
 
 pub fn Direction.opposite(self) -> Direction {
@@ -25,9 +27,8 @@ pub data Block {
   boundary_size: u32,
   front_size: u32,
   parent: u32?,
-  first_slot: Size,
-  // The block after its last descendant.
-  subtree_end: u32,
+  part: u32 = 0,
+  first_slot: Size = 0,
 }
 
 pub type Tree {
@@ -39,10 +40,11 @@ pub type Tree {
   pub readonly positions_in_parent: Rows<u32>,
   // The number that each node of the original graph was given.
   pub readonly numbers: List<u32>,
+  pub readonly parts: Parts,
 }
 
 // Contracts the nodes in the given order. Any order gives exact answers, and a good one few arcs.
-pub fn Tree.new(neighbors: Rows<u32>, order: [u32]) -> Tree {
+pub fn Tree.new(neighbors: Rows<u32>, order: [u32], part_work: Int = usual_part_work) -> Tree {
   require order.size == neighbors.count()
 
   groups = contract(neighbors, order)
@@ -52,6 +54,7 @@ pub fn Tree.new(neighbors: Rows<u32>, order: [u32]) -> Tree {
     boundaries: Rows<u32>.new(),
     positions_in_parent: Rows<u32>.new(),
     numbers: List.filled(order.size, u32(0)),
+    parts: Parts { list: [], steps: Rows.new() },
   }
 
   // A group's parent is the one that holds the lowest node of its boundary.
@@ -71,12 +74,7 @@ pub fn Tree.new(neighbors: Rows<u32>, order: [u32]) -> Tree {
     pending.extend(children_of.row(index))
   }
 
-  for index in reverse 0..tree.blocks.size {
-    block = tree.blocks[index]
-    edit parent = tree.blocks[block.parent else continue]
-    parent.subtree_end = max(parent.subtree_end, block.subtree_end)
-  }
-
+  tree.parts = divide(edit tree.blocks, part_work)
   tree
 }
 
@@ -99,8 +97,6 @@ fn Tree.add_block(edit self, members: [u32], boundary: [u32]) {
     boundary_size: u32(boundary.size),
     front_size: u32(boundary.size + members.size),
     parent,
-    first_slot: @slot_count(),
-    subtree_end: u32(@blocks.size + 1),
   })
 }
 
@@ -130,11 +126,7 @@ pub fn Block.member_position(self, member: u32) -> Int {
   Int(@boundary_size) + member - @first_member
 }
 
-pub fn Tree.slot_count(self) -> Size { @slots_before(@blocks.size) }
-
-pub fn Tree.slots_before(self, block: Int) -> Size {
-  if block == 0 { 0 } else { @blocks[block - 1].end_slot() }
-}
+pub fn Tree.arc_count(self) -> Size { @parts.list.sum(part => Int(part.slot_count)) / 2 }
 
 // Returns the slot for going from one node to another, which must be joined by an arc.
 pub fn Tree.slot(self, from: u32, to: u32) -> Int {
@@ -152,7 +144,10 @@ pub fn Block.row_start(self, position: Int, direction: Direction) -> Int {
 
 pub fn Block.arc_count(self) -> Int { pair_count(@front_size) - pair_count(@boundary_size) }
 
-pub fn Block.end_slot(self) -> Size { @first_slot + 2 * @arc_count() }
+// A block whose boundary is one node has nothing to tell its parent.
+pub fn Block.has_summary(self) -> Bool { @boundary_size >= 2 }
+
+pub fn Block.summary_size(self) -> Int { 2 * pair_count(@boundary_size) }
 
 // Returns the number of pairs among `count` things, which is where row `count` of a triangle
 // starts.
