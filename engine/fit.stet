@@ -5,15 +5,16 @@
 // ×. A block's front is a dense matrix, from which its members are eliminated. What's left covers
 // its boundary, and is handed to its parent.
 
+import cpu/simd512
 import ./costs { Cost }
-import ./front { Front }
+import ./front { Front, Pivots, Slots, by_edge }
 import ./shape { Shape }
 import ./tree { Block }
 
 pub data Metric { edge_costs: List<Cost>, parts: List<Fitted> }
 
 // A part's slots, and the summaries of its top blocks.
-pub data Fitted { costs: List<Cost> = [], summaries: List<Cost> = [] }
+pub data Fitted { arcs: Slots = Slots {}, summaries: Slots = Slots {} }
 
 pub data Change { edge: u32, cost: Cost }
 
@@ -26,8 +27,10 @@ pub fn fit(shape: Shape, take edge_costs: List<Cost>) -> Metric {
   metric
 }
 
-// Returns the slots of a block's part.
-pub fn Metric.costs(self, block: Block) -> [Cost] { @parts[block.part].costs }
+// Returns the costs in the slots of a block's part.
+pub fn Metric.costs(self, block: Block) -> [Cost] { @parts[block.part].arcs.costs }
+
+pub fn Metric.vias(self, block: Block) -> [u32] { @parts[block.part].arcs.vias }
 
 // Changes some edges' costs, and leaves the metric just as a fresh fit would.
 pub fn Metric.change(edit self, shape: Shape, changes: [Change]) {
@@ -73,7 +76,7 @@ fn Metric.refit(edit self, shape: Shape, stale: [u32]) {
 
     var jobs = level.map(part => Job { part, fitted: replace(edit @parts[part], Fitted {}) })
     jobs.parallel_each((_, edit job) => {
-      before = job.fitted.summaries.take()
+      before = replace(edit job.fitted.summaries, Slots {})
       @fit_part(shape, job.part, edit job.fitted)
       job.has_new_summaries = job.fitted.summaries != before
     })
@@ -96,46 +99,41 @@ fn wait(edit waiting: List<List<u32>>, part: u32, height: Int) {
 }
 
 // Fills a part's slots, and adds its summaries.
-fn Metric.fit_part(self, shape: Shape, part: u32, edit fitted: Fitted) {
+simd fn Metric.fit_part(self, shape: Shape, part: u32, edit fitted: Fitted) {
+  simd512.enable()
   tree = shape.tree
-  fitted.costs.grow_to(tree.parts.list[part].slot_count, 0)
+  fitted.arcs.grow_to(tree.parts.list[part].slot_count)
 
   // There's a front for each depth, which is opened when its block first needs it.
-  var fronts = List<Front>()
+  var fronts = List<Front>(), pivots: Pivots = []
   for step in tree.parts.steps.row(part) {
     block = tree.blocks[step.block]
     depth = Int(step.depth)
-    fronts.grow_to(depth + 1, Front.new())
-    if depth > 0 and block.parent is some(parent) { @open(edit fronts[depth - 1], shape, parent) }
-
-    positions = tree.positions_in_parent.row(step.block)
+    if fronts.size <= depth { fronts.grow_to(depth + 1, Front.new()) }
+    if depth > 0 { @open(edit fronts[depth - 1], shape, block.above) }
     if block.part != part {
-      summary = @parts[block.part].summaries[step.summary_start..][..block.summary_size()]
-      fronts[depth - 1].absorb(summary[..summary.size / 2], summary[summary.size / 2..], positions)
+      summaries = @parts[block.part].summaries
+      fronts[depth - 1].absorb(tree, block, summaries, step.summary_start, block.boundary_size)
       continue
     }
 
     @open(edit fronts[depth], shape, step.block)
-    fronts[depth].eliminate(block)
-    fronts[depth].copy_to(edit fitted.costs[block.first_slot..][..2 * block.arc_count()])
+    fronts[depth].eliminate(block, edit pivots)
+    fronts[depth].copy_arcs(block, edit fitted.arcs)
+    if not block.has_summary() { continue }
     if depth > 0 {
-      fronts.edit_two(depth - 1, depth, (edit parent, edit child) => {
-        parent.absorb(child.up, child.down, positions)
-      })
+      fronts[depth].hand_to(edit fronts[depth - 1], tree, block)
     } else {
-      fronts[depth].summarize(block, edit fitted.summaries)
+      fronts[depth].summarize(block, edit fitted.summaries, step.summary_start)
     }
   }
 }
 
 // Starts a block's front with its original edges, unless that's been done.
-fn Metric.open(self, edit front: Front, shape: Shape, index: u32) {
+inline fn Metric.open(self, edit front: Front, shape: Shape, index: u32) {
   if front.block == index { return }
-  block = shape.tree.blocks[index]
-  front.reset(index, block)
-  for position in Int(block.boundary_size)..Int(block.front_size) {
-    for placed in shape.edges_above.row(block.member_at(position)) {
-      front.add_edge(block, placed.slot, @edge_costs[placed.edge])
-    }
+  front.reset(index, shape.tree.blocks[index])
+  for placed in shape.block_edges.row(index) {
+    front.offer(placed.from, placed.to, @edge_costs[placed.edge], by_edge + placed.edge)
   }
 }

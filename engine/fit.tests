@@ -12,7 +12,8 @@ test "each arc costs as much as the cheapest path below its ends" (seed: u32) {
   shape = any_shape(edit rng)
   metric = fit(shape, any_costs(edit rng, shape.edges.size))
   tree = shape.tree
-  for node, block in tree.block_of {
+  for node, index in tree.block_of {
+    block = tree.blocks[index]
     lower = u32(node)
     expected = plain_costs(shape, metric.edge_costs, highest: node + 1)
     for position in 0..tree.position_of(lower, block) {

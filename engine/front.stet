@@ -1,102 +1,224 @@
-// The dense matrix of costs between the nodes of one block's front.
+// The square matrix of costs between the nodes of one block's front.
 
-import cpu/simd512
-import ./costs { Cost, impassable, relax_row, relaxed }
-import ./tree { Block, pair_count }
+import ./costs { Cost, impassable }
+import ./lanes {
+  Lane, Lanes, broadcast, copy_roughly, first_lanes, lane_count, load, padded, spread, store,
+}
+import ./tree { Block, Tree }
 
-// The matrix is kept as two triangles. Row p of each has the costs between position p and those
-// before it. So the members' rows come last, and are laid out as the block's slots are.
+// Says how a cost is reached: by an original edge, or by two arcs that meet at a lower node. It's
+// that node's number, or `by_edge` plus the edge's.
+pub type Via = u32
+
+pub const by_edge: u32 = 1 << 31
+
+// Two lists of the same size, each with `lane_count` spare items at its end.
+pub data Slots { costs: List<Cost> = [], vias: List<Via> = [] }
+
+pub fn Slots.grow_to(edit self, count: Size) {
+  @costs.grow_to(count + lane_count, impassable)
+  @vias.grow_to(count + lane_count, 0)
+}
+
+// The cost from position i to position j is at `i * stride + j`.
 pub type Front {
   pub readonly block: u32? = none,
-  pub readonly up: List<Cost> = [],
-  pub readonly down: List<Cost> = [],
+  stride: Size = 0,
+  pub readonly slots: Slots = Slots {},
 }
 
 pub fn Front.new() -> Front { Front {} }
 
-pub fn Front.reset(edit self, index: u32, block: Block) {
+pub inline fn Front.reset(edit self, index: u32, block: Block) {
   @block = index
-  @up.clear()
-  @down.clear()
-  @up.grow_by(pair_count(block.front_size), impassable)
-  @down.grow_by(pair_count(block.front_size), impassable)
-}
-
-pub fn Front.summarize(self, block: Block, edit summaries: List<Cost>) {
-  summaries.extend(@up[..pair_count(block.boundary_size)])
-  summaries.extend(@down[..pair_count(block.boundary_size)])
-}
-
-// Offers the cost of an original edge to one of the block's slots.
-pub fn Front.add_edge(edit self, block: Block, slot: Int, cost: Cost) {
-  at = slot - block.first_slot + pair_count(block.boundary_size)
-  edit best = if at < @up.size { @up[at] } else { @down[at - block.arc_count()] }
-  best = min(best, cost)
-}
-
-pub fn Front.copy_to(self, edit slots: [Cost]) {
-  arc_count = slots.size / 2
-  slots[..arc_count].copy_from(@up.last_items(arc_count))
-  slots[arc_count..].copy_from(@down.last_items(arc_count))
-}
-
-// Takes in the paths that a child found between the nodes of its boundary.
-pub fn Front.absorb(edit self, up: [Cost], down: [Cost], positions: [u32]) {
-  for row, position in positions {
-    (from, to) = (pair_count(row), pair_count(position))
-    for column in 0..row {
-      at = to + positions[column]
-      @up[at] = min(@up[at], up[from + column])
-      @down[at] = min(@down[at], down[from + column])
-    }
+  @stride = padded(block.front_size)
+  size = @stride * block.front_size
+  if @slots.costs.size < size + lane_count { @slots.grow_to(size) }
+  for at in 0..size by lane_count {
+    store(edit @slots.costs, at, [impassable; lane_count])
+    store(edit @slots.vias, at, [u32(0); lane_count])
   }
 }
 
-// The members are taken in panels, whose rows stay in the cache while all the others pass by.
-const panel_size = 16
+// A tie goes to the earlier offer, here and everywhere else in a front. paths.stet relies on that.
+pub inline fn Front.offer(edit self, from: u32, to: u32, cost: Cost, via: Via) {
+  at = @stride * from + to
+  best = @slots.costs[at]
+  @slots.vias[at] = if cost < best { via } else { @slots.vias[at] }
+  @slots.costs[at] = min(best, cost)
+}
 
-// Lets paths pass through each member in turn, from the lowest.
-pub simd fn Front.eliminate(edit self, block: Block) {
-  simd512.enable()
+// Takes in the paths that a child found between the nodes of its boundary. They're a square of
+// `slots`, which begins at `start` and has rows of `stride`.
+pub inline fn Front.absorb(
+  edit self,
+  tree: Tree,
+  child: Block,
+  slots: Slots,
+  start: Int,
+  stride: Int,
+) {
+  tree.each_piece(child, (skipped, piece) => {
+    var from = start + skipped
+    tree.each_position(child, (_, position) => {
+      at = @stride * position + piece.start
+      var best = Cells { costs: load(@slots.costs, at), vias: load(@slots.vias, at) }
+      best.offer(
+        spread(load(slots.costs, from), piece.mask, impassable),
+        spread(load(slots.vias, from), piece.mask, 0),
+      )
+      store(edit @slots.costs, at, best.costs)
+      store(edit @slots.vias, at, best.vias)
+      from += stride
+    })
+  })
+}
+
+pub inline fn Front.hand_to(self, edit parent: Front, tree: Tree, block: Block) {
+  parent.absorb(tree, block, @slots, 0, @stride)
+}
+
+// Writes the members' arcs to their slots. It may overwrite some later ones.
+pub inline fn Front.copy_arcs(self, block: Block, edit arcs: Slots) {
+  var at = Int(block.first_slot)
+  for member in Int(block.boundary_size)..Int(block.front_size) {
+    copy_roughly(edit arcs.costs, at, @slots.costs, @stride * member, member)
+    copy_roughly(edit arcs.vias, at, @slots.vias, @stride * member, member)
+    at += member
+  }
+
+  for member in Int(block.boundary_size)..Int(block.front_size) {
+    for above in 0..member {
+      arcs.costs[at + above] = @slots.costs[@stride * above + member]
+      arcs.vias[at + above] = @slots.vias[@stride * above + member]
+    }
+
+    at += member
+  }
+}
+
+// Writes the square of costs within the boundary, from `start` on.
+pub inline fn Front.summarize(self, block: Block, edit summaries: Slots, start: Int) {
+  size = Int(block.boundary_size)
+  summaries.grow_to(start + size * size)
+  for row in 0..size {
+    at = start + row * size
+    copy_roughly(edit summaries.costs, at, @slots.costs, @stride * row, size)
+    copy_roughly(edit summaries.vias, at, @slots.vias, @stride * row, size)
+
+    // A change to what no path uses mustn't look like a new summary.
+    (summaries.costs[at + row], summaries.vias[at + row]) = (impassable, 0)
+  }
+
+  store(edit summaries.costs, start + size * size, [impassable; lane_count])
+  store(edit summaries.vias, start + size * size, [u32(0); lane_count])
+}
+
+// The members whose columns are in one vector. They are its lanes from `low` up to `high`.
+data Panel { start: Size, low: Lane, high: Int where 0 <= it <= lane_count, first_via: u32 }
+
+// A panel's finished rows, with a square of them for each vector of columns.
+pub type Pivots = List<Lanes<Lanes<Cost>>>
+
+// Lets paths pass through each member in turn, from the lowest. The members are taken in panels,
+// whose rows stay in the cache while all the others pass by.
+pub inline fn Front.eliminate(edit self, block: Block, edit pivots: Pivots) {
+  if pivots.size < @stride / lane_count {
+    pivots.grow_to(@stride / lane_count, [[impassable; lane_count]; lane_count])
+  }
+
   var end = Int(block.front_size)
   while end > block.boundary_size {
-    start = max(end - panel_size, block.boundary_size)
-    for row in reverse 1..end - 1 {
-      pivots_start = max(start, row + 1)
-      relax_through(edit @up, @down, row, pivots_start, end)
-      relax_through(edit @down, @up, row, pivots_start, end)
+    start = (end - 1) & ~(lane_count - 1)
+    first = max(start, block.boundary_size)
+    first_via = block.first_member +% u32(start) -% block.boundary_size
+    panel = Panel { start, low: first - start, high: end - start, first_via }
+    for lane in reverse panel.low..panel.high {
+      row = start + lane
+      if row + 1 < end {
+        @relax_rows<1>(row, Panel { ..panel, low: lane + 1 }, pivots)
+      }
+
+      for column in 0..start by lane_count {
+        pivots[column / lane_count][lane] = load(@slots.costs, @stride * row + column)
+      }
+
+      own = load(@slots.costs, @stride * row + start)
+      pivots[start / lane_count][lane] = first_lanes(own, lane, impassable)
     }
 
-    end = start
+    for row in 0..first - 3 by 4 { @relax_rows<4>(row, panel, pivots) }
+    for row in first & ~3..first { @relax_rows<1>(row, panel, pivots) }
+    end = first
   }
 }
 
-// Offers a row of one triangle the paths through the positions from `start` up to `end`, whose own
-// rows are final. Each path's other half is in the opposite triangle.
-inline fn relax_through(edit costs: [Cost], opposite: [Cost], row: Int, start: Int, end: Int) {
-  split = pair_count(start)
-  costs.edit_split(split, (edit above, edit pivot_rows) => {
-    edit best = above[pair_count(row)..][..row]
-    var pivot = start, at = 0
-    while pivot + 4 <= end {
-      // Taking four pivots at once saves three loads and stores of `best`.
-      (at_b, at_c, at_d) = (at + pivot, at + 2 * pivot + 1, at + 3 * pivot + 3)
-      (a, to_a) = (pivot_rows[at..][..row], opposite[split + at + row])
-      (b, to_b) = (pivot_rows[at_b..][..row], opposite[split + at_b + row])
-      (c, to_c) = (pivot_rows[at_c..][..row], opposite[split + at_c + row])
-      (d, to_d) = (pivot_rows[at_d..][..row], opposite[split + at_d + row])
-      for i in 0..row {
-        cost = relaxed(relaxed(best[i], to_a, a[i]), to_b, b[i])
-        best[i] = relaxed(relaxed(cost, to_c, c[i]), to_d, d[i])
+// Offers `n` rows the paths through a panel's members.
+inline fn Front.relax_rows<n>(edit self, first_row: Int, panel: Panel, pivots: Pivots) {
+  // The costs of getting to the members are in the panel's own columns, so those come first.
+  own = @stride * first_row + panel.start
+  var rows = @load_rows<n>(own)
+  corner = pivots[panel.start / lane_count][..]
+  for lane in reverse panel.low..panel.high {
+    for r in 0..n {
+      rows[r].offer_sums(broadcast(rows[r].costs, lane), corner[lane], panel.first_via +% u32(lane))
+    }
+  }
+
+  @store_rows(own, rows)
+  if panel.start == 0 { return }
+
+  var to_members: [Lanes<Cost>; n] = [[impassable; lane_count]; n]
+  for r in 0..n { to_members[r] = rows[r].costs }
+  for column in 0..panel.start by lane_count {
+    at = @stride * first_row + column
+    var others = @load_rows<n>(at)
+    square = pivots[column / lane_count][..]
+    for lane in reverse panel.low..panel.high {
+      for r in 0..n {
+        others[r].offer_sums(
+          [to_members[r][lane]; lane_count],
+          square[lane],
+          panel.first_via +% u32(lane),
+        )
       }
-
-      at += 4 * pivot + 6
-      pivot += 4
     }
 
-    for single in pivot..end {
-      relax_row(edit best, opposite[split + at + row], pivot_rows[at..][..row])
-      at += single
-    }
-  })
+    @store_rows(at, others)
+  }
+}
+
+inline fn Front.load_rows<n>(self, at: Int) -> [Cells; n] {
+  var rows = [Cells { costs: [impassable; lane_count], vias: [0; lane_count] }; n]
+  for r in 0..n {
+    rows[r].costs = load(@slots.costs, at + r * @stride)
+    rows[r].vias = load(@slots.vias, at + r * @stride)
+  }
+
+  rows
+}
+
+inline fn Front.store_rows<n>(edit self, at: Int, rows: [Cells; n]) {
+  for r in 0..n {
+    store(edit @slots.costs, at + r * @stride, rows[r].costs)
+    store(edit @slots.vias, at + r * @stride, rows[r].vias)
+  }
+}
+
+// One vector of a row.
+data Cells { costs: Lanes<Cost>, vias: Lanes<Via> }
+
+inline fn Cells.offer(edit self, costs: Lanes<Cost>, vias: Lanes<Via>) {
+  for k in 0..lane_count {
+    @vias[k] = if costs[k] < @costs[k] { vias[k] } else { @vias[k] }
+    @costs[k] = min(@costs[k], costs[k])
+  }
+}
+
+inline fn Cells.offer_sums(edit self, firsts: Lanes<Cost>, seconds: Lanes<Cost>, via: Via) {
+  for k in 0..lane_count {
+    sum = firsts[k] + seconds[k]
+    @vias[k] = if sum < @costs[k] { via } else { @vias[k] }
+    @costs[k] = min(@costs[k], sum)
+  }
 }

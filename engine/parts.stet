@@ -31,7 +31,7 @@ pub fn divide(edit blocks: [Block], part_work: Int) -> Parts {
   var list = List<Part>(), depths = List.filled(blocks.size, u32(0))
   var last_top: Int? = none, last_part_work = 0
   for index in 0..blocks.size {
-    parent = blocks[index].parent
+    parent = blocks[index].parent()
     if top_work[index] == 0 and parent is some(above) {
       blocks[index].part = blocks[above].part
       depths[index] = depths[above] + 1
@@ -39,7 +39,9 @@ pub fn divide(edit blocks: [Block], part_work: Int) -> Parts {
     }
 
     last_part_work += top_work[index]
-    if not (last_top is some(top) and blocks[top].parent == parent and last_part_work < part_work) {
+    if not (last_top is some(top)
+        and blocks[top].parent() == parent
+        and last_part_work < part_work) {
       list.push(Part { parent: parent.map(above => blocks[above].part), height: 0, slot_count: 0 })
       last_part_work = top_work[index]
     }
@@ -57,7 +59,7 @@ pub fn divide(edit blocks: [Block], part_work: Int) -> Parts {
   var steps = List<(u32, Step)>(), summary_sizes = List<Size>.filled(list.size, 0)
   for index in reverse 0..blocks.size {
     block = copy blocks[index]
-    blocks[index].first_slot = list[block.part].slot_count
+    blocks[index].first_slot = u32(list[block.part].slot_count)
     list[block.part].slot_count += 2 * block.arc_count()
 
     step = Step {
@@ -67,7 +69,7 @@ pub fn divide(edit blocks: [Block], part_work: Int) -> Parts {
     }
 
     steps.push((block.part, step))
-    if step.depth == 0 and block.has_summary() and block.parent is some(above) {
+    if step.depth == 0 and block.has_summary() and block.parent() is some(above) {
       summary_sizes[block.part] += block.summary_size()
       steps.push((blocks[above].part, Step { ..step, depth: depths[above] + 1 }))
     }
@@ -82,7 +84,7 @@ fn choose_tops(blocks: [Block], part_work: Int) -> List<Int> {
   var work = List.filled(blocks.size, 0)
   for index, block in reverse blocks {
     work[index] += work_of(block)
-    parent = block.parent else continue
+    parent = block.parent() else continue
 
     // A hub may have very many small children, which mustn't all stay with it.
     is_crowded = work[parent] / 4 > enough_work(blocks[parent], part_work)
@@ -95,12 +97,13 @@ fn choose_tops(blocks: [Block], part_work: Int) -> List<Int> {
 }
 
 fn enough_work(block: Block, part_work: Int) -> Int {
-  part_work + work_per_summary_entry * min(block.summary_size(), max_work)
+  part_work + work_per_summary_entry * min(block.summary_size(), max_entries)
 }
 
-// Estimates stop here, so that their sums can't overflow. No such block could be fitted.
-const max_work = 1 << 28
+// Estimates are capped so that their sums can't overflow. It also keeps what hangs from a top block
+// small enough for the slots before that block's own to be counted in 32 bits.
+const max_entries = 1 << 24
 
 fn work_of(block: Block) -> Int {
-  100 + min(block.arc_count(), max_work) * (6 + Int(block.front_size) / 8)
+  100 + min(block.arc_count(), 8 * max_entries) * (6 + Int(block.front_size) / 8)
 }

@@ -8,7 +8,7 @@ test "a block is in its parent's part, or in a lower one that hangs from it" (se
   tree = any_shape(edit rng).tree
   for block in tree.blocks {
     part = tree.parts.list[block.part]
-    above = tree.blocks[block.parent else continue].part
+    above = tree.blocks[block.parent() else continue].part
     expect above == block.part
       or (part.parent == above and part.height < tree.parts.list[above].height)
   }

@@ -4,10 +4,13 @@
 // around a cycle of zero weight: if two parts of it shared a node, cutting the cycle out would give
 // a path as short whose top is lower. Other choices can make a path exponentially long.
 
+import cpu/simd512
 import ./costs { Cost, impassable }
 import ./fit { Metric }
+import ./front { by_edge }
 import ./search { meet }
-import ./shape { Arc, Leg, Shape }
+import ./shape { Leg, Shape }
+import ./tree { Tree }
 
 pub data Path { distance: Cost, edges: List<u32> }
 
@@ -18,7 +21,7 @@ pub fn shortest_path(shape: Shape, metric: Metric, from: u32, to: u32) -> Path? 
   ascent = meeting.forward.trace_back(shape.tree, metric, meeting.node)
   descent = meeting.backward.trace_back(shape.tree, metric, meeting.node)
   nodes = ascent.reversed() + descent[1..]
-  path = Path { distance: meeting.distance, edges: unpack(shape, metric, nodes) }
+  path = Path { distance: meeting.distance, edges: unpack(shape.tree, metric, nodes) }
   if not is_walk(path, shape.edges, metric.edge_costs, from, to) {
     panic("an unpacked path is a walk of open edges that add up to its distance")
   }
@@ -26,32 +29,72 @@ pub fn shortest_path(shape: Shape, metric: Metric, from: u32, to: u32) -> Path? 
   path
 }
 
+// A stretch of a path, which is in a linked list of them.
+data Stretch { from: u32, to: u32, via: u32, next: u32 }
+
+// A stretch that's being split in two, at a member of `block`.
+data Split { stretch: u32, block: u32 = 0, first_slot: Int = 0, second_slot: Int = 0 }
+
 // Returns the original edges that the arcs between these nodes stand for.
-fn unpack(shape: Shape, metric: Metric, nodes: [u32]) -> List<u32> {
-  var edges = List<u32>(), pending = List<Arc>()
-  for i in reverse 1..nodes.size {
-    pending.push(shape.arc(Leg { from: nodes[i - 1], to: nodes[i] }))
+//
+// Nearly every read here misses the cache. So the stretches are split in rounds, and each step of a
+// round asks for what the next will need, for all of them at once.
+simd fn unpack(tree: Tree, metric: Metric, nodes: [u32]) -> List<u32> {
+  simd512.enable()
+  var stretches = List<Stretch>(), splits = List<Split>(), later = List<Split>()
+  for i in 1..nodes.size {
+    (from, to) = (nodes[i - 1], nodes[i])
+    via = metric.vias(tree.blocks[tree.block_of[max(from, to)]])[tree.slot(from, to)]
+    if via < by_edge { splits.push(Split { stretch: u32(i - 1) }) }
+    stretches.push(Stretch { from, to, via, next: u32(i) })
   }
 
-  while pending.pop() is some(arc) {
-    cost = metric.costs(shape.tree.blocks[shape.tree.block_of[arc.leg.lower_end()]])[arc.slot]
-    if shape.cheapest_edge(arc, metric.edge_costs) is some(edge)
-        and metric.edge_costs[edge] == cost {
-      edges.push(edge)
-      continue
+  while not splits.is_empty() {
+    for edit split in splits {
+      split.block = tree.block_of[stretches[split.stretch].via]
+      tree.blocks.prefetch(split.block)
     }
 
-    found = shape.find_detour(arc.leg, each => {
-      costs = metric.parts[each.part].costs
-      costs[each.first_slot] + costs[each.second_slot] == cost
-    })
+    for split in splits {
+      tree.prefetch_boundary(tree.blocks[split.block])
+      metric.parts.prefetch(tree.blocks[split.block].part)
+    }
 
-    detour = found else panic("an arc's cost comes from an edge or a detour")
-    pending.push(Arc { leg: Leg { ..arc.leg, from: detour.via }, slot: detour.second_slot })
-    pending.push(Arc { leg: Leg { ..arc.leg, to: detour.via }, slot: detour.first_slot })
+    for edit split in splits {
+      (stretch, block) = (stretches[split.stretch], tree.blocks[split.block])
+      member = block.member_position(stretch.via)
+      split.first_slot = block.row_start(member, :down) + tree.position_of(stretch.from, block)
+      split.second_slot = block.row_start(member, :up) + tree.position_of(stretch.to, block)
+      metric.vias(block).prefetch(split.first_slot)
+      metric.vias(block).prefetch(split.second_slot)
+    }
+
+    later.grow_to(2 * splits.size, Split { stretch: 0 })
+    var count = 0
+    for split in splits {
+      whole = copy stretches[split.stretch]
+      vias = metric.vias(tree.blocks[split.block])
+      (first, second) = (vias[split.first_slot], vias[split.second_slot])
+      added = u32(stretches.size)
+      stretches[split.stretch] = Stretch { ..whole, to: whole.via, via: first, next: added }
+      stretches.push(Stretch { ..whole, from: whole.via, via: second })
+      for (stretch, via) in [(split.stretch, first), (added, second)] {
+        later[count].stretch = stretch
+        count += Int(via < by_edge)
+        tree.block_of.prefetch(if via < by_edge { via } else { 0 })
+      }
+    }
+
+    later.truncate(count)
+    swap(edit splits, edit later)
   }
 
-  edges
+  var at: u32 = 0
+  List.filled_by(stretches.size, _ => {
+    edge = stretches[at].via - by_edge
+    at = stretches[at].next
+    edge
+  })
 }
 
 // Says whether a path's edges are open, lead from `from` to `to`, and add up to its distance.

@@ -103,12 +103,12 @@ simd fn Search.relax(edit self, tree: Tree, metric: Metric, limit: Int) {
 // Carries the boundary's labels into the parent's front. Returns false at a root.
 fn Search.climb(edit self, tree: Tree) -> Bool {
   child = @visit()
-  parent = tree.blocks[child.block].parent else return false
+  parent = tree.blocks[child.block].parent() else return false
   first_label = @labels.size
   @labels.grow_by(tree.blocks[parent].front_size, impassable)
-  for index, position in tree.positions_in_parent.row(child.block) {
+  tree.each_position(tree.blocks[child.block], (index, position) => {
     @labels[first_label + position] = @labels[child.first_label + index]
-  }
+  })
 
   @visits.push(Visit { block: parent, first_label })
   true
@@ -129,10 +129,10 @@ pub fn Search.trace_back(self, tree: Tree, metric: Metric, top: u32) -> List<u32
 fn Search.node_before(self, tree: Tree, metric: Metric, node: u32) -> u32 {
   home = tree.block_of[node]
   home_visit = @visits.find_where(visit => visit.block == home) else panic("the node was reached")
-  label = @labels[@visits[home_visit].first_label + tree.position_of(node, home)]
+  label = @labels[@visits[home_visit].first_label + tree.position_of(node, tree.blocks[home])]
   for visit in @visits[..home_visit + 1] {
-    column = tree.find_position(node, visit.block) else continue
     block = tree.blocks[visit.block]
+    column = tree.find_position(node, block) else continue
     for position in reverse max(Int(block.boundary_size), column + 1)..Int(block.front_size) {
       before = @labels[visit.first_label + position]
       if before <= label

@@ -6,11 +6,10 @@
 
 import parallel
 import ./costs { Cost, impassable, relaxed }
+import ./lanes { lane_count }
 import ./search { Search }
 import ./fit { Metric }
 import ./tree { Block, Direction, Tree }
-
-const lane_count = 16
 
 type Lanes = [Cost; lane_count]
 
@@ -77,7 +76,7 @@ fn Plan.new(tree: Tree, nodes: [u32]) -> Plan {
     while next is some(block)
         and (plan.steps.is_empty() or block > plan.steps[plan.steps.size - 1].block) {
       missing.push(block)
-      next = tree.blocks[block].parent
+      next = tree.blocks[block].parent()
     }
 
     while path.last() is some(step) and step.block != next { path.pop() }
@@ -112,9 +111,9 @@ fn Plan.sweep(
   var next_end = 0
   for step in @steps {
     block = tree.blocks[step.block]
-    for index, position in tree.positions_in_parent.row(step.block) {
+    tree.each_position(block, (index, position) => {
       stack[step.base + index] = stack[step.parent_base + position]
-    }
+    })
 
     edit front = stack[step.base..][..block.front_size]
     front[block.boundary_size..].fill(unreached)

@@ -10,6 +10,7 @@
 //
 // The blocks form a forest, in which a block's boundary lies within its parent's front.
 
+import ./lanes { lane_count, load }
 import ./parts { Parts, divide, usual_part_work }
 import ./rows { Rows }
 
@@ -26,18 +27,23 @@ pub data Block {
   first_member: u32,
   boundary_size: u32,
   front_size: u32,
-  parent: u32?,
+  // A block with no boundary is a root, and then this means nothing.
+  above: u32,
   part: u32 = 0,
-  first_slot: Size = 0,
+  first_slot: u32 = 0,
+  first_detail: Size,
 }
+
+// Some of a boundary's nodes, which are in one vector of the parent's front. That begins at the
+// position `start`, and `mask` has a bit for each of its lanes.
+pub data Piece { start: u32, mask: u16 }
 
 pub type Tree {
   // Parents come before their children, and each subtree is one run of blocks.
   pub readonly blocks: List<Block>,
   pub readonly block_of: List<u32>,
-  // Each block's boundary, in ascending order, and where those nodes are in its parent's front.
-  pub readonly boundaries: Rows<u32>,
-  pub readonly positions_in_parent: Rows<u32>,
+  // Each block's boundary in ascending order, followed by two numbers for each of its pieces.
+  details: List<u32>,
   // The number that each node of the original graph was given.
   pub readonly numbers: List<u32>,
   pub readonly parts: Parts,
@@ -51,8 +57,7 @@ pub fn Tree.new(neighbors: Rows<u32>, order: [u32], part_work: Int = usual_part_
   var tree = Tree {
     blocks: [],
     block_of: [],
-    boundaries: Rows<u32>.new(),
-    positions_in_parent: Rows<u32>.new(),
+    details: [],
     numbers: List.filled(order.size, u32(0)),
     parts: Parts { list: [], steps: Rows.new() },
   }
@@ -74,18 +79,23 @@ pub fn Tree.new(neighbors: Rows<u32>, order: [u32], part_work: Int = usual_part_
     pending.extend(children_of.row(index))
   }
 
+  tree.details.grow_by(lane_count, 0)
   tree.parts = divide(edit tree.blocks, part_work)
   tree
 }
 
 fn Tree.add_block(edit self, members: [u32], boundary: [u32]) {
-  parent = boundary.last().map(lowest => @block_of[lowest])
-  if parent is some(above) {
-    for node in boundary { @positions_in_parent.push(u32(@position_of(node, above))) }
+  first_detail = @details.size
+  @details.extend(boundary)
+  above = if boundary.last() is some(lowest) { @block_of[lowest] } else { 0 }
+  var last_start = -1
+  for node in boundary {
+    position = @position_of(node, @blocks[above])
+    start = position & ~(lane_count - 1)
+    if start != replace(edit last_start, start) { @details.extend([u32(start), 0]) }
+    @details[@details.size - 1] |= u32(1) << (position - start)
   }
 
-  @positions_in_parent.end_row()
-  @boundaries.add_row(boundary)
   first_member = u32(@block_of.size)
   for node in reverse members {
     @numbers[node] = u32(@block_of.size)
@@ -96,26 +106,73 @@ fn Tree.add_block(edit self, members: [u32], boundary: [u32]) {
     first_member,
     boundary_size: u32(boundary.size),
     front_size: u32(boundary.size + members.size),
-    parent,
+    above,
+    first_detail,
+  })
+}
+
+pub fn Block.parent(self) -> u32? {
+  if @boundary_size == 0 { none } else { @above }
+}
+
+pub fn Tree.boundary(self, block: Block) -> [u32] {
+  @details[block.first_detail..][..block.boundary_size]
+}
+
+pub inline fn Tree.prefetch_boundary(self, block: Block) { @details.prefetch(block.first_detail) }
+
+// Visits each piece of a block's boundary, with how many of its nodes come before that piece.
+pub inline fn Tree.each_piece(self, block: Block, visit: fn(Int, Piece)) {
+  var at = block.first_detail + block.boundary_size, skipped = 0
+  while skipped < block.boundary_size {
+    piece = Piece { start: @details[at], mask: u16.wrap(@details[at + 1]) }
+    visit(skipped, piece)
+    skipped += piece.mask.count_ones()
+    at += 2
+  }
+}
+
+// Visits each node of a block's boundary, with its position there and in the parent's front.
+pub inline fn Tree.each_position(self, block: Block, visit: fn(Int, Int)) {
+  @each_piece(block, (skipped, piece) => {
+    var rest = piece.mask
+    for index in skipped..skipped + piece.mask.count_ones() {
+      visit(index, Int(piece.start) + rest.trailing_zeros())
+      rest &= rest -% 1
+    }
   })
 }
 
 // Returns where a node is in a block's front, or none if it isn't there.
-pub fn Tree.find_position(self, node: u32, block: u32) -> Int? {
-  if @block_of[node] == block { return @blocks[block].member_position(node) }
-
-  boundary = @boundaries.row(block)
-  position = boundary.partition_point(other => other < node)
-  if boundary.get(position) == node { position } else { none }
+pub fn Tree.find_position(self, node: u32, block: Block) -> Int? {
+  position = @position_of(node, block)
+  if position < block.front_size and @node_at(position, block) == node { position } else { none }
 }
 
-pub fn Tree.position_of(self, node: u32, block: u32) -> Int {
-  @find_position(node, block) else panic("the node is in the block's front")
+// The node has to be in the block's front.
+pub inline fn Tree.position_of(self, node: u32, block: Block) -> Int {
+  var smaller = 0
+  if block.boundary_size <= lane_count and block.first_detail <= @details.size - lane_count {
+    nodes = load(@details, block.first_detail)
+    var bits: u32 = 0
+    for k in 0..lane_count {
+      bits |= if nodes[k] < node { u32(1) << k } else { 0 }
+    }
+
+    smaller = (bits & ((u32(1) << block.boundary_size) - 1)).count_ones()
+  } else {
+    smaller = @boundary(block).partition_point(other => other < node)
+  }
+
+  smaller + max(Int(node) - block.first_member, 0)
 }
 
-pub fn Tree.node_at(self, position: Int, block: u32) -> u32 {
-  boundary = @boundaries.row(block)
-  if position < boundary.size { boundary[position] } else { @blocks[block].member_at(position) }
+pub fn Tree.node_at(self, position: Int, block: Block) -> u32 {
+  if position < block.boundary_size {
+    @boundary(block)[position]
+  } else {
+    block.member_at(position)
+  }
 }
 
 pub fn Block.member_at(self, position: Int) -> u32 {
@@ -133,13 +190,13 @@ pub fn Tree.slot(self, from: u32, to: u32) -> Int {
   (lower, upper) = (max(from, to), min(from, to))
   block = @blocks[@block_of[lower]]
   direction: Direction = if from == lower { :up } else { :down }
-  block.row_start(block.member_position(lower), direction) + @position_of(upper, @block_of[lower])
+  block.row_start(block.member_position(lower), direction) + @position_of(upper, block)
 }
 
 // Returns the slot of the arc from a member to position 0. Its other arcs follow in order.
 pub fn Block.row_start(self, position: Int, direction: Direction) -> Int {
   skipped = if direction is :up { 0 } else { @arc_count() }
-  @first_slot + skipped + pair_count(position) - pair_count(@boundary_size)
+  Int(@first_slot) + skipped + pair_count(position) - pair_count(@boundary_size)
 }
 
 pub fn Block.arc_count(self) -> Int { pair_count(@front_size) - pair_count(@boundary_size) }
@@ -147,7 +204,7 @@ pub fn Block.arc_count(self) -> Int { pair_count(@front_size) - pair_count(@boun
 // A block whose boundary is one node has nothing to tell its parent.
 pub fn Block.has_summary(self) -> Bool { @boundary_size >= 2 }
 
-pub fn Block.summary_size(self) -> Int { 2 * pair_count(@boundary_size) }
+pub fn Block.summary_size(self) -> Int { Int(@boundary_size) * @boundary_size }
 
 // Returns the number of pairs among `count` things, which is where row `count` of a triangle
 // starts.

@@ -18,11 +18,9 @@ fn plain_arcs(edges: [(u32, u32)], order: [u32]) -> Set<(u32, u32)> {
 
 fn Tree.arcs(self) -> List<(u32, u32)> {
   var arcs = List<(u32, u32)>()
-  for index, block in @blocks {
+  for block in @blocks {
     for lower in Int(block.boundary_size)..Int(block.front_size) {
-      for upper in 0..lower {
-        arcs.push((@node_at(upper, u32(index)), @node_at(lower, u32(index))))
-      }
+      for upper in 0..lower { arcs.push((@node_at(upper, block), @node_at(lower, block))) }
     }
   }
 

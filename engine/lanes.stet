@@ -1,0 +1,70 @@
+// Short arrays that the compiler keeps in vector registers.
+
+pub const lane_count = 16
+
+pub type Lanes<T> = [T; lane_count]
+
+pub type Lane = Int where 0 <= it < lane_count
+
+// Returns how many lanes it takes to hold `count` items in whole vectors.
+pub inline fn padded(count: Size) -> Int { (count + lane_count - 1) & ~(lane_count - 1) }
+
+// A list that's read this way has `lane_count` spare items at its end.
+pub inline fn load<T: Plain>(items: [T], at: Int) -> Lanes<T> {
+  require 0 <= at <= items.size - lane_count
+
+  var lanes = [items[at]; lane_count]
+  for k in 0..lane_count { lanes[k] = items[at + k] }
+  lanes
+}
+
+pub inline fn store<T: Plain>(edit items: [T], at: Int, lanes: Lanes<T>) {
+  require 0 <= at <= items.size - lane_count
+
+  for k in 0..lane_count { items[at + k] = lanes[k] }
+}
+
+// Copies whole vectors, so it may also overwrite the items just after the `count`.
+pub inline fn copy_roughly<T: Plain>(
+  edit to: [T],
+  to_start: Int,
+  from: [T],
+  from_start: Int,
+  count: Int,
+) {
+  for at in 0..count by lane_count { store(edit to, to_start + at, load(from, from_start + at)) }
+}
+
+// Keeps the first `count` lanes, and puts `other` in the rest.
+pub inline fn first_lanes<T: Plain>(lanes: Lanes<T>, count: Int, other: T) -> Lanes<T> {
+  mask = (u32(1) << count.clamp(0, lane_count)) - 1
+  var kept = lanes
+  for k in 0..lane_count {
+    kept[k] = if mask & (u32(1) << k) == 0 { other } else { lanes[k] }
+  }
+
+  kept
+}
+
+// Moves the first lanes, in order, to those whose bits are set in `mask`. The rest get `other`.
+pub inline fn spread<T: Plain>(lanes: Lanes<T>, mask: u16, other: T) -> Lanes<T> {
+  bits = u32(mask)
+  var moved = lanes
+  for k in 0..lane_count {
+    moved[k] = lanes[Int((bits & ((u32(1) << k) - 1)).count_ones() & 15)]
+  }
+
+  for k in 0..lane_count {
+    moved[k] = if bits & (u32(1) << k) == 0 { other } else { moved[k] }
+  }
+
+  moved
+}
+
+// Puts one lane's item in every lane.
+pub inline fn broadcast<T: Plain>(lanes: Lanes<T>, lane: Lane) -> Lanes<T> {
+  picks = [u32(lane); lane_count]
+  var same = lanes
+  for k in 0..lane_count { same[k] = lanes[Int(picks[k] & 15)] }
+  same
+}
