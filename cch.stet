@@ -7,14 +7,12 @@
 
 pub module
 
-import ./engine/costs { Cost, impassable }
-import ./engine/fit { Change, Metric, fit }
-import ./engine/paths { shortest_path }
+import ./engine/costs { Wide, impassable }
+import ./engine/fit { Change }
 import ./engine/rows { neighbor_rows }
-import ./engine/search { meet }
 import ./engine/shape { Shape }
-import ./engine/table { distance_table }
 import ./engine/tree { Tree }
+import ./engine/widths { AnyMetric }
 import ./order/dissection { dissection_order }
 
 // The most nodes, and the most edges, that a graph may have. They're numbered in 32 bits.
@@ -73,10 +71,12 @@ type Graph<Node: Key + Copy + Owned, Id: Key + Copy + Owned> {
 // A hierarchy with one set of weights, ready for queries.
 pub type Weighting<Node: Key + Copy + Owned, Id: Key + Copy + Owned> {
   pub readonly hierarchy: Hierarchy<Node, Id>,
-  metric: Metric,
+  metric: AnyMetric,
 }
   // No weighting holds a weight that could make a distance overflow.
-  claim every cost in @metric.edge_costs { cost == impassable or cost <= @hierarchy.max_weight() }
+  claim every edge in 0..@metric.edge_count() {
+    @metric.edge_cost(edge) == impassable or @metric.edge_cost(edge) <= @hierarchy.max_weight()
+  }
 
 // Prepares a graph from its shape alone. A node may be listed more than once.
 pub fn Hierarchy.new(nodes: [Node], take edges: List<Edge<Node, Id>>) -> Hierarchy<Node, Id>
@@ -119,8 +119,9 @@ pub fn Hierarchy.customize<Node, Id, E>(
   weigh: fn(Edge<Node, Id>) -> Weight fails E,
 ) -> Weighting<Node, Id> fails E | BadWeight<Id> {
   max_weight = @max_weight()
-  edge_costs = @graph.edges.map(edge => cost_of(edge.id, weigh(edge), max_weight))
-  Weighting { hierarchy: self, metric: fit(@graph.shape, edge_costs) }
+  edges = @edges()
+  metric = AnyMetric.new(@graph.shape, i => cost_of(edges[i].id, weigh(edges[i]), max_weight))
+  Weighting { hierarchy: self, metric }
 }
 
 // Gives some edges new weights. For a few edges, that's much faster than `customize`, and it's
@@ -138,15 +139,15 @@ pub fn Weighting.update(edit self, weights: [(Id, Weight)]) fails UnknownEdge<Id
   tested claim if succeeds {
     every i in 0..weights.size {
       if every j in i + 1..weights.size { indexes[weights[j].0] != indexes[weights[i].0] } {
-        stands_for(@metric.edge_costs[indexes[weights[i].0]], weights[i].1)
+        stands_for(@metric.edge_cost(indexes[weights[i].0]), weights[i].1)
       }
     }
   }
 
-  tested claim @metric.edge_costs.size == old @metric.edge_costs.size
-  tested claim every edge in 0..@metric.edge_costs.size {
+  tested claim @metric.edge_count() == old @metric.edge_count()
+  tested claim every edge in 0..@metric.edge_count() {
     if every i in 0..weights.size { indexes.get(weights[i].0) != u32.of(edge) } {
-      @metric.edge_costs[edge] == (old @metric).edge_costs[edge]
+      @metric.edge_cost(edge) == (old @metric).edge_cost(edge)
     }
   }
 
@@ -163,14 +164,13 @@ pub fn Weighting.update(edit self, weights: [(Id, Weight)]) fails UnknownEdge<Id
 // Returns the length of a shortest path, or none if `to` can't be reached from `from`.
 pub fn Weighting.distance(self, from: Node, to: Node) -> Int? fails UnknownNode<Node> {
   graph = @hierarchy.graph
-  meeting = try meet(graph.shape.tree, @metric, graph.number(from), graph.number(to))
-  meeting.distance
+  @metric.distance(graph.shape, graph.number(from), graph.number(to))
 }
 
 // Returns a shortest path, or none if `to` can't be reached from `from`.
 pub fn Weighting.route(self, from: Node, to: Node) -> Route<Node, Id>? fails UnknownNode<Node> {
   graph = @hierarchy.graph
-  path = try shortest_path(graph.shape, @metric, graph.number(from), graph.number(to))
+  path = try @metric.path(graph.shape, graph.number(from), graph.number(to))
   Route { distance: path.distance, edges: path.edges.map(edge => graph.edges[edge]) }
 }
 
@@ -181,7 +181,7 @@ pub fn Weighting.table(self, sources: [Node], targets: [Node]) -> List<List<Int?
   graph = @hierarchy.graph
   starts = sources.map(node => graph.number(node))
   ends = targets.map(node => graph.number(node))
-  distance_table(graph.shape.tree, @metric, starts, ends)
+  @metric.table(graph.shape, starts, ends)
 }
 
 spec fn Hierarchy.allows(self, weight: Weight) -> Bool {
@@ -204,7 +204,7 @@ fn index_of<Node: Key + Copy + Owned>(node: Node, indexes: Map<Node, u32>) -> u3
   indexes.get(node) else fail UnknownNode { node }
 }
 
-fn cost_of<Id: Copy + Owned>(edge: Id, weight: Weight, max_weight: Int) -> Cost {
+fn cost_of<Id: Copy + Owned>(edge: Id, weight: Weight, max_weight: Int) -> Wide {
   require max_weight < impassable
 
   claim match weight {

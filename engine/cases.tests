@@ -1,7 +1,8 @@
 // Random small graphs for the engine's tests, each contracted in a random order.
 
 import random
-import ./costs { Cost, impassable }
+import ./costs { Wide, impassable }
+import ./fit { Metric }
 import ./rows { neighbor_rows }
 import ./shape { Shape }
 import ./tree { Tree }
@@ -21,15 +22,22 @@ pub fn any_shape(edit rng: random.Rng) -> Shape {
   )
 }
 
-// Some of these have mostly ties and zeros, and some have hardly any.
-pub fn any_costs(edit rng: random.Rng, count: Size) -> List<Cost> {
-  limit = [1, 2, 5, 1000, 1 << 50][rng.below(5)]
-  List<Cost>.filled_by(count, _ => if rng.chance(0.15) { impassable } else { rng.below(limit) })
+// Some of these have mostly ties and zeros, and some have hardly any. Some are near the limit of
+// narrow costs.
+pub fn any_costs(edit rng: random.Rng, count: Size) -> List<Wide> {
+  limit = [1, 2, 5, 1000, 1 << 28, 1 << 29, 1 << 30, 1 << 50][rng.below(8)]
+  List<Wide>.filled_by(count, _ => if rng.chance(0.15) { impassable } else { rng.below(limit) })
+}
+
+pub fn fit(shape: Shape, edge_costs: [Wide]) -> Metric<Wide> {
+  var metric = Metric.unfitted(edge_costs.list())
+  _ = metric.fit(shape)
+  metric
 }
 
 // Returns the cost of the cheapest path between each two nodes, by Floyd and Warshall's method.
 // A path may only pass through the nodes from `highest` down.
-pub fn plain_costs(shape: Shape, edge_costs: [Cost], highest: Int = 0) -> List<List<Int>> {
+pub fn plain_costs(shape: Shape, edge_costs: [Wide], highest: Int = 0) -> List<List<Int>> {
   count = shape.tree.numbers.size
   var costs = List.filled(count, List.filled(count, impassable))
   for node in 0..count { costs[node][node] = 0 }

@@ -1,23 +1,84 @@
-// The weights of edges, arcs and paths.
+// The weights of edges, arcs and paths, in two widths.
+//
+// In either, a sum stops at `closed`, which is small enough for any two costs to be added. Wide
+// costs hold every distance that the limit on weights allows. Narrow ones are twice as fast, but a
+// sum of two open ones could reach `closed`. So code that uses them watches for costs that
+// are *risky*, and then works its answer out again in wide ones.
 
 must not panic
 
-// The cost of what can't be traveled. It's small enough for any two costs to be added in an Int.
+// The wide cost of what can't be traveled.
 pub const impassable = (1 << 62) - 1
 
-pub type Cost = Int where 0 <= it <= impassable
+const narrow_closed: u32 = (1 << 31) - 1
 
-// Returns the cheaper of `best` and a path in two parts.
-pub inline fn relaxed(best: Cost, first: Cost, second: Cost) -> Cost {
-  claim result <= best and result <= first + second
-  claim result == best or result == first + second
+pub type Wide = Int where 0 <= it <= impassable
+pub type Narrow = u32 where it <= narrow_closed
 
-  min(best, first + second)
+pub trait Cost: Plain + Ordered {
+  const zero: Self
+  const closed: Self
+
+  // Returns the cheaper of itself and a path in two parts.
+  relaxed(self, first: Self, second: Self) -> Self
+  is_risky(self) -> Bool
+  widened(self) -> Wide
 }
 
-// Offers each of `best` a path that costs `first` and then the matching one of `seconds`.
-pub inline fn relax_row(edit best: [Cost], first: Cost, seconds: [Cost]) {
-  require seconds.size == best.size
+pub Wide is Cost {
+  zero = 0
+  closed = impassable
 
-  for i in 0..best.size { best[i] = relaxed(best[i], first, seconds[i]) }
+  inline fn relaxed(self, first: Wide, second: Wide) -> Wide {
+    claim result <= self and result <= first + second
+    claim result == self or result == first + second
+
+    min(self, first + second)
+  }
+
+  inline fn is_risky(self) -> Bool { false }
+  inline fn widened(self) -> Wide { self }
+}
+
+pub Narrow is Cost {
+  zero = 0
+  closed = narrow_closed
+
+  inline fn relaxed(self, first: Narrow, second: Narrow) -> Narrow {
+    claim result <= self and result <= first + second
+    claim result == self or result == first + second
+
+    min(self, first + second)
+  }
+
+  inline fn is_risky(self) -> Bool { (self >= narrow_closed / 2) & (self != narrow_closed) }
+  inline fn widened(self) -> Wide {
+    if self == narrow_closed { impassable } else { Int(self) }
+  }
+}
+
+// While no cost is risky, narrow sums are the same as wide ones.
+claim every a: Narrow, b: Narrow {
+  a.is_risky()
+    or b.is_risky()
+    or Narrow.closed.relaxed(a, b).widened() == Wide.closed.relaxed(a.widened(), b.widened())
+}
+
+// Returns the same cost as a narrow one, unless that would be risky.
+pub inline fn narrowed(cost: Wide) -> Narrow? {
+  claim if result is some(narrow) { narrow.widened() == cost and not narrow.is_risky() }
+
+  if cost < narrow_closed / 2 {
+    u32(cost)
+  } else if cost == impassable {
+    narrow_closed
+  } else {
+    none
+  }
+}
+
+pub inline fn has_risky<C: Cost>(costs: [C]) -> Bool {
+  var found: u32 = 0
+  for cost in costs { found |= u32(cost.is_risky()) }
+  found != 0
 }

@@ -6,36 +6,35 @@
 // its boundary, and is handed to its parent.
 
 import cpu/simd512
-import ./costs { Cost }
+import ./costs { Cost, has_risky }
 import ./front { Front, Pivots, Slots, by_edge }
 import ./shape { Shape }
 import ./tree { Block }
 
-pub data Metric { edge_costs: List<Cost>, parts: List<Fitted> }
+pub data Metric<C: Cost> { edge_costs: List<C>, parts: List<Fitted<C>> }
 
 // A part's slots, and the summaries of its top blocks.
-pub data Fitted { arcs: Slots = Slots {}, summaries: Slots = Slots {} }
+pub data Fitted<C: Cost> { arcs: Slots<C> = Slots {}, summaries: Slots<C> = Slots {} }
 
-pub data Change { edge: u32, cost: Cost }
+pub data Change<C: Cost> { edge: u32, cost: C }
 
-pub fn fit(shape: Shape, take edge_costs: List<Cost>) -> Metric {
-  require edge_costs.size == shape.edges.size
+pub fn Metric.unfitted(take edge_costs: List<C>) -> Metric<C> { Metric { edge_costs, parts: [] } }
 
-  count = shape.tree.parts.list.size
-  var metric = Metric { edge_costs, parts: List.filled(count, Fitted {}) }
-  metric.refit(shape, List.filled_by(count, part => u32(part)))
-  metric
+// Works out every arc's cost. It returns false if one is risky, and then the arcs are of no use.
+pub fn Metric.fit(edit self, shape: Shape) -> Bool {
+  require @edge_costs.size == shape.edges.size
+
+  @parts = List.filled(shape.tree.parts.list.size, Fitted<C> {})
+  @refit(shape, List.filled_by(@parts.size, part => u32(part)))
 }
 
 // Returns the costs in the slots of a block's part.
-pub fn Metric.costs(self, block: Block) -> [Cost] { @parts[block.part].arcs.costs }
+pub fn Metric.costs(self, block: Block) -> [C] { @parts[block.part].arcs.costs }
 
 pub fn Metric.vias(self, block: Block) -> [u32] { @parts[block.part].arcs.vias }
 
-// Changes some edges' costs, and leaves the metric just as a fresh fit would.
-pub fn Metric.change(edit self, shape: Shape, changes: [Change]) {
-  tested claim is_applied(changes, old @edge_costs, @edge_costs)
-
+// Changes some edges' costs, and then has just the effect of `fit`.
+pub fn Metric.change(edit self, shape: Shape, changes: [Change<C>]) -> Bool {
   var stale = List<u32>()
   for change in changes {
     if replace(edit @edge_costs[change.edge], change.cost) == change.cost { continue }
@@ -46,24 +45,16 @@ pub fn Metric.change(edit self, shape: Shape, changes: [Change]) {
   @refit(shape, stale)
 }
 
-// Each edge has the cost of its last change, or else the one that it had before.
-pub spec fn is_applied(changes: [Change], before: [Cost], after: [Cost]) -> Bool {
-  after.size == before.size
-    and every i in 0..changes.size {
-      changes[i].edge < after.size
-        and (after[changes[i].edge] == changes[i].cost
-          or any j in i + 1..changes.size { changes[j].edge == changes[i].edge })
-    }
-    and every edge in 0..after.size {
-      after[edge] == before[edge] or any i in 0..changes.size { changes[i].edge == edge }
-    }
+// A part that's been taken out of its metric to be fitted.
+data Job<C: Cost> {
+  part: u32,
+  fitted: Fitted<C>,
+  has_new_summaries: Bool = false,
+  is_exact: Bool = false,
 }
 
-// A part that's been taken out of its metric to be fitted.
-data Job { part: u32, fitted: Fitted, has_new_summaries: Bool = false }
-
 // Fits the stale parts, and those above them that they affect, from the lowest up.
-fn Metric.refit(edit self, shape: Shape, stale: [u32]) {
+fn Metric.refit(edit self, shape: Shape, stale: [u32]) -> Bool {
   parts = shape.tree.parts.list
   var waiting = List<List<u32>>()
   for part in stale { wait(edit waiting, part, parts[part].height) }
@@ -77,11 +68,12 @@ fn Metric.refit(edit self, shape: Shape, stale: [u32]) {
     var jobs = level.map(part => Job { part, fitted: replace(edit @parts[part], Fitted {}) })
     jobs.parallel_each((_, edit job) => {
       before = replace(edit job.fitted.summaries, Slots {})
-      @fit_part(shape, job.part, edit job.fitted)
+      job.is_exact = @fit_part(shape, job.part, edit job.fitted)
       job.has_new_summaries = job.fitted.summaries != before
     })
 
     for job in take jobs {
+      if not job.is_exact { return false }
       if job.has_new_summaries and parts[job.part].parent is some(above) {
         wait(edit waiting, above, parts[above].height)
       }
@@ -91,6 +83,8 @@ fn Metric.refit(edit self, shape: Shape, stale: [u32]) {
 
     height += 1
   }
+
+  true
 }
 
 fn wait(edit waiting: List<List<u32>>, part: u32, height: Int) {
@@ -98,18 +92,19 @@ fn wait(edit waiting: List<List<u32>>, part: u32, height: Int) {
   waiting[height].push(part)
 }
 
-// Fills a part's slots, and adds its summaries.
-simd fn Metric.fit_part(self, shape: Shape, part: u32, edit fitted: Fitted) {
+// Fills a part's slots, and adds its summaries. Only arcs are ever added together, so all is exact
+// if none of them is risky.
+simd fn Metric.fit_part(self, shape: Shape, part: u32, edit fitted: Fitted<C>) -> Bool {
   simd512.enable()
   tree = shape.tree
   fitted.arcs.grow_to(tree.parts.list[part].slot_count)
 
   // There's a front for each depth, which is opened when its block first needs it.
-  var fronts = List<Front>(), pivots: Pivots = []
+  var fronts = List<Front<C>>(), pivots = Pivots<C> {}
   for step in tree.parts.steps.row(part) {
     block = tree.blocks[step.block]
     depth = Int(step.depth)
-    if fronts.size <= depth { fronts.grow_to(depth + 1, Front.new()) }
+    if fronts.size <= depth { fronts.grow_to(depth + 1, Front<C>.new()) }
     if depth > 0 { @open(edit fronts[depth - 1], shape, block.above) }
     if block.part != part {
       summaries = @parts[block.part].summaries
@@ -127,10 +122,12 @@ simd fn Metric.fit_part(self, shape: Shape, part: u32, edit fitted: Fitted) {
       fronts[depth].summarize(block, edit fitted.summaries, step.summary_start)
     }
   }
+
+  not has_risky(fitted.arcs.costs[..tree.parts.list[part].slot_count])
 }
 
 // Starts a block's front with its original edges, unless that's been done.
-inline fn Metric.open(self, edit front: Front, shape: Shape, index: u32) {
+inline fn Metric.open(self, edit front: Front<C>, shape: Shape, index: u32) {
   if front.block == index { return }
   front.reset(index, shape.tree.blocks[index])
   for placed in shape.block_edges.row(index) {

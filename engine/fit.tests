@@ -1,9 +1,10 @@
 import random
-import ./cases { any_costs, any_shape, plain_costs }
+import ./cases { any_costs, any_shape, fit, plain_costs }
+import ./costs { Wide }
 import ./rows { neighbor_rows }
 import ./tree { Tree }
 
-fn Metric.cost(self, tree: Tree, from: u32, to: u32) -> Cost {
+fn Metric.cost(self, tree: Tree, from: u32, to: u32) -> C {
   @costs(tree.blocks[tree.block_of[max(from, to)]])[tree.slot(from, to)]
 }
 
@@ -34,7 +35,7 @@ test "changes give just what a fresh fit does" (seed: u32) {
       .map(cost => { Change { edge: u32(rng.below(edge_costs.size)), cost } })
 
     for change in changes { edge_costs[change.edge] = change.cost }
-    metric.change(shape, changes)
+    expect metric.change(shape, changes)
     expect metric == fit(shape, edge_costs)
   }
 }
@@ -45,5 +46,5 @@ test "a tall tree is fitted, in one part or in many" {
   ends = List.filled_by(count, i => (u32(i), u32((i + 1) % count)))
   order = List.filled_by(count, i => u32(i))
   shape = Shape(Tree(neighbor_rows(count, ends), order, part_work: each(0, 1_000_000)), ends)
-  expect fit(shape, List<Cost>.filled(count, 1)).cost(shape.tree, 0, 1) == count - 1
+  expect fit(shape, List<Wide>.filled(count, 1)).cost(shape.tree, 0, 1) == count - 1
 }

@@ -47,15 +47,14 @@ pub inline fn first_lanes<T: Plain>(lanes: Lanes<T>, count: Int, other: T) -> La
 }
 
 // Moves the first lanes, in order, to those whose bits are set in `mask`. The rest get `other`.
-pub inline fn spread<T: Plain>(lanes: Lanes<T>, mask: u16, other: T) -> Lanes<T> {
-  bits = u32(mask)
+pub inline fn spread<T: Plain>(lanes: Lanes<T>, mask: u32, other: T) -> Lanes<T> {
   var moved = lanes
   for k in 0..lane_count {
-    moved[k] = lanes[Int((bits & ((u32(1) << k) - 1)).count_ones() & 15)]
+    moved[k] = lanes[Int((mask & ((u32(1) << k) - 1)).count_ones() & 15)]
   }
 
   for k in 0..lane_count {
-    moved[k] = if bits & (u32(1) << k) == 0 { other } else { moved[k] }
+    moved[k] = if mask & (u32(1) << k) == 0 { other } else { moved[k] }
   }
 
   moved

@@ -5,17 +5,17 @@
 // a path as short whose top is lower. Other choices can make a path exponentially long.
 
 import cpu/simd512
-import ./costs { Cost, impassable }
+import ./costs { Cost, Wide, impassable }
 import ./fit { Metric }
 import ./front { by_edge }
 import ./search { meet }
 import ./shape { Leg, Shape }
 import ./tree { Tree }
 
-pub data Path { distance: Cost, edges: List<u32> }
+pub data Path { distance: Int, edges: List<u32> }
 
-pub fn shortest_path(shape: Shape, metric: Metric, from: u32, to: u32) -> Path? {
-  claim if result is some(path) { is_walk(path, shape.edges, metric.edge_costs, from, to) }
+pub fn shortest_path<C: Cost>(shape: Shape, metric: Metric<C>, from: u32, to: u32) -> Path? {
+  tested claim if result is some(path) { is_walk(path, shape.edges, metric.edge_costs, from, to) }
 
   meeting = try meet(shape.tree, metric, from, to)
   ascent = meeting.forward.trace_back(shape.tree, metric, meeting.node)
@@ -39,7 +39,7 @@ data Split { stretch: u32, block: u32 = 0, first_slot: Int = 0, second_slot: Int
 //
 // Nearly every read here misses the cache. So the stretches are split in rounds, and each step of a
 // round asks for what the next will need, for all of them at once.
-simd fn unpack(tree: Tree, metric: Metric, nodes: [u32]) -> List<u32> {
+simd fn unpack<C: Cost>(tree: Tree, metric: Metric<C>, nodes: [u32]) -> List<u32> {
   simd512.enable()
   var stretches = List<Stretch>(), splits = List<Split>(), later = List<Split>()
   for i in 1..nodes.size {
@@ -98,10 +98,10 @@ simd fn unpack(tree: Tree, metric: Metric, nodes: [u32]) -> List<u32> {
 }
 
 // Says whether a path's edges are open, lead from `from` to `to`, and add up to its distance.
-fn is_walk(path: Path, legs: [Leg], edge_costs: [Cost], from: u32, to: u32) -> Bool {
+fn is_walk<C: Cost>(path: Path, legs: [Leg], edge_costs: [C], from: u32, to: u32) -> Bool {
   var node = from, remaining: Int = path.distance
   for edge in path.edges {
-    cost = edge_costs[edge]
+    cost = edge_costs[edge].widened()
     if legs[edge].from != node or cost == impassable or cost > remaining { return false }
     node = legs[edge].to
     remaining -= cost

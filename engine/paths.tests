@@ -1,6 +1,5 @@
 import random
-import ./cases { any_costs, any_shape, plain_costs }
-import ./fit { fit }
+import ./cases { any_costs, any_shape, fit, plain_costs }
 
 test "a path is a shortest one and repeats no node, whatever the order" (seed: u32) {
   var rng = random.new(seed)
@@ -21,7 +20,7 @@ test "a path is a shortest one and repeats no node, whatever the order" (seed: u
 
 test "the check rejects a gap, a closed edge, a wrong end and a wrong total" {
   legs = [Leg { from: 0, to: 1 }, Leg { from: 1, to: 2 }, Leg { from: 0, to: 2 }]
-  costs: List<Cost> = [3, 4, impassable]
+  costs: List<Wide> = [3, 4, impassable]
   expect is_walk(Path { distance: 7, edges: [0, 1] }, legs, costs, 0, 2)
   expect not is_walk(Path { distance: 4, edges: [1] }, legs, costs, 0, 2)
   expect not is_walk(Path { distance: impassable, edges: [2] }, legs, costs, 0, 2)

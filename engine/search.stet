@@ -4,7 +4,7 @@
 // block's ancestors. So a search needs no queue, and no memory beyond the fronts of those blocks.
 
 import cpu/simd512
-import ./costs { Cost, impassable, relax_row, relaxed }
+import ./costs { Cost, Wide, impassable }
 import ./fit { Metric }
 import ./tree { Direction, Tree }
 
@@ -12,12 +12,12 @@ import ./tree { Direction, Tree }
 data Visit { block: u32, first_label: Size }
 
 // A label is the cost of the best path yet from `start` if the direction is `:up`, or else to it.
-pub type Search { start: u32, direction: Direction, visits: List<Visit>, labels: List<Cost> }
+pub type Search { start: u32, direction: Direction, visits: List<Visit>, labels: List<Wide> }
 
 // `node` is the top of a shortest path, and the lowest one if there's a tie.
-pub data Meeting { node: u32, distance: Cost, forward: Search, backward: Search }
+pub data Meeting { node: u32, distance: Wide, forward: Search, backward: Search }
 
-pub fn meet(tree: Tree, metric: Metric, from: u32, to: u32) -> Meeting? {
+pub fn meet<C: Cost>(tree: Tree, metric: Metric<C>, from: u32, to: u32) -> Meeting? {
   var forward = Search(tree, from, :up), backward = Search(tree, to, :down)
   while forward.block() != backward.block() {
     // The later block can't be an ancestor of the earlier one.
@@ -26,7 +26,7 @@ pub fn meet(tree: Tree, metric: Metric, from: u32, to: u32) -> Meeting? {
     if not lower.climb(tree) { return none }
   }
 
-  var distance: Cost = impassable, node: u32 = 0
+  var distance: Wide = impassable, node: u32 = 0
   loop {
     // Whatever a label leads to, it must still be joined to one of the other side's. Ties are kept,
     // since a route needs the lowest of them.
@@ -55,13 +55,18 @@ pub fn meet(tree: Tree, metric: Metric, from: u32, to: u32) -> Meeting? {
 fn Search.new(tree: Tree, start: u32, direction: Direction) -> Search {
   index = tree.block_of[start]
   block = tree.blocks[index]
-  var labels = List<Cost>.filled(block.front_size, impassable)
+  var labels = List<Wide>.filled(block.front_size, impassable)
   labels[block.member_position(start)] = 0
   Search { start, direction, visits: [Visit { block: index, first_label: 0 }], labels }
 }
 
 // Searches all the way to the root, with nothing left out.
-pub fn Search.to_top(tree: Tree, metric: Metric, start: u32, direction: Direction) -> Search {
+pub fn Search.to_top<C: Cost>(
+  tree: Tree,
+  metric: Metric<C>,
+  start: u32,
+  direction: Direction,
+) -> Search {
   var search = Search(tree, start, direction)
   loop {
     search.relax(tree, metric, limit: impassable - 1)
@@ -70,7 +75,7 @@ pub fn Search.to_top(tree: Tree, metric: Metric, start: u32, direction: Directio
 }
 
 // Returns the labels of a block's front, if that's the highest block that the search holds.
-pub fn Search.front_if_at(self, block: u32) -> [Cost]? {
+pub fn Search.front_if_at(self, block: u32) -> [Wide]? {
   if @visits.last()?.block == block { @front() } else { none }
 }
 
@@ -84,10 +89,10 @@ fn Search.visit(self) -> Visit { @visits[@visits.size - 1] }
 
 fn Search.block(self) -> u32 { @visit().block }
 
-fn Search.front(self) -> [Cost] { @labels[@visit().first_label..] }
+fn Search.front(self) -> [Wide] { @labels[@visit().first_label..] }
 
 // Follows the arcs of the current block's members, apart from those whose labels are over `limit`.
-simd fn Search.relax(edit self, tree: Tree, metric: Metric, limit: Int) {
+simd fn Search.relax<C: Cost>(edit self, tree: Tree, metric: Metric<C>, limit: Int) {
   simd512.enable()
   block = tree.blocks[@block()]
   first_label = @visit().first_label
@@ -96,7 +101,7 @@ simd fn Search.relax(edit self, tree: Tree, metric: Metric, limit: Int) {
     label = front[position]
     if label > limit { continue }
     row = metric.costs(block)[block.row_start(position, @direction)..][..position]
-    relax_row(edit front[..position], label, row)
+    for i in 0..position { front[i] = front[i].relaxed(label, row[i].widened()) }
   }
 }
 
@@ -116,7 +121,7 @@ fn Search.climb(edit self, tree: Tree) -> Bool {
 
 // Returns the nodes between `top` and the search's start on a shortest path of arcs, with both of
 // those. Each is the lowest that could come next.
-pub fn Search.trace_back(self, tree: Tree, metric: Metric, top: u32) -> List<u32> {
+pub fn Search.trace_back<C: Cost>(self, tree: Tree, metric: Metric<C>, top: u32) -> List<u32> {
   var nodes: List<u32> = [top], node = top
   while node != @start {
     node = @node_before(tree, metric, node)
@@ -126,7 +131,7 @@ pub fn Search.trace_back(self, tree: Tree, metric: Metric, top: u32) -> List<u32
   nodes
 }
 
-fn Search.node_before(self, tree: Tree, metric: Metric, node: u32) -> u32 {
+fn Search.node_before<C: Cost>(self, tree: Tree, metric: Metric<C>, node: u32) -> u32 {
   home = tree.block_of[node]
   home_visit = @visits.find_where(visit => visit.block == home) else panic("the node was reached")
   label = @labels[@visits[home_visit].first_label + tree.position_of(node, tree.blocks[home])]
@@ -136,7 +141,7 @@ fn Search.node_before(self, tree: Tree, metric: Metric, node: u32) -> u32 {
     for position in reverse max(Int(block.boundary_size), column + 1)..Int(block.front_size) {
       before = @labels[visit.first_label + position]
       if before <= label
-          and before + metric.costs(block)[block.row_start(position, @direction) + column]
+          and before + metric.costs(block)[block.row_start(position, @direction) + column].widened()
             == label {
         return block.member_at(position)
       }
@@ -146,16 +151,16 @@ fn Search.node_before(self, tree: Tree, metric: Metric, node: u32) -> u32 {
   panic("a label comes from a lower node's")
 }
 
-fn least(labels: [Cost]) -> Cost {
-  var found: Cost = impassable
+fn least(labels: [Wide]) -> Wide {
+  var found: Wide = impassable
   for label in labels { found = min(found, label) }
   found
 }
 
-fn least_sum(firsts: [Cost], seconds: [Cost]) -> Cost {
+fn least_sum(firsts: [Wide], seconds: [Wide]) -> Wide {
   require firsts.size == seconds.size
 
-  var found: Cost = impassable
-  for i in 0..firsts.size { found = relaxed(found, firsts[i], seconds[i]) }
+  var found: Wide = impassable
+  for i in 0..firsts.size { found = found.relaxed(firsts[i], seconds[i]) }
   found
 }

@@ -1,6 +1,5 @@
 import random
-import ./cases { any_costs, any_shape, plain_costs }
-import ./fit { fit }
+import ./cases { any_costs, any_shape, fit, plain_costs }
 
 test "the searches meet at the plain distance, whatever the order" (seed: u32) {
   var rng = random.new(seed)

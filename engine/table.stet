@@ -5,18 +5,18 @@
 // a batch of searches, each in a vector lane, so it reads every arc once for all of them.
 
 import parallel
-import ./costs { Cost, impassable, relaxed }
+import ./costs { Cost, Wide, impassable }
 import ./lanes { lane_count }
 import ./search { Search }
 import ./fit { Metric }
 import ./tree { Block, Direction, Tree }
 
-type Lanes = [Cost; lane_count]
+type Lanes = [Wide; lane_count]
 
 // Returns a row for each source, with its distance to each target.
-pub fn distance_table(
+pub fn distance_table<C: Cost>(
   tree: Tree,
-  metric: Metric,
+  metric: Metric<C>,
   sources: [u32],
   targets: [u32],
 ) -> List<List<Int?>> {
@@ -41,9 +41,9 @@ fn cell(batches: [List<Lanes>], start: Int, end: Int) -> Int? {
 }
 
 // Returns the labels at each of `ends`, for each batch of `starts`. The searches go in `direction`.
-fn sweep_all(
+fn sweep_all<C: Cost>(
   tree: Tree,
-  metric: Metric,
+  metric: Metric<C>,
   starts: [u32],
   ends: [u32],
   direction: Direction,
@@ -99,10 +99,10 @@ fn Plan.new(tree: Tree, nodes: [u32]) -> Plan {
   Plan { ..plan, ends }
 }
 
-fn Plan.sweep(
+fn Plan.sweep<C: Cost>(
   self,
   tree: Tree,
-  metric: Metric,
+  metric: Metric<C>,
   take searches: List<Search>,
   direction: Direction,
 ) -> List<Lanes> {
@@ -137,13 +137,18 @@ fn Plan.sweep(
 }
 
 // Finishes the members' labels from the top down. The boundary's are already final.
-simd fn sweep_block(edit front: [Lanes], block: Block, metric: Metric, direction: Direction) {
+simd fn sweep_block<C: Cost>(
+  edit front: [Lanes],
+  block: Block,
+  metric: Metric<C>,
+  direction: Direction,
+) {
   for position in Int(block.boundary_size)..front.size {
     row = metric.costs(block)[block.row_start(position, direction)..][..position]
     var best = front[position]
     for above in 0..position {
       for lane in 0..lane_count {
-        best[lane] = relaxed(best[lane], row[above], front[above][lane])
+        best[lane] = best[lane].relaxed(row[above].widened(), front[above][lane])
       }
     }
 

@@ -1,6 +1,5 @@
 import random
-import ./cases { any_costs, any_shape, plain_costs }
-import ./fit { fit }
+import ./cases { any_costs, any_shape, fit, plain_costs }
 
 test "a table of any proportions has the plain distances, whatever the order" (seed: u32) {
   var rng = random.new(seed)

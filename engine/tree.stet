@@ -10,6 +10,7 @@
 //
 // The blocks form a forest, in which a block's boundary lies within its parent's front.
 
+import masks
 import ./lanes { lane_count, load }
 import ./parts { Parts, divide, usual_part_work }
 import ./rows { Rows }
@@ -36,7 +37,7 @@ pub data Block {
 
 // Some of a boundary's nodes, which are in one vector of the parent's front. That begins at the
 // position `start`, and `mask` has a bit for each of its lanes.
-pub data Piece { start: u32, mask: u16 }
+pub data Piece { start: u32, mask: u32 }
 
 pub type Tree {
   // Parents come before their children, and each subtree is one run of blocks.
@@ -125,7 +126,7 @@ pub inline fn Tree.prefetch_boundary(self, block: Block) { @details.prefetch(blo
 pub inline fn Tree.each_piece(self, block: Block, visit: fn(Int, Piece)) {
   var at = block.first_detail + block.boundary_size, skipped = 0
   while skipped < block.boundary_size {
-    piece = Piece { start: @details[at], mask: u16.wrap(@details[at + 1]) }
+    piece = Piece { start: @details[at], mask: @details[at + 1] }
     visit(skipped, piece)
     skipped += piece.mask.count_ones()
     at += 2
@@ -135,10 +136,10 @@ pub inline fn Tree.each_piece(self, block: Block, visit: fn(Int, Piece)) {
 // Visits each node of a block's boundary, with its position there and in the parent's front.
 pub inline fn Tree.each_position(self, block: Block, visit: fn(Int, Int)) {
   @each_piece(block, (skipped, piece) => {
-    var rest = piece.mask
+    var rest = u64(piece.mask)
     for index in skipped..skipped + piece.mask.count_ones() {
-      visit(index, Int(piece.start) + rest.trailing_zeros())
-      rest &= rest -% 1
+      visit(index, Int(piece.start) + masks.first_set_bit(rest))
+      rest = masks.clear_first_set_bit(rest)
     }
   })
 }

@@ -1,0 +1,105 @@
+// Keeps a metric in narrow costs for as long as they're exact, and in wide ones after that.
+
+import ./costs { Narrow, Wide, narrowed }
+import ./fit { Change, Metric }
+import ./paths { Path, shortest_path }
+import ./search { meet }
+import ./shape { Shape }
+import ./table { distance_table }
+
+pub type AnyMetric = narrow(Metric<Narrow>) | wide(Metric<Wide>)
+
+// Calls `cost_of` once for each edge, in order.
+pub inline fn AnyMetric.new<E>(shape: Shape, cost_of: fn(Int) -> Wide fails E) -> AnyMetric
+    fails E {
+  var heavy = List<Change<Wide>>()
+  costs = List<Narrow>.filled_by(shape.edges.size, edge => {
+    cost = cost_of(edge)
+    narrowed(cost) else {
+      heavy.push(Change { edge: u32(edge), cost })
+      0
+    }
+  })
+
+  fit_either(shape, costs, heavy)
+}
+
+// `heavy` has the edges whose costs didn't fit in `costs`.
+fn fit_either(shape: Shape, take costs: List<Narrow>, heavy: [Change<Wide>]) -> AnyMetric {
+  var metric = Metric.unfitted(costs)
+  if heavy.is_empty() and metric.fit(shape) { return :narrow(metric) }
+  :wide(widen(shape, take metric.edge_costs, heavy))
+}
+
+// Changes some edges' costs.
+pub fn AnyMetric.change(edit self, shape: Shape, changes: [Change<Wide>]) {
+  tested claim is_applied(changes, old self, self)
+
+  match edit self {
+    :wide(metric) => _ = metric.change(shape, changes)
+    :narrow(metric) => {
+      light = changes.filter_map(change => {
+        narrowed(change.cost).map(cost => Change { edge: change.edge, cost })
+      })
+
+      if light.size == changes.size and metric.change(shape, light) { return }
+      self = :wide(widen(shape, metric.edge_costs, changes))
+    }
+  }
+}
+
+fn widen(shape: Shape, costs: [Narrow], changes: [Change<Wide>]) -> Metric<Wide> {
+  var metric = Metric.unfitted(costs.map(cost => cost.widened()))
+  for change in changes { metric.edge_costs[change.edge] = change.cost }
+  _ = metric.fit(shape)
+  metric
+}
+
+pub fn AnyMetric.edge_count(self) -> Size {
+  match self {
+    :narrow(metric) => metric.edge_costs.size
+    :wide(metric) => metric.edge_costs.size
+  }
+}
+
+pub fn AnyMetric.edge_cost(self, edge: Int) -> Wide {
+  match self {
+    :narrow(metric) => metric.edge_costs[edge].widened()
+    :wide(metric) => metric.edge_costs[edge]
+  }
+}
+
+// Each edge has the cost of its last change, or else the one that it had before.
+pub spec fn is_applied(changes: [Change<Wide>], before: AnyMetric, after: AnyMetric) -> Bool {
+  after.edge_count() == before.edge_count()
+    and every i in 0..changes.size {
+      changes[i].edge < after.edge_count()
+        and (after.edge_cost(changes[i].edge) == changes[i].cost
+          or any j in i + 1..changes.size { changes[j].edge == changes[i].edge })
+    }
+    and every edge in 0..after.edge_count() {
+      after.edge_cost(edge) == before.edge_cost(edge)
+        or any i in 0..changes.size { changes[i].edge == edge }
+    }
+}
+
+pub fn AnyMetric.distance(self, shape: Shape, from: u32, to: u32) -> Int? {
+  match self {
+    :narrow(metric) => meet(shape.tree, metric, from, to)?.distance
+    :wide(metric) => meet(shape.tree, metric, from, to)?.distance
+  }
+}
+
+pub fn AnyMetric.path(self, shape: Shape, from: u32, to: u32) -> Path? {
+  match self {
+    :narrow(metric) => shortest_path(shape, metric, from, to)
+    :wide(metric) => shortest_path(shape, metric, from, to)
+  }
+}
+
+pub fn AnyMetric.table(self, shape: Shape, sources: [u32], targets: [u32]) -> List<List<Int?>> {
+  match self {
+    :narrow(metric) => distance_table(shape.tree, metric, sources, targets)
+    :wide(metric) => distance_table(shape.tree, metric, sources, targets)
+  }
+}
