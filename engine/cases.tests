@@ -7,13 +7,34 @@ import ./rows { neighbor_rows }
 import ./shape { Shape }
 import ./tree { Tree }
 
-// The graph may have loops, parallel edges and several components.
-pub fn any_shape(edit rng: random.Rng) -> Shape {
-  node_count = 1 + rng.below(if rng.chance(0.2) { 48 } else { 14 })
-  ends = List.filled_by(rng.below(5 * node_count), _ => {
-    (u32(rng.below(node_count)), u32(rng.below(node_count)))
-  })
+// Returns a number of nodes, and the ends of some edges. The graph may have loops, parallel edges,
+// chains, rings and several components.
+pub fn any_ends(edit rng: random.Rng) -> (Int, List<(u32, u32)>) {
+  hubs = 1 + rng.below(if rng.chance(0.2) { 48 } else { 14 })
+  var node_count = hubs
+  var ends = List.filled_by(rng.below(5 * hubs), _ => (u32(rng.below(hubs)), u32(rng.below(hubs))))
+  for _ in 0..rng.below(4) {
+    bends = List.filled_by(rng.below(6), i => u32(node_count + i))
+    node_count += bends.size
+    nodes = if bends.size > 0 and rng.chance(0.2) {
+      bends + [bends[0]]
+    } else {
+      [u32(rng.below(hubs))].list() + bends + [u32(rng.below(hubs))]
+    }
 
+    is_two_way = rng.chance(0.6)
+    for i in 1..nodes.size {
+      ends.push((nodes[i - 1], nodes[i]))
+      if is_two_way { ends.push((nodes[i], nodes[i - 1])) }
+    }
+  }
+
+  rng.shuffle(edit ends)
+  (node_count, ends)
+}
+
+pub fn any_shape(edit rng: random.Rng) -> Shape {
+  (node_count, ends) = any_ends(edit rng)
   var order = List.filled_by(node_count, node => u32(node))
   rng.shuffle(edit order)
   Shape(
