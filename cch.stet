@@ -10,7 +10,8 @@ pub module
 import ./engine/costs { Wide, impassable }
 import ./engine/fit { Change }
 import ./engine/rows { neighbor_rows }
-import ./engine/shape { Shape }
+import ./engine/shape { Shape, Spot }
+import ./engine/streets { Streets }
 import ./engine/tree { Tree }
 import ./engine/widths { AnyMetric }
 import ./order/dissection { dissection_order }
@@ -62,8 +63,8 @@ pub type Hierarchy<Node: Key + Copy + Owned, Id: Key + Copy + Owned> {
 }
 
 type Graph<Node: Key + Copy + Owned, Id: Key + Copy + Owned> {
-  node_indexes: Map<Node, u32>,
-  edge_indexes: Map<Id, u32>,
+  spots: Map<Node, Spot>,
+  places: Map<Id, u32>,
   edges: List<Edge<Node, Id>>,
   shape: Shape,
 }
@@ -83,26 +84,33 @@ pub fn Hierarchy.new(nodes: [Node], take edges: List<Edge<Node, Id>>) -> Hierarc
     fails DuplicateEdge<Id> | TooLarge | UnknownNode<Node> {
   if nodes.size > max_count or edges.size > max_count { fail TooLarge {} }
 
-  var node_indexes = Map<Node, u32>(), edge_indexes = Map<Id, u32>()
-  for node in nodes { _ = node_indexes.get_or_insert(node, u32(node_indexes.size)) }
-  for index, edge in edges {
-    if edge_indexes.put(edge.id, u32(index)) is not none { fail DuplicateEdge { edge: edge.id } }
+  var spots = Map<Node, Spot>(), places = Map<Id, u32>()
+  for node in nodes { _ = spots.get_or_insert(node, Spot {}) }
+  for edge in edges {
+    if places.put(edge.id, 0) is not none { fail DuplicateEdge { edge: edge.id } }
   }
 
-  ends = edges.map(edge => (index_of(edge.from, node_indexes), index_of(edge.to, node_indexes)))
-  neighbors = neighbor_rows(node_indexes.size, ends)
-  shape = Shape(Tree(neighbors, dissection_order(neighbors)), ends)
-  Hierarchy { graph: Frozen.of(Graph { node_indexes, edge_indexes, edges, shape }) }
+  ends = edges.map(edge => (index_of(edge.from, spots), index_of(edge.to, spots)))
+  streets = Streets(spots.size, ends)
+  neighbors =
+    neighbor_rows(streets.junctions.size, streets.list.map(street => (street.from, street.to)))
+  (shape, found) = Shape(Tree(neighbors, dissection_order(neighbors)), streets, spots.size)
+  for index, spot in found { spots.value_at(index) = spot }
+  for edge in 0..edges.size { places.value_at(edge) = shape.places.of(edge) }
+  Hierarchy { graph: Frozen.of(Graph { spots, places, edges, shape }) }
 }
 
-pub fn Hierarchy.node_count(self) -> Size { @graph.node_indexes.size }
+pub fn Hierarchy.node_count(self) -> Size { @graph.spots.size }
 
 // Returns the edges, in the order that they were given.
 pub fn Hierarchy.edges(self) -> [Edge<Node, Id>] { @graph.edges }
 
-// Returns how many pairs of nodes are joined by an edge or a shortcut. A weighting takes 16 bytes
-// for each, so this shows whether a graph's separators are small enough before one is made.
-pub fn Hierarchy.arc_count(self) -> Size { @graph.shape.tree.arc_count() }
+// Returns about how many pairs of nodes are joined by an edge or a shortcut. A weighting's size is
+// in proportion, so this shows whether a graph's separators are small enough before one is made.
+pub fn Hierarchy.arc_count(self) -> Size {
+  tree = @graph.shape.tree
+  tree.arc_count() + @node_count() - tree.block_of.size
+}
 
 // Returns the largest weight that an edge may have, which is about 2^62 / node_count().
 pub fn Hierarchy.max_weight(self) -> Int {
@@ -128,14 +136,14 @@ pub fn Hierarchy.customize<Node, Id, E>(
 // never much slower. If an edge is listed twice, its later weight counts.
 pub fn Weighting.update(edit self, weights: [(Id, Weight)]) fails UnknownEdge<Id> | BadWeight<Id> {
   tested claim succeeds == every i in 0..weights.size {
-    @hierarchy.graph.edge_indexes.has(weights[i].0) and @hierarchy.allows(weights[i].1)
+    @hierarchy.graph.places.has(weights[i].0) and @hierarchy.allows(weights[i].1)
   }
 
   tested claim if fails { identical(self, old self) }
   tested claim identical(@hierarchy, old @hierarchy)
 
   // Each edge's weight is the last one that was listed for it, or else the one that it had.
-  spec indexes = (old @hierarchy).graph.edge_indexes
+  spec indexes = (old @hierarchy).graph.places
   tested claim if succeeds {
     every i in 0..weights.size {
       if every j in i + 1..weights.size { indexes[weights[j].0] != indexes[weights[i].0] } {
@@ -154,8 +162,8 @@ pub fn Weighting.update(edit self, weights: [(Id, Weight)]) fails UnknownEdge<Id
   max_weight = @hierarchy.max_weight()
   graph = @hierarchy.graph
   changes = weights.map(((id, weight)) => {
-    edge = graph.edge_indexes.get(id) else fail UnknownEdge { edge: id }
-    Change { edge, cost: cost_of(id, weight, max_weight) }
+    place = graph.places.get(id) else fail UnknownEdge { edge: id }
+    Change { place, cost: cost_of(id, weight, max_weight) }
   })
 
   @metric.change(graph.shape, changes)
@@ -164,14 +172,22 @@ pub fn Weighting.update(edit self, weights: [(Id, Weight)]) fails UnknownEdge<Id
 // Returns the length of a shortest path, or none if `to` can't be reached from `from`.
 pub fn Weighting.distance(self, from: Node, to: Node) -> Int? fails UnknownNode<Node> {
   graph = @hierarchy.graph
-  @metric.distance(graph.shape, graph.number(from), graph.number(to))
+  @metric.distance(graph.shape, graph.spot(from), graph.spot(to))
 }
 
 // Returns a shortest path, or none if `to` can't be reached from `from`.
 pub fn Weighting.route(self, from: Node, to: Node) -> Route<Node, Id>? fails UnknownNode<Node> {
+  tested claim if succeeds and result is some(route) { is_connected(route.edges, from, to) }
+
   graph = @hierarchy.graph
-  path = try @metric.path(graph.shape, graph.number(from), graph.number(to))
-  Route { distance: path.distance, edges: path.edges.map(edge => graph.edges[edge]) }
+  path = try @metric.path(graph.shape, graph.spot(from), graph.spot(to))
+  edges = List.filled_by(path.edges.size, i => {
+    graph.edges.prefetch(path.edges.get(i + 24) else 0)
+    graph.edges[path.edges[i]]
+  })
+
+  if not is_connected(edges, from, to) { panic("an unpacked path is connected") }
+  Route { distance: path.distance, edges }
 }
 
 // Returns a row for each source, with its distance to each target, or none where there's no path.
@@ -179,14 +195,14 @@ pub fn Weighting.route(self, from: Node, to: Node) -> Route<Node, Id>? fails Unk
 pub fn Weighting.table(self, sources: [Node], targets: [Node]) -> List<List<Int?>>
     fails UnknownNode<Node> {
   graph = @hierarchy.graph
-  starts = sources.map(node => graph.number(node))
-  ends = targets.map(node => graph.number(node))
+  starts = sources.map(node => graph.spot(node))
+  ends = targets.map(node => graph.spot(node))
   @metric.table(graph.shape, starts, ends)
 }
 
 spec fn Hierarchy.allows(self, weight: Weight) -> Bool {
   match weight {
-    :open(amount) => amount >= 0 and amount * max(@graph.node_indexes.size, 1) < impassable
+    :open(amount) => amount >= 0 and amount * max(@graph.spots.size, 1) < impassable
     :closed => true
   }
 }
@@ -198,10 +214,18 @@ spec fn stands_for(cost: Int, weight: Weight) -> Bool {
   }
 }
 
-fn Graph.number(self, node: Node) -> u32 { @shape.tree.numbers[index_of(node, @node_indexes)] }
+fn Graph.spot(self, node: Node) -> Spot { @spots.get(node) else fail UnknownNode { node } }
 
-fn index_of<Node: Key + Copy + Owned>(node: Node, indexes: Map<Node, u32>) -> u32 {
-  indexes.get(node) else fail UnknownNode { node }
+fn index_of<Node: Key + Copy + Owned>(node: Node, spots: Map<Node, Spot>) -> u32 {
+  u32(spots.position(node) else fail UnknownNode { node })
+}
+
+// Says whether each edge starts where the one before it ends, on the way from `from` to `to`.
+fn is_connected<Node: Key, Id>(edges: [Edge<Node, Id>], from: Node, to: Node) -> Bool {
+  if edges.is_empty() { return from == to }
+  edges[0].from == from
+    and edges[edges.size - 1].to == to
+    and every i in 1..edges.size { edges[i - 1].to == edges[i].from }
 }
 
 fn cost_of<Id: Copy + Owned>(edge: Id, weight: Weight, max_weight: Int) -> Wide {

@@ -129,3 +129,11 @@ test "a refusal names what was wrong" {
   expect "{BadWeight { edge: 7, weight: -1, max_weight: 9 }}"
     == "edge 7 has the weight -1, which isn't from 0 to 9"
 }
+
+test "the check on a route rejects a gap and a wrong end" {
+  expect is_connected<Text, Text>([road("a", "b"), road("b", "c")], "a", "c")
+  expect not is_connected<Text, Text>([road("a", "b"), road("a", "c")], "a", "c")
+  expect not is_connected<Text, Text>([road("b", "c")], "a", "c")
+  expect not is_connected<Text, Text>([road("a", "b")], "a", "c")
+  expect not is_connected<Text, Text>([], "a", "c")
+}

@@ -4,7 +4,8 @@ import random
 import ./costs { Wide, impassable }
 import ./fit { Metric }
 import ./rows { neighbor_rows }
-import ./shape { Shape }
+import ./shape { Shape, Spot }
+import ./streets { Streets }
 import ./tree { Tree }
 
 // Returns a number of nodes, and the ends of some edges. The graph may have loops, parallel edges,
@@ -33,14 +34,24 @@ pub fn any_ends(edit rng: random.Rng) -> (Int, List<(u32, u32)>) {
   (node_count, ends)
 }
 
-pub fn any_shape(edit rng: random.Rng) -> Shape {
+// `ends` has the nodes at the ends of each edge.
+pub data Graph { shape: Shape, spots: List<Spot>, ends: List<(u32, u32)> }
+
+pub fn any_graph(edit rng: random.Rng) -> Graph {
   (node_count, ends) = any_ends(edit rng)
-  var order = List.filled_by(node_count, node => u32(node))
+  streets = Streets(node_count, ends, max_length: u8([1, 3, 64][rng.below(3)]))
+  var order = List.filled_by(streets.junctions.size, node => u32(node))
   rng.shuffle(edit order)
-  Shape(
-    Tree(neighbor_rows(node_count, ends), order, part_work: [0, 500, 30_000][rng.below(3)]),
-    ends,
-  )
+  neighbors = neighbor_rows(order.size, streets.list.map(street => (street.from, street.to)))
+  tree = Tree(neighbors, order, part_work: [0, 500, 30_000][rng.below(3)])
+  (shape, spots) = Shape(tree, streets, node_count)
+  Graph { shape, spots, ends }
+}
+
+// Returns a junction's number in the tree, or none for a bend.
+pub fn Graph.number(self, node: Int) -> u32? {
+  spot = @spots[node]
+  if spot.steps == 0 { @shape.tree.blocks[spot.block].member_at(spot.index) } else { none }
 }
 
 // Some of these have mostly ties and zeros, and some have hardly any. Some are near the limit of
@@ -57,16 +68,19 @@ pub fn fit(shape: Shape, edge_costs: [Wide]) -> Metric<Wide> {
 }
 
 // Returns the cost of the cheapest path between each two nodes, by Floyd and Warshall's method.
-// A path may only pass through the nodes from `highest` down.
-pub fn plain_costs(shape: Shape, edge_costs: [Wide], highest: Int = 0) -> List<List<Int>> {
-  count = shape.tree.numbers.size
+// `edge_costs` is by place. A path may only pass through bends, and the junctions from `highest`
+// down.
+pub fn plain_costs(graph: Graph, edge_costs: [Wide], highest: Int = 0) -> List<List<Int>> {
+  count = graph.spots.size
   var costs = List.filled(count, List.filled(count, impassable))
   for node in 0..count { costs[node][node] = 0 }
-  for edge, leg in shape.edges {
-    costs[leg.from][leg.to] = min(costs[leg.from][leg.to], edge_costs[edge])
+  for place, edge in graph.shape.places.edges {
+    (from, to) = graph.ends[edge]
+    costs[from][to] = min(costs[from][to], edge_costs[place])
   }
 
-  for via in highest..count {
+  for via in 0..count {
+    if graph.number(via) is some(number) and number < highest { continue }
     for from in 0..count {
       for to in 0..count {
         costs[from][to] = min(costs[from][to], costs[from][via] + costs[via][to])

@@ -6,23 +6,24 @@
 // its boundary, and is handed to its parent.
 
 import cpu/simd512
-import ./costs { Cost, has_risky }
-import ./front { Front, Pivots, Slots, by_edge }
-import ./shape { Shape }
+import ./costs { Cost, Wide, has_risky }
+import ./front { Front, Pivots, Slots, by_run }
+import ./shape { Shape, Span }
 import ./tree { Block }
 
+// `edge_costs` is in the order of the edges' places.
 pub data Metric<C: Cost> { edge_costs: List<C>, parts: List<Fitted<C>> }
 
 // A part's slots, and the summaries of its top blocks.
 pub data Fitted<C: Cost> { arcs: Slots<C> = Slots {}, summaries: Slots<C> = Slots {} }
 
-pub data Change<C: Cost> { edge: u32, cost: C }
+pub data Change<C: Cost> { place: u32, cost: C }
 
 pub fn Metric.unfitted(take edge_costs: List<C>) -> Metric<C> { Metric { edge_costs, parts: [] } }
 
 // Works out every arc's cost. It returns false if one is risky, and then the arcs are of no use.
 pub fn Metric.fit(edit self, shape: Shape) -> Bool {
-  require @edge_costs.size == shape.edges.size
+  require @edge_costs.size == shape.places.count()
 
   @parts = List.filled(shape.tree.parts.list.size, Fitted<C> {})
   @refit(shape, List.filled_by(@parts.size, part => u32(part)))
@@ -33,13 +34,21 @@ pub fn Metric.costs(self, block: Block) -> [C] { @parts[block.part].arcs.costs }
 
 pub fn Metric.vias(self, block: Block) -> [u32] { @parts[block.part].arcs.vias }
 
+pub fn Metric.span_cost(self, span: Span) -> Wide {
+  var total: Wide = 0
+  for cost in @edge_costs[span.start..span.end] {
+    total = Wide.closed.relaxed(total, cost.widened())
+  }
+
+  total
+}
+
 // Changes some edges' costs, and then has just the effect of `fit`.
 pub fn Metric.change(edit self, shape: Shape, changes: [Change<C>]) -> Bool {
   var stale = List<u32>()
   for change in changes {
-    if replace(edit @edge_costs[change.edge], change.cost) == change.cost { continue }
-    lower_end = shape.edges[change.edge].lower_end()
-    stale.push(shape.tree.blocks[shape.tree.block_of[lower_end]].part)
+    if replace(edit @edge_costs[change.place], change.cost) == change.cost { continue }
+    stale.push(shape.part_of(change.place))
   }
 
   @refit(shape, stale)
@@ -92,27 +101,30 @@ fn wait(edit waiting: List<List<u32>>, part: u32, height: Int) {
   waiting[height].push(part)
 }
 
-// Fills a part's slots, and adds its summaries. Only arcs are ever added together, so all is exact
-// if none of them is risky.
+// Fills a part's slots, and adds its summaries. Returns whether none of the costs that it added
+// together was risky.
 simd fn Metric.fit_part(self, shape: Shape, part: u32, edit fitted: Fitted<C>) -> Bool {
   simd512.enable()
   tree = shape.tree
   fitted.arcs.grow_to(tree.parts.list[part].slot_count)
 
   // There's a front for each depth, which is opened when its block first needs it.
-  var fronts = List<Front<C>>(), pivots = Pivots<C> {}
+  var fronts = List<Front<C>>(), pivots = Pivots<C> {}, is_risky = false
   for step in tree.parts.steps.row(part) {
     block = tree.blocks[step.block]
     depth = Int(step.depth)
     if fronts.size <= depth { fronts.grow_to(depth + 1, Front<C>.new()) }
-    if depth > 0 { @open(edit fronts[depth - 1], shape, block.above) }
+    if depth > 0 {
+      @open(edit fronts[depth - 1], shape, block.above, edit is_risky)
+    }
+
     if block.part != part {
       summaries = @parts[block.part].summaries
       fronts[depth - 1].absorb(tree, block, summaries, step.summary_start, block.boundary_size)
       continue
     }
 
-    @open(edit fronts[depth], shape, step.block)
+    @open(edit fronts[depth], shape, step.block, edit is_risky)
     fronts[depth].eliminate(block, edit pivots)
     fronts[depth].copy_arcs(block, edit fitted.arcs)
     if not block.has_summary() { continue }
@@ -123,14 +135,21 @@ simd fn Metric.fit_part(self, shape: Shape, part: u32, edit fitted: Fitted<C>) -
     }
   }
 
-  not has_risky(fitted.arcs.costs[..tree.parts.list[part].slot_count])
+  not (is_risky or has_risky(fitted.arcs.costs[..tree.parts.list[part].slot_count]))
 }
 
-// Starts a block's front with its original edges, unless that's been done.
-inline fn Metric.open(self, edit front: Front<C>, shape: Shape, index: u32) {
+// Starts a block's front with its runs, unless that's been done.
+inline fn Metric.open(self, edit front: Front<C>, shape: Shape, index: u32, edit is_risky: Bool) {
   if front.block == index { return }
   front.reset(index, shape.tree.blocks[index])
-  for placed in shape.block_edges.row(index) {
-    front.offer(placed.from, placed.to, @edge_costs[placed.edge], by_edge + placed.edge)
+  for run in shape.first_runs[index]..shape.first_runs[index + 1] {
+    span = shape.span(run)
+    var total = C.zero
+    for cost in @edge_costs[span.start..span.end] {
+      is_risky = is_risky | total.is_risky()
+      total = C.closed.relaxed(total, cost)
+    }
+
+    front.offer(shape.runs[run].from, shape.runs[run].to, total, by_run + run)
   }
 }

@@ -1,7 +1,8 @@
 import random
-import ./cases { any_costs, any_shape, fit, plain_costs }
+import ./cases { any_costs, any_graph, fit, plain_costs }
 import ./costs { Wide }
 import ./rows { neighbor_rows }
+import ./streets { Streets }
 import ./tree { Tree }
 
 fn Metric.cost(self, tree: Tree, from: u32, to: u32) -> C {
@@ -10,31 +11,35 @@ fn Metric.cost(self, tree: Tree, from: u32, to: u32) -> C {
 
 test "each arc costs as much as the cheapest path below its ends" (seed: u32) {
   var rng = random.new(seed)
-  shape = any_shape(edit rng)
-  metric = fit(shape, any_costs(edit rng, shape.edges.size))
+  graph = any_graph(edit rng)
+  shape = graph.shape
+  metric = fit(shape, any_costs(edit rng, graph.ends.size))
   tree = shape.tree
-  for node, index in tree.block_of {
-    block = tree.blocks[index]
-    lower = u32(node)
-    expected = plain_costs(shape, metric.edge_costs, highest: node + 1)
+  junctions =
+    List.filled_by(graph.spots.size, node => node).filter(node => graph.number(node) is not none)
+  nodes = junctions.sorted_by(node => graph.number(node) else 0)
+  for number, index in tree.block_of {
+    (lower, block) = (u32(number), tree.blocks[index])
+    expected = plain_costs(graph, metric.edge_costs, highest: number + 1)
     for position in 0..tree.position_of(lower, block) {
       upper = tree.node_at(position, block)
-      expect metric.cost(tree, lower, upper) == expected[lower][upper]
-      expect metric.cost(tree, upper, lower) == expected[upper][lower]
+      expect metric.cost(tree, lower, upper) == expected[nodes[lower]][nodes[upper]]
+      expect metric.cost(tree, upper, lower) == expected[nodes[upper]][nodes[lower]]
     }
   }
 }
 
 test "changes give just what a fresh fit does" (seed: u32) {
   var rng = random.new(seed)
-  shape = any_shape(edit rng)
-  var edge_costs = any_costs(edit rng, shape.edges.size)
+  graph = any_graph(edit rng)
+  shape = graph.shape
+  var edge_costs = any_costs(edit rng, graph.ends.size)
   var metric = fit(shape, edge_costs)
   for _ in 0..6 {
     changes = any_costs(edit rng, min(edge_costs.size, 1 + rng.below(6)))
-      .map(cost => { Change { edge: u32(rng.below(edge_costs.size)), cost } })
+      .map(cost => { Change { place: u32(rng.below(edge_costs.size)), cost } })
 
-    for change in changes { edge_costs[change.edge] = change.cost }
+    for change in changes { edge_costs[change.place] = change.cost }
     expect metric.change(shape, changes)
     expect metric == fit(shape, edge_costs)
   }
@@ -45,6 +50,7 @@ test "a tall tree is fitted, in one part or in many" {
   count = 192
   ends = List.filled_by(count, i => (u32(i), u32((i + 1) % count)))
   order = List.filled_by(count, i => u32(i))
-  shape = Shape(Tree(neighbor_rows(count, ends), order, part_work: each(0, 1_000_000)), ends)
+  tree = Tree(neighbor_rows(count, ends), order, part_work: each(0, 1_000_000))
+  (shape, _) = Shape(tree, Streets(count, ends, max_length: 1), count)
   expect fit(shape, List<Wide>.filled(count, 1)).cost(shape.tree, 0, 1) == count - 1
 }

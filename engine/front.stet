@@ -6,11 +6,11 @@ import ./lanes {
 }
 import ./tree { Block, Tree }
 
-// Says how a cost is reached: by an original edge, or by two arcs that meet at a lower node. It's
-// that node's number, or `by_edge` plus the edge's.
+// Says how a cost is reached: by a run, or by two arcs that meet at a lower node. It's
+// that node's number, or `by_run` plus the run's.
 pub type Via = u32
 
-pub const by_edge: u32 = 1 << 31
+pub const by_run: u32 = 1 << 31
 
 // Two lists of the same size, each with `lane_count` spare items at its end.
 pub data Slots<C: Cost> { costs: List<C> = [], vias: List<Via> = [] }

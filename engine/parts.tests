@@ -1,11 +1,11 @@
 import random
-import ./cases { any_shape }
+import ./cases { any_graph }
 import ./rows { neighbor_rows }
 import ./tree { Tree }
 
 test "a block is in its parent's part, or in a lower one that hangs from it" (seed: u32) {
   var rng = random.new(seed)
-  tree = any_shape(edit rng).tree
+  tree = any_graph(edit rng).shape.tree
   for block in tree.blocks {
     part = tree.parts.list[block.part]
     above = tree.blocks[block.parent() else continue].part

@@ -1,32 +1,48 @@
 // Turns a shortest path of arcs into one of original edges.
 //
-// Every tie goes to an original edge, or else to the lowest node. That keeps a path from going
+// Every tie goes to a street, or else to the lowest node. That keeps a path from going
 // around a cycle of zero weight: if two parts of it shared a node, cutting the cycle out would give
 // a path as short whose top is lower. Other choices can make a path exponentially long.
 
 import cpu/simd512
 import ./costs { Cost, Wide, impassable }
 import ./fit { Metric }
-import ./front { by_edge }
+import ./front { by_run }
 import ./search { meet }
-import ./shape { Leg, Shape }
+import ./shape { Shape, Span, Spot }
 import ./tree { Tree }
 
+// `edges` has their numbers in the order that they were given, and not their places.
 pub data Path { distance: Int, edges: List<u32> }
 
-pub fn shortest_path<C: Cost>(shape: Shape, metric: Metric<C>, from: u32, to: u32) -> Path? {
-  tested claim if result is some(path) { is_walk(path, shape.edges, metric.edge_costs, from, to) }
-
-  meeting = try meet(shape.tree, metric, from, to)
-  ascent = meeting.forward.trace_back(shape.tree, metric, meeting.node)
-  descent = meeting.backward.trace_back(shape.tree, metric, meeting.node)
-  nodes = ascent.reversed() + descent[1..]
-  path = Path { distance: meeting.distance, edges: unpack(shape.tree, metric, nodes) }
-  if not is_walk(path, shape.edges, metric.edge_costs, from, to) {
-    panic("an unpacked path is a walk of open edges that add up to its distance")
+pub fn shortest_path<C: Cost>(shape: Shape, metric: Metric<C>, from: Spot, to: Spot) -> Path? {
+  meeting = try meet(shape, metric, from, to)
+  var spans = List<Span>()
+  if meeting.node is some(top) {
+    (ascent, first) = meeting.forward.trace_back(shape.tree, metric, top)
+    (descent, last) = meeting.backward.trace_back(shape.tree, metric, top)
+    runs = unpack(shape.tree, metric, ascent.reversed() + descent[1..])
+    for run in runs { shape.runs.prefetch(run) }
+    spans.reserve(runs.size + 2)
+    spans.push(first)
+    for run in runs { spans.push(shape.span(run)) }
+    spans.push(last)
+  } else {
+    spans.push(shape.direct_span(from, to) else panic("the path stays on one street"))
   }
 
-  path
+  var places = List<u32>()
+  for span in spans {
+    shape.places.edges.prefetch(span.start)
+    metric.edge_costs.prefetch(span.start)
+    for place in span.start..span.end { places.push(place) }
+  }
+
+  if not adds_up(places, metric.edge_costs, meeting.distance) {
+    panic("an unpacked path's edges are open, and add up to its distance")
+  }
+
+  Path { distance: meeting.distance, edges: places.map(place => shape.places.edges[place]) }
 }
 
 // A stretch of a path, which is in a linked list of them.
@@ -35,7 +51,7 @@ data Stretch { from: u32, to: u32, via: u32, next: u32 }
 // A stretch that's being split in two, at a member of `block`.
 data Split { stretch: u32, block: u32 = 0, first_slot: Int = 0, second_slot: Int = 0 }
 
-// Returns the original edges that the arcs between these nodes stand for.
+// Returns the runs that the arcs between these nodes stand for.
 //
 // Nearly every read here misses the cache. So the stretches are split in rounds, and each step of a
 // round asks for what the next will need, for all of them at once.
@@ -45,7 +61,7 @@ simd fn unpack<C: Cost>(tree: Tree, metric: Metric<C>, nodes: [u32]) -> List<u32
   for i in 1..nodes.size {
     (from, to) = (nodes[i - 1], nodes[i])
     via = metric.vias(tree.blocks[tree.block_of[max(from, to)]])[tree.slot(from, to)]
-    if via < by_edge { splits.push(Split { stretch: u32(i - 1) }) }
+    if via < by_run { splits.push(Split { stretch: u32(i - 1) }) }
     stretches.push(Stretch { from, to, via, next: u32(i) })
   }
 
@@ -80,8 +96,8 @@ simd fn unpack<C: Cost>(tree: Tree, metric: Metric<C>, nodes: [u32]) -> List<u32
       stretches.push(Stretch { ..whole, from: whole.via, via: second })
       for (stretch, via) in [(split.stretch, first), (added, second)] {
         later[count].stretch = stretch
-        count += Int(via < by_edge)
-        tree.block_of.prefetch(if via < by_edge { via } else { 0 })
+        count += Int(via < by_run)
+        tree.block_of.prefetch(if via < by_run { via } else { 0 })
       }
     }
 
@@ -91,21 +107,20 @@ simd fn unpack<C: Cost>(tree: Tree, metric: Metric<C>, nodes: [u32]) -> List<u32
 
   var at: u32 = 0
   List.filled_by(stretches.size, _ => {
-    edge = stretches[at].via - by_edge
+    run = stretches[at].via - by_run
     at = stretches[at].next
-    edge
+    run
   })
 }
 
-// Says whether a path's edges are open, lead from `from` to `to`, and add up to its distance.
-fn is_walk<C: Cost>(path: Path, legs: [Leg], edge_costs: [C], from: u32, to: u32) -> Bool {
-  var node = from, remaining: Int = path.distance
-  for edge in path.edges {
-    cost = edge_costs[edge].widened()
-    if legs[edge].from != node or cost == impassable or cost > remaining { return false }
-    node = legs[edge].to
+// Says whether the edges in these places are open, and add up to `distance`.
+fn adds_up<C: Cost>(places: [u32], edge_costs: [C], distance: Wide) -> Bool {
+  var remaining: Int = distance
+  for place in places {
+    cost = edge_costs[place].widened()
+    if cost == impassable or cost > remaining { return false }
     remaining -= cost
   }
 
-  node == to and remaining == 0
+  remaining == 0
 }

@@ -1,29 +1,28 @@
 import random
-import ./cases { any_costs, any_shape, fit, plain_costs }
+import ./cases { any_costs, any_graph, fit, plain_costs }
 
 test "a path is a shortest one and repeats no node, whatever the order" (seed: u32) {
   var rng = random.new(seed)
-  shape = any_shape(edit rng)
-  metric = fit(shape, any_costs(edit rng, shape.edges.size))
-  for from, row in plain_costs(shape, metric.edge_costs) {
+  graph = any_graph(edit rng)
+  shape = graph.shape
+  metric = fit(shape, any_costs(edit rng, graph.ends.size))
+  for from, row in plain_costs(graph, metric.edge_costs) {
     for to, cost in row {
-      found = shortest_path(shape, metric, u32(from), u32(to))
+      found = shortest_path(shape, metric, graph.spots[from], graph.spots[to])
       expect (found is none) == (cost == impassable)
       path = found else continue
-      starts = path.edges.map(edge => shape.edges[edge].from) + [u32(to)]
-      expect starts == [u32(from)] + path.edges.map(edge => shape.edges[edge].to)
+      starts = path.edges.map(edge => graph.ends[edge].0) + [u32(to)]
+      expect starts == [u32(from)] + path.edges.map(edge => graph.ends[edge].1)
       expect Set.of(starts).size == starts.size
-      expect path.distance == cost and path.edges.sum(edge => Int(metric.edge_costs[edge])) == cost
+      expect path.distance == cost
+        and path.edges.sum(edge => Int(metric.edge_costs[shape.places.of(edge)])) == cost
     }
   }
 }
 
-test "the check rejects a gap, a closed edge, a wrong end and a wrong total" {
-  legs = [Leg { from: 0, to: 1 }, Leg { from: 1, to: 2 }, Leg { from: 0, to: 2 }]
+test "the check rejects a closed edge and a wrong total" {
   costs: List<Wide> = [3, 4, impassable]
-  expect is_walk(Path { distance: 7, edges: [0, 1] }, legs, costs, 0, 2)
-  expect not is_walk(Path { distance: 4, edges: [1] }, legs, costs, 0, 2)
-  expect not is_walk(Path { distance: impassable, edges: [2] }, legs, costs, 0, 2)
-  expect not is_walk(Path { distance: 3, edges: [0] }, legs, costs, 0, 2)
-  expect not is_walk(Path { distance: each(6, 8), edges: [0, 1] }, legs, costs, 0, 2)
+  expect adds_up([0, 1], costs, 7)
+  expect not adds_up([2], costs, impassable)
+  expect not adds_up([0, 1], costs, each(6, 8))
 }

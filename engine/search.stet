@@ -6,19 +6,28 @@
 import cpu/simd512
 import ./costs { Cost, Wide, impassable }
 import ./fit { Metric }
+import ./shape { Shape, Span, Spot, Stub }
 import ./tree { Direction, Tree }
 
 // A block that a search has reached. Its front's labels begin at `first_label`.
 data Visit { block: u32, first_label: Size }
 
-// A label is the cost of the best path yet from `start` if the direction is `:up`, or else to it.
-pub type Search { start: u32, direction: Direction, visits: List<Visit>, labels: List<Wide> }
+// A label is the cost of the best path yet from the spot if the direction is `:up`, or else to it.
+pub type Search {
+  stubs: [Stub; 2],
+  stub_costs: [Wide; 2],
+  direction: Direction,
+  visits: List<Visit>,
+  labels: List<Wide>,
+}
 
-// `node` is the top of a shortest path, and the lowest one if there's a tie.
-pub data Meeting { node: u32, distance: Wide, forward: Search, backward: Search }
+// `node` is the top of a shortest path, and the lowest one if there's a tie. It's none if that path
+// stays on one street.
+pub data Meeting { node: u32?, distance: Wide, forward: Search, backward: Search }
 
-pub fn meet<C: Cost>(tree: Tree, metric: Metric<C>, from: u32, to: u32) -> Meeting? {
-  var forward = Search(tree, from, :up), backward = Search(tree, to, :down)
+pub fn meet<C: Cost>(shape: Shape, metric: Metric<C>, from: Spot, to: Spot) -> Meeting? {
+  tree = shape.tree
+  var forward = Search(shape, metric, from, :up), backward = Search(shape, metric, to, :down)
   while forward.block() != backward.block() {
     // The later block can't be an ancestor of the earlier one.
     edit lower = if forward.block() > backward.block() { forward } else { backward }
@@ -26,7 +35,8 @@ pub fn meet<C: Cost>(tree: Tree, metric: Metric<C>, from: u32, to: u32) -> Meeti
     if not lower.climb(tree) { return none }
   }
 
-  var distance: Wide = impassable, node: u32 = 0
+  var distance: Wide = impassable, node: u32? = none
+  if shape.direct_span(from, to) is some(span) { distance = metric.span_cost(span) }
   loop {
     // Whatever a label leads to, it must still be joined to one of the other side's. Ties are kept,
     // since a route needs the lowest of them.
@@ -52,22 +62,37 @@ pub fn meet<C: Cost>(tree: Tree, metric: Metric<C>, from: u32, to: u32) -> Meeti
   Meeting { node, distance, forward, backward }
 }
 
-fn Search.new(tree: Tree, start: u32, direction: Direction) -> Search {
-  index = tree.block_of[start]
-  block = tree.blocks[index]
-  var labels = List<Wide>.filled(block.front_size, impassable)
-  labels[block.member_position(start)] = 0
-  Search { start, direction, visits: [Visit { block: index, first_label: 0 }], labels }
+fn Search.new<C: Cost>(
+  shape: Shape,
+  metric: Metric<C>,
+  spot: Spot,
+  direction: Direction,
+) -> Search {
+  stubs = shape.stubs(spot, direction)
+  stub_costs = [metric.span_cost(stubs[0].span), metric.span_cost(stubs[1].span)]
+  var labels = List<Wide>.filled(shape.tree.blocks[spot.block].front_size, impassable)
+  for i, stub in stubs {
+    labels[stub.position] = min(labels[stub.position], stub_costs[i])
+  }
+
+  Search {
+    stubs,
+    stub_costs,
+    direction,
+    visits: [Visit { block: spot.block, first_label: 0 }],
+    labels,
+  }
 }
 
 // Searches all the way to the root, with nothing left out.
 pub fn Search.to_top<C: Cost>(
-  tree: Tree,
+  shape: Shape,
   metric: Metric<C>,
-  start: u32,
+  spot: Spot,
   direction: Direction,
 ) -> Search {
-  var search = Search(tree, start, direction)
+  tree = shape.tree
+  var search = Search(shape, metric, spot, direction)
   loop {
     search.relax(tree, metric, limit: impassable - 1)
     if not search.climb(tree) { return search }
@@ -119,22 +144,39 @@ fn Search.climb(edit self, tree: Tree) -> Bool {
   true
 }
 
-// Returns the nodes between `top` and the search's start on a shortest path of arcs, with both of
-// those. Each is the lowest that could come next.
-pub fn Search.trace_back<C: Cost>(self, tree: Tree, metric: Metric<C>, top: u32) -> List<u32> {
+// Returns the nodes from `top` down to one of the search's stubs on a shortest path of arcs, and
+// that stub's edges. Each node is the lowest that could come next.
+pub fn Search.trace_back<C: Cost>(
+  self,
+  tree: Tree,
+  metric: Metric<C>,
+  top: u32,
+) -> (List<u32>, Span) {
   var nodes: List<u32> = [top], node = top
-  while node != @start {
-    node = @node_before(tree, metric, node)
+  loop {
+    home = tree.block_of[node]
+    home_visit = @visits.find_where(visit => visit.block == home) else panic("the node was reached")
+    label = @labels[@visits[home_visit].first_label + tree.position_of(node, tree.blocks[home])]
+    for i, stub in @stubs {
+      if @stub_costs[i] == label
+          and tree.node_at(stub.position, tree.blocks[@visits[0].block]) == node {
+        return (nodes, stub.span)
+      }
+    }
+
+    node = @node_before(tree, metric, node, label, home_visit)
     nodes.push(node)
   }
-
-  nodes
 }
 
-fn Search.node_before<C: Cost>(self, tree: Tree, metric: Metric<C>, node: u32) -> u32 {
-  home = tree.block_of[node]
-  home_visit = @visits.find_where(visit => visit.block == home) else panic("the node was reached")
-  label = @labels[@visits[home_visit].first_label + tree.position_of(node, tree.blocks[home])]
+fn Search.node_before<C: Cost>(
+  self,
+  tree: Tree,
+  metric: Metric<C>,
+  node: u32,
+  label: Wide,
+  home_visit: Int,
+) -> u32 {
   for visit in @visits[..home_visit + 1] {
     block = tree.blocks[visit.block]
     column = tree.find_position(node, block) else continue

@@ -29,6 +29,8 @@ pub fn Streets.edges(self, street: Street) -> [u32] {
   @items[Int(street.first_item) + street.length - 1..][..street.way_count() * street.length]
 }
 
+pub fn Streets.prefetch(self, street: Street) { @items.prefetch(street.first_item) }
+
 pub fn Street.way_count(self) -> Int { 1 + Int(@is_two_way) }
 
 // The nodes and the edges are shared among threads in chunks of this size.

@@ -9,30 +9,40 @@ import ./costs { Cost, Wide, impassable }
 import ./lanes { lane_count }
 import ./search { Search }
 import ./fit { Metric }
+import ./shape { Shape, Spot }
 import ./tree { Block, Direction, Tree }
 
 type Lanes = [Wide; lane_count]
 
 // Returns a row for each source, with its distance to each target.
 pub fn distance_table<C: Cost>(
-  tree: Tree,
+  shape: Shape,
   metric: Metric<C>,
-  sources: [u32],
-  targets: [u32],
+  sources: [Spot],
+  targets: [Spot],
 ) -> List<List<Int?>> {
-  if sources.size <= targets.size {
-    batches = sweep_all(tree, metric, sources, targets, :up)
+  var rows = if sources.size <= targets.size {
+    batches = sweep_all(shape, metric, sources, targets, :up)
     List.filled_by(
       sources.size,
       row => List.filled_by(targets.size, column => cell(batches, row, column)),
     )
   } else {
-    batches = sweep_all(tree, metric, targets, sources, :down)
+    batches = sweep_all(shape, metric, targets, sources, :down)
     List.filled_by(
       sources.size,
       row => List.filled_by(targets.size, column => cell(batches, column, row)),
     )
   }
+
+  for row, source in sources {
+    for column, target in targets {
+      cost = metric.span_cost(shape.direct_span(source, target) else continue)
+      if cost < (rows[row][column] else impassable) { rows[row][column] = cost }
+    }
+  }
+
+  rows
 }
 
 fn cell(batches: [List<Lanes>], start: Int, end: Int) -> Int? {
@@ -42,16 +52,16 @@ fn cell(batches: [List<Lanes>], start: Int, end: Int) -> Int? {
 
 // Returns the labels at each of `ends`, for each batch of `starts`. The searches go in `direction`.
 fn sweep_all<C: Cost>(
-  tree: Tree,
+  shape: Shape,
   metric: Metric<C>,
-  starts: [u32],
-  ends: [u32],
+  starts: [Spot],
+  ends: [Spot],
   direction: Direction,
 ) -> List<List<Lanes>> {
-  plan = Plan(tree, ends)
+  plan = Plan(shape, metric, ends, direction.opposite())
   parallel.map(starts.chunks(lane_count).list(), batch => {
-    searches = batch.map(start => Search.to_top(tree, metric, start, direction))
-    plan.sweep(tree, metric, searches, direction.opposite())
+    searches = batch.map(start => Search.to_top(shape, metric, start, direction))
+    plan.sweep(shape.tree, metric, searches, direction.opposite())
   })
 }
 
@@ -62,17 +72,23 @@ type Plan { steps: List<Step>, ends: List<End>, stack_size: Size }
 // The block's front goes at `base` in the stack.
 data Step { block: u32, base: Size, parent_base: Size }
 
-// A Plan's ends are sorted by node, and `index` says where each was before.
-data End { node: u32, index: Size }
+// A Plan's ends are sorted by block, and `index` says where each was before.
+data End { block: u32, index: Size, positions: [u32; 2], costs: [Wide; 2] }
 
-fn Plan.new(tree: Tree, nodes: [u32]) -> Plan {
-  var ends = List.filled_by(nodes.size, index => End { node: nodes[index], index })
-  ends.sort_by_int(end => end.node)
+fn Plan.new<C: Cost>(shape: Shape, metric: Metric<C>, spots: [Spot], direction: Direction) -> Plan {
+  tree = shape.tree
+  var ends = List.filled_by(spots.size, index => {
+    [a, b] = shape.stubs(spots[index], direction)
+    costs = [metric.span_cost(a.span), metric.span_cost(b.span)]
+    End { block: spots[index].block, index, positions: [a.position, b.position], costs }
+  })
+
+  ends.sort_by_int(end => end.block)
 
   var plan = Plan { steps: [], ends: [], stack_size: 0 }, missing = List<u32>(), path = List<Step>()
   for end in ends {
     // The ends are in depth-first order, so a block that's numbered after the last step is new.
-    var next: u32? = tree.block_of[end.node]
+    var next: u32? = end.block
     while next is some(block)
         and (plan.steps.is_empty() or block > plan.steps[plan.steps.size - 1].block) {
       missing.push(block)
@@ -127,8 +143,14 @@ fn Plan.sweep<C: Cost>(
     }
 
     sweep_block(edit front, block, metric, direction)
-    while @ends.get(next_end) is some(end) and tree.block_of[end.node] == step.block {
-      found[end.index] = front[block.member_position(end.node)]
+    while @ends.get(next_end) is some(end) and end.block == step.block {
+      for i, position in end.positions {
+        for lane in 0..lane_count {
+          found[end.index][lane] =
+            found[end.index][lane].relaxed(front[position][lane], end.costs[i])
+        }
+      }
+
       next_end += 1
     }
   }

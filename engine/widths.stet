@@ -1,10 +1,10 @@
 // Keeps a metric in narrow costs for as long as they're exact, and in wide ones after that.
 
-import ./costs { Narrow, Wide, narrowed }
+import ./costs { Cost, Narrow, Wide, narrowed }
 import ./fit { Change, Metric }
 import ./paths { Path, shortest_path }
 import ./search { meet }
-import ./shape { Shape }
+import ./shape { Shape, Spot }
 import ./table { distance_table }
 
 pub type AnyMetric = narrow(Metric<Narrow>) | wide(Metric<Wide>)
@@ -13,10 +13,10 @@ pub type AnyMetric = narrow(Metric<Narrow>) | wide(Metric<Wide>)
 pub inline fn AnyMetric.new<E>(shape: Shape, cost_of: fn(Int) -> Wide fails E) -> AnyMetric
     fails E {
   var heavy = List<Change<Wide>>()
-  costs = List<Narrow>.filled_by(shape.edges.size, edge => {
+  costs = shape.places.arrange<Narrow, E>(0, edge => {
     cost = cost_of(edge)
     narrowed(cost) else {
-      heavy.push(Change { edge: u32(edge), cost })
+      heavy.push(Change { place: shape.places.of(edge), cost })
       0
     }
   })
@@ -39,7 +39,7 @@ pub fn AnyMetric.change(edit self, shape: Shape, changes: [Change<Wide>]) {
     :wide(metric) => _ = metric.change(shape, changes)
     :narrow(metric) => {
       light = changes.filter_map(change => {
-        narrowed(change.cost).map(cost => Change { edge: change.edge, cost })
+        narrowed(change.cost).map(cost => Change { place: change.place, cost })
       })
 
       if light.size == changes.size and metric.change(shape, light) { return }
@@ -50,7 +50,7 @@ pub fn AnyMetric.change(edit self, shape: Shape, changes: [Change<Wide>]) {
 
 fn widen(shape: Shape, costs: [Narrow], changes: [Change<Wide>]) -> Metric<Wide> {
   var metric = Metric.unfitted(costs.map(cost => cost.widened()))
-  for change in changes { metric.edge_costs[change.edge] = change.cost }
+  for change in changes { metric.edge_costs[change.place] = change.cost }
   _ = metric.fit(shape)
   metric
 }
@@ -62,10 +62,10 @@ pub fn AnyMetric.edge_count(self) -> Size {
   }
 }
 
-pub fn AnyMetric.edge_cost(self, edge: Int) -> Wide {
+pub fn AnyMetric.edge_cost(self, place: Int) -> Wide {
   match self {
-    :narrow(metric) => metric.edge_costs[edge].widened()
-    :wide(metric) => metric.edge_costs[edge]
+    :narrow(metric) => metric.edge_costs[place].widened()
+    :wide(metric) => metric.edge_costs[place]
   }
 }
 
@@ -73,33 +73,33 @@ pub fn AnyMetric.edge_cost(self, edge: Int) -> Wide {
 pub spec fn is_applied(changes: [Change<Wide>], before: AnyMetric, after: AnyMetric) -> Bool {
   after.edge_count() == before.edge_count()
     and every i in 0..changes.size {
-      changes[i].edge < after.edge_count()
-        and (after.edge_cost(changes[i].edge) == changes[i].cost
-          or any j in i + 1..changes.size { changes[j].edge == changes[i].edge })
+      changes[i].place < after.edge_count()
+        and (after.edge_cost(changes[i].place) == changes[i].cost
+          or any j in i + 1..changes.size { changes[j].place == changes[i].place })
     }
-    and every edge in 0..after.edge_count() {
-      after.edge_cost(edge) == before.edge_cost(edge)
-        or any i in 0..changes.size { changes[i].edge == edge }
+    and every place in 0..after.edge_count() {
+      after.edge_cost(place) == before.edge_cost(place)
+        or any i in 0..changes.size { changes[i].place == place }
     }
 }
 
-pub fn AnyMetric.distance(self, shape: Shape, from: u32, to: u32) -> Int? {
+pub fn AnyMetric.distance(self, shape: Shape, from: Spot, to: Spot) -> Int? {
   match self {
-    :narrow(metric) => meet(shape.tree, metric, from, to)?.distance
-    :wide(metric) => meet(shape.tree, metric, from, to)?.distance
+    :narrow(metric) => meet(shape, metric, from, to)?.distance
+    :wide(metric) => meet(shape, metric, from, to)?.distance
   }
 }
 
-pub fn AnyMetric.path(self, shape: Shape, from: u32, to: u32) -> Path? {
+pub fn AnyMetric.path(self, shape: Shape, from: Spot, to: Spot) -> Path? {
   match self {
     :narrow(metric) => shortest_path(shape, metric, from, to)
     :wide(metric) => shortest_path(shape, metric, from, to)
   }
 }
 
-pub fn AnyMetric.table(self, shape: Shape, sources: [u32], targets: [u32]) -> List<List<Int?>> {
+pub fn AnyMetric.table(self, shape: Shape, sources: [Spot], targets: [Spot]) -> List<List<Int?>> {
   match self {
-    :narrow(metric) => distance_table(shape.tree, metric, sources, targets)
-    :wide(metric) => distance_table(shape.tree, metric, sources, targets)
+    :narrow(metric) => distance_table(shape, metric, sources, targets)
+    :wide(metric) => distance_table(shape, metric, sources, targets)
   }
 }
