@@ -23,6 +23,9 @@ pub trait Cost: Plain + Ordered {
   relaxed(self, first: Self, second: Self) -> Self
   is_risky(self) -> Bool
   widened(self) -> Wide
+
+  // Returns the same cost in this width, unless it would be risky.
+  exactly(cost: Wide) -> Self?
 }
 
 pub Wide is Cost {
@@ -38,6 +41,7 @@ pub Wide is Cost {
 
   inline fn is_risky(self) -> Bool { false }
   inline fn widened(self) -> Wide { self }
+  inline fn exactly(cost: Wide) -> Wide? { cost }
 }
 
 pub Narrow is Cost {
@@ -52,10 +56,27 @@ pub Narrow is Cost {
   }
 
   inline fn is_risky(self) -> Bool { (self >= narrow_closed / 2) & (self != narrow_closed) }
+
   inline fn widened(self) -> Wide {
     if self == narrow_closed { impassable } else { Int(self) }
   }
+
+  inline fn exactly(cost: Wide) -> Narrow? { narrowed(cost) }
 }
+
+// A width for the labels of a search, whose arcs have costs of the width C.
+pub trait Holds<C: Cost>: Cost { holding(cost: C) -> Self }
+
+pub Narrow is Holds<Narrow> {
+  inline fn holding(cost: Narrow) -> Narrow { cost }
+}
+
+pub Wide is Holds {
+  inline fn holding(cost: C) -> Wide { cost.widened() }
+}
+
+// An answer couldn't be worked out in narrow labels.
+pub data Overflow {}
 
 // While no cost is risky, narrow sums are the same as wide ones.
 claim every a: Narrow, b: Narrow {

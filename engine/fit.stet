@@ -34,6 +34,8 @@ pub fn Metric.costs(self, block: Block) -> [C] { @parts[block.part].arcs.costs }
 
 pub fn Metric.vias(self, block: Block) -> [u32] { @parts[block.part].arcs.vias }
 
+pub inline fn Metric.prefetch_part(self, block: Block) { @parts.prefetch(block.part) }
+
 pub fn Metric.span_cost(self, span: Span) -> Wide {
   var total: Wide = 0
   for cost in @edge_costs[span.start..span.end] {

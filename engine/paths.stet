@@ -5,23 +5,27 @@
 // a path as short whose top is lower. Other choices can make a path exponentially long.
 
 import cpu/simd512
-import ./costs { Cost, Wide, impassable }
+import ./costs { Cost, Holds, Overflow, Wide, impassable }
 import ./fit { Metric }
 import ./front { by_run }
-import ./search { meet }
+import ./search { Hop, meet }
 import ./shape { Shape, Span, Spot }
 import ./tree { Tree }
 
 // `edges` has their numbers in the order that they were given, and not their places.
 pub data Path { distance: Int, edges: List<u32> }
 
-pub fn shortest_path<C: Cost>(shape: Shape, metric: Metric<C>, from: Spot, to: Spot) -> Path? {
-  meeting = try meet(shape, metric, from, to)
+pub fn shortest_path<L: Holds<C>, C: Cost>(
+  shape: Shape,
+  metric: Metric<C>,
+  from: Spot,
+  to: Spot,
+) -> Path? fails Overflow {
+  meeting = try meet<L, C>(shape, metric, from, to)
   var spans = List<Span>()
-  if meeting.node is some(top) {
-    (ascent, first) = meeting.forward.trace_back(shape.tree, metric, top)
-    (descent, last) = meeting.backward.trace_back(shape.tree, metric, top)
-    runs = unpack(shape.tree, metric, ascent.reversed() + descent[1..])
+  if meeting.depth is some(depth) {
+    (first, hops, last) = meeting.trace(depth, shape.tree, metric)
+    runs = unpack(shape.tree, metric, hops)
     for run in runs { shape.runs.prefetch(run) }
     spans.reserve(runs.size + 2)
     spans.push(first)
@@ -51,18 +55,16 @@ data Stretch { from: u32, to: u32, via: u32, next: u32 }
 // A stretch that's being split in two, at a member of `block`.
 data Split { stretch: u32, block: u32 = 0, first_slot: Int = 0, second_slot: Int = 0 }
 
-// Returns the runs that the arcs between these nodes stand for.
+// Returns the runs that these arcs stand for.
 //
 // Nearly every read here misses the cache. So the stretches are split in rounds, and each step of a
 // round asks for what the next will need, for all of them at once.
-simd fn unpack<C: Cost>(tree: Tree, metric: Metric<C>, nodes: [u32]) -> List<u32> {
+simd fn unpack<C: Cost>(tree: Tree, metric: Metric<C>, hops: [Hop]) -> List<u32> {
   simd512.enable()
   var stretches = List<Stretch>(), splits = List<Split>(), later = List<Split>()
-  for i in 1..nodes.size {
-    (from, to) = (nodes[i - 1], nodes[i])
-    via = metric.vias(tree.blocks[tree.block_of[max(from, to)]])[tree.slot(from, to)]
-    if via < by_run { splits.push(Split { stretch: u32(i - 1) }) }
-    stretches.push(Stretch { from, to, via, next: u32(i) })
+  for i, Hop { from, to, via } in hops {
+    if via < by_run { splits.push(Split { stretch: u32(i) }) }
+    stretches.push(Stretch { from, to, via, next: u32(i + 1) })
   }
 
   while not splits.is_empty() {

@@ -8,7 +8,7 @@ test "a path is a shortest one and repeats no node, whatever the order" (seed: u
   metric = fit(shape, any_costs(edit rng, graph.ends.size))
   for from, row in plain_costs(graph, metric.edge_costs) {
     for to, cost in row {
-      found = shortest_path(shape, metric, graph.spots[from], graph.spots[to])
+      found = shortest_path<Wide, Wide>(shape, metric, graph.spots[from], graph.spots[to])
       expect (found is none) == (cost == impassable)
       path = found else continue
       starts = path.edges.map(edge => graph.ends[edge].0) + [u32(to)]

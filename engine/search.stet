@@ -4,205 +4,350 @@
 // block's ancestors. So a search needs no queue, and no memory beyond the fronts of those blocks.
 
 import cpu/simd512
-import ./costs { Cost, Wide, impassable }
+import ./costs { Cost, Holds, Overflow, Wide, has_risky, impassable }
 import ./fit { Metric }
+import ./lanes { Lanes, broadcast, first_lanes, lane_count, load, padded, spread, store }
 import ./shape { Shape, Span, Spot, Stub }
-import ./tree { Direction, Tree }
+import ./tree { Block, Direction, Tree, pair_count }
 
-// A block that a search has reached. Its front's labels begin at `first_label`.
-data Visit { block: u32, first_label: Size }
+// A block on the way to the root. Its front's labels begin at `first_label`, and are padded.
+data Visit { block: Block, first_label: Size }
 
 // A label is the cost of the best path yet from the spot if the direction is `:up`, or else to it.
-pub type Search {
-  stubs: [Stub; 2],
-  stub_costs: [Wide; 2],
+pub type Search<L: Cost> {
   direction: Direction,
+  stubs: [Stub; 2],
+  stub_costs: [L; 2],
   visits: List<Visit>,
-  labels: List<Wide>,
+  labels: List<L>,
 }
 
-// `node` is the top of a shortest path, and the lowest one if there's a tie. It's none if that path
-// stays on one street.
-pub data Meeting { node: u32?, distance: Wide, forward: Search, backward: Search }
+// The top of a shortest path is in the block that's `depth` below the root, or in its boundary.
+// There's no such block if the path stays on one street.
+pub data Meeting<L: Cost> { distance: Wide, depth: Int?, forward: Search<L>, backward: Search<L> }
 
-pub fn meet<C: Cost>(shape: Shape, metric: Metric<C>, from: Spot, to: Spot) -> Meeting? {
+// A sum that's too large for a label only ever hides a path. So a distance that a label can
+// hold is exact, and this only fails if it finds no such distance.
+pub simd fn meet<L: Holds<C>, C: Cost>(
+  shape: Shape,
+  metric: Metric<C>,
+  from: Spot,
+  to: Spot,
+) -> Meeting<L>? fails Overflow {
+  simd512.enable()
   tree = shape.tree
-  var forward = Search(shape, metric, from, :up), backward = Search(shape, metric, to, :down)
-  while forward.block() != backward.block() {
-    // The later block can't be an ancestor of the earlier one.
-    edit lower = if forward.block() > backward.block() { forward } else { backward }
-    lower.relax(tree, metric, limit: impassable - 1)
-    if not lower.climb(tree) { return none }
+  shape.prefetch(from)
+  shape.prefetch(to)
+  (ups, downs, common) = visits_above(tree, metric, from.block, to.block)
+  prefetch_rows(metric, ups[..min(ups.size - common + 1, ups.size)], :up)
+  prefetch_rows(metric, downs[..min(downs.size - common + 1, downs.size)], :down)
+
+  var forward = Search<L>.new(shape, metric, from, :up, ups)
+  var backward = Search<L>.new(shape, metric, to, :down, downs)
+  var distance: Wide = impassable, depth: Int? = none
+  if shape.direct_span(from, to) is some(span) { distance = metric.span_cost(span) }
+  if common > 0 {
+    forward.climb_to(common - 1, tree, metric)
+    backward.climb_to(common - 1, tree, metric)
   }
 
-  var distance: Wide = impassable, node: u32? = none
-  if shape.direct_span(from, to) is some(span) { distance = metric.span_cost(span) }
-  loop {
+  for level in reverse 0..common {
     // Whatever a label leads to, it must still be joined to one of the other side's. Ties are kept,
     // since a route needs the lowest of them.
-    bound = min(min(distance, impassable - 1), least_sum(forward.front(), backward.front()))
-    (least_forward, least_backward) = (least(forward.front()), least(backward.front()))
+    bound =
+      min(min(distance, impassable - 1), least_sum(forward.front(level), backward.front(level)))
+    (least_forward, least_backward) = (least(forward.front(level)), least(backward.front(level)))
     if least_forward + least_backward > bound { break }
-    forward.relax(tree, metric, limit: bound - least_backward)
-    backward.relax(tree, metric, limit: bound - least_forward)
+    forward.relax(level, metric, limit: bound - least_backward)
+    backward.relax(level, metric, limit: bound - least_forward)
 
-    block = tree.blocks[forward.block()]
-    (ups, downs) = (forward.front(), backward.front())
-    for position in reverse Int(block.boundary_size)..Int(block.front_size) {
-      if ups[position] + downs[position] < distance {
-        distance = ups[position] + downs[position]
-        node = block.member_at(position)
-      }
+    found = least_sum(forward.front(level), backward.front(level))
+    if found < distance { (distance, depth) = (found, some(level)) }
+    if level > 0 {
+      forward.hand_up(level, tree)
+      backward.hand_up(level, tree)
     }
-
-    if not (forward.climb(tree) and backward.climb(tree)) { break }
   }
 
-  if distance == impassable { return none }
-  Meeting { node, distance, forward, backward }
+  is_sure = depth is not none or (distance != impassable and L.exactly(distance) is not none)
+  if not is_sure and (has_risky(forward.labels) or has_risky(backward.labels)) { fail Overflow {} }
+  if distance == impassable { none } else { Meeting { distance, depth, forward, backward } }
 }
 
-fn Search.new<C: Cost>(
+// Returns the blocks from each of two up to its root, and how many of those they share. They're
+// followed side by side, so that two reads from memory are always under way.
+inline fn visits_above<C: Cost>(
+  tree: Tree,
+  metric: Metric<C>,
+  first: u32,
+  second: u32,
+) -> (List<Visit>, List<Visit>, Int) {
+  var ups = List<Visit>(), downs = List<Visit>(), up: u32? = first, down: u32? = second
+  ups.reserve(48)
+  downs.reserve(48)
+  while up is not none or down is not none {
+    if up is some(index) { up = add_visit(edit ups, tree, metric, index) }
+    if down is some(index) { down = add_visit(edit downs, tree, metric, index) }
+  }
+
+  var common = 0
+  while common < min(ups.size, downs.size)
+      and ups[ups.size - 1 - common].block.first_member
+        == downs[downs.size - 1 - common].block.first_member {
+    common += 1
+  }
+
+  (ups, downs, common)
+}
+
+// Returns the block's parent.
+inline fn add_visit<C: Cost>(
+  edit visits: List<Visit>,
+  tree: Tree,
+  metric: Metric<C>,
+  index: u32,
+) -> u32? {
+  block = tree.blocks[index]
+  tree.prefetch_pieces(block)
+  metric.prefetch_part(block)
+  first_label = if visits.last() is some(below) {
+    below.first_label + padded(below.block.front_size)
+  } else {
+    0
+  }
+
+  visits.push(Visit { block, first_label })
+  block.parent()
+}
+
+// The rows that a block's search begins with are its last. `relax` asks for the others as it goes.
+inline fn prefetch_rows<C: Cost>(metric: Metric<C>, visits: [Visit], direction: Direction) {
+  for Visit { block, .. } in visits {
+    end = block.row_start(block.front_size, direction)
+    for at in end - min(block.arc_count(), 512)..end + lane_count by lane_count {
+      metric.costs(block).prefetch(at)
+    }
+  }
+}
+
+inline fn Search.new<L: Cost, C: Cost>(
   shape: Shape,
   metric: Metric<C>,
   spot: Spot,
   direction: Direction,
-) -> Search {
+  take visits: List<Visit>,
+) -> Search<L> fails Overflow {
+  root = visits[visits.size - 1]
+  var labels = List.filled(root.first_label + padded(root.block.front_size) + lane_count, L.closed)
   stubs = shape.stubs(spot, direction)
-  stub_costs = [metric.span_cost(stubs[0].span), metric.span_cost(stubs[1].span)]
-  var labels = List<Wide>.filled(shape.tree.blocks[spot.block].front_size, impassable)
+  var stub_costs = [L.closed; 2]
   for i, stub in stubs {
+    stub_costs[i] = L.exactly(metric.span_cost(stub.span)) else fail Overflow {}
     labels[stub.position] = min(labels[stub.position], stub_costs[i])
   }
 
-  Search {
-    stubs,
-    stub_costs,
-    direction,
-    visits: [Visit { block: spot.block, first_label: 0 }],
-    labels,
-  }
+  Search { direction, stubs, stub_costs, visits, labels }
 }
 
 // Searches all the way to the root, with nothing left out.
-pub fn Search.to_top<C: Cost>(
+pub simd fn search_to_top<L: Holds<C>, C: Cost>(
   shape: Shape,
   metric: Metric<C>,
   spot: Spot,
   direction: Direction,
-) -> Search {
-  tree = shape.tree
-  var search = Search(shape, metric, spot, direction)
-  loop {
-    search.relax(tree, metric, limit: impassable - 1)
-    if not search.climb(tree) { return search }
-  }
+) -> Search<L> fails Overflow {
+  simd512.enable()
+  (visits, _, count) = visits_above(shape.tree, metric, spot.block, spot.block)
+  var search = Search<L>.new(shape, metric, spot, direction, visits)
+  if count > 0 { search.climb_to(0, shape.tree, metric) }
+  search.relax(0, metric, limit: impassable - 1)
+  search
 }
 
 // Returns the labels of a block's front, if that's the highest block that the search holds.
-pub fn Search.front_if_at(self, block: u32) -> [Wide]? {
-  if @visits.last()?.block == block { @front() } else { none }
+pub fn Search.front_if_at(self, block: Block) -> [L]? {
+  if @visits.last()?.block == block { @front(0) } else { none }
 }
 
 // Forgets the highest block.
-pub fn Search.descend(edit self) {
-  @labels.truncate(@visit().first_label)
-  @visits.pop()
+pub fn Search.descend(edit self) { @visits.pop() }
+
+inline fn Search.visit(self, depth: Int) -> read Visit { @visits[@visits.size - 1 - depth] }
+
+inline fn Search.front(self, depth: Int) -> [L] {
+  @labels[@visit(depth).first_label..][..padded(@visit(depth).block.front_size)]
 }
 
-fn Search.visit(self) -> Visit { @visits[@visits.size - 1] }
-
-fn Search.block(self) -> u32 { @visit().block }
-
-fn Search.front(self) -> [Wide] { @labels[@visit().first_label..] }
-
-// Follows the arcs of the current block's members, apart from those whose labels are over `limit`.
-simd fn Search.relax<C: Cost>(edit self, tree: Tree, metric: Metric<C>, limit: Int) {
-  simd512.enable()
-  block = tree.blocks[@block()]
-  first_label = @visit().first_label
-  edit front = @labels[first_label..]
-  for position in reverse Int(block.boundary_size)..Int(block.front_size) {
-    label = front[position]
-    if label > limit { continue }
-    row = metric.costs(block)[block.row_start(position, @direction)..][..position]
-    for i in 0..position { front[i] = front[i].relaxed(label, row[i].widened()) }
+inline fn Search.climb_to<L: Holds<C>, C: Cost>(
+  edit self,
+  depth: Int,
+  tree: Tree,
+  metric: Metric<C>,
+) {
+  for level in reverse depth + 1..@visits.size {
+    @relax(level, metric, limit: impassable - 1)
+    @hand_up(level, tree)
   }
 }
 
-// Carries the boundary's labels into the parent's front. Returns false at a root.
-fn Search.climb(edit self, tree: Tree) -> Bool {
-  child = @visit()
-  parent = tree.blocks[child.block].parent() else return false
-  first_label = @labels.size
-  @labels.grow_by(tree.blocks[parent].front_size, impassable)
-  tree.each_position(tree.blocks[child.block], (index, position) => {
-    @labels[first_label + position] = @labels[child.first_label + index]
+// Carries the labels of a block's boundary into its parent's front.
+inline fn Search.hand_up(edit self, depth: Int, tree: Tree) {
+  (from, to) = (@visit(depth).first_label, @visit(depth - 1).first_label)
+  tree.each_piece(copy @visit(depth).block, (skipped, piece) => {
+    store(
+      edit @labels,
+      to + piece.start,
+      spread(load(@labels, from + skipped), piece.mask, L.closed),
+    )
   })
-
-  @visits.push(Visit { block: parent, first_label })
-  true
 }
 
-// Returns the nodes from `top` down to one of the search's stubs on a shortest path of arcs, and
-// that stub's edges. Each node is the lowest that could come next.
-pub fn Search.trace_back<C: Cost>(
+// Follows the arcs of a block's members, and may leave out those whose labels are over `limit`. It
+// takes a vector of members at a time, and settles their own labels first.
+inline fn Search.relax<L: Holds<C>, C: Cost>(edit self, depth: Int, metric: Metric<C>, limit: Int) {
+  Visit { block, first_label } = copy @visit(depth)
+  costs = metric.costs(block)
+  edit front = @labels[first_label..]
+  var end = Int(block.front_size), row = block.row_start(end, @direction)
+  var rows = [0; lane_count + 1], labels = [L.closed; lane_count + 1]
+  while end > block.boundary_size {
+    start = (end - 1) & ~(lane_count - 1)
+    first = max(start, block.boundary_size)
+    var own = load(front, start)
+    for lane in reverse first - start..end - start {
+      row -= start + lane
+      arcs = first_lanes(load(costs, row + start), lane, C.closed)
+      own = relaxed(own, broadcast(own, lane), arcs)
+    }
+
+    store(edit front, start, own)
+    if start == 0 { return }
+
+    var count = 0, at = row
+    for position in first..end {
+      (rows[count], labels[count]) = (at, front[position])
+      count += Int(front[position].widened() <= limit)
+      at += position
+    }
+
+    ahead = if first > block.boundary_size { at - row } else { 0 }
+    for column in 0..start by lane_count {
+      var best = load(front, column)
+      for i in 0..count {
+        costs.prefetch(rows[i] + column - ahead)
+        best = relaxed(best, [labels[i]; lane_count], load(costs, rows[i] + column))
+      }
+
+      store(edit front, column, best)
+    }
+
+    end = first
+  }
+}
+
+inline fn relaxed<L: Holds<C>, C: Cost>(
+  best: Lanes<L>,
+  labels: Lanes<L>,
+  arcs: Lanes<C>,
+) -> Lanes<L> {
+  var sums = best
+  for k in 0..lane_count { sums[k] = best[k].relaxed(labels[k], L.holding(arcs[k])) }
+  sums
+}
+
+inline fn least<L: Cost>(labels: [L]) -> Wide {
+  var found = [L.closed; lane_count]
+  for at in 0..labels.size by lane_count {
+    next = load(labels, at)
+    for k in 0..lane_count { found[k] = min(found[k], next[k]) }
+  }
+
+  least_lane(found)
+}
+
+inline fn least_sum<L: Cost>(firsts: [L], seconds: [L]) -> Wide {
+  var found = [L.closed; lane_count]
+  for at in 0..firsts.size by lane_count {
+    (a, b) = (load(firsts, at), load(seconds, at))
+    for k in 0..lane_count { found[k] = found[k].relaxed(a[k], b[k]) }
+  }
+
+  least_lane(found)
+}
+
+inline fn least_lane<L: Cost>(lanes: Lanes<L>) -> Wide {
+  var found = L.closed
+  for k in 0..lane_count { found = min(found, lanes[k]) }
+  found.widened()
+}
+
+// An arc on a shortest path, with what its slot says of the way along it.
+pub data Hop { from: u32, to: u32, via: u32 }
+
+// Returns the edges before a shortest path's first junction, its arcs, and the edges after them.
+pub fn Meeting.trace<L: Cost, C: Cost>(
   self,
+  depth: Int,
   tree: Tree,
   metric: Metric<C>,
-  top: u32,
-) -> (List<u32>, Span) {
-  var nodes: List<u32> = [top], node = top
+) -> (Span, List<Hop>, Span) {
+  (ups, downs) = (@forward.front(depth), @backward.front(depth))
+  var top = ups.size - 1
+  while ups[top].widened() + downs[top].widened() != @distance { top -= 1 }
+
+  var hops = List<Hop>()
+  first = @forward.trace_down(depth, top, tree, metric, edit hops)
+  hops.reverse()
+  last = @backward.trace_down(depth, top, tree, metric, edit hops)
+  (first, hops, last)
+}
+
+// Adds the arcs from a position down to one of the stubs, and returns that stub's edges. Each node
+// is the lowest that could come next.
+fn Search.trace_down<L: Cost, C: Cost>(
+  self,
+  top_depth: Int,
+  top: Int,
+  tree: Tree,
+  metric: Metric<C>,
+  edit hops: List<Hop>,
+) -> Span {
+  var depth = top_depth, position = top
   loop {
-    home = tree.block_of[node]
-    home_visit = @visits.find_where(visit => visit.block == home) else panic("the node was reached")
-    label = @labels[@visits[home_visit].first_label + tree.position_of(node, tree.blocks[home])]
+    label = @front(depth)[position]
+    while depth + 1 < @visits.size
+        and tree.position_below(position, @visit(depth + 1).block) is some(below)
+        and @front(depth + 1)[below] == label {
+      (depth, position) = (depth + 1, below)
+    }
+
     for i, stub in @stubs {
-      if @stub_costs[i] == label
-          and tree.node_at(stub.position, tree.blocks[@visits[0].block]) == node {
-        return (nodes, stub.span)
+      if depth + 1 == @visits.size and stub.position == position and @stub_costs[i] == label {
+        return stub.span
       }
     }
 
-    node = @node_before(tree, metric, node, label, home_visit)
-    nodes.push(node)
-  }
-}
-
-fn Search.node_before<C: Cost>(
-  self,
-  tree: Tree,
-  metric: Metric<C>,
-  node: u32,
-  label: Wide,
-  home_visit: Int,
-) -> u32 {
-  for visit in @visits[..home_visit + 1] {
-    block = tree.blocks[visit.block]
-    column = tree.find_position(node, block) else continue
-    for position in reverse max(Int(block.boundary_size), column + 1)..Int(block.front_size) {
-      before = @labels[visit.first_label + position]
-      if before <= label
-          and before + metric.costs(block)[block.row_start(position, @direction) + column].widened()
-            == label {
-        return block.member_at(position)
-      }
+    (block, front) = (@visit(depth).block, @front(depth))
+    costs = metric.costs(block)
+    var member = Int(block.front_size) - 1, slot = block.row_start(member, @direction) + position
+    while front[member].widened() + costs[slot].widened() != label.widened() {
+      member -= 1
+      slot -= member
     }
+
+    if member <= position or member < block.boundary_size {
+      panic("a label comes from a lower node's")
+    }
+
+    (lower, upper, via) =
+      (block.member_at(member), tree.node_at(position, block), metric.vias(block)[slot])
+    hops.push(
+      if @direction is :up {
+        Hop { from: lower, to: upper, via }
+      } else {
+        Hop { from: upper, to: lower, via }
+      }
+    )
+    position = member
   }
-
-  panic("a label comes from a lower node's")
-}
-
-fn least(labels: [Wide]) -> Wide {
-  var found: Wide = impassable
-  for label in labels { found = min(found, label) }
-  found
-}
-
-fn least_sum(firsts: [Wide], seconds: [Wide]) -> Wide {
-  require firsts.size == seconds.size
-
-  var found: Wide = impassable
-  for i in 0..firsts.size { found = found.relaxed(firsts[i], seconds[i]) }
-  found
 }

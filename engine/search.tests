@@ -8,7 +8,7 @@ test "the searches meet at the plain distance, whatever the order" (seed: u32) {
   metric = fit(shape, any_costs(edit rng, graph.ends.size))
   for from, row in plain_costs(graph, metric.edge_costs) {
     for to, cost in row {
-      meeting = meet(shape, metric, graph.spots[from], graph.spots[to])
+      meeting = meet<Wide, Wide>(shape, metric, graph.spots[from], graph.spots[to])
       expect meeting?.distance == if cost == impassable { none } else { some(cost) }
     }
   }

@@ -92,6 +92,12 @@ pub fn Shape.span(self, run: Int) -> Span {
   Span { start: @runs[run].first_place, end: @runs[run + 1].first_place }
 }
 
+pub inline fn Shape.prefetch(self, spot: Spot) {
+  // A block's nearest ancestors are usually among those just before it.
+  for back in 0..12 by 2 { @tree.blocks.prefetch(Int(spot.block) - back) }
+  if spot.steps > 0 { @runs.prefetch(spot.index) }
+}
+
 pub fn Shape.part_of(self, place: u32) -> u32 {
   @sections[@sections.partition_point(section => section.first_place <= place) - 1].part
 }

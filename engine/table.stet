@@ -7,8 +7,8 @@
 import parallel
 import ./costs { Cost, Wide, impassable }
 import ./lanes { lane_count }
-import ./search { Search }
 import ./fit { Metric }
+import ./search { Search, search_to_top }
 import ./shape { Shape, Spot }
 import ./tree { Block, Direction, Tree }
 
@@ -60,7 +60,12 @@ fn sweep_all<C: Cost>(
 ) -> List<List<Lanes>> {
   plan = Plan(shape, metric, ends, direction.opposite())
   parallel.map(starts.chunks(lane_count).list(), batch => {
-    searches = batch.map(start => Search.to_top(shape, metric, start, direction))
+    searches = batch.map(start => {
+      search_to_top<Wide, C>(shape, metric, start, direction) catch _ {
+        panic("wide labels hold every distance")
+      }
+    })
+
     plan.sweep(shape.tree, metric, searches, direction.opposite())
   })
 }
@@ -119,7 +124,7 @@ fn Plan.sweep<C: Cost>(
   self,
   tree: Tree,
   metric: Metric<C>,
-  take searches: List<Search>,
+  take searches: List<Search<Wide>>,
   direction: Direction,
 ) -> List<Lanes> {
   unreached: Lanes = [impassable; lane_count]
@@ -134,7 +139,7 @@ fn Plan.sweep<C: Cost>(
     edit front = stack[step.base..][..block.front_size]
     front[block.boundary_size..].fill(unreached)
     for lane in 0..searches.size {
-      labels = searches[lane].front_if_at(step.block) else continue
+      labels = searches[lane].front_if_at(block) else continue
       for position in Int(block.boundary_size)..front.size {
         front[position][lane] = labels[position]
       }

@@ -122,6 +122,10 @@ pub fn Tree.boundary(self, block: Block) -> [u32] {
 
 pub inline fn Tree.prefetch_boundary(self, block: Block) { @details.prefetch(block.first_detail) }
 
+pub inline fn Tree.prefetch_pieces(self, block: Block) {
+  @details.prefetch(block.first_detail + block.boundary_size)
+}
+
 // Visits each piece of a block's boundary, with how many of its nodes come before that piece.
 pub inline fn Tree.each_piece(self, block: Block, visit: fn(Int, Piece)) {
   var at = block.first_detail + block.boundary_size, skipped = 0
@@ -144,10 +148,17 @@ pub inline fn Tree.each_position(self, block: Block, visit: fn(Int, Int)) {
   })
 }
 
-// Returns where a node is in a block's front, or none if it isn't there.
-pub fn Tree.find_position(self, node: u32, block: Block) -> Int? {
-  position = @position_of(node, block)
-  if position < block.front_size and @node_at(position, block) == node { position } else { none }
+// Returns where a position of its parent's front is in a block's boundary, if it's there.
+pub fn Tree.position_below(self, position: Int, block: Block) -> Int? {
+  var found: Int? = none
+  @each_piece(block, (skipped, piece) => {
+    lane = position - piece.start
+    if 0 <= lane < lane_count and piece.mask & (u32(1) << lane) != 0 {
+      found = skipped + (piece.mask & ((u32(1) << lane) - 1)).count_ones()
+    }
+  })
+
+  found
 }
 
 // The node has to be in the block's front.

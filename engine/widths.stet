@@ -1,6 +1,6 @@
 // Keeps a metric in narrow costs for as long as they're exact, and in wide ones after that.
 
-import ./costs { Cost, Narrow, Wide, narrowed }
+import ./costs { Cost, Narrow, Overflow, Wide, narrowed }
 import ./fit { Change, Metric }
 import ./paths { Path, shortest_path }
 import ./search { meet }
@@ -85,15 +85,19 @@ pub spec fn is_applied(changes: [Change<Wide>], before: AnyMetric, after: AnyMet
 
 pub fn AnyMetric.distance(self, shape: Shape, from: Spot, to: Spot) -> Int? {
   match self {
-    :narrow(metric) => meet(shape, metric, from, to)?.distance
-    :wide(metric) => meet(shape, metric, from, to)?.distance
+    :narrow(metric) => (meet<Narrow, Narrow>(shape, metric, from, to)?.distance) catch _ {
+      surely(() => meet<Wide, Narrow>(shape, metric, from, to))?.distance
+    }
+    :wide(metric) => surely(() => meet<Wide, Wide>(shape, metric, from, to))?.distance
   }
 }
 
 pub fn AnyMetric.path(self, shape: Shape, from: Spot, to: Spot) -> Path? {
   match self {
-    :narrow(metric) => shortest_path(shape, metric, from, to)
-    :wide(metric) => shortest_path(shape, metric, from, to)
+    :narrow(metric) => shortest_path<Narrow, Narrow>(shape, metric, from, to) catch _ {
+      surely(() => shortest_path<Wide, Narrow>(shape, metric, from, to))
+    }
+    :wide(metric) => surely(() => shortest_path<Wide, Wide>(shape, metric, from, to))
   }
 }
 
@@ -102,4 +106,8 @@ pub fn AnyMetric.table(self, shape: Shape, sources: [Spot], targets: [Spot]) -> 
     :narrow(metric) => distance_table(shape, metric, sources, targets)
     :wide(metric) => distance_table(shape, metric, sources, targets)
   }
+}
+
+inline fn surely<T: Owned>(query: fn() -> T fails Overflow) -> T {
+  query() catch _ { panic("wide labels hold every distance") }
 }
