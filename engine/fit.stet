@@ -8,8 +8,9 @@
 import cpu/simd512
 import ./costs { Cost, Wide, has_risky }
 import ./front { Front, Pivots, Slots, by_run }
+import ./lanes { lane_count }
 import ./shape { Shape, Span }
-import ./tree { Block }
+import ./tree { Block, Direction }
 
 // `edge_costs` is in the order of the edges' places.
 pub data Metric<C: Cost> { edge_costs: List<C>, parts: List<Fitted<C>> }
@@ -35,6 +36,14 @@ pub fn Metric.costs(self, block: Block) -> [C] { @parts[block.part].arcs.costs }
 pub fn Metric.vias(self, block: Block) -> [u32] { @parts[block.part].arcs.vias }
 
 pub inline fn Metric.prefetch_part(self, block: Block) { @parts.prefetch(block.part) }
+
+// Asks for a small block's rows, or for the last of a large one's, which is where a search begins.
+pub inline fn Metric.prefetch_rows(self, block: Block, direction: Direction) {
+  end = block.row_start(block.front_size, direction)
+  for at in end - min(block.arc_count(), 512)..end + lane_count by lane_count {
+    @costs(block).prefetch(at)
+  }
+}
 
 pub fn Metric.span_cost(self, span: Span) -> Wide {
   var total: Wide = 0

@@ -39,8 +39,10 @@ pub simd fn meet<L: Holds<C>, C: Cost>(
   shape.prefetch(from)
   shape.prefetch(to)
   (ups, downs, common) = visits_above(tree, metric, from.block, to.block)
-  prefetch_rows(metric, ups[..min(ups.size - common + 1, ups.size)], :up)
-  prefetch_rows(metric, downs[..min(downs.size - common + 1, downs.size)], :down)
+  for visit in ups.first_items(ups.size - common + 1) { metric.prefetch_rows(visit.block, :up) }
+  for visit in downs.first_items(downs.size - common + 1) {
+    metric.prefetch_rows(visit.block, :down)
+  }
 
   var forward = Search<L>.new(shape, metric, from, :up, ups)
   var backward = Search<L>.new(shape, metric, to, :down, downs)
@@ -120,16 +122,6 @@ inline fn add_visit<C: Cost>(
   block.parent()
 }
 
-// The rows that a block's search begins with are its last. `relax` asks for the others as it goes.
-inline fn prefetch_rows<C: Cost>(metric: Metric<C>, visits: [Visit], direction: Direction) {
-  for Visit { block, .. } in visits {
-    end = block.row_start(block.front_size, direction)
-    for at in end - min(block.arc_count(), 512)..end + lane_count by lane_count {
-      metric.costs(block).prefetch(at)
-    }
-  }
-}
-
 inline fn Search.new<L: Cost, C: Cost>(
   shape: Shape,
   metric: Metric<C>,
@@ -148,29 +140,6 @@ inline fn Search.new<L: Cost, C: Cost>(
 
   Search { direction, stubs, stub_costs, visits, labels }
 }
-
-// Searches all the way to the root, with nothing left out.
-pub simd fn search_to_top<L: Holds<C>, C: Cost>(
-  shape: Shape,
-  metric: Metric<C>,
-  spot: Spot,
-  direction: Direction,
-) -> Search<L> fails Overflow {
-  simd512.enable()
-  (visits, _, count) = visits_above(shape.tree, metric, spot.block, spot.block)
-  var search = Search<L>.new(shape, metric, spot, direction, visits)
-  if count > 0 { search.climb_to(0, shape.tree, metric) }
-  search.relax(0, metric, limit: impassable - 1)
-  search
-}
-
-// Returns the labels of a block's front, if that's the highest block that the search holds.
-pub fn Search.front_if_at(self, block: Block) -> [L]? {
-  if @visits.last()?.block == block { @front(0) } else { none }
-}
-
-// Forgets the highest block.
-pub fn Search.descend(edit self) { @visits.pop() }
 
 inline fn Search.visit(self, depth: Int) -> read Visit { @visits[@visits.size - 1 - depth] }
 

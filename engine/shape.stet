@@ -28,6 +28,9 @@ data Section { first_place: u32, part: u32 }
 // run.
 pub data Spot { block: u32 = 0, index: u32 = 0, steps: u8 = 0, is_two_way: Bool = false }
 
+// Spots are in this order by block, and then by street.
+pub fn Spot.key(self) -> Int { (Int(@block) << 32) + @index }
+
 // The edges in a range of places, each of which leads on to the next.
 pub data Span { start: u32 = 0, end: u32 = 0 }
 

@@ -1,184 +1,203 @@
 // Finds the distances between many nodes at once.
 //
-// Each node on the table's shorter side gets a search to the top of the tree. Its labels are then
-// swept down through just the blocks that lie above the nodes on the longer side. One sweep carries
-// a batch of searches, each in a vector lane, so it reads every arc once for all of them.
+// The nodes on the table's shorter side climb to the top of the tree, in batches. There are then
+// two ways to reach those on the longer side. They can climb too, and each pair of batches
+// is *joined* at the members that both passed. Or each batch can *sweep* down through all the
+// blocks above them, which is less work if they're many or close together.
 
 import parallel
-import ./costs { Cost, Wide, impassable }
-import ./lanes { lane_count }
+import cpu/simd512
+import ./climb { Climb, End, Plan, climb, extended, sorted_ends }
+import ./costs { Cost, Holds, Overflow, has_risky_lane, impassable }
 import ./fit { Metric }
-import ./search { Search, search_to_top }
+import ./lanes { Lanes, lane_count }
 import ./shape { Shape, Spot }
-import ./tree { Block, Direction, Tree }
+import ./tree { Direction, Tree }
 
-type Lanes = [Wide; lane_count]
+pub type Method = join | sweep | cheaper
 
 // Returns a row for each source, with its distance to each target.
-pub fn distance_table<C: Cost>(
+pub fn distance_table<L: Holds<C>, C: Cost>(
   shape: Shape,
   metric: Metric<C>,
   sources: [Spot],
   targets: [Spot],
-) -> List<List<Int?>> {
-  var rows = if sources.size <= targets.size {
-    batches = sweep_all(shape, metric, sources, targets, :up)
-    List.filled_by(
-      sources.size,
-      row => List.filled_by(targets.size, column => cell(batches, row, column)),
-    )
-  } else {
-    batches = sweep_all(shape, metric, targets, sources, :down)
-    List.filled_by(
-      sources.size,
-      row => List.filled_by(targets.size, column => cell(batches, column, row)),
-    )
-  }
+  method: Method = :cheaper,
+) -> List<List<Int?>> fails Overflow {
+  if sources.is_empty() or targets.is_empty() { return List.filled(sources.size, []) }
 
-  for row, source in sources {
-    for column, target in targets {
-      cost = metric.span_cost(shape.direct_span(source, target) else continue)
-      if cost < (rows[row][column] else impassable) { rows[row][column] = cost }
+  froms = sorted_ends<L, C>(shape, metric, sources, :up)
+  tos = sorted_ends<L, C>(shape, metric, targets, :down)
+  is_upright = sources.size < targets.size
+  (starts, ends) = if is_upright { (froms[..], tos[..]) } else { (tos[..], froms[..]) }
+  batches =
+    labels_at(shape.tree, metric, starts, ends, if is_upright { :up } else { :down }, method)
+
+  var ranks = List<Size>.filled(starts.size, 0)
+  for rank, start in starts { ranks[start.index] = rank }
+  map_rows(sources.size, targets.size, row => {
+    var cells = if is_upright {
+      batches[ranks[row] / lane_count].map(labels => cell(labels[ranks[row] % lane_count]))
+    } else {
+      ranks.map(rank => cell(batches[rank / lane_count][row][rank % lane_count]))
     }
+
+    offer_direct(edit cells, shape, metric, sources[row], tos)
+    cells
+  })
+}
+
+inline fn cell<L: Cost>(label: L) -> Int? {
+  if label == L.closed { none } else { label.widened() }
+}
+
+// A smaller table isn't worth handing to other threads.
+const min_parallel_cells = 50_000
+
+inline fn map_rows<T>(rows: Size, columns: Size, row_at: pure fn(Int) -> T) -> List<T> {
+  if rows < min_parallel_cells / columns {
+    List.filled_by(rows, row_at)
+  } else {
+    parallel.filled_by(rows, row_at)
   }
-
-  rows
 }
 
-fn cell(batches: [List<Lanes>], start: Int, end: Int) -> Int? {
-  cost = batches[start / lane_count][end][start % lane_count]
-  if cost == impassable { none } else { cost }
-}
-
-// Returns the labels at each of `ends`, for each batch of `starts`. The searches go in `direction`.
-fn sweep_all<C: Cost>(
+// Offers a row the paths that stay on its source's street.
+fn offer_direct<L: Cost, C: Cost>(
+  edit cells: [Int?],
   shape: Shape,
   metric: Metric<C>,
-  starts: [Spot],
-  ends: [Spot],
-  direction: Direction,
-) -> List<List<Lanes>> {
-  plan = Plan(shape, metric, ends, direction.opposite())
-  parallel.map(starts.chunks(lane_count).list(), batch => {
-    searches = batch.map(start => {
-      search_to_top<Wide, C>(shape, metric, start, direction) catch _ {
-        panic("wide labels hold every distance")
-      }
-    })
-
-    plan.sweep(shape.tree, metric, searches, direction.opposite())
-  })
-}
-
-// The blocks that a sweep goes through, from the top down and depth first. So it only needs the
-// fronts of one block's ancestors at a time, and keeps them on a stack.
-type Plan { steps: List<Step>, ends: List<End>, stack_size: Size }
-
-// The block's front goes at `base` in the stack.
-data Step { block: u32, base: Size, parent_base: Size }
-
-// A Plan's ends are sorted by block, and `index` says where each was before.
-data End { block: u32, index: Size, positions: [u32; 2], costs: [Wide; 2] }
-
-fn Plan.new<C: Cost>(shape: Shape, metric: Metric<C>, spots: [Spot], direction: Direction) -> Plan {
-  tree = shape.tree
-  var ends = List.filled_by(spots.size, index => {
-    [a, b] = shape.stubs(spots[index], direction)
-    costs = [metric.span_cost(a.span), metric.span_cost(b.span)]
-    End { block: spots[index].block, index, positions: [a.position, b.position], costs }
-  })
-
-  ends.sort_by_int(end => end.block)
-
-  var plan = Plan { steps: [], ends: [], stack_size: 0 }, missing = List<u32>(), path = List<Step>()
-  for end in ends {
-    // The ends are in depth-first order, so a block that's numbered after the last step is new.
-    var next: u32? = end.block
-    while next is some(block)
-        and (plan.steps.is_empty() or block > plan.steps[plan.steps.size - 1].block) {
-      missing.push(block)
-      next = tree.blocks[block].parent()
-    }
-
-    while path.last() is some(step) and step.block != next { path.pop() }
-    while missing.pop() is some(block) {
-      step = match path.last() {
-        some(above) => Step {
-          block,
-          base: above.base + tree.blocks[above.block].front_size,
-          parent_base: above.base,
-        }
-        none => Step { block, base: 0, parent_base: 0 }
-      }
-
-      plan.stack_size = max(plan.stack_size, step.base + tree.blocks[block].front_size)
-      plan.steps.push(step)
-      path.push(step)
-    }
+  source: Spot,
+  targets: [End<L>],
+) {
+  if source.steps == 0 { return }
+  for target in targets[targets.partition_point(each => each.spot.key() < source.key())..] {
+    if target.spot.key() != source.key() { return }
+    cost = metric.span_cost(shape.direct_span(source, target.spot) else continue)
+    if cost < (cells[target.index] else impassable) { cells[target.index] = cost }
   }
-
-  Plan { ..plan, ends }
 }
 
-fn Plan.sweep<C: Cost>(
-  self,
+// Returns, for each batch of `starts`, its labels at each of `ends`, by their indexes.
+fn labels_at<L: Holds<C>, C: Cost>(
   tree: Tree,
   metric: Metric<C>,
-  take searches: List<Search<Wide>>,
+  starts: [End<L>],
+  ends: [End<L>],
   direction: Direction,
-) -> List<Lanes> {
-  unreached: Lanes = [impassable; lane_count]
-  var stack = List.filled(@stack_size, unreached), found = List.filled(@ends.size, unreached)
-  var next_end = 0
-  for step in @steps {
-    block = tree.blocks[step.block]
-    tree.each_position(block, (index, position) => {
-      stack[step.base + index] = stack[step.parent_base + position]
+  method: Method,
+) -> List<List<Lanes<L>>> fails Overflow {
+  batches = starts.chunks(lane_count).list()
+  if method is :sweep or (method is :cheaper and is_sweep_cheaper(tree, batches, ends)) {
+    plan = Plan(tree, ends)
+    return parallel.map(batches, batch => {
+      sweep(climb(tree, metric, batch, direction), plan, ends, tree, metric, direction.opposite())
     })
+  }
 
-    edit front = stack[step.base..][..block.front_size]
-    front[block.boundary_size..].fill(unreached)
-    for lane in 0..searches.size {
-      labels = searches[lane].front_if_at(block) else continue
-      for position in Int(block.boundary_size)..front.size {
-        front[position][lane] = labels[position]
-      }
-
-      searches[lane].descend()
+  others = ends.chunks(lane_count).list()
+  climbs = parallel.filled_by(batches.size + others.size, i => {
+    if i < batches.size {
+      climb(tree, metric, batches[i], direction)
+    } else {
+      climb(tree, metric, others[i - batches.size], direction.opposite())
     }
+  })
 
-    sweep_block(edit front, block, metric, direction)
-    while @ends.get(next_end) is some(end) and end.block == step.block {
-      for i, position in end.positions {
-        for lane in 0..lane_count {
-          found[end.index][lane] =
-            found[end.index][lane].relaxed(front[position][lane], end.costs[i])
+  parallel.filled_by(batches.size, i => join(climbs[i], climbs[batches.size..], ends))
+}
+
+// Compares rough counts of vector operations, taking the middle batch as typical.
+fn is_sweep_cheaper<L: Cost>(tree: Tree, batches: [[End<L>]], ends: [End<L>]) -> Bool {
+  typical = Plan(tree, batches[batches.size / 2])
+  block_range = ends[ends.size - 1].spot.block - ends[0].spot.block
+  sweep_work = F64(tree.arc_count()) * F64(block_range) / F64(tree.blocks.size)
+  join_work = F64(typical.arc_count) / F64(batches.size) + F64(typical.member_count) * 2.0
+  sweep_work <= join_work * F64(ends.size.ceil_div(lane_count))
+}
+
+// `others` has a climb for each batch of `ends`.
+simd fn join<L: Cost>(own: Climb<L>, others: [Climb<L>], ends: [End<L>]) -> List<Lanes<L>> {
+  simd512.enable()
+  var found = List.filled(ends.size, [L.closed; lane_count])
+  for batch, other in others {
+    var best = [[L.closed; lane_count]; lane_count], i = 0, j = 0
+    while own.plan.steps.get(i) is some(mine) and other.plan.steps.get(j) is some(theirs) {
+      // A batch that didn't pass through a block didn't pass through its descendants.
+      if mine.index < theirs.index {
+        i = mine.subtree_end
+      } else if theirs.index < mine.index {
+        j = theirs.subtree_end
+      } else {
+        (firsts, seconds) = (own.labels_at(i), other.labels_at(j))
+        for member in 0..firsts.size {
+          for lane in 0..lane_count {
+            for k in 0..lane_count {
+              best[lane][k] = best[lane][k].relaxed(firsts[member][k], seconds[member][lane])
+            }
+          }
         }
-      }
 
-      next_end += 1
+        (i, j) = (i + 1, j + 1)
+      }
     }
+
+    tile = best
+    for lane, end in ends.chunk_up_to(batch, lane_count) { found[end.index] = tile[lane] }
   }
 
   found
 }
 
-// Finishes the members' labels from the top down. The boundary's are already final.
-simd fn sweep_block<C: Cost>(
-  edit front: [Lanes],
-  block: Block,
+// Finishes the labels of each block in `plan`, from the top down.
+simd fn sweep<L: Holds<C>, C: Cost>(
+  own: Climb<L>,
+  plan: Plan,
+  ends: [End<L>],
+  tree: Tree,
   metric: Metric<C>,
   direction: Direction,
-) {
-  for position in Int(block.boundary_size)..front.size {
-    row = metric.costs(block)[block.row_start(position, direction)..][..position]
-    var best = front[position]
-    for above in 0..position {
-      for lane in 0..lane_count {
-        best[lane] = best[lane].relaxed(row[above].widened(), front[above][lane])
-      }
+) -> List<Lanes<L>> fails Overflow {
+  simd512.enable()
+  unreached = [L.closed; lane_count]
+  var stack = List.filled(plan.stack_size, unreached), found = List.filled(ends.size, unreached)
+  var next_end = 0, next_own = 0
+  for i, step in plan.steps {
+    if plan.steps.get(i + 4) is some(later) { metric.prefetch_rows(later.block, direction) }
+    block = step.block
+    tree.each_position(block, (below, position) => {
+      stack[step.base + below] = stack[step.parent_base + position]
+    })
+
+    edit front = stack[step.base..][..block.front_size]
+    while own.plan.steps.get(next_own) is some(mine) and mine.index < step.index { next_own += 1 }
+    if own.plan.steps.get(next_own)?.index == step.index {
+      front[block.boundary_size..].copy_from(own.labels_at(next_own))
+    } else {
+      front[block.boundary_size..].fill(unreached)
     }
 
-    front[position] = best
+    for member in Int(block.boundary_size)..front.size {
+      var best = front[member]
+      for above, cost in metric.costs(block)[block.row_start(member, direction)..][..member] {
+        best = extended(best, front[above], cost)
+      }
+
+      front[member] = best
+    }
+
+    if has_risky_lane(front[block.boundary_size..]) { fail Overflow {} }
+    while ends.get(next_end) is some(end) and end.spot.block == step.index {
+      (first, second) = (front[end.positions[0]], front[end.positions[1]])
+      var best = unreached
+      for k in 0..lane_count {
+        best[k] = best[k].relaxed(first[k], end.costs[0]).relaxed(second[k], end.costs[1])
+      }
+
+      found[end.index] = best
+      next_end += 1
+    }
   }
+
+  found
 }

@@ -1,4 +1,5 @@
 import random
+import ./costs { Wide }
 import ./cases { any_costs, any_graph, fit, plain_costs }
 
 test "a table of any proportions has the plain distances, whatever the order" (seed: u32) {
@@ -13,10 +14,8 @@ test "a table of any proportions has the plain distances, whatever the order" (s
     targets.map(to => if plain[from][to] == impassable { none } else { some(plain[from][to]) })
   })
 
-  expect distance_table(
-    shape,
-    metric,
-    sources.map(node => graph.spots[node]),
-    targets.map(node => graph.spots[node]),
-  ) == expected
+  (froms, tos) = (sources.map(node => graph.spots[node]), targets.map(node => graph.spots[node]))
+  for method in Method.all {
+    expect distance_table<Wide, Wide>(shape, metric, froms, tos, method) == expected
+  }
 }

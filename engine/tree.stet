@@ -187,6 +187,8 @@ pub fn Tree.node_at(self, position: Int, block: Block) -> u32 {
   }
 }
 
+pub fn Block.member_count(self) -> Size { @front_size - @boundary_size }
+
 pub fn Block.member_at(self, position: Int) -> u32 {
   u32(position - @boundary_size + @first_member)
 }

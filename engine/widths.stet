@@ -103,8 +103,10 @@ pub fn AnyMetric.path(self, shape: Shape, from: Spot, to: Spot) -> Path? {
 
 pub fn AnyMetric.table(self, shape: Shape, sources: [Spot], targets: [Spot]) -> List<List<Int?>> {
   match self {
-    :narrow(metric) => distance_table(shape, metric, sources, targets)
-    :wide(metric) => distance_table(shape, metric, sources, targets)
+    :narrow(metric) => distance_table<Narrow, Narrow>(shape, metric, sources, targets) catch _ {
+      surely(() => distance_table<Wide, Narrow>(shape, metric, sources, targets))
+    }
+    :wide(metric) => surely(() => distance_table<Wide, Wide>(shape, metric, sources, targets))
   }
 }
 
