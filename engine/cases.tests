@@ -43,7 +43,7 @@ pub fn any_graph(edit rng: random.Rng) -> Graph {
   var order = List.filled_by(streets.junctions.size, node => u32(node))
   rng.shuffle(edit order)
   neighbors = neighbor_rows(order.size, streets.list.map(street => (street.from, street.to)))
-  tree = Tree(neighbors, order, part_work: [0, 500, 30_000][rng.below(3)])
+  tree = Tree(neighbors, order, part_work: [0, 500, 30_000][rng.below(3)], slack: 4 * rng.below(4))
   (shape, spots) = Shape(tree, streets, node_count)
   Graph { shape, spots, ends }
 }

@@ -23,6 +23,8 @@ pub fn Rows.count(self) -> Size { @starts.size - 1 }
 
 pub fn Rows.row(self, index: Int) -> [T] { @items[@starts[index]..@starts[index + 1]] }
 
+pub inline fn Rows.prefetch(self, index: Int) { @items.prefetch(@starts[index]) }
+
 // Adds an item to the row that `end_row` will finish.
 pub fn Rows.push(edit self, item: T) { @items.push(item) }
 

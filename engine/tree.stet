@@ -11,6 +11,7 @@
 // The blocks form a forest, in which a block's boundary lies within its parent's front.
 
 import masks
+import ./contraction { Contraction, Vertex, usual_slack }
 import ./lanes { lane_count, load }
 import ./parts { Parts, divide, usual_part_work }
 import ./rows { Rows }
@@ -40,9 +41,12 @@ pub data Block {
 pub data Piece { start: u32, mask: u32 }
 
 pub type Tree {
-  // Parents come before their children, and each subtree is one run of blocks.
+  // Parents come before their children, and each subtree is one run of blocks. Among
+  // siblings, those that have summaries come first.
   pub readonly blocks: List<Block>,
   pub readonly block_of: List<u32>,
+  // The block after each one's last descendant.
+  pub readonly subtree_ends: List<u32>,
   // Each block's boundary in ascending order, followed by two numbers for each of its pieces.
   details: List<u32>,
   // The number that each node of the original graph was given.
@@ -51,62 +55,126 @@ pub type Tree {
 }
 
 // Contracts the nodes in the given order. Any order gives exact answers, and a good one few arcs.
-pub fn Tree.new(neighbors: Rows<u32>, order: [u32], part_work: Int = usual_part_work) -> Tree {
+pub fn Tree.new(
+  neighbors: Rows<u32>,
+  order: [u32],
+  part_work: Int = usual_part_work,
+  slack: Int? = usual_slack,
+) -> Tree {
   require order.size == neighbors.count()
 
-  groups = contract(neighbors, order)
+  contraction = Contraction(neighbors, order, slack)
+  Numbering { by_rank, block_of, tops } = Numbering(contraction)
   var tree = Tree {
     blocks: [],
-    block_of: [],
+    block_of,
+    subtree_ends: List.filled_by(
+      tops.size,
+      i => u32(i) + contraction.vertexes[tops[i]].block_count,
+    ),
     details: [],
     numbers: List.filled(order.size, u32(0)),
     parts: Parts { list: [], steps: Rows.new() },
   }
 
-  // A group's parent is the one that holds the lowest node of its boundary.
-  var pending = List<u32>(), children = List<(u32, u32)>()
-  group_of = groups_by_node(groups, order.size)
-  for index, group in groups {
-    match group.boundary.last() {
-      some(lowest) => children.push((group_of[order[Int(lowest)]], u32(index)))
-      none => pending.push(u32(index))
-    }
-  }
-
-  children_of = Rows<u32>.grouped(groups.size, children)
-  while pending.pop() is some(index) {
-    group = groups[index]
-    tree.add_block(group.members, group.boundary.map(rank => tree.numbers[order[rank]]))
-    pending.extend(children_of.row(index))
+  for rank, node in order { tree.numbers[node] = by_rank[rank] }
+  tree.blocks.reserve_exact(tops.size)
+  for top in tops {
+    first_detail = tree.details.size
+    for rank in contraction.boundary(top) { tree.details.push(by_rank[rank]) }
+    tree.add_block(by_rank[top], contraction.vertexes[top].member_count, first_detail)
   }
 
   tree.details.grow_by(lane_count, 0)
+  tree.details.shrink_to_fit()
   tree.parts = divide(edit tree.blocks, part_work)
   tree
 }
 
-fn Tree.add_block(edit self, members: [u32], boundary: [u32]) {
-  first_detail = @details.size
-  @details.extend(boundary)
-  above = if boundary.last() is some(lowest) { @block_of[lowest] } else { 0 }
-  var last_start = -1
-  for node in boundary {
-    position = @position_of(node, @blocks[above])
-    start = position & ~(lane_count - 1)
-    if start != replace(edit last_start, start) { @details.extend([u32(start), 0]) }
-    @details[@details.size - 1] |= u32(1) << (position - start)
+// Each rank's number in the tree, each number's block, and the rank of each block's top member.
+data Numbering { by_rank: List<u32>, block_of: List<u32>, tops: List<u32> }
+
+// The numbers that are still free in a subtree, for its top block's members and for what's below
+// them.
+data Room { next_member: u32, first_node: u32, end_node: u32, first_block: u32, end_block: u32 }
+
+fn Numbering.new(contraction: Contraction) -> Numbering {
+  vertexes = contraction.vertexes
+  block_count = vertexes.count(vertex => not vertex.is_merged)
+  var by_rank = List.filled(vertexes.size, u32(0)), block_of = List.filled(vertexes.size, u32(0))
+  var tops = List.filled(block_count, u32(0))
+
+  // The last room is the whole forest's.
+  all = Room {
+    next_member: 0,
+    first_node: 0,
+    end_node: u32(vertexes.size),
+    first_block: 0,
+    end_block: u32(block_count),
   }
 
-  first_member = u32(@block_of.size)
-  for node in reverse members {
-    @numbers[node] = u32(@block_of.size)
-    @block_of.push(u32(@blocks.size))
+  var rooms = List.filled(block_count + 1, all)
+  for rank, vertex in reverse vertexes {
+    var block = if contraction.boundary(rank).last() is some(parent) {
+      block_of[by_rank[parent]]
+    } else {
+      u32(block_count)
+    }
+
+    if not vertex.is_merged {
+      (first_node, first_block) = rooms[block].take_room(vertex)
+      block = first_block
+      tops[block] = u32(rank)
+      rooms[block] = Room {
+        next_member: first_node,
+        first_node: first_node + vertex.member_count,
+        end_node: first_node + vertex.node_count,
+        first_block: block + 1,
+        end_block: block + vertex.block_count,
+      }
+    }
+
+    by_rank[rank] = rooms[block].next_member
+    rooms[block].next_member += 1
+    block_of[by_rank[rank]] = block
+  }
+
+  Numbering { by_rank, block_of, tops }
+}
+
+// Returns the first node and the first block of a child's subtree.
+fn Room.take_room(edit self, child: Vertex) -> (u32, u32) {
+  if child.boundary_size >= 2 {
+    @first_node += child.node_count
+    @first_block += child.block_count
+    return (@first_node - child.node_count, @first_block - child.block_count)
+  }
+
+  @end_node -= child.node_count
+  @end_block -= child.block_count
+  (@end_node, @end_block)
+}
+
+// The block's boundary is already at the end of the details.
+fn Tree.add_block(edit self, first_member: u32, member_count: u32, first_detail: Size) {
+  boundary_size = u32(@details.size - first_detail)
+  above = if boundary_size > 0 { @block_of[@details[@details.size - 1]] } else { 0 }
+  var last_start = -1
+  for at in first_detail..first_detail + boundary_size {
+    position = @position_of(@details[at], @blocks[above])
+    start = position & ~(lane_count - 1)
+    if start != replace(edit last_start, start) {
+      @details.push(u32(start))
+      @details.push(0)
+    }
+
+    @details[@details.size - 1] |= u32(1) << (position - start)
   }
 
   @blocks.push(Block {
     first_member,
-    boundary_size: u32(boundary.size),
-    front_size: u32(boundary.size + members.size),
+    boundary_size,
+    front_size: boundary_size + member_count,
     above,
     first_detail,
   })
@@ -223,70 +291,3 @@ pub fn Block.summary_size(self) -> Int { Int(@boundary_size) * @boundary_size }
 // Returns the number of pairs among `count` things, which is where row `count` of a triangle
 // starts.
 pub fn pair_count(count: Int) -> Int { count * (count - 1) / 2 }
-
-// A block while it's being found. Its members are in the order of their contraction. Its boundary
-// holds ranks, which are positions in that order, from the highest to the lowest.
-data Group { members: List<u32>, boundary: List<u32> }
-
-// Finds the blocks without listing the arcs, of which there can be quadratically many more.
-fn contract(neighbors: Rows<u32>, order: [u32]) -> List<Group> {
-  ranks = ranks_of(order)
-
-  // Each group waits at the lowest node of its boundary, which may yet join it.
-  var groups = List<Group>(), waiting = List.filled(order.size, List<u32>())
-  var above = List<u32>()
-  for rank, node in order {
-    children = waiting[rank].take()
-    widest = children.max_by(child => groups[child].boundary.size)
-
-    above.clear()
-    for neighbor in neighbors.row(node) {
-      if ranks[neighbor] > rank { above.push(ranks[neighbor]) }
-    }
-
-    for child in children {
-      if child != widest { above.extend(but_last(groups[child].boundary)) }
-    }
-
-    var joined = u32(groups.size)
-    if widest is some(child) and above.all(other => has_rank(groups[child].boundary, other)) {
-      joined = child
-      groups[child].members.push(node)
-      groups[child].boundary.pop()
-    } else {
-      if widest is some(child) { above.extend(but_last(groups[child].boundary)) }
-      above.sort_with((a, b) => a > b)
-      above.dedup()
-      groups.push(Group { members: [node], boundary: above })
-    }
-
-    if groups[joined].boundary.last() is some(lowest) { waiting[lowest].push(joined) }
-  }
-
-  groups
-}
-
-fn ranks_of(order: [u32]) -> List<u32> {
-  var ranks = List.filled(order.size, u32(0))
-  for rank, node in order { ranks[node] = u32(rank) }
-  if not every node in 0..order.size { order[ranks[node]] == node } {
-    panic("an order has every node once")
-  }
-
-  ranks
-}
-
-fn groups_by_node(groups: [Group], node_count: Size) -> List<u32> {
-  var group_of = List.filled(node_count, u32(0))
-  for index, group in groups {
-    for node in group.members { group_of[node] = u32(index) }
-  }
-
-  group_of
-}
-
-fn but_last(boundary: [u32]) -> [u32] { boundary[..boundary.size - 1] }
-
-fn has_rank(boundary: [u32], rank: u32) -> Bool {
-  boundary.get(boundary.partition_point(other => other > rank)) == rank
-}

@@ -27,7 +27,9 @@ fn Tree.arcs(self) -> List<(u32, u32)> {
   arcs
 }
 
-test "the blocks hold just the arcs that plain contraction makes" (seed: u32) {
+test "the blocks hold the arcs that plain contraction makes, and with no slack no others" (
+  seed: u32,
+) {
   var rng = random.new(seed)
   node_count = 1 + rng.below(20)
   edges =
@@ -35,12 +37,14 @@ test "the blocks hold just the arcs that plain contraction makes" (seed: u32) {
   var order = List.filled_by(node_count, node => u32(node))
   rng.shuffle(edit order)
 
-  tree = Tree(neighbor_rows(node_count, edges), order)
+  slack = each(none, some(0), some(9))
+  tree = Tree(neighbor_rows(node_count, edges), order, slack: slack)
   expected = plain_arcs(edges, order).map(((a, b)) => {
     (min(tree.numbers[a], tree.numbers[b]), max(tree.numbers[a], tree.numbers[b]))
   })
 
-  expect tree.arcs().sorted() == expected.sorted()
+  expect Set.of(tree.arcs()).has_all(Set.of(expected))
+  if slack is none { expect tree.arcs().sorted() == expected.sorted() }
 }
 
 test "a clique is one block" {
