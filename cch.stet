@@ -8,7 +8,7 @@
 pub module
 
 import ./engine/costs { Wide, impassable }
-import ./engine/fit { Change }
+import ./engine/repair { Change }
 import ./engine/rows { neighbor_rows }
 import ./engine/shape { Shape, Spot }
 import ./engine/streets { Streets }

@@ -29,22 +29,6 @@ test "each arc costs as much as the cheapest path below its ends" (seed: u32) {
   }
 }
 
-test "changes give just what a fresh fit does" (seed: u32) {
-  var rng = random.new(seed)
-  graph = any_graph(edit rng)
-  shape = graph.shape
-  var edge_costs = any_costs(edit rng, graph.ends.size)
-  var metric = fit(shape, edge_costs)
-  for _ in 0..6 {
-    changes = any_costs(edit rng, min(edge_costs.size, 1 + rng.below(6)))
-      .map(cost => { Change { place: u32(rng.below(edge_costs.size)), cost } })
-
-    for change in changes { edge_costs[change.place] = change.cost }
-    expect metric.change(shape, changes)
-    expect metric == fit(shape, edge_costs)
-  }
-}
-
 test "a tall tree is fitted, in one part or in many" {
   // A ring that's contracted in order is a tower of blocks.
   count = 192

@@ -20,6 +20,11 @@ pub fn Slots.grow_to(edit self, count: Size) {
   @vias.grow_to(count + lane_count, 0)
 }
 
+pub fn Slots.clear_spares(edit self, count: Size) {
+  @costs[count..].fill(C.closed)
+  @vias[count..].fill(0)
+}
+
 // The cost from position i to position j is at `i * stride + j`.
 pub type Front<C: Cost> {
   pub readonly block: u32? = none,
@@ -40,11 +45,12 @@ pub inline fn Front.reset(edit self, index: u32, block: Block) {
   }
 }
 
-// A tie goes to the earlier offer, here and everywhere else in a front. paths.stet relies on that.
+// Runs have to be offered first, and in order. Among equal costs, a front then keeps the greatest
+// via, which is a run or else the lowest node. paths.stet relies on that.
 pub inline fn Front.offer(edit self, from: u32, to: u32, cost: C, via: Via) {
   at = @stride * from + to
   best = @slots.costs[at]
-  @slots.vias[at] = if cost < best { via } else { @slots.vias[at] }
+  @slots.vias[at] = if (cost <= best) & (cost != C.closed) { via } else { @slots.vias[at] }
   @slots.costs[at] = min(best, cost)
 }
 
@@ -105,13 +111,7 @@ pub inline fn Front.summarize(self, block: Block, edit summaries: Slots<C>, star
     at = start + row * size
     copy_roughly(edit summaries.costs, at, @slots.costs, @stride * row, size)
     copy_roughly(edit summaries.vias, at, @slots.vias, @stride * row, size)
-
-    // A change to what no path uses mustn't look like a new summary.
-    (summaries.costs[at + row], summaries.vias[at + row]) = (C.closed, 0)
   }
-
-  store(edit summaries.costs, start + size * size, [C.closed; lane_count])
-  store(edit summaries.vias, start + size * size, [u32(0); lane_count])
 }
 
 // The members whose columns are in one vector. They are its lanes from `low` up to `high`.

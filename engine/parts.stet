@@ -1,14 +1,13 @@
 // Divides a tree of blocks into *parts*, each of which is fitted as a whole and on one thread.
 //
-// A part is a connected piece of the tree, or a few small ones that hang from the same block. For
-// each of its top blocks, a weighting keeps a *summary*: the costs between the nodes of the block's
-// boundary, by way of its subtree. So a part can be fitted again without those below it, and the
-// part above only has to be if a summary has changed.
+// A part is a connected piece of the tree, or a few small ones that hang from the same block. Each
+// of its top blocks hands a *summary* to the part above: the costs between the nodes of the block's
+// boundary, by way of its subtree.
 
 import ./rows { Rows }
 import ./tree { Block }
 
-// A part is higher than all the parts below it, so those of one height are independent.
+// A part is higher than all the parts below it.
 pub data Part { parent: u32?, height: u32, slot_count: Size }
 
 // One of a part's own blocks, or the top block of a part just below it. `depth` counts from the
@@ -16,14 +15,15 @@ pub data Part { parent: u32?, height: u32, slot_count: Size }
 pub data Step { block: u32, depth: u32, summary_start: Size }
 
 // Each part's steps have children before their parents, and its slots are in the same order.
-pub data Parts { list: List<Part>, steps: Rows<Step> }
+// `levels` has the parts of each height, which can be fitted at the same time.
+pub data Parts {
+  list: List<Part> = [],
+  steps: Rows<Step> = Rows.new(),
+  levels: Rows<u32> = Rows.new(),
+}
 
-// Work is counted in rough processor cycles. Smaller parts would make updates a little faster, and
-// weightings larger.
-pub const usual_part_work = 30_000
-
-// A summary is only kept where it saves this much work for each of its entries.
-const work_per_summary_entry = 30
+// Work is counted in rough processor cycles.
+pub const usual_part_work = 200_000
 
 // Gives each block its part and its slots.
 pub fn divide(edit blocks: [Block], part_work: Int) -> Parts {
@@ -75,7 +75,9 @@ pub fn divide(edit blocks: [Block], part_work: Int) -> Parts {
     }
   }
 
-  Parts { steps: Rows<Step>.grouped(list.size, steps), list }
+  heights = List.filled_by(list.size, part => (list[part].height, u32(part)))
+  levels = Rows<u32>.grouped(list.map(part => Int(part.height) + 1).max() else 0, heights)
+  Parts { steps: Rows<Step>.grouped(list.size, steps), list, levels }
 }
 
 // Returns, for each block that's to be at the top of a part, the work of fitting it and what hangs
@@ -86,24 +88,16 @@ fn choose_tops(blocks: [Block], part_work: Int) -> List<Int> {
     work[index] += work_of(block)
     parent = block.parent() else continue
 
-    // A hub may have very many small children, which mustn't all stay with it.
-    is_crowded = work[parent] / 4 > enough_work(blocks[parent], part_work)
-    if work[index] < enough_work(block, part_work) and not is_crowded {
-      work[parent] += replace(edit work[index], 0)
-    }
+    // A hub may have very many small children, which mustn't all stay with it. That also keeps
+    // the slots before a top block's own few enough to be counted in 32 bits.
+    is_crowded = work[parent] / 4 > part_work
+    if work[index] < part_work and not is_crowded { work[parent] += replace(edit work[index], 0) }
   }
 
   work
 }
 
-fn enough_work(block: Block, part_work: Int) -> Int {
-  part_work + work_per_summary_entry * min(block.summary_size(), max_entries)
-}
-
-// Estimates are capped so that their sums can't overflow. It also keeps what hangs from a top block
-// small enough for the slots before that block's own to be counted in 32 bits.
-const max_entries = 1 << 24
-
+// The estimate is capped, so that sums of them can't overflow.
 fn work_of(block: Block) -> Int {
-  100 + min(block.arc_count(), 8 * max_entries) * (6 + Int(block.front_size) / 8)
+  100 + min(block.arc_count(), 1 << 27) * (6 + Int(block.front_size) / 8)
 }

@@ -73,10 +73,7 @@ simd fn unpack<C: Cost>(tree: Tree, metric: Metric<C>, hops: [Hop]) -> List<u32>
       tree.blocks.prefetch(split.block)
     }
 
-    for split in splits {
-      tree.prefetch_boundary(tree.blocks[split.block])
-      metric.parts.prefetch(tree.blocks[split.block].part)
-    }
+    for split in splits { tree.prefetch_boundary(tree.blocks[split.block]) }
 
     for edit split in splits {
       (stretch, block) = (stretches[split.stretch], tree.blocks[split.block])

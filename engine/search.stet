@@ -38,7 +38,7 @@ pub simd fn meet<L: Holds<C>, C: Cost>(
   tree = shape.tree
   shape.prefetch(from)
   shape.prefetch(to)
-  (ups, downs, common) = visits_above(tree, metric, from.block, to.block)
+  (ups, downs, common) = visits_above(tree, from.block, to.block)
   for visit in ups.first_items(ups.size - common + 1) { metric.prefetch_rows(visit.block, :up) }
   for visit in downs.first_items(downs.size - common + 1) {
     metric.prefetch_rows(visit.block, :down)
@@ -78,18 +78,13 @@ pub simd fn meet<L: Holds<C>, C: Cost>(
 
 // Returns the blocks from each of two up to its root, and how many of those they share. They're
 // followed side by side, so that two reads from memory are always under way.
-inline fn visits_above<C: Cost>(
-  tree: Tree,
-  metric: Metric<C>,
-  first: u32,
-  second: u32,
-) -> (List<Visit>, List<Visit>, Int) {
+inline fn visits_above(tree: Tree, first: u32, second: u32) -> (List<Visit>, List<Visit>, Int) {
   var ups = List<Visit>(), downs = List<Visit>(), up: u32? = first, down: u32? = second
   ups.reserve(48)
   downs.reserve(48)
   while up is not none or down is not none {
-    if up is some(index) { up = add_visit(edit ups, tree, metric, index) }
-    if down is some(index) { down = add_visit(edit downs, tree, metric, index) }
+    if up is some(index) { up = add_visit(edit ups, tree, index) }
+    if down is some(index) { down = add_visit(edit downs, tree, index) }
   }
 
   var common = 0
@@ -103,15 +98,9 @@ inline fn visits_above<C: Cost>(
 }
 
 // Returns the block's parent.
-inline fn add_visit<C: Cost>(
-  edit visits: List<Visit>,
-  tree: Tree,
-  metric: Metric<C>,
-  index: u32,
-) -> u32? {
+inline fn add_visit(edit visits: List<Visit>, tree: Tree, index: u32) -> u32? {
   block = tree.blocks[index]
   tree.prefetch_pieces(block)
-  metric.prefetch_part(block)
   first_label = if visits.last() is some(below) {
     below.first_label + padded(below.block.front_size)
   } else {

@@ -14,14 +14,10 @@ pub type Shape {
   pub readonly runs: List<Run>,
   pub readonly first_runs: List<u32>,
   pub readonly places: Places,
-  sections: List<Section>,
 }
 
 // `from` and `to` are the positions of its ends in its block's front.
 pub data Run { first_place: u32, from: u32, to: u32 }
-
-// The places from here to the next section all belong to one part of the tree.
-data Section { first_place: u32, part: u32 }
 
 // Where a node is. A junction has no `steps`, and `index` is its position in its block's front. A
 // bend is that many edges along the run `index`, and the way back, if there is one, is the next
@@ -54,7 +50,7 @@ pub fn Shape.new(take tree: Tree, streets: Streets, node_count: Size) -> (Shape,
     }
   }
 
-  var runs = List<Run>(), first_runs = List<u32>(), sections = List<Section>(), edges = List<u32>()
+  var runs = List<Run>(), first_runs = List<u32>(), edges = List<u32>()
   runs.reserve_exact(sorted.sum(street => street.way_count()) + 1)
   edges.reserve_exact(sorted.sum(street => street.way_count() * street.length))
   for i, street in sorted {
@@ -63,9 +59,6 @@ pub fn Shape.new(take tree: Tree, streets: Streets, node_count: Size) -> (Shape,
     block = tree.blocks[index]
     first_place = u32(edges.size)
     first_runs.grow_to(Int(index) + 1, u32(runs.size))
-    if sections.last()?.part != block.part {
-      sections.push(Section { first_place, part: block.part })
-    }
 
     for before, bend in streets.bends(street) {
       spots[bend] = Spot {
@@ -88,7 +81,7 @@ pub fn Shape.new(take tree: Tree, streets: Streets, node_count: Size) -> (Shape,
 
   first_runs.grow_to(tree.blocks.size + 1, u32(runs.size))
   runs.push(Run { first_place: u32(edges.size), from: 0, to: 0 })
-  (Shape { tree, runs, first_runs, places: Places(edges), sections }, spots)
+  (Shape { tree, runs, first_runs, places: Places(edges) }, spots)
 }
 
 pub fn Shape.span(self, run: Int) -> Span {
@@ -101,8 +94,10 @@ pub inline fn Shape.prefetch(self, spot: Spot) {
   if spot.steps > 0 { @runs.prefetch(spot.index) }
 }
 
-pub fn Shape.part_of(self, place: u32) -> u32 {
-  @sections[@sections.partition_point(section => section.first_place <= place) - 1].part
+// Returns the block and the run that an edge's place belongs to.
+pub fn Shape.run_at(self, place: u32) -> (Int, Int) {
+  run = @runs.partition_point(each => each.first_place <= place) - 1
+  (@first_runs.partition_point(first => first <= run) - 1, run)
 }
 
 // Returns the ways out of a spot if the direction is `:up`, or else the ways in. A spot that has

@@ -74,7 +74,7 @@ pub fn Tree.new(
     ),
     details: [],
     numbers: List.filled(order.size, u32(0)),
-    parts: Parts { list: [], steps: Rows.new() },
+    parts: Parts {},
   }
 
   for rank, node in order { tree.numbers[node] = by_rank[rank] }

@@ -1,8 +1,9 @@
 // Keeps a metric in narrow costs for as long as they're exact, and in wide ones after that.
 
 import ./costs { Cost, Narrow, Overflow, Wide, narrowed }
-import ./fit { Change, Metric }
+import ./fit { Metric }
 import ./paths { Path, shortest_path }
+import ./repair { Change, repair, usual_budget }
 import ./search { meet }
 import ./shape { Shape, Spot }
 import ./table { distance_table }
@@ -36,13 +37,16 @@ pub fn AnyMetric.change(edit self, shape: Shape, changes: [Change<Wide>]) {
   tested claim is_applied(changes, old self, self)
 
   match edit self {
-    :wide(metric) => _ = metric.change(shape, changes)
+    :wide(metric) => _ = repair(edit metric, shape, changes, usual_budget(shape))
     :narrow(metric) => {
       light = changes.filter_map(change => {
         narrowed(change.cost).map(cost => Change { place: change.place, cost })
       })
 
-      if light.size == changes.size and metric.change(shape, light) { return }
+      if light.size == changes.size and repair(edit metric, shape, light, usual_budget(shape)) {
+        return
+      }
+
       self = :wide(widen(shape, metric.edge_costs, changes))
     }
   }
