@@ -4,9 +4,12 @@
 // lowest up. Each one's stale arcs are worked out afresh. Then the detours through its changed arcs
 // are offered to the arcs above it, which marks some of those.
 
+import cpu/simd
+import cpu/simd512
 import ./costs { Cost }
 import ./detours { Detours }
 import ./fit { Metric }
+import ./lanes { first_lanes, lane_count, load }
 import ./shape { Shape }
 import ./tree { Block, Direction, Tree }
 
@@ -96,7 +99,7 @@ fn Repair.mend(edit self, node: u32, edit metric: Metric<C>, shape: Shape) -> Bo
 
   for direction in Direction.all {
     @lows[Int(direction)].clear()
-    @lows[Int(direction)].extend(costs[block.row_start(member, direction)..][..member])
+    @lows[Int(direction)].extend(costs[block.row_start(member, direction)..][..member + lane_count])
   }
 
   for mark in @own_marks {
@@ -118,7 +121,9 @@ fn Repair.mend(edit self, node: u32, edit metric: Metric<C>, shape: Shape) -> Bo
 }
 
 // Lists the other ends of the arcs whose best detour did or may include the arc at `column`.
-fn Repair.find_hits(edit self, column: Int, direction: Direction, metric: Metric<C>) {
+simd fn Repair.find_hits(edit self, column: Int, direction: Direction, metric: Metric<C>) {
+  simd512.enable()
+  simd.enable_gathers()
   (low, others) = (@lows[Int(direction)][column], @lows[Int(direction.opposite())][..])
   @hits.clear()
 
@@ -126,21 +131,53 @@ fn Repair.find_hits(edit self, column: Int, direction: Direction, metric: Metric
   first_owner = @reach.owner_of[column]
   home = @reach.owners[first_owner]
   row = metric.costs(home.block)[@reach.row_start(column, direction.opposite())..]
-  for end, at in @reach.columns[home.first_column..][..column] {
-    sum = C.closed.relaxed(low, others[end])
-    if (sum <= row[at]) & (sum != C.closed) { @hits.push(end) }
-  }
+  add_hits(edit @hits, 0, column, low, others, row, @reach.columns[home.first_column..])
 
   var start = column + 1
   for owner in @reach.owners[first_owner..] {
-    costs = metric.costs(owner.block)
     offset = @reach.columns[owner.first_column + column] + owner.skipped(direction)
-    for end in start..min(owner.end, others.size) {
-      sum = C.closed.relaxed(low, others[end])
-      if (sum <= costs[@reach.up_rows[end] + offset]) & (sum != C.closed) { @hits.push(end) }
+    end = min(owner.end, others.size - lane_count)
+    if start < end {
+      add_hits(
+        edit @hits,
+        start,
+        end,
+        low,
+        others,
+        metric.costs(owner.block)[offset..],
+        @reach.up_rows,
+      )
     }
 
-    start = owner.end
+    start = end
+  }
+}
+
+// Adds each index in the range at which `low` and `others` together are no dearer than the cost at
+// `slots`.
+inline fn add_hits<C: Cost>(
+  edit hits: List<Int>,
+  start: Int,
+  end: Int,
+  low: C,
+  others: [C],
+  costs: [C],
+  slots: [Size],
+) {
+  for at in start..end by lane_count {
+    seconds = first_lanes(load(others, at), end - at, C.closed)
+    picks = first_lanes(load(slots, at), end - at, 0)
+    var targets = [C.closed; lane_count], found: u32 = 0
+    for k in 0..lane_count { targets[k] = costs[picks[k]] }
+    for k in 0..lane_count {
+      sum = C.closed.relaxed(low, seconds[k])
+      found |= if (sum <= targets[k]) & (sum != C.closed) { u32(1) << k } else { 0 }
+    }
+
+    while found != 0 {
+      hits.push(at + found.trailing_zeros())
+      found &= found - 1
+    }
   }
 }
 
@@ -176,7 +213,10 @@ fn Repair.offer(
 
   if is_stale or sum < old_cost {
     node = owner.block.member_at(@reach.columns[owner.first_column + lower])
-    @marks.push(Mark { node, column: target_column, direction: way, old_cost, is_stale }, is_lower)
+    @marks.push(
+      Mark { node, column: u32(target_column), direction: way, old_cost, is_stale },
+      is_lower,
+    )
   }
 }
 
@@ -187,7 +227,7 @@ data Reach {
   // For each position of the front, its owner, and the slot where its upward row starts.
   owner_of: List<u32> = [],
   up_rows: List<Size> = [],
-  columns: List<u32> = [],
+  columns: List<Size> = [],
 }
 
 // A block whose members include the front's nodes from the last owner's `end` up to its own. Its
@@ -219,7 +259,7 @@ fn Reach.move_to(edit self, index: u32, tree: Tree) {
       node = tree.node_at(position, own)
       if node >= block.first_member + block.member_count() { break }
       column = tree.position_of(node, block)
-      @columns.push(u32(column))
+      @columns.push(column)
       if position == @up_rows.size {
         @up_rows.push(block.row_start(column, :up))
         @owner_of.push(u32(@owners.size))
@@ -228,4 +268,7 @@ fn Reach.move_to(edit self, index: u32, tree: Tree) {
 
     @owners.push(Owner { block, end: @up_rows.size, first_column })
   }
+
+  @up_rows.grow_by(lane_count, 0)
+  @columns.grow_by(lane_count, 0)
 }

@@ -188,7 +188,10 @@ pub fn Tree.boundary(self, block: Block) -> [u32] {
   @details[block.first_detail..][..block.boundary_size]
 }
 
-pub inline fn Tree.prefetch_boundary(self, block: Block) { @details.prefetch(block.first_detail) }
+pub inline fn Tree.prefetch_boundary(self, block: Block) {
+  @details.prefetch(block.first_detail)
+  @details.prefetch(block.first_detail + lane_count - 1)
+}
 
 pub inline fn Tree.prefetch_pieces(self, block: Block) {
   @details.prefetch(block.first_detail + block.boundary_size)
