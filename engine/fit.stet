@@ -5,6 +5,7 @@
 // ×. A block's front is a dense matrix, from which its members are eliminated. What's left covers
 // its boundary, and is handed to its parent.
 
+import parallel
 import cpu/simd512
 import ./costs { Cost, Wide, has_risky }
 import ./front { Front, Pivots, Slots, by_run }
@@ -65,11 +66,14 @@ pub fn Metric.fit(edit self, shape: Shape) -> Bool {
 
   parts = shape.tree.parts
   @parts.grow_to(parts.list.size, Slots {})
+  run_costs = parallel.filled_by(shape.runs.size - 1, run => @run_cost(shape, run))
+  if has_risky(run_costs) { return false }
+
   var summaries = List.filled(parts.list.size, Slots<C> {})
   for height in 0..parts.levels.count() {
     var jobs =
       parts.levels.row(height).map(part => Job { part, arcs: replace(edit @parts[part], Slots {}) })
-    jobs.parallel_each((_, edit job) => @fit_part(shape, summaries, edit job))
+    jobs.parallel_each((_, edit job) => job.run(shape, run_costs, summaries))
     for job in take jobs {
       if not job.is_exact { return false }
       @parts[job.part] = take job.arcs
@@ -82,21 +86,28 @@ pub fn Metric.fit(edit self, shape: Shape) -> Bool {
 
 // Fills a part's slots, and writes its summaries. They're exact if none of the costs that were
 // added together is risky.
-simd fn Metric.fit_part(self, shape: Shape, summaries: [Slots<C>], edit job: Job<C>) {
+simd fn Job.run(edit self, shape: Shape, run_costs: [C], summaries: [Slots<C>]) {
   simd512.enable()
-  (tree, part) = (shape.tree, job.part)
+  (tree, part) = (shape.tree, @part)
   slot_count = tree.parts.list[part].slot_count
-  job.arcs.grow_to(slot_count)
+  @arcs.grow_to(slot_count)
 
   // There's a front for each depth, which is opened when its block first needs it.
-  var fronts = List<Front<C>>(), pivots = Pivots<C> {}, is_risky = false
-  for step in tree.parts.steps.row(part) {
+  var fronts = List<Front<C>>(), pivots = Pivots<C> {}
+  steps = tree.parts.steps.row(part)
+  for i, step in steps {
+    // The blocks go backward through memory, which the processor doesn't foresee.
+    if steps.get(i + 4) is some(later) {
+      tree.prefetch_pieces(tree.blocks[later.block])
+      first_run = Int(shape.first_runs[later.block])
+      for run in [first_run, first_run + 5, first_run + 10] { shape.runs.prefetch(run) }
+      run_costs.prefetch(first_run)
+    }
+
     block = tree.blocks[step.block]
     depth = Int(step.depth)
     if fronts.size <= depth { fronts.grow_to(depth + 1, Front<C>.new()) }
-    if depth > 0 {
-      @open(edit fronts[depth - 1], shape, block.above, edit is_risky)
-    }
+    if depth > 0 { open(edit fronts[depth - 1], shape, block.above, run_costs) }
 
     if block.part != part {
       fronts[depth - 1].absorb(
@@ -109,28 +120,26 @@ simd fn Metric.fit_part(self, shape: Shape, summaries: [Slots<C>], edit job: Job
       continue
     }
 
-    @open(edit fronts[depth], shape, step.block, edit is_risky)
+    open(edit fronts[depth], shape, step.block, run_costs)
     fronts[depth].eliminate(block, edit pivots)
-    fronts[depth].copy_arcs(block, edit job.arcs)
+    fronts[depth].copy_arcs(block, edit @arcs)
     if not block.has_summary() { continue }
     if depth > 0 {
       fronts[depth].hand_to(edit fronts[depth - 1], tree, block)
     } else {
-      fronts[depth].summarize(block, edit job.summaries, step.summary_start)
+      fronts[depth].summarize(block, edit @summaries, step.summary_start)
     }
   }
 
-  job.arcs.clear_spares(slot_count)
-  job.is_exact = not (is_risky or has_risky(job.arcs.costs))
+  @arcs.clear_spares(slot_count)
+  @is_exact = not has_risky(@arcs.costs)
 }
 
 // Starts a block's front with its runs, unless that's been done.
-inline fn Metric.open(self, edit front: Front<C>, shape: Shape, index: u32, edit is_risky: Bool) {
+inline fn open<C: Cost>(edit front: Front<C>, shape: Shape, index: u32, run_costs: [C]) {
   if front.block == index { return }
   front.reset(index, shape.tree.blocks[index])
   for run in shape.first_runs[index]..shape.first_runs[index + 1] {
-    total = @run_cost(shape, run)
-    is_risky = is_risky | total.is_risky()
-    front.offer(shape.runs[run].from, shape.runs[run].to, total, by_run + run)
+    front.offer(shape.runs[run].from, shape.runs[run].to, run_costs[run], by_run + run)
   }
 }
