@@ -7,10 +7,11 @@
 
 pub module
 
+import parallel
 import ./engine/costs { Wide, impassable }
 import ./engine/repair { Change }
 import ./engine/rows { neighbor_rows }
-import ./engine/shape { Shape, Spot }
+import ./engine/shape { Layout, Shape, Span, Spot }
 import ./engine/streets { Streets }
 import ./engine/tree { Tree }
 import ./engine/widths { AnyMetric }
@@ -64,8 +65,11 @@ pub type Hierarchy<Node: Key + Copy + Owned, Id: Key + Copy + Owned> {
 
 type Graph<Node: Key + Copy + Owned, Id: Key + Copy + Owned> {
   spots: Map<Node, Spot>,
-  places: Map<Id, u32>,
   edges: List<Edge<Node, Id>>,
+  // The edges' ids, in the same order.
+  ids: Set<Id>,
+  // The edges again, each in its place, so that a route can copy a whole street at a time.
+  placed_edges: List<Edge<Node, Id>>,
   shape: Shape,
 }
 
@@ -84,20 +88,25 @@ pub fn Hierarchy.new(nodes: [Node], take edges: List<Edge<Node, Id>>) -> Hierarc
     fails DuplicateEdge<Id> | TooLarge | UnknownNode<Node> {
   if nodes.size > max_count or edges.size > max_count { fail TooLarge {} }
 
-  var spots = Map<Node, Spot>(), places = Map<Id, u32>()
+  var spots = Map<Node, Spot>(), ids = Set<Id>()
   for node in nodes { _ = spots.get_or_insert(node, Spot {}) }
   for edge in edges {
-    if places.put(edge.id, 0) is not none { fail DuplicateEdge { edge: edge.id } }
+    if not ids.add(edge.id) { fail DuplicateEdge { edge: edge.id } }
   }
 
   ends = edges.map(edge => (index_of(edge.from, spots), index_of(edge.to, spots)))
   streets = Streets(spots.size, ends)
   neighbors =
     neighbor_rows(streets.junctions.size, streets.list.map(street => (street.from, street.to)))
-  (shape, found) = Shape(Tree(neighbors, dissection_order(neighbors)), streets, spots.size)
+  Layout { shape, spots: found, edges: order } =
+    Layout(Tree(neighbors, dissection_order(neighbors)), streets, spots.size)
   for index, spot in found { spots.value_at(index) = spot }
-  for edge in 0..edges.size { places.value_at(edge) = shape.places.of(edge) }
-  Hierarchy { graph: Frozen.of(Graph { spots, places, edges, shape }) }
+  placed_edges = parallel.filled_by(order.size, place => {
+    if order.get(place + 16) is some(later) { edges.prefetch(later) }
+    edges[order[place]]
+  })
+
+  Hierarchy { graph: Frozen.of(Graph { spots, edges, ids, placed_edges, shape }) }
 }
 
 pub fn Hierarchy.node_count(self) -> Size { @graph.spots.size }
@@ -128,7 +137,11 @@ pub fn Hierarchy.customize<Node, Id, E>(
 ) -> Weighting<Node, Id> fails E | BadWeight<Id> {
   max_weight = @max_weight()
   edges = @edges()
-  metric = AnyMetric.new(@graph.shape, i => cost_of(edges[i].id, weigh(edges[i]), max_weight))
+  metric = AnyMetric.new(@graph.shape, i => {
+    edges.prefetch(i + 64)
+    cost_of(edges[i].id, weigh(edges[i]), max_weight)
+  })
+
   Weighting { hierarchy: self, metric }
 }
 
@@ -136,25 +149,28 @@ pub fn Hierarchy.customize<Node, Id, E>(
 // never much slower. If an edge is listed twice, its later weight counts.
 pub fn Weighting.update(edit self, weights: [(Id, Weight)]) fails UnknownEdge<Id> | BadWeight<Id> {
   tested claim succeeds == every i in 0..weights.size {
-    @hierarchy.graph.places.has(weights[i].0) and @hierarchy.allows(weights[i].1)
+    @hierarchy.graph.ids.has(weights[i].0) and @hierarchy.allows(weights[i].1)
   }
 
   tested claim if fails { identical(self, old self) }
   tested claim identical(@hierarchy, old @hierarchy)
 
   // Each edge's weight is the last one that was listed for it, or else the one that it had.
-  spec indexes = (old @hierarchy).graph.places
+  spec prepared = (old @hierarchy).graph
   tested claim if succeeds {
     every i in 0..weights.size {
-      if every j in i + 1..weights.size { indexes[weights[j].0] != indexes[weights[i].0] } {
-        stands_for(@metric.edge_cost(indexes[weights[i].0]), weights[i].1)
+      if every j in i + 1..weights.size {
+        prepared.place(weights[j].0) != prepared.place(weights[i].0)
+      } {
+        prepared.place(weights[i].0) is some(place)
+          and stands_for(@metric.edge_cost(place), weights[i].1)
       }
     }
   }
 
   tested claim @metric.edge_count() == old @metric.edge_count()
   tested claim every edge in 0..@metric.edge_count() {
-    if every i in 0..weights.size { indexes.get(weights[i].0) != u32.of(edge) } {
+    if every i in 0..weights.size { prepared.place(weights[i].0) != u32.of(edge) } {
       @metric.edge_cost(edge) == (old @metric).edge_cost(edge)
     }
   }
@@ -162,7 +178,7 @@ pub fn Weighting.update(edit self, weights: [(Id, Weight)]) fails UnknownEdge<Id
   max_weight = @hierarchy.max_weight()
   graph = @hierarchy.graph
   changes = weights.map(((id, weight)) => {
-    place = graph.places.get(id) else fail UnknownEdge { edge: id }
+    place = graph.place(id) else fail UnknownEdge { edge: id }
     Change { place, cost: cost_of(id, weight, max_weight) }
   })
 
@@ -181,11 +197,7 @@ pub fn Weighting.route(self, from: Node, to: Node) -> Route<Node, Id>? fails Unk
 
   graph = @hierarchy.graph
   path = try @metric.path(graph.shape, graph.spot(from), graph.spot(to))
-  edges = List.filled_by(path.edges.size, i => {
-    graph.edges.prefetch(path.edges.get(i + 24) else 0)
-    graph.edges[path.edges[i]]
-  })
-
+  edges = graph.edges_in(path.spans)
   if not is_connected(edges, from, to) { panic("an unpacked path is connected") }
   Route { distance: path.distance, edges }
 }
@@ -215,6 +227,25 @@ spec fn stands_for(cost: Int, weight: Weight) -> Bool {
 }
 
 fn Graph.spot(self, node: Node) -> Spot { @spots.get(node) else fail UnknownNode { node } }
+
+fn Graph.place(self, id: Id) -> u32? { @shape.places.of(try @ids.position(id)) }
+
+fn Graph.edges_in(self, spans: [Span]) -> List<Edge<Node, Id>> {
+  var count = 0, edges = List<Edge<Node, Id>>()
+  for span in spans { count += span.end - span.start }
+  edges.reserve_exact(count)
+  for span in spans.first_items(16) { @placed_edges.prefetch(span.start) }
+  for i, span in spans {
+    if spans.get(i + 16) is some(later) {
+      @placed_edges.prefetch(later.start)
+      @placed_edges.prefetch(Int(later.end) - 1)
+    }
+
+    edges.extend(@placed_edges[span.start..span.end])
+  }
+
+  edges
+}
 
 fn index_of<Node: Key + Copy + Owned>(node: Node, spots: Map<Node, Spot>) -> u32 {
   u32(spots.position(node) else fail UnknownNode { node })

@@ -4,7 +4,7 @@ import random
 import ./costs { Wide, impassable }
 import ./fit { Metric }
 import ./rows { neighbor_rows }
-import ./shape { Shape, Spot }
+import ./shape { Layout, Shape, Spot }
 import ./streets { Streets }
 import ./tree { Tree }
 
@@ -34,7 +34,7 @@ pub fn any_ends(edit rng: random.Rng) -> (Int, List<(u32, u32)>) {
   (node_count, ends)
 }
 
-// `ends` has the nodes at the ends of each edge.
+// `ends` has the nodes at the ends of the edge in each place.
 pub data Graph { shape: Shape, spots: List<Spot>, ends: List<(u32, u32)> }
 
 pub fn any_graph(edit rng: random.Rng) -> Graph {
@@ -44,8 +44,8 @@ pub fn any_graph(edit rng: random.Rng) -> Graph {
   rng.shuffle(edit order)
   neighbors = neighbor_rows(order.size, streets.list.map(street => (street.from, street.to)))
   tree = Tree(neighbors, order, part_work: [0, 500, 30_000][rng.below(3)], slack: 4 * rng.below(4))
-  (shape, spots) = Shape(tree, streets, node_count)
-  Graph { shape, spots, ends }
+  Layout { shape, spots, edges } = Layout(tree, streets, node_count)
+  Graph { shape, spots, ends: edges.map(edge => ends[edge]) }
 }
 
 // Returns a junction's number in the tree, or none for a bend.
@@ -74,10 +74,7 @@ pub fn plain_costs(graph: Graph, edge_costs: [Wide], highest: Int = 0) -> List<L
   count = graph.spots.size
   var costs = List.filled(count, List.filled(count, impassable))
   for node in 0..count { costs[node][node] = 0 }
-  for place, edge in graph.shape.places.edges {
-    (from, to) = graph.ends[edge]
-    costs[from][to] = min(costs[from][to], edge_costs[place])
-  }
+  for place, (from, to) in graph.ends { costs[from][to] = min(costs[from][to], edge_costs[place]) }
 
   for via in 0..count {
     if graph.number(via) is some(number) and number < highest { continue }

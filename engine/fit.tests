@@ -2,6 +2,7 @@ import random
 import ./cases { any_costs, any_graph, fit, plain_costs }
 import ./costs { Wide }
 import ./rows { neighbor_rows }
+import ./shape { Layout }
 import ./streets { Streets }
 import ./tree { Tree }
 
@@ -35,6 +36,6 @@ test "a tall tree is fitted, in one part or in many" {
   ends = List.filled_by(count, i => (u32(i), u32((i + 1) % count)))
   order = List.filled_by(count, i => u32(i))
   tree = Tree(neighbor_rows(count, ends), order, part_work: each(0, 1_000_000))
-  (shape, _) = Shape(tree, Streets(count, ends, max_length: 1), count)
+  shape = Layout(tree, Streets(count, ends, max_length: 1), count).shape
   expect fit(shape, List<Wide>.filled(count, 1)).cost(shape.tree, 0, 1) == count - 1
 }

@@ -12,8 +12,7 @@ import ./search { Hop, meet }
 import ./shape { Shape, Span, Spot }
 import ./tree { Tree }
 
-// `edges` has their numbers in the order that they were given, and not their places.
-pub data Path { distance: Int, edges: List<u32> }
+pub data Path { distance: Int, spans: List<Span> }
 
 pub fn shortest_path<L: Holds<C>, C: Cost>(
   shape: Shape,
@@ -21,6 +20,8 @@ pub fn shortest_path<L: Holds<C>, C: Cost>(
   from: Spot,
   to: Spot,
 ) -> Path? fails Overflow {
+  tested claim if succeeds and result is some(path) { adds_up(path, metric.edge_costs) }
+
   meeting = try meet<L, C>(shape, metric, from, to)
   var spans = List<Span>()
   if meeting.depth is some(depth) {
@@ -35,18 +36,13 @@ pub fn shortest_path<L: Holds<C>, C: Cost>(
     spans.push(shape.direct_span(from, to) else panic("the path stays on one street"))
   }
 
-  var places = List<u32>()
-  for span in spans {
-    shape.places.edges.prefetch(span.start)
-    metric.edge_costs.prefetch(span.start)
-    for place in span.start..span.end { places.push(place) }
-  }
-
-  if not adds_up(places, metric.edge_costs, meeting.distance) {
+  for span in spans { metric.edge_costs.prefetch(span.start) }
+  path = Path { distance: meeting.distance, spans }
+  if not adds_up(path, metric.edge_costs) {
     panic("an unpacked path's edges are open, and add up to its distance")
   }
 
-  Path { distance: meeting.distance, edges: places.map(place => shape.places.edges[place]) }
+  path
 }
 
 // A stretch of a path, which is in a linked list of them.
@@ -112,13 +108,14 @@ simd fn unpack<C: Cost>(tree: Tree, metric: Metric<C>, hops: [Hop]) -> List<u32>
   })
 }
 
-// Says whether the edges in these places are open, and add up to `distance`.
-fn adds_up<C: Cost>(places: [u32], edge_costs: [C], distance: Wide) -> Bool {
-  var remaining: Int = distance
-  for place in places {
-    cost = edge_costs[place].widened()
-    if cost == impassable or cost > remaining { return false }
-    remaining -= cost
+// Says whether a path's edges are open, and add up to its distance.
+fn adds_up<C: Cost>(path: Path, edge_costs: [C]) -> Bool {
+  var remaining = path.distance
+  for span in path.spans {
+    for cost in edge_costs[span.start..span.end] {
+      if cost == C.closed or cost.widened() > remaining { return false }
+      remaining -= cost.widened()
+    }
   }
 
   remaining == 0

@@ -7,15 +7,13 @@
 const bucket_size = 1 << 16
 
 pub type Places {
-  // The edge that's in each place.
-  pub readonly edges: List<u32>,
   staged_at: List<u32>,
   // For each index of a staged cost, where in the bucket its place is.
   offsets: List<u16>,
 }
 
-// `edges` has each edge once.
-pub fn Places.new(take edges: List<u32>) -> Places {
+// `edges` has the edge for each place.
+pub fn Places.new(edges: [u32]) -> Places {
   var staged_at = List.filled(edges.size, u32(0)), offsets = List.filled(edges.size, u16(0))
   for place, edge in edges { staged_at[edge] = u32(place) }
 
@@ -27,10 +25,10 @@ pub fn Places.new(take edges: List<u32>) -> Places {
     free += 1
   }
 
-  Places { edges, staged_at, offsets }
+  Places { staged_at, offsets }
 }
 
-pub fn Places.count(self) -> Size { @edges.size }
+pub fn Places.count(self) -> Size { @staged_at.size }
 
 pub fn Places.of(self, edge: Int) -> u32 {
   at = @staged_at[edge]

@@ -33,8 +33,11 @@ pub data Span { start: u32 = 0, end: u32 = 0 }
 // A way between a spot and a position in its block's front.
 pub data Stub { position: u32, span: Span }
 
-// Returns the shape, and each node's spot. `tree` was made from the streets' junctions.
-pub fn Shape.new(take tree: Tree, streets: Streets, node_count: Size) -> (Shape, List<Spot>) {
+// A shape, with each node's spot and the edge in each place.
+pub data Layout { shape: Shape, spots: List<Spot>, edges: List<u32> }
+
+// `tree` was made from the streets' junctions.
+pub fn Layout.new(take tree: Tree, streets: Streets, node_count: Size) -> Layout {
   var sorted = parallel.map(streets.list, street => {
     Street { ..street, from: tree.numbers[street.from], to: tree.numbers[street.to] }
   })
@@ -81,7 +84,7 @@ pub fn Shape.new(take tree: Tree, streets: Streets, node_count: Size) -> (Shape,
 
   first_runs.grow_to(tree.blocks.size + 1, u32(runs.size))
   runs.push(Run { first_place: u32(edges.size), from: 0, to: 0 })
-  (Shape { tree, runs, first_runs, places: Places(edges) }, spots)
+  Layout { shape: Shape { tree, runs, first_runs, places: Places(edges) }, spots, edges }
 }
 
 pub fn Shape.span(self, run: Int) -> Span {
