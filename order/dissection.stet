@@ -4,6 +4,7 @@
 import parallel
 import ../engine/rows { Rows }
 import ./bisect { bisect }
+import ./flow { recut }
 import ./mesh { Link, Mesh }
 import ./peel { Peeling, peel }
 
@@ -15,6 +16,9 @@ pub fn dissection_order(neighbors: Rows<u32>) -> List<u32> {
 
 // A part of the graph. `nodes` has the whole graph's number for each node of the mesh.
 data Cell { mesh: Mesh, nodes: List<u32> }
+
+// A smaller cell's separator matters too little to be worth a flow.
+const min_recut_nodes = 2000
 
 // A smaller cell isn't worth handing to other threads.
 const min_parallel_nodes = 2000
@@ -36,7 +40,9 @@ fn order_around(cell: Cell, separator: [u32]) -> List<u32> {
 
 fn order_connected(cell: Cell) -> List<u32> {
   if cell.nodes.size <= 2 { return cell.nodes }
-  order_around(cell, bisect(cell.mesh).separator)
+  var split = bisect(cell.mesh)
+  if cell.nodes.size >= min_recut_nodes { split = recut(split, cell.mesh) }
+  order_around(cell, split.separator)
 }
 
 const unseen = u32.max_value()

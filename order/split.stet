@@ -40,6 +40,21 @@ pub fn Split.grown(mesh: Mesh, seed: u32) -> Split {
   split
 }
 
+// The sides have to be those of a mesh whose nodes all weigh 1.
+pub fn Split.of(take sides: List<Side>) -> Split {
+  var separator = List<u32>()
+  for node, side in sides {
+    if side is :separator { separator.push(u32(node)) }
+  }
+
+  left = sides.count(side => side is :left)
+  Split { totals: [left, sides.size - left - separator.size, separator.size], sides, separator }
+}
+
+pub fn Split.is_balanced(self) -> Bool {
+  5 * max(@total(:left), @total(:right)) <= 4 * @totals.sum()
+}
+
 // Returns the same split of the finer mesh that this one's was made from.
 pub fn Split.projected(self, merged_into: [u32]) -> Split {
   sides = merged_into.map(merged => @sides[merged])
