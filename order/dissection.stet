@@ -5,16 +5,18 @@ import parallel
 import ../engine/rows { Rows }
 import ./bisect { bisect }
 import ./flow { recut }
+import ./greedy { greedy_order, max_greedy_nodes }
 import ./mesh { Link, Mesh }
 import ./peel { Peeling, peel }
 
 // Returns every node once, in the order in which to contract them.
 pub fn dissection_order(neighbors: Rows<u32>) -> List<u32> {
   Peeling { order, core, core_nodes } = peel(neighbors)
-  order + order_around(Cell { mesh: Mesh.of(core), nodes: core_nodes }, separator: [])
+  whole = Cell { mesh: Mesh.of(core), nodes: List.filled_by(core.count(), node => u32(node)) }
+  order + order_around(whole, separator: [], core: core).map(node => core_nodes[node])
 }
 
-// A part of the graph. `nodes` has the whole graph's number for each node of the mesh.
+// A part of the graph. `nodes` has the core's number for each node of the mesh.
 data Cell { mesh: Mesh, nodes: List<u32> }
 
 // A smaller cell's separator matters too little to be worth a flow.
@@ -23,26 +25,26 @@ const min_recut_nodes = 2000
 // A smaller cell isn't worth handing to other threads.
 const min_parallel_nodes = 2000
 
-fn order_around(cell: Cell, separator: [u32]) -> List<u32> {
+fn order_around(cell: Cell, separator: [u32], core: Rows<u32>) -> List<u32> {
   is_large = cell.nodes.size >= min_parallel_nodes
   last = separator.map(node => cell.nodes[node])
   pieces = cell.pieces(separator)
 
   // allow(may-not-terminate): a separator leaves no piece with over four fifths of its cell.
   orders = if is_large {
-    parallel.map(pieces, order_connected)
+    parallel.map(pieces, piece => order_connected(piece, core))
   } else {
-    pieces.map(order_connected)
+    pieces.map(piece => order_connected(piece, core))
   }
 
   orders.flatten() + last
 }
 
-fn order_connected(cell: Cell) -> List<u32> {
-  if cell.nodes.size <= 2 { return cell.nodes }
+fn order_connected(cell: Cell, core: Rows<u32>) -> List<u32> {
+  if cell.nodes.size <= max_greedy_nodes { return greedy_order(cell.nodes, core) }
   var split = bisect(cell.mesh)
   if cell.nodes.size >= min_recut_nodes { split = recut(split, cell.mesh) }
-  order_around(cell, split.separator)
+  order_around(cell, split.separator, core)
 }
 
 const unseen = u32.max_value()

@@ -3,7 +3,7 @@ import ../engine/rows { neighbor_rows }
 
 test "an order has every node once" (seed: u32) {
   var rng = random.new(seed)
-  count = rng.below(200)
+  count = rng.below(600)
   edges =
     List.filled_by(rng.below(3 * count + 1), _ => (u32(rng.below(count)), u32(rng.below(count))))
   expect dissection_order(neighbor_rows(count, edges)).sorted()
@@ -11,7 +11,10 @@ test "an order has every node once" (seed: u32) {
 }
 
 test "the middle of a path comes last, after the middles of its halves" {
-  mesh = Mesh.of(neighbor_rows(7, List.filled_by(6, i => (u32(i), u32(i + 1)))))
-  expect order_connected(Cell { mesh, nodes: List.filled_by(7, i => u32(i)) })
-    == [0, 2, 1, 4, 6, 5, 3]
+  count = 4 * max_greedy_nodes - 1
+  core = neighbor_rows(count, List.filled_by(count - 1, i => (u32(i), u32(i + 1))))
+  order =
+    order_connected(Cell { mesh: Mesh.of(core), nodes: List.filled_by(count, i => u32(i)) }, core)
+  expect order[count - 1] == count / 2
+  expect order[count / 2 - 1] == count / 4 and order[count - 2] == count * 3 / 4
 }
