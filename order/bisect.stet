@@ -4,21 +4,28 @@
 import ./mesh { Mesh }
 import ./split { Split }
 
+pub const max_attempts = 4
+
+pub type Attempt = Int where 0 <= it < max_attempts
+
 // A mesh is shrunk to about this many nodes.
 const coarsest_size = 64
 
-// The mesh has to be connected, and to have a node.
-pub fn bisect(mesh: Mesh) -> Split {
+// The mesh has to be connected, and to have a node. Each attempt shrinks it in a different way.
+pub fn bisect(mesh: Mesh, attempt: Attempt = 0) -> Split {
   if mesh.node_count() <= coarsest_size { return best_grown(mesh) }
 
   // Heavier nodes would leave too few ways to balance the sides.
-  coarser = mesh.coarsen(max_weight: 2 * mesh.total_weight() / coarsest_size)
+  coarser = mesh.coarsen(
+    max_weight: 2 * mesh.total_weight() / coarsest_size,
+    first: attempt * mesh.node_count() / max_attempts,
+  )
 
   // Around a hub, most nodes find no partner, and more levels would only cost time.
   if 10 * coarser.mesh.node_count() > 9 * mesh.node_count() { return best_grown(mesh) }
 
   // allow(may-not-terminate): each level has at most nine tenths as many nodes as the last.
-  var split = bisect(coarser.mesh).projected(coarser.merged_into)
+  var split = bisect(coarser.mesh, attempt).projected(coarser.merged_into)
   split.refine(mesh)
   split
 }

@@ -3,7 +3,7 @@
 
 import parallel
 import ../engine/rows { Rows }
-import ./bisect { bisect }
+import ./bisect { bisect, max_attempts }
 import ./flow { recut }
 import ./greedy { greedy_order, max_greedy_nodes }
 import ./mesh { Link, Mesh }
@@ -19,8 +19,11 @@ pub fn dissection_order(neighbors: Rows<u32>) -> List<u32> {
 // A part of the graph. `nodes` has the core's number for each node of the mesh.
 data Cell { mesh: Mesh, nodes: List<u32> }
 
-// A smaller cell's separator matters too little to be worth a flow.
-const min_recut_nodes = 2000
+// A smaller separator matters too little to be worth a flow.
+const min_recut_size = 16
+
+// Queries spend most of their time in the largest separators, so those are worth several attempts.
+const min_retry_size = 64
 
 // A smaller cell isn't worth handing to other threads.
 const min_parallel_nodes = 2000
@@ -42,9 +45,19 @@ fn order_around(cell: Cell, separator: [u32], core: Rows<u32>) -> List<u32> {
 
 fn order_connected(cell: Cell, core: Rows<u32>) -> List<u32> {
   if cell.nodes.size <= max_greedy_nodes { return greedy_order(cell.nodes, core) }
-  var split = bisect(cell.mesh)
-  if cell.nodes.size >= min_recut_nodes { split = recut(split, cell.mesh) }
-  order_around(cell, split.separator, core)
+  order_around(cell, separator_of(cell.mesh), core)
+}
+
+fn separator_of(mesh: Mesh) -> List<u32> {
+  first = bisect(mesh)
+  if first.separator.size < min_recut_size { return first.separator }
+
+  attempts = if first.separator.size < min_retry_size { 1 } else { max_attempts }
+  splits = parallel.filled_by(attempts, attempt => {
+    recut(if attempt == 0 { first } else { bisect(mesh, attempt) }, mesh)
+  })
+
+  (splits.min_by(split => split.score()) else panic("there was an attempt")).separator
 }
 
 const unseen = u32.max_value()
