@@ -20,6 +20,9 @@ import ./order/dissection { dissection_order }
 // The most nodes, and the most edges, that a graph may have. They're numbered in 32 bits.
 pub const max_count = 1 << 31
 
+// Fewer edges than this aren't worth handing to another thread.
+const min_parallel_count = 10_000
+
 // A directed edge. A two-way road is two of these. Loops and parallel edges are allowed.
 pub data Edge<Node, Id> { id: Id, from: Node, to: Node }
 
@@ -88,25 +91,61 @@ pub fn Hierarchy.new(nodes: [Node], take edges: List<Edge<Node, Id>>) -> Hierarc
     fails DuplicateEdge<Id> | TooLarge | UnknownNode<Node> {
   if nodes.size > max_count or edges.size > max_count { fail TooLarge {} }
 
-  var spots = Map<Node, Spot>(), ids = Set<Id>()
-  for node in nodes { _ = spots.get_or_insert(node, Spot {}) }
-  for edge in edges {
-    if not ids.add(edge.id) { fail DuplicateEdge { edge: edge.id } }
+  (ids, found) = if edges.size < min_parallel_count {
+    (ids_of(edges), find_streets(nodes, edges))
+  } else {
+    parallel.both_complete(() => ids_of(edges), () => find_streets(nodes, edges))
   }
 
-  ends = edges.map(edge => (index_of(edge.from, spots), index_of(edge.to, spots)))
-  streets = Streets(spots.size, ends)
-  neighbors =
-    neighbor_rows(streets.junctions.size, streets.list.map(street => (street.from, street.to)))
-  Layout { shape, spots: found, edges: order } =
-    Layout(Tree(neighbors, dissection_order(neighbors)), streets, spots.size)
-  for index, spot in found { spots.value_at(index) = spot }
-  placed_edges = parallel.filled_by(order.size, place => {
-    if order.get(place + 16) is some(later) { edges.prefetch(later) }
-    edges[order[place]]
+  var spots = take found.0
+  layout = lay_out(take found.1, spots.size)
+  for index, spot in layout.spots { spots.value_at(index) = spot }
+  placed_edges = parallel.filled_by(edges.size, place => {
+    if layout.edges.get(place + 16) is some(later) { edges.prefetch(later) }
+    edges[layout.edges[place]]
   })
 
-  Hierarchy { graph: Frozen.of(Graph { spots, edges, ids, placed_edges, shape }) }
+  Hierarchy {
+    graph: Frozen.of(Graph { spots, edges, ids, placed_edges, shape: take layout.shape }),
+  }
+}
+
+fn ids_of<Node, Id: Key + Copy + Owned>(edges: [Edge<Node, Id>]) -> Set<Id>
+    fails DuplicateEdge<Id> {
+  var ids = Set<Id>()
+  ids.reserve(edges.size)
+  for edge in edges {
+    if not ids.put(edge.id) { fail DuplicateEdge { edge: edge.id } }
+  }
+
+  ids
+}
+
+// The streets know each node by its position in the map, whose spots are yet to be filled in.
+fn find_streets<Node: Key + Copy + Owned, Id>(
+  nodes: [Node],
+  edges: [Edge<Node, Id>],
+) -> (Map<Node, Spot>, Streets) fails UnknownNode<Node> {
+  var spots = Map<Node, Spot>()
+  spots.reserve(nodes.size)
+  for node in nodes { spots.put(node, Spot {}) }
+  if spots.size < nodes.size / 2 { spots.shrink_to_fit() }
+
+  var ends = List.filled(edges.size, (u32(0), u32(0)))
+  ends.parallel_chunks(min_parallel_count, (start, edit chunk) => {
+    for i, edge in edges[start..][..chunk.size] {
+      chunk[i] = (index_of(edge.from, spots), index_of(edge.to, spots))
+    }
+  })
+
+  streets = Streets(spots.size, ends)
+  (spots, streets)
+}
+
+fn lay_out(take streets: Streets, node_count: Size) -> Layout {
+  neighbors =
+    neighbor_rows(streets.junctions.size, streets.list.map(street => (street.from, street.to)))
+  Layout(Tree(neighbors, dissection_order(neighbors)), streets, node_count)
 }
 
 pub fn Hierarchy.node_count(self) -> Size { @graph.spots.size }

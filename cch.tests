@@ -137,3 +137,13 @@ test "the check on a route rejects a gap and a wrong end" {
   expect not is_connected<Text, Text>([road("a", "b")], "a", "c")
   expect not is_connected<Text, Text>([], "a", "c")
 }
+
+test "a large graph is refused for its first repeated id, or else for its first unknown node" {
+  count = 2 * min_parallel_count + 1
+  var edges = List.filled_by(count, id => Edge { id, from: 0, to: 0 })
+  (edges[5].to, edges[count - 1].from) = (7, 8)
+  expect Hierarchy<Int, Int>.new([0], edges) fails UnknownNode { node: 7 }
+
+  (edges[count - 2].id, edges[count - 1].id) = (3, 2)
+  expect Hierarchy<Int, Int>.new([0], edges) fails DuplicateEdge { edge: 3 }
+}

@@ -35,22 +35,36 @@ pub fn Rows.add_row(edit self, items: [T]) {
   @end_row()
 }
 
-// Returns each node's neighbors, without directions, loops or repeats.
+// Returns each node's neighbors, without directions, loops or repeats, in the order of the edges.
 pub fn neighbor_rows(node_count: Size, edges: [(u32, u32)]) -> Rows<u32> {
-  var pairs = List<(u32, u32)>()
+  // Each row is filled from its end, so that its start is left behind.
+  var starts = List<Size>.filled(node_count + 1, 0)
   for (from, to) in edges {
-    if from != to { pairs.extend([(from, to), (to, from)]) }
+    starts[from] += 1
+    starts[to] += 1
   }
 
-  with_repeats = Rows<u32>.grouped(node_count, pairs)
-  var neighbors = Rows<u32>.new(), row = List<u32>()
+  for node in 0..node_count { starts[node + 1] += starts[node] }
+
+  var items = List.filled(2 * edges.size, u32(0))
+  for (from, to) in reverse edges {
+    starts[from] -= 1
+    items[starts[from]] = to
+    starts[to] -= 1
+    items[starts[to]] = from
+  }
+
+  var last_seen_by = List.filled(node_count, u32.max_value()), count = 0
   for node in 0..node_count {
-    row.clear()
-    row.extend(with_repeats.row(node))
-    row.sort()
-    row.dedup()
-    neighbors.add_row(row)
+    last_seen_by[node] = u32(node)
+    for at in replace(edit starts[node], count)..starts[node + 1] {
+      neighbor = items[at]
+      items[count] = neighbor
+      count += Int(replace(edit last_seen_by[neighbor], u32(node)) != node)
+    }
   }
 
-  neighbors
+  starts[node_count] = count
+  items.truncate(count)
+  Rows { starts, items }
 }

@@ -5,5 +5,5 @@ test "grouping keeps the order within a row, and empty rows" {
 
 test "neighbors have no directions, loops or repeats" {
   rows = neighbor_rows(3, [(2, 0), (0, 2), (1, 1), (1, 0), (2, 0)])
-  expect List.filled_by(rows.count(), i => rows.row(i).list()) == [[1, 2], [0], [0]]
+  expect List.filled_by(rows.count(), i => rows.row(i).list()) == [[2, 1], [0], [0]]
 }

@@ -14,7 +14,7 @@ test "a chain becomes a link in the core" {
 
   peeling = peel(neighbor_rows(7, links))
   expect peeling.order == [5, 6] and peeling.core_nodes == [0, 1, 2, 3, 4]
-  expect peeling.core.row(0) == [1, 2, 3, 4]
+  expect peeling.core.row(0).sorted() == [1, 2, 3, 4]
 }
 
 test "a long strip isn't eaten from its ends" {
