@@ -6,11 +6,12 @@
 // its boundary, and is handed to its parent.
 
 import parallel
+import cpu/simd
 import cpu/simd512
 import ./costs { Cost, Wide, has_risky }
 import ./front { Front, Pivots, Slots, by_run }
-import ./lanes { lane_count }
-import ./shape { Shape, Span }
+import ./lanes { lane_count, padded, store }
+import ./shape { Run, Shape, Span }
 import ./tree { Block, Direction }
 
 // `edge_costs` is in the order of the edges' places.
@@ -64,29 +65,87 @@ data Job<C: Cost> {
 pub fn Metric.fit(edit self, shape: Shape) -> Bool {
   require @edge_costs.size == shape.places.count()
 
-  parts = shape.tree.parts
-  @parts.grow_to(parts.list.size, Slots {})
-  run_costs = parallel.filled_by(shape.runs.size - 1, run => @run_cost(shape, run))
+  var run_costs = List.filled(padded(shape.runs.size), C.zero)
+  run_costs.parallel_chunks(runs_per_thread, (first, edit totals) => {
+    add_up_runs(edit totals, shape.runs[first..], @edge_costs)
+  })
+
   if has_risky(run_costs) { return false }
 
-  var summaries = List.filled(parts.list.size, Slots<C> {})
-  for height in 0..parts.levels.count() {
-    var jobs =
-      parts.levels.row(height).map(part => Job { part, arcs: replace(edit @parts[part], Slots {}) })
-    jobs.parallel_each((_, edit job) => job.run(shape, run_costs, summaries))
-    for job in take jobs {
-      if not job.is_exact { return false }
-      @parts[job.part] = take job.arcs
-      summaries[job.part] = take job.summaries
+  @parts.grow_to(shape.tree.parts.list.size, Slots {})
+  var jobs = List.filled_by(@parts.size, part => Job {
+    part: u32(part),
+    arcs: replace(edit @parts[part], Slots {}),
+  })
+
+  run_forest(edit jobs, shape, run_costs, depth: 0)
+  for part, edit job in jobs { swap(edit @parts[part], edit job.arcs) }
+  jobs.all(job => job.is_exact)
+}
+
+const runs_per_thread = 1 << 14
+
+// Gives each run its `run_cost`, with a run in each lane. `runs` has an item that ends the last
+// one.
+simd fn add_up_runs<C: Cost>(edit totals: [C], runs: [Run], edge_costs: [C]) {
+  simd512.enable()
+  simd.enable_gathers()
+  for first in 0..min(totals.size, runs.size - 1) by lane_count {
+    var places = [u32(0); lane_count], ends = [u32(0); lane_count], longest: u32 = 0
+    for k in 0..lane_count { places[k] = runs[min(first + k, runs.size - 1)].first_place }
+    for k in 0..lane_count {
+      ends[k] = runs[min(first + k + 1, runs.size - 1)].first_place
     }
+
+    for k in 0..lane_count { longest = max(longest, ends[k] - places[k]) }
+
+    var sums = [C.zero; lane_count]
+    for step in 0..longest {
+      var picks = [u32(0); lane_count], costs = [C.zero; lane_count]
+      for k in 0..lane_count { picks[k] = min(places[k] + u32(step), ends[k] - 1) }
+      for k in 0..lane_count { costs[k] = edge_costs[picks[k]] }
+      for k in 0..lane_count {
+        goes_on = (places[k] + u32(step) < ends[k]) & (not sums[k].is_risky())
+        sums[k] = if goes_on { C.closed.relaxed(sums[k], costs[k]) } else { sums[k] }
+      }
+    }
+
+    store(edit totals, first, sums)
+  }
+}
+
+// Deeper parts are fitted by a loop, so a tall tree can't overflow the stack.
+const max_job_depth = 64
+
+// Fits some sibling parts and all those below them, each after its children.
+fn run_forest<C: Cost>(edit jobs: [Job<C>], shape: Shape, run_costs: [C], depth: Int) {
+  if jobs.size <= 1 or depth >= max_job_depth {
+    for i in reverse 0..jobs.size { run_first(edit jobs[i..], shape, run_costs) }
+    return
   }
 
-  true
+  base = Int(jobs[0].part)
+  var bounds: List<Int> = [0], end = 0
+  while end < jobs.size {
+    end = shape.tree.parts.list[base + end].subtree_end - base
+    bounds.push(end)
+  }
+
+  // allow(slow-guard): checking the bounds is little work beside the jobs.
+  parallel.parts(edit jobs, bounds, (_, edit subtree) => {
+    // allow(may-not-terminate): the recursion stops at max_job_depth.
+    run_forest(edit subtree[1..], shape, run_costs, depth + 1)
+    run_first(edit subtree, shape, run_costs)
+  })
+}
+
+fn run_first<C: Cost>(edit jobs: [Job<C>], shape: Shape, run_costs: [C]) {
+  jobs.edit_item(0, (_, edit job, edit later) => job.run(shape, run_costs, later))
 }
 
 // Fills a part's slots, and writes its summaries. They're exact if none of the costs that were
 // added together is risky.
-simd fn Job.run(edit self, shape: Shape, run_costs: [C], summaries: [Slots<C>]) {
+simd fn Job.run(edit self, shape: Shape, run_costs: [C], later: [Job<C>]) {
   simd512.enable()
   (tree, part) = (shape.tree, @part)
   slot_count = tree.parts.list[part].slot_count
@@ -97,9 +156,9 @@ simd fn Job.run(edit self, shape: Shape, run_costs: [C], summaries: [Slots<C>]) 
   steps = tree.parts.steps.row(part)
   for i, step in steps {
     // The blocks go backward through memory, which the processor doesn't foresee.
-    if steps.get(i + 4) is some(later) {
-      tree.prefetch_pieces(tree.blocks[later.block])
-      first_run = Int(shape.first_runs[later.block])
+    if steps.get(i + 4) is some(next) {
+      tree.prefetch_pieces(tree.blocks[next.block])
+      first_run = Int(shape.first_runs[next.block])
       for run in [first_run, first_run + 5, first_run + 10] { shape.runs.prefetch(run) }
       run_costs.prefetch(first_run)
     }
@@ -113,7 +172,7 @@ simd fn Job.run(edit self, shape: Shape, run_costs: [C], summaries: [Slots<C>]) 
       fronts[depth - 1].absorb(
         tree,
         block,
-        summaries[block.part],
+        later[block.part - part - 1].summaries,
         step.summary_start,
         block.boundary_size,
       )

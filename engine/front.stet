@@ -126,6 +126,7 @@ pub data Pivots<C: Cost> {
 // Lets paths pass through each member in turn, from the lowest. The members are taken in panels,
 // whose rows stay in the cache while all the others pass by.
 pub inline fn Front.eliminate(edit self, block: Block, edit pivots: Pivots<C>) {
+  if @stride == lane_count { return @eliminate_small(block) }
   if pivots.squares.size < @stride / lane_count {
     pivots.squares.grow_to(@stride / lane_count, [[C.closed; lane_count]; lane_count])
   }
@@ -153,6 +154,19 @@ pub inline fn Front.eliminate(edit self, block: Block, edit pivots: Pivots<C>) {
     for row in 0..first - 3 by 4 { @relax_rows<4>(row, panel, pivots) }
     for row in first & ~3..first { @relax_rows<1>(row, panel, pivots) }
     end = first
+  }
+}
+
+// Most fronts have rows of one vector, and too few members for a panel to pay.
+inline fn Front.eliminate_small(edit self, block: Block) {
+  for member in reverse Int(block.boundary_size)..Int(block.front_size) {
+    pivot = first_lanes(load(@slots.costs, lane_count * member), member, C.closed)
+    via = block.member_at(member)
+    for at in 0..lane_count * member by lane_count {
+      var row = @load_rows<1>(at)
+      row[0].offer_sums(broadcast(row[0].costs, member), pivot, via)
+      @store_rows(at, row)
+    }
   }
 }
 

@@ -7,20 +7,15 @@
 import ./rows { Rows }
 import ./tree { Block }
 
-// A part is higher than all the parts below it.
-pub data Part { parent: u32?, height: u32, slot_count: Size }
+// The parts below one follow it, up to `subtree_end`.
+pub data Part { parent: u32?, subtree_end: u32, slot_count: Size }
 
 // One of a part's own blocks, or the top block of a part just below it. `depth` counts from the
 // part's top. If the block has a summary, it starts at `summary_start` among those of its part.
 pub data Step { block: u32, depth: u32, summary_start: Size }
 
 // Each part's steps have children before their parents, and its slots are in the same order.
-// `levels` has the parts of each height, which can be fitted at the same time.
-pub data Parts {
-  list: List<Part> = [],
-  steps: Rows<Step> = Rows.new(),
-  levels: Rows<u32> = Rows.new(),
-}
+pub data Parts { list: List<Part> = [], steps: Rows<Step> = Rows.new() }
 
 // Work is counted in rough processor cycles.
 pub const usual_part_work = 200_000
@@ -42,7 +37,12 @@ pub fn divide(edit blocks: [Block], part_work: Int) -> Parts {
     if not (last_top is some(top)
         and blocks[top].parent() == parent
         and last_part_work < part_work) {
-      list.push(Part { parent: parent.map(above => blocks[above].part), height: 0, slot_count: 0 })
+      list.push(Part {
+        parent: parent.map(above => blocks[above].part),
+        subtree_end: u32(list.size + 1),
+        slot_count: 0,
+      })
+
       last_part_work = top_work[index]
     }
 
@@ -51,9 +51,9 @@ pub fn divide(edit blocks: [Block], part_work: Int) -> Parts {
   }
 
   for index in reverse 0..list.size {
-    Part { parent, height, .. } = list[index]
+    Part { parent, subtree_end, .. } = list[index]
     edit above = list[parent else continue]
-    above.height = max(above.height, height + 1)
+    above.subtree_end = max(above.subtree_end, subtree_end)
   }
 
   var steps = List<(u32, Step)>(), summary_sizes = List<Size>.filled(list.size, 0)
@@ -75,9 +75,7 @@ pub fn divide(edit blocks: [Block], part_work: Int) -> Parts {
     }
   }
 
-  heights = List.filled_by(list.size, part => (list[part].height, u32(part)))
-  levels = Rows<u32>.grouped(list.map(part => Int(part.height) + 1).max() else 0, heights)
-  Parts { steps: Rows<Step>.grouped(list.size, steps), list, levels }
+  Parts { steps: Rows<Step>.grouped(list.size, steps), list }
 }
 
 // Returns, for each block that's to be at the top of a part, the work of fitting it and what hangs

@@ -10,7 +10,7 @@ test "a block is in its parent's part, or in a lower one that hangs from it" (se
     part = tree.parts.list[block.part]
     above = tree.blocks[block.parent() else continue].part
     expect above == block.part
-      or (part.parent == above and part.height < tree.parts.list[above].height)
+      or (part.parent == above and above < block.part < tree.parts.list[above].subtree_end)
   }
 }
 
