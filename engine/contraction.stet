@@ -108,7 +108,10 @@ inline fn Contraction.adopt(edit self, rank: Int, child: u32, slack: Int?) {
   edit own = @vertexes[rank]
   width = Int(below.boundary_size)
   extra_arcs = below.member_count * (Int(own.member_count) + own.boundary_size - width)
-  is_merged = extra_arcs <= if slack is some(arcs) { arcs + width * width / 64 } else { 0 }
+
+  // A child with one node in its boundary has no summary, and so is cheap already.
+  is_merged = extra_arcs
+    <= if slack is some(arcs) and width >= 2 { arcs + width * width / 64 } else { 0 }
   own.node_count += below.node_count
   own.block_count += below.block_count - u32(is_merged)
   if is_merged { own.member_count += below.member_count }

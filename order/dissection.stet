@@ -19,11 +19,7 @@ pub fn dissection_order(neighbors: Rows<u32>) -> List<u32> {
 // A part of the graph. `nodes` has the core's number for each node of the mesh.
 data Cell { mesh: Mesh, nodes: List<u32> }
 
-// A smaller separator matters too little to be worth a flow.
-const min_recut_size = 16
-
-// Queries spend most of their time in the largest separators, so those are worth several attempts.
-const min_retry_size = 64
+const max_flow_work = 120_000_000
 
 // A smaller cell isn't worth handing to other threads.
 const min_parallel_nodes = 2000
@@ -45,14 +41,32 @@ fn order_around(cell: Cell, separator: [u32], core: Rows<u32>) -> List<u32> {
 
 fn order_connected(cell: Cell, core: Rows<u32>) -> List<u32> {
   if cell.nodes.size <= max_greedy_nodes { return greedy_order(cell.nodes, core) }
-  order_around(cell, separator_of(cell.mesh), core)
+  order_around(cell, separator_of(cell.mesh, core.count()), core)
 }
 
-fn separator_of(mesh: Mesh) -> List<u32> {
-  first = bisect(mesh)
-  if first.separator.size < min_recut_size { return first.separator }
+// Returns how many splits of a cell are worth a flow. Queries spend most of their time in the large
+// separators that many of them pass, but a flow takes longer the more paths and nodes it has.
+fn recut_count(separator_size: Size, cell_size: Size, core_size: Size) -> Size {
+  if separator_size < 16
+      or cell_size < core_size / 256
+      or cell_size > max_flow_work / separator_size {
+    return 0
+  }
 
-  attempts = if first.separator.size < min_retry_size { 1 } else { max_attempts }
+  if separator_size < 64
+      or cell_size < core_size / 16
+      or cell_size > max_flow_work / max_attempts / separator_size {
+    return 1
+  }
+
+  max_attempts
+}
+
+fn separator_of(mesh: Mesh, core_size: Size) -> List<u32> {
+  first = bisect(mesh)
+  attempts = recut_count(first.separator.size, mesh.node_count(), core_size)
+  if attempts == 0 { return first.separator }
+
   splits = parallel.filled_by(attempts, attempt => {
     recut(if attempt == 0 { first } else { bisect(mesh, attempt) }, mesh)
   })
