@@ -9,12 +9,11 @@ pub module
 
 import parallel
 import ./engine/costs { Wide, impassable }
-import ./engine/repair { Change }
 import ./engine/rows { neighbor_rows }
 import ./engine/shape { Layout, Shape, Span, Spot }
 import ./engine/streets { Streets }
 import ./engine/tree { Tree }
-import ./engine/widths { AnyMetric }
+import ./engine/widths { AnyMetric, Change }
 import ./order/dissection { dissection_order }
 
 // The most nodes, and the most edges, that a graph may have. They're numbered in 32 bits.
@@ -82,7 +81,7 @@ pub type Weighting<Node: Key + Copy + Owned, Id: Key + Copy + Owned> {
   metric: AnyMetric,
 }
   // No weighting holds a weight that could make a distance overflow.
-  claim every edge in 0..@metric.edge_count() {
+  tested claim every edge in 0..@metric.edge_count() {
     @metric.edge_cost(edge) == impassable or @metric.edge_cost(edge) <= @hierarchy.max_weight()
   }
 
@@ -187,16 +186,16 @@ pub fn Hierarchy.customize<Node, Id, E>(
 // Gives some edges new weights. For a few edges, that's much faster than `customize`, and it's
 // never much slower. If an edge is listed twice, its later weight counts.
 pub fn Weighting.update(edit self, weights: [(Id, Weight)]) fails UnknownEdge<Id> | BadWeight<Id> {
-  tested claim succeeds == every i in 0..weights.size {
+  claim succeeds == every i in 0..weights.size {
     @hierarchy.graph.ids.has(weights[i].0) and @hierarchy.allows(weights[i].1)
   }
 
-  tested claim if fails { identical(self, old self) }
-  tested claim identical(@hierarchy, old @hierarchy)
+  claim if fails { identical(self, old self) }
+  claim identical(@hierarchy, old @hierarchy)
 
   // Each edge's weight is the last one that was listed for it, or else the one that it had.
   spec prepared = (old @hierarchy).graph
-  tested claim if succeeds {
+  claim if succeeds {
     every i in 0..weights.size {
       if every j in i + 1..weights.size {
         prepared.place(weights[j].0) != prepared.place(weights[i].0)
@@ -207,8 +206,8 @@ pub fn Weighting.update(edit self, weights: [(Id, Weight)]) fails UnknownEdge<Id
     }
   }
 
-  tested claim @metric.edge_count() == old @metric.edge_count()
-  tested claim every edge in 0..@metric.edge_count() {
+  claim @metric.edge_count() == old @metric.edge_count()
+  claim every edge in 0..@metric.edge_count() {
     if every i in 0..weights.size { prepared.place(weights[i].0) != u32.of(edge) } {
       @metric.edge_cost(edge) == (old @metric).edge_cost(edge)
     }
@@ -232,7 +231,7 @@ pub fn Weighting.distance(self, from: Node, to: Node) -> Int? fails UnknownNode<
 
 // Returns a shortest path, or none if `to` can't be reached from `from`.
 pub fn Weighting.route(self, from: Node, to: Node) -> Route<Node, Id>? fails UnknownNode<Node> {
-  tested claim if succeeds and result is some(route) { is_connected(route.edges, from, to) }
+  claim if succeeds and result is some(route) { is_connected(route.edges, from, to) }
 
   graph = @hierarchy.graph
   path = try @metric.path(graph.shape, graph.spot(from), graph.spot(to))

@@ -1,7 +1,7 @@
 // Searches upward from a batch of spots at once, each in a lane of its own.
 
 import cpu/simd512
-import ./costs { Cost, Holds, Overflow, has_risky_lane }
+import ./costs { Cost, Holds, Overflow }
 import ./fit { Metric }
 import ./lanes { Lanes, lane_count }
 import ./shape { Shape, Spot }
@@ -188,4 +188,14 @@ pub inline fn extended<L: Holds<C>, C: Cost>(
   var sums = best
   for k in 0..lane_count { sums[k] = best[k].relaxed(labels[k], L.holding(cost)) }
   sums
+}
+
+pub inline fn has_risky_lane<C: Cost>(vectors: [Lanes<C>]) -> Bool {
+  var found = [u32(0); lane_count], any_found: u32 = 0
+  for costs in vectors {
+    for k in 0..lane_count { found[k] |= u32(costs[k].is_risky()) }
+  }
+
+  for k in 0..lane_count { any_found |= found[k] }
+  any_found != 0
 }

@@ -7,8 +7,6 @@
 
 must not panic
 
-import ./lanes { Lanes, lane_count }
-
 // The wide cost of what can't be traveled.
 pub const impassable = (1 << 62) - 1
 
@@ -104,14 +102,4 @@ pub inline fn has_risky<C: Cost>(costs: [C]) -> Bool {
   var found: u32 = 0
   for cost in costs { found |= u32(cost.is_risky()) }
   found != 0
-}
-
-pub inline fn has_risky_lane<C: Cost>(vectors: [Lanes<C>]) -> Bool {
-  var found = [u32(0); lane_count], any_found: u32 = 0
-  for costs in vectors {
-    for k in 0..lane_count { found[k] |= u32(costs[k].is_risky()) }
-  }
-
-  for k in 0..lane_count { any_found |= found[k] }
-  any_found != 0
 }

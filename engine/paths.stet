@@ -20,7 +20,7 @@ pub fn shortest_path<L: Holds<C>, C: Cost>(
   from: Spot,
   to: Spot,
 ) -> Path? fails Overflow {
-  tested claim if succeeds and result is some(path) { adds_up(path, metric.edge_costs) }
+  claim if succeeds and result is some(path) { adds_up(path, metric.edge_costs) }
 
   meeting = try meet<L, C>(shape, metric, from, to)
   var spans = List<Span>()

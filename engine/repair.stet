@@ -1,4 +1,4 @@
-// Changes a few edges' costs, and recomputes only the arcs that depend on them.
+// Recomputes only the arcs that depend on a few edges whose costs have changed.
 //
 // An arc depends only on the arcs of lower nodes, so the nodes with marked arcs are taken from the
 // lowest up. Each one's stale arcs are worked out afresh. Then the detours through its changed arcs
@@ -13,8 +13,6 @@ import ./lanes { first_lanes, lane_count, load }
 import ./shape { Shape }
 import ./tree { Block, Direction, Tree }
 
-pub data Change<C: Cost> { place: u32, cost: C }
-
 // A step of repair takes about as long as fitting two slots afresh, on several threads.
 pub fn usual_budget(shape: Shape) -> Int { shape.tree.arc_count() * 4 + 1000 }
 
@@ -27,21 +25,17 @@ data Mark<C: Cost> { node: u32, column: u32, direction: Direction, old_cost: C, 
 
 fn is_lower<C: Cost>(a: Mark<C>, b: Mark<C>) -> Bool { a.node > b.node }
 
-// Has just the effect of changing the costs and calling `fit`, and returns what that would. A
-// change can spread to most of the hierarchy, so after `budget` steps this gives up following it,
-// and does call `fit`.
-pub fn repair<C: Cost>(
-  edit metric: Metric<C>,
-  shape: Shape,
-  changes: [Change<C>],
-  budget: Int,
-) -> Bool {
-  for change in changes { metric.edge_costs[change.place] = change.cost }
-  if changes.size > budget / steps_per_change + 8 { return metric.fit(shape) }
+// Has just the effect of `fit`, and returns what that would, if only the edges in `places` have
+// changed since the last one. A change can spread to most of the hierarchy, so after `budget` steps
+// this gives up following it, and does call `fit`.
+pub fn repair<C: Cost>(edit metric: Metric<C>, shape: Shape, places: [u32], budget: Int) -> Bool {
+  if not metric.is_fitted() or places.size > budget / steps_per_change + 8 {
+    return metric.fit(shape)
+  }
 
   var work = Repair<C> {}
-  for change in changes {
-    (index, run) = shape.run_at(change.place)
+  for place in places {
+    (index, run) = shape.run_at(place)
     if metric.run_cost(shape, run).is_risky() { return false }
 
     (from, to) = (shape.runs[run].from, shape.runs[run].to)

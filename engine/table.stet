@@ -7,8 +7,8 @@
 
 import parallel
 import cpu/simd512
-import ./climb { Climb, End, Plan, climb, extended, sorted_ends }
-import ./costs { Cost, Holds, Overflow, has_risky_lane, impassable }
+import ./climb { Climb, End, Plan, climb, extended, has_risky_lane, sorted_ends }
+import ./costs { Cost, Holds, Overflow, impassable }
 import ./fit { Metric }
 import ./lanes { Lanes, lane_count }
 import ./shape { Shape, Spot }

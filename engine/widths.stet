@@ -1,19 +1,21 @@
 // Keeps a metric in narrow costs for as long as they're exact, and in wide ones after that.
 
-import ./costs { Cost, Narrow, Overflow, Wide, narrowed }
+import ./costs { Narrow, Overflow, Wide, narrowed }
 import ./fit { Metric }
 import ./paths { Path, shortest_path }
-import ./repair { Change, repair, usual_budget }
+import ./repair { repair, usual_budget }
 import ./search { meet }
 import ./shape { Shape, Spot }
 import ./table { distance_table }
 
 pub type AnyMetric = narrow(Metric<Narrow>) | wide(Metric<Wide>)
 
+pub data Change { place: u32, cost: Wide }
+
 // Calls `cost_of` once for each edge, in order.
 pub inline fn AnyMetric.new<E>(shape: Shape, cost_of: fn(Int) -> Wide fails E) -> AnyMetric
     fails E {
-  var heavy = List<Change<Wide>>()
+  var heavy = List<Change>()
   costs = shape.places.arrange<Narrow, E>(0, edge => {
     cost = cost_of(edge)
     narrowed(cost) else {
@@ -22,41 +24,60 @@ pub inline fn AnyMetric.new<E>(shape: Shape, cost_of: fn(Int) -> Wide fails E) -
     }
   })
 
-  fit_either(shape, costs, heavy)
+  var metric: AnyMetric = :narrow(Metric.unfitted(costs))
+  metric.change(shape, heavy)
+  metric
 }
 
-// `heavy` has the edges whose costs didn't fit in `costs`.
-fn fit_either(shape: Shape, take costs: List<Narrow>, heavy: [Change<Wide>]) -> AnyMetric {
-  var metric = Metric.unfitted(costs)
-  if heavy.is_empty() and metric.fit(shape) { return :narrow(metric) }
-  :wide(widen(shape, take metric.edge_costs, heavy))
+// Changes some edges' costs, and brings the arcs up to date.
+pub fn AnyMetric.change(edit self, shape: Shape, changes: [Change]) {
+  claim is_applied(changes, old self, self)
+
+  for done, change in changes {
+    invariant is_applied(changes[..done], old self, self)
+
+    @set_edge_cost(change.place, change.cost)
+  }
+
+  @follow(shape, changes.map(change => change.place))
 }
 
-// Changes some edges' costs.
-pub fn AnyMetric.change(edit self, shape: Shape, changes: [Change<Wide>]) {
-  tested claim is_applied(changes, old self, self)
+fn AnyMetric.set_edge_cost(edit self, place: u32, cost: Wide) {
+  claim @edge_count() == old @edge_count() and place < @edge_count() and @edge_cost(place) == cost
+  claim every other in 0..@edge_count() {
+    other == place or @edge_cost(other) == (old self).edge_cost(other)
+  }
 
+  narrow = narrowed(cost)
+  if narrow is none { @widen() }
   match edit self {
-    :wide(metric) => _ = repair(edit metric, shape, changes, usual_budget(shape))
-    :narrow(metric) => {
-      light = changes.filter_map(change => {
-        narrowed(change.cost).map(cost => Change { place: change.place, cost })
-      })
-
-      if light.size == changes.size and repair(edit metric, shape, light, usual_budget(shape)) {
-        return
-      }
-
-      self = :wide(widen(shape, metric.edge_costs, changes))
-    }
+    :narrow(metric) => metric.edge_costs[place] = narrow else panic("the cost is narrow")
+    :wide(metric) => metric.edge_costs[place] = cost
   }
 }
 
-fn widen(shape: Shape, costs: [Narrow], changes: [Change<Wide>]) -> Metric<Wide> {
-  var metric = Metric.unfitted(costs.map(cost => cost.widened()))
-  for change in changes { metric.edge_costs[change.place] = change.cost }
-  _ = metric.fit(shape)
-  metric
+// Brings the arcs up to date with the edges in these places.
+fn AnyMetric.follow(edit self, shape: Shape, places: [u32]) {
+  claim has_same_edges(old self, self)
+
+  budget = usual_budget(shape)
+  if edit self is :narrow(metric) and repair(edit metric, shape, places, budget) { return }
+  @widen()
+  if edit self is :wide(metric) { _ = repair(edit metric, shape, places, budget) }
+}
+
+// A metric that this makes wide is left unfitted.
+fn AnyMetric.widen(edit self) {
+  claim has_same_edges(old self, self)
+
+  :narrow(metric) = self else return
+  costs = metric.edge_costs.map(cost => cost.widened())
+  self = :wide(Metric.unfitted(costs))
+}
+
+spec fn has_same_edges(a: AnyMetric, b: AnyMetric) -> Bool {
+  a.edge_count() == b.edge_count()
+    and every place in 0..a.edge_count() { a.edge_cost(place) == b.edge_cost(place) }
 }
 
 pub fn AnyMetric.edge_count(self) -> Size {
@@ -74,7 +95,7 @@ pub fn AnyMetric.edge_cost(self, place: Int) -> Wide {
 }
 
 // Each edge has the cost of its last change, or else the one that it had before.
-pub spec fn is_applied(changes: [Change<Wide>], before: AnyMetric, after: AnyMetric) -> Bool {
+pub spec fn is_applied(changes: [Change], before: AnyMetric, after: AnyMetric) -> Bool {
   after.edge_count() == before.edge_count()
     and every i in 0..changes.size {
       changes[i].place < after.edge_count()
