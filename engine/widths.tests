@@ -1,6 +1,10 @@
 import random
 import ./cases { any_costs, any_graph, plain_costs }
 import ./costs { impassable }
+import ./rows { neighbor_rows }
+import ./shape { Layout }
+import ./streets { Streets }
+import ./tree { Tree }
 
 test "answers are exact as costs grow past what narrow ones can hold" (seed: u32) {
   var rng = random.new(seed)
@@ -21,5 +25,25 @@ test "answers are exact as costs grow past what narrow ones can hold" (seed: u32
     from = rng.below(spots.size)
     expect spots.map(to => metric.distance(shape, spots[from], to)) == expected[from]
     expect spots.map(to => metric.path(shape, spots[from], to)?.distance) == expected[from]
+  }
+}
+
+test "narrow arcs give exact distances that are too long for a narrow label" {
+  // A path that's contracted in order has no shortcuts, so only a search ever adds up its edges.
+  count = 12
+  ends = List.filled_by(count - 1, i => (u32(i), u32(i + 1)))
+  tree = Tree(neighbor_rows(count, ends), List.filled_by(count, i => u32(i)), slack: none)
+  Layout { shape, spots, .. } = Layout(tree, Streets(count, ends, max_length: 1), count)
+  metric = AnyMetric.new(shape, _ => 1 << 29)
+  expect metric is :narrow(_)
+
+  table = metric.table(shape, spots, spots)
+  for from in 0..count {
+    for to in 0..count {
+      expected = if from <= to { some((to - from) << 29) } else { none }
+      expect metric.distance(shape, spots[from], spots[to]) == expected
+      expect metric.path(shape, spots[from], spots[to])?.distance == expected
+      expect table[from][to] == expected
+    }
   }
 }
