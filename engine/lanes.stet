@@ -46,6 +46,17 @@ pub inline fn first_lanes<T: Plain>(lanes: Lanes<T>, count: Int, other: T) -> La
   kept
 }
 
+// Puts `other` in the first `count` lanes, and keeps the rest.
+pub inline fn last_lanes<T: Plain>(lanes: Lanes<T>, count: Lane, other: T) -> Lanes<T> {
+  mask = (u32(1) << count) - 1
+  var kept = lanes
+  for k in 0..lane_count {
+    kept[k] = if mask & (u32(1) << k) == 0 { lanes[k] } else { other }
+  }
+
+  kept
+}
+
 // Moves the first lanes, in order, to those whose bits are set in `mask`. The rest get `other`.
 pub inline fn spread<T: Plain>(lanes: Lanes<T>, mask: u32, other: T) -> Lanes<T> {
   var moved = lanes

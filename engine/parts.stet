@@ -18,7 +18,7 @@ pub data Step { block: u32, depth: u32, summary_start: Size }
 pub data Parts { list: List<Part> = [], steps: Rows<Step> = Rows.new() }
 
 // Work is counted in rough processor cycles.
-pub const usual_part_work = 200_000
+pub const usual_part_work = 1_000_000
 
 // Gives each block its part and its slots.
 pub fn divide(edit blocks: [Block], part_work: Int) -> Parts {

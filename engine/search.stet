@@ -6,7 +6,9 @@
 import cpu/simd512
 import ./costs { Cost, Holds, Overflow, Wide, has_risky, impassable }
 import ./fit { Metric }
-import ./lanes { Lanes, broadcast, first_lanes, lane_count, load, padded, spread, store }
+import ./lanes {
+  Lanes, broadcast, first_lanes, lane_count, last_lanes, load, padded, spread, store,
+}
 import ./shape { Shape, Span, Spot, Stub }
 import ./tree { Block, Direction, Tree, pair_count }
 
@@ -171,9 +173,16 @@ inline fn Search.relax<L: Holds<C>, C: Cost>(edit self, depth: Int, metric: Metr
   while end > block.boundary_size {
     start = (end - 1) & ~(lane_count - 1)
     first = max(start, block.boundary_size)
+    ahead = if first > block.boundary_size { (end - first) * start } else { 0 }
     var own = load(front, start)
+    if start > 0 and least_lane(last_lanes(own, first - start, L.closed)) > limit {
+      (end, row) = (first, block.row_start(first, @direction))
+      continue
+    }
+
     for lane in reverse first - start..end - start {
       row -= start + lane
+      costs.prefetch(row + start - ahead)
       arcs = first_lanes(load(costs, row + start), lane, C.closed)
       own = relaxed(own, broadcast(own, lane), arcs)
     }
@@ -188,7 +197,6 @@ inline fn Search.relax<L: Holds<C>, C: Cost>(edit self, depth: Int, metric: Metr
       at += position
     }
 
-    ahead = if first > block.boundary_size { at - row } else { 0 }
     for column in 0..start by lane_count {
       var best = load(front, column)
       for i in 0..count {
