@@ -19,7 +19,7 @@ import ./order/dissection { dissection_order }
 // The most nodes, and the most edges, that a graph may have. They're numbered in 32 bits.
 pub const max_count = 1 << 31
 
-// Fewer edges than this aren't worth handing to another thread.
+// Fewer nodes or edges than this aren't worth handing to another thread.
 const min_parallel_count = 10_000
 
 // A directed edge. A two-way road is two of these. Loops and parallel edges are allowed.
@@ -245,9 +245,7 @@ pub fn Weighting.route(self, from: Node, to: Node) -> Route<Node, Id>? fails Unk
 pub fn Weighting.table(self, sources: [Node], targets: [Node]) -> List<List<Int?>>
     fails UnknownNode<Node> {
   graph = @hierarchy.graph
-  starts = sources.map(node => graph.spot(node))
-  ends = targets.map(node => graph.spot(node))
-  @metric.table(graph.shape, starts, ends)
+  @metric.table(graph.shape, graph.spots_of(sources), graph.spots_of(targets))
 }
 
 spec fn Hierarchy.allows(self, weight: Weight) -> Bool {
@@ -265,6 +263,11 @@ spec fn stands_for(cost: Int, weight: Weight) -> Bool {
 }
 
 fn Graph.spot(self, node: Node) -> Spot { @spots.get(node) else fail UnknownNode { node } }
+
+fn Graph.spots_of(self, nodes: [Node]) -> List<Spot> {
+  if nodes.size < min_parallel_count { return nodes.map(node => @spot(node)) }
+  parallel.map(nodes, node => @spot(node))
+}
 
 fn Graph.place(self, id: Id) -> u32? { @shape.places.of(try @ids.position(id)) }
 

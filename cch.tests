@@ -147,3 +147,12 @@ test "a large graph is refused for its first repeated id, or else for its first 
   (edges[count - 2].id, edges[count - 1].id) = (3, 2)
   expect Hierarchy<Int, Int>.new([0], edges) fails DuplicateEdge { edge: 3 }
 }
+
+test "a long table is refused for its first unknown node" {
+  var targets = List<Text>.filled(min_parallel_count, "c")
+  weighting = town().customize(usual)
+  expect weighting.table(["a"], targets) == [List<Int?>.filled(targets.size, 4)]
+
+  (targets[9], targets[targets.size - 1]) = ("p", "q")
+  expect weighting.table(["a"], targets) fails UnknownNode { node: "p" }
+}

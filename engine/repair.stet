@@ -13,7 +13,7 @@ import ./lanes { first_lanes, lane_count, load }
 import ./shape { Shape }
 import ./tree { Block, Direction, Tree }
 
-// A step of repair takes about as long as fitting two slots afresh, on several threads.
+// A step of repair takes about half as long as fitting a slot afresh on several threads.
 pub fn usual_budget(shape: Shape) -> Int { shape.tree.arc_count() * 4 + 1000 }
 
 // About how many steps it takes to follow a change to one edge.

@@ -30,11 +30,6 @@ pub fn Rows.push(edit self, item: T) { @items.push(item) }
 
 pub fn Rows.end_row(edit self) { @starts.push(@items.size) }
 
-pub fn Rows.add_row(edit self, items: [T]) {
-  @items.extend(items)
-  @end_row()
-}
-
 // Returns each node's neighbors, without directions, loops or repeats, in the order of the edges.
 pub fn neighbor_rows(node_count: Size, edges: [(u32, u32)]) -> Rows<u32> {
   // Each row is filled from its end, so that its start is left behind.
