@@ -53,39 +53,58 @@ A hierarchy also has `node_count()`, `edges()`, `arc_count()` and `max_weight()`
 **Weightings** are values. They share their hierarchy's memory, and changing one never affects another. A query only reads, so many threads can use one weighting at once.
 
 ## Speed
-These times are for two made-up graphs of a million nodes, with random weights and random ends, on four cores with AVX-512. Preparing, customizing and tables use several cores, and on a busy machine took two or three times as long.
+These times are from four cores with AVX-512. Preparing, customizing, large updates and tables use several cores, and on a busy machine took two or three times as long.
+
+bench/day.stet is a delivery planner's day, on a made-up map of a city and 400 towns with 1.1 million nodes and 2.5 million edges. It has 30 rounds of traffic, and takes 13 s and 560 MB in all.
+
+| Call | Time |
+|-|-:|
+| Prepare | 1.3 s |
+| Customize | 52 ms |
+| Update 1 to 100 edges | 3.5 ms |
+| Update 5,000 edges | 33 ms |
+| Distance within a town, and across the map | 0.005 ms, 0.018 ms |
+| Route within a town, and across the map | 0.012 ms, 0.075 ms |
+| Table of 100 by 100 within a town | 0.4 ms |
+| Table of 1,000 by 1,000 across the map | 16 ms |
+
+bench/main.stet has two other graphs of a million nodes, with random weights and random ends.
 
 | | Roads cut by rivers | Full grid |
 |-|-:|-:|
 | Edges | 2.7 million | 4 million |
-| Arcs, with shortcuts | 3.7 million | 33 million |
-| Prepare | 1.7 s | 1.8 s |
-| Customize | 70 ms | 1.1 s |
-| Update 1 edge | 0.1 ms | 60 ms |
-| Update 100 edges | 30 ms | 1.1 s |
-| Distance | 0.03 ms | 1.8 ms |
-| Route | 0.35 ms | 2.4 ms |
-| Table of 1,000 by 1,000 | 40 ms | 1.1 s |
-| Table of 1 by every node | 250 ms | 240 ms |
-| Plain Dijkstra, from 1 to every node | 150 ms | 190 ms |
+| Arcs, with shortcuts | 4 million | 32 million |
+| Prepare | 1.7 s | 4 s |
+| Customize | 47 ms | 1.3 s |
+| Update 1 edge | 0.04 ms | 9 ms |
+| Update 100 edges | 5 ms | 1.2 s |
+| Distance | 0.03 ms | 1.5 ms |
+| Route | 0.09 ms | 1.8 ms |
+| Table of 1,000 by 1,000 | 20 ms | 240 ms |
+| Table of 1 by every node | 260 ms | 430 ms |
+| Plain Dijkstra, from 1 to every node | 240 ms | 290 ms |
 
-To measure your own machine, build the benchmark with `stet build bench/main.stet -o tmp/bench`, and run `tmp/bench roads 1000` or `tmp/bench grid 1000`.
+To measure your own machine, run `stet build bench/day.stet -o tmp/day` and then `tmp/day 20 30`. Or run `stet build bench/main.stet -o tmp/bench`, and then `tmp/bench roads 1000` or `tmp/bench grid 1000`.
 
-Answers are exact on any graph, but speed and memory depend on small separators. A weighting takes 16 bytes for each arc and 8 for each edge, and more while it's being fitted. A random or social graph has arcs in proportion to the square of its nodes, and a plain search is faster there. Preparing such a graph is still cheap, so you can look at `arc_count()` before you customize.
+Answers are exact on any graph, but speed and memory depend on small separators. A random or social graph has arcs in proportion to the square of its nodes, and a plain search is faster there. Preparing such a graph is still cheap, so you can look at `arc_count()` before you customize.
+
+A weighting takes up to 16 bytes for each arc and 4 for each edge, and more while it's being fitted. That's while its weights and shortcuts are below about 2^30, which is 12 days in milliseconds. Past that it changes by itself to 24 and 8 bytes, and is slower. A hierarchy holds your edges twice, so small ids for nodes and edges save memory.
 
 ## How it works
-order/ chooses the order of contraction. It peels off nodes of low degree, and dissects the rest by multilevel vertex separators, which need no coordinates. engine/ groups the contracted nodes into a tree of dense blocks, so that fitting and searching are vector loops. Start with engine/tree.stet.
+engine/ first finds the chains of nodes between junctions, and leaves them out of the hierarchy. order/ chooses the order in which to contract the junctions. It peels off nodes of low degree, and dissects the rest by multilevel vertex separators, which need no coordinates, and which maximum flows then shrink. engine/ groups the contracted nodes into a tree of dense blocks, so that fitting and searching are vector loops. Start with engine/tree.stet, and then engine/widths.stet, which leads to each kind of call.
 
 ## What's proved, and what's tested
 Proved, for calls that return, and for the types of id and the weight functions that this project uses:
-- No weighting holds an open weight above `max_weight()`, and that much for every node adds up to less than 2^62.
+- `max_weight()` for every node adds up to less than 2^62.
 - `update` succeeds exactly when all its edges are known and all its weights are in range. If it's refused, it changes nothing.
-- After an `update`, each listed edge has its last listed weight, and the others keep theirs. That the shortcuts then follow those weights is only tested.
+- After an `update`, each listed edge's place holds its last listed weight, and the other places keep theirs. That each edge has a place of its own, and that the shortcuts then follow those weights, is only tested.
+- Two 32-bit costs that are closed, or below about 2^30, add up to what they would in 64 bits. That the engine changes to 64 bits wherever a cost is larger is only tested.
 
-Checked on every call: a route's edges are open, lead from the source to the target, and add up to its distance. The check is on the package's own numbers for nodes and edges, and turning those back into yours is only tested.
+Checked on every call: a route's edges lead from the source to the target, and the weights in their places are open and add up to its distance. That those weights are your edges' is only tested.
 
 Only tested:
-- Distances, routes and tables are the shortest, and unreachable targets are reported. They're compared with plain searches on small random graphs, with ties, zero weights and the largest weights, and distances are compared with Dijkstra's on graphs of up to a million nodes.
+- No weighting holds an open weight above `max_weight()`.
+- Distances, routes and tables are the shortest, and unreachable targets are reported. They're compared with plain searches on small random graphs, with chains, ties, zero weights, weights near 2^30 and the largest weights, and distances are compared with Dijkstra's on graphs of up to a million nodes.
 - A route visits no node twice.
 - An update gives the same shortcuts as customizing afresh.
 - Weightings don't affect each other, even on different threads.

@@ -8,6 +8,8 @@
 // *front*. Each member has an arc to every earlier position in the front. So a block's weights are
 // dense rows that vector loops can work on, and no arc has to store its ends.
 //
+// A block may also take in a small child, at the cost of a few arcs that no path needs.
+//
 // The blocks form a forest, in which a block's boundary lies within its parent's front.
 
 import masks
@@ -41,8 +43,8 @@ pub data Block {
 pub data Piece { start: u32, mask: u32 }
 
 pub type Tree {
-  // Parents come before their children, and each subtree is one run of blocks. Among
-  // siblings, those that have summaries come first.
+  // Parents come before their children, and each subtree is one run of blocks. Among siblings,
+  // those that have summaries come first.
   pub readonly blocks: List<Block>,
   pub readonly block_of: List<u32>,
   // The block after each one's last descendant.
