@@ -33,11 +33,7 @@ pub inline fn AnyMetric.new<E>(shape: Shape, cost_of: fn(Int) -> Wide fails E) -
 pub fn AnyMetric.change(edit self, shape: Shape, changes: [Change]) {
   claim is_applied(changes, old self, self)
 
-  for done, change in changes {
-    invariant is_applied(changes[..done], old self, self)
-
-    @set_edge_cost(change.place, change.cost)
-  }
+  for change in changes { @set_edge_cost(change.place, change.cost) }
 
   @follow(shape, changes.map(change => change.place))
 }
