@@ -1,7 +1,7 @@
 // Random small graphs for the engine's tests, each contracted in a random order.
 
 import random
-import ./costs { Wide, impassable }
+import ./costs { Narrow, Wide, impassable, narrowed }
 import ./fit { Metric }
 import ./rows { neighbor_rows }
 import ./shape { Layout, Shape, Spot }
@@ -48,6 +48,16 @@ pub fn any_graph(edit rng: random.Rng) -> Graph {
   Graph { shape, spots, ends: edges.map(edge => ends[edge]) }
 }
 
+// Contracts the junctions in the order of their nodes, and adds no arcs to merge blocks. Streets of
+// one edge make every node a junction.
+pub fn graph_in_order(node_count: Size, ends: [(u32, u32)], max_length: u8) -> Graph {
+  streets = Streets(node_count, ends, max_length)
+  order = List.filled_by(streets.junctions.size, node => u32(node))
+  neighbors = neighbor_rows(order.size, streets.list.map(street => (street.from, street.to)))
+  Layout { shape, spots, edges } = Layout(Tree(neighbors, order, slack: none), streets, node_count)
+  Graph { shape, spots, ends: edges.map(edge => ends[edge]) }
+}
+
 // Returns a junction's number in the tree, or none for a bend.
 pub fn Graph.number(self, node: Int) -> u32? {
   spot = @spots[node]
@@ -59,6 +69,30 @@ pub fn Graph.number(self, node: Int) -> u32? {
 pub fn any_costs(edit rng: random.Rng, count: Size) -> List<Wide> {
   limit = [1, 2, 5, 1000, 1 << 28, 1 << 29, 1 << 30, 1 << 50][rng.below(8)]
   List<Wide>.filled_by(count, _ => if rng.chance(0.15) { impassable } else { rng.below(limit) })
+}
+
+// The largest narrow cost that isn't risky. Two of these can be added, and three can't.
+pub const heaviest_narrow = (1 << 30) - 2
+
+// Returns costs, by place, that have been raised for as long as the arcs stayed narrow. Costs that
+// are drawn blindly either make an arc wide, or leave the labels of a search far from the limit.
+pub fn barely_narrow_costs(edit rng: random.Rng, shape: Shape) -> List<Wide> {
+  var costs = List<Wide>.filled(shape.places.count(), impassable)
+  for _ in 0..min(2 * costs.size, 60) {
+    cost =
+      [0, 1, 1 << 29, heaviest_narrow, heaviest_narrow, rng.below(heaviest_narrow)][rng.below(6)]
+    place = rng.below(costs.size)
+    before = replace(edit costs[place], cost)
+    if narrow_fit(shape, costs) is none { costs[place] = before }
+  }
+
+  costs
+}
+
+pub fn narrow_fit(shape: Shape, edge_costs: [Wide]) -> Metric<Narrow>? {
+  var metric =
+    Metric.unfitted(edge_costs.map(cost => narrowed(cost) else panic("a cost is narrow")))
+  if metric.fit(shape) { metric } else { none }
 }
 
 pub fn fit(shape: Shape, edge_costs: [Wide]) -> Metric<Wide> {
