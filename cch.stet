@@ -74,6 +74,14 @@ type Graph<Node: Key + Copy + Owned, Id: Key + Copy + Owned> {
   placed_edges: List<Edge<Node, Id>>,
   shape: Shape,
 }
+  claim @ids.size == @edges.size and @shape.places.edges.size == @edges.size
+  claim every i, edge in @edges { @ids.position(edge.id) == i }
+
+  // What the engine knows by a place is the user's own edge.
+  claim @placed_edges.size == @edges.size
+  claim every place, edge in @shape.places.edges {
+    edge < @edges.size and identical(@placed_edges[place], @edges[edge])
+  }
 
 // A hierarchy with one set of weights, ready for queries.
 pub type Weighting<Node: Key + Copy + Owned, Id: Key + Copy + Owned> {
@@ -88,6 +96,20 @@ pub type Weighting<Node: Key + Copy + Owned, Id: Key + Copy + Owned> {
 // Prepares a graph from its shape alone. A node may be listed more than once.
 pub fn Hierarchy.new(nodes: [Node], take edges: List<Edge<Node, Id>>) -> Hierarchy<Node, Id>
     fails DuplicateEdge<Id> | TooLarge | UnknownNode<Node> {
+  spec is_too_large = nodes.size > 1 << 31 or (old edges).size > 1 << 31
+  claim succeeds == (not is_too_large and has_distinct_ids(edges) and has_ends_in(edges, nodes))
+
+  // A refusal names something that's really wrong.
+  claim if fails TooLarge {} { is_too_large }
+  claim if fails DuplicateEdge { edge: id } { is_repeated(id, edges) }
+  claim if fails UnknownNode { node } { is_an_end(node, edges) and not nodes.has(node) }
+
+  // The hierarchy has just the nodes and the edges that it was given.
+  claim if succeeds { identical(result.edges(), edges) }
+  claim if succeeds {
+    every node: Node { result.has_node(node) == nodes.has(node) }
+  }
+
   if nodes.size > max_count or edges.size > max_count { fail TooLarge {} }
 
   (ids, found) = if edges.size < min_parallel_count {
@@ -98,7 +120,13 @@ pub fn Hierarchy.new(nodes: [Node], take edges: List<Edge<Node, Id>>) -> Hierarc
 
   var spots = take found.0
   layout = lay_out(take found.1, spots.size)
-  for index, spot in layout.spots { spots.value_at(index) = spot }
+  if layout.edges.size != edges.size { panic("there's a place for each edge") }
+  for index, spot in layout.spots {
+    invariant every node: Node { spots.has(node) == nodes.has(node) }
+
+    spots.value_at(index) = spot
+  }
+
   placed_edges = parallel.filled_by(edges.size, place => {
     if layout.edges.get(place + 16) is some(later) { edges.prefetch(later) }
     edges[layout.edges[place]]
@@ -111,9 +139,18 @@ pub fn Hierarchy.new(nodes: [Node], take edges: List<Edge<Node, Id>>) -> Hierarc
 
 fn ids_of<Node, Id: Key + Copy + Owned>(edges: [Edge<Node, Id>]) -> Set<Id>
     fails DuplicateEdge<Id> {
+  claim succeeds == has_distinct_ids(edges)
+  claim if fails DuplicateEdge { edge: id } { is_repeated(id, edges) }
+  claim if succeeds {
+    result.size == edges.size and every i, edge in edges { result.position(edge.id) == i }
+  }
+
   var ids = Set<Id>()
   ids.reserve(edges.size)
-  for edge in edges {
+  for done, edge in edges {
+    invariant ids.size == done and every i in 0..done { ids.position(edges[i].id) == i }
+    invariant every i in 0..done { identical(ids.keys()[i], edges[i].id) }
+
     if not ids.put(edge.id) { fail DuplicateEdge { edge: edge.id } }
   }
 
@@ -125,23 +162,30 @@ fn find_streets<Node: Key + Copy + Owned, Id>(
   nodes: [Node],
   edges: [Edge<Node, Id>],
 ) -> (Map<Node, Spot>, Streets) fails UnknownNode<Node> {
+  claim succeeds == has_ends_in(edges, nodes)
+  claim if fails UnknownNode { node } { is_an_end(node, edges) and not nodes.has(node) }
+  claim if succeeds {
+    every node: Node { result.0.has(node) == nodes.has(node) }
+  }
+
   var spots = Map<Node, Spot>()
   spots.reserve(nodes.size)
-  for node in nodes { spots.put(node, Spot {}) }
+  for done, node in nodes {
+    invariant every other: Node { spots.has(other) == nodes[..done].has(other) }
+
+    spots.put(node, Spot {})
+  }
+
   if spots.size < nodes.size / 2 { spots.shrink_to_fit() }
 
-  var ends = List.filled(edges.size, (u32(0), u32(0)))
-  ends.parallel_chunks(min_parallel_count, (start, edit chunk) => {
-    for i, edge in edges[start..][..chunk.size] {
-      chunk[i] = (index_of(edge.from, spots), index_of(edge.to, spots))
-    }
-  })
-
+  ends = parallel.map(edges, edge => (index_of(edge.from, spots), index_of(edge.to, spots)))
   streets = Streets(spots.size, ends)
   (spots, streets)
 }
 
 fn lay_out(take streets: Streets, node_count: Size) -> Layout {
+  claim result.shape.places.edges == result.edges
+
   neighbors =
     neighbor_rows(streets.junctions.size, streets.list.map(street => (street.from, street.to)))
   Layout(Tree(neighbors, dissection_order(neighbors)), streets, node_count)
@@ -247,6 +291,28 @@ pub fn Weighting.table(self, sources: [Node], targets: [Node]) -> List<List<Int?
   graph = @hierarchy.graph
   @metric.table(graph.shape, graph.spots_of(sources), graph.spots_of(targets))
 }
+
+spec fn has_distinct_ids<Node, Id: Key>(edges: [Edge<Node, Id>]) -> Bool {
+  every j in 0..edges.size {
+    every i in 0..j { edges[i].id != edges[j].id }
+  }
+}
+
+spec fn is_repeated<Node, Id: Key>(id: Id, edges: [Edge<Node, Id>]) -> Bool {
+  any j in 0..edges.size {
+    edges[j].id == id and any i in 0..j { edges[i].id == id }
+  }
+}
+
+spec fn has_ends_in<Node: Key, Id>(edges: [Edge<Node, Id>], nodes: [Node]) -> Bool {
+  every edge in edges { nodes.has(edge.from) and nodes.has(edge.to) }
+}
+
+spec fn is_an_end<Node: Key, Id>(node: Node, edges: [Edge<Node, Id>]) -> Bool {
+  any edge in edges { edge.from == node or edge.to == node }
+}
+
+pub spec fn Hierarchy.has_node(self, node: Node) -> Bool { @graph.spots.has(node) }
 
 spec fn Hierarchy.allows(self, weight: Weight) -> Bool {
   match weight {

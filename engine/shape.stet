@@ -38,6 +38,8 @@ pub data Layout { shape: Shape, spots: List<Spot>, edges: List<u32> }
 
 // `tree` was made from the streets' junctions.
 pub fn Layout.new(take tree: Tree, streets: Streets, node_count: Size) -> Layout {
+  claim result.shape.places.edges == result.edges
+
   var sorted = parallel.map(streets.list, street => {
     Street { ..street, from: tree.numbers[street.from], to: tree.numbers[street.to] }
   })
