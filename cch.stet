@@ -13,7 +13,8 @@ import ./engine/rows { neighbor_rows }
 import ./engine/shape { Layout, Shape, Span, Spot }
 import ./engine/streets { Streets }
 import ./engine/tree { Tree }
-import ./engine/widths { AnyMetric, Change }
+import ./engine/widths { AnyMetric, Change, Draft }
+import ./engine/places { every_place_is_taken }
 import ./order/dissection { dissection_order }
 
 // The most nodes, and the most edges, that a graph may have. They're numbered in 32 bits.
@@ -88,10 +89,25 @@ pub type Weighting<Node: Key + Copy + Owned, Id: Key + Copy + Owned> {
   pub readonly hierarchy: Hierarchy<Node, Id>,
   metric: AnyMetric,
 }
+  claim @metric.edge_count() == @hierarchy.edges().size
+
   // No weighting holds a weight that could make a distance overflow.
-  tested claim every edge in 0..@metric.edge_count() {
-    @metric.edge_cost(edge) == impassable or @metric.edge_cost(edge) <= @hierarchy.max_weight()
+  claim every place in 0..@metric.edge_count() {
+    @metric.edge_cost(place) == impassable or @metric.edge_cost(place) <= @hierarchy.max_weight()
   }
+
+// The weight that an edge has now, or none if the graph has no such edge.
+pub spec fn Weighting.weight(self, id: Id) -> Weight? {
+  claim (result is not none) == @hierarchy.has_edge(id)
+  claim if result is some(:open(amount)) { 0 <= amount <= @hierarchy.max_weight() }
+
+  graph = @hierarchy.graph
+  weight_of(@metric.edge_cost(graph.shape.places.place(try graph.ids.position(id))))
+}
+
+spec fn weight_of(cost: Wide) -> Weight {
+  if cost == impassable { :closed } else { :open(cost) }
+}
 
 // Prepares a graph from its shape alone. A node may be listed more than once.
 pub fn Hierarchy.new(nodes: [Node], take edges: List<Edge<Node, Id>>) -> Hierarchy<Node, Id>
@@ -217,14 +233,34 @@ pub fn Hierarchy.customize<Node, Id, E>(
   self,
   weigh: fn(Edge<Node, Id>) -> Weight fails E,
 ) -> Weighting<Node, Id> fails E | BadWeight<Id> {
+  claim succeeds == every edge in @edges() { weigh(edge) returns weight and @allows(weight) }
+  claim if fails BadWeight { edge: id, weight: amount, max_weight: most } {
+    most == @max_weight() and not 0 <= amount <= most and any edge in @edges() {
+      edge.id == id and weigh(edge) returns :open(given) and given == amount
+    }
+  }
+
+  claim if succeeds { identical(result.hierarchy, self) }
+  claim if succeeds {
+    every edge in @edges() { result.weight(edge.id) == weigh(edge) }
+  }
+
   max_weight = @max_weight()
   edges = @edges()
-  metric = AnyMetric.new(@graph.shape, i => {
-    edges.prefetch(i + 64)
-    cost_of(edges[i].id, weigh(edges[i]), max_weight)
-  })
+  var draft = Draft(@graph.shape)
+  for i, edge in edges {
+    invariant identical(draft.shape, @graph.shape) and draft.costs.size == i
+    invariant every cost in draft.costs { cost == impassable or cost <= max_weight }
+    invariant every done in 0..i {
+      weigh(edges[done]) returns weight and weight == weight_of(draft.costs[done])
+    }
 
-  Weighting { hierarchy: self, metric }
+    edges.prefetch(i + 64)
+    draft.add(i, cost_of(edge.id, weigh(edge), max_weight))
+  }
+
+  proof every_place_is_taken(@graph.shape.places)
+  Weighting { hierarchy: self, metric: draft.fitted() }
 }
 
 // Gives some edges new weights. For a few edges, that's much faster than `customize`, and it's
@@ -313,6 +349,10 @@ spec fn is_an_end<Node: Key, Id>(node: Node, edges: [Edge<Node, Id>]) -> Bool {
 }
 
 pub spec fn Hierarchy.has_node(self, node: Node) -> Bool { @graph.spots.has(node) }
+
+pub spec fn Hierarchy.has_edge(self, id: Id) -> Bool {
+  any edge in @edges() { edge.id == id }
+}
 
 spec fn Hierarchy.allows(self, weight: Weight) -> Bool {
   match weight {

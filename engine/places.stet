@@ -114,23 +114,31 @@ pub proof fn every_place_is_taken(places: Places) {
   }
 }
 
-// Calls `value_of` once for each edge, in order, and returns each value in its edge's place.
-pub inline fn Places.arrange<T: Plain, E>(self, blank: T, value_of: fn(Int) -> T fails E) -> List<T>
-    fails E {
-  var values = List.filled(@count(), blank)
-  for edge, at in @staged_at {
-    values.prefetch(Int(at) + 32)
-    values[at] = value_of(edge)
-  }
+// Where an edge's value waits to be settled.
+pub spec fn Places.stage_index(self, edge: Int) -> Int {
+  require 0 <= edge < @edges.size
+  claim 0 <= result < @edges.size
 
-  @settle(edit values)
-  values
+  @staged_at[edge]
 }
 
-fn Places.settle<T: Plain>(self, edit values: [T]) {
+pub inline fn Places.stage<T: Plain>(self, edit values: [T], edge: Int, value: T) {
+  proved require values.size == @count() and 0 <= edge < @count()
+  claim identical(values[@stage_index(edge)], value)
+  claim every other in 0..@count() {
+    other == edge or identical(values[@stage_index(other)], (old values)[@stage_index(other)])
+  }
+
+  at = @staged_at[edge]
+  values.prefetch(Int(at) + 32)
+  values[at] = value
+}
+
+// Moves each edge's staged value to its place.
+pub fn Places.settle<T: Plain>(self, edit values: [T]) {
   require values.size == @count()
   claim every edge in 0..values.size {
-    identical(values[@place(edge)], (old values)[@staged_at[edge]])
+    identical(values[@place(edge)], (old values)[@stage_index(edge)])
   }
 
   spec before = values

@@ -5,6 +5,9 @@ test "each value ends up in its edge's place" {
   var rng = random.new(1)
   rng.shuffle(edit edges)
   places = Places(edges)
-  expect places.arrange(u32(0), edge => u32(edge)) == edges
+  var values = List.filled(edges.size, u32(0))
+  for edge in 0..edges.size { places.stage(edit values, edge, u32(edge)) }
+  places.settle(edit values)
+  expect values == edges
   expect every place in 0..edges.size { places.of(edges[place]) == place }
 }

@@ -12,18 +12,58 @@ pub type AnyMetric = narrow(Metric<Narrow>) | wide(Metric<Wide>)
 
 pub data Change { place: u32, cost: Wide }
 
-// Calls `cost_of` once for each edge, in order.
-pub inline fn AnyMetric.new<E>(shape: Shape, cost_of: fn(Int) -> Wide fails E) -> AnyMetric
-    fails E {
-  var heavy = List<Change>()
-  costs = shape.places.arrange<Narrow, E>(0, edge => {
-    cost = cost_of(edge)
-    narrowed(cost) else {
-      heavy.push(Change { place: shape.places.of(edge), cost })
-      0
-    }
-  })
+// The costs of the edges so far, on their way to a metric. Those that aren't narrow wait in
+// `heavy`.
+pub type Draft {
+  pub readonly shape: read Shape,
+  staged: List<Narrow>,
+  heavy: List<Change>,
+  pub readonly costs: ProofOnly<List<Wide>>,
+}
+  claim @costs.size <= @shape.places.edges.size and @staged.size == @shape.places.edges.size
+  claim every change in @heavy {
+    change.place < @staged.size
+      and @shape.places.edges[change.place] < @costs.size
+      and change.cost == @costs[@shape.places.edges[change.place]]
+  }
+  claim every edge, cost in @costs {
+    @staged[@shape.places.stage_index(edge)].widened() == cost
+      or any change in @heavy { change.place == @shape.places.place(edge) }
+  }
 
+pub fn Draft.new(shape: Shape) -> Draft {
+  claim identical(result.shape, shape) and result.costs.size == 0
+
+  Draft {
+    shape,
+    staged: List<Narrow>.filled(shape.places.count(), 0),
+    heavy: [],
+    costs: proof_only([]),
+  }
+}
+
+// The edges have to be added in order.
+pub inline fn Draft.add(edit self, edge: Int, cost: Wide) {
+  proved require edge == @costs.size and edge < @shape.places.count()
+  claim identical(@shape, old @shape) and @costs == old @costs + [cost]
+
+  if narrowed(cost) is some(narrow) {
+    @shape.places.stage(edit @staged, edge, narrow)
+  } else {
+    @heavy.push(Change { place: @shape.places.of(edge), cost })
+  }
+
+  @costs = proof_only(@costs + [cost])
+}
+
+pub fn Draft.fitted(take self) -> AnyMetric {
+  proved require @costs.size == @shape.places.count()
+  claim result.edge_count() == @costs.size
+  claim every edge, cost in @costs { result.edge_cost(@shape.places.place(edge)) == cost }
+
+  Draft { shape, staged, heavy, .. } = take self
+  var costs = staged
+  shape.places.settle(edit costs)
   var metric: AnyMetric = :narrow(Metric.unfitted(costs))
   metric.change(shape, heavy)
   metric
@@ -84,6 +124,8 @@ pub fn AnyMetric.edge_count(self) -> Size {
 }
 
 pub fn AnyMetric.edge_cost(self, place: Int) -> Wide {
+  require 0 <= place < @edge_count()
+
   match self {
     :narrow(metric) => metric.edge_costs[place].widened()
     :wide(metric) => metric.edge_costs[place]

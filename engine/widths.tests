@@ -9,12 +9,18 @@ import ./streets { Streets }
 import ./table { Method }
 import ./tree { Tree }
 
+fn metric_of(shape: Shape, cost_of: fn(Int) -> Wide) -> AnyMetric {
+  var draft = Draft(shape)
+  for edge in 0..shape.places.count() { draft.add(edge, cost_of(edge)) }
+  draft.fitted()
+}
+
 test "answers are exact as costs grow past what narrow ones can hold" (seed: u32) {
   var rng = random.new(seed)
   graph = any_graph(edit rng)
   shape = graph.shape
   var edge_costs = any_costs(edit rng, graph.ends.size)
-  var metric = AnyMetric.new(shape, edge => edge_costs[shape.places.of(edge)])
+  var metric = metric_of(shape, edge => edge_costs[shape.places.of(edge)])
   for _ in 0..3 {
     changes = any_costs(edit rng, min(edge_costs.size, rng.below(4)))
       .map(cost => { Change { place: u32(rng.below(edge_costs.size)), cost } })
@@ -37,7 +43,7 @@ test "narrow arcs give exact distances that are too long for a narrow label" {
   ends = List.filled_by(count - 1, i => (u32(i), u32(i + 1)))
   tree = Tree(neighbor_rows(count, ends), List.filled_by(count, i => u32(i)), slack: none)
   Layout { shape, spots, .. } = Layout(tree, Streets(count, ends, max_length: 1), count)
-  metric = AnyMetric.new(shape, _ => 1 << 29)
+  metric = metric_of(shape, _ => 1 << 29)
   expect metric is :narrow(_)
 
   table = metric.table(shape, spots, spots)
@@ -87,7 +93,7 @@ test "answers are exact when the arcs are barely narrow" (seed: u32) {
   var rng = random.new(seed)
   graph = any_graph(edit rng)
   costs = barely_narrow_costs(edit rng, graph.shape)
-  metric = AnyMetric.new(graph.shape, edge => costs[graph.shape.places.of(edge)])
+  metric = metric_of(graph.shape, edge => costs[graph.shape.places.of(edge)])
   expect metric is :narrow(_)
   expect_exact(graph, metric, List.filled_by(3, _ => rng.below(graph.spots.size)))
 }
@@ -98,14 +104,14 @@ test "a label may outgrow its width on the way up, on the way down or on both" {
   top = u32(ups + downs)
   line = List.filled_by(ups, i => u32(i)) + [top] + List.filled_by(downs, i => top - 1 - u32(i))
   graph = graph_in_order(line.size, List.filled_by(line.size - 1, i => (line[i], line[i + 1])), 1)
-  metric = AnyMetric.new(graph.shape, _ => heaviest_narrow)
+  metric = metric_of(graph.shape, _ => heaviest_narrow)
   expect metric is :narrow(_)
   expect_exact(graph, metric, graph.nodes())
 }
 
 test "a street may outgrow its width at once, though each of its edges is narrow" {
   graph = graph_in_order(4, [(0, 1), (1, 2), (2, 3)], 64)
-  var metric = AnyMetric.new(graph.shape, _ => 1)
+  var metric = metric_of(graph.shape, _ => 1)
   metric.change(graph.shape, List.filled_by(3, i => Change {
     place: u32(i),
     cost: heaviest_narrow,
@@ -113,7 +119,7 @@ test "a street may outgrow its width at once, though each of its edges is narrow
 
   expect metric.distance(graph.shape, graph.spots[0], graph.spots[3]) == 3 * heaviest_narrow
 
-  fresh = AnyMetric.new(graph.shape, _ => heaviest_narrow)
+  fresh = metric_of(graph.shape, _ => heaviest_narrow)
   expect fresh.distance(graph.shape, graph.spots[0], graph.spots[3]) == 3 * heaviest_narrow
 }
 
@@ -124,7 +130,7 @@ test "a way round that's too long for a label still beats a longer way along the
   ends = open + [(0, 1), (5, 6), (5, 4), (4, 3), (3, 2), (2, 1)]
   graph = graph_in_order(7, ends, 64)
   metric =
-    AnyMetric.new(graph.shape, edge => if edge < open.size { heaviest_narrow } else { impassable })
+    metric_of(graph.shape, edge => if edge < open.size { heaviest_narrow } else { impassable })
   expect metric is :narrow(_)
   expect metric.distance(graph.shape, graph.spots[1], graph.spots[5]) == 3 * heaviest_narrow
   expect_exact(graph, metric, graph.nodes())
