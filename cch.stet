@@ -267,30 +267,23 @@ pub fn Hierarchy.customize<Node, Id, E>(
 // never much slower. If an edge is listed twice, its later weight counts.
 pub fn Weighting.update(edit self, weights: [(Id, Weight)]) fails UnknownEdge<Id> | BadWeight<Id> {
   claim succeeds == every i in 0..weights.size {
-    @hierarchy.graph.ids.has(weights[i].0) and @hierarchy.allows(weights[i].1)
+    @hierarchy.has_edge(weights[i].0) and @hierarchy.allows(weights[i].1)
   }
 
   claim if fails { identical(self, old self) }
   claim identical(@hierarchy, old @hierarchy)
 
   // Each edge's weight is the last one that was listed for it, or else the one that it had.
-  spec prepared = (old @hierarchy).graph
   claim if succeeds {
     every i in 0..weights.size {
-      if every j in i + 1..weights.size {
-        prepared.place(weights[j].0) != prepared.place(weights[i].0)
-      } {
-        prepared.place(weights[i].0) is some(place)
-          and stands_for(@metric.edge_cost(place), weights[i].1)
+      if every j in i + 1..weights.size { weights[j].0 != weights[i].0 } {
+        @weight(weights[i].0) == weights[i].1
       }
     }
   }
 
-  claim @metric.edge_count() == old @metric.edge_count()
-  claim every edge in 0..@metric.edge_count() {
-    if every i in 0..weights.size { prepared.place(weights[i].0) != u32.of(edge) } {
-      @metric.edge_cost(edge) == (old @metric).edge_cost(edge)
-    }
+  claim every id: Id {
+    if every i in 0..weights.size { weights[i].0 != id } { @weight(id) == (old self).weight(id) }
   }
 
   max_weight = @hierarchy.max_weight()
@@ -354,17 +347,10 @@ pub spec fn Hierarchy.has_edge(self, id: Id) -> Bool {
   any edge in @edges() { edge.id == id }
 }
 
-spec fn Hierarchy.allows(self, weight: Weight) -> Bool {
+pub spec fn Hierarchy.allows(self, weight: Weight) -> Bool {
   match weight {
     :open(amount) => amount >= 0 and amount * max(@graph.spots.size, 1) < impassable
     :closed => true
-  }
-}
-
-spec fn stands_for(cost: Int, weight: Weight) -> Bool {
-  match weight {
-    :open(amount) => cost == amount and cost != impassable
-    :closed => cost == impassable
   }
 }
 
