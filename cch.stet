@@ -10,10 +10,11 @@ pub module
 import parallel
 import ./engine/costs { Wide, impassable }
 import ./engine/rows { neighbor_rows }
-import ./engine/shape { Layout, Shape, Span, Spot }
+import ./engine/shape { Layout, Shape, Span, Spot, places_in }
 import ./engine/streets { Streets }
 import ./engine/tree { Tree }
 import ./engine/widths { AnyMetric, Change, Draft }
+import ./engine/paths { costs_just }
 import ./engine/places { every_place_is_taken }
 import ./order/dissection { dissection_order }
 
@@ -103,6 +104,52 @@ pub spec fn Weighting.weight(self, id: Id) -> Weight? {
 
   graph = @hierarchy.graph
   weight_of(@metric.edge_cost(graph.shape.places.place(try graph.ids.position(id))))
+}
+
+// These are the user's own edges, they're open, and they lead from `from` to `to`.
+pub spec fn Weighting.is_walk(self, edges: [Edge<Node, Id>], from: Node, to: Node) -> Bool {
+  leads(edges, from, to) and every edge in edges { @is_open(edge) }
+}
+
+spec fn Weighting.is_open(self, edge: Edge<Node, Id>) -> Bool {
+  @weight(edge.id) is some(:open(_)) and any own in @hierarchy.edges() { identical(own, edge) }
+}
+
+// The total weight of some open edges.
+pub spec fn Weighting.length(self, edges: [Edge<Node, Id>]) -> Int {
+  edges.sum(edge => if @weight(edge.id) is some(:open(amount)) { amount } else { 0 })
+}
+
+spec fn leads<Node: Key, Id>(edges: [Edge<Node, Id>], from: Node, to: Node) -> Bool {
+  (every i, edge in edges {
+    edge.from == if i == 0 { from } else { edges[i - 1].to }
+  }) and to == if edges.last() is some(last) { last.to } else { from }
+}
+
+proof fn walks_in_places<Node: Key + Copy + Owned, Id: Key + Copy + Owned>(
+  weighting: Weighting<Node, Id>,
+  places: [Int],
+  edges: [Edge<Node, Id>],
+  distance: Int,
+) {
+  require costs_just(places, weighting.metric.edge_costs(), distance)
+  require weighting.hierarchy.graph.are_in(edges, places)
+  claim every edge in edges { weighting.is_open(edge) }
+  claim weighting.length(edges) == distance
+
+  if places.size > 0 {
+    last = places.size - 1
+    cost = weighting.metric.edge_costs()[places[last]]
+    every_place_is_taken(weighting.hierarchy.graph.shape.places)
+    prove weighting.weight(edges[last].id) == weight_of(cost)
+    walks_in_places(weighting, places[..last], edges[..last], distance - cost)
+  }
+}
+
+spec fn Graph.are_in(self, edges: [Edge<Node, Id>], places: [Int]) -> Bool {
+  edges.size == places.size and every i, place in places {
+    0 <= place < @placed_edges.size and identical(edges[i], @placed_edges[place])
+  }
 }
 
 spec fn weight_of(cost: Wide) -> Weight {
@@ -304,12 +351,15 @@ pub fn Weighting.distance(self, from: Node, to: Node) -> Int? fails UnknownNode<
 
 // Returns a shortest path, or none if `to` can't be reached from `from`.
 pub fn Weighting.route(self, from: Node, to: Node) -> Route<Node, Id>? fails UnknownNode<Node> {
-  claim if succeeds and result is some(route) { is_connected(route.edges, from, to) }
+  claim if succeeds and result is some(route) {
+    @is_walk(route.edges, from, to) and @length(route.edges) == route.distance
+  }
 
   graph = @hierarchy.graph
   path = try @metric.path(graph.shape, graph.spot(from), graph.spot(to))
   edges = graph.edges_in(path.spans)
   if not is_connected(edges, from, to) { panic("an unpacked path is connected") }
+  proof walks_in_places(self, places_in(path.spans), edges, path.distance)
   Route { distance: path.distance, edges }
 }
 
@@ -364,11 +414,15 @@ fn Graph.spots_of(self, nodes: [Node]) -> List<Spot> {
 fn Graph.place(self, id: Id) -> u32? { @shape.places.of(try @ids.position(id)) }
 
 fn Graph.edges_in(self, spans: [Span]) -> List<Edge<Node, Id>> {
+  claim @are_in(result, places_in(spans))
+
   var count = 0, edges = List<Edge<Node, Id>>()
   for span in spans { count += span.end - span.start }
   edges.reserve_exact(count)
   for span in spans.first_items(16) { @placed_edges.prefetch(span.start) }
   for i, span in spans {
+    invariant @are_in(edges, places_in(spans[..i]))
+
     if spans.get(i + 16) is some(later) {
       @placed_edges.prefetch(later.start)
       @placed_edges.prefetch(Int(later.end) - 1)
@@ -386,6 +440,8 @@ fn index_of<Node: Key + Copy + Owned>(node: Node, spots: Map<Node, Spot>) -> u32
 
 // Says whether each edge starts where the one before it ends, on the way from `from` to `to`.
 fn is_connected<Node: Key, Id>(edges: [Edge<Node, Id>], from: Node, to: Node) -> Bool {
+  claim result == leads(edges, from, to)
+
   if edges.is_empty() { return from == to }
   edges[0].from == from
     and edges[edges.size - 1].to == to

@@ -19,6 +19,8 @@ pub data Metric<C: Cost> { edge_costs: List<C>, parts: List<Slots<C>> }
 
 pub fn Metric.unfitted(take edge_costs: List<C>) -> Metric<C> { Metric { edge_costs, parts: [] } }
 
+pub spec fn wide_costs<C: Cost>(costs: [C]) -> [Wide] { costs.map(cost => cost.widened()) }
+
 pub fn Metric.is_fitted(self) -> Bool { not @parts.is_empty() }
 
 // Returns the costs in the slots of a block's part.

@@ -6,13 +6,19 @@
 
 import cpu/simd512
 import ./costs { Cost, Holds, Overflow, Wide, impassable }
-import ./fit { Metric }
+import ./fit { Metric, wide_costs }
 import ./front { by_run }
 import ./search { Hop, meet }
-import ./shape { Shape, Span, Spot }
+import ./shape { Shape, Span, Spot, places_in }
 import ./tree { Tree }
 
 pub data Path { distance: Int, spans: List<Span> }
+
+// The edges in these places are open, and their costs add up to `total`.
+pub spec fn costs_just(places: [Int], costs: [Wide], total: Int) -> Bool {
+  (every place in places { 0 <= place < costs.size and costs[place] != impassable })
+    and places.sum(place => costs.get(place) else 0) == total
+}
 
 pub fn shortest_path<L: Holds<C>, C: Cost>(
   shape: Shape,
@@ -20,7 +26,9 @@ pub fn shortest_path<L: Holds<C>, C: Cost>(
   from: Spot,
   to: Spot,
 ) -> Path? fails Overflow {
-  claim if succeeds and result is some(path) { adds_up(path, metric.edge_costs) }
+  claim if succeeds and result is some(path) {
+    costs_just(places_in(path.spans), wide_costs(metric.edge_costs), path.distance)
+  }
 
   meeting = try meet<L, C>(shape, metric, from, to)
   var spans = List<Span>()
@@ -110,9 +118,17 @@ simd fn unpack<C: Cost>(tree: Tree, metric: Metric<C>, hops: [Hop]) -> List<u32>
 
 // Says whether a path's edges are open, and add up to its distance.
 fn adds_up<C: Cost>(path: Path, edge_costs: [C]) -> Bool {
+  spec costs = wide_costs(edge_costs)
+  claim if result { costs_just(places_in(path.spans), costs, path.distance) }
+
   var remaining = path.distance
-  for span in path.spans {
-    for cost in edge_costs[span.start..span.end] {
+  for done, span in path.spans {
+    invariant costs_just(places_in(path.spans[..done]), costs, path.distance - remaining)
+
+    spec before = remaining
+    for i, cost in edge_costs[span.start..span.end] {
+      invariant costs_just(range_list(span.start, span.start + i), costs, before - remaining)
+
       if cost == C.closed or cost.widened() > remaining { return false }
       remaining -= cost.widened()
     }

@@ -30,6 +30,10 @@ pub fn Spot.key(self) -> Int { (Int(@block) << 32) + @index }
 // The edges in a range of places, each of which leads on to the next.
 pub data Span { start: u32 = 0, end: u32 = 0 }
 
+pub spec fn places_in(spans: [Span]) -> [Int] {
+  spans.flat_map(span => range_list(span.start, span.end))
+}
+
 // A way between a spot and a position in its block's front.
 pub data Stub { position: u32, span: Span }
 

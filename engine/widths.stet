@@ -1,11 +1,11 @@
 // Keeps a metric in narrow costs for as long as they're exact, and in wide ones after that.
 
 import ./costs { Narrow, Overflow, Wide, narrowed }
-import ./fit { Metric }
-import ./paths { Path, shortest_path }
+import ./fit { Metric, wide_costs }
+import ./paths { Path, costs_just, shortest_path }
 import ./repair { repair, usual_budget }
 import ./search { meet }
-import ./shape { Shape, Spot }
+import ./shape { Shape, Spot, places_in }
 import ./table { distance_table }
 
 pub type AnyMetric = narrow(Metric<Narrow>) | wide(Metric<Wide>)
@@ -132,6 +132,15 @@ pub fn AnyMetric.edge_cost(self, place: Int) -> Wide {
   }
 }
 
+pub spec fn AnyMetric.edge_costs(self) -> [Wide] {
+  claim result.size == @edge_count() and every place, cost in result { cost == @edge_cost(place) }
+
+  match self {
+    :narrow(metric) => wide_costs(metric.edge_costs)
+    :wide(metric) => wide_costs(metric.edge_costs)
+  }
+}
+
 // Each edge has the cost of its last change, or else the one that it had before.
 pub spec fn is_applied(changes: [Change], before: AnyMetric, after: AnyMetric) -> Bool {
   after.edge_count() == before.edge_count()
@@ -156,6 +165,10 @@ pub fn AnyMetric.distance(self, shape: Shape, from: Spot, to: Spot) -> Int? {
 }
 
 pub fn AnyMetric.path(self, shape: Shape, from: Spot, to: Spot) -> Path? {
+  claim if result is some(path) {
+    costs_just(places_in(path.spans), @edge_costs(), path.distance)
+  }
+
   match self {
     :narrow(metric) => shortest_path<Narrow, Narrow>(shape, metric, from, to) catch _ {
       surely(() => shortest_path<Wide, Narrow>(shape, metric, from, to))
