@@ -317,6 +317,11 @@ pub fn Weighting.update(edit self, weights: [(Id, Weight)]) fails UnknownEdge<Id
     @hierarchy.has_edge(weights[i].0) and @hierarchy.allows(weights[i].1)
   }
 
+  claim if fails UnknownEdge { edge: id } { not @hierarchy.has_edge(id) }
+  claim if fails BadWeight { edge: id, weight: amount, .. } {
+    weights.has((id, :open(amount))) and not @hierarchy.allows(:open(amount))
+  }
+
   claim if fails { identical(self, old self) }
   claim identical(@hierarchy, old @hierarchy)
 
@@ -345,12 +350,15 @@ pub fn Weighting.update(edit self, weights: [(Id, Weight)]) fails UnknownEdge<Id
 
 // Returns the length of a shortest path, or none if `to` can't be reached from `from`.
 pub fn Weighting.distance(self, from: Node, to: Node) -> Int? fails UnknownNode<Node> {
+  claim succeeds == (@hierarchy.has_node(from) and @hierarchy.has_node(to))
+
   graph = @hierarchy.graph
   @metric.distance(graph.shape, graph.spot(from), graph.spot(to))
 }
 
 // Returns a shortest path, or none if `to` can't be reached from `from`.
 pub fn Weighting.route(self, from: Node, to: Node) -> Route<Node, Id>? fails UnknownNode<Node> {
+  claim succeeds == (@hierarchy.has_node(from) and @hierarchy.has_node(to))
   claim if succeeds and result is some(route) {
     @is_walk(route.edges, from, to) and @length(route.edges) == route.distance
   }
@@ -367,6 +375,11 @@ pub fn Weighting.route(self, from: Node, to: Node) -> Route<Node, Id>? fails Unk
 // It's much faster than asking for each distance.
 pub fn Weighting.table(self, sources: [Node], targets: [Node]) -> List<List<Int?>>
     fails UnknownNode<Node> {
+  claim succeeds == (@hierarchy.has_nodes(sources) and @hierarchy.has_nodes(targets))
+  claim if succeeds {
+    result.size == sources.size and every row in result { row.size == targets.size }
+  }
+
   graph = @hierarchy.graph
   @metric.table(graph.shape, graph.spots_of(sources), graph.spots_of(targets))
 }
@@ -392,6 +405,10 @@ spec fn is_an_end<Node: Key, Id>(node: Node, edges: [Edge<Node, Id>]) -> Bool {
 }
 
 pub spec fn Hierarchy.has_node(self, node: Node) -> Bool { @graph.spots.has(node) }
+
+pub spec fn Hierarchy.has_nodes(self, nodes: [Node]) -> Bool {
+  every node in nodes { @has_node(node) }
+}
 
 pub spec fn Hierarchy.has_edge(self, id: Id) -> Bool {
   any edge in @edges() { edge.id == id }

@@ -1,6 +1,6 @@
-// Rules that are about a caller's own code, and so can't be claimed in cch.stet.
+// Rules that aren't about just one call of cch.stet.
 
-import ./cch { Edge, Hierarchy, Weight }
+import ./cch { Edge, Hierarchy, Weight, Weighting }
 
 pub data NoReading {}
 
@@ -19,4 +19,13 @@ pub fn edges_weighed(
   })
 
   weighed
+}
+
+// No walk of up to one edge for each node has a length that's negative or overflows. A shortest
+// path needs no more edges than that.
+pub proof fn no_path_overflows(weighting: Weighting<Int, Int>, edges: [Edge<Int, Int>]) {
+  require edges.size <= weighting.hierarchy.node_count()
+  claim 0 <= weighting.length(edges) < 1 << 62
+
+  prove 0 <= weighting.length(edges) <= edges.size * weighting.hierarchy.max_weight()
 }

@@ -17,6 +17,8 @@ pub fn sorted_ends<L: Cost, C: Cost>(
   spots: [Spot],
   direction: Direction,
 ) -> List<End<L>> fails Overflow {
+  claim if succeeds { result.size == spots.size }
+
   var order = List.filled_by(spots.size, index => index)
   order.sort_by_int(index => spots[index].key())
   List.filled_by(order.size, i => {

@@ -24,6 +24,10 @@ pub fn distance_table<L: Holds<C>, C: Cost>(
   targets: [Spot],
   method: Method = :cheaper,
 ) -> List<List<Int?>> fails Overflow {
+  claim if succeeds {
+    result.size == sources.size and every row in result { row.size == targets.size }
+  }
+
   if sources.is_empty() or targets.is_empty() { return List.filled(sources.size, []) }
 
   froms = sorted_ends<L, C>(shape, metric, sources, :up)
@@ -87,11 +91,16 @@ fn labels_at<L: Holds<C>, C: Cost>(
   direction: Direction,
   method: Method,
 ) -> List<List<Lanes<L>>> fails Overflow {
+  claim if succeeds {
+    every labels in result { labels.size == ends.size }
+  }
+
   batches = starts.chunks(lane_count).list()
   if method is :sweep or (method is :cheaper and is_sweep_cheaper(tree, batches, ends)) {
     plan = Plan(tree, ends)
-    return parallel.map(batches, batch => {
-      sweep(climb(tree, metric, batch, direction), plan, ends, tree, metric, direction.opposite())
+    return parallel.filled_by(batches.size, i => {
+      own = climb(tree, metric, batches[i], direction)
+      sweep(own, plan, ends, tree, metric, direction.opposite())
     })
   }
 
@@ -118,6 +127,8 @@ fn is_sweep_cheaper<L: Cost>(tree: Tree, batches: [[End<L>]], ends: [End<L>]) ->
 
 // `others` has a climb for each batch of `ends`.
 simd fn join<L: Cost>(own: Climb<L>, others: [Climb<L>], ends: [End<L>]) -> List<Lanes<L>> {
+  claim result.size == ends.size
+
   simd512.enable()
   var found = List.filled(ends.size, [L.closed; lane_count])
   for batch, other in others {
@@ -158,6 +169,8 @@ simd fn sweep<L: Holds<C>, C: Cost>(
   metric: Metric<C>,
   direction: Direction,
 ) -> List<Lanes<L>> fails Overflow {
+  claim if succeeds { result.size == ends.size }
+
   simd512.enable()
   unreached = [L.closed; lane_count]
   var stack = List.filled(plan.stack_size, unreached), found = List.filled(ends.size, unreached)

@@ -178,6 +178,8 @@ pub fn AnyMetric.path(self, shape: Shape, from: Spot, to: Spot) -> Path? {
 }
 
 pub fn AnyMetric.table(self, shape: Shape, sources: [Spot], targets: [Spot]) -> List<List<Int?>> {
+  claim result.size == sources.size and every row in result { row.size == targets.size }
+
   match self {
     :narrow(metric) => distance_table<Narrow, Narrow>(shape, metric, sources, targets) catch _ {
       surely(() => distance_table<Wide, Narrow>(shape, metric, sources, targets))
