@@ -1,0 +1,184 @@
+// Compares every kind of query with a proved search, on graphs that are large enough for the work
+// to be shared among threads. They have closed, one-way and parallel edges, and weights from 0 to
+// the most that's allowed.
+
+import cch { Edge, Hierarchy, Weight, Weighting }
+import parallel
+import random
+import ../samples/country { Country }
+import ../samples/graphs { Sample }
+import ../samples/reference { Road, distances_from }
+
+data WrongAnswer { call: Text, source: Int, target: Int }
+
+// An edge's id is its index in `roads`, which has the weights that it should have.
+data Trial { node_count: Size, roads: List<Road>, rng: random.Rng }
+
+fn main() {
+  var rng = random.new(1)
+
+  // The first two limits keep costs narrow, with many ties or few. In the tree, the third keeps the
+  // arcs narrow while the distances outgrow 32 bits. Elsewhere it makes some shortcuts wide.
+  for (name, sample) in [
+    ("roads", graphs.roads(280, 280)),
+    ("grid", graphs.grid(140, 140)),
+    ("strip", graphs.grid(6, 4000)),
+    ("tree", graphs.tree(70_000)),
+    ("tangle", graphs.tangle(1000, 3000, edit rng)),
+  ] {
+    var trial = Trial.of_sample(sample, seed: rng.below(1 << 30))
+    hierarchy = trial.hierarchy()
+    for limit in [2, 100_000, 1 << 27, hierarchy.max_weight()] {
+      Console.print("{name}, with weights up to {limit}")
+      trial.run(hierarchy, limit, source_count: 17)
+    }
+  }
+
+  Console.print("the planner's map")
+  var trial = Trial.of_country(Country(20))
+  trial.run(trial.hierarchy(), limit: 30_000, source_count: 2)
+}
+
+// A few links are one-way, and a few are doubled.
+fn Trial.of_sample(sample: Sample, seed: Int) -> Trial {
+  var rng = random.new(seed), roads = List<Road>()
+  for (a, b) in sample.links {
+    for (from, to) in [(a, b), (b, a)] {
+      count = if rng.chance(0.95) { 1 } else { 2 * rng.below(2) }
+      roads.grow_by(count, Road { from, to, weight: none })
+    }
+  }
+
+  rng.shuffle(edit roads)
+  Trial { node_count: sample.node_count, roads, rng }
+}
+
+fn Trial.of_country(country: Country) -> Trial {
+  nodes = Set.of(country.nodes)
+  roads = country.edges.map(edge => Road {
+    from: number(edge.from, nodes),
+    to: number(edge.to, nodes),
+    weight: none,
+  })
+
+  Trial { node_count: nodes.size, roads, rng: random.new(2) }
+}
+
+fn number(node: Int, nodes: Set<Int>) -> u32 {
+  u32(nodes.position(node) else panic("a node is listed"))
+}
+
+fn Trial.nodes(self) -> List<Int> { List.filled_by(@node_count, node => node) }
+
+fn Trial.edge(self, id: Int) -> Edge<Int, Int> {
+  Edge { id, from: @roads[id].from, to: @roads[id].to }
+}
+
+fn Trial.hierarchy(self) -> Hierarchy<Int, Int> {
+  Hierarchy.new(@nodes(), List.filled_by(@roads.size, id => @edge(id)))
+}
+
+fn Trial.run(edit self, hierarchy: Hierarchy<Int, Int>, limit: Int, source_count: Size) {
+  var weighting = hierarchy.customize(edge => @reweigh(edge.id, limit))
+  @check(weighting, source_count)
+
+  // Small updates are followed arc by arc.
+  for _ in 0..30 { @update(edit weighting, count: 1 + @rng.below(8), limit) }
+  @check(weighting, source_count: 2)
+
+  // A large one fits everything afresh, and a heavy one changes a narrow weighting to 64 bits.
+  @update(edit weighting, count: 5000, limit)
+  @update(edit weighting, count: 20, limit: hierarchy.max_weight())
+  @check(weighting, source_count: 2)
+}
+
+fn Trial.update(edit self, edit weighting: Weighting<Int, Int>, count: Size, limit: Int) {
+  ids = List.filled_by(count, _ => @rng.below(@roads.size))
+  weighting.update(ids.map(id => (id, @reweigh(id, limit))))
+}
+
+// Gives a road a new weight, which is often 0 or `limit` itself.
+fn Trial.reweigh(edit self, id: Int, limit: Int) -> Weight {
+  @roads[id].weight = match @rng.below(100) {
+    0 => none
+    1..=10 => 0
+    11..=20 => limit
+    else => @rng.below(limit)
+  }
+
+  if @roads[id].weight is some(weight) { :open(weight) } else { :closed }
+}
+
+fn Trial.check(edit self, weighting: Weighting<Int, Int>, source_count: Size) {
+  nodes = @nodes()
+  sources = List.filled_by(source_count, _ => @rng.below(@node_count))
+  rows = parallel.map(sources, source => distances_from(u32(source), @node_count, @roads))
+  for i, source in sources {
+    for _ in 0..40 {
+      target = @rng.below(@node_count)
+      @check_pair(weighting, source, target, rows[i][target])
+    }
+  }
+
+  // A table to every node is swept, and so is one from every node. Those between a few are joined.
+  check_table(weighting, sources, nodes, (row, column) => rows[row][column])
+  backward = @roads.map(road => Road { ..road, from: road.to, to: road.from })
+  column = distances_from(u32(sources[0]), @node_count, backward)
+  check_table(weighting, nodes, sources[..1], (row, _) => column[row])
+  for (height, width) in [(1, 1), (5, 40), (40, 5), (230, 250), (250, 230)] {
+    picks = List.filled_by(height, _ => @rng.below(source_count))
+    targets = List.filled_by(width, _ => @rng.below(@node_count))
+    check_table(
+      weighting,
+      picks.map(i => sources[i]),
+      targets,
+      (row, i) => rows[picks[row]][targets[i]],
+    )
+  }
+}
+
+fn Trial.check_pair(
+  self,
+  weighting: Weighting<Int, Int>,
+  source: Int,
+  target: Int,
+  expected: Int?,
+) {
+  if weighting.distance(source, target) != expected {
+    fail WrongAnswer { call: "distance", source, target }
+  }
+
+  route = weighting.route(source, target)
+  if route?.distance != expected
+      or (route is some(found) and @length(found.edges, source, target) != expected) {
+    fail WrongAnswer { call: "route", source, target }
+  }
+}
+
+// Returns none unless the edges are open, lead from the source to the target and repeat no node.
+fn Trial.length(self, edges: [Edge<Int, Int>], source: Int, target: Int) -> Int? {
+  var at = source, total = 0, visited = Set.of([source])
+  for edge in edges {
+    if edge != @edge(edge.id) or edge.from != at or not visited.put(edge.to) { return none }
+    total += try @roads[edge.id].weight
+    at = edge.to
+  }
+
+  if at == target { total } else { none }
+}
+
+fn check_table(
+  weighting: Weighting<Int, Int>,
+  sources: [Int],
+  targets: [Int],
+  expected: fn(Int, Int) -> Int?,
+) {
+  table = weighting.table(sources, targets)
+  for row, source in sources {
+    for column, target in targets {
+      if table[row][column] != expected(row, column) {
+        fail WrongAnswer { call: "table", source, target }
+      }
+    }
+  }
+}
