@@ -1,7 +1,7 @@
 // Searches upward from a batch of spots at once, each in a lane of its own.
 
 import cpu/simd512
-import ./costs { Cost, Holds, Overflow }
+import ./costs { Cost, Holds, Overflow, are_safe }
 import ./fit { Metric }
 import ./lanes { Lanes, lane_count }
 import ./shape { Shape, Spot }
@@ -114,6 +114,11 @@ pub simd fn climb<L: Holds<C>, C: Cost>(
   batch: [End<L>],
   direction: Direction,
 ) -> Climb<L> fails Overflow {
+  // A table adds two of these together, and doesn't check the sum.
+  claim if succeeds {
+    every labels in result.labels { are_safe(labels) }
+  }
+
   simd512.enable()
   plan = Plan(tree, batch)
   for step in plan.steps { metric.prefetch_rows(step.block, direction) }
@@ -193,8 +198,14 @@ pub inline fn extended<L: Holds<C>, C: Cost>(
 }
 
 pub inline fn has_risky_lane<C: Cost>(vectors: [Lanes<C>]) -> Bool {
+  claim result == not every costs in vectors { are_safe(costs) }
+
   var found = [u32(0); lane_count], any_found: u32 = 0
-  for costs in vectors {
+  for done, costs in vectors {
+    invariant every k in 0..lane_count {
+      found[k] <= 1 and (found[k] == 0) == every i in 0..done { not vectors[i][k].is_risky() }
+    }
+
     for k in 0..lane_count { found[k] |= u32(costs[k].is_risky()) }
   }
 

@@ -98,8 +98,19 @@ pub inline fn narrowed(cost: Wide) -> Narrow? {
   }
 }
 
+pub spec fn are_safe<C: Cost>(costs: [C]) -> Bool {
+  every cost in costs { not cost.is_risky() }
+}
+
 pub inline fn has_risky<C: Cost>(costs: [C]) -> Bool {
+  claim result == not are_safe(costs)
+
   var found: u32 = 0
-  for cost in costs { found |= u32(cost.is_risky()) }
+  for done, cost in costs {
+    invariant found <= 1 and (found == 0) == are_safe(costs[..done])
+
+    found |= u32(cost.is_risky())
+  }
+
   found != 0
 }

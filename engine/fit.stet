@@ -8,7 +8,7 @@
 import parallel
 import cpu/simd
 import cpu/simd512
-import ./costs { Cost, Wide, has_risky }
+import ./costs { Cost, Wide, are_safe, has_risky, impassable }
 import ./front { Front, Pivots, Slots, by_run }
 import ./lanes { lane_count, padded, store }
 import ./shape { Run, Shape, Span }
@@ -20,6 +20,10 @@ pub data Metric<C: Cost> { edge_costs: List<C>, parts: List<Slots<C>> }
 pub fn Metric.unfitted(take edge_costs: List<C>) -> Metric<C> { Metric { edge_costs, parts: [] } }
 
 pub spec fn wide_costs<C: Cost>(costs: [C]) -> [Wide] { costs.map(cost => cost.widened()) }
+
+pub spec fn Metric.has_safe_arcs(self) -> Bool {
+  every part in @parts { are_safe(part.costs) }
+}
 
 pub fn Metric.is_fitted(self) -> Bool { not @parts.is_empty() }
 
@@ -36,9 +40,39 @@ pub inline fn Metric.prefetch_rows(self, block: Block, direction: Direction) {
   }
 }
 
+// The sum of a span's costs, which is impassable if one of them is.
+pub spec fn span_length<C: Cost>(edge_costs: [C], span: Span) -> Int {
+  claim 0 <= result <= impassable
+
+  min(sum_between(edge_costs, span.start, span.end), impassable)
+}
+
+spec fn sum_between<C: Cost>(edge_costs: [C], start: Int, end: Int) -> Int {
+  decreases max(end - start, 0)
+  claim result >= 0
+
+  if end <= start { return 0 }
+  sum_between(edge_costs, start, end - 1) + (edge_costs.get(end - 1) else C.closed).widened()
+}
+
+// A sum of narrow costs is either right, or risky.
+spec fn is_sum<C: Cost>(total: C, edge_costs: [C], start: Int, end: Int) -> Bool {
+  total.is_risky() or total.widened() == min(sum_between(edge_costs, start, end), impassable)
+}
+
+spec fn is_run_cost<C: Cost>(total: C, edge_costs: [C], runs: [Run], run: Int) -> Bool {
+  require 0 <= run < runs.size - 1
+
+  is_sum(total, edge_costs, runs[run].first_place, runs[run + 1].first_place)
+}
+
 pub fn Metric.span_cost(self, span: Span) -> Wide {
+  claim result == span_length(@edge_costs, span)
+
   var total: Wide = 0
-  for cost in @edge_costs[span.start..span.end] {
+  for done, cost in @edge_costs[span.start..span.end] {
+    invariant total == min(sum_between(@edge_costs, span.start, span.start + done), impassable)
+
     total = Wide.closed.relaxed(total, cost.widened())
   }
 
@@ -47,9 +81,14 @@ pub fn Metric.span_cost(self, span: Span) -> Wide {
 
 // Returns a risky cost if any sum along the way was one.
 pub inline fn Metric.run_cost(self, shape: Shape, run: Int) -> C {
+  require 0 <= run < shape.runs.size - 1
+  claim if are_safe(@edge_costs) { is_run_cost(result, @edge_costs, shape.runs, run) }
+
   span = shape.span(run)
   var total = C.zero
-  for cost in @edge_costs[span.start..span.end] {
+  for done, cost in @edge_costs[span.start..span.end] {
+    invariant if are_safe(@edge_costs) { is_sum(total, @edge_costs, span.start, span.start + done) }
+
     if total.is_risky() { break }
     total = C.closed.relaxed(total, cost)
   }
@@ -58,16 +97,18 @@ pub inline fn Metric.run_cost(self, shape: Shape, run: Int) -> C {
 }
 
 // A part that's been taken out of its metric to be fitted.
-data Job<C: Cost> {
+type Job<C: Cost> {
   part: u32,
   arcs: Slots<C>,
   summaries: Slots<C> = Slots {},
   is_exact: Bool = false,
 }
+  claim if @is_exact { are_safe(@arcs.costs) }
 
 // Works out every arc's cost. It returns false if one is risky, and then the arcs are of no use.
 pub fn Metric.fit(edit self, shape: Shape) -> Bool {
   require @edge_costs.size == shape.places.count()
+  claim if result { @has_safe_arcs() }
 
   var run_costs = List.filled(padded(shape.runs.size), C.zero)
   run_costs.parallel_chunks(runs_per_thread, (first, edit totals) => {
@@ -83,7 +124,14 @@ pub fn Metric.fit(edit self, shape: Shape) -> Bool {
   })
 
   run_forest(edit jobs, shape, run_costs, depth: 0)
-  for part, edit job in jobs { swap(edit @parts[part], edit job.arcs) }
+  for part, edit job in jobs {
+    invariant every done in 0..part {
+      if jobs[done].is_exact { are_safe(@parts[done].costs) }
+    }
+
+    @parts[part] = replace(edit job.arcs, Slots {})
+  }
+
   jobs.all(job => job.is_exact)
 }
 
@@ -92,9 +140,21 @@ const runs_per_thread = 1 << 14
 // Gives each run its `run_cost`, with a run in each lane. `runs` has an item that ends the last
 // one.
 simd fn add_up_runs<C: Cost>(edit totals: [C], runs: [Run], edge_costs: [C]) {
+  claim if are_safe(edge_costs) {
+    every run in 0..min(totals.size, runs.size - 1) {
+      is_run_cost(totals[run], edge_costs, runs, run)
+    }
+  }
+
   simd512.enable()
   simd.enable_gathers()
   for first in 0..min(totals.size, runs.size - 1) by lane_count {
+    invariant if are_safe(edge_costs) {
+      every run in 0..min(first, min(totals.size, runs.size - 1)) {
+        is_run_cost(totals[run], edge_costs, runs, run)
+      }
+    }
+
     var places = [u32(0); lane_count], ends = [u32(0); lane_count], longest: u32 = 0
     for k in 0..lane_count { places[k] = runs[min(first + k, runs.size - 1)].first_place }
     for k in 0..lane_count {
@@ -105,6 +165,12 @@ simd fn add_up_runs<C: Cost>(edit totals: [C], runs: [Run], edge_costs: [C]) {
 
     var sums = [C.zero; lane_count]
     for step in 0..longest {
+      invariant if are_safe(edge_costs) {
+        every k in 0..lane_count {
+          is_sum(sums[k], edge_costs, places[k], min(places[k] + step, ends[k]))
+        }
+      }
+
       var picks = [u32(0); lane_count], costs = [C.zero; lane_count]
       for k in 0..lane_count { picks[k] = min(places[k] + u32(step), ends[k] - 1) }
       for k in 0..lane_count { costs[k] = edge_costs[picks[k]] }
