@@ -92,6 +92,9 @@ pub type Weighting<Node: Key + Copy + Owned, Id: Key + Copy + Owned> {
 }
   claim @metric.edge_count() == @hierarchy.edges().size
 
+  // Costs are only kept in 32 bits while every edge and shortcut is closed, or below about 2^30.
+  claim @metric.is_safe()
+
   // No weighting holds a weight that could make a distance overflow.
   claim every place in 0..@metric.edge_count() {
     @metric.edge_cost(place) == impassable or @metric.edge_cost(place) <= @hierarchy.max_weight()

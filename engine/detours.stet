@@ -2,7 +2,7 @@
 // it.
 
 import ./costs { Cost }
-import ./fit { Metric }
+import ./fit { Address, Metric }
 import ./front { Via, by_run }
 import ./shape { Shape }
 import ./tree { Block, Direction, Tree }
@@ -37,7 +37,17 @@ pub fn Detours.want(edit self, column: u32, direction: Direction) {
 
 // Fills the slots of the wanted arcs of a block's member. The detours are tried from the highest to
 // the lowest, and then the runs, so that a tie goes to the latest.
-pub fn Detours.recompute(edit self, index: u32, member: Int, edit metric: Metric<C>, shape: Shape) {
+pub fn Detours.recompute(
+  edit self,
+  index: u32,
+  member: Int,
+  edit metric: Metric<C>,
+  shape: Shape,
+  edit suspects: List<Address>,
+) {
+  claim metric.edge_costs == old metric.edge_costs
+  claim if (old metric).is_safe_but_for(old suspects) { metric.is_safe_but_for(suspects) }
+
   if @wanted.is_empty() { return }
 
   tree = shape.tree
@@ -70,10 +80,9 @@ pub fn Detours.recompute(edit self, index: u32, member: Int, edit metric: Metric
 
   @try_runs(index, member, metric, shape)
   block = tree.blocks[index]
-  edit slots = metric.parts[block.part]
   for Wanted { column, direction, cost, via } in @wanted {
-    slot = block.row_start(member, direction) + column
-    (slots.costs[slot], slots.vias[slot]) = (cost, if cost == C.closed { 0 } else { via })
+    at = Address { part: block.part, slot: block.row_start(member, direction) + column }
+    metric.set_arc(at, cost, if cost == C.closed { 0 } else { via }, edit suspects)
   }
 
   @wanted.clear()

@@ -32,6 +32,34 @@ pub fn Metric.costs(self, block: Block) -> [C] { @parts[block.part].costs }
 
 pub fn Metric.vias(self, block: Block) -> [u32] { @parts[block.part].vias }
 
+// Where an arc's cost is kept.
+pub data Address { part: u32, slot: Int }
+
+// Any arc that's risky is among these.
+pub spec fn Metric.is_safe_but_for(self, suspects: [Address]) -> Bool {
+  every part, slots in @parts {
+    every slot, cost in slots.costs {
+      not cost.is_risky() or any each in suspects { each.part == part and each.slot == slot }
+    }
+  }
+}
+
+// A risky cost may yet give way to a cheaper one, so its arc is only added to the suspects.
+pub inline fn Metric.set_arc(
+  edit self,
+  at: Address,
+  cost: C,
+  via: u32,
+  edit suspects: List<Address>,
+) {
+  claim @edge_costs == old @edge_costs
+  claim if (old self).is_safe_but_for(old suspects) { @is_safe_but_for(suspects) }
+
+  edit slots = @parts[at.part]
+  (slots.costs[at.slot], slots.vias[at.slot]) = (cost, via)
+  if cost.is_risky() { suspects.push(at) }
+}
+
 // Asks for a small block's rows, or for the last of a large one's, which is where a search begins.
 pub inline fn Metric.prefetch_rows(self, block: Block, direction: Direction) {
   end = block.row_start(block.front_size, direction)

@@ -8,7 +8,7 @@ import cpu/simd
 import cpu/simd512
 import ./costs { Cost }
 import ./detours { Detours }
-import ./fit { Metric }
+import ./fit { Address, Metric }
 import ./lanes { first_lanes, lane_count, load }
 import ./shape { Shape }
 import ./tree { Block, Direction, Tree }
@@ -29,6 +29,9 @@ fn is_lower<C: Cost>(a: Mark<C>, b: Mark<C>) -> Bool { a.node > b.node }
 // changed since the last one. A change can spread to most of the hierarchy, so after `budget` steps
 // this gives up following it, and does call `fit`.
 pub fn repair<C: Cost>(edit metric: Metric<C>, shape: Shape, places: [u32], budget: Int) -> Bool {
+  claim metric.edge_costs == old metric.edge_costs
+  claim if result and (old metric).has_safe_arcs() { metric.has_safe_arcs() }
+
   if not metric.is_fitted() or places.size > budget / steps_per_change + 8 {
     return metric.fit(shape)
   }
@@ -51,16 +54,20 @@ pub fn repair<C: Cost>(edit metric: Metric<C>, shape: Shape, places: [u32], budg
   }
 
   while work.marks.peek()?.node is some(node) {
+    invariant if (old metric).has_safe_arcs() { metric.is_safe_but_for(work.suspects) }
+
     if work.steps + work.detours.steps >= budget { return metric.fit(shape) }
-    if not work.mend(node, edit metric, shape) { return false }
+    work.mend(node, edit metric, shape)
   }
 
-  true
+  work.suspects.all(at => not metric.parts[at.part].costs[at.slot].is_risky())
 }
 
-// Apart from the marks, these are only kept to save allocating them again.
+// Apart from the marks and the suspects, these are only kept to save allocating them again.
 data Repair<C: Cost> {
   marks: Heap<Mark<C>> = Heap(),
+  // The arcs that have been given a risky cost.
+  suspects: List<Address> = [],
   steps: Int = 0,
   detours: Detours<C> = Detours.new(),
   reach: Reach = Reach {},
@@ -71,8 +78,10 @@ data Repair<C: Cost> {
   hits: List<Int> = [],
 }
 
-// Returns false if one of the node's arcs has become risky.
-fn Repair.mend(edit self, node: u32, edit metric: Metric<C>, shape: Shape) -> Bool {
+fn Repair.mend(edit self, node: u32, edit metric: Metric<C>, shape: Shape) {
+  claim metric.edge_costs == old metric.edge_costs
+  claim if (old metric).is_safe_but_for(old @suspects) { metric.is_safe_but_for(@suspects) }
+
   index = shape.tree.block_of[node]
   block = shape.tree.blocks[index]
   member = block.member_position(node)
@@ -84,12 +93,12 @@ fn Repair.mend(edit self, node: u32, edit metric: Metric<C>, shape: Shape) -> Bo
     if mark.is_stale { @detours.want(mark.column, mark.direction) }
   }
 
-  @detours.recompute(index, member, edit metric, shape)
+  @detours.recompute(index, member, edit metric, shape, edit @suspects)
   costs = metric.costs(block)
   @own_marks.retain(
     mark => mark.old_cost != costs[block.row_start(member, mark.direction) + mark.column]
   )
-  if @own_marks.is_empty() { return true }
+  if @own_marks.is_empty() { return }
 
   for direction in Direction.all {
     @lows[Int(direction)].clear()
@@ -98,7 +107,6 @@ fn Repair.mend(edit self, node: u32, edit metric: Metric<C>, shape: Shape) -> Bo
 
   for mark in @own_marks {
     edit low = @lows[Int(mark.direction)][mark.column]
-    if costs[block.row_start(member, mark.direction) + mark.column].is_risky() { return false }
     low = min(low, mark.old_cost)
   }
 
@@ -110,8 +118,6 @@ fn Repair.mend(edit self, node: u32, edit metric: Metric<C>, shape: Shape) -> Bo
     for hit in 0..@hits.size { @offer(member, column, @hits[hit], direction, edit metric) }
     @steps += member
   }
-
-  true
 }
 
 // Lists the other ends of the arcs whose best detour did or may include the arc at `column`.
@@ -185,6 +191,9 @@ fn Repair.offer(
   direction: Direction,
   edit metric: Metric<C>,
 ) {
+  claim metric.edge_costs == old metric.edge_costs
+  claim if (old metric).is_safe_but_for(old @suspects) { metric.is_safe_but_for(@suspects) }
+
   own = @reach.owners[@reach.owners.size - 1].block
   costs = metric.costs(own)
   sum = C.closed.relaxed(
@@ -196,13 +205,13 @@ fn Repair.offer(
   owner = @reach.owners[@reach.owner_of[lower]]
   target_column = @reach.columns[owner.first_column + min(column, end)]
   slot = @reach.row_start(lower, way) + target_column
-  edit slots = metric.parts[owner.block.part]
+  slots = metric.parts[owner.block.part]
   (old_cost, old_via, via) = (slots.costs[slot], slots.vias[slot], own.member_at(member))
   is_stale = sum > old_cost and old_via == via
 
   // Among equal costs, a fit chooses the greatest via.
   if sum < old_cost or (sum == old_cost and sum != C.closed and via > old_via) {
-    (slots.costs[slot], slots.vias[slot]) = (sum, via)
+    metric.set_arc(Address { part: owner.block.part, slot }, sum, via, edit @suspects)
   }
 
   if is_stale or sum < old_cost {

@@ -1,14 +1,24 @@
 // Keeps a metric in narrow costs for as long as they're exact, and in wide ones after that.
 
-import ./costs { Narrow, Overflow, Wide, narrowed }
+import ./costs { Narrow, Overflow, Wide, are_safe, narrowed }
 import ./fit { Metric, wide_costs }
 import ./paths { Path, costs_just, shortest_path }
+import ./places { every_place_is_taken }
 import ./repair { repair, usual_budget }
 import ./search { meet }
 import ./shape { Shape, Spot, places_in }
 import ./table { distance_table }
 
 pub type AnyMetric = narrow(Metric<Narrow>) | wide(Metric<Wide>)
+
+// A narrow metric has no risky edge or arc, so any two of its costs can be added.
+pub spec fn AnyMetric.is_safe(self) -> Bool {
+  if self is :narrow(metric) {
+    are_safe(metric.edge_costs) and metric.has_safe_arcs()
+  } else {
+    true
+  }
+}
 
 pub data Change { place: u32, cost: Wide }
 
@@ -21,6 +31,7 @@ pub type Draft {
   pub readonly costs: ProofOnly<List<Wide>>,
 }
   claim @costs.size <= @shape.places.edges.size and @staged.size == @shape.places.edges.size
+  claim are_safe(@staged)
   claim every change in @heavy {
     change.place < @staged.size
       and @shape.places.edges[change.place] < @costs.size
@@ -58,12 +69,13 @@ pub inline fn Draft.add(edit self, edge: Int, cost: Wide) {
 
 pub fn Draft.fitted(take self) -> AnyMetric {
   proved require @costs.size == @shape.places.count()
-  claim result.edge_count() == @costs.size
+  claim result.is_safe() and result.edge_count() == @costs.size
   claim every edge, cost in @costs { result.edge_cost(@shape.places.place(edge)) == cost }
 
   Draft { shape, staged, heavy, .. } = take self
   var costs = staged
   shape.places.settle(edit costs)
+  proof every_place_is_taken(shape.places)
   var metric: AnyMetric = :narrow(Metric.unfitted(costs))
   metric.change(shape, heavy)
   metric
@@ -72,6 +84,7 @@ pub fn Draft.fitted(take self) -> AnyMetric {
 // Changes some edges' costs, and brings the arcs up to date.
 pub fn AnyMetric.change(edit self, shape: Shape, changes: [Change]) {
   claim is_applied(changes, old self, self)
+  claim if (old self).is_safe() { @is_safe() }
 
   for change in changes { @set_edge_cost(change.place, change.cost) }
 
@@ -79,6 +92,7 @@ pub fn AnyMetric.change(edit self, shape: Shape, changes: [Change]) {
 }
 
 fn AnyMetric.set_edge_cost(edit self, place: u32, cost: Wide) {
+  claim if (old self).is_safe() { @is_safe() }
   claim @edge_count() == old @edge_count() and place < @edge_count() and @edge_cost(place) == cost
   claim every other in 0..@edge_count() {
     other == place or @edge_cost(other) == (old self).edge_cost(other)
@@ -95,6 +109,7 @@ fn AnyMetric.set_edge_cost(edit self, place: u32, cost: Wide) {
 // Brings the arcs up to date with the edges in these places.
 fn AnyMetric.follow(edit self, shape: Shape, places: [u32]) {
   claim has_same_edges(old self, self)
+  claim if (old self).is_safe() { @is_safe() }
 
   budget = usual_budget(shape)
   if edit self is :narrow(metric) and repair(edit metric, shape, places, budget) { return }
@@ -104,7 +119,7 @@ fn AnyMetric.follow(edit self, shape: Shape, places: [u32]) {
 
 // A metric that this makes wide is left unfitted.
 fn AnyMetric.widen(edit self) {
-  claim has_same_edges(old self, self)
+  claim has_same_edges(old self, self) and self is :wide(_)
 
   :narrow(metric) = self else return
   costs = metric.edge_costs.map(cost => cost.widened())
