@@ -19,6 +19,9 @@ pub trait Cost: Plain + Ordered {
   const zero: Self
   const closed: Self
 
+  // A sum that reaches this is taken to be closed.
+  const ceiling: Wide
+
   // Returns the cheaper of itself and a path in two parts.
   relaxed(self, first: Self, second: Self) -> Self
   is_risky(self) -> Bool
@@ -31,6 +34,7 @@ pub trait Cost: Plain + Ordered {
 pub Wide is Cost {
   zero = 0
   closed = impassable
+  ceiling = impassable
 
   inline fn relaxed(self, first: Wide, second: Wide) -> Wide {
     claim result <= self and result <= first + second
@@ -47,6 +51,7 @@ pub Wide is Cost {
 pub Narrow is Cost {
   zero = 0
   closed = narrow_closed
+  ceiling = Int(narrow_closed)
 
   inline fn relaxed(self, first: Narrow, second: Narrow) -> Narrow {
     claim result <= self and result <= first + second

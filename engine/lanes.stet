@@ -7,11 +7,21 @@ pub type Lanes<T> = [T; lane_count]
 pub type Lane = Int where 0 <= it < lane_count
 
 // Returns how many lanes it takes to hold `count` items in whole vectors.
-pub inline fn padded(count: Size) -> Int { (count + lane_count - 1) & ~(lane_count - 1) }
+pub inline fn padded(count: Size) -> Int {
+  claim result % lane_count == 0 and count <= result < count + lane_count
+
+  (count + lane_count - 1) & ~(lane_count - 1)
+}
+
+pub proof fn is_a_vector_apart(low: Int, high: Int) {
+  require low % lane_count == 0 and high % lane_count == 0 and 0 <= low < high
+  claim low + lane_count <= high
+}
 
 // A list that's read this way has `lane_count` spare items at its end.
 pub inline fn load<T: Plain>(items: [T], at: Int) -> Lanes<T> {
   require 0 <= at <= items.size - lane_count
+  claim every k in 0..lane_count { identical(result[k], items[at + k]) }
 
   var lanes = [items[at]; lane_count]
   for k in 0..lane_count { lanes[k] = items[at + k] }
@@ -20,6 +30,9 @@ pub inline fn load<T: Plain>(items: [T], at: Int) -> Lanes<T> {
 
 pub inline fn store<T: Plain>(edit items: [T], at: Int, lanes: Lanes<T>) {
   require 0 <= at <= items.size - lane_count
+  claim every i in 0..items.size {
+    identical(items[i], if at <= i < at + lane_count { lanes[i - at] } else { (old items)[i] })
+  }
 
   for k in 0..lane_count { items[at + k] = lanes[k] }
 }
@@ -37,6 +50,10 @@ pub inline fn copy_roughly<T: Plain>(
 
 // Keeps the first `count` lanes, and puts `other` in the rest.
 pub inline fn first_lanes<T: Plain>(lanes: Lanes<T>, count: Int, other: T) -> Lanes<T> {
+  claim every k in 0..lane_count {
+    identical(result[k], if k < count { lanes[k] } else { other })
+  }
+
   mask = (u32(1) << count.clamp(0, lane_count)) - 1
   var kept = lanes
   for k in 0..lane_count {
@@ -48,6 +65,10 @@ pub inline fn first_lanes<T: Plain>(lanes: Lanes<T>, count: Int, other: T) -> La
 
 // Puts `other` in the first `count` lanes, and keeps the rest.
 pub inline fn last_lanes<T: Plain>(lanes: Lanes<T>, count: Lane, other: T) -> Lanes<T> {
+  claim every k in 0..lane_count {
+    identical(result[k], if k < count { other } else { lanes[k] })
+  }
+
   mask = (u32(1) << count) - 1
   var kept = lanes
   for k in 0..lane_count {
@@ -73,6 +94,8 @@ pub inline fn spread<T: Plain>(lanes: Lanes<T>, mask: u32, other: T) -> Lanes<T>
 
 // Puts one lane's item in every lane.
 pub inline fn broadcast<T: Plain>(lanes: Lanes<T>, lane: Lane) -> Lanes<T> {
+  claim every k in 0..lane_count { identical(result[k], lanes[lane]) }
+
   picks = [u32(lane); lane_count]
   var same = lanes
   for k in 0..lane_count { same[k] = lanes[Int(picks[k] & 15)] }

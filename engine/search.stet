@@ -6,9 +6,8 @@
 import cpu/simd512
 import ./costs { Cost, Holds, Overflow, Wide, has_risky, impassable }
 import ./fit { Metric }
-import ./lanes {
-  Lanes, broadcast, first_lanes, lane_count, last_lanes, load, padded, spread, store,
-}
+import ./lanes { lane_count, load, padded, spread, store }
+import ./relax { least_lane, relax_front }
 import ./shape { Shape, Span, Spot, Stub }
 import ./tree { Block, Direction, Tree, pair_count }
 
@@ -162,63 +161,17 @@ inline fn Search.hand_up(edit self, depth: Int, tree: Tree) {
   })
 }
 
-// Follows the arcs of a block's members, and may leave out those whose labels are over `limit`. It
-// takes a vector of members at a time, and settles their own labels first.
 inline fn Search.relax<L: Holds<C>, C: Cost>(edit self, depth: Int, metric: Metric<C>, limit: Int) {
   Visit { block, first_label } = copy @visit(depth)
-  costs = metric.costs(block)
-  edit front = @labels[first_label..]
-  var end = Int(block.front_size), row = block.row_start(end, @direction)
-  var rows = [0; lane_count + 1], labels = [L.closed; lane_count + 1]
-  while end > block.boundary_size {
-    start = (end - 1) & ~(lane_count - 1)
-    first = max(start, block.boundary_size)
-    ahead = if first > block.boundary_size { (end - first) * start } else { 0 }
-    var own = load(front, start)
-    if start > 0 and least_lane(last_lanes(own, first - start, L.closed)) > limit {
-      (end, row) = (first, block.row_start(first, @direction))
-      continue
-    }
-
-    for lane in reverse first - start..end - start {
-      row -= start + lane
-      costs.prefetch(row + start - ahead)
-      arcs = first_lanes(load(costs, row + start), lane, C.closed)
-      own = relaxed(own, broadcast(own, lane), arcs)
-    }
-
-    store(edit front, start, own)
-    if start == 0 { return }
-
-    var count = 0, at = row
-    for position in first..end {
-      (rows[count], labels[count]) = (at, front[position])
-      count += Int(front[position].widened() <= limit)
-      at += position
-    }
-
-    for column in 0..start by lane_count {
-      var best = load(front, column)
-      for i in 0..count {
-        costs.prefetch(rows[i] + column - ahead)
-        best = relaxed(best, [labels[i]; lane_count], load(costs, rows[i] + column))
-      }
-
-      store(edit front, column, best)
-    }
-
-    end = first
-  }
-}
-
-inline fn relaxed<L: Holds<C>, C: Cost>(
-  best: Lanes<L>,
-  labels: Lanes<L>,
-  arcs: Lanes<C>,
-) -> Lanes<L> {
-  var sums = best
-  for k in 0..lane_count { sums[k] = best[k].relaxed(labels[k], L.holding(arcs[k])) }
-  sums
+  edit front = @labels[first_label..][..padded(block.front_size)]
+  relax_front(
+    edit front,
+    block,
+    metric.costs(block),
+    @direction,
+    limit,
+    proof_only(front.map(_ => Wide(0))),
+  )
 }
 
 inline fn least<L: Cost>(labels: [L]) -> Wide {
@@ -239,12 +192,6 @@ inline fn least_sum<L: Cost>(firsts: [L], seconds: [L]) -> Wide {
   }
 
   least_lane(found)
-}
-
-inline fn least_lane<L: Cost>(lanes: Lanes<L>) -> Wide {
-  var found = L.closed
-  for k in 0..lane_count { found = min(found, lanes[k]) }
-  found.widened()
 }
 
 // An arc on a shortest path, with what its slot says of the way along it.

@@ -282,8 +282,22 @@ pub fn Tree.slot(self, from: u32, to: u32) -> Int {
 
 // Returns the slot of the arc from a member to position 0. Its other arcs follow in order.
 pub fn Block.row_start(self, position: Int, direction: Direction) -> Int {
+  claim result == @row(position, direction)
+
   skipped = if direction is :up { 0 } else { @arc_count() }
   Int(@first_slot) + skipped + pair_count(position) - pair_count(@boundary_size)
+}
+
+pub spec fn Block.row(self, position: Int, direction: Direction) -> Int {
+  opaque
+  skipped = if direction is :up { 0 } else { pairs(@front_size) - pairs(@boundary_size) }
+  @first_slot + skipped + pairs(position) - pairs(@boundary_size)
+}
+
+spec fn pairs(count: Int) -> Int { count * (count - 1) / 2 }
+
+pub proof fn rows_are_adjacent(block: Block, position: Int, direction: Direction) {
+  claim block.row(position + 1, direction) == block.row(position, direction) + position
 }
 
 pub fn Block.arc_count(self) -> Int { pair_count(@front_size) - pair_count(@boundary_size) }
