@@ -118,6 +118,13 @@ spec fn Weighting.is_open(self, edge: Edge<Node, Id>) -> Bool {
   @weight(edge.id) is some(:open(_)) and any own in @hierarchy.edges() { identical(own, edge) }
 }
 
+// The cost of the cheapest way up the hierarchy's arcs and down them again, or none if there's no
+// such way. That this is the length of a shortest walk is only tested.
+pub spec fn Weighting.cheapest_way(self, from: Node, to: Node) -> Int? {
+  graph = @hierarchy.graph
+  @metric.cheapest_way(graph.shape, try graph.spots.get(from), try graph.spots.get(to))
+}
+
 // The total weight of some open edges.
 pub spec fn Weighting.length(self, edges: [Edge<Node, Id>]) -> Int {
   edges.sum(edge => if @weight(edge.id) is some(:open(amount)) { amount } else { 0 })
@@ -354,6 +361,7 @@ pub fn Weighting.update(edit self, weights: [(Id, Weight)]) fails UnknownEdge<Id
 // Returns the length of a shortest path, or none if `to` can't be reached from `from`.
 pub fn Weighting.distance(self, from: Node, to: Node) -> Int? fails UnknownNode<Node> {
   claim succeeds == (@hierarchy.has_node(from) and @hierarchy.has_node(to))
+  claim if succeeds { result == @cheapest_way(from, to) }
 
   graph = @hierarchy.graph
   @metric.distance(graph.shape, graph.spot(from), graph.spot(to))
@@ -362,6 +370,7 @@ pub fn Weighting.distance(self, from: Node, to: Node) -> Int? fails UnknownNode<
 // Returns a shortest path, or none if `to` can't be reached from `from`.
 pub fn Weighting.route(self, from: Node, to: Node) -> Route<Node, Id>? fails UnknownNode<Node> {
   claim succeeds == (@hierarchy.has_node(from) and @hierarchy.has_node(to))
+  claim if succeeds { result?.distance == @cheapest_way(from, to) }
   claim if succeeds and result is some(route) {
     @is_walk(route.edges, from, to) and @length(route.edges) == route.distance
   }

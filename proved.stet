@@ -29,3 +29,16 @@ pub proof fn no_path_overflows(weighting: Weighting<Int, Int>, edges: [Edge<Int,
 
   prove 0 <= weighting.length(edges) <= edges.size * weighting.hierarchy.max_weight()
 }
+
+// Wherever `route` returns, `distance` is the length of a real walk. So it's never less than the
+// shortest, and never given for a target that can't be reached.
+pub proof fn a_distance_has_a_walk(weighting: Weighting<Int, Int>, from: Int, to: Int) {
+  claim if weighting.distance(from, to) returns distance
+      and weighting.route(from, to) returns route {
+    if route is some(found) {
+      weighting.is_walk(found.edges, from, to) and distance == weighting.length(found.edges)
+    } else {
+      distance is none
+    }
+  }
+}

@@ -78,8 +78,20 @@ pub inline fn last_lanes<T: Plain>(lanes: Lanes<T>, count: Lane, other: T) -> La
   kept
 }
 
+// How many of a mask's bits come before a lane's, if that's set.
+pub spec fn source_lane(mask: u32, lane: Lane) -> Int? {
+  claim if result is some(source) { 0 <= source <= lane and source < mask.count_ones() }
+
+  if mask & (u32(1) << lane) == 0 { return none }
+  Int((mask & ((u32(1) << lane) - 1)).count_ones())
+}
+
 // Moves the first lanes, in order, to those whose bits are set in `mask`. The rest get `other`.
 pub inline fn spread<T: Plain>(lanes: Lanes<T>, mask: u32, other: T) -> Lanes<T> {
+  claim every k in 0..lane_count {
+    identical(result[k], if source_lane(mask, k) is some(lane) { lanes[lane] } else { other })
+  }
+
   var moved = lanes
   for k in 0..lane_count {
     moved[k] = lanes[Int((mask & ((u32(1) << k) - 1)).count_ones() & 15)]

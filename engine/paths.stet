@@ -11,6 +11,7 @@ import ./front { by_run }
 import ./search { Hop, meet }
 import ./shape { Shape, Span, Spot, places_in }
 import ./tree { Tree }
+import ./ways { cheapest_way }
 
 pub data Path { distance: Int, spans: List<Span> }
 
@@ -26,6 +27,12 @@ pub fn shortest_path<L: Holds<C>, C: Cost>(
   from: Spot,
   to: Spot,
 ) -> Path? fails Overflow {
+  spec cheapest = cheapest_way(shape, metric, from, to)
+  proved require metric.has_safe_arcs()
+  claim if succeeds {
+    result?.distance == if cheapest == impassable { none } else { some(cheapest) }
+  }
+
   claim if succeeds and result is some(path) {
     costs_just(places_in(path.spans), wide_costs(metric.edge_costs), path.distance)
   }

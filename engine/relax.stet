@@ -1,12 +1,12 @@
-// Follows the arcs of one block for one search.
+// The two steps of a search: following a block's arcs, and carrying its labels to its parent.
 
 import ./costs { Cost, Holds, Wide, impassable }
 import ./fit { wide_costs }
 import ./lanes {
-  Lanes, broadcast, first_lanes, is_a_vector_apart, lane_count, last_lanes, load, store,
+  Lanes, broadcast, first_lanes, is_a_vector_apart, lane_count, last_lanes, load, spread, store,
 }
-import ./tree { Block, Direction, rows_are_adjacent }
-import ./ways { Level, is_offered }
+import ./tree { Block, Direction, Tree, rows_are_adjacent }
+import ./ways { Level, carried, is_offered, node_count }
 
 // Follows the arcs of a block's members, and may leave out those whose labels are over `limit`. It
 // takes a vector of members at a time, and settles their own labels first.
@@ -179,6 +179,42 @@ inline fn relax_earlier<L: Holds<C>, C: Cost>(
     }
 
     store(edit front, column, best)
+  }
+}
+
+// Carries the labels of a block's boundary into its parent's front, which follows the block's own
+// `width` labels.
+pub inline fn carry_up<L: Cost>(edit fronts: [L], width: Size, tree: Tree, block: Block) {
+  spec own = wide_costs((old fronts)[..width])
+  proved require width <= fronts.size and every label in fronts[width..] { label == L.closed }
+  claim every at in 0..width { fronts[at] == (old fronts)[at] }
+  claim every at in 0..fronts.size - width {
+    fronts[width + at].widened() == carried(own, tree.pieces(block), at)
+  }
+
+  var index = 0, skipped = 0
+  spec var done = tree.pieces(block)[..0]
+  while skipped < block.boundary_size {
+    invariant index >= 0
+      and skipped >= 0
+      and skipped == node_count(done)
+      and tree.pieces(block) == done + tree.pieces_from(block, index, skipped)
+    invariant every at in 0..width { fronts[at] == (old fronts)[at] }
+    invariant every at in 0..fronts.size - width {
+      fronts[width + at].widened() == carried(own, done, at)
+    }
+
+    piece = tree.piece(block, index)
+    labels = spread(load(fronts, skipped), piece.mask, L.closed)
+    skipped += piece.mask.count_ones()
+    if skipped > width { panic("a boundary is within its front") }
+    spec before = done
+    spec done = done + [piece]
+    prove done[..done.size - 1] == before
+    prove every k in 0..lane_count { labels[k].widened() == carried(own, done, piece.start + k) }
+
+    store(edit fronts, width + piece.start, labels)
+    index += 1
   }
 }
 

@@ -3,13 +3,20 @@
 // Some shortest path always goes up arcs and then down arcs, and all that's above a node is in its
 // block's ancestors. So a search needs no queue, and no memory beyond the fronts of those blocks.
 
+part proofs/search
+
 import cpu/simd512
-import ./costs { Cost, Holds, Overflow, Wide, has_risky, impassable }
-import ./fit { Metric }
-import ./lanes { lane_count, load, padded, spread, store }
-import ./relax { least_lane, relax_front }
+import ./costs { Cost, Holds, Overflow, Wide, are_safe, has_risky, impassable }
+import ./fit { Metric, wide_costs }
+import ./lanes { lane_count, load, padded }
+import ./relax { carry_up, is_done, least_lane, relax_front }
 import ./shape { Shape, Span, Spot, Stub }
 import ./tree { Block, Direction, Tree, pair_count }
+import ./ways {
+  Ascent, Level, Summit, best_summit, carried, carries_alike, is_carried_alike, cheapest_way,
+  direct_way, finds_settled, has_found, is_at_most, is_offered, joined, labels_grow, least_of,
+  shared_count, stub_cost, turns,
+}
 
 // A block on the way to the root. Its front's labels begin at `first_label`, and are padded.
 data Visit { block: Block, first_label: Size }
@@ -21,7 +28,16 @@ pub type Search<L: Cost> {
   stub_costs: [L; 2],
   visits: List<Visit>,
   labels: List<L>,
+  // The same search, as ways.stet would make it.
+  plain: ProofOnly<Ascent>,
 }
+  claim are_in_a_row(@visits)
+    and @visits.size > 0
+    and end_of(@visits[@visits.size - 1]) <= @labels.size
+  claim @plain.levels.size == @visits.size and @plain.pieces.size == @visits.size
+  claim every depth, level in @plain.levels {
+    level.block == @visits[@visits.size - 1 - depth].block
+  }
 
 // The top of a shortest path is in the block that's `depth` below the root, or in its boundary.
 // There's no such block if the path stays on one street.
@@ -35,6 +51,15 @@ pub simd fn meet<L: Holds<C>, C: Cost>(
   from: Spot,
   to: Spot,
 ) -> Meeting<L>? fails Overflow {
+  proved require metric.has_safe_arcs()
+  claim if succeeds {
+    if result is some(meeting) {
+      meeting.distance == cheapest_way(shape, metric, from, to) and meeting.distance != impassable
+    } else {
+      cheapest_way(shape, metric, from, to) == impassable
+    }
+  }
+
   simd512.enable()
   tree = shape.tree
   shape.prefetch(from)
@@ -54,17 +79,32 @@ pub simd fn meet<L: Holds<C>, C: Cost>(
     backward.climb_to(common - 1, tree, metric)
   }
 
+  spec (plain_ups, plain_downs) = (forward.plain, backward.plain)
+  spec direct = direct_way(shape, metric, from, to)
+  spec best = least_of(turns(plain_ups, plain_downs, common))
+  spec summit = best_summit(plain_ups, plain_downs, common)
   for level in reverse 0..common {
-    // Whatever a label leads to, it must still be joined to one of the other side's. Ties are kept,
-    // since a route needs the lowest of them.
-    bound =
-      min(min(distance, impassable - 1), least_sum(forward.front(level), backward.front(level)))
-    (least_forward, least_backward) = (least(forward.front(level)), least(backward.front(level)))
-    if least_forward + least_backward > bound { break }
-    forward.relax(level, metric, limit: bound - least_backward)
-    backward.relax(level, metric, limit: bound - least_forward)
+    invariant forward.plain == plain_ups and backward.plain == plain_downs
+    invariant min(direct, best) <= distance <= direct and (depth is none or distance < L.ceiling)
+    invariant level == 0 or (forward.is_entering(level - 1) and backward.is_entering(level - 1))
+    invariant if best < distance {
+      if level > 0 {
+        can_enter(forward, backward, level - 1, summit)
+      } else {
+        may_hide(forward.labels, backward.labels, best)
+      }
+    }
 
-    found = least_sum(forward.front(level), backward.front(level))
+    prove best <= turns(plain_ups, plain_downs, common)[level]
+    found = join_at(
+      edit forward,
+      edit backward,
+      level,
+      metric,
+      distance,
+      proof_only(best),
+      proof_only(summit),
+    ) else break
     if found < distance { (distance, depth) = (found, some(level)) }
     if level > 0 {
       forward.hand_up(level, tree)
@@ -72,18 +112,105 @@ pub simd fn meet<L: Holds<C>, C: Cost>(
     }
   }
 
+  prove min(direct, best) <= distance <= direct
+    and (distance <= best or may_hide(forward.labels, backward.labels, best))
   is_sure = depth is not none or (distance != impassable and L.exactly(distance) is not none)
   if not is_sure and (has_risky(forward.labels) or has_risky(backward.labels)) { fail Overflow {} }
   if distance == impassable { none } else { Meeting { distance, depth, forward, backward } }
 }
 
+// Follows both searches through a block that they share, and returns the cheapest way that turns
+// there. It returns none if neither that block nor any above it can do better than `distance`.
+inline fn join_at<L: Holds<C>, C: Cost>(
+  edit forward: Search<L>,
+  edit backward: Search<L>,
+  depth: Int,
+  metric: Metric<C>,
+  distance: Wide,
+  best: ProofOnly<Wide>,
+  summit: ProofOnly<Summit>,
+) -> Wide? {
+  proved require metric.has_safe_arcs()
+    and forward.has_arcs_of(metric)
+    and backward.has_arcs_of(metric)
+  proved require forward.is_entering(depth) and backward.is_entering(depth)
+  proved require best
+    <= least_of(joined(forward.plain.leaving(depth), backward.plain.leaving(depth)))
+  proved require if best < distance {
+    summit.is_on(forward.plain, backward.plain)
+      and summit.up + summit.down == best
+      and can_enter(forward, backward, depth, summit)
+  }
+
+  claim forward.is_like(old forward) and backward.is_like(old backward)
+  claim if result is some(found) {
+    best <= found
+      and (found < L.ceiling or found == impassable)
+      and forward.is_leaving(depth)
+      and backward.is_leaving(depth)
+  }
+
+  claim if best < distance {
+    if result is some(found) {
+      found == best or can_leave(forward, backward, depth, summit)
+    } else {
+      may_hide(forward.labels, backward.labels, best)
+    }
+  }
+
+  spec is_on_course = best < distance
+    and summit.depth <= depth
+    and forward.has_entered(depth, summit.up)
+    and backward.has_entered(depth, summit.down)
+
+  // Whatever a label leads to, it must still be joined to one of the other side's. Ties are kept,
+  // since a route needs the lowest of them.
+  so_far = least_sum(forward.front(depth), backward.front(depth))
+  proof no_sum_is_less(forward, backward, depth, so_far)
+  bound = min(min(distance, impassable - 1), so_far)
+  (least_forward, least_backward) = (least(forward.front(depth)), least(backward.front(depth)))
+  prove if is_on_course { least_forward <= summit.up and least_backward <= summit.down } by {
+    labels_grow(forward.plain, depth, summit.depth)
+    labels_grow(backward.plain, depth, summit.depth)
+  }
+
+  if least_forward + least_backward > bound { return none }
+  forward.relax(depth, metric, limit: bound - least_backward)
+  backward.relax(depth, metric, limit: bound - least_forward)
+  prove if is_on_course {
+    (forward.has_left(depth, summit.up) and backward.has_left(depth, summit.down))
+      or may_hide(
+        forward.labels[..forward.end(depth)],
+        backward.labels[..backward.end(depth)],
+        best,
+      )
+  }
+
+  found = least_sum(forward.front(depth), backward.front(depth))
+  proof no_sum_is_less(forward, backward, depth, found)
+  prove if is_on_course
+      and summit.depth == depth
+      and forward.has_left(depth, summit.up)
+      and backward.has_left(depth, summit.down) {
+    forward.front(depth)[summit.position].widened() == summit.up
+      and backward.front(depth)[summit.position].widened() == summit.down
+  }
+
+  found
+}
+
 // Returns the blocks from each of two up to its root, and how many of those they share. They're
 // followed side by side, so that two reads from memory are always under way.
 inline fn visits_above(tree: Tree, first: u32, second: u32) -> (List<Visit>, List<Visit>, Int) {
+  claim has_climbed(result.0, tree, first, none) and has_climbed(result.1, tree, second, none)
+  claim result.2 == shared_count(tree.lineage(first), tree.lineage(second), 0)
+
   var ups = List<Visit>(), downs = List<Visit>(), up: u32? = first, down: u32? = second
   ups.reserve(48)
   downs.reserve(48)
   while up is not none or down is not none {
+    invariant has_climbed(ups, tree, first, up) and has_climbed(downs, tree, second, down)
+
     if up is some(index) { up = add_visit(edit ups, tree, index) }
     if down is some(index) { down = add_visit(edit downs, tree, index) }
   }
@@ -92,6 +219,10 @@ inline fn visits_above(tree: Tree, first: u32, second: u32) -> (List<Visit>, Lis
   while common < min(ups.size, downs.size)
       and ups[ups.size - 1 - common].block.first_member
         == downs[downs.size - 1 - common].block.first_member {
+    invariant 0 <= common <= min(ups.size, downs.size)
+    invariant shared_count(tree.lineage(first), tree.lineage(second), common)
+      == shared_count(tree.lineage(first), tree.lineage(second), 0)
+
     common += 1
   }
 
@@ -100,7 +231,12 @@ inline fn visits_above(tree: Tree, first: u32, second: u32) -> (List<Visit>, Lis
 
 // Returns the block's parent.
 inline fn add_visit(edit visits: List<Visit>, tree: Tree, index: u32) -> u32? {
+  claim every first: u32 {
+    if has_climbed(old visits, tree, first, index) { has_climbed(visits, tree, first, result) }
+  }
+
   block = tree.blocks[index]
+  if block.parent() is some(parent) and parent >= index { panic("a parent comes before its child") }
   tree.prefetch_pieces(block)
   first_label = if visits.last() is some(below) {
     below.first_label + padded(below.block.front_size)
@@ -119,21 +255,43 @@ inline fn Search.new<L: Cost, C: Cost>(
   direction: Direction,
   take visits: List<Visit>,
 ) -> Search<L> fails Overflow {
+  proved require has_climbed(visits, shape.tree, spot.block, none)
+  claim if succeeds {
+    result.plain == Ascent.of(shape, metric, spot, direction)
+      and result.has_arcs_of(metric)
+      and result.has_pieces_of(shape.tree)
+  }
+
+  claim if succeeds {
+    result.is_entering(result.visits.size - 1)
+      and result.has_entered(result.visits.size - 1, impassable)
+  }
+
   root = visits[visits.size - 1]
   var labels = List.filled(root.first_label + padded(root.block.front_size) + lane_count, L.closed)
   stubs = shape.stubs(spot, direction)
+  spec plain = Ascent.of(shape, metric, spot, direction)
   var stub_costs = [L.closed; 2]
   for i, stub in stubs {
+    invariant every at, label in labels {
+      label.widened()
+        == if at < end_of(visits[0]) { stub_cost(plain.stubs[..i], at) } else { impassable }
+    }
+
     stub_costs[i] = L.exactly(metric.span_cost(stub.span)) else fail Overflow {}
+    if stub.position >= visits[0].block.front_size { panic("a stub leads to its block's front") }
     labels[stub.position] = min(labels[stub.position], stub_costs[i])
   }
 
-  Search { direction, stubs, stub_costs, visits, labels }
+  proof unfold plain.entering(visits.size - 1)
+  Search { direction, stubs, stub_costs, visits, labels, plain: proof_only(plain) }
 }
 
 inline fn Search.visit(self, depth: Int) -> read Visit { @visits[@visits.size - 1 - depth] }
 
 inline fn Search.front(self, depth: Int) -> [L] {
+  require 0 <= depth < @visits.size
+
   @labels[@visit(depth).first_label..][..padded(@visit(depth).block.front_size)]
 }
 
@@ -143,7 +301,14 @@ inline fn Search.climb_to<L: Holds<C>, C: Cost>(
   tree: Tree,
   metric: Metric<C>,
 ) {
+  proved require metric.has_safe_arcs() and @has_arcs_of(metric) and @has_pieces_of(tree)
+  proved require 0 <= depth < @visits.size
+  proved require @is_entering(@visits.size - 1) and @has_entered(@visits.size - 1, impassable)
+  claim @is_like(old self) and @is_entering(depth) and @is_exact_at(depth)
+
   for level in reverse depth + 1..@visits.size {
+    invariant @is_like(old self) and @is_entering(level - 1) and @is_exact_at(level - 1)
+
     @relax(level, metric, limit: impassable - 1)
     @hand_up(level, tree)
   }
@@ -151,32 +316,90 @@ inline fn Search.climb_to<L: Holds<C>, C: Cost>(
 
 // Carries the labels of a block's boundary into its parent's front.
 inline fn Search.hand_up(edit self, depth: Int, tree: Tree) {
+  proved require depth > 0 and @is_leaving(depth) and @has_pieces_of(tree)
+  claim @is_like(old self) and @is_entering(depth - 1)
+  claim every goal: Wide {
+    if (old self).has_left(depth, goal) { @has_entered(depth - 1, goal) }
+  }
+
+  claim are_safe(@labels[..@start(depth - 1)]) == are_safe((old @labels)[..@end(depth)])
+
+  spec (own, plain, pieces) =
+    (wide_costs(@front(depth)), @plain.leaving(depth), @plain.pieces[depth])
+  spec before = @labels
   (from, to) = (@visit(depth).first_label, @visit(depth - 1).first_label)
-  tree.each_piece(copy @visit(depth).block, (skipped, piece) => {
-    store(
-      edit @labels,
-      to + piece.start,
-      spread(load(@labels, from + skipped), piece.mask, L.closed),
-    )
-  })
+  end = to + padded(@visit(depth - 1).block.front_size)
+  prove to == @end(depth) and own == wide_costs(@labels[from..end][..to - from])
+  carry_up(edit @labels[from..end], to - from, tree, copy @visit(depth).block)
+
+  prove @labels[..to] == before[..to]
+  prove every at in 0..end - to { @front(depth - 1)[at].widened() == carried(own, pieces, at) }
+  prove every at in 0..end - to {
+    @plain.entering(depth - 1)[at] == carried(plain, pieces, at)
+  } by {
+    unfold @plain.entering(depth - 1)
+  }
+
+  prove every at in 0..end - to { is_carried_alike(own, plain, pieces, at) } by {
+    carries_alike(own, plain, pieces, at)
+  }
 }
 
+// Follows the arcs of a block's members, and may leave out those whose labels are over `limit`.
 inline fn Search.relax<L: Holds<C>, C: Cost>(edit self, depth: Int, metric: Metric<C>, limit: Int) {
+  proved require metric.has_safe_arcs()
+    and @has_arcs_of(metric)
+    and @is_entering(depth)
+    and limit < impassable
+  claim @is_like(old self) and @is_leaving(depth)
+  claim are_safe((old @labels)[..@start(depth)]) or not are_safe(@labels[..@end(depth)])
+  claim every goal: Wide {
+    if goal <= limit and (old self).has_entered(depth, goal) {
+      @has_left(depth, goal) or (goal >= L.ceiling and not are_safe(@labels[..@end(depth)]))
+    }
+  }
+
+  spec (level, given, plain) = (@plain.levels[depth], @plain.entering(depth), @plain.leaving(depth))
+  spec (before, earlier) = (wide_costs(@front(depth)), @labels)
   Visit { block, first_label } = copy @visit(depth)
-  edit front = @labels[first_label..][..padded(block.front_size)]
+  costs = metric.costs(block)
+  prove level == Level { block, direction: @direction, costs: wide_costs(costs) }
   relax_front(
-    edit front,
+    edit @labels[first_label..][..padded(block.front_size)],
     block,
-    metric.costs(block),
+    costs,
     @direction,
     limit,
-    proof_only(front.map(_ => Wide(0))),
+    proof_only(plain),
   )
+
+  spec after = wide_costs(@front(depth))
+  prove @labels[..first_label] == earlier[..first_label]
+  prove is_at_most(plain, after) and is_at_most(after, before)
+  prove every goal: Wide {
+    if goal <= limit
+        and has_found(before, given, goal)
+        and (goal < L.ceiling or are_safe(@front(depth))) {
+      has_found(after, plain, goal)
+    }
+  } by {
+    if goal <= limit
+        and has_found(before, given, goal)
+        and (goal < L.ceiling or are_safe(@front(depth))) {
+      is_relaxed_up_to(level, @front(depth), costs, limit, goal)
+      finds_settled(level, given, after, goal, 0)
+    }
+  }
 }
 
 inline fn least<L: Cost>(labels: [L]) -> Wide {
+  claim every label in labels { result <= label.widened() }
+
   var found = [L.closed; lane_count]
   for at in 0..labels.size by lane_count {
+    invariant at % lane_count == 0
+      and every i in 0..min(at, labels.size) { found[i % lane_count] <= labels[i] }
+
     next = load(labels, at)
     for k in 0..lane_count { found[k] = min(found[k], next[k]) }
   }
@@ -185,8 +408,24 @@ inline fn least<L: Cost>(labels: [L]) -> Wide {
 }
 
 inline fn least_sum<L: Cost>(firsts: [L], seconds: [L]) -> Wide {
+  require firsts.size == seconds.size
+  claim is_a_sum(result, firsts, seconds)
+  claim every i in 0..firsts.size {
+    is_offered(result, firsts[i].widened() + seconds[i].widened(), L.ceiling)
+  }
+
   var found = [L.closed; lane_count]
   for at in 0..firsts.size by lane_count {
+    invariant at % lane_count == 0
+      and every k in 0..lane_count { is_a_sum(found[k].widened(), firsts, seconds) }
+    invariant every i in 0..min(at, firsts.size) {
+      is_offered(
+        found[i % lane_count].widened(),
+        firsts[i].widened() + seconds[i].widened(),
+        L.ceiling,
+      )
+    }
+
     (a, b) = (load(firsts, at), load(seconds, at))
     for k in 0..lane_count { found[k] = found[k].relaxed(a[k], b[k]) }
   }

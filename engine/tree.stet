@@ -186,6 +186,18 @@ pub fn Block.parent(self) -> u32? {
   if @boundary_size == 0 { none } else { @above }
 }
 
+// The blocks from a root down to this one.
+pub spec fn Tree.lineage(self, index: u32) -> [Block] {
+  decreases index
+
+  block = @blocks.get(index) else return []
+  if block.parent() is some(parent) and parent < index {
+    @lineage(parent) + [block]
+  } else {
+    [block]
+  }
+}
+
 pub fn Tree.boundary(self, block: Block) -> [u32] {
   @details[block.first_detail..][..block.boundary_size]
 }
@@ -199,15 +211,39 @@ pub inline fn Tree.prefetch_pieces(self, block: Block) {
   @details.prefetch(block.first_detail + block.boundary_size)
 }
 
+pub inline fn Tree.piece(self, block: Block, index: Int) -> Piece {
+  claim @stored_piece(block, index) == result
+
+  at = block.first_detail + block.boundary_size + 2 * index
+  Piece { start: @details[at], mask: @details[at + 1] }
+}
+
 // Visits each piece of a block's boundary, with how many of its nodes come before that piece.
 pub inline fn Tree.each_piece(self, block: Block, visit: fn(Int, Piece)) {
-  var at = block.first_detail + block.boundary_size, skipped = 0
+  var index = 0, skipped = 0
   while skipped < block.boundary_size {
-    piece = Piece { start: @details[at], mask: @details[at + 1] }
+    piece = @piece(block, index)
     visit(skipped, piece)
     skipped += piece.mask.count_ones()
-    at += 2
+    index += 1
   }
+}
+
+// The pieces that `each_piece` visits.
+pub spec fn Tree.pieces(self, block: Block) -> [Piece] { @pieces_from(block, 0, 0) }
+
+pub spec fn Tree.pieces_from(self, block: Block, index: Int, skipped: Int) -> [Piece] {
+  require index >= 0
+  decreases max(@details.size - index, 0)
+
+  if skipped >= block.boundary_size { return [] }
+  piece = @stored_piece(block, index) else return []
+  [piece] + @pieces_from(block, index + 1, skipped + piece.mask.count_ones())
+}
+
+pub spec fn Tree.stored_piece(self, block: Block, index: Int) -> Piece? {
+  at = block.first_detail + block.boundary_size + 2 * index
+  Piece { start: try @details.get(at), mask: try @details.get(at + 1) }
 }
 
 // Visits each node of a block's boundary, with its position there and in the parent's front.

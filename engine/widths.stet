@@ -1,6 +1,6 @@
 // Keeps a metric in narrow costs for as long as they're exact, and in wide ones after that.
 
-import ./costs { Narrow, Overflow, Wide, are_safe, narrowed }
+import ./costs { Narrow, Overflow, Wide, are_safe, impassable, narrowed }
 import ./fit { Metric, wide_costs }
 import ./paths { Path, costs_just, shortest_path }
 import ./places { every_place_is_taken }
@@ -8,6 +8,7 @@ import ./repair { repair, usual_budget }
 import ./search { meet }
 import ./shape { Shape, Spot, places_in }
 import ./table { distance_table }
+import ./ways { cheapest_way }
 
 pub type AnyMetric = narrow(Metric<Narrow>) | wide(Metric<Wide>)
 
@@ -170,7 +171,19 @@ pub spec fn is_applied(changes: [Change], before: AnyMetric, after: AnyMetric) -
     }
 }
 
+pub spec fn AnyMetric.cheapest_way(self, shape: Shape, from: Spot, to: Spot) -> Int? {
+  cost = match self {
+    :narrow(metric) => cheapest_way(shape, metric, from, to)
+    :wide(metric) => cheapest_way(shape, metric, from, to)
+  }
+
+  if cost == impassable { none } else { cost }
+}
+
 pub fn AnyMetric.distance(self, shape: Shape, from: Spot, to: Spot) -> Int? {
+  proved require @is_safe()
+  claim result == @cheapest_way(shape, from, to)
+
   match self {
     :narrow(metric) => (meet<Narrow, Narrow>(shape, metric, from, to)?.distance) catch _ {
       surely(() => meet<Wide, Narrow>(shape, metric, from, to))?.distance
@@ -180,6 +193,8 @@ pub fn AnyMetric.distance(self, shape: Shape, from: Spot, to: Spot) -> Int? {
 }
 
 pub fn AnyMetric.path(self, shape: Shape, from: Spot, to: Spot) -> Path? {
+  proved require @is_safe()
+  claim result?.distance == @cheapest_way(shape, from, to)
   claim if result is some(path) {
     costs_just(places_in(path.spans), @edge_costs(), path.distance)
   }
