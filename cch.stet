@@ -150,8 +150,6 @@ proof fn walks_in_places<Node: Key + Copy + Owned, Id: Key + Copy + Owned>(
   if places.size > 0 {
     last = places.size - 1
     cost = weighting.metric.edge_costs()[places[last]]
-    every_place_is_taken(weighting.hierarchy.graph.shape.places)
-    prove weighting.weight(edges[last].id) == weight_of(cost)
     walks_in_places(weighting, places[..last], edges[..last], distance - cost)
   }
 }
@@ -194,11 +192,7 @@ pub fn Hierarchy.new(nodes: [Node], take edges: List<Edge<Node, Id>>) -> Hierarc
   var spots = take found.0
   layout = lay_out(take found.1, spots.size)
   if layout.edges.size != edges.size { panic("there's a place for each edge") }
-  for index, spot in layout.spots {
-    invariant every node: Node { spots.has(node) == nodes.has(node) }
-
-    spots.value_at(index) = spot
-  }
+  for index, spot in layout.spots { spots.value_at(index) = spot }
 
   placed_edges = parallel.filled_by(edges.size, place => {
     if layout.edges.get(place + 16) is some(later) { edges.prefetch(later) }

@@ -111,11 +111,7 @@ pub inline fn has_risky<C: Cost>(costs: [C]) -> Bool {
   claim result == not are_safe(costs)
 
   var found: u32 = 0
-  for done, cost in costs {
-    invariant found <= 1 and (found == 0) == are_safe(costs[..done])
-
-    found |= u32(cost.is_risky())
-  }
+  for cost in costs { found |= u32(cost.is_risky()) }
 
   found != 0
 }

@@ -114,9 +114,7 @@ pub inline fn Metric.run_cost(self, shape: Shape, run: Int) -> C {
 
   span = shape.span(run)
   var total = C.zero
-  for done, cost in @edge_costs[span.start..span.end] {
-    invariant if are_safe(@edge_costs) { is_sum(total, @edge_costs, span.start, span.start + done) }
-
+  for cost in @edge_costs[span.start..span.end] {
     if total.is_risky() { break }
     total = C.closed.relaxed(total, cost)
   }

@@ -13,11 +13,6 @@ pub inline fn padded(count: Size) -> Int {
   (count + lane_count - 1) & ~(lane_count - 1)
 }
 
-pub proof fn is_a_vector_apart(low: Int, high: Int) {
-  require low % lane_count == 0 and high % lane_count == 0 and 0 <= low < high
-  claim low + lane_count <= high
-}
-
 // A list that's read this way has `lane_count` spare items at its end.
 pub inline fn load<T: Plain>(items: [T], at: Int) -> Lanes<T> {
   require 0 <= at <= items.size - lane_count

@@ -74,12 +74,6 @@ pub fn Places.new(edges: [u32]) -> Places {
 
   // Nothing proves that the streets have each edge once, so every claim on places rests on this.
   for edge, at in staged_at {
-    invariant every done in 0..edge {
-      staged_at[done] < edges.size
-        and destination(offsets, staged_at[done]) < edges.size
-        and edges[destination(offsets, staged_at[done])] == done
-    }
-
     if edges[place_from(offsets, at)] != edge { panic("each edge has a place of its own") }
   }
 
@@ -149,12 +143,6 @@ pub fn Places.settle<T: Plain>(self, edit values: [T]) {
     }
 
     staged = bucket.list()
-    for i, offset in @offsets[start..][..staged.size] {
-      invariant every j in 0..i {
-        @offsets[start + j] < bucket.size and identical(bucket[@offsets[start + j]], staged[j])
-      }
-
-      bucket[offset] = staged[i]
-    }
+    for i, offset in @offsets[start..][..staged.size] { bucket[offset] = staged[i] }
   })
 }

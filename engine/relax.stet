@@ -2,10 +2,8 @@
 
 import ./costs { Cost, Holds, Wide, impassable }
 import ./fit { wide_costs }
-import ./lanes {
-  Lanes, broadcast, first_lanes, is_a_vector_apart, lane_count, last_lanes, load, spread, store,
-}
-import ./tree { Block, Direction, Tree, rows_are_adjacent }
+import ./lanes { Lanes, broadcast, first_lanes, lane_count, last_lanes, load, spread, store }
+import ./tree { Block, Direction, Tree }
 import ./ways { Level, carried, is_offered, node_count }
 
 // Follows the arcs of a block's members, and may leave out those whose labels are over `limit`. It
@@ -87,7 +85,6 @@ inline fn relax_own<L: Holds<C>, C: Cost>(
       }
     }
 
-    proof rows_are_adjacent(level.block, start + lane, level.direction)
     row -= start + lane
     costs.prefetch(row + start - ahead)
     arcs = first_lanes(load(costs, row + start), lane, C.closed)
@@ -139,7 +136,6 @@ inline fn relax_earlier<L: Holds<C>, C: Cost>(
     (rows[count], labels[count]) = (row, front[member])
     count += Int(front[member].widened() <= limit)
     spec picked = if front[member].widened() <= limit { picked + [member] } else { picked }
-    proof rows_are_adjacent(level.block, member, level.direction)
     row += member
   }
 
@@ -151,7 +147,7 @@ inline fn relax_earlier<L: Holds<C>, C: Cost>(
       every at in 0..min(column, start) { has_followed(level, picked[i], at, labels[i], front[at]) }
     }
 
-    prove column + lane_count <= start by { is_a_vector_apart(column, start) }
+    prove column + lane_count <= start
     var best = load(front, column)
     for i in 0..count {
       invariant every k in 0..lane_count {
@@ -170,7 +166,6 @@ inline fn relax_earlier<L: Holds<C>, C: Cost>(
         arcs[at - column].widened() == level.arc(picked[i], at)
       }
 
-      prove first <= picked[i] < end and floor[picked[i]] <= labels[i].widened()
       prove every at in column..column + lane_count {
         floor[at] <= floor[picked[i]] + level.arc(picked[i], at)
       }

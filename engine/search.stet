@@ -9,12 +9,12 @@ import cpu/simd512
 import ./costs { Cost, Holds, Overflow, Wide, are_safe, has_risky, impassable }
 import ./fit { Metric, wide_costs }
 import ./lanes { lane_count, load, padded }
-import ./relax { carry_up, is_done, least_lane, relax_front }
+import ./relax { carry_up, least_lane, relax_front }
 import ./shape { Shape, Span, Spot, Stub }
 import ./tree { Block, Direction, Tree, pair_count }
 import ./ways {
-  Ascent, Level, Summit, best_summit, carried, carries_alike, is_carried_alike, cheapest_way,
-  direct_way, finds_settled, has_found, is_at_most, is_offered, joined, labels_grow, least_of,
+  Ascent, Level, Summit, best_summit, carried, carries_alike, cheapest_way, direct_way,
+  finds_settled, has_found, is_at_most, is_carried_alike, is_offered, joined, labels_grow, least_of,
   shared_count, stub_cost, turns,
 }
 
@@ -79,6 +79,7 @@ pub simd fn meet<L: Holds<C>, C: Cost>(
     backward.climb_to(common - 1, tree, metric)
   }
 
+  // The proof follows the cheapest way, which costs `best` and turns at `summit`.
   spec (plain_ups, plain_downs) = (forward.plain, backward.plain)
   spec direct = direct_way(shape, metric, from, to)
   spec best = least_of(turns(plain_ups, plain_downs, common))
@@ -219,7 +220,6 @@ inline fn visits_above(tree: Tree, first: u32, second: u32) -> (List<Visit>, Lis
   while common < min(ups.size, downs.size)
       and ups[ups.size - 1 - common].block.first_member
         == downs[downs.size - 1 - common].block.first_member {
-    invariant 0 <= common <= min(ups.size, downs.size)
     invariant shared_count(tree.lineage(first), tree.lineage(second), common)
       == shared_count(tree.lineage(first), tree.lineage(second), 0)
 
@@ -283,7 +283,6 @@ inline fn Search.new<L: Cost, C: Cost>(
     labels[stub.position] = min(labels[stub.position], stub_costs[i])
   }
 
-  proof unfold plain.entering(visits.size - 1)
   Search { direction, stubs, stub_costs, visits, labels, plain: proof_only(plain) }
 }
 
@@ -326,20 +325,12 @@ inline fn Search.hand_up(edit self, depth: Int, tree: Tree) {
 
   spec (own, plain, pieces) =
     (wide_costs(@front(depth)), @plain.leaving(depth), @plain.pieces[depth])
-  spec before = @labels
   (from, to) = (@visit(depth).first_label, @visit(depth - 1).first_label)
   end = to + padded(@visit(depth - 1).block.front_size)
   prove to == @end(depth) and own == wide_costs(@labels[from..end][..to - from])
   carry_up(edit @labels[from..end], to - from, tree, copy @visit(depth).block)
 
-  prove @labels[..to] == before[..to]
-  prove every at in 0..end - to { @front(depth - 1)[at].widened() == carried(own, pieces, at) }
-  prove every at in 0..end - to {
-    @plain.entering(depth - 1)[at] == carried(plain, pieces, at)
-  } by {
-    unfold @plain.entering(depth - 1)
-  }
-
+  prove every at in 0..end - to { @plain.entering(depth - 1)[at] == carried(plain, pieces, at) }
   prove every at in 0..end - to { is_carried_alike(own, plain, pieces, at) } by {
     carries_alike(own, plain, pieces, at)
   }
@@ -360,10 +351,9 @@ inline fn Search.relax<L: Holds<C>, C: Cost>(edit self, depth: Int, metric: Metr
   }
 
   spec (level, given, plain) = (@plain.levels[depth], @plain.entering(depth), @plain.leaving(depth))
-  spec (before, earlier) = (wide_costs(@front(depth)), @labels)
+  spec before = wide_costs(@front(depth))
   Visit { block, first_label } = copy @visit(depth)
   costs = metric.costs(block)
-  prove level == Level { block, direction: @direction, costs: wide_costs(costs) }
   relax_front(
     edit @labels[first_label..][..padded(block.front_size)],
     block,
@@ -374,8 +364,6 @@ inline fn Search.relax<L: Holds<C>, C: Cost>(edit self, depth: Int, metric: Metr
   )
 
   spec after = wide_costs(@front(depth))
-  prove @labels[..first_label] == earlier[..first_label]
-  prove is_at_most(plain, after) and is_at_most(after, before)
   prove every goal: Wide {
     if goal <= limit
         and has_found(before, given, goal)
@@ -383,12 +371,7 @@ inline fn Search.relax<L: Holds<C>, C: Cost>(edit self, depth: Int, metric: Metr
       has_found(after, plain, goal)
     }
   } by {
-    if goal <= limit
-        and has_found(before, given, goal)
-        and (goal < L.ceiling or are_safe(@front(depth))) {
-      is_relaxed_up_to(level, @front(depth), costs, limit, goal)
-      finds_settled(level, given, after, goal, 0)
-    }
+    finds_settled(level, given, after, goal, 0)
   }
 }
 

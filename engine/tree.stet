@@ -332,10 +332,6 @@ pub spec fn Block.row(self, position: Int, direction: Direction) -> Int {
 
 spec fn pairs(count: Int) -> Int { count * (count - 1) / 2 }
 
-pub proof fn rows_are_adjacent(block: Block, position: Int, direction: Direction) {
-  claim block.row(position + 1, direction) == block.row(position, direction) + position
-}
-
 pub fn Block.arc_count(self) -> Int { pair_count(@front_size) - pair_count(@boundary_size) }
 
 // A block whose boundary is one node has nothing to tell its parent.

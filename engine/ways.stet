@@ -232,13 +232,7 @@ pub proof fn labels_grow(ascent: Ascent, depth: Int, top: Int) {
     level.block.boundary_size,
     least_of(ascent.entering(depth)),
   )
-  if top < depth {
-    prove least_of(ascent.leaving(depth)) <= least_of(ascent.entering(depth - 1)) by {
-      unfold ascent.entering(depth - 1)
-    }
-
-    labels_grow(ascent, depth - 1, top)
-  }
+  if top < depth { labels_grow(ascent, depth - 1, top) }
 }
 
 proof fn stays_above(level: Level, labels: [Wide], member: Int, low: Int) {
@@ -248,7 +242,6 @@ proof fn stays_above(level: Level, labels: [Wide], member: Int, low: Int) {
   decreases max(level.block.front_size - member, 0)
   claim every label in level.followed(labels, member) { low <= label }
 
-  unfold level.followed(labels, member)
   if member < level.block.front_size { stays_above(level, labels, member + 1, low) }
 }
 

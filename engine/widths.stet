@@ -76,7 +76,6 @@ pub fn Draft.fitted(take self) -> AnyMetric {
   Draft { shape, staged, heavy, .. } = take self
   var costs = staged
   shape.places.settle(edit costs)
-  proof every_place_is_taken(shape.places)
   var metric: AnyMetric = :narrow(Metric.unfitted(costs))
   metric.change(shape, heavy)
   metric

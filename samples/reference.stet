@@ -48,8 +48,6 @@ pub fn distances_from(source: u32, node_count: Size, roads: [Road]) -> List<Int?
 
     if distances[node] != distance { continue }
     for index in exits[node] {
-      invariant distances.size == node_count and are_walked(roads, source, distances, walks)
-
       road = roads[index]
       offered = (distances[road.from] else continue) + (road.weight else continue)
       if distances[road.to] is some(known) and known <= offered { continue }
@@ -79,9 +77,7 @@ fn is_nearer(a: (Int, u32), b: (Int, u32)) -> Bool { a.0 < b.0 }
 fn is_settled(roads: [Road], distances: [Int?]) -> Bool {
   claim if result { has_no_shortcut(roads, distances) }
 
-  for done, road in roads {
-    invariant has_no_shortcut(roads[..done], distances)
-
+  for road in roads {
     offered = (distances[road.from] else continue) + (road.weight else continue)
     if not (distances[road.to] is some(known) and known <= offered) { return false }
   }

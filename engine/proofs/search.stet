@@ -149,25 +149,4 @@ proof fn no_sum_is_less<L: Cost>(forward: Search<L>, backward: Search<L>, depth:
   require is_a_sum(total, forward.front(depth), backward.front(depth))
 
   claim least_of(joined(ups, downs)) <= total
-
-  prove every at in 0..min(ups.size, downs.size) {
-    joined(ups, downs)[at]
-      <= forward.front(depth)[at].widened() + backward.front(depth)[at].widened()
-  }
-}
-
-// A sum of two costs that aren't risky is below the ceiling, unless one of them is closed.
-proof fn is_relaxed_up_to<L: Holds<C>, C: Cost>(
-  level: Level,
-  front: [L],
-  costs: [C],
-  limit: Int,
-  goal: Wide,
-) {
-  require level.block.front_size <= front.size
-    and level.costs == wide_costs(costs)
-    and are_safe(costs)
-  require is_done(level, front, level.block.boundary_size, limit)
-  require goal <= limit < impassable and (goal < L.ceiling or are_safe(front))
-  claim level.is_relaxed(wide_costs(front), level.block.boundary_size, goal, goal + 1)
 }
