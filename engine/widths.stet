@@ -3,7 +3,6 @@
 import ./costs { Narrow, Overflow, Wide, are_safe, impassable, narrowed }
 import ./fit { Metric, wide_costs }
 import ./paths { Path, costs_just, shortest_path }
-import ./places { every_place_is_taken }
 import ./repair { repair, usual_budget }
 import ./search { meet }
 import ./shape { Shape, Spot, places_in }
