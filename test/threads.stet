@@ -27,7 +27,14 @@ fn answers(caller: Int, common: Weighting<Int, Int>) -> List<Int?> {
   closures = List.filled_by(20, i => (i * 1000 + caller, Weight.closed))
   own.update(closures)
   copied.update(closures)
-  List.filled_by(100, i => i * 100 + caller).flat_map(target => {
-    [own.distance(caller, target), copied.distance(caller, target), common.distance(caller, target)]
-  })
+  targets = List.filled_by(100, i => i * 100 + caller)
+  answers_from(own, caller, targets)
+    + answers_from(copied, caller, targets)
+    + answers_from(common, caller, targets)
+}
+
+fn answers_from(weighting: Weighting<Int, Int>, source: Int, targets: [Int]) -> List<Int?> {
+  targets.map(target => weighting.distance(source, target))
+    + targets.map(target => weighting.route(source, target)?.edges.size)
+    + weighting.table([source], targets)[0]
 }
