@@ -91,21 +91,30 @@ Answers are exact on any graph, but speed and memory depend on small separators.
 A weighting takes up to 16 bytes for each arc and 4 for each edge, and more while it's being fitted. That's while its weights and shortcuts are below about 2^30, which is 12 days in milliseconds. Past that it changes by itself to 24 and 8 bytes, and is slower. A hierarchy holds your edges twice, so small ids for nodes and edges save memory.
 
 ## How it works
-engine/ first finds the chains of nodes between junctions, and leaves them out of the hierarchy. order/ chooses the order in which to contract the junctions. It peels off nodes of low degree, and dissects the rest by multilevel vertex separators, which need no coordinates, and which maximum flows then shrink. engine/ groups the contracted nodes into a tree of dense blocks, so that fitting and searching are vector loops. Start with engine/tree.stet, and then engine/widths.stet, which leads to each kind of call.
+engine/ first finds the chains of nodes between junctions, and leaves them out of the hierarchy. order/ chooses the order in which to contract the junctions. It peels off nodes of low degree, and dissects the rest by multilevel vertex separators, which need no coordinates, and which maximum flows then shrink. engine/ groups the contracted nodes into a tree of dense blocks, so that fitting and searching are vector loops. Start with engine/tree.stet, and then engine/widths.stet, which leads to each kind of call. engine/ways.stet is the plain version that the search is proved against.
 
 ## What's proved, and what's tested
-Proved, for calls that return, and for the types of id and the weight functions that this project uses:
-- `max_weight()` for every node adds up to less than 2^62.
-- `update` succeeds exactly when all its edges are known and all its weights are in range. If it's refused, it changes nothing.
-- After an `update`, each listed edge's place holds its last listed weight, and the other places keep theirs. That each edge has a place of its own, and that the shortcuts then follow those weights, is only tested.
-- Two 32-bit costs that are closed, or below about 2^30, add up to what they would in 64 bits. That the engine changes to 64 bits wherever a cost is larger is only tested.
+The claims are in cch.stet and proved.stet, and terms.stet defines their words. They're about calls that return, so they don't rule out a panic. They're proved for the types of node and id and the weight functions that this project uses. To rely on one for your own, claim it on your function that makes the call. In a program that imports the package, the first `stet prove` takes about half a minute.
 
-Checked on every call: a route's edges lead from the source to the target, and the weights in their places are open and add up to its distance. That those weights are your edges' is only tested.
+**Proved:**
+- `Hierarchy.new` succeeds exactly when the graph isn't too large, no edge id is repeated and every edge's ends are listed. A refusal names a real fault, and a hierarchy has just your nodes and edges.
+- `customize` succeeds exactly when your function gives every edge a weight that's closed or in range, and each edge then has that weight. That's for a function with no side effects. For one that keeps a list of its calls, it's proved to be called once for each edge, in order.
+- `update` succeeds exactly when all its edges are known and all its weights are in range. Each listed edge then has its last listed weight, and your other edges keep theirs. If it's refused, it changes nothing.
+- No weighting holds an open weight that's negative or above `max_weight()`, even if the weight function has side effects. So no path with up to an edge for each node reaches 2^62.
+- A query is refused exactly when one of its nodes is unknown. A table has a row for each source, and a cell for each target.
+- `distance` and `route` give exactly the cost of the cheapest way up the hierarchy's shortcuts and down them again, and none exactly when there's no such way. Neither stopping early nor working in 32 bits ever changes that answer, and the two calls always agree. **That this way is a shortest path in your graph is only tested.**
+- A weighting only stays in 32 bits while every edge and shortcut in it is closed or below about 2^30, after `customize` and after any update. That the shortcuts' values are right is only tested.
 
-Only tested:
-- No weighting holds an open weight above `max_weight()`.
-- Distances, routes and tables are the shortest, and unreachable targets are reported. They're compared with plain searches on small random graphs, with chains, ties, zero weights, weights near 2^30 and the largest weights, and distances are compared with Dijkstra's on graphs of up to a million nodes.
+**Checked as it runs,** with a proof that the check is enough. A failed check panics.
+- On every `route`: its edges are your own, they're open, they lead from the source to the target, and their weights add up to its distance. So where `route` returns, neither it nor `distance` gives less than the shortest distance, or reaches a target that no open edges lead to.
+- In `Hierarchy.new`: each edge has a place of its own in the engine. What's proved above about your edges' weights rests on that.
+
+**Only tested:**
+- The hierarchy is built correctly, each node is joined to it by the right edges, and `customize` and `update` give its shortcuts the right costs. So it's only tested that a distance is never too long, and that a target that's called unreachable really is.
+- A table's distances, including its change from 32 to 64 bits.
 - A route visits no node twice.
 - An update gives the same shortcuts as customizing afresh.
-- Weightings don't affect each other, even on different threads.
+- Weightings don't affect each other on different threads. On one thread, that follows from their being values.
 - Hierarchies stay small on roads, grids, trees and graphs with hubs.
+
+The tests compare distances, routes and tables with plain searches on small random graphs. Those have chains, ties, zero weights, the largest weights, and weights that are as high as 32 bits allow. test/exact.stet does the same on graphs of up to a million nodes, with closed, one-way, zero and the largest weights, before and after updates. The search that it compares them with, in samples/reference.stet, checks its own answer, and that answer is proved to be the shortest.
