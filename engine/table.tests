@@ -1,6 +1,7 @@
 import random
 import ./costs { Wide }
-import ./cases { any_costs, any_graph, fit, plain_costs }
+import ../samples/graphs
+import ./cases { any_costs, any_graph, fit, graph_in_order, plain_costs }
 
 test "a table of any proportions has the plain distances, whatever the order" (seed: u32) {
   var rng = random.new(seed)
@@ -18,4 +19,14 @@ test "a table of any proportions has the plain distances, whatever the order" (s
   for method in Method.all {
     expect distance_table<Wide, Wide>(shape, metric, froms, tos, method) == expected
   }
+}
+
+test "a table from an island to every node is swept" {
+  grid = graphs.grid(20, 20)
+  graph = graph_in_order(grid.node_count + 1, grid.links, 1)
+  (shape, spots) = (graph.shape, graph.spots)
+  metric = fit(shape, List<Wide>.filled(grid.links.size, 1))
+  island = sorted_ends<Wide, Wide>(shape, metric, spots.last_items(1), :up)
+  ends = sorted_ends<Wide, Wide>(shape, metric, spots, :down)
+  expect is_sweep_cheaper(shape.tree, island.chunks(lane_count).list(), ends)
 }
