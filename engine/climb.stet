@@ -42,6 +42,9 @@ pub data Plan {
   stack_size: Size = 0,
   member_count: Size = 0,
   arc_count: Int = 0,
+  // The same two counts, with each block counted once for every batch of the ends that's below it.
+  climbed_members: Int = 0,
+  climbed_arcs: Int = 0,
 }
 
 // The block's front goes at `base` in the stack. `first_member` counts the members of earlier
@@ -57,7 +60,7 @@ pub data Step {
 
 pub fn Plan.new<L: Cost>(tree: Tree, ends: [End<L>]) -> Plan {
   var plan = Plan {}, missing = List<u32>(), path = List<Int>()
-  for end in ends {
+  for i, end in ends {
     // The ends are in depth-first order, so a block that's numbered after the last step is new.
     var next: u32? = end.spot.block
     while next is some(index) and not (plan.steps.last() is some(last) and index <= last.index) {
@@ -68,6 +71,10 @@ pub fn Plan.new<L: Cost>(tree: Tree, ends: [End<L>]) -> Plan {
     while path.last() is some(step) and plan.steps[step].index != next {
       plan.steps[step].subtree_end = plan.steps.size
       path.pop()
+    }
+
+    if i % lane_count == 0 {
+      for step in path { plan.count_climb(copy plan.steps[step].block) }
     }
 
     while missing.pop() is some(index) {
@@ -93,11 +100,17 @@ pub fn Plan.new<L: Cost>(tree: Tree, ends: [End<L>]) -> Plan {
       plan.stack_size = max(plan.stack_size, base + block.front_size)
       plan.member_count += block.member_count()
       plan.arc_count += block.arc_count()
+      plan.count_climb(block)
     }
   }
 
   for step in path { plan.steps[step].subtree_end = plan.steps.size }
   plan
+}
+
+inline fn Plan.count_climb(edit self, block: Block) {
+  @climbed_members += block.member_count()
+  @climbed_arcs += block.arc_count()
 }
 
 // `labels` has those of each step's members.

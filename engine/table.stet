@@ -96,8 +96,8 @@ fn labels_at<L: Holds<C>, C: Cost>(
   }
 
   batches = starts.chunks(lane_count).list()
-  if method is :sweep or (method is :cheaper and is_sweep_cheaper(tree, batches, ends)) {
-    plan = Plan(tree, ends)
+  plan = Plan(tree, ends)
+  if method is :sweep or (method is :cheaper and is_sweep_cheaper(plan, batches.size)) {
     return parallel.filled_by(batches.size, i => {
       own = climb(tree, metric, batches[i], direction)
       sweep(own, plan, ends, tree, metric, direction.opposite())
@@ -116,13 +116,11 @@ fn labels_at<L: Holds<C>, C: Cost>(
   parallel.filled_by(batches.size, i => join(climbs[i], climbs[batches.size..], ends))
 }
 
-// Compares rough counts of vector operations, taking the middle batch as typical.
-fn is_sweep_cheaper<L: Cost>(tree: Tree, batches: [[End<L>]], ends: [End<L>]) -> Bool {
-  typical = Plan(tree, batches[batches.size / 2])
-  block_range = ends[ends.size - 1].spot.block - ends[0].spot.block
-  sweep_work = F64(tree.arc_count()) * F64(block_range) / F64(tree.blocks.size)
-  join_work = F64(typical.arc_count) / F64(batches.size) + F64(typical.member_count) * 2.0
-  sweep_work <= join_work * F64(ends.size.ceil_div(lane_count))
+// Compares rough counts of vector operations. `plan` is for all the ends.
+fn is_sweep_cheaper(plan: Plan, batch_count: Size) -> Bool {
+  // A sweep has one thread, so a few of them take no longer than one.
+  sweep_work = F64(plan.arc_count) * F64(max(batch_count, 3))
+  sweep_work <= F64(plan.climbed_arcs) + F64(plan.climbed_members) * F64(batch_count)
 }
 
 // `others` has a climb for each batch of `ends`.

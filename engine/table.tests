@@ -29,7 +29,7 @@ test "a table from an island to every node is swept" {
   metric = fit(shape, List<Wide>.filled(grid.links.size, 1))
   island = sorted_ends<Wide, Wide>(shape, metric, spots.last_items(1), :up)
   ends = sorted_ends<Wide, Wide>(shape, metric, spots, :down)
-  expect is_sweep_cheaper(shape.tree, island.chunks(lane_count).list(), ends)
+  expect is_sweep_cheaper(Plan(shape.tree, ends), island.chunks(lane_count).count())
 }
 
 // The blocks that a search from these ends passes, found one parent at a time.
@@ -68,7 +68,7 @@ test "a table never takes the method that's far more work, wherever its nodes ar
   most_joined = batches.size * lane_count * passed.sum(block => Int(block.member_count()))
 
   // A join may follow more arcs than a sweep, since it shares them among more threads.
-  if is_sweep_cheaper(tree, batches, ends) {
+  if is_sweep_cheaper(Plan(tree, ends), batches.size) {
     expect swept <= climbed + most_joined
   } else {
     expect climbed <= 3 * swept
