@@ -20,3 +20,22 @@ test "the leaves of a hub, and nodes with no edges, are shared out among parts o
   tree = Tree(neighbor_rows(count, links), List.filled_by(count, i => u32(i)), part_work: 10_000)
   expect 40 < tree.parts.list.size < 80
 }
+
+// Contracts the customers, which each have links to `width` depots in a row, and then the depots.
+fn depot_tree(depots: Size, customers: Size, width: Size) -> Tree {
+  links = List.filled_by(customers * width, i => (u32(i / width), u32(customers + i % depots)))
+  count = customers + depots
+  Tree(neighbor_rows(count, links), List.filled_by(count, i => u32(i)), part_work: 10_000)
+}
+
+// How many costs a fit keeps until it ends, for its parts to hand to each other.
+fn summary_total(tree: Tree) -> Int {
+  tree.blocks.sum(block => {
+    is_top = block.parent() is some(above) and tree.blocks[above].part != block.part
+    if is_top and block.has_summary() { block.summary_size() } else { 0 }
+  })
+}
+
+test "customers that share many depots don't each keep a square of them" {
+  expect summary_total(depot_tree(depots: 50, customers: 400, width: 50)) < 10 * 50 * 50
+}
