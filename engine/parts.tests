@@ -39,3 +39,14 @@ fn summary_total(tree: Tree) -> Int {
 test "customers that share many depots don't each keep a square of them" {
   expect summary_total(depot_tree(depots: 50, customers: 400, width: 50)) < 10 * 50 * 50
 }
+
+test "a fit's summaries are in proportion to the arcs, on any graph" (seed: u32) {
+  var rng = random.new(seed)
+  depots = 1 + rng.below(40)
+  for tree in [
+    any_graph(edit rng).shape.tree,
+    depot_tree(depots, rng.below(300), 1 + rng.below(depots)),
+  ] {
+    expect summary_total(tree) <= 8 * tree.arc_count()
+  }
+}
