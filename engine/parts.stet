@@ -78,18 +78,30 @@ pub fn divide(edit blocks: [Block], part_work: Int) -> Parts {
   Parts { steps: Rows<Step>.grouped(list.size, steps), list }
 }
 
+// Summaries are kept until a fit ends, so one may only have this many costs for each arc below it
+// in its part.
+const max_summary_per_arc = 8
+
+// The slots before a top block's own have to be few enough to be counted in 32 bits.
+const max_arcs_below_top = 1 << 30
+
 // Returns, for each block that's to be at the top of a part, the work of fitting it and what hangs
 // from it there. It's 0 for the other blocks.
 fn choose_tops(blocks: [Block], part_work: Int) -> List<Int> {
-  var work = List.filled(blocks.size, 0)
+  var work = List.filled(blocks.size, 0), arcs = List.filled(blocks.size, 0)
   for index, block in reverse blocks {
     work[index] += work_of(block)
+    arcs[index] += block.arc_count()
     parent = block.parent() else continue
 
-    // A hub may have very many small children, which mustn't all stay with it. That also keeps
-    // the slots before a top block's own few enough to be counted in 32 bits.
+    // A hub may have very many small children, which mustn't all stay with it.
     is_crowded = work[parent] / 4 > part_work
-    if work[index] < part_work and not is_crowded { work[parent] += replace(edit work[index], 0) }
+    is_worth_a_part = (work[index] >= part_work or is_crowded)
+      and block.summary_size().ceil_div(max_summary_per_arc) <= arcs[index]
+    if is_worth_a_part or arcs[parent] + arcs[index] > max_arcs_below_top { continue }
+
+    work[parent] += replace(edit work[index], 0)
+    arcs[parent] += arcs[index]
   }
 
   work

@@ -50,3 +50,17 @@ test "a fit's summaries are in proportion to the arcs, on any graph" (seed: u32)
     expect summary_total(tree) <= 8 * tree.arc_count()
   }
 }
+
+test "blocks with more slots than 32 bits can count don't all stay with their parent" {
+  // Contracting a hub first joins its own nodes to each other, and to all the common ones.
+  (hubs, own, common) = (8, 6000, 60_000)
+  count = hubs + hubs * own + common
+  var links = List<(u32, u32)>()
+  for hub in 0..hubs {
+    for i in 0..own { links.push((u32(hub), u32(hubs + hub * own + i))) }
+    for node in count - common..count { links.push((u32(hub), u32(node))) }
+  }
+
+  tree = Tree(neighbor_rows(count, links), List.filled_by(count, i => u32(i)))
+  expect tree.blocks[1..].sum(block => block.arc_count()) > 1 << 31 and tree.parts.list.size > 1
+}
