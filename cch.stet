@@ -259,9 +259,14 @@ pub fn Weighting.update(edit self, weights: [(Id, Weight)]) fails UnknownEdge<Id
     @hierarchy.has_edge(weights[i].0) and @hierarchy.allows(weights[i].1)
   }
 
-  claim if fails UnknownEdge { edge: id } { not @hierarchy.has_edge(id) }
-  claim if fails BadWeight { edge: id, weight: amount, .. } {
-    weights.has((id, :open(amount))) and not @hierarchy.allows(:open(amount))
+  claim if fails UnknownEdge { edge: id } {
+    not @hierarchy.has_edge(id) and any i in 0..weights.size { weights[i].0 == id }
+  }
+
+  claim if fails BadWeight { edge: id, weight: amount, max_weight: most } {
+    weights.has((id, :open(amount)))
+      and not @hierarchy.allows(:open(amount))
+      and most == @hierarchy.max_weight()
   }
 
   claim if fails { identical(self, old self) }
@@ -293,6 +298,7 @@ pub fn Weighting.update(edit self, weights: [(Id, Weight)]) fails UnknownEdge<Id
 // Returns the length of a shortest path, or none if `to` can't be reached from `from`.
 pub fn Weighting.distance(self, from: Node, to: Node) -> Int? fails UnknownNode<Node> {
   claim succeeds == (@hierarchy.has_node(from) and @hierarchy.has_node(to))
+  claim if fails UnknownNode { node } { @hierarchy.is_unknown(node, [from, to]) }
   claim if succeeds { result == @cheapest_way(from, to) }
 
   graph = @hierarchy.graph
@@ -302,6 +308,7 @@ pub fn Weighting.distance(self, from: Node, to: Node) -> Int? fails UnknownNode<
 // Returns a shortest path, or none if `to` can't be reached from `from`.
 pub fn Weighting.route(self, from: Node, to: Node) -> Route<Node, Id>? fails UnknownNode<Node> {
   claim succeeds == (@hierarchy.has_node(from) and @hierarchy.has_node(to))
+  claim if fails UnknownNode { node } { @hierarchy.is_unknown(node, [from, to]) }
   claim if succeeds { result?.distance == @cheapest_way(from, to) }
   claim if succeeds and result is some(route) {
     @is_walk(route.edges, from, to) and @length(route.edges) == route.distance
@@ -320,6 +327,7 @@ pub fn Weighting.route(self, from: Node, to: Node) -> Route<Node, Id>? fails Unk
 pub fn Weighting.table(self, sources: [Node], targets: [Node]) -> List<List<Int?>>
     fails UnknownNode<Node> {
   claim succeeds == (@hierarchy.has_nodes(sources) and @hierarchy.has_nodes(targets))
+  claim if fails UnknownNode { node } { @hierarchy.is_unknown(node, sources + targets) }
   claim if succeeds {
     result.size == sources.size and every row in result { row.size == targets.size }
   }

@@ -28,6 +28,11 @@ pub spec fn Hierarchy.has_nodes(self, nodes: [Node]) -> Bool {
   every node in nodes { @has_node(node) }
 }
 
+// The node is one of those that were asked about, and the graph doesn't have it.
+pub spec fn Hierarchy.is_unknown(self, node: Node, asked: [Node]) -> Bool {
+  asked.has(node) and not @has_node(node)
+}
+
 pub spec fn Hierarchy.has_edge(self, id: Id) -> Bool {
   any edge in @edges() { edge.id == id }
 }
