@@ -31,8 +31,9 @@ test "each arc costs as much as the cheapest path below its ends" (seed: u32) {
 }
 
 test "a tall tree is fitted, in one part or in many" {
-  // A ring that's contracted in order is a tower of blocks.
-  count = 192
+  // A ring that's contracted in order is a tower of blocks. The larger one has more levels of parts
+  // than a fit recurses through.
+  count = each(192, 8 * max_job_depth)
   ends = List.filled_by(count, i => (u32(i), u32((i + 1) % count)))
   order = List.filled_by(count, i => u32(i))
   tree = Tree(neighbor_rows(count, ends), order, part_work: each(0, 1_000_000))

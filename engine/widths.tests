@@ -135,3 +135,14 @@ test "a way round that's too long for a label still beats a longer way along the
   expect metric.distance(graph.shape, graph.spots[1], graph.spots[5]) == 3 * heaviest_narrow
   expect_exact(graph, metric, graph.nodes())
 }
+
+test "the way to a street's end may be too long for a label, though the street is closed" {
+  // A closed first edge keeps the heavy direction narrow, whatever the others add up to.
+  graph = graph_in_order(4, [(0, 1), (1, 2), (2, 3), (3, 2), (2, 1), (1, 0)], 64)
+  heavy: List<Wide> = [impassable, heaviest_narrow, heaviest_narrow]
+  light: List<Wide> = [1, 1, 1]
+  costs = each(heavy + light, light + heavy)
+  metric = metric_of(graph.shape, edge => costs[edge])
+  expect metric is :narrow(_)
+  expect_exact(graph, metric, graph.nodes())
+}
