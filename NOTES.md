@@ -1,7 +1,7 @@
 # Notes
 
 ## Open questions
-None.
+- Should `Hierarchy.new` take a limit on arcs, and refuse a graph that passes it? The spec lets memory depend on small separators, so today it has none. A random graph of a million nodes would need some 40 GB, and so can run out of memory before `arc_count()` can be read.
 
 ## Rules that must always hold
 1. A distance, alone or in a table, is the one that a plain shortest-path search finds under the same weights, on any graph.

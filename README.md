@@ -86,9 +86,11 @@ bench/main.stet has two other graphs of a million nodes, with random weights and
 
 To measure your own machine, run `stet build bench/day.stet -o tmp/day` and then `tmp/day 20 30`. Or run `stet build bench/main.stet -o tmp/bench`, and then `tmp/bench roads 1000` or `tmp/bench grid 1000`.
 
-Answers are exact on any graph, but speed and memory depend on small separators. A random or social graph has arcs in proportion to the square of its nodes, and a plain search is faster there. Preparing such a graph is still cheap, so you can look at `arc_count()` before you customize.
+Answers are exact on any graph, but speed and memory depend on small separators. A random or social graph has arcs in proportion to the square of its nodes, and a plain search is faster there. Preparing such a graph takes far less than customizing it, so you can look at `arc_count()` first. But even the memory to prepare it grows with that square: with three random links for each node, 100,000 nodes take 0.5 GB and 400,000 take 6.5 GB.
 
-A weighting takes up to 16 bytes for each arc and 4 for each edge, and more while it's being fitted. That's while its weights and shortcuts are below about 2^30, which is 12 days in milliseconds. Past that it changes by itself to 24 and 8 bytes, and is slower. A hierarchy holds your edges twice, so small ids for nodes and edges save memory.
+An update whose effect spreads through much of the hierarchy gives up and fits everything afresh. On a full grid, even a few edges can then take five times as long as `customize`.
+
+A weighting takes up to 16 bytes for each arc and 4 for each edge, and can take several times that while it's being fitted. That's while its weights and shortcuts are below about 2^30, which is 12 days in milliseconds. Past that it changes by itself to 24 and 8 bytes, and is slower. No update changes it back, so customize afresh once the weights have fallen. A hierarchy holds your edges twice, so small ids for nodes and edges save memory.
 
 ## How it works
 engine/ first finds the chains of nodes between junctions, and leaves them out of the hierarchy. order/ chooses the order in which to contract the junctions. It peels off nodes of low degree, and dissects the rest by multilevel vertex separators, which need no coordinates, and which maximum flows then shrink. engine/ groups the contracted nodes into a tree of dense blocks, so that fitting and searching are vector loops. Start with engine/tree.stet, and then engine/widths.stet, which leads to each kind of call. engine/ways.stet is the plain version that the search is proved against.
@@ -99,9 +101,9 @@ The claims are in cch.stet and proved.stet, and terms.stet defines their words. 
 **Proved:**
 - `Hierarchy.new` succeeds exactly when the graph isn't too large, no edge id is repeated and every edge's ends are listed. A refusal names a real fault, and a hierarchy has just your nodes and edges.
 - `customize` succeeds exactly when your function gives every edge a weight that's closed or in range, and each edge then has that weight. That's for a function with no side effects. For one that keeps a list of its calls, it's proved to be called once for each edge, in order.
-- `update` succeeds exactly when all its edges are known and all its weights are in range. Each listed edge then has its last listed weight, and your other edges keep theirs. If it's refused, it changes nothing.
+- `update` succeeds exactly when all its edges are known and all its weights are in range. Each listed edge then has its last listed weight, and your other edges keep theirs. A refusal names a real fault, and changes nothing.
 - No weighting holds an open weight that's negative or above `max_weight()`, even if the weight function has side effects. So no path with up to an edge for each node reaches 2^62.
-- A query is refused exactly when one of its nodes is unknown. A table has a row for each source, and a cell for each target.
+- A query is refused exactly when one of its nodes is unknown, and the refusal names such a node. A table has a row for each source, and a cell for each target.
 - `distance` and `route` give exactly the cost of the cheapest way up the hierarchy's shortcuts and down them again, and none exactly when there's no such way. Neither stopping early nor working in 32 bits ever changes that answer, and the two calls always agree. **That this way is a shortest path in your graph is only tested.**
 - A weighting only stays in 32 bits while every edge and shortcut in it is closed or below about 2^30, after `customize` and after any update. That the shortcuts' values are right is only tested.
 
@@ -110,11 +112,12 @@ The claims are in cch.stet and proved.stet, and terms.stet defines their words. 
 - In `Hierarchy.new`: each edge has a place of its own in the engine. What's proved above about your edges' weights rests on that.
 
 **Only tested:**
-- The hierarchy is built correctly, each node is joined to it by the right edges, and `customize` and `update` give its shortcuts the right costs. So it's only tested that a distance is never too long, and that a target that's called unreachable really is.
+- The hierarchy is built correctly, each node is joined to it and to the rest of its chain by the right edges, and `customize` and `update` give its shortcuts the right costs. So it's only tested that a distance is never too long, and that a target that's called unreachable really is.
 - A table's distances, including its change from 32 to 64 bits.
 - A route visits no node twice.
 - An update gives the same shortcuts as customizing afresh.
 - Weightings don't affect each other on different threads. On one thread, that follows from their being values.
 - Hierarchies stay small on roads, grids, trees and graphs with hubs.
+- A table doesn't take the one of its two methods that's far more work, and what a fit keeps between its parts is in proportion to the arcs.
 
 The tests compare distances, routes and tables with plain searches on small random graphs. Those have chains, ties, zero weights, the largest weights, and weights that are as high as 32 bits allow. test/exact.stet does the same on graphs of up to a million nodes, with closed, one-way, zero and the largest weights, before and after updates. The search that it compares them with, in samples/reference.stet, checks its own answer, and that answer is proved to be the shortest.

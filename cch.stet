@@ -252,8 +252,9 @@ pub fn Hierarchy.customize<Node, Id, E>(
   Weighting { hierarchy: self, metric: draft.fitted() }
 }
 
-// Gives some edges new weights. For a few edges, that's much faster than `customize`, and it's
-// never much slower. If an edge is listed twice, its later weight counts.
+// Gives some edges new weights. For a few edges, that's usually much faster than `customize`, but a
+// change that spreads far can be several times slower. If an edge is listed twice, its later weight
+// counts.
 pub fn Weighting.update(edit self, weights: [(Id, Weight)]) fails UnknownEdge<Id> | BadWeight<Id> {
   claim succeeds == every i in 0..weights.size {
     @hierarchy.has_edge(weights[i].0) and @hierarchy.allows(weights[i].1)
