@@ -1,20 +1,31 @@
 # Notes
 
 ## Open questions
-- Should `Hierarchy.new` take a limit on arcs, and refuse a graph that passes it? The spec lets memory depend on small separators, so today it has none. A random graph of a million nodes would need some 40 GB, and so can run out of memory before `arc_count()` can be read.
+None.
 
 ## Rules that must always hold
-1. A distance, alone or in a table, is the one that a plain shortest-path search finds under the same weights, on any graph.
-2. I'm told that a target is unreachable exactly when no open edges lead to it.
-3. A route is a connected run of my own open edges, from my source to my target, whose weights add up to its distance.
+1. A distance, alone or in a table, is the one that a plain shortest-path search finds under the same weights and turns, on any graph.
+2. I'm told that a target is unreachable exactly when every way to it has a closed edge or a banned turn.
+3. A route is a connected run of my own open edges, from my source to my target. It makes no banned turn, and its edges' weights and its turns' costs add up to its distance.
 4. Making or changing one weighting never changes another's answers.
-5. A weight that is negative, or large enough to overflow a distance, is refused. It never gives a wrong answer, and the refusal changes nothing.
+5. A weight or a turn's cost that is negative, or large enough to overflow a distance, is refused. It never gives a wrong answer.
+6. A refused update changes neither edges nor turns.
 
 ## Other rules
 - A node that's listed twice is one node. An edge id that's used twice is refused.
 - An edge's ends have to be among the listed nodes.
+- Preparing takes no limit on arcs.
 - A node's distance to itself is 0, and that route has no edges.
 - Among routes of equal length, which one is returned isn't promised.
 - A table may list a node more than once, and either of its sides may be empty.
-- If an update lists an edge twice, the later weight counts.
+- If an update lists an edge or a turn twice, the later entry counts.
 - `customize` calls the weight function once for each edge, in the order that the edges were given.
+
+With turns:
+- A turn that's listed twice is one turn. One with an unknown edge, or whose edges don't meet, is refused by name.
+- `customize` checks the U-turn cost, then asks about the edges, and then asks once about each turn, in the order first listed. It stops at the first fault.
+- A U-turn is an edge from A to B followed by any edge from B to A, where A and B differ. A listed one has only its own cost or ban. The others share one, which only `customize` sets. Every other unlisted turn is free.
+- An update checks its edges before its turns. It refuses an unlisted turn by name, and a turn with an unknown edge counts as unlisted.
+- Weights, turn costs and the U-turn cost share one limit. It's at least 100 billion for a million nodes, 2.5 million edges and a million turns.
+- No turn is paid at the start or the end of a route.
+- A route may pass a node twice. It never uses an edge twice, returns to its source or goes on from its target.
