@@ -142,7 +142,7 @@ pub fn Hierarchy.new(nodes: [Node], take edges: List<Edge<Node, Id>>) -> Hierarc
   }
 }
 
-fn ids_of<Node, Id: Key + Copy + Owned>(edges: [Edge<Node, Id>]) -> Set<Id>
+internal fn ids_of<Node, Id: Key + Copy + Owned>(edges: [Edge<Node, Id>]) -> Set<Id>
     fails DuplicateEdge<Id> {
   claim succeeds == has_distinct_ids(edges)
   claim if fails DuplicateEdge { edge: id } { is_repeated(id, edges) }
@@ -381,7 +381,7 @@ fn is_connected<Node: Key, Id>(edges: [Edge<Node, Id>], from: Node, to: Node) ->
     and every i in 1..edges.size { edges[i - 1].to == edges[i].from }
 }
 
-fn cost_of<Id: Copy + Owned>(edge: Id, weight: Weight, max_weight: Int) -> Wide {
+internal fn cost_of<Id: Copy + Owned>(edge: Id, weight: Weight, max_weight: Int) -> Wide {
   require max_weight < impassable
 
   claim match weight {

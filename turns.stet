@@ -1,0 +1,205 @@
+// Shortest paths that obey turn bans and count turn costs. The calls are those of cch.stet.
+//
+//     hierarchy = TurnHierarchy.new(nodes, edges, [Turn { from: high_street, to: mill_lane }])
+//     weighting = hierarchy.customize(edge => :open(minutes[edge.id]), _ => :banned, :allowed(3))
+//     time = weighting.distance(depot, customer)
+
+pub module
+
+import parallel
+import ./cch {
+  BadWeight, DuplicateEdge, Edge, TooLarge, UnknownNode, Weight, cost_of, ids_of, max_count,
+}
+import ./engine/costs { Wide, impassable }
+import ./engine/expansion { Expansion }
+import ./engine/rows { neighbor_rows }
+import ./engine/shape { Layout, Shape, Spot }
+import ./engine/streets { Streets }
+import ./engine/tree { Tree }
+import ./engine/widths { AnyMetric, Draft }
+import ./order/dissection { dissection_order }
+
+// The ids of two edges, of which `to` starts at the node where `from` ends.
+pub data Turn<Id> { from: Id, to: Id }
+
+// An allowed turn's cost is from 0 to its hierarchy's `max_weight()`.
+pub type TurnCost = allowed(Int) | banned
+
+pub data UnknownTurnEdge<Id> { turn: Turn<Id>, edge: Id }
+pub data DisconnectedTurn<Id> { turn: Turn<Id> }
+pub data BadTurnCost<Id> { turn: Turn<Id>, cost: Int, max_weight: Int }
+pub data BadUTurnCost { cost: Int, max_weight: Int }
+
+pub Turn<Id: Shown> is Shown {
+  fn text(self) -> Text { "({@from}, {@to})" }
+}
+
+pub UnknownTurnEdge<Id: Shown> is Shown {
+  fn text(self) -> Text { "the graph has no edge {@edge} for the turn {@turn}" }
+}
+
+pub DisconnectedTurn<Id: Shown> is Shown {
+  fn text(self) -> Text { "the edges of the turn {@turn} don't meet" }
+}
+
+pub BadTurnCost<Id: Shown> is Shown {
+  fn text(self) -> Text {
+    "the turn {@turn} has the cost {@cost}, which isn't from 0 to {@max_weight}"
+  }
+}
+
+pub BadUTurnCost is Shown {
+  fn text(self) -> Text {
+    "U-turns have the cost {@cost}, which isn't from 0 to {@max_weight}"
+  }
+}
+
+// A graph and its listed turns, prepared for any weights and costs. It never changes, and a copy
+// shares its memory.
+pub type TurnHierarchy<Node: Key + Copy + Owned, Id: Key + Copy + Owned> {
+  graph: Frozen<Graph<Node, Id>>,
+}
+
+// The engine's nodes and edges are the points and links of an Expansion.
+type Graph<Node: Key + Copy + Owned, Id: Key + Copy + Owned> {
+  nodes: Set<Node>,
+  // The nodes' spots, in the same order.
+  stops: List<Stop>,
+  edges: List<Edge<Node, Id>>,
+  // The edges' ids, in the same order.
+  ids: Set<Id>,
+  turns: Set<Turn<Id>>,
+  point_count: Size,
+  first_free_link: Size,
+  shape: Shape,
+}
+
+data Stop { departure: Spot, arrival: Spot }
+
+// A hierarchy with one set of weights and turn costs, ready for queries.
+pub type TurnWeighting<Node: Key + Copy + Owned, Id: Key + Copy + Owned> {
+  pub readonly hierarchy: TurnHierarchy<Node, Id>,
+  metric: AnyMetric,
+}
+
+// Prepares a graph from its shape alone. `turns` are those that may need a cost or a ban of their
+// own. A node or a turn may be listed more than once.
+pub fn TurnHierarchy.new(
+  nodes: [Node],
+  take edges: List<Edge<Node, Id>>,
+  turns: [Turn<Id>],
+) -> TurnHierarchy<Node, Id>
+    fails DisconnectedTurn<Id> | DuplicateEdge<Id> | TooLarge | UnknownNode<Node> | UnknownTurnEdge<Id> {
+  if 2 * (nodes.size + edges.size) > max_count { fail TooLarge {} }
+
+  ids = ids_of(edges)
+  (known, listed) = (Set.of(nodes), Set.of(turns))
+  ends = parallel.map(edges, edge => (index_of(edge.from, known), index_of(edge.to, known)))
+  expansion = Expansion(known.size, ends, listed.map(turn => edges_of(turn, ids, ends)))
+  if expansion.point_count > max_count or expansion.links.size > max_count { fail TooLarge {} }
+
+  layout = lay_out(expansion)
+  stops = List.filled_by(known.size, node => Stop {
+    departure: layout.spots[expansion.departure(node)],
+    arrival: layout.spots[expansion.arrival(node)],
+  })
+
+  TurnHierarchy {
+    graph: Frozen.of(Graph {
+      nodes: known,
+      stops,
+      edges,
+      ids,
+      turns: listed,
+      point_count: expansion.point_count,
+      first_free_link: expansion.first_free_link,
+      shape: take layout.shape,
+    }),
+  }
+}
+
+fn index_of<Node: Key + Copy + Owned>(node: Node, nodes: Set<Node>) -> u32 {
+  u32(nodes.position(node) else fail UnknownNode { node })
+}
+
+// Returns the indexes of a turn's edges.
+fn edges_of<Id: Key + Copy + Owned>(
+  turn: Turn<Id>,
+  ids: Set<Id>,
+  ends: [(u32, u32)],
+) -> (u32, u32) {
+  first = ids.position(turn.from) else fail UnknownTurnEdge { turn, edge: turn.from }
+  second = ids.position(turn.to) else fail UnknownTurnEdge { turn, edge: turn.to }
+  if ends[first].1 != ends[second].0 { fail DisconnectedTurn { turn } }
+  (u32(first), u32(second))
+}
+
+fn lay_out(expansion: Expansion) -> Layout {
+  streets = Streets(expansion.point_count, expansion.links)
+  neighbors =
+    neighbor_rows(streets.junctions.size, streets.list.map(street => (street.from, street.to)))
+  Layout(Tree(neighbors, dissection_order(neighbors)), streets, expansion.point_count)
+}
+
+pub fn TurnHierarchy.node_count(self) -> Size { @graph.nodes.size }
+
+// Returns the edges, in the order that they were given.
+pub fn TurnHierarchy.edges(self) -> [Edge<Node, Id>] { @graph.edges }
+
+// Returns each listed turn once, in the order first listed.
+pub fn TurnHierarchy.turns(self) -> List<Turn<Id>> { @graph.turns.keys() }
+
+// Returns the number of arcs, to which a weighting's size is in proportion.
+pub fn TurnHierarchy.arc_count(self) -> Size { @graph.shape.tree.arc_count() }
+
+// Returns the most that an edge may weigh, and that a turn or a U-turn may cost.
+pub fn TurnHierarchy.max_weight(self) -> Int { (impassable - 1) / max(@graph.point_count, 1) }
+
+// Fits weights and turn costs to the hierarchy. It calls `weigh` once for each edge, in order, and
+// then `price` once for each listed turn, in the order first listed. `u_turns` is for every
+// unlisted turn from an edge to one that leads straight back. Any other unlisted turn is free.
+pub fn TurnHierarchy.customize<Node, Id, E>(
+  self,
+  weigh: fn(Edge<Node, Id>) -> Weight fails E,
+  price: fn(Turn<Id>) -> TurnCost fails E,
+  u_turns: TurnCost,
+) -> TurnWeighting<Node, Id> fails E | BadTurnCost<Id> | BadUTurnCost | BadWeight<Id> {
+  max_weight = @max_weight()
+  u_turn_cost = cost_of_u_turns(u_turns, max_weight)
+  var draft = Draft(@graph.shape)
+  for i, edge in @graph.edges { draft.add(i, cost_of(edge.id, weigh(edge), max_weight)) }
+
+  for i in 0..@graph.turns.size {
+    turn = @graph.turns.key_at(i)
+    draft.add(@graph.edges.size + i, cost_of_turn(turn, price(turn), max_weight))
+  }
+
+  for link in @graph.edges.size + @graph.turns.size..@graph.shape.places.count() {
+    draft.add(link, if link < @graph.first_free_link { u_turn_cost } else { 0 })
+  }
+
+  TurnWeighting { hierarchy: self, metric: draft.fitted() }
+}
+
+// Returns the least sum of edges' weights and of the costs of the turns between them, or none if
+// every way from `from` to `to` has a closed edge or a banned turn.
+pub fn TurnWeighting.distance(self, from: Node, to: Node) -> Int? fails UnknownNode<Node> {
+  graph = @hierarchy.graph
+  (source, target) = (graph.stop(from), graph.stop(to))
+  if from == to { return 0 }
+  @metric.distance(graph.shape, source.departure, target.arrival)
+}
+
+fn Graph.stop(self, node: Node) -> Stop { @stops[index_of(node, @nodes)] }
+
+fn cost_of_turn<Id: Copy + Owned>(turn: Turn<Id>, cost: TurnCost, max_weight: Int) -> Wide {
+  :allowed(amount) = cost else return impassable
+  if not 0 <= amount <= max_weight { fail BadTurnCost { turn, cost: amount, max_weight } }
+  amount
+}
+
+fn cost_of_u_turns(cost: TurnCost, max_weight: Int) -> Wide {
+  :allowed(amount) = cost else return impassable
+  if not 0 <= amount <= max_weight { fail BadUTurnCost { cost: amount, max_weight } }
+  amount
+}

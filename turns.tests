@@ -1,0 +1,159 @@
+// An edge that's named for its ends.
+fn road(id: Str) -> Edge<Text, Text> { Edge { id, from: id[..1], to: id[1..] } }
+
+fn turn(from: Str, to: Str) -> Turn<Text> { Turn { from, to } }
+
+// A way from a to c through b, where one can also turn back at d or go round by d and e.
+fn block(turns: [Turn<Text>]) -> TurnHierarchy<Text, Text> {
+  roads = ["ab", "bc", "bd", "db", "de", "eb"].map(id => road(id))
+  TurnHierarchy.new(["a", "b", "c", "d", "e"], roads, turns)
+}
+
+table minutes(id: Str) -> Int {
+  "bd" or "db" => 1
+  "bc"         => 3
+  else         => 2
+}
+
+fn usual(edge: Edge<Text, Text>) -> Weight { :open(minutes(edge.id)) }
+
+fn weighted_block(straight_on: TurnCost, u_turns: TurnCost) -> TurnWeighting<Text, Text> {
+  block([turn("ab", "bc")]).customize(usual, _ => straight_on, u_turns)
+}
+
+test "a turn is paid between edges, and not at the start or the end" {
+  weighting = weighted_block(:allowed(4), u_turns: :banned)
+  expect weighting.distance("a", "c") == 9
+  expect weighting.distance("a", "b") == 2 and weighting.distance("b", "c") == 3
+  expect weighting.distance("b", "b") == 0 and weighting.distance("c", "a") is none
+}
+
+test "a banned turn is avoided by a U-turn, or else by going round the block" {
+  expect weighted_block(:banned, u_turns: :allowed(1)).distance("a", "c") == 8
+  expect weighted_block(:banned, u_turns: :banned).distance("a", "c") == 10
+}
+
+test "each turn is asked about once, in the order first listed" {
+  hierarchy = block([turn("ab", "bc"), turn("bd", "db"), turn("ab", "bc")])
+  var asked = List<Turn<Text>>()
+  _ = hierarchy.customize(usual, listed => {
+    asked.push(listed)
+    :banned
+  }, :banned)
+
+  expect asked == [turn("ab", "bc"), turn("bd", "db")] and asked == hierarchy.turns()
+}
+
+fn block_with_listed_u_turn(cost: TurnCost, u_turns: TurnCost) -> TurnWeighting<Text, Text> {
+  hierarchy = block([turn("ab", "bc"), turn("bd", "db"), turn("ab", "bc")])
+  hierarchy.customize(usual, listed => if listed.from == "bd" { cost } else { :banned }, u_turns)
+}
+
+test "a listed U-turn has only its own cost or ban" {
+  weighting = block_with_listed_u_turn(:allowed(2), u_turns: each(:banned, :allowed(1)))
+  expect weighting.distance("a", "c") == 9
+  expect block_with_listed_u_turn(:banned, u_turns: :allowed(0)).distance("a", "c") == 10
+}
+
+test "parallel edges have their own turns, and a loop is no U-turn" {
+  edges: List<Edge<Text, Text>> = [
+    Edge { id: "p", from: "a", to: "b" },
+    Edge { id: "q", from: "a", to: "b" },
+    road("bb"),
+    road("bc"),
+  ]
+  hierarchy = TurnHierarchy<Text, Text>.new(["a", "b", "c"], edges, [turn("p", "bc")])
+  var weights = Map<Text, Weight>.of_pairs([
+    ("p", :open(1)),
+    ("q", :open(5)),
+    ("bb", :open(2)),
+    ("bc", :open(1)),
+  ])
+  expect hierarchy.customize(edge => weights[edge.id], _ => :banned, :banned).distance("a", "c")
+    == 4
+
+  weights["bb"] = :closed
+  expect hierarchy.customize(edge => weights[edge.id], _ => :banned, :banned).distance("a", "c")
+    == 6
+}
+
+test "the list of turns may be empty, and so may the graph" {
+  expect block([]).customize(usual, _ => :banned, :banned).distance("a", "c") == 5
+
+  empty = TurnHierarchy<Int, Int>.new([], [], [])
+  expect empty.customize(_ => :closed, _ => :banned, :banned).hierarchy.arc_count() == 0
+  expect TurnHierarchy<Int, Int>.new([7, 8, 7], [], []).node_count() == 2
+}
+
+test "a turn is refused if an edge is unknown, or if its edges don't meet" {
+  expect block([turn("ab", "de")]) fails DisconnectedTurn { turn: Turn { from: "ab", to: "de" } }
+  expect block([turn("bc", "ab")]) fails DisconnectedTurn { turn: Turn { from: "bc", to: "ab" } }
+  expect block([turn("ab", "zz")]) fails UnknownTurnEdge {
+    turn: Turn { from: "ab", to: "zz" },
+    edge: "zz",
+  }
+
+  expect block([turn("zz", "ab")]) fails UnknownTurnEdge { edge: "zz", .. }
+}
+
+test "unknown nodes and repeated edge ids are refused" {
+  expect TurnHierarchy<Text, Text>.new(["a"], [road("ab")], []) fails UnknownNode { node: "b" }
+  expect TurnHierarchy<Text, Text>.new(["a"], [road("aa"), road("aa")], []) fails DuplicateEdge {
+    edge: "aa",
+  }
+
+  weighting = weighted_block(:banned, u_turns: :banned)
+  (from, to) = each(("q", "a"), ("a", "q"), ("q", "q"))
+  expect weighting.distance(from, to) fails UnknownNode { node: "q" }
+}
+
+test "the heaviest weights and costs add up exactly" {
+  hierarchy = block([turn("ab", "bc")])
+  limit = hierarchy.max_weight()
+  weighting = hierarchy.customize(
+    edge => if edge.id == "de" { :closed } else { :open(limit) },
+    _ => :banned,
+    :allowed(limit),
+  )
+
+  expect weighting.distance("a", "c") == 5 * limit
+}
+
+test "a cost outside the range is refused, and the refusal says which" {
+  hierarchy = block([turn("ab", "bc")])
+  cost = each(-1, Int.min_value(), hierarchy.max_weight() + 1, Int.max_value())
+  expect hierarchy.customize(usual, _ => :banned, :allowed(cost)) fails BadUTurnCost { .. }
+  expect hierarchy.customize(usual, _ => :allowed(cost), :banned) fails BadTurnCost {
+    turn: Turn { from: "ab", to: "bc" },
+    ..,
+  }
+
+  expect hierarchy.customize(_ => :open(cost), _ => :banned, :banned) fails BadWeight {
+    edge: "ab",
+    ..,
+  }
+}
+
+data NoReading {}
+data NoSign {}
+
+test "either function's own failure is passed on" {
+  hierarchy = block([turn("ab", "bc")])
+  expect hierarchy.customize(
+    _ => fail NoReading {},
+    _ => fail NoSign {},
+    :banned,
+  ) fails NoReading {}
+  expect hierarchy.customize(usual, _ => fail NoSign {}, :banned) fails NoSign {}
+}
+
+test "a refusal names what was wrong" {
+  named = Turn { from: 7, to: 8 }
+  expect "{UnknownTurnEdge { turn: named, edge: 8 }}"
+    == "the graph has no edge 8 for the turn (7, 8)"
+  expect "{DisconnectedTurn { turn: named }}" == "the edges of the turn (7, 8) don't meet"
+  expect "{BadTurnCost { turn: named, cost: -1, max_weight: 9 }}"
+    == "the turn (7, 8) has the cost -1, which isn't from 0 to 9"
+  expect "{BadUTurnCost { cost: -1, max_weight: 9 }}"
+    == "U-turns have the cost -1, which isn't from 0 to 9"
+}
