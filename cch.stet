@@ -32,8 +32,8 @@ pub data Edge<Node, Id> { id: Id, from: Node, to: Node }
 // An open edge's weight is from 0 to its hierarchy's `max_weight()`.
 pub type Weight = open(Int) | closed
 
-// Each edge starts where the one before it ends, and no node is visited twice. A route from a node
-// to itself has no edges.
+// Each edge starts where the one before it ends. No node is visited twice, unless the graph has
+// turns. A route from a node to itself has no edges.
 pub data Route<Node, Id> { distance: Int, edges: List<Edge<Node, Id>> }
 
 pub data UnknownNode<Node> { node: Node }
@@ -372,7 +372,7 @@ fn index_of<Node: Key + Copy + Owned>(node: Node, spots: Map<Node, Spot>) -> u32
 }
 
 // Says whether each edge starts where the one before it ends, on the way from `from` to `to`.
-fn is_connected<Node: Key, Id>(edges: [Edge<Node, Id>], from: Node, to: Node) -> Bool {
+internal fn is_connected<Node: Key, Id>(edges: [Edge<Node, Id>], from: Node, to: Node) -> Bool {
   claim result == leads(edges, from, to)
 
   if edges.is_empty() { return from == to }

@@ -8,12 +8,13 @@ pub module
 
 import parallel
 import ./cch {
-  BadWeight, DuplicateEdge, Edge, TooLarge, UnknownNode, Weight, cost_of, ids_of, max_count,
+  BadWeight, DuplicateEdge, Edge, Route, TooLarge, UnknownNode, Weight, cost_of, ids_of,
+  is_connected, max_count,
 }
 import ./engine/costs { Wide, impassable }
 import ./engine/expansion { Expansion }
 import ./engine/rows { neighbor_rows }
-import ./engine/shape { Layout, Shape, Spot }
+import ./engine/shape { Layout, Shape, Span, Spot }
 import ./engine/streets { Streets }
 import ./engine/tree { Tree }
 import ./engine/widths { AnyMetric, Draft }
@@ -71,6 +72,8 @@ type Graph<Node: Key + Copy + Owned, Id: Key + Copy + Owned> {
   turns: Set<Turn<Id>>,
   point_count: Size,
   first_free_link: Size,
+  // The link in each place.
+  placed_links: List<u32>,
   shape: Shape,
 }
 
@@ -80,6 +83,7 @@ data Stop { departure: Spot, arrival: Spot }
 pub type TurnWeighting<Node: Key + Copy + Owned, Id: Key + Copy + Owned> {
   pub readonly hierarchy: TurnHierarchy<Node, Id>,
   metric: AnyMetric,
+  u_turn_cost: Wide,
 }
 
 // Prepares a graph from its shape alone. `turns` are those that may need a cost or a ban of their
@@ -113,6 +117,7 @@ pub fn TurnHierarchy.new(
       turns: listed,
       point_count: expansion.point_count,
       first_free_link: expansion.first_free_link,
+      placed_links: take layout.edges,
       shape: take layout.shape,
     }),
   }
@@ -178,7 +183,7 @@ pub fn TurnHierarchy.customize<Node, Id, E>(
     draft.add(link, if link < @graph.first_free_link { u_turn_cost } else { 0 })
   }
 
-  TurnWeighting { hierarchy: self, metric: draft.fitted() }
+  TurnWeighting { hierarchy: self, metric: draft.fitted(), u_turn_cost }
 }
 
 // Returns the least sum of edges' weights and of the costs of the turns between them, or none if
@@ -190,7 +195,98 @@ pub fn TurnWeighting.distance(self, from: Node, to: Node) -> Int? fails UnknownN
   @metric.distance(graph.shape, source.departure, target.arrival)
 }
 
+// Returns a way whose length is the distance, or none if there's no way. It may pass a node twice,
+// but never uses an edge twice, returns to `from` or goes on from `to`.
+pub fn TurnWeighting.route(self, from: Node, to: Node) -> Route<Node, Id>? fails UnknownNode<Node> {
+  graph = @hierarchy.graph
+  (source, target) = (graph.stop(from), graph.stop(to))
+  if from == to { return Route { distance: 0, edges: [] } }
+
+  path = try @metric.path(graph.shape, source.departure, target.arrival)
+  edges = trimmed(graph.edges_in(path.spans), from, to)
+  if not is_connected(edges, from, to) or not @adds_up(edges, path.distance) {
+    panic("an unpacked path can be driven, and adds up to its distance")
+  }
+
+  Route { distance: path.distance, edges }
+}
+
+// Returns a row for each source, with its distance to each target, or none where there's no way.
+// It's much faster than asking for each distance.
+pub fn TurnWeighting.table(self, sources: [Node], targets: [Node]) -> List<List<Int?>>
+    fails UnknownNode<Node> {
+  graph = @hierarchy.graph
+  froms = sources.map(node => index_of(node, graph.nodes))
+  tos = targets.map(node => index_of(node, graph.nodes))
+  var rows = @metric.table(
+    graph.shape,
+    froms.map(node => graph.stops[node].departure),
+    tos.map(node => graph.stops[node].arrival),
+  )
+
+  // From a node to itself, the engine has found a round trip.
+  for row, edit cells in rows {
+    for column, to in tos {
+      if froms[row] == to { cells[column] = 0 }
+    }
+  }
+
+  rows
+}
+
 fn Graph.stop(self, node: Node) -> Stop { @stops[index_of(node, @nodes)] }
+
+fn Graph.edges_in(self, spans: [Span]) -> List<Edge<Node, Id>> {
+  var links = List<u32>()
+  for span in spans { links.extend(@placed_links[span.start..span.end]) }
+  links.retain(link => link < @edges.size)
+  links.map(link => @edges[link])
+}
+
+// A shortest path of points can pass its own source or target, where that's free. This keeps just
+// the edges from its last departure before its first arrival.
+fn trimmed<Node: Key, Id>(
+  take edges: List<Edge<Node, Id>>,
+  from: Node,
+  to: Node,
+) -> List<Edge<Node, Id>> {
+  if edges.find_where(edge => edge.to == to) is some(last) { edges.truncate(last + 1) }
+  if edges.find_last_where(edge => edge.to == from) is some(back) {
+    edges.remove_range(0, back + 1)
+  }
+
+  edges
+}
+
+// Says whether some connected edges are open, make no banned turn and add up to `distance`. It goes
+// by the user's own turns, and so doesn't trust the expansion.
+fn TurnWeighting.adds_up(self, edges: [Edge<Node, Id>], distance: Int) -> Bool {
+  var remaining = distance
+  for i, edge in edges {
+    weight = @link_cost(@hierarchy.graph.ids.position(edge.id) else return false)
+    turn = if i == 0 { 0 } else { @cost_between(edges[i - 1], edge) }
+    if weight == impassable or turn == impassable or weight + turn > remaining { return false }
+    remaining -= weight + turn
+  }
+
+  remaining == 0
+}
+
+fn TurnWeighting.cost_between(self, first: Edge<Node, Id>, second: Edge<Node, Id>) -> Wide {
+  if @hierarchy.graph.link_of(Turn { from: first.id, to: second.id }) is some(link) {
+    @link_cost(link)
+  } else if second.to == first.from and first.from != first.to {
+    @u_turn_cost
+  } else {
+    0
+  }
+}
+
+fn TurnWeighting.link_cost(self, link: Int) -> Wide {
+  @metric.edge_cost(@hierarchy.graph.shape.places.of(link))
+}
+
+fn Graph.link_of(self, turn: Turn<Id>) -> Int? { @edges.size + try @turns.position(turn) }
 
 fn cost_of_turn<Id: Copy + Owned>(turn: Turn<Id>, cost: TurnCost, max_weight: Int) -> Wide {
   :allowed(amount) = cost else return impassable

@@ -21,16 +21,47 @@ fn weighted_block(straight_on: TurnCost, u_turns: TurnCost) -> TurnWeighting<Tex
   block([turn("ab", "bc")]).customize(usual, _ => straight_on, u_turns)
 }
 
+// Describes the route from a to c, which has to be as long as the distance.
+fn a_to_c(weighting: TurnWeighting<Text, Text>) -> Text {
+  route = weighting.route("a", "c")
+  expect route?.distance == weighting.distance("a", "c")
+  found = route else return "unreachable"
+  "{found.distance} by {found.edges.map(edge => edge.id).join(" ")}"
+}
+
 test "a turn is paid between edges, and not at the start or the end" {
   weighting = weighted_block(:allowed(4), u_turns: :banned)
-  expect weighting.distance("a", "c") == 9
+  expect a_to_c(weighting) == "9 by ab bc"
   expect weighting.distance("a", "b") == 2 and weighting.distance("b", "c") == 3
   expect weighting.distance("b", "b") == 0 and weighting.distance("c", "a") is none
 }
 
 test "a banned turn is avoided by a U-turn, or else by going round the block" {
-  expect weighted_block(:banned, u_turns: :allowed(1)).distance("a", "c") == 8
-  expect weighted_block(:banned, u_turns: :banned).distance("a", "c") == 10
+  expect a_to_c(weighted_block(:banned, u_turns: :allowed(1))) == "8 by ab bd db bc"
+  expect a_to_c(weighted_block(:banned, u_turns: :banned)) == "10 by ab bd de eb bc"
+}
+
+test "a node's distance to itself is 0, with no edges, and in a table too" {
+  weighting = weighted_block(:banned, u_turns: :banned)
+  expect weighting.route("b", "b") == Route<Text, Text> { distance: 0, edges: [] }
+  expect weighting.table(["a", "b"], ["c", "b"]) == [[10, 2], [3, 0]]
+  expect weighting.table(["a", "b"], []) == [[], []] and weighting.table([], ["a"]) == []
+}
+
+test "a route is cut where it returns to its source or goes on from its target" {
+  edges = ["ab", "ba", "ac", "ca", "ad", "de", "ea", "af", "fe"].map(id => road(id))
+  expect trimmed<Text, Text>(edges, "a", "e") == [road("ad"), road("de")]
+}
+
+test "the check on a route rejects a banned turn and a wrong sum" {
+  (straight, back) = ([road("ab"), road("bc")], [road("bd"), road("db")])
+  allowed = weighted_block(:allowed(4), u_turns: :allowed(1))
+  banned = weighted_block(:banned, u_turns: :banned)
+  for total in 0..12 {
+    expect allowed.adds_up(straight, total) == (total == 9)
+    expect allowed.adds_up(back, total) == (total == 3)
+    expect not banned.adds_up(straight, total) and not banned.adds_up(back, total)
+  }
 }
 
 test "each turn is asked about once, in the order first listed" {
@@ -51,8 +82,8 @@ fn block_with_listed_u_turn(cost: TurnCost, u_turns: TurnCost) -> TurnWeighting<
 
 test "a listed U-turn has only its own cost or ban" {
   weighting = block_with_listed_u_turn(:allowed(2), u_turns: each(:banned, :allowed(1)))
-  expect weighting.distance("a", "c") == 9
-  expect block_with_listed_u_turn(:banned, u_turns: :allowed(0)).distance("a", "c") == 10
+  expect a_to_c(weighting) == "9 by ab bd db bc"
+  expect a_to_c(block_with_listed_u_turn(:banned, u_turns: :allowed(0))) == "10 by ab bd de eb bc"
 }
 
 test "parallel edges have their own turns, and a loop is no U-turn" {
@@ -69,16 +100,15 @@ test "parallel edges have their own turns, and a loop is no U-turn" {
     ("bb", :open(2)),
     ("bc", :open(1)),
   ])
-  expect hierarchy.customize(edge => weights[edge.id], _ => :banned, :banned).distance("a", "c")
-    == 4
+  expect a_to_c(hierarchy.customize(edge => weights[edge.id], _ => :banned, :banned))
+    == "4 by p bb bc"
 
   weights["bb"] = :closed
-  expect hierarchy.customize(edge => weights[edge.id], _ => :banned, :banned).distance("a", "c")
-    == 6
+  expect a_to_c(hierarchy.customize(edge => weights[edge.id], _ => :banned, :banned)) == "6 by q bc"
 }
 
 test "the list of turns may be empty, and so may the graph" {
-  expect block([]).customize(usual, _ => :banned, :banned).distance("a", "c") == 5
+  expect a_to_c(block([]).customize(usual, _ => :banned, :banned)) == "5 by ab bc"
 
   empty = TurnHierarchy<Int, Int>.new([], [], [])
   expect empty.customize(_ => :closed, _ => :banned, :banned).hierarchy.arc_count() == 0
@@ -105,6 +135,8 @@ test "unknown nodes and repeated edge ids are refused" {
   weighting = weighted_block(:banned, u_turns: :banned)
   (from, to) = each(("q", "a"), ("a", "q"), ("q", "q"))
   expect weighting.distance(from, to) fails UnknownNode { node: "q" }
+  expect weighting.route(from, to) fails UnknownNode { node: "q" }
+  expect weighting.table([from], [to]) fails UnknownNode { node: "q" }
 }
 
 test "the heaviest weights and costs add up exactly" {
@@ -116,7 +148,7 @@ test "the heaviest weights and costs add up exactly" {
     :allowed(limit),
   )
 
-  expect weighting.distance("a", "c") == 5 * limit
+  expect a_to_c(weighting) == "{5 * limit} by ab bd db bc"
 }
 
 test "a cost outside the range is refused, and the refusal says which" {
