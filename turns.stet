@@ -8,8 +8,8 @@ pub module
 
 import parallel
 import ./cch {
-  BadWeight, DuplicateEdge, Edge, Route, TooLarge, UnknownNode, Weight, cost_of, ids_of,
-  is_connected, max_count,
+  BadWeight, DuplicateEdge, Edge, Route, TooLarge, UnknownEdge, UnknownNode, Weight, cost_of,
+  ids_of, is_connected, max_count,
 }
 import ./engine/costs { Wide, impassable }
 import ./engine/expansion { Expansion }
@@ -17,7 +17,7 @@ import ./engine/rows { neighbor_rows }
 import ./engine/shape { Layout, Shape, Span, Spot }
 import ./engine/streets { Streets }
 import ./engine/tree { Tree }
-import ./engine/widths { AnyMetric, Draft }
+import ./engine/widths { AnyMetric, Change, Draft }
 import ./order/dissection { dissection_order }
 
 // The ids of two edges, of which `to` starts at the node where `from` ends.
@@ -28,6 +28,7 @@ pub type TurnCost = allowed(Int) | banned
 
 pub data UnknownTurnEdge<Id> { turn: Turn<Id>, edge: Id }
 pub data DisconnectedTurn<Id> { turn: Turn<Id> }
+pub data UnlistedTurn<Id> { turn: Turn<Id> }
 pub data BadTurnCost<Id> { turn: Turn<Id>, cost: Int, max_weight: Int }
 pub data BadUTurnCost { cost: Int, max_weight: Int }
 
@@ -41,6 +42,10 @@ pub UnknownTurnEdge<Id: Shown> is Shown {
 
 pub DisconnectedTurn<Id: Shown> is Shown {
   fn text(self) -> Text { "the edges of the turn {@turn} don't meet" }
+}
+
+pub UnlistedTurn<Id: Shown> is Shown {
+  fn text(self) -> Text { "the turn {@turn} isn't listed" }
 }
 
 pub BadTurnCost<Id: Shown> is Shown {
@@ -184,6 +189,25 @@ pub fn TurnHierarchy.customize<Node, Id, E>(
   }
 
   TurnWeighting { hierarchy: self, metric: draft.fitted(), u_turn_cost }
+}
+
+// Gives some edges new weights, and some listed turns new costs. If either is listed twice, its
+// later entry counts. The cost of unlisted U-turns only changes with `customize`.
+pub fn TurnWeighting.update(edit self, weights: [(Id, Weight)], costs: [(Turn<Id>, TurnCost)])
+    fails BadTurnCost<Id> | BadWeight<Id> | UnknownEdge<Id> | UnlistedTurn<Id> {
+  max_weight = @hierarchy.max_weight()
+  graph = @hierarchy.graph
+  edge_changes = weights.map(((id, weight)) => {
+    link = graph.ids.position(id) else fail UnknownEdge { edge: id }
+    Change { place: graph.shape.places.of(link), cost: cost_of(id, weight, max_weight) }
+  })
+
+  turn_changes = costs.map(((turn, cost)) => {
+    link = graph.link_of(turn) else fail UnlistedTurn { turn }
+    Change { place: graph.shape.places.of(link), cost: cost_of_turn(turn, cost, max_weight) }
+  })
+
+  @metric.change(graph.shape, edge_changes + turn_changes)
 }
 
 // Returns the least sum of edges' weights and of the costs of the turns between them, or none if

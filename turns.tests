@@ -64,6 +64,45 @@ test "the check on a route rejects a banned turn and a wrong sum" {
   }
 }
 
+test "an update changes edges and turns together, and only in its own weighting" {
+  first = weighted_block(:allowed(4), u_turns: :banned)
+  var live = copy first
+  live.update([], [(turn("ab", "bc"), :banned)])
+  expect a_to_c(live) == "10 by ab bd de eb bc" and a_to_c(first) == "9 by ab bc"
+  expect live.table(["a", "b"], ["c", "b"]) == [[10, 2], [3, 0]]
+
+  live.update([("de", :closed)], [])
+  expect a_to_c(live) == "unreachable" and a_to_c(first) == "9 by ab bc"
+  expect live.distance("a", "b") == 2 and live.distance("b", "c") == 3
+
+  live.update(
+    [("de", :open(1))],
+    [(turn("ab", "bc"), :allowed(0)), (turn("ab", "bc"), :allowed(6))],
+  )
+  expect a_to_c(live) == "9 by ab bd de eb bc" and a_to_c(first) == "9 by ab bc"
+  expect first.distance("a", "b") == 2 and first.distance("b", "c") == 3
+}
+
+test "an update that's refused changes neither edges nor turns" {
+  var weighting = weighted_block(:allowed(4), u_turns: :banned)
+  (listed, bad) = (turn("ab", "bc"), each(-1, weighting.hierarchy.max_weight() + 1))
+  expect weighting.update([("ab", :closed)], [(turn("bd", "de"), :allowed(1))]) fails UnlistedTurn {
+    turn: Turn { from: "bd", to: "de" },
+  }
+
+  expect a_to_c(weighting) == "9 by ab bc"
+
+  expect weighting.update([("ab", :closed)], [(listed, :allowed(bad))]) fails BadTurnCost { .. }
+  expect a_to_c(weighting) == "9 by ab bc"
+
+  expect weighting.update([("bc", :open(bad))], [(listed, :banned)]) fails BadWeight { .. }
+  expect a_to_c(weighting) == "9 by ab bc"
+
+  expect weighting.update([("zz", :closed)], [(listed, :banned)]) fails UnknownEdge { edge: "zz" }
+  expect weighting.update([], [(turn("ab", "zz"), :banned)]) fails UnlistedTurn { .. }
+  expect a_to_c(weighting) == "9 by ab bc"
+}
+
 test "each turn is asked about once, in the order first listed" {
   hierarchy = block([turn("ab", "bc"), turn("bd", "db"), turn("ab", "bc")])
   var asked = List<Turn<Text>>()
@@ -184,6 +223,7 @@ test "a refusal names what was wrong" {
   expect "{UnknownTurnEdge { turn: named, edge: 8 }}"
     == "the graph has no edge 8 for the turn (7, 8)"
   expect "{DisconnectedTurn { turn: named }}" == "the edges of the turn (7, 8) don't meet"
+  expect "{UnlistedTurn { turn: named }}" == "the turn (7, 8) isn't listed"
   expect "{BadTurnCost { turn: named, cost: -1, max_weight: 9 }}"
     == "the turn (7, 8) has the cost -1, which isn't from 0 to 9"
   expect "{BadUTurnCost { cost: -1, max_weight: 9 }}"
