@@ -1,0 +1,57 @@
+import random
+import cch/turns { TurnWeighting }
+import ./plain { any_weight }
+import ./plain_turns { TurnCase, any_cost, any_turn_case }
+
+fn check_routes(weighting: TurnWeighting<Int, Int>, case: TurnCase, source: Int) {
+  for target, distance in case.distances_from(source) {
+    expect weighting.distance(source, target) == distance
+    route = weighting.route(source, target)
+    expect route?.distance == distance
+    if route is some(found) { expect case.has_route(found, source, target) }
+  }
+}
+
+test "with turns, distances and routes agree with a plain search" (seed: u32) {
+  var rng = random.new(seed)
+  var case = any_turn_case(edit rng, max_side: 8)
+  weighting = case.weigh(edit rng)
+  for _ in 0..4 {
+    check_routes(weighting, case, source: rng.below(case.graph.node_count))
+  }
+}
+
+test "with turns, a table agrees with a plain search" (seed: u32) {
+  var rng = random.new(seed)
+  var case = any_turn_case(edit rng, max_side: 7)
+  weighting = case.weigh(edit rng)
+  sources = List.filled_by(rng.below(20), _ => rng.below(case.graph.node_count))
+  targets = List.filled_by(rng.below(30), _ => rng.below(case.graph.node_count))
+  expected = sources.map(source => {
+    distances = case.distances_from(source)
+    targets.map(target => distances[target])
+  })
+
+  expect weighting.table(sources, targets) == expected
+}
+
+test "with turns, two weightings that are updated each agree with a plain search" (seed: u32) {
+  var rng = random.new(seed)
+  var first = any_turn_case(edit rng, max_side: 6)
+  var weightings = List.filled(2, first.weigh(edit rng)), cases = [first, first]
+  edges = first.graph.edges
+  for _ in 0..min(8, first.listed.size) {
+    own = rng.below(2)
+    weights = List.filled_by(rng.below(3), _ => (rng.below(edges.size), any_weight(edit rng, 4)))
+    costs = List.filled_by(1 + rng.below(3), _ => {
+      (first.listed[rng.below(first.listed.size)], any_cost(edit rng, 4))
+    })
+
+    weightings[own].update(weights, costs)
+    for (edge, weight) in weights { cases[own].graph.weights[edge] = weight }
+    for (turn, cost) in costs { cases[own].costs[turn] = cost }
+    for i, case in cases {
+      check_routes(weightings[i], case, source: edges[costs[0].0.from].from)
+    }
+  }
+}
