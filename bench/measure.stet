@@ -90,7 +90,7 @@ fn check(weighting: Weighting<Int, Int>, weights: [u32], sources: [Int], targets
 }
 
 // Prints how long each of the `count` calls in `work` took.
-fn timed<T: Owned, E>(name: Str, count: Int, work: fn() -> T fails E) -> T fails E {
+pub fn timed<T: Owned, E>(name: Str, count: Int, work: fn() -> T fails E) -> T fails E {
   start = Clock.monotonic()
   answer = work()
   ms = (Clock.monotonic() - start).float_seconds() * 1000.0 / F64(count)
