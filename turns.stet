@@ -99,13 +99,13 @@ pub fn TurnHierarchy.new(
   turns: [Turn<Id>],
 ) -> TurnHierarchy<Node, Id>
     fails DisconnectedTurn<Id> | DuplicateEdge<Id> | TooLarge | UnknownNode<Node> | UnknownTurnEdge<Id> {
-  if 2 * (nodes.size + edges.size) > max_count { fail TooLarge {} }
+  if 2 * nodes.size + 3 * edges.size > max_count { fail TooLarge {} }
 
   ids = ids_of(edges)
   (known, listed) = (Set.of(nodes), Set.of(turns))
   ends = parallel.map(edges, edge => (index_of(edge.from, known), index_of(edge.to, known)))
   expansion = Expansion(known.size, ends, listed.map(turn => edges_of(turn, ids, ends)))
-  if expansion.point_count > max_count or expansion.links.size > max_count { fail TooLarge {} }
+  if expansion.links.size > max_count { fail TooLarge {} }
 
   layout = lay_out(expansion)
   stops = List.filled_by(known.size, node => Stop {

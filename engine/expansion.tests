@@ -1,0 +1,66 @@
+import random
+
+// Returns the kind of each way from a point to the start of `edge` that uses no other edge.
+fn Expansion.ways(self, point: u32, edge: Int, turn_count: Size) -> List<Text> {
+  if point == start_of(edge) { return ["free"] }
+
+  var found = List<Text>()
+  for link, (from, to) in @links {
+    if from != point or link < @edge_count { continue }
+    for kind in @ways(to, edge, turn_count) {
+      found.push(
+        if link < @edge_count + turn_count {
+          "turn {link - @edge_count}"
+        } else if link < @first_free_link {
+          "U-turn"
+        } else {
+          kind
+        }
+      )
+    }
+  }
+
+  found
+}
+
+test "each turn has just one way, of its own kind, at a hub too" (seed: u32) {
+  var rng = random.new(seed)
+  node_count = 1 + rng.below(4)
+  ends =
+    List.filled_by(rng.below(30), _ => (u32(rng.below(node_count)), u32(rng.below(node_count))))
+  var pairs = List<(u32, u32)>()
+  for first in 0..ends.size {
+    for second in 0..ends.size {
+      if ends[first].1 == ends[second].0 { pairs.push((u32(first), u32(second))) }
+    }
+  }
+
+  rng.shuffle(edit pairs)
+  turns = pairs.first_items(rng.below(40))
+  expansion = Expansion(node_count, ends, turns)
+  for (first, second) in pairs {
+    (from, via, to) = (ends[first].0, ends[first].1, ends[second].1)
+    expected: List<Text> = if turns.find((first, second)) is some(index) {
+      ["turn {index}"]
+    } else if from != to or from == via {
+      ["free"]
+    } else if turns.any(turn => ends[turn.0].1 == from) {
+      ["U-turn"]
+    } else {
+      []
+    }
+
+    expect expansion.ways(end_of(first), second, turns.size) == expected
+  }
+}
+
+test "a hub has a few links for each edge, even if they're parallel or each has a listed turn" {
+  (spokes, leaves) = (1000, each(1, 1000))
+  ends = List.filled_by(2 * spokes, edge => {
+    leaf = u32(1 + edge / 2 % leaves)
+    if edge % 2 == 0 { (leaf, u32(0)) } else { (u32(0), leaf) }
+  })
+
+  turns = List.filled_by(spokes, spoke => (u32(2 * spoke), u32(2 * (7 * spoke % spokes) + 1)))
+  expect Expansion(1 + leaves, ends, turns).links.size < 30 * ends.size
+}
