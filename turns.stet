@@ -18,7 +18,6 @@ import ./engine/shape { Layout, Shape, Span, Spot }
 import ./engine/streets { Streets }
 import ./engine/tree { Tree }
 import ./engine/widths { AnyMetric, Change, Draft }
-import ./order/dissection { dissection_order }
 
 // The ids of two edges, of which `to` starts at the node where `from` ends.
 pub data Turn<Id> { from: Id, to: Id }
@@ -145,10 +144,11 @@ fn edges_of<Id: Key + Copy + Owned>(
 }
 
 fn lay_out(expansion: Expansion) -> Layout {
-  streets = Streets(expansion.point_count, expansion.links)
-  neighbors =
-    neighbor_rows(streets.junctions.size, streets.list.map(street => (street.from, street.to)))
-  Layout(Tree(neighbors, dissection_order(neighbors)), streets, expansion.point_count)
+  tree = Tree(neighbor_rows(expansion.point_count, expansion.links), expansion.order)
+
+  // The order has every point, so each has to be a junction.
+  streets = Streets(expansion.point_count, expansion.links, max_length: 1)
+  Layout(tree, streets, expansion.point_count)
 }
 
 pub fn TurnHierarchy.node_count(self) -> Size { @graph.nodes.size }

@@ -23,6 +23,8 @@ pub data Expansion {
   point_count: Size,
   links: List<(u32, u32)>,
   first_free_link: Size,
+  // The points, in the order in which to contract them.
+  order: List<u32> = [],
 }
 
 // `ends` has each edge's nodes, and `turns` has distinct pairs of edges that meet.
@@ -65,6 +67,7 @@ pub fn Expansion.new(node_count: Size, ends: [(u32, u32)], turns: [(u32, u32)]) 
 
   expansion.first_free_link = expansion.links.size
   expansion.links.append(free)
+  expansion.order = expansion.contraction_order(crossings)
   expansion
 }
 
@@ -75,6 +78,45 @@ fn end_of(edge: Int) -> u32 { u32(2 * edge + 1) }
 pub fn Expansion.departure(self, node: Int) -> u32 { u32(2 * (@edge_count + node)) }
 
 pub fn Expansion.arrival(self, node: Int) -> u32 { u32(2 * (@edge_count + node) + 1) }
+
+// Dissecting the points one by one takes twice as long as this, and gives slower queries. A small
+// node's points go first, apart from its edges' ends, which that joins to each other. The rest are
+// dissected in groups, each of which is known by its *leader*.
+fn Expansion.contraction_order(self, crossings: Crossings) -> List<u32> {
+  var leaders = List.filled_by(@point_count, point => u32(point))
+  for edge in 0..@edge_count { leaders[end_of(edge)] = end_of(crossings.road_of(u32(edge))) }
+
+  var order = List<u32>(), joined = List<(u32, u32)>(), around = List<u32>()
+  for node in 0..crossings.exits.count() {
+    if not crossings.is_small(node) { continue }
+    for edge in crossings.exits.row(node) { order.push(start_of(edge)) }
+    order.extend([@arrival(node), @departure(node)])
+
+    around.clear()
+    for edge in crossings.entries.row(node) { around.push_unique(leaders[end_of(edge)]) }
+    for edge in crossings.exits.row(node) { around.push_unique(leaders[end_of(edge)]) }
+    for i, leader in around {
+      for other in around[..i] { joined.push((leader, other)) }
+    }
+  }
+
+  var is_left = List.filled(@point_count, true), members = List<(u32, u32)>()
+  for point in order { is_left[point] = false }
+  for (from, to) in @links {
+    if is_left[from] and is_left[to] { joined.push((leaders[from], leaders[to])) }
+  }
+
+  for point, leader in leaders {
+    if is_left[point] { members.push((leader, u32(point))) }
+  }
+
+  groups = Rows<u32>.grouped(@point_count, members)
+  for leader in dissection_order(neighbor_rows(@point_count, joined)) {
+    order.extend(groups.row(leader))
+  }
+
+  order
+}
 
 // The edges into and out of each node. Exits are in the order of the ranks of the nodes that they
 // lead to.
@@ -126,6 +168,18 @@ fn Crossings.ways_back(self, edge: u32) -> (Int, Int) {
     exits.partition_point(exit => @ranks[@ends[exit].1] < @ranks[from]),
     exits.partition_point(exit => @ranks[@ends[exit].1] <= @ranks[from]),
   )
+}
+
+fn Crossings.is_small(self, node: Int) -> Bool {
+  max(@entries.row(node).size, @exits.row(node).size) <= max_direct_exits
+}
+
+// Returns the same edge for both directions of a two-way road between small nodes.
+fn Crossings.road_of(self, edge: u32) -> u32 {
+  (from, to) = @ends[edge]
+  (first_back, end_back) = @ways_back(edge)
+  if first_back == end_back or not @is_small(from) or not @is_small(to) { return edge }
+  min(edge, @exits.row(to)[first_back])
 }
 
 // A node's exits. A hub's tree is laid out as a heap is: the children of branch i are 2i and 2i +

@@ -1,4 +1,5 @@
 import random
+import ../samples/graphs
 
 // Returns the kind of each way from a point to the start of `edge` that uses no other edge.
 fn Expansion.ways(self, point: u32, edge: Int, turn_count: Size) -> List<Text> {
@@ -63,4 +64,15 @@ test "a hub has a few links for each edge, even if they're parallel or each has 
 
   turns = List.filled_by(spokes, spoke => (u32(2 * spoke), u32(2 * (7 * spoke % spokes) + 1)))
   expect Expansion(1 + leaves, ends, turns).links.size < 30 * ends.size
+}
+
+test "the order keeps a road map's hierarchy small, with a hub too, however its nodes are numbered" {
+  roads = graphs.roads(50, 50)
+  (sample, max_arcs) = each((roads, 130_000), (graphs.with_hub(roads, spacing: 3), 300_000))
+  var numbers = List.filled_by(sample.node_count, node => u32(node)), rng = random.new(1)
+  rng.shuffle(edit numbers)
+  there = sample.links.map(((a, b)) => (numbers[a], numbers[b]))
+  expansion = Expansion(sample.node_count, there + there.map(((a, b)) => (b, a)), [])
+  tree = Tree(neighbor_rows(expansion.point_count, expansion.links), expansion.order)
+  expect tree.arc_count() <= max_arcs
 }
