@@ -1,0 +1,197 @@
+// Compares every kind of query with a proved search, on large graphs with turns. It also fails if a
+// hierarchy has grown well past its usual size, or if threads disturb each other's weightings.
+
+import cch { Edge }
+import parallel
+import random
+import cch/turns { TurnHierarchy, TurnWeighting }
+import ../samples/country { Country }
+import ../samples/graphs { Sample }
+import ../samples/reference { Road, distances_from }
+import ../samples/turning { TurnMap, turn_cost }
+
+data WrongAnswer { call: Text, source: Int, target: Int }
+data TooManyArcs { arc_count: Int }
+data LowLimit { max_weight: Int }
+data Interference {}
+
+// `map` has the weights and costs that the weighting should have.
+data Trial { map: TurnMap, rng: random.Rng }
+
+fn main() {
+  var rng = random.new(1)
+  for (name, sample, max_arcs) in [
+    ("roads", graphs.roads(100, 100), 600_000),
+    ("roads with a hub", graphs.with_hub(graphs.roads(60, 60), spacing: 20), 250_000),
+    ("grid", graphs.grid(50, 50), 500_000),
+    ("tangle", graphs.tangle(200, 600, edit rng), 220_000),
+  ] {
+    Console.print(name)
+    var trial = Trial.of(two_way_map(sample), share: 0.3)
+    hierarchy = trial.hierarchy(max_arcs)
+    for limit in [1, 100_000, 1 << 27, hierarchy.max_weight()] {
+      trial.run(hierarchy, limit, u_turns: none)
+      trial.run(hierarchy, limit, u_turns: limit / 2)
+    }
+
+    check_threads(trial.map, hierarchy)
+  }
+
+  Console.print("the planner's map")
+  var trial = Trial.of(TurnMap.of_country(Country(20)), share: 0.27)
+  if trial.map.listed.size < 1_000_000 { panic("the map has a million turns") }
+  hierarchy = trial.hierarchy(max_arcs: 62_000_000)
+  if hierarchy.max_weight() < 100_000_000_000 {
+    fail LowLimit { max_weight: hierarchy.max_weight() }
+  }
+
+  var weighting = trial.map.weighting(hierarchy)
+  for _ in 0..30 { trial.update(edit weighting, count: 5, limit: 30_000) }
+  trial.check(weighting, source_count: 2)
+}
+
+fn two_way_map(sample: Sample) -> TurnMap {
+  there = sample.links.map(((from, to)) => Road { from, to, weight: none })
+  back = there.map(road => Road { ..road, from: road.to, to: road.from })
+  TurnMap { node_count: sample.node_count, roads: there + back }
+}
+
+fn Trial.of(take map: TurnMap, share: F64) -> Trial {
+  var rng = random.new(2)
+  map.list_turns(share, edit rng)
+  Trial { map, rng }
+}
+
+fn Trial.hierarchy(self, max_arcs: Int) -> TurnHierarchy<Int, Int> {
+  hierarchy = @map.hierarchy()
+  Console.print("{hierarchy.arc_count()} arcs")
+  if hierarchy.arc_count() > max_arcs { fail TooManyArcs { arc_count: hierarchy.arc_count() } }
+  hierarchy
+}
+
+fn Trial.run(edit self, hierarchy: TurnHierarchy<Int, Int>, limit: Int, u_turns: Int?) {
+  for edit road in @map.roads { road.weight = any_cost(edit @rng, limit, none_share: 0.01) }
+  for turn in @map.listed.keys() {
+    @map.listed[turn] = any_cost(edit @rng, limit, none_share: 0.3)
+  }
+
+  @map.u_turns = u_turns
+  var weighting = @map.weighting(hierarchy)
+  @check(weighting, source_count: 3)
+
+  // Small updates are followed arc by arc.
+  for _ in 0..10 { @update(edit weighting, count: 1 + @rng.below(4), limit) }
+  @check(weighting, source_count: 3)
+
+  // A large one fits everything afresh, and a heavy one changes a narrow weighting to 64 bits.
+  @update(edit weighting, count: 2000, limit)
+  @update(edit weighting, count: 20, limit: hierarchy.max_weight())
+  @check(weighting, source_count: 3)
+}
+
+fn Trial.update(edit self, edit weighting: TurnWeighting<Int, Int>, count: Size, limit: Int) {
+  ids = List.filled_by(count, _ => @rng.below(@map.roads.size))
+  chosen = List.filled_by(count, _ => copy @map.listed.key_at(@rng.below(@map.listed.size)))
+  for id in ids {
+    @map.roads[id].weight = any_cost(edit @rng, limit, none_share: 0.01)
+  }
+
+  for turn in chosen {
+    @map.listed[turn] = any_cost(edit @rng, limit, none_share: 0.3)
+  }
+
+  weighting.update(
+    ids.map(id => (id, @map.weight(id))),
+    chosen.map(turn => (turn, turn_cost(@map.listed[turn]))),
+  )
+}
+
+// It's often 0, or `limit` itself.
+fn any_cost(edit rng: random.Rng, limit: Int, none_share: F64) -> Int? {
+  if rng.chance(none_share) { return none }
+  match rng.below(10) {
+    0 => 0
+    1 => limit
+    else => rng.below(limit)
+  }
+}
+
+fn Trial.check(edit self, weighting: TurnWeighting<Int, Int>, source_count: Size) {
+  (nodes, moves) = (@map.nodes(), @map.moves())
+  sources = List.filled_by(source_count, _ => @rng.below(nodes.size))
+  rows = parallel.map(sources, source => {
+    distances = distances_from(@map.departure(source), @map.state_count(), moves)
+    nodes.map(node => if node == source { some(0) } else { distances[@map.arrival(node)] })
+  })
+
+  // A table to every node is swept, and one between a few is joined.
+  few = List.filled_by(30, _ => @rng.below(nodes.size))
+  for targets in [nodes, few] {
+    table = weighting.table(sources, targets)
+    for row, source in sources {
+      for column, target in targets {
+        if table[row][column] != rows[row][target] {
+          fail WrongAnswer { call: "table", source, target }
+        }
+      }
+    }
+  }
+
+  for row, source in sources {
+    for target in few { @check_pair(weighting, source, target, rows[row][target]) }
+  }
+}
+
+fn Trial.check_pair(
+  self,
+  weighting: TurnWeighting<Int, Int>,
+  source: Int,
+  target: Int,
+  expected: Int?,
+) {
+  if weighting.distance(source, target) != expected {
+    fail WrongAnswer { call: "distance", source, target }
+  }
+
+  route = weighting.route(source, target)
+  if route?.distance != expected
+      or (route is some(found) and @length(found.edges, source, target) != expected) {
+    fail WrongAnswer { call: "route", source, target }
+  }
+}
+
+// Returns none unless the edges can be driven from the source to the target, and none of them is
+// repeated, leads to the source or leaves the target.
+fn Trial.length(self, edges: [Edge<Int, Int>], source: Int, target: Int) -> Int? {
+  var at = source, total = 0, used = Set<Int>()
+  for i, edge in edges {
+    if edge != @map.edge(edge.id) or edge.from != at { return none }
+    if not used.put(edge.id) or edge.to == source or edge.from == target { return none }
+    if i > 0 { total += try @map.cost_between(edges[i - 1].id, edge.id) }
+    total += try @map.roads[edge.id].weight
+    at = edge.to
+  }
+
+  if at == target { total } else { none }
+}
+
+// Several threads update copies of a weighting while they all query it. Each has to get the answers
+// that it gets alone.
+fn check_threads(map: TurnMap, hierarchy: TurnHierarchy<Int, Int>) {
+  common = map.weighting(hierarchy)
+  alone = List.filled_by(8, caller => answers(caller, map, common))
+  if parallel.filled_by(8, caller => answers(caller, map, common)) != alone { fail Interference {} }
+}
+
+fn answers(caller: Int, map: TurnMap, common: TurnWeighting<Int, Int>) -> List<Int?> {
+  var trial = Trial { map, rng: random.new(caller) }, own = copy common
+  trial.update(edit own, count: 20, limit: 1000)
+  targets = List.filled_by(30, _ => trial.rng.below(map.node_count))
+  answers_from(own, caller, targets) + answers_from(common, caller, targets)
+}
+
+fn answers_from(weighting: TurnWeighting<Int, Int>, source: Int, targets: [Int]) -> List<Int?> {
+  targets.map(target => weighting.distance(source, target))
+    + targets.map(target => weighting.route(source, target)?.edges.size)
+    + weighting.table([source], targets)[0]
+}
