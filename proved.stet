@@ -1,6 +1,7 @@
-// Rules that aren't about just one call of cch.stet.
+// Rules that aren't about just one call of cch.stet or turns.stet.
 
 import ./cch { Edge, Hierarchy, Weight, Weighting }
+import ./turns { Turn, TurnCost, TurnHierarchy }
 
 pub data NoReading {}
 
@@ -19,6 +20,26 @@ pub fn edges_weighed(
   })
 
   weighed
+}
+
+// With turns, it also asks once about each listed turn, in order.
+pub fn turns_priced(
+  hierarchy: TurnHierarchy<Int, Int>,
+  readings: Map<Turn<Int>, TurnCost>,
+) -> List<Turn<Int>> {
+  claim if succeeds { result == hierarchy.turns() }
+
+  var priced = List<Turn<Int>>()
+  _ = hierarchy.customize(
+    _ => :closed,
+    turn => {
+      priced.push(turn)
+      readings.get(turn) else fail NoReading {}
+    },
+    u_turns: :banned,
+  )
+
+  priced
 }
 
 // No walk of up to one edge for each node has a length that's negative or overflows. A shortest

@@ -2,23 +2,23 @@
 
 part of cch
 
-spec fn has_distinct_ids<Node, Id: Key>(edges: [Edge<Node, Id>]) -> Bool {
+internal spec fn has_distinct_ids<Node, Id: Key>(edges: [Edge<Node, Id>]) -> Bool {
   every j in 0..edges.size {
     every i in 0..j { edges[i].id != edges[j].id }
   }
 }
 
-spec fn is_repeated<Node, Id: Key>(id: Id, edges: [Edge<Node, Id>]) -> Bool {
+internal spec fn is_repeated<Node, Id: Key>(id: Id, edges: [Edge<Node, Id>]) -> Bool {
   any j in 0..edges.size {
     edges[j].id == id and any i in 0..j { edges[i].id == id }
   }
 }
 
-spec fn has_ends_in<Node: Key, Id>(edges: [Edge<Node, Id>], nodes: [Node]) -> Bool {
+internal spec fn has_ends_in<Node: Key, Id>(edges: [Edge<Node, Id>], nodes: [Node]) -> Bool {
   every edge in edges { nodes.has(edge.from) and nodes.has(edge.to) }
 }
 
-spec fn is_an_end<Node: Key, Id>(node: Node, edges: [Edge<Node, Id>]) -> Bool {
+internal spec fn is_an_end<Node: Key, Id>(node: Node, edges: [Edge<Node, Id>]) -> Bool {
   any edge in edges { edge.from == node or edge.to == node }
 }
 
@@ -53,7 +53,7 @@ pub spec fn Weighting.weight(self, id: Id) -> Weight? {
   weight_of(@metric.edge_cost(graph.shape.places.place(try graph.ids.position(id))))
 }
 
-spec fn weight_of(cost: Wide) -> Weight {
+internal spec fn weight_of(cost: Wide) -> Weight {
   if cost == impassable { :closed } else { :open(cost) }
 }
 
@@ -66,7 +66,7 @@ spec fn Weighting.is_open(self, edge: Edge<Node, Id>) -> Bool {
   @weight(edge.id) is some(:open(_)) and any own in @hierarchy.edges() { identical(own, edge) }
 }
 
-spec fn leads<Node: Key, Id>(edges: [Edge<Node, Id>], from: Node, to: Node) -> Bool {
+internal spec fn leads<Node: Key, Id>(edges: [Edge<Node, Id>], from: Node, to: Node) -> Bool {
   (every i, edge in edges {
     edge.from == if i == 0 { from } else { edges[i - 1].to }
   }) and to == if edges.last() is some(last) { last.to } else { from }

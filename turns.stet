@@ -6,13 +6,17 @@
 
 pub module
 
+part turn_terms
+
 import parallel
 import ./cch {
   BadWeight, DuplicateEdge, Edge, Route, TooLarge, UnknownEdge, UnknownNode, Weight, cost_of,
-  ids_of, is_connected, max_count,
+  has_distinct_ids, has_ends_in, is_an_end, is_repeated, leads, weight_of, ids_of, is_connected,
+  max_count,
 }
 import ./engine/costs { Wide, impassable }
 import ./engine/expansion { Expansion }
+import ./engine/places { every_place_is_taken }
 import ./engine/rows { neighbor_rows }
 import ./engine/shape { Layout, Shape, Span, Spot }
 import ./engine/streets { Streets }
@@ -80,6 +84,8 @@ type Graph<Node: Key + Copy + Owned, Id: Key + Copy + Owned> {
   placed_links: List<u32>,
   shape: Shape,
 }
+  claim @ids.size == @edges.size and every i, edge in @edges { @ids.position(edge.id) == i }
+  claim @edges.size + @turns.size <= @shape.places.edges.size
 
 data Stop { departure: Spot, arrival: Spot }
 
@@ -89,6 +95,12 @@ pub type TurnWeighting<Node: Key + Copy + Owned, Id: Key + Copy + Owned> {
   metric: AnyMetric,
   u_turn_cost: Wide,
 }
+  claim @metric.edge_count() == @hierarchy.graph.shape.places.edges.size and @metric.is_safe()
+
+  // No link has a cost that could make a distance overflow.
+  claim every place in 0..@metric.edge_count() {
+    @metric.edge_cost(place) == impassable or @metric.edge_cost(place) <= @hierarchy.max_weight()
+  }
 
 // Prepares a graph from its shape alone. `turns` are those that may need a cost or a ban of their
 // own. A node or a turn may be listed more than once.
@@ -98,6 +110,30 @@ pub fn TurnHierarchy.new(
   turns: [Turn<Id>],
 ) -> TurnHierarchy<Node, Id>
     fails DisconnectedTurn<Id> | DuplicateEdge<Id> | TooLarge | UnknownNode<Node> | UnknownTurnEdge<Id> {
+  claim if succeeds {
+    has_distinct_ids(edges)
+      and has_ends_in(edges, nodes)
+      and every turn in turns { is_possible(turn, edges) }
+  }
+
+  // A refusal names something that's really wrong.
+  claim if fails DuplicateEdge { edge: id } { is_repeated(id, edges) }
+  claim if fails UnknownNode { node } { is_an_end(node, edges) and not nodes.has(node) }
+  claim if fails DisconnectedTurn { turn } { turns.has(turn) and not is_possible(turn, edges) }
+  claim if fails UnknownTurnEdge { turn, edge: id } {
+    turns.has(turn) and (id == turn.from or id == turn.to) and not has_id(edges, id)
+  }
+
+  // The hierarchy has just the nodes, the edges and the turns that it was given.
+  claim if succeeds { identical(result.edges(), edges) }
+  claim if succeeds {
+    every node: Node { result.has_node(node) == nodes.has(node) }
+  }
+
+  claim if succeeds {
+    every turn: Turn<Id> { result.lists(turn) == turns.has(turn) }
+  }
+
   if 2 * nodes.size + 3 * edges.size > max_count { fail TooLarge {} }
 
   ids = ids_of(edges)
@@ -107,6 +143,10 @@ pub fn TurnHierarchy.new(
   if expansion.links.size > max_count { fail TooLarge {} }
 
   layout = lay_out(expansion)
+  if layout.shape.places.count() < edges.size + listed.size {
+    panic("there's a place for each edge and each turn")
+  }
+
   stops = List.filled_by(known.size, node => Stop {
     departure: layout.spots[expansion.departure(node)],
     arrival: layout.spots[expansion.arrival(node)],
@@ -163,7 +203,12 @@ pub fn TurnHierarchy.turns(self) -> List<Turn<Id>> { @graph.turns.keys() }
 pub fn TurnHierarchy.arc_count(self) -> Size { @graph.shape.tree.arc_count() }
 
 // Returns the most that an edge may weigh, and that a turn or a U-turn may cost.
-pub fn TurnHierarchy.max_weight(self) -> Int { (impassable - 1) / max(@graph.point_count, 1) }
+pub fn TurnHierarchy.max_weight(self) -> Int {
+  // A path that repeats no point can't overflow, or cost so much that it seems to be closed.
+  claim 0 <= result < impassable and result * @graph.point_count < impassable
+
+  (impassable - 1) / max(@graph.point_count, 1)
+}
 
 // Fits weights and turn costs to the hierarchy. It calls `weigh` once for each edge, in order, and
 // then `price` once for each listed turn, in the order first listed. `u_turns` is for every
@@ -174,20 +219,72 @@ pub fn TurnHierarchy.customize<Node, Id, E>(
   price: fn(Turn<Id>) -> TurnCost fails E,
   u_turns: TurnCost,
 ) -> TurnWeighting<Node, Id> fails E | BadTurnCost<Id> | BadUTurnCost | BadWeight<Id> {
-  max_weight = @max_weight()
-  u_turn_cost = cost_of_u_turns(u_turns, max_weight)
-  var draft = Draft(@graph.shape)
-  for i, edge in @graph.edges { draft.add(i, cost_of(edge.id, weigh(edge), max_weight)) }
+  claim succeeds
+    == (@allows_cost(u_turns)
+      and (every edge in @edges() { weigh(edge) returns weight and @allows(weight) })
+      and every turn in @turns() { price(turn) returns cost and @allows_cost(cost) })
 
-  for i in 0..@graph.turns.size {
-    turn = @graph.turns.key_at(i)
-    draft.add(@graph.edges.size + i, cost_of_turn(turn, price(turn), max_weight))
+  claim if fails BadUTurnCost { cost: amount, max_weight: most } {
+    most == @max_weight() and not 0 <= amount <= most and u_turns == :allowed(amount)
   }
 
-  for link in @graph.edges.size + @graph.turns.size..@graph.shape.places.count() {
+  claim if fails BadWeight { edge: id, weight: amount, max_weight: most } {
+    most == @max_weight() and not 0 <= amount <= most and any edge in @edges() {
+      edge.id == id and weigh(edge) returns :open(given) and given == amount
+    }
+  }
+
+  claim if fails BadTurnCost { turn, cost: amount, max_weight: most } {
+    most == @max_weight() and not 0 <= amount <= most and any listed in @turns() {
+      listed == turn and price(listed) returns :allowed(given) and given == amount
+    }
+  }
+
+  claim if succeeds {
+    identical(result.hierarchy, self) and result.u_turns() == u_turns
+  }
+
+  claim if succeeds {
+    every edge in @edges() { result.weight(edge.id) == weigh(edge) }
+  }
+
+  claim if succeeds {
+    every turn in @turns() { result.listed_cost(turn) == price(turn) }
+  }
+
+  max_weight = @max_weight()
+  u_turn_cost = cost_of_u_turns(u_turns, max_weight)
+  (edges, turns) = (@edges(), @turns())
+  var draft = Draft(@graph.shape)
+  for i, edge in edges {
+    invariant is_filled(draft, @graph.shape, i, max_weight)
+    invariant every done in 0..i {
+      weigh(edges[done]) returns weight and weight == weight_of(draft.costs[done])
+    }
+
+    draft.add(i, cost_of(edge.id, weigh(edge), max_weight))
+  }
+
+  spec weighed = draft.costs
+  for i, turn in turns {
+    invariant is_filled(draft, @graph.shape, edges.size + i, max_weight)
+    invariant every link, cost in weighed { draft.costs[link] == cost }
+    invariant every done in 0..i {
+      price(turns[done]) returns cost and cost == turn_cost_of(draft.costs[edges.size + done])
+    }
+
+    draft.add(edges.size + i, cost_of_turn(turn, price(turn), max_weight))
+  }
+
+  spec priced = draft.costs
+  for link in edges.size + turns.size..@graph.shape.places.count() {
+    invariant is_filled(draft, @graph.shape, link, max_weight)
+    invariant every done, cost in priced { draft.costs[done] == cost }
+
     draft.add(link, if link < @graph.first_free_link { u_turn_cost } else { 0 })
   }
 
+  proof every_place_is_taken(@graph.shape.places)
   TurnWeighting { hierarchy: self, metric: draft.fitted(), u_turn_cost }
 }
 
@@ -195,6 +292,62 @@ pub fn TurnHierarchy.customize<Node, Id, E>(
 // later entry counts. The cost of unlisted U-turns only changes with `customize`.
 pub fn TurnWeighting.update(edit self, weights: [(Id, Weight)], costs: [(Turn<Id>, TurnCost)])
     fails BadTurnCost<Id> | BadWeight<Id> | UnknownEdge<Id> | UnlistedTurn<Id> {
+  claim succeeds
+    == ((every i in 0..weights.size {
+      @hierarchy.has_edge(weights[i].0) and @hierarchy.allows(weights[i].1)
+    })
+      and every i in 0..costs.size {
+        @hierarchy.lists(costs[i].0) and @hierarchy.allows_cost(costs[i].1)
+      })
+
+  claim if fails UnknownEdge { edge: id } {
+    not @hierarchy.has_edge(id) and any i in 0..weights.size { weights[i].0 == id }
+  }
+
+  claim if fails UnlistedTurn { turn } {
+    not @hierarchy.lists(turn) and any i in 0..costs.size { costs[i].0 == turn }
+  }
+
+  claim if fails BadWeight { edge: id, weight: amount, max_weight: most } {
+    most == @hierarchy.max_weight() and not 0 <= amount <= most and weights.has((id, :open(amount)))
+  }
+
+  claim if fails BadTurnCost { turn, cost: amount, max_weight: most } {
+    most == @hierarchy.max_weight()
+      and not 0 <= amount <= most
+      and costs.has((turn, :allowed(amount)))
+  }
+
+  claim if fails { identical(self, old self) }
+  claim identical(@hierarchy, old @hierarchy) and @u_turns() == (old self).u_turns()
+
+  // Each edge and each turn has the last entry that was listed for it, or else what it had.
+  claim if succeeds {
+    every i in 0..weights.size {
+      if every j in i + 1..weights.size { weights[j].0 != weights[i].0 } {
+        @weight(weights[i].0) == weights[i].1
+      }
+    }
+  }
+
+  claim if succeeds {
+    every i in 0..costs.size {
+      if every j in i + 1..costs.size { costs[j].0 != costs[i].0 } {
+        @listed_cost(costs[i].0) == costs[i].1
+      }
+    }
+  }
+
+  claim every id: Id {
+    if every i in 0..weights.size { weights[i].0 != id } { @weight(id) == (old self).weight(id) }
+  }
+
+  claim every turn: Turn<Id> {
+    if every i in 0..costs.size { costs[i].0 != turn } {
+      @listed_cost(turn) == (old self).listed_cost(turn)
+    }
+  }
+
   max_weight = @hierarchy.max_weight()
   graph = @hierarchy.graph
   edge_changes = weights.map(((id, weight)) => {
@@ -213,6 +366,10 @@ pub fn TurnWeighting.update(edit self, weights: [(Id, Weight)], costs: [(Turn<Id
 // Returns the least sum of edges' weights and of the costs of the turns between them, or none if
 // every way from `from` to `to` has a closed edge or a banned turn.
 pub fn TurnWeighting.distance(self, from: Node, to: Node) -> Int? fails UnknownNode<Node> {
+  claim succeeds == (@hierarchy.has_node(from) and @hierarchy.has_node(to))
+  claim if fails UnknownNode { node } { @hierarchy.is_unknown(node, [from, to]) }
+  claim if succeeds { result == @cheapest_way(from, to) }
+
   graph = @hierarchy.graph
   (source, target) = (graph.stop(from), graph.stop(to))
   if from == to { return 0 }
@@ -222,6 +379,22 @@ pub fn TurnWeighting.distance(self, from: Node, to: Node) -> Int? fails UnknownN
 // Returns a way whose length is the distance, or none if there's no way. It may pass a node twice,
 // but never uses an edge twice, returns to `from` or goes on from `to`.
 pub fn TurnWeighting.route(self, from: Node, to: Node) -> Route<Node, Id>? fails UnknownNode<Node> {
+  claim succeeds == (@hierarchy.has_node(from) and @hierarchy.has_node(to))
+  claim if fails UnknownNode { node } { @hierarchy.is_unknown(node, [from, to]) }
+  claim if succeeds { result?.distance == @cheapest_way(from, to) }
+  claim if succeeds and result is some(route) {
+    @hierarchy.owns(route.edges)
+      and leads(route.edges, from, to)
+      and @length(route.edges) == route.distance
+  }
+
+  // A driver is never sent through a banned turn, back to the source or on from the target.
+  claim if succeeds and result is some(route) {
+    (every i in 1..route.edges.size {
+      @turn_cost(route.edges[i - 1], route.edges[i]) is :allowed(_)
+    }) and every edge in route.edges { edge.to != from and edge.from != to }
+  }
+
   graph = @hierarchy.graph
   (source, target) = (graph.stop(from), graph.stop(to))
   if from == to { return Route { distance: 0, edges: [] } }
@@ -239,6 +412,12 @@ pub fn TurnWeighting.route(self, from: Node, to: Node) -> Route<Node, Id>? fails
 // It's much faster than asking for each distance.
 pub fn TurnWeighting.table(self, sources: [Node], targets: [Node]) -> List<List<Int?>>
     fails UnknownNode<Node> {
+  claim succeeds == (@hierarchy.has_nodes(sources) and @hierarchy.has_nodes(targets))
+  claim if fails UnknownNode { node } { @hierarchy.is_unknown(node, sources + targets) }
+  claim if succeeds {
+    result.size == sources.size and every row in result { row.size == targets.size }
+  }
+
   graph = @hierarchy.graph
   froms = sources.map(node => index_of(node, graph.nodes))
   tos = targets.map(node => index_of(node, graph.nodes))
@@ -261,6 +440,8 @@ pub fn TurnWeighting.table(self, sources: [Node], targets: [Node]) -> List<List<
 fn Graph.stop(self, node: Node) -> Stop { @stops[index_of(node, @nodes)] }
 
 fn Graph.edges_in(self, spans: [Span]) -> List<Edge<Node, Id>> {
+  claim are_among(result, @edges)
+
   var links = List<u32>()
   for span in spans { links.extend(@placed_links[span.start..span.end]) }
   links.retain(link => link < @edges.size)
@@ -274,6 +455,9 @@ fn trimmed<Node: Key, Id>(
   from: Node,
   to: Node,
 ) -> List<Edge<Node, Id>> {
+  claim are_among(result, edges)
+  claim every i, edge in result { edge.to != from and (edge.to != to or i == result.size - 1) }
+
   if edges.find_where(edge => edge.to == to) is some(last) { edges.truncate(last + 1) }
   if edges.find_last_where(edge => edge.to == from) is some(back) {
     edges.remove_range(0, back + 1)
@@ -285,8 +469,16 @@ fn trimmed<Node: Key, Id>(
 // Says whether some connected edges are open, make no banned turn and add up to `distance`. It goes
 // by the user's own turns, and so doesn't trust the expansion.
 fn TurnWeighting.adds_up(self, edges: [Edge<Node, Id>], distance: Int) -> Bool {
+  claim if result { @length(edges) == distance }
+  claim if result {
+    every i in 1..edges.size { @turn_cost(edges[i - 1], edges[i]) is :allowed(_) }
+  }
+
   var remaining = distance
   for i, edge in edges {
+    invariant @length(edges[..i]) == distance - remaining
+    invariant every done in 1..i { @turn_cost(edges[done - 1], edges[done]) is :allowed(_) }
+
     weight = @link_cost(@hierarchy.graph.ids.position(edge.id) else return false)
     turn = if i == 0 { 0 } else { @cost_between(edges[i - 1], edge) }
     if weight == impassable or turn == impassable or weight + turn > remaining { return false }
@@ -297,9 +489,11 @@ fn TurnWeighting.adds_up(self, edges: [Edge<Node, Id>], distance: Int) -> Bool {
 }
 
 fn TurnWeighting.cost_between(self, first: Edge<Node, Id>, second: Edge<Node, Id>) -> Wide {
+  claim turn_cost_of(result) == @turn_cost(first, second)
+
   if @hierarchy.graph.link_of(Turn { from: first.id, to: second.id }) is some(link) {
     @link_cost(link)
-  } else if second.to == first.from and first.from != first.to {
+  } else if second.to == first.from and second.from == first.to and first.from != first.to {
     @u_turn_cost
   } else {
     0
