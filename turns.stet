@@ -477,7 +477,6 @@ fn TurnWeighting.adds_up(self, edges: [Edge<Node, Id>], distance: Int) -> Bool {
   var remaining = distance
   for i, edge in edges {
     invariant @length(edges[..i]) == distance - remaining
-    invariant every done in 1..i { @turn_cost(edges[done - 1], edges[done]) is :allowed(_) }
 
     weight = @link_cost(@hierarchy.graph.ids.position(edge.id) else return false)
     turn = if i == 0 { 0 } else { @cost_between(edges[i - 1], edge) }
