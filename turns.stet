@@ -11,8 +11,8 @@ part turn_terms
 import parallel
 import ./cch {
   BadWeight, DuplicateEdge, Edge, Route, TooLarge, UnknownEdge, UnknownNode, Weight, cost_of,
-  has_distinct_ids, has_ends_in, is_an_end, is_repeated, leads, weight_of, ids_of, is_connected,
-  max_count,
+  has_distinct_ids, has_ends_in, ids_of, is_an_end, is_connected, is_repeated, leads, max_count,
+  weight_of,
 }
 import ./engine/costs { Wide, impassable }
 import ./engine/expansion { Expansion }
@@ -206,6 +206,7 @@ pub fn TurnHierarchy.arc_count(self) -> Size { @graph.shape.tree.arc_count() }
 pub fn TurnHierarchy.max_weight(self) -> Int {
   // A path that repeats no point can't overflow, or cost so much that it seems to be closed.
   claim 0 <= result < impassable and result * @graph.point_count < impassable
+  claim (result + 1) * max(@graph.point_count, 1) >= impassable
 
   (impassable - 1) / max(@graph.point_count, 1)
 }
