@@ -32,7 +32,7 @@ fn main() {
 }
 ```
 
-demo/main.stet is a small delivery planner to start from.
+demo/main.stet is a small delivery planner to start from. To obey turn bans and count turn costs, see [Turns](#turns).
 
 ## Calls
 Nodes and edge ids can be of any type that's a Map's key. Edges are directed, and may be loops or parallel.
@@ -92,12 +92,74 @@ An update whose effect spreads through much of the hierarchy gives up and fits e
 
 A weighting takes up to 16 bytes for each arc and 4 for each edge, and can take several times that while it's being fitted. That's while its weights and shortcuts are below about 2^30, which is 12 days in milliseconds. Past that it changes by itself to 24 and 8 bytes, and is slower. No update changes it back, so customize afresh once the weights have fallen. A hierarchy holds your edges twice, so small ids for nodes and edges save memory.
 
+## Turns
+A graph with turns has types of its own, in the module `turns`. A turn is two of your edge ids, where the second edge starts at the node where the first ends.
+
+```stet
+import my/cch { Edge }
+import my/cch/turns { Turn, TurnHierarchy }
+
+fn main() {
+  places: List<Text> = ["A", "B", "C", "D"]
+  roads: List<Edge<Text, Int>> = [
+    Edge { id: 0, from: "A", to: "B" },
+    Edge { id: 1, from: "B", to: "C" },
+    Edge { id: 2, from: "B", to: "D" },
+    Edge { id: 3, from: "D", to: "B" },
+  ]
+
+  left = Turn { from: 0, to: 1 }
+  hierarchy = TurnHierarchy.new(places, roads, [left])
+
+  minutes = [2, 3, 1, 1]
+  var traffic =
+    hierarchy.customize(edge => :open(minutes[edge.id]), _ => :allowed(1), u_turns: :allowed(4))
+  if traffic.distance("A", "C") is some(time) { Console.print("{time}") }  // 6
+
+  traffic.update([], [(left, :banned)])
+  if traffic.route("A", "C") is some(route) {
+    Console.print("{route.distance} by {route.edges.map(edge => edge.id)}")  // 11 by [0, 2, 3, 1]
+  }
+}
+```
+
+| Call | What it does | Also fails with |
+|-|-|-|
+| `TurnHierarchy.new(nodes, edges, turns)` | Prepares a graph. List each turn that may ever need a cost or a ban of its own | `UnknownTurnEdge`, `DisconnectedTurn` |
+| `hierarchy.customize(weigh, price, u_turns)` | Returns a TurnWeighting. `price` gives each listed turn `:allowed(cost)` or `:banned`, and `u_turns` is one of those for all the unlisted U-turns | `BadTurnCost`, `BadUTurnCost`, or what `price` fails with |
+| `weighting.update(weights, costs)` | Changes edges and listed turns together, as `(id, weight)` and `(turn, cost)` pairs | `UnlistedTurn`, `BadTurnCost` |
+
+The other calls are the same as without turns, and `hierarchy.turns()` returns each listed turn once.
+
+A **U-turn** is an edge from A to B followed by any edge from B to A, where A and B differ. A listed one has only its own cost or ban. Any other turn that isn't listed is free, and no turn is paid at the start or the end. A **route** may pass a node twice, but never uses an edge twice, returns to its source or goes on from its target.
+
+Weights and turn costs share one **limit**, `max_weight()`. It's 2^62 divided by two for each node and two or three for each edge, so over 480 billion for a million nodes and 2.5 million edges, however many turns are listed. `TooLarge` counts the expanded graph that's described below, which has four or five edges for each of a road map's.
+
+These times are for the map of the planner's day, with every turn listed at one junction in ten. That's 384,000 turns, of which one in twenty is banned, as are all the unlisted U-turns. To measure them, run `stet build bench/turns.stet -o tmp/turns` and then `tmp/turns 20`.
+
+| Call | Time |
+|-|-:|
+| Prepare | 17 s |
+| Customize | 800 ms |
+| Update 1, 5 and 100 turns | 0.15 ms, 0.7 ms, 19 ms |
+| Update 1, 5 and 100 edges | 0.6 ms, 3 ms, 54 ms |
+| Update 5,000 turns, and 5,000 edges | 0.7 s, 1.7 s |
+| Distance across the map | 0.12 ms |
+| Route across the map | 0.8 ms |
+| Table of 1,000 by 1,000 across the map | 28 ms |
+| Plain Dijkstra across the map, with the same turns | 850 ms |
+
+So a distance is about 7,000 times as fast as the plain search, and a route 1,000 times. The hierarchy takes **0.7 GB**, or 1.3 while it's being prepared, and each weighting or copy of one takes **1 GB**. There are 59 million arcs, which is 14 times as many as without turns. That hardly depends on how many are listed, so use a plain Hierarchy if you have none. A graph whose nodes have many neighbors grows by more: 40 times for a random one, 70 for a star, and 170 for five depots that are each linked to 10,000 customers.
+
 ## How it works
 engine/ first finds the chains of nodes between junctions, and leaves them out of the hierarchy. order/ chooses the order in which to contract the junctions. It peels off nodes of low degree, and dissects the rest by multilevel vertex separators, which need no coordinates, and which maximum flows then shrink. engine/ groups the contracted nodes into a tree of dense blocks, so that fitting and searching are vector loops. Start with engine/tree.stet, and then engine/widths.stet, which leads to each kind of call. engine/ways.stet is the plain version that the search is proved against.
 
-## What's proved, and what's tested
-The claims are in cch.stet and proved.stet, and terms.stet defines their words. They're about calls that return, so they don't rule out a panic. They're proved for the types of node and id and the weight functions that this project uses. To rely on one for your own, claim it on your function that makes the call. In a program that imports the package, the first `stet prove` takes about half a minute.
+With turns, engine/expansion.stet first makes a larger graph without any, in which each of your edges and each listed turn is an edge. The rest of the engine works on that as usual.
 
+## What's proved, and what's tested
+The claims are in cch.stet, turns.stet and proved.stet, and terms.stet and turn_terms.stet define their words. They're about calls that return, so they don't rule out a panic. They're proved for the types of node and id and the weight functions that this project uses. To rely on one for your own, claim it on your function that makes the call. In a program that imports the package, the first `stet prove` takes about half a minute.
+
+### Without turns
 **Proved:**
 - `Hierarchy.new` succeeds exactly when the graph isn't too large, no edge id is repeated and every edge's ends are listed. A refusal names a real fault, and a hierarchy has just your nodes and edges.
 - `customize` succeeds exactly when your function gives every edge a weight that's closed or in range, and each edge then has that weight. That's for a function with no side effects. For one that keeps a list of its calls, it's proved to be called once for each edge, in order.
@@ -121,3 +183,23 @@ The claims are in cch.stet and proved.stet, and terms.stet defines their words. 
 - A table doesn't take the one of its two methods that's far more work, and what a fit keeps between its parts is in proportion to the arcs.
 
 The tests compare distances, routes and tables with plain searches on small random graphs. Those have chains, ties, zero weights, the largest weights, and weights that are as high as 32 bits allow. test/exact.stet does the same on graphs of up to a million nodes, with closed, one-way, zero and the largest weights, before and after updates. The search that it compares them with, in samples/reference.stet, checks its own answer, and that answer is proved to be the shortest.
+
+### With turns
+**Proved:**
+- `TurnHierarchy.new` only succeeds if no edge id is repeated, every edge's ends are listed and every turn is two known edges that meet. A refusal other than `TooLarge` names a real fault, and a hierarchy has just your nodes, edges and turns.
+- `customize` succeeds exactly when every weight, every turn's cost and the U-turn cost is closed, banned or in range. Each then has that value, and a refusal names one that's out of range. That's for functions with no side effects. A `price` that keeps a list of its calls is proved to be called once for each of `turns()`, in order.
+- `update` succeeds exactly when its edges are known, its turns are listed and all its values are in range. Each then has its last entry, while the other edges and turns, and the U-turn cost, stay as they were. A refusal names a real fault, and changes nothing.
+- A query is refused exactly when one of its nodes is unknown, and the refusal names such a node. A table has a row for each source, and a cell for each target.
+- `distance` and `route` always agree. They give 0 from a node to itself, and otherwise the cost of the cheapest way up the hierarchy's shortcuts and down them again. **That this is the shortest way in your graph is only tested.**
+
+**Checked as it runs,** with a proof that the check is enough. A failed check panics.
+- On every `route`: its edges are your own, they're open, and they lead from the source to the target without returning to the one or going on from the other. It makes no banned turn, and its weights and its turns' costs add up to its distance.
+- In `TurnHierarchy.new`: each edge and each listed turn has a place of its own in the engine.
+
+**Only tested:**
+- The expanded graph and its hierarchy are right, and so a distance is never too long, and a target that's called unreachable really is.
+- A table's distances, and that a route uses no edge twice.
+- `turns()` is in the order first listed, and the limit is above 100 billion on the planner's map.
+- Weightings don't affect each other on different threads, and hierarchies stay small on roads, with a hub too.
+
+When a graph with turns is `TooLarge` is neither proved nor tested. The tests compare every kind of answer with a plain search that obeys turns, on small random graphs. test/turns.stet compares them with the proved search, on graphs of up to a million nodes and a million turns.
