@@ -1,7 +1,7 @@
 # Notes
 
 ## Open questions
-None.
+- May a van turn freely at a stop? The ticket for `route_via` doesn't say, and none of its cases tells. Rule 3 covers every route, so the turn at a stop is paid, or banned, like any other. A round can then be longer than its legs' distances add up to, and with U-turns banned, a stop in a dead end leaves no route.
 
 ## Rules that must always hold
 1. A distance, alone or in a table, is the one that a plain shortest-path search finds under the same weights and turns, on any graph.
@@ -10,6 +10,8 @@ None.
 4. Making or changing one weighting never changes another's answers.
 5. A weight or a turn's cost that is negative, or large enough to overflow a distance, is refused. It never gives a wrong answer.
 6. A refused update changes neither edges nor turns.
+7. A route by way of stops starts at the first, reaches every one in the order given, and ends at the last. It's the shortest that does, and rule 3 holds for the whole of it.
+8. With two stops, its distance, or "unreachable", is the same as `distance` gives between them.
 
 ## Other rules
 - A node that's listed twice is one node. An edge id that's used twice is refused.
@@ -28,4 +30,10 @@ With turns:
 - An update checks its edges before its turns. It refuses an unlisted turn by name, and a turn with an unknown edge counts as unlisted.
 - Weights, turn costs and the U-turn cost share one limit. It's at least 100 billion for a million nodes, 2.5 million edges and a million turns.
 - No turn is paid at the start or the end of a route.
-- A route may pass a node twice. It never uses an edge twice, returns to its source or goes on from its target.
+- A route from `route` may pass a node twice. It never uses an edge twice, returns to its source or goes on from its target.
+
+By way of stops:
+- Passing a stop before it's due doesn't count as calling there. The route may pass any node, or use an edge, more than once.
+- A node may be listed more than once, and twice in a row counts as once. A single stop gives 0 and no edges.
+- An empty list is refused. So is one with an unknown node, even if an earlier stop can't be reached, and the refusal names the first such node.
+- The limit on weights can't keep a round from overflowing. So one whose shortest route is longer than an Int holds is refused. One with no route is unreachable, however long its legs.
