@@ -33,7 +33,7 @@ pub data Edge<Node, Id> { id: Id, from: Node, to: Node }
 pub type Weight = open(Int) | closed
 
 // Each edge starts where the one before it ends. No node is visited twice, unless the graph has
-// turns. A route from a node to itself has no edges.
+// turns or the route is by way of stops. A route straight from a node to itself has no edges.
 pub data Route<Node, Id> { distance: Int, edges: List<Edge<Node, Id>> }
 
 pub data UnknownNode<Node> { node: Node }
@@ -41,6 +41,8 @@ pub data UnknownEdge<Id> { edge: Id }
 pub data DuplicateEdge<Id> { edge: Id }
 pub data BadWeight<Id> { edge: Id, weight: Int, max_weight: Int }
 pub data TooLarge {}
+pub data NoStops {}
+pub data TooLong {}
 
 pub UnknownNode<Node: Shown> is Shown {
   fn text(self) -> Text { "the graph has no node {@node}" }
@@ -62,6 +64,14 @@ pub BadWeight<Id: Shown> is Shown {
 
 pub TooLarge is Shown {
   fn text(self) -> Text { "the graph has more than {max_count} nodes or edges" }
+}
+
+pub NoStops is Shown {
+  fn text(self) -> Text { "a route needs at least one stop" }
+}
+
+pub TooLong is Shown {
+  fn text(self) -> Text { "the route's distance is more than {Int.max_value()}" }
 }
 
 // A graph that's been prepared for any weights. It never changes, and a copy shares its memory.
@@ -321,6 +331,23 @@ pub fn Weighting.route(self, from: Node, to: Node) -> Route<Node, Id>? fails Unk
   if not is_connected(edges, from, to) { panic("an unpacked path is connected") }
   proof walks_in_places(self, places_in(path.spans), edges, path.distance)
   Route { distance: path.distance, edges }
+}
+
+// Returns a shortest route that starts at the first stop, reaches the others in order and ends at
+// the last, or none if there's no such route. It may pass a node, or use an edge, more than once.
+pub fn Weighting.route_via(self, stops: [Node]) -> Route<Node, Id>?
+    fails NoStops | TooLong | UnknownNode<Node> {
+  if stops.is_empty() { fail NoStops {} }
+  for stop in stops { _ = @hierarchy.graph.spot(stop) }
+
+  var distance: i128 = 0, edges = List<Edge<Node, Id>>()
+  for i in 1..stops.size {
+    leg = try @route(stops[i - 1], stops[i])
+    distance += leg.distance
+    edges.append(take leg.edges)
+  }
+
+  Route { distance: Int.of(distance) else fail TooLong {}, edges }
 }
 
 // Returns a row for each source, with its distance to each target, or none where there's no path.

@@ -1,5 +1,6 @@
+import cch { TooLong }
 import random
-import ./plain { any_case, any_weight }
+import ./plain { any_case, any_weight, calls_at }
 
 test "distances and routes agree with a plain search" (seed: u32) {
   var rng = random.new(seed)
@@ -12,6 +13,26 @@ test "distances and routes agree with a plain search" (seed: u32) {
       route = weighting.route(source, target)
       expect route?.distance == distance
       if route is some(found) { expect case.has_route(found, source, target) }
+    }
+  }
+}
+
+test "a route by way of stops agrees with a plain search" (seed: u32) {
+  var rng = random.new(seed)
+  case = any_case(edit rng, max_side: 8)
+  weighting = case.hierarchy().customize(edge => case.weights[edge.id])
+  for _ in 0..8 {
+    stops = case.any_stops(edit rng)
+    expected = case.distance_via(stops)
+    if expected is some(distance) and distance > Int.max_value() {
+      expect weighting.route_via(stops) fails TooLong {}
+      continue
+    }
+
+    route = weighting.route_via(stops)
+    expect route?.distance == expected.map(distance => Int(distance))
+    if route is some(found) {
+      expect calls_at(found.edges, stops) and case.length(found.edges) == found.distance
     }
   }
 }

@@ -74,3 +74,44 @@ pub fn Case.has_route(self, route: Route<Int, Int>, source: Int, target: Int) ->
 
   visited.last() == target and total == route.distance
 }
+
+// Says whether some edges lead from the first stop to the last, and reach the others in order.
+pub fn calls_at(edges: [Edge<Int, Int>], stops: [Int]) -> Bool {
+  nodes = stops[..1] + edges.map(edge => edge.to)
+  var due = 0
+  for i, node in nodes {
+    if edges.get(i) is some(edge) and edge.from != node { return false }
+    while stops.get(due) == node { due += 1 }
+  }
+
+  due == stops.size and nodes.last() == stops.last()
+}
+
+// Returns none unless the edges are the case's own, and open.
+pub fn Case.length(self, edges: [Edge<Int, Int>]) -> Int? {
+  var total = 0
+  for edge in edges {
+    :open(weight) = @weights[edge.id] else return none
+    if edge != @edges[edge.id] { return none }
+    total += weight
+  }
+
+  total
+}
+
+// Many of the stops are next to the one before, and some are the same.
+pub fn Case.any_stops(self, edit rng: random.Rng) -> List<Int> {
+  var stops: List<Int> = [rng.below(@node_count)]
+  for i in 0..rng.below(7) {
+    near = @edges.filter(edge => edge.from == stops[i]).map(edge => edge.to) + [stops[i]]
+    stops.push(if rng.chance(0.5) { near[rng.below(near.size)] } else { rng.below(@node_count) })
+  }
+
+  stops
+}
+
+pub fn Case.distance_via(self, stops: [Int]) -> i128? {
+  var total: i128 = 0
+  for i in 1..stops.size { total += try @distances_from(stops[i - 1])[stops[i]] }
+  total
+}
