@@ -99,7 +99,8 @@ pub fn Case.length(self, edges: [Edge<Int, Int>]) -> Int? {
   total
 }
 
-// Many of the stops are next to the one before, and some are the same.
+// Many of the stops are next to the one before, and some are the same. A few lists go round again
+// and again, so that heavy weights overflow.
 pub fn Case.any_stops(self, edit rng: random.Rng) -> List<Int> {
   var stops: List<Int> = [rng.below(@node_count)]
   for i in 0..rng.below(7) {
@@ -107,7 +108,7 @@ pub fn Case.any_stops(self, edit rng: random.Rng) -> List<Int> {
     stops.push(if rng.chance(0.5) { near[rng.below(near.size)] } else { rng.below(@node_count) })
   }
 
-  stops
+  if rng.chance(0.1) { List.filled_by(60, i => stops[i % stops.size]) } else { stops }
 }
 
 pub fn Case.distance_via(self, stops: [Int]) -> i128? {
