@@ -6,19 +6,20 @@
 
 pub module
 
-part turn_terms
+part turn_legs, turn_terms
 
 import parallel
 import ./cch {
-  BadWeight, DuplicateEdge, Edge, Route, TooLarge, UnknownEdge, UnknownNode, Weight, cost_of,
-  has_distinct_ids, has_ends_in, ids_of, is_an_end, is_connected, is_repeated, leads, max_count,
-  weight_of,
+  BadWeight, DuplicateEdge, Edge, NoStops, Route, TooLarge, TooLong, UnknownEdge, UnknownNode,
+  Weight, cost_of, has_distinct_ids, has_ends_in, ids_of, is_an_end, is_connected, is_repeated,
+  leads, max_count, weight_of,
 }
 import ./engine/costs { Wide, impassable }
-import ./engine/expansion { Expansion }
+import ./engine/expansion { Expansion, end_of, start_of }
+import ./engine/nearest { Start }
 import ./engine/places { every_place_is_taken }
-import ./engine/rows { neighbor_rows }
-import ./engine/shape { Layout, Shape, Span, Spot }
+import ./engine/rows { Rows, neighbor_rows }
+import ./engine/shape { Layout, Shape, Span, Spot, junction_spot }
 import ./engine/streets { Streets }
 import ./engine/tree { Tree }
 import ./engine/widths { AnyMetric, Change, Draft }
@@ -74,6 +75,9 @@ type Graph<Node: Key + Copy + Owned, Id: Key + Copy + Owned> {
   nodes: Set<Node>,
   // The nodes' spots, in the same order.
   stops: List<Stop>,
+  // The indexes of the edges into and out of each node.
+  entries: Rows<u32>,
+  exits: Rows<u32>,
   edges: List<Edge<Node, Id>>,
   // The edges' ids, in the same order.
   ids: Set<Id>,
@@ -156,6 +160,8 @@ pub fn TurnHierarchy.new(
     graph: Frozen.of(Graph {
       nodes: known,
       stops,
+      entries: take expansion.entries,
+      exits: take expansion.exits,
       edges,
       ids,
       turns: listed,
@@ -407,6 +413,29 @@ pub fn TurnWeighting.route(self, from: Node, to: Node) -> Route<Node, Id>? fails
   }
 
   Route { distance: path.distance, edges }
+}
+
+// Returns a shortest route that starts at the first stop, reaches the others in order and ends at
+// the last, or none if there's no such route. It may pass a node, or use an edge, more than once.
+// A turn at a stop on the way is paid, or banned, like any other.
+pub fn TurnWeighting.route_via(self, stops: [Node]) -> Route<Node, Id>?
+    fails NoStops | TooLong | UnknownNode<Node> {
+  if stops.is_empty() { fail NoStops {} }
+  if stops.size == 2 { return @route(stops[0], stops[1]) }
+
+  var nodes = stops.map(stop => index_of(stop, @hierarchy.graph.nodes))
+  nodes.dedup()
+  var legs = try @best_legs(nodes), edges = List<Edge<Node, Id>>()
+  distance = Int.of(legs.first()?.total else 0) else fail TooLong {}
+  for i in 1..stops.size {
+    if stops[i - 1] == stops[i] { continue }
+    leg = @edges_on(legs.pop() else panic("each change of stop has a leg"))
+    if not is_connected(leg, stops[i - 1], stops[i]) { panic("a leg leads to the next stop") }
+    edges.append(leg)
+  }
+
+  if not @adds_up(edges, distance) { panic("a route can be driven, and adds up to its distance") }
+  Route { distance, edges }
 }
 
 // Returns a row for each source, with its distance to each target, or none where there's no way.

@@ -25,6 +25,9 @@ pub data Expansion {
   first_free_link: Size,
   // The points, in the order in which to contract them.
   order: List<u32> = [],
+  // The edges into and out of each node.
+  entries: Rows<u32> = Rows(),
+  exits: Rows<u32> = Rows(),
 }
 
 // `ends` has each edge's nodes, and `turns` has distinct pairs of edges that meet.
@@ -58,7 +61,8 @@ pub fn Expansion.new(node_count: Size, ends: [(u32, u32)], turns: [(u32, u32)]) 
       fan.link_unlisted(point, end_back, fan.exits.size, skipped, edit free)
 
       // Going out and back can only pay if it avoids a listed turn. Any other turn that it avoids
-      // is free, or is a U-turn of the same cost.
+      // is free, or is a U-turn of the same cost. It can also pay by reaching a stop, but
+      // turn_legs.stet makes those U-turns itself.
       if has_listed_turn[ends[edge].0] {
         fan.link_unlisted(point, first_back, end_back, skipped, edit expansion.links)
       }
@@ -68,12 +72,13 @@ pub fn Expansion.new(node_count: Size, ends: [(u32, u32)], turns: [(u32, u32)]) 
   expansion.first_free_link = expansion.links.size
   expansion.links.append(free)
   expansion.order = expansion.contraction_order(crossings)
+  (expansion.entries, expansion.exits) = (take crossings.entries, take crossings.exits)
   expansion
 }
 
-fn start_of(edge: Int) -> u32 { u32(2 * edge) }
+pub fn start_of(edge: Int) -> u32 { u32(2 * edge) }
 
-fn end_of(edge: Int) -> u32 { u32(2 * edge + 1) }
+pub fn end_of(edge: Int) -> u32 { u32(2 * edge + 1) }
 
 pub fn Expansion.departure(self, node: Int) -> u32 { u32(2 * (@edge_count + node)) }
 

@@ -24,6 +24,12 @@ pub data Run { first_place: u32, from: u32, to: u32 }
 // run.
 pub data Spot { block: u32 = 0, index: u32 = 0, steps: u8 = 0, is_two_way: Bool = false }
 
+pub fn junction_spot(tree: Tree, junction: Int) -> Spot {
+  number = tree.numbers[junction]
+  block = tree.block_of[number]
+  Spot { block, index: u32(tree.blocks[block].member_position(number)) }
+}
+
 // Spots are in this order by block, and then by street.
 pub fn Spot.key(self) -> Int { (Int(@block) << 32) + @index }
 
@@ -51,13 +57,7 @@ pub fn Layout.new(take tree: Tree, streets: Streets, node_count: Size) -> Layout
   parallel.sort_by_int(edit sorted, street => max(street.from, street.to))
 
   var spots = List.filled(node_count, Spot {})
-  for junction, number in tree.numbers {
-    block = tree.block_of[number]
-    spots[streets.junctions[junction]] = Spot {
-      block,
-      index: u32(tree.blocks[block].member_position(number)),
-    }
-  }
+  for junction, node in streets.junctions { spots[node] = junction_spot(tree, junction) }
 
   var runs = List<Run>(), first_runs = List<u32>(), edges = List<u32>()
   runs.reserve_exact(sorted.sum(street => street.way_count()) + 1)

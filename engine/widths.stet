@@ -2,6 +2,7 @@
 
 import ./costs { Narrow, Overflow, Wide, are_safe, impassable, narrowed }
 import ./fit { Metric, wide_costs }
+import ./nearest { Nearest, Start, nearest_starts }
 import ./paths { Path, costs_just, shortest_path }
 import ./repair { repair, usual_budget }
 import ./search { meet }
@@ -213,6 +214,13 @@ pub fn AnyMetric.table(self, shape: Shape, sources: [Spot], targets: [Spot]) -> 
       surely(() => distance_table<Wide, Narrow>(shape, metric, sources, targets))
     }
     :wide(metric) => surely(() => distance_table<Wide, Wide>(shape, metric, sources, targets))
+  }
+}
+
+pub fn AnyMetric.nearest(self, shape: Shape, starts: [Start], targets: [Spot]) -> List<Nearest?> {
+  match self {
+    :narrow(metric) => nearest_starts(shape.tree, metric, starts, targets)
+    :wide(metric) => nearest_starts(shape.tree, metric, starts, targets)
   }
 }
 

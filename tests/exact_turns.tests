@@ -1,6 +1,7 @@
+import cch { TooLong }
 import random
 import cch/turns { TurnWeighting }
-import ./plain { any_weight }
+import ./plain { any_weight, calls_at }
 import ./plain_turns { TurnCase, any_cost, any_turn_case }
 
 fn check_routes(weighting: TurnWeighting<Int, Int>, case: TurnCase, source: Int) {
@@ -18,6 +19,26 @@ test "with turns, distances and routes agree with a plain search" (seed: u32) {
   weighting = case.weigh(edit rng)
   for _ in 0..4 {
     check_routes(weighting, case, source: rng.below(case.graph.node_count))
+  }
+}
+
+test "with turns, a route by way of stops agrees with a plain search" (seed: u32) {
+  var rng = random.new(seed)
+  var case = any_turn_case(edit rng, max_side: 6)
+  weighting = case.weigh(edit rng)
+  for _ in 0..8 {
+    stops = case.graph.any_stops(edit rng)
+    expected = case.distance_via(stops)
+    if expected is some(distance) and distance > Int.max_value() {
+      expect weighting.route_via(stops) fails TooLong {}
+      continue
+    }
+
+    route = weighting.route_via(stops)
+    expect route?.distance == expected.map(distance => Int(distance))
+    if route is some(found) {
+      expect calls_at(found.edges, stops) and case.length(found.edges) == found.distance
+    }
   }
 }
 

@@ -81,10 +81,15 @@ pub fn calls_at(edges: [Edge<Int, Int>], stops: [Int]) -> Bool {
   var due = 0
   for i, node in nodes {
     if edges.get(i) is some(edge) and edge.from != node { return false }
-    while stops.get(due) == node { due += 1 }
+    due = next_due(stops, due, node)
   }
 
   due == stops.size and nodes.last() == stops.last()
+}
+
+// Returns the index of the stop that's due after reaching a node.
+pub fn next_due(stops: [Int], due: Int, node: Int) -> Int {
+  if stops.get(due) == node { next_due(stops, due + 1, node) } else { due }
 }
 
 // Returns none unless the edges are the case's own, and open.

@@ -3,7 +3,7 @@
 import cch { Edge, Route }
 import random
 import cch/turns { Turn, TurnCost, TurnHierarchy, TurnWeighting }
-import ./plain { Case, any_case, any_weight }
+import ./plain { Case, any_case, any_weight, next_due }
 
 // `listed` may have a turn twice.
 pub data TurnCase {
@@ -74,6 +74,38 @@ pub fn TurnCase.distances_from(self, source: Int) -> List<Int?> {
   var distances = entries.map(edges => edges.filter_map(edge => lengths[edge.id]).min())
   distances[source] = 0
   distances
+}
+
+// The same method, for the cheapest way that ends with each edge and has each stop due next.
+pub fn TurnCase.distance_via(self, stops: [Int]) -> i128? {
+  edges = @graph.edges
+  exits = List.filled_by(@graph.node_count, node => edges.filter(edge => edge.from == node))
+  start = Progress { last_edge: none, due: next_due(stops, 0, stops[0]) }
+  var lengths = Map<Progress, i128>(), waiting = Deque<Progress>()
+  lengths[start] = 0
+  waiting.push_back(start)
+  while waiting.pop_front() is some(state) {
+    for edge in exits[if state.last_edge is some(id) { edges[id].to } else { stops[0] }] {
+      :open(weight) = @graph.weights[edge.id] else continue
+      var offered = lengths[state] + weight
+      if state.last_edge is some(id) { offered += @cost_between(edges[id], edge) else continue }
+      next = Progress { last_edge: edge.id, due: next_due(stops, state.due, edge.to) }
+      if lengths.get(next) is some(known) and known <= offered { continue }
+      lengths[next] = offered
+      waiting.push_back(next)
+    }
+  }
+
+  lengths.filter((state, _) => state.due == stops.size).values().min()
+}
+
+data Progress { last_edge: Int?, due: Int }
+
+// Returns none unless the edges are the case's own, are open and make no banned turn.
+pub fn TurnCase.length(self, edges: [Edge<Int, Int>]) -> Int? {
+  var total = try @graph.length(edges)
+  for i in 1..edges.size { total += try @cost_between(edges[i - 1], edges[i]) }
+  total
 }
 
 // Says whether a route can be driven and adds up, and never uses an edge twice, returns to its

@@ -1,6 +1,7 @@
-// Examples of routes by way of stops, all on one small map.
+// Examples of routes by way of stops, mostly on one small map.
 
 import cch { Edge, Hierarchy, NoStops, Route, TooLong, UnknownNode, Weight, Weighting }
+import cch/turns { Turn, TurnCost, TurnHierarchy, TurnWeighting }
 
 fn nodes(letters: Str) -> List<Text> { letters.char_list().map(letter => "{letter}") }
 
@@ -77,4 +78,74 @@ test "a round is exact up to the largest Int, and refused past it unless it has 
 test "a refused round says what was wrong" {
   expect "{NoStops {}}" == "a route needs at least one stop"
   expect "{TooLong {}}" == "the route's distance is more than 9223372036854775807"
+}
+
+const straight_on = Turn<Text> { from: "ab", to: "bc" }
+
+fn with_turns(u_turns: TurnCost) -> TurnWeighting<Text, Text> {
+  hierarchy = TurnHierarchy.new(nodes("abcdef"), roads(), [straight_on])
+  hierarchy.customize(usual, _ => :allowed(4), u_turns)
+}
+
+fn turning_via(weighting: TurnWeighting<Text, Text>, stops: Str) -> Text {
+  describe(weighting.route_via(nodes(stops)))
+}
+
+test "with turns, a round pays for its turns and obeys a new ban" {
+  var weighting = with_turns(u_turns: :banned)
+  expect turning_via(weighting, "acf") == "10 by [ab bc cf]"
+  expect turning_via(weighting, "aec") == "10 by [ab bd de eb bc]"
+
+  weighting.update([], [(straight_on, :banned)])
+  expect turning_via(weighting, "acf") == "11 by [ab bd de eb bc cf]"
+  expect turning_via(weighting, "beb") == "5 by [bd de eb]"
+}
+
+test "with turns, the same lists have no edges, have no route or are refused" {
+  weighting = with_turns(u_turns: :banned)
+  expect turning_via(weighting, each("b", "bb", "bbb")) == "0 by []"
+  expect turning_via(weighting, "acd") == "no route"
+  expect turning_via(weighting, each("acdzy", "z", "zy")) fails UnknownNode { node: "z" }
+  expect turning_via(weighting, "") fails NoStops {}
+}
+
+test "the turn at a stop is paid, or banned, even if the stop is listed twice" {
+  var weighting = with_turns(u_turns: :banned)
+  stops = each("abc", "abbc", "aabcc")
+  expect turning_via(weighting, stops) == "9 by [ab bc]"
+
+  weighting.update([], [(straight_on, :banned)])
+  expect turning_via(weighting, stops) == "10 by [ab bd de eb bc]"
+}
+
+test "turning back at a stop is a U-turn" {
+  expect turning_via(with_turns(u_turns: :allowed(1)), "adc") == "8 by [ab bd db bc]"
+  expect turning_via(with_turns(u_turns: :allowed(1)), "dbd") == "3 by [db bd]"
+
+  var weighting = with_turns(u_turns: :banned)
+  expect turning_via(weighting, "adc") == "10 by [ab bd de eb bc]"
+
+  weighting.update([("de", :closed)], [])
+  expect turning_via(weighting, "adc") == "no route"
+}
+
+test "with turns, a way that's dearer by nearly the largest Int is kept, in case it's needed" {
+  // There's a free ring through 0 and 1, and a dear one. Only the dear one leads on to 2, and no
+  // turn leads from one ring to the other.
+  ends = [(0, 1), (1, 0), (0, 1), (1, 0), (1, 2)]
+  edges = List.filled_by(ends.size, id => Edge { id, from: ends[id].0, to: ends[id].1 })
+  bans = [(0, 3), (1, 2), (2, 1), (3, 0), (0, 4)].map(((from, to)) => Turn { from, to })
+  var weighting = TurnHierarchy<Int, Int>.new([0, 1, 2], edges, bans).customize(
+    edge => :open(if edge.id == 2 { Int.max_value() / 49 } else { 0 }),
+    _ => :banned,
+    u_turns: :allowed(0),
+  )
+
+  laps = List.filled_by(2 * 49, i => i % 2)
+  expect weighting.route_via(laps + [2])?.distance == Int.max_value()
+  expect weighting.route_via(laps + laps)?.distance == 0
+
+  weighting.update([(4, :open(1))], [])
+  expect weighting.route_via(laps + [2]) fails TooLong {}
+  expect weighting.route_via(laps + [2, 0]) is none
 }
