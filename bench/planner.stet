@@ -3,6 +3,8 @@
 import cch { Hierarchy, Weight, Weighting }
 import random
 import ../samples/country { Country }
+import ../samples/rounds { any_round }
+import ./measure { timed }
 
 // Prints how long each kind of call took, and returns a sum of all the answers.
 pub fn plan_day(span: Size, rounds: Int) -> Int {
@@ -26,6 +28,7 @@ pub fn plan_day(span: Size, rounds: Int) -> Int {
   )
   Console.print("{planner.route_edges} edges in routes, {planner.unreachable} unreachable")
   watch.report()
+  planner.time_round(live)
   planner.sum
 }
 
@@ -86,6 +89,13 @@ fn Planner.ask(edit self, live: Weighting<Int, Int>, edit watch: Stopwatch) {
 
     watch.lap("tables {reach}")
   }
+}
+
+// This is no part of the day's total, or of its sum.
+fn Planner.time_round(edit self, live: Weighting<Int, Int>) {
+  area = @area(is_local: false)
+  round = any_round(50, () => @stop(area), stops => live.route_via(stops) is not none)
+  _ = timed("round of 50 stops", 1, () => live.route_via(round))
 }
 
 fn Planner.trips(edit self, count: Size, is_local: Bool) -> List<(Int, Int)> {

@@ -5,6 +5,7 @@ import graph { Network }
 import random
 import cch/turns { TurnWeighting }
 import ../samples/country { Country }
+import ../samples/rounds { any_round }
 import ../samples/turning { TurnMap, turn_cost }
 import ./measure { WrongAnswer, timed }
 
@@ -23,6 +24,7 @@ fn main() -> u8 {
   var weighting = timed("customize", 1, () => map.weighting(hierarchy))
   time_updates(edit weighting, edit map, edit rng)
   time_queries(weighting, map, edit rng)
+  time_rounds(weighting, edit rng)
   0
 }
 
@@ -68,6 +70,15 @@ fn time_queries(weighting: TurnWeighting<Int, Int>, map: TurnMap, edit rng: rand
       fail WrongAnswer { source: trips[i].0, target: trips[i].1 }
     }
   }
+}
+
+fn time_rounds(weighting: TurnWeighting<Int, Int>, edit rng: random.Rng) {
+  node_count = weighting.hierarchy.node_count()
+  rounds = List.filled_by(5, _ => {
+    any_round(50, () => rng.below(node_count), stops => weighting.route_via(stops) is not none)
+  })
+
+  _ = timed("round of 50 stops", rounds.size, () => rounds.map(stops => weighting.route_via(stops)))
 }
 
 // Building the search's graph isn't timed, and it stops at its target.
