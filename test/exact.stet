@@ -8,8 +8,10 @@ import random
 import ../samples/country { Country }
 import ../samples/graphs { Sample }
 import ../samples/reference { Road, distances_from }
+import ../samples/rounds { calls_at }
 
 data WrongAnswer { call: Text, source: Int, target: Int }
+data WrongRound { stops: List<Int> }
 
 // An edge's id is its index in `roads`, which has the weights that it should have.
 data Trial { node_count: Size, roads: List<Road>, rng: random.Rng }
@@ -120,6 +122,8 @@ fn Trial.check(edit self, weighting: Weighting<Int, Int>, source_count: Size) {
     }
   }
 
+  @check_round(weighting, sources, rows)
+
   // A table to every node is swept, and so is one from every node. Those between a few are joined.
   check_table(weighting, sources, nodes, (row, column) => rows[row][column])
   backward = @roads.map(road => Road { ..road, from: road.to, to: road.from })
@@ -134,6 +138,25 @@ fn Trial.check(edit self, weighting: Weighting<Int, Int>, source_count: Size) {
       targets,
       (row, i) => rows[picks[row]][targets[i]],
     )
+  }
+}
+
+// Draws 50 stops from among the sources, each of which has its distances in `rows`.
+fn Trial.check_round(
+  edit self,
+  weighting: Weighting<Int, Int>,
+  sources: [Int],
+  rows: [List<Int?>],
+) {
+  picks = List.filled_by(50, _ => @rng.below(sources.size))
+  stops = picks.map(i => sources[i])
+  legs = List.filled_by(stops.size - 1, i => rows[picks[i]][stops[i + 1]])
+  expected: Int? = if legs.has(none) { none } else { legs.filter_map(leg => leg).sum() }
+  route = weighting.route_via(stops)
+  if route?.distance != expected
+      or (route is some(found)
+        and not (calls_at(found.edges, stops) and @cost(found.edges) == expected)) {
+    fail WrongRound { stops }
   }
 }
 
@@ -157,14 +180,23 @@ fn Trial.check_pair(
 
 // Returns none unless the edges are open, lead from the source to the target and repeat no node.
 fn Trial.length(self, edges: [Edge<Int, Int>], source: Int, target: Int) -> Int? {
-  var at = source, total = 0, visited = Set.of([source])
+  var visited = Set.of([source])
   for edge in edges {
-    if edge != @edge(edge.id) or edge.from != at or not visited.put(edge.to) { return none }
-    total += try @roads[edge.id].weight
-    at = edge.to
+    if not visited.put(edge.to) { return none }
   }
 
-  if at == target { total } else { none }
+  if calls_at(edges, [source, target]) { @cost(edges) } else { none }
+}
+
+// Returns none unless the edges are the graph's own, and open.
+fn Trial.cost(self, edges: [Edge<Int, Int>]) -> Int? {
+  var total = 0
+  for edge in edges {
+    if edge != @edge(edge.id) { return none }
+    total += try @roads[edge.id].weight
+  }
+
+  total
 }
 
 fn check_table(

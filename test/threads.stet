@@ -37,4 +37,5 @@ fn answers_from(weighting: Weighting<Int, Int>, source: Int, targets: [Int]) -> 
   targets.map(target => weighting.distance(source, target))
     + targets.map(target => weighting.route(source, target)?.edges.size)
     + weighting.table([source], targets)[0]
+    + targets.chunks(10).map(stops => weighting.route_via(stops)?.distance)
 }

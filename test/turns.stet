@@ -8,9 +8,12 @@ import cch/turns { TurnHierarchy, TurnWeighting }
 import ../samples/country { Country }
 import ../samples/graphs { Sample }
 import ../samples/reference { Road, distances_from }
+import ../samples/rounds { any_round, calls_at }
 import ../samples/turning { TurnMap, turn_cost }
 
 data WrongAnswer { call: Text, source: Int, target: Int }
+data WrongRound { stops: List<Int> }
+data SlowRound { time: Duration }
 data TooManyArcs { arc_count: Int }
 data LowLimit { max_weight: Int }
 data Interference {}
@@ -48,6 +51,7 @@ fn main() {
   var weighting = trial.map.weighting(hierarchy)
   for _ in 0..30 { trial.update(edit weighting, count: 5, limit: 30_000) }
   trial.check(weighting, source_count: 2)
+  trial.check_long_round(weighting)
 }
 
 fn two_way_map(sample: Sample) -> TurnMap {
@@ -140,6 +144,52 @@ fn Trial.check(edit self, weighting: TurnWeighting<Int, Int>, source_count: Size
   for row, source in sources {
     for target in few { @check_pair(weighting, source, target, rows[row][target]) }
   }
+
+  // A sample's hub is its last node.
+  for stops in [sources + sources[..1], [few[0], nodes.size - 1, few[1]][..]] {
+    @check_round(weighting, stops, expected: @distance_via(stops, moves))
+  }
+}
+
+// Searches once for each leg, from one more state that leads to where the leg before could end.
+fn Trial.distance_via(self, stops: [Int], moves: [Road]) -> Int? {
+  start = u32(@map.state_count())
+  var openings: List<Road> = [Road { from: start, to: @map.departure(stops[0]), weight: 0 }]
+  for i in 1..stops.size {
+    if stops[i] == stops[i - 1] { continue }
+    distances = distances_from(start, Int(start) + 1, moves + openings)
+    openings.clear()
+    for id, road in @map.roads {
+      if road.to == stops[i] {
+        openings.push(Road { from: start, to: u32(id), weight: distances[id] })
+      }
+    }
+  }
+
+  openings.filter_map(opening => opening.weight).min()
+}
+
+fn Trial.check_round(self, weighting: TurnWeighting<Int, Int>, stops: [Int], expected: Int?) {
+  route = weighting.route_via(stops)
+  if route?.distance != expected
+      or (route is some(found)
+        and not (calls_at(found.edges, stops) and @cost(found.edges) == expected)) {
+    fail WrongRound { stops }
+  }
+}
+
+// The plain search would take minutes for 50 stops, so this doesn't check that it's the shortest.
+fn Trial.check_long_round(edit self, weighting: TurnWeighting<Int, Int>) {
+  stops = any_round(
+    50,
+    () => @rng.below(@map.node_count),
+    round => weighting.route_via(round) is not none,
+  )
+  start = Clock.monotonic()
+  route = weighting.route_via(stops)
+  time = Clock.monotonic() - start
+  if time > 1s { fail SlowRound { time } }
+  @check_round(weighting, stops, expected: route?.distance)
 }
 
 fn Trial.check_pair(
@@ -163,16 +213,24 @@ fn Trial.check_pair(
 // Returns none unless the edges can be driven from the source to the target, and none of them is
 // repeated, leads to the source or leaves the target.
 fn Trial.length(self, edges: [Edge<Int, Int>], source: Int, target: Int) -> Int? {
-  var at = source, total = 0, used = Set<Int>()
-  for i, edge in edges {
-    if edge != @map.edge(edge.id) or edge.from != at { return none }
+  var used = Set<Int>()
+  for edge in edges {
     if not used.put(edge.id) or edge.to == source or edge.from == target { return none }
-    if i > 0 { total += try @map.cost_between(edges[i - 1].id, edge.id) }
-    total += try @map.roads[edge.id].weight
-    at = edge.to
   }
 
-  if at == target { total } else { none }
+  if calls_at(edges, [source, target]) { @cost(edges) } else { none }
+}
+
+// Returns none unless the edges are the map's own, are open and make no banned turn.
+fn Trial.cost(self, edges: [Edge<Int, Int>]) -> Int? {
+  var total = 0
+  for i, edge in edges {
+    if edge != @map.edge(edge.id) { return none }
+    if i > 0 { total += try @map.cost_between(edges[i - 1].id, edge.id) }
+    total += try @map.roads[edge.id].weight
+  }
+
+  total
 }
 
 // Several threads update copies of a weighting while they all query it. Each has to get the answers
@@ -194,4 +252,5 @@ fn answers_from(weighting: TurnWeighting<Int, Int>, source: Int, targets: [Int])
   targets.map(target => weighting.distance(source, target))
     + targets.map(target => weighting.route(source, target)?.edges.size)
     + weighting.table([source], targets)[0]
+    + targets.chunks(3).map(stops => weighting.route_via(stops)?.distance)
 }

@@ -1,6 +1,7 @@
 import cch { TooLong }
 import random
-import ./plain { any_case, any_weight, calls_at }
+import ../samples/rounds { calls_at }
+import ./plain { any_case, any_weight }
 
 test "distances and routes agree with a plain search" (seed: u32) {
   var rng = random.new(seed)

@@ -1,7 +1,8 @@
 import cch { TooLong }
 import random
 import cch/turns { TurnWeighting }
-import ./plain { any_weight, calls_at }
+import ../samples/rounds { calls_at }
+import ./plain { any_weight }
 import ./plain_turns { TurnCase, any_cost, any_turn_case }
 
 fn check_routes(weighting: TurnWeighting<Int, Int>, case: TurnCase, source: Int) {

@@ -75,23 +75,6 @@ pub fn Case.has_route(self, route: Route<Int, Int>, source: Int, target: Int) ->
   visited.last() == target and total == route.distance
 }
 
-// Says whether some edges lead from the first stop to the last, and reach the others in order.
-pub fn calls_at(edges: [Edge<Int, Int>], stops: [Int]) -> Bool {
-  nodes = stops[..1] + edges.map(edge => edge.to)
-  var due = 0
-  for i, node in nodes {
-    if edges.get(i) is some(edge) and edge.from != node { return false }
-    due = next_due(stops, due, node)
-  }
-
-  due == stops.size and nodes.last() == stops.last()
-}
-
-// Returns the index of the stop that's due after reaching a node.
-pub fn next_due(stops: [Int], due: Int, node: Int) -> Int {
-  if stops.get(due) == node { next_due(stops, due + 1, node) } else { due }
-}
-
 // Returns none unless the edges are the case's own, and open.
 pub fn Case.length(self, edges: [Edge<Int, Int>]) -> Int? {
   var total = 0

@@ -3,7 +3,8 @@
 import cch { Edge, Route }
 import random
 import cch/turns { Turn, TurnCost, TurnHierarchy, TurnWeighting }
-import ./plain { Case, any_case, any_weight, next_due }
+import ../samples/rounds { next_due }
+import ./plain { Case, any_case, any_weight }
 
 // `listed` may have a turn twice.
 pub data TurnCase {
