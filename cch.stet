@@ -337,12 +337,48 @@ pub fn Weighting.route(self, from: Node, to: Node) -> Route<Node, Id>? fails Unk
 // the last, or none if there's no such route. It may pass a node, or use an edge, more than once.
 pub fn Weighting.route_via(self, stops: [Node]) -> Route<Node, Id>?
     fails NoStops | TooLong | UnknownNode<Node> {
+  claim (fails NoStops {}) == stops.is_empty()
+  claim (fails UnknownNode { .. }) == not @hierarchy.has_nodes(stops)
+  claim if fails UnknownNode { node } { @hierarchy.is_first_unknown(node, stops) }
+  claim if fails TooLong {} {
+    any legs: Legs {
+      @are_cheapest(legs, stops) and legs.distances.sum() > Int.max_value()
+    }
+  }
+
+  claim if succeeds {
+    (result is none) == any i in 1..stops.size { @cheapest_way(stops[i - 1], stops[i]) is none }
+  }
+
+  claim if succeeds and result is some(route) {
+    any legs: Legs {
+      @are_cheapest(legs, stops) and legs.distances.sum() == route.distance
+    }
+  }
+
+  claim if succeeds and result is some(route) {
+    @is_walk(route.edges, stops[0], stops[stops.size - 1])
+      and calls_at(route.edges, stops)
+      and @length(route.edges) == route.distance
+  }
+
+  claim if stops.size == 2 and @hierarchy.has_nodes(stops) {
+    succeeds and result?.distance == @cheapest_way(stops[0], stops[1])
+  }
+
   if stops.is_empty() { fail NoStops {} }
   for stop in stops { _ = @hierarchy.graph.spot(stop) }
 
   var distance: i128 = 0, edges = List<Edge<Node, Id>>()
+  spec var legs = Legs { distances: [] }
   for i in 1..stops.size {
+    invariant @are_cheapest(legs, stops[..i]) and legs.distances.sum() == distance
+    invariant @is_walk(edges, stops[0], stops[i - 1]) and @length(edges) == distance
+    invariant calls_at(edges, stops[..i])
+
     leg = try @route(stops[i - 1], stops[i])
+    proof one_more_leg(edges, leg.edges, stops, i)
+    spec legs = Legs { distances: legs.distances + [leg.distance] }
     distance += leg.distance
     edges.append(take leg.edges)
   }

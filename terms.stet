@@ -33,6 +33,11 @@ pub spec fn Hierarchy.is_unknown(self, node: Node, asked: [Node]) -> Bool {
   asked.has(node) and not @has_node(node)
 }
 
+// The graph doesn't have the node, and has all those before it among the stops.
+pub spec fn Hierarchy.is_first_unknown(self, node: Node, stops: [Node]) -> Bool {
+  not @has_node(node) and any i in 0..stops.size { stops[i] == node and @has_nodes(stops[..i]) }
+}
+
 pub spec fn Hierarchy.has_edge(self, id: Id) -> Bool {
   any edge in @edges() { edge.id == id }
 }
@@ -72,6 +77,15 @@ internal spec fn leads<Node: Key, Id>(edges: [Edge<Node, Id>], from: Node, to: N
   }) and to == if edges.last() is some(last) { last.to } else { from }
 }
 
+// The edges can be cut into legs, each of which leads from one stop to the next.
+pub spec fn calls_at<Node: Key, Id>(edges: [Edge<Node, Id>], stops: [Node]) -> Bool {
+  last = stops.size - 1
+  if last <= 0 { return edges.is_empty() }
+  any cut in 0..=edges.size {
+    calls_at(edges[..cut], stops[..last]) and leads(edges[cut..], stops[last - 1], stops[last])
+  }
+}
+
 // The total weight of some open edges.
 pub spec fn Weighting.length(self, edges: [Edge<Node, Id>]) -> Int {
   edges.sum(edge => if @weight(edge.id) is some(:open(amount)) { amount } else { 0 })
@@ -82,4 +96,13 @@ pub spec fn Weighting.length(self, edges: [Edge<Node, Id>]) -> Int {
 pub spec fn Weighting.cheapest_way(self, from: Node, to: Node) -> Int? {
   graph = @hierarchy.graph
   @metric.cheapest_way(graph.shape, try graph.spots.get(from), try graph.spots.get(to))
+}
+
+// The distance from each stop to the next.
+pub spec data Legs { distances: List<Int> }
+
+pub spec fn Weighting.are_cheapest(self, legs: Legs, stops: [Node]) -> Bool {
+  legs.distances.size == stops.size - 1 and every i in 1..stops.size {
+    @cheapest_way(stops[i - 1], stops[i]) == legs.distances[i - 1]
+  }
 }

@@ -25,3 +25,19 @@ spec fn Graph.are_in(self, edges: [Edge<Node, Id>], places: [Int]) -> Bool {
     0 <= place < @placed_edges.size and identical(edges[i], @placed_edges[place])
   }
 }
+
+internal proof fn one_more_leg<Node: Key, Id>(
+  edges: [Edge<Node, Id>],
+  leg: [Edge<Node, Id>],
+  stops: [Node],
+  next: Int,
+) {
+  require 1 <= next < stops.size
+  require calls_at(edges, stops[..next]) and leads(edges, stops[0], stops[next - 1])
+  require leads(leg, stops[next - 1], stops[next])
+  claim calls_at(edges + leg, stops[..next + 1]) and leads(edges + leg, stops[0], stops[next])
+
+  prove identical((edges + leg)[..edges.size], edges)
+    and identical((edges + leg)[edges.size..], leg)
+  prove identical(stops[..next + 1][..next], stops[..next])
+}
