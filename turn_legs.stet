@@ -84,6 +84,8 @@ fn TurnWeighting.u_turns_at(self, node: u32, arrivals: [Opening]) -> List<Openin
 fn Graph.spot(self, point: u32) -> Spot { junction_spot(@shape.tree, point) }
 
 fn TurnWeighting.edges_on(self, leg: Leg) -> List<Edge<Node, Id>> {
+  claim @hierarchy.owns(result)
+
   graph = @hierarchy.graph
   path = @metric.path(graph.shape, leg.from, leg.to) else panic("a leg has a path")
   graph.edges_in(path.spans)

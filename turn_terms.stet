@@ -25,6 +25,11 @@ pub spec fn TurnHierarchy.is_unknown(self, node: Node, asked: [Node]) -> Bool {
   asked.has(node) and not @has_node(node)
 }
 
+// The graph doesn't have the node, and has all those before it among the stops.
+pub spec fn TurnHierarchy.is_first_unknown(self, node: Node, stops: [Node]) -> Bool {
+  not @has_node(node) and any i in 0..stops.size { stops[i] == node and @has_nodes(stops[..i]) }
+}
+
 pub spec fn TurnHierarchy.has_edge(self, id: Id) -> Bool {
   claim result == has_id(@edges(), id) and result == @graph.ids.has(id)
 

@@ -11,8 +11,8 @@ part turn_legs, turn_terms
 import parallel
 import ./cch {
   BadWeight, DuplicateEdge, Edge, NoStops, Route, TooLarge, TooLong, UnknownEdge, UnknownNode,
-  Weight, cost_of, has_distinct_ids, has_ends_in, ids_of, is_an_end, is_connected, is_repeated,
-  leads, max_count, weight_of,
+  Weight, calls_at, cost_of, has_distinct_ids, has_ends_in, ids_of, is_an_end, is_connected,
+  is_repeated, leads, max_count, one_more_leg, weight_of,
 }
 import ./engine/costs { Wide, impassable }
 import ./engine/expansion { Expansion, end_of, start_of }
@@ -420,7 +420,30 @@ pub fn TurnWeighting.route(self, from: Node, to: Node) -> Route<Node, Id>? fails
 // A turn at a stop on the way is paid, or banned, like any other.
 pub fn TurnWeighting.route_via(self, stops: [Node]) -> Route<Node, Id>?
     fails NoStops | TooLong | UnknownNode<Node> {
+  claim (fails NoStops {}) == stops.is_empty()
+  claim (fails UnknownNode { .. }) == not @hierarchy.has_nodes(stops)
+  claim if fails UnknownNode { node } { @hierarchy.is_first_unknown(node, stops) }
+  claim if succeeds and result is some(route) {
+    @hierarchy.owns(route.edges)
+      and leads(route.edges, stops[0], stops[stops.size - 1])
+      and calls_at(route.edges, stops)
+      and @length(route.edges) == route.distance
+  }
+
+  // A driver is never sent through a banned turn, even at a stop.
+  claim if succeeds and result is some(route) {
+    every i in 1..route.edges.size {
+      @turn_cost(route.edges[i - 1], route.edges[i]) is :allowed(_)
+    }
+  }
+
+  claim if stops.size == 2 and @hierarchy.has_nodes(stops) {
+    succeeds and result?.distance == @cheapest_way(stops[0], stops[1])
+  }
+
   if stops.is_empty() { fail NoStops {} }
+
+  // With no stop on the way, this is faster, and is sure to agree with `distance`.
   if stops.size == 2 { return @route(stops[0], stops[1]) }
 
   var nodes = stops.map(stop => index_of(stop, @hierarchy.graph.nodes))
@@ -428,9 +451,17 @@ pub fn TurnWeighting.route_via(self, stops: [Node]) -> Route<Node, Id>?
   var legs = try @best_legs(nodes), edges = List<Edge<Node, Id>>()
   distance = Int.of(legs.first()?.total else 0) else fail TooLong {}
   for i in 1..stops.size {
-    if stops[i - 1] == stops[i] { continue }
-    leg = @edges_on(legs.pop() else panic("each change of stop has a leg"))
+    invariant @hierarchy.owns(edges)
+    invariant leads(edges, stops[0], stops[i - 1]) and calls_at(edges, stops[..i])
+
+    leg: List<Edge<Node, Id>> = if stops[i - 1] == stops[i] {
+      []
+    } else {
+      @edges_on(legs.pop() else panic("each change of stop has a leg"))
+    }
+
     if not is_connected(leg, stops[i - 1], stops[i]) { panic("a leg leads to the next stop") }
+    proof one_more_leg(edges, leg, stops, i)
     edges.append(leg)
   }
 
