@@ -36,5 +36,5 @@ pub fn calls_at(edges: [Edge<Int, Int>], stops: [Int]) -> Bool {
 
 // Returns the index of the stop that's due after reaching a node.
 pub fn next_due(stops: [Int], due: Int, node: Int) -> Int {
-  if stops.get(due) == node { next_due(stops, due + 1, node) } else { due }
+  due + (stops[due..].find_where(stop => stop != node) else stops.size - due)
 }

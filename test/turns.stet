@@ -157,8 +157,7 @@ fn Trial.distance_via(self, stops: [Int], moves: [Road]) -> Int? {
   var openings: List<Road> = [Road { from: start, to: @map.departure(stops[0]), weight: 0 }]
   for i in 1..stops.size {
     if stops[i] == stops[i - 1] { continue }
-    distances = distances_from(start, Int(start) + 1, moves + openings)
-    openings.clear()
+    distances = distances_from(start, Int(start) + 1, moves + replace(edit openings, []))
     for id, road in @map.roads {
       if road.to == stops[i] {
         openings.push(Road { from: start, to: u32(id), weight: distances[id] })
