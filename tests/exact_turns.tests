@@ -23,23 +23,35 @@ test "with turns, distances and routes agree with a plain search" (seed: u32) {
   }
 }
 
+fn check_round(weighting: TurnWeighting<Int, Int>, case: TurnCase, stops: [Int]) {
+  expected = case.distance_via(stops)
+  if expected is some(distance) and distance > Int.max_value() {
+    expect weighting.route_via(stops) fails TooLong {}
+    return
+  }
+
+  route = weighting.route_via(stops)
+  expect route?.distance == expected.map(distance => Int(distance))
+  if route is some(found) {
+    expect calls_at(found.edges, stops) and case.length(found.edges) == found.distance
+  }
+}
+
 test "with turns, a route by way of stops agrees with a plain search" (seed: u32) {
   var rng = random.new(seed)
   var case = any_turn_case(edit rng, max_side: 6)
   weighting = case.weigh(edit rng)
-  for _ in 0..8 {
-    stops = case.graph.any_stops(edit rng)
-    expected = case.distance_via(stops)
-    if expected is some(distance) and distance > Int.max_value() {
-      expect weighting.route_via(stops) fails TooLong {}
-      continue
-    }
+  for _ in 0..8 { check_round(weighting, case, case.graph.any_stops(edit rng)) }
+}
 
-    route = weighting.route_via(stops)
-    expect route?.distance == expected.map(distance => Int(distance))
-    if route is some(found) {
-      expect calls_at(found.edges, stops) and case.length(found.edges) == found.distance
-    }
+// A graph this small allows weights that are heavy enough to overflow.
+test "with turns, so does a round of many laps on a tiny graph" (seed: u32) {
+  var rng = random.new(seed)
+  var case = any_turn_case(edit rng, max_side: 2)
+  for _ in 0..4 {
+    weighting = case.weigh(edit rng)
+    lap = case.graph.any_stops(edit rng)
+    check_round(weighting, case, List.filled_by(200, i => lap[i % lap.size]))
   }
 }
 
