@@ -44,11 +44,14 @@ Nodes and edge ids can be of any type that's a Map's key. Edges are directed, an
 | `weighting.update(pairs)` | Gives new weights to some edges, as `(id, weight)` pairs | `UnknownEdge`, `BadWeight` |
 | `weighting.distance(from, to)` | Returns the distance, or none if there's no path | `UnknownNode` |
 | `weighting.route(from, to)` | Returns the distance and your edges in order, or none | `UnknownNode` |
+| `weighting.route_via(stops)` | Returns the shortest route that calls at these nodes in order, or none | `NoStops`, `UnknownNode`, `TooLong` |
 | `weighting.table(sources, targets)` | Returns a row for each source, with a distance or none for each target | `UnknownNode` |
 
 A hierarchy also has `node_count()`, `edges()`, `arc_count()` and `max_weight()`.
 
-**Weights** are whole numbers from 0 to `max_weight()`, so scale fractions to a unit such as milliseconds. The limit is about 2^62 divided by the number of nodes, which is 4.6 trillion for a million. Within it no distance can overflow, and any other weight is refused.
+**Weights** are whole numbers from 0 to `max_weight()`, so scale fractions to a unit such as milliseconds. The limit is about 2^62 divided by the number of nodes, which is 4.6 trillion for a million. Within it no distance between two nodes can overflow, and any other weight is refused.
+
+**Stops** are never reordered, and passing one before it's due doesn't count. A node may be listed again, so `traffic.route_via(["depot", "market", "harbor", "depot"])` asks for a whole round. The same node twice in a row counts as once, and a single stop gives 0 and no edges. The route may pass a node, or use an edge, more than once. An empty list is refused. So is one with an unknown node, even if an earlier stop can't be reached, and the refusal names the first. A round whose distance wouldn't fit in an Int is refused as `TooLong`, which takes weights near the limit or a vast number of stops.
 
 **Weightings** are values. They share their hierarchy's memory, and changing one never affects another. A query only reads, so many threads can use one weighting at once.
 
@@ -65,6 +68,7 @@ bench/day.stet is a delivery planner's day, on a made-up map of a city and 400 t
 | Update 5,000 edges | 33 ms |
 | Distance within a town, and across the map | 0.005 ms, 0.018 ms |
 | Route within a town, and across the map | 0.012 ms, 0.075 ms |
+| Round of 50 stops across the map | 4 ms |
 | Table of 100 by 100 within a town | 0.4 ms |
 | Table of 1,000 by 1,000 across the map | 16 ms |
 
@@ -131,7 +135,9 @@ fn main() {
 
 The other calls are the same as without turns, and `hierarchy.turns()` returns each listed turn once.
 
-A **U-turn** is an edge from A to B followed by any edge from B to A, where A and B differ. A listed one has only its own cost or ban. Any other turn that isn't listed is free, and no turn is paid at the start or the end. A **route** may pass a node twice, but never uses an edge twice, returns to its source or goes on from its target.
+A **U-turn** is an edge from A to B followed by any edge from B to A, where A and B differ. A listed one has only its own cost or ban. Any other turn that isn't listed is free, and no turn is paid at the start or the end. A **route** from `route` may pass a node twice, but never uses an edge twice, returns to its source or goes on from its target.
+
+In `route_via`, **the turn at a stop** on the way is paid, or banned, like any other. So a round can be longer than its legs' distances add up to, and may take a longer way into a stop for a better way out. With U-turns banned, a stop in a dead end leaves no route. To let a van turn around there, list that U-turn and give it a cost.
 
 Weights and turn costs share one **limit**, `max_weight()`. It's 2^62 divided by two for each node and two or three for each edge, so over 480 billion for a million nodes and 2.5 million edges, however many turns are listed. `TooLarge` counts the expanded graph that's described below, which has four or five edges for each of a road map's.
 
@@ -146,15 +152,16 @@ These times are for the map of the planner's day, with every turn listed at one 
 | Update 5,000 turns, and 5,000 edges | 0.7 s, 1.7 s |
 | Distance across the map | 0.12 ms |
 | Route across the map | 0.8 ms |
+| Round of 50 stops across the map | 50 ms |
 | Table of 1,000 by 1,000 across the map | 28 ms |
 | Plain Dijkstra across the map, with the same turns | 850 ms |
 
-So a distance is about 7,000 times as fast as the plain search, and a route 1,000 times. The hierarchy takes **0.7 GB**, or 1.3 while it's being prepared, and each weighting or copy of one takes **1 GB**. There are 59 million arcs, which is 14 times as many as without turns. That hardly depends on how many are listed, so use a plain Hierarchy if you have none. A graph whose nodes have many neighbors grows by more: 40 times for a random one, 70 for a star, and 170 for five depots that are each linked to 10,000 customers.
+So a distance is about 7,000 times as fast as the plain search, and a route 1,000 times. The hierarchy takes **0.7 GB**, or 1.3 while it's being prepared, and each weighting or copy of one takes **1 GB**. There are 59 million arcs, which is 14 times as many as without turns. That hardly depends on how many are listed, so use a plain Hierarchy if you have none. A graph whose nodes have many neighbors grows by more: 40 times for a random one, 70 for a star, and 170 for five depots that are each linked to 10,000 customers. A stop on the way takes longer the more edges it has, and about 60 ms at one of those depots.
 
 ## How it works
 engine/ first finds the chains of nodes between junctions, and leaves them out of the hierarchy. order/ chooses the order in which to contract the junctions. It peels off nodes of low degree, and dissects the rest by multilevel vertex separators, which need no coordinates, and which maximum flows then shrink. engine/ groups the contracted nodes into a tree of dense blocks, so that fitting and searching are vector loops. Start with engine/tree.stet, and then engine/widths.stet, which leads to each kind of call. engine/ways.stet is the plain version that the search is proved against.
 
-With turns, engine/expansion.stet first makes a larger graph without any, in which each of your edges and each listed turn is an edge. The rest of the engine works on that as usual.
+With turns, engine/expansion.stet first makes a larger graph without any, in which each of your edges and each listed turn is an edge. The rest of the engine works on that as usual. For a route by way of stops, turn_legs.stet keeps the best way into each stop by each of its edges, and engine/nearest.stet searches on from all of those at once.
 
 ## What's proved, and what's tested
 The claims are in cch.stet, turns.stet and proved.stet, and terms.stet and turn_terms.stet define their words. They're about calls that return, so they don't rule out a panic. They're proved for the types of node and id and the weight functions that this project uses. To rely on one for your own, claim it on your function that makes the call. In a program that imports the package, the first `stet prove` takes about half a minute.
@@ -165,41 +172,46 @@ The claims are in cch.stet, turns.stet and proved.stet, and terms.stet and turn_
 - `customize` succeeds exactly when your function gives every edge a weight that's closed or in range, and each edge then has that weight. That's for a function with no side effects. For one that keeps a list of its calls, it's proved to be called once for each edge, in order.
 - `update` succeeds exactly when all its edges are known and all its weights are in range. Each listed edge then has its last listed weight, and your other edges keep theirs. A refusal names a real fault, and changes nothing.
 - No weighting holds an open weight that's negative or above `max_weight()`, even if the weight function has side effects. So no path with up to an edge for each node reaches 2^62.
-- A query is refused exactly when one of its nodes is unknown, and the refusal names such a node. A table has a row for each source, and a cell for each target.
+- `distance`, `route` and `table` are refused exactly when one of their nodes is unknown, and the refusal names such a node. A table has a row for each source, and a cell for each target.
 - `distance` and `route` give exactly the cost of the cheapest way up the hierarchy's shortcuts and down them again, and none exactly when there's no such way. Neither stopping early nor working in 32 bits ever changes that answer, and the two calls always agree. **That this way is a shortest path in your graph is only tested.**
+- `route_via` is refused exactly when it has no stops, a stop is unknown, or its legs' distances add up to more than an Int holds. The refusal names the first unknown stop. Otherwise its distance is the sum of what `distance` gives from each stop to the next, and it gives none exactly when one of those is none. So with two stops, the two calls agree.
 - A weighting only stays in 32 bits while every edge and shortcut in it is closed or below about 2^30, after `customize` and after any update. That the shortcuts' values are right is only tested.
 
 **Checked as it runs,** with a proof that the check is enough. A failed check panics.
 - On every `route`: its edges are your own, they're open, they lead from the source to the target, and their weights add up to its distance. So where `route` returns, neither it nor `distance` gives less than the shortest distance, or reaches a target that no open edges lead to.
+- On every `route_via`, by that check of each leg: its edges are your own and they're open, they lead from the first stop to each of the others in order, they end at the last, and their weights add up to its distance.
 - In `Hierarchy.new`: each edge has a place of its own in the engine. What's proved above about your edges' weights rests on that.
 
 **Only tested:**
 - The hierarchy is built correctly, each node is joined to it and to the rest of its chain by the right edges, and `customize` and `update` give its shortcuts the right costs. So it's only tested that a distance is never too long, and that a target that's called unreachable really is.
 - A table's distances, including its change from 32 to 64 bits.
-- A route visits no node twice.
+- A route from `route` visits no node twice.
 - An update gives the same shortcuts as customizing afresh.
 - Weightings don't affect each other on different threads. On one thread, that follows from their being values.
 - Hierarchies stay small on roads, grids, trees and graphs with hubs.
 - A table doesn't take the one of its two methods that's far more work, and what a fit keeps between its parts is in proportion to the arcs.
 
-The tests compare distances, routes and tables with plain searches on small random graphs. Those have chains, ties, zero weights, the largest weights, and weights that are as high as 32 bits allow. test/exact.stet does the same on graphs of up to a million nodes, with closed, one-way, zero and the largest weights, before and after updates. The search that it compares them with, in samples/reference.stet, checks its own answer, and that answer is proved to be the shortest.
+The tests compare distances, routes, rounds and tables with plain searches on small random graphs. Those have chains, ties, zero weights, the largest weights, and weights that are as high as 32 bits allow. test/exact.stet does the same on graphs of up to a million nodes, with closed, one-way, zero and the largest weights, before and after updates. The search that it compares them with, in samples/reference.stet, checks its own answer, and that answer is proved to be the shortest.
 
 ### With turns
 **Proved:**
 - `TurnHierarchy.new` only succeeds if no edge id is repeated, every edge's ends are listed and every turn is two known edges that meet. A refusal other than `TooLarge` names a real fault, and a hierarchy has just your nodes, edges and turns.
 - `customize` succeeds exactly when every weight, every turn's cost and the U-turn cost is closed, banned or in range. Each then has that value, and a refusal names one that's out of range. That's for functions with no side effects. A `price` that keeps a list of its calls is proved to be called once for each of `turns()`, in order.
 - `update` succeeds exactly when its edges are known, its turns are listed and all its values are in range. Each then has its last entry, while the other edges and turns, and the U-turn cost, stay as they were. A refusal names a real fault, and changes nothing.
-- A query is refused exactly when one of its nodes is unknown, and the refusal names such a node. A table has a row for each source, and a cell for each target.
+- `distance`, `route` and `table` are refused exactly when one of their nodes is unknown, and the refusal names such a node. A table has a row for each source, and a cell for each target.
 - `distance` and `route` always agree. They give 0 from a node to itself, and otherwise the cost of the cheapest way up the hierarchy's shortcuts and down them again. **That this is the shortest way in your graph is only tested.**
+- `route_via` fails with `NoStops` exactly when it has none, and with `UnknownNode` exactly when a stop is unknown, naming the first. With two known stops it succeeds, and agrees with `distance`.
 
 **Checked as it runs,** with a proof that the check is enough. A failed check panics.
 - On every `route`: its edges are your own, they're open, and they lead from the source to the target without returning to the one or going on from the other. It makes no banned turn, and its weights and its turns' costs add up to its distance.
+- On every `route_via`: its edges are your own and they're open, they lead from the first stop to each of the others in order, and they end at the last. It makes no banned turn, even at a stop, and its weights and its turns' costs add up to its distance.
 - In `TurnHierarchy.new`: each edge and each listed turn has a place of its own in the engine.
 
 **Only tested:**
 - The expanded graph and its hierarchy are right, and so a distance is never too long, and a target that's called unreachable really is.
-- A table's distances, and that a route uses no edge twice.
+- A table's distances, and that a route from `route` uses no edge twice.
+- With any other number of stops than two, `route_via` finds the shortest route, gives none only when there's none, and is `TooLong` only when the shortest is.
 - `turns()` is in the order first listed, and the limit is above 100 billion on the planner's map.
 - Weightings don't affect each other on different threads, and hierarchies stay small on roads, with a hub too.
 
-When a graph with turns is `TooLarge` is neither proved nor tested. The tests compare every kind of answer with a plain search that obeys turns, on small random graphs. test/turns.stet compares them with the proved search, on graphs of up to a million nodes and a million turns.
+When a graph with turns is `TooLarge` is neither proved nor tested. The tests compare every kind of answer with a plain search that obeys turns, on small random graphs. test/turns.stet compares them with the proved search, on graphs of up to a million nodes and a million turns. There it also checks that a round of 50 stops can be driven, and takes under a second.
