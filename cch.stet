@@ -374,6 +374,8 @@ pub fn Weighting.route_via(self, stops: [Node]) -> Route<Node, Id>?
   for i in 1..stops.size {
     invariant @are_cheapest(legs, stops[..i]) and legs.distances.sum() == distance
     invariant @is_walk(edges, stops[0], stops[i - 1]) and @length(edges) == distance
+
+    // The route so far has called at the stops so far.
     invariant calls_at(edges, stops[..i])
 
     leg = try @route(stops[i - 1], stops[i])

@@ -452,6 +452,8 @@ pub fn TurnWeighting.route_via(self, stops: [Node]) -> Route<Node, Id>?
   distance = Int.of(legs.first()?.total else 0) else fail TooLong {}
   for i in 1..stops.size {
     invariant @hierarchy.owns(edges)
+
+    // The route so far has called at the stops so far.
     invariant leads(edges, stops[0], stops[i - 1]) and calls_at(edges, stops[..i])
 
     leg: List<Edge<Node, Id>> = if stops[i - 1] == stops[i] {

@@ -39,5 +39,4 @@ internal proof fn one_more_leg<Node: Key, Id>(
 
   prove identical((edges + leg)[..edges.size], edges)
     and identical((edges + leg)[edges.size..], leg)
-  prove identical(stops[..next + 1][..next], stops[..next])
 }
