@@ -166,6 +166,10 @@ With turns, engine/expansion.stet first makes a larger graph without any, in whi
 ## What's proved, and what's tested
 The claims are in cch.stet, turns.stet and proved.stet, and terms.stet and turn_terms.stet define their words. They're about calls that return, so they don't rule out a panic. They're proved for the types of node and id and the weight functions that this project uses. To rely on one for your own, claim it on your function that makes the call. In a program that imports the package, the first `stet prove` takes about half a minute.
 
+With turns and without, **it's only tested that an answer is the shortest in your graph,** and that a target that's called unreachable really is. The search through the hierarchy is proved, but not that the hierarchy and its shortcuts match your graph.
+
+Each route is checked against your own edges and turns before it's returned, so it can be driven and is never too short. `distance` and `table` make no such check, so it's only tested that they avoid closed edges and banned turns, and count every cost. To be sure that a distance can be driven, ask for its route.
+
 ### Without turns
 **Proved:**
 - `Hierarchy.new` succeeds exactly when the graph isn't too large, no edge id is repeated and every edge's ends are listed. A refusal names a real fault, and a hierarchy has just your nodes and edges.
@@ -173,17 +177,17 @@ The claims are in cch.stet, turns.stet and proved.stet, and terms.stet and turn_
 - `update` succeeds exactly when all its edges are known and all its weights are in range. Each listed edge then has its last listed weight, and your other edges keep theirs. A refusal names a real fault, and changes nothing.
 - No weighting holds an open weight that's negative or above `max_weight()`, even if the weight function has side effects. So no path with up to an edge for each node reaches 2^62.
 - `distance`, `route` and `table` are refused exactly when one of their nodes is unknown, and the refusal names such a node. A table has a row for each source, and a cell for each target.
-- `distance` and `route` give exactly the cost of the cheapest way up the hierarchy's shortcuts and down them again, and none exactly when there's no such way. Neither stopping early nor working in 32 bits ever changes that answer, and the two calls always agree. **That this way is a shortest path in your graph is only tested.**
-- `route_via` is refused exactly when it has no stops, a stop is unknown, or its legs' distances add up to more than an Int holds. The refusal names the first unknown stop. Otherwise its distance is the sum of what `distance` gives from each stop to the next, and it gives none exactly when one of those is none. So with two stops, the two calls agree.
-- A weighting only stays in 32 bits while every edge and shortcut in it is closed or below about 2^30, after `customize` and after any update. That the shortcuts' values are right is only tested.
+- `distance` and `route` always agree. They give the cost of the cheapest way through the hierarchy, which goes up its shortcuts and down them again, and none exactly when there's no such way. Neither stopping early nor working in 32 bits ever changes that answer.
+- `route_via` refuses an empty list, and a list with an unknown stop, naming the first. Otherwise it adds up what `distance` gives from each stop to the next. It gives none exactly when one of those is none, and fails with `TooLong` exactly when their sum is more than an Int holds. So with two stops, the two calls agree.
+- A weighting only stays in 32 bits while every edge and shortcut in it is closed or below about 2^30, after `customize` and after any update.
 
 **Checked as it runs,** with a proof that the check is enough. A failed check panics.
-- On every `route`: its edges are your own, they're open, they lead from the source to the target, and their weights add up to its distance. So where `route` returns, neither it nor `distance` gives less than the shortest distance, or reaches a target that no open edges lead to.
+- On every `route`: its edges are your own, they're open, they lead from the source to the target, and their weights add up to its distance.
 - On every `route_via`, by that check of each leg: its edges are your own and they're open, they lead from the first stop to each of the others in order, they end at the last, and their weights add up to its distance.
-- In `Hierarchy.new`: each edge has a place of its own in the engine. What's proved above about your edges' weights rests on that.
+- In `Hierarchy.new`: no two edges' weights are stored in the same place. What's proved above about your edges' weights rests on that.
 
 **Only tested:**
-- The hierarchy is built correctly, each node is joined to it and to the rest of its chain by the right edges, and `customize` and `update` give its shortcuts the right costs. So it's only tested that a distance is never too long, and that a target that's called unreachable really is.
+- The hierarchy is built correctly, each node is joined to it and to the rest of its chain by the right edges, and `customize` and `update` give its shortcuts the right costs.
 - A table's distances, including its change from 32 to 64 bits.
 - A route from `route` visits no node twice.
 - An update gives the same shortcuts as customizing afresh.
@@ -196,22 +200,23 @@ The tests compare distances, routes, rounds and tables with plain searches on sm
 ### With turns
 **Proved:**
 - `TurnHierarchy.new` only succeeds if no edge id is repeated, every edge's ends are listed and every turn is two known edges that meet. A refusal other than `TooLarge` names a real fault, and a hierarchy has just your nodes, edges and turns.
-- `customize` succeeds exactly when every weight, every turn's cost and the U-turn cost is closed, banned or in range. Each then has that value, and a refusal names one that's out of range. That's for functions with no side effects. A `price` that keeps a list of its calls is proved to be called once for each of `turns()`, in order.
+- `customize` succeeds exactly when every weight, every turn's cost and the U-turn cost is closed, banned or in range. The weighting then holds those values, and a refusal names one that's out of range. That's for functions with no side effects. A `price` that keeps a list of its calls is proved to be called once for each of `turns()`, in order.
 - `update` succeeds exactly when its edges are known, its turns are listed and all its values are in range. Each then has its last entry, while the other edges and turns, and the U-turn cost, stay as they were. A refusal names a real fault, and changes nothing.
 - `distance`, `route` and `table` are refused exactly when one of their nodes is unknown, and the refusal names such a node. A table has a row for each source, and a cell for each target.
-- `distance` and `route` always agree. They give 0 from a node to itself, and otherwise the cost of the cheapest way up the hierarchy's shortcuts and down them again. **That this is the shortest way in your graph is only tested.**
+- `distance` and `route` always agree. They give 0 from a node to itself, and otherwise the cost of the cheapest way through the hierarchy.
 - `route_via` fails with `NoStops` exactly when it has none, and with `UnknownNode` exactly when a stop is unknown, naming the first. With two known stops it succeeds, and agrees with `distance`.
 
 **Checked as it runs,** with a proof that the check is enough. A failed check panics.
 - On every `route`: its edges are your own, they're open, and they lead from the source to the target without returning to the one or going on from the other. It makes no banned turn, and its weights and its turns' costs add up to its distance.
 - On every `route_via`: its edges are your own and they're open, they lead from the first stop to each of the others in order, and they end at the last. It makes no banned turn, even at a stop, and its weights and its turns' costs add up to its distance.
-- In `TurnHierarchy.new`: each edge and each listed turn has a place of its own in the engine.
+- In `TurnHierarchy.new`: no two weights or listed turns' costs are stored in the same place.
 
 **Only tested:**
-- The expanded graph and its hierarchy are right, and so a distance is never too long, and a target that's called unreachable really is.
+- `TurnHierarchy.new` accepts a valid graph, and doesn't refuse it as `TooLarge`.
+- The expanded graph and its hierarchy are right, and the search pays the U-turn cost that the weighting holds, or obeys that ban.
 - A table's distances, and that a route from `route` uses no edge twice.
-- With any other number of stops than two, `route_via` finds the shortest route, gives none only when there's none, and is `TooLong` only when the shortest is.
+- With one stop, or more than two, `route_via` finds the shortest route, gives none only when there's none, and is `TooLong` only when the shortest is.
 - `turns()` is in the order first listed, and the limit is above 100 billion on the planner's map.
-- Weightings don't affect each other on different threads, and hierarchies stay small on roads, with a hub too.
+- Weightings don't affect each other on different threads, and hierarchies stay small on roads, with a hub too. They don't if thousands of turns are listed at one hub, as REVIEWS.md shows.
 
-When a graph with turns is `TooLarge` is neither proved nor tested. The tests compare every kind of answer with a plain search that obeys turns, on small random graphs. test/turns.stet compares them with the proved search, on graphs of up to a million nodes and a million turns. There it also checks that a round of 50 stops can be driven, and takes under a second.
+The size at which a graph with turns becomes `TooLarge` is neither proved nor tested. The tests compare every kind of answer with a plain search that obeys turns, on small random graphs. test/turns.stet compares them with the proved search, on graphs of up to a million nodes and a million turns. The rounds that it compares have up to four stops. For one of 50, it only checks that the route can be driven, adds up and takes under a second to find.
