@@ -41,6 +41,21 @@ pub fn with_hub(sample: Sample, spacing: Size) -> Sample {
   Sample { node_count: sample.node_count + 1, links: sample.links + spokes }
 }
 
+// The customers come first, and then the depots. `depot_of` is given a customer, and which of its
+// links this is.
+pub fn depots(
+  customers: Size,
+  depot_count: Size,
+  links_each: Size,
+  depot_of: fn(Int, Int) -> Int,
+) -> Sample {
+  links = List.filled_by(customers * links_each, i => {
+    (u32(i / links_each), u32(customers + depot_of(i / links_each, i % links_each)))
+  })
+
+  Sample { node_count: customers + depot_count, links }
+}
+
 fn linked_by(node_count: Size, partner: fn(Int) -> Int) -> Sample {
   Sample { node_count, links: List.filled_by(node_count, node => (u32(node), u32(partner(node)))) }
 }

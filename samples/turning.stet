@@ -4,6 +4,7 @@ import cch { Edge, Weight }
 import random
 import cch/turns { Turn, TurnCost, TurnHierarchy, TurnWeighting }
 import ./country { Country }
+import ./graphs { Sample }
 import ./reference { Road }
 
 // An edge's id is its index in `roads`. A turn that has no cost is banned.
@@ -25,6 +26,13 @@ pub fn TurnMap.of_country(country: Country) -> TurnMap {
   })
 
   TurnMap { node_count: numbers.size, roads }
+}
+
+// A link's two roads have its own index, and that plus the number of links. They all weigh 1.
+pub fn TurnMap.of_sample(sample: Sample) -> TurnMap {
+  there = sample.links.map(((from, to)) => Road { from, to, weight: 1 })
+  back = there.map(road => Road { ..road, from: road.to, to: road.from })
+  TurnMap { node_count: sample.node_count, roads: there + back }
 }
 
 // Lists every turn at a share of the nodes that have three neighbors or more. One in twenty is

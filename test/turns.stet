@@ -6,7 +6,7 @@ import parallel
 import random
 import cch/turns { TurnHierarchy, TurnWeighting }
 import ../samples/country { Country }
-import ../samples/graphs { Sample }
+import ../samples/graphs
 import ../samples/reference { Road, distances_from }
 import ../samples/rounds { any_round, calls_at }
 import ../samples/turning { TurnMap, turn_cost }
@@ -30,7 +30,7 @@ fn main() {
     ("tangle", graphs.tangle(200, 600, edit rng), 220_000),
   ] {
     Console.print(name)
-    var trial = Trial.of(two_way_map(sample), share: 0.3)
+    var trial = Trial.of(TurnMap.of_sample(sample), share: 0.3)
     hierarchy = trial.hierarchy(max_arcs)
     for limit in [1, 100_000, 1 << 27, hierarchy.max_weight()] {
       trial.run(hierarchy, limit, u_turns: none)
@@ -52,12 +52,6 @@ fn main() {
   for _ in 0..30 { trial.update(edit weighting, count: 5, limit: 30_000) }
   trial.check(weighting, source_count: 2)
   trial.check_long_round(weighting)
-}
-
-fn two_way_map(sample: Sample) -> TurnMap {
-  there = sample.links.map(((from, to)) => Road { from, to, weight: none })
-  back = there.map(road => Road { ..road, from: road.to, to: road.from })
-  TurnMap { node_count: sample.node_count, roads: there + back }
 }
 
 fn Trial.of(take map: TurnMap, share: F64) -> Trial {

@@ -1,0 +1,28 @@
+// Made-up maps with turns, in which a few nodes have very many links. Customers are numbered from
+// 0, and the depots follow them.
+
+import random
+import cch/turns { Turn }
+import ./graphs
+import ./turning { TurnMap }
+
+// Each customer is linked to three depots at random.
+pub fn any_three(customers: Size, depots: Size, edit rng: random.Rng) -> TurnMap {
+  TurnMap.of_sample(graphs.depots(customers, depots, links_each: 3, (_, _) => rng.below(depots)))
+}
+
+// Each customer is linked to every depot.
+pub fn all_linked(customers: Size, depots: Size) -> TurnMap {
+  TurnMap.of_sample(graphs.depots(customers, depots, links_each: depots, (_, link) => link))
+}
+
+// One depot, at which the turns between these pairs of customers are listed and banned.
+pub fn hub(customers: Size, bans: [(Int, Int)]) -> TurnMap {
+  var map = all_linked(customers, depots: 1)
+  for (from, to) in bans { map.listed[Turn { from, to: customers + to }] = none }
+  map
+}
+
+pub fn any_hub(customers: Size, ban_count: Size, edit rng: random.Rng) -> TurnMap {
+  hub(customers, List.filled_by(ban_count, _ => (rng.below(customers), rng.below(customers))))
+}

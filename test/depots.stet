@@ -1,0 +1,132 @@
+// Checks answers, times and memory on graphs with turns in which a few nodes have very many links.
+
+import cch { Weight }
+import random
+import unix
+import cch/turns { Turn, TurnWeighting }
+import ../samples/depots
+import ../samples/graphs
+import ../samples/turning { TurnMap }
+
+data WrongAnswer { stops: List<Int>, distance: Int? }
+data TooSlow { call: Text, time: Duration }
+data TooMuchMemory { bytes: Int }
+
+fn main() {
+  var rng = random.new(1)
+  for (name, map) in [
+    ("depots that share customers", shared_customers()),
+    ("the same at random", depots.any_three(20_000, depots: 200, edit rng)),
+    ("turns listed at one hub", listed_turns()),
+    ("the same at random", depots.any_hub(10_000, ban_count: 30_000, edit rng)),
+  ] {
+    Console.print(name)
+    check_speed(map, edit rng)
+  }
+
+  check_shared_customers()
+  check_listed_turns()
+}
+
+fn shared_customers() -> TurnMap {
+  sample = graphs.depots(20_000, 200, links_each: 3, (customer, i) => customer % [200, 199, 197][i])
+  var map = TurnMap.of_sample(sample)
+  for edit road in map.roads { road.weight = 1 + Int(min(road.from, road.to)) % 97 }
+  map
+}
+
+fn check_shared_customers() {
+  var map = shared_customers()
+  hierarchy = map.hierarchy()
+  var weighting = map.weighting(hierarchy)
+  check(weighting, [1000, 19_999], 53)
+  check(weighting, [1000, 5], 37)
+  check(weighting, [5, 19_999], 30)
+  check(weighting, List.filled_by(50, i => 1000 + 300 * i), 5079)
+
+  // Customer 5 has three parallel links to one depot, and no other.
+  check(weighting, [1000, 5, 19_999], none)
+  map.u_turns = 10
+  check(map.weighting(hierarchy), [1000, 5, 19_999], 77)
+
+  leaving = hierarchy.edges().filter(edge => edge.from == 20_000)
+  if leaving.size != 303 { panic("depot 0 has 303 exits") }
+  weighting.update(leaving.map(edge => (edge.id, Weight.closed)), [])
+  check(weighting, [1000, 0], none)
+  check(weighting, [0, 1000], none)
+  check(weighting, [1000, 19_999], 53)
+}
+
+fn listed_turns() -> TurnMap {
+  bans = List.filled_by(30_000, i => {
+    customer = i / 3
+    (customer, [7 * customer + 1, 131 * customer + 2, 1009 * customer + 3][i % 3] % 10_000)
+  })
+
+  depots.hub(10_000, bans)
+}
+
+fn check_listed_turns() {
+  var map = listed_turns()
+  hierarchy = map.hierarchy()
+  check(map.weighting(hierarchy), [0, 4], 2)
+  check(map.weighting(hierarchy), [0, 1], none)
+
+  map.u_turns = 1
+  var weighting = map.weighting(hierarchy)
+  check(weighting, [0, 1], 5)
+  check(weighting, List.filled_by(50, i => i), 149)
+
+  weighting.update([], [(Turn { from: 0, to: 10_000 + 1 }, :allowed(2))])
+  check(weighting, [0, 1], 4)
+  check(weighting, [0, 2], 5)
+}
+
+fn check(weighting: TurnWeighting<Int, Int>, stops: [Int], expected: Int?) {
+  var answers: List<Int?> = [weighting.route_via(stops)?.distance]
+  if stops is [from, to] {
+    answers.extend([weighting.distance(from, to), weighting.table([from], [to])[0][0]])
+  }
+
+  for distance in answers {
+    if distance != expected { fail WrongAnswer { stops, distance } }
+  }
+}
+
+// Times each call with turns banned and with costs, and with light weights and the heaviest.
+fn check_speed(take map: TurnMap, edit rng: random.Rng) {
+  hierarchy = in_time("prepare", 30s, () => map.hierarchy())
+  for (limit, has_costs) in [(100, false), (100, true), (hierarchy.max_weight(), true)] {
+    for edit road in map.roads { road.weight = rng.between(1, limit) }
+    if has_costs {
+      for turn in map.listed.keys() { map.listed[turn] = rng.below(limit) }
+      map.u_turns = rng.below(limit)
+    }
+
+    var weighting = in_time("customize", 3s, () => map.weighting(hierarchy))
+    for size in [1, 100, 5000, map.roads.size] {
+      weights = List.filled_by(size, _ => {
+        (rng.below(map.roads.size), Weight.open(rng.between(1, limit)))
+      })
+
+      in_time("update", 3s, () => weighting.update(weights, []))
+    }
+
+    // The first half of the roads lead from a customer to a depot.
+    links = List.filled_by(50, _ => map.roads[rng.below(map.roads.size / 2)])
+    stops = links.map(link => Int(link.from))
+    route = in_time("round", 1s, () => weighting.route_via(stops))
+    if has_costs and route is none { fail WrongAnswer { stops, distance: none } }
+  }
+
+  :ok(_, _, bytes) = Process.resource_usage() else panic("a process can read its own memory")
+  if bytes > 2_000_000_000 { fail TooMuchMemory { bytes } }
+}
+
+fn in_time<T: Owned, E>(call: Str, limit: Duration, work: fn() -> T fails E) -> T {
+  start = Clock.monotonic()
+  answer = work()
+  time = Clock.monotonic() - start
+  if time > limit { fail TooSlow { call, time } }
+  answer
+}
