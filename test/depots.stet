@@ -21,11 +21,26 @@ fn main() {
     ("the same at random", depots.any_hub(10_000, ban_count: 30_000, edit rng)),
   ] {
     Console.print(name)
-    check_speed(map, edit rng)
+    check_speed(map, slack: 1, edit rng)
   }
+
+  // Some of these take a good part of the limits, and the other scripts run beside this one.
+  for _ in 0..10 { check_speed(any_map(edit rng), slack: 3, edit rng) }
 
   check_shared_customers()
   check_listed_turns()
+}
+
+// From a few depots to thousands, or from a few turns at a hub to many for each customer.
+fn any_map(edit rng: random.Rng) -> TurnMap {
+  (customers, count) = (rng.between(5000, 20_000), rng.between(3, 5) << rng.below(10))
+  if rng.chance(0.6) {
+    Console.print("{customers} customers and {count} depots")
+    depots.any_three(customers, depots: count, edit rng)
+  } else {
+    Console.print("{customers} customers and {100 * count} turns")
+    depots.any_hub(customers, ban_count: 100 * count, edit rng)
+  }
 }
 
 fn shared_customers() -> TurnMap {
@@ -94,7 +109,8 @@ fn check(weighting: TurnWeighting<Int, Int>, stops: [Int], expected: Int?) {
 }
 
 // Times each call with turns banned and with costs, and with light weights and the heaviest.
-fn check_speed(take map: TurnMap, edit rng: random.Rng) {
+// `slack` multiplies the times that are allowed.
+fn check_speed(take map: TurnMap, slack: Int, edit rng: random.Rng) {
   hierarchy = in_time("prepare", 30s, () => map.hierarchy())
   for (limit, has_costs) in [(100, false), (100, true), (hierarchy.max_weight(), true)] {
     for edit road in map.roads { road.weight = rng.between(1, limit) }
@@ -103,19 +119,19 @@ fn check_speed(take map: TurnMap, edit rng: random.Rng) {
       map.u_turns = rng.below(limit)
     }
 
-    var weighting = in_time("customize", 3s, () => map.weighting(hierarchy))
+    var weighting = in_time("customize", 3s * slack, () => map.weighting(hierarchy))
     for size in [1, 100, 5000, map.roads.size] {
       weights = List.filled_by(size, _ => {
         (rng.below(map.roads.size), Weight.open(rng.between(1, limit)))
       })
 
-      in_time("update", 3s, () => weighting.update(weights, []))
+      in_time("update", 3s * slack, () => weighting.update(weights, []))
     }
 
     // The first half of the roads lead from a customer to a depot.
     links = List.filled_by(50, _ => map.roads[rng.below(map.roads.size / 2)])
     stops = links.map(link => Int(link.from))
-    route = in_time("round", 1s, () => weighting.route_via(stops))
+    route = in_time("round", 1s * slack, () => weighting.route_via(stops))
     if has_costs and route is none { fail WrongAnswer { stops, distance: none } }
   }
 
