@@ -5,6 +5,7 @@
 
 import parallel
 import ./places { Places }
+import ./rows { neighbor_rows }
 import ./streets { Street, Streets }
 import ./tree { Direction, Tree }
 
@@ -91,6 +92,13 @@ pub fn Layout.new(take tree: Tree, streets: Streets, node_count: Size) -> Layout
   first_runs.grow_to(tree.blocks.size + 1, u32(runs.size))
   runs.push(Run { first_place: u32(edges.size), from: 0, to: 0 })
   Layout { shape: Shape { tree, runs, first_runs, places: Places(edges) }, spots, edges }
+}
+
+// A layout with no arcs, whose metrics only hold the edges' own costs. It treats every edge as a
+// loop at one junction.
+pub fn Layout.bare(edge_count: Size) -> Layout {
+  loops = List.filled(edge_count, (u32(0), u32(0)))
+  Layout(Tree(neighbor_rows(1, loops), order: [0]), Streets(1, loops), node_count: 1)
 }
 
 pub fn Shape.span(self, run: Int) -> Span {

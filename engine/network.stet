@@ -1,0 +1,330 @@
+// Searches a graph with turns edge by edge, for when it has no small hierarchy.
+//
+// This is Dijkstra's search, with a label for the end of each edge. Three things keep it quick:
+// - Entries leave the queue cheapest first. So once one has turned into an exit for free, no later
+//   one tries that exit, and a hub's work isn't the product of its entries and its exits.
+// - Two entries from different neighbors, with no listed turns, lead to every exit for free. So no
+//   dearer entry to their node is kept.
+// - A small node that's reached from the queue is crossed at once, so a depot's customers needn't
+//   wait in it.
+
+import parallel
+import ./costs { Wide, impassable }
+import ./places { Places }
+import ./rows { Rows }
+import ./widths { AnyMetric }
+
+// `backward` is the same graph with every edge and turn reversed.
+pub type Network { forward: Exits, backward: Exits }
+
+// `ends` has each edge's nodes, and `turns` has distinct pairs of edges that meet.
+pub fn Network.new(node_count: Size, ends: [(u32, u32)], turns: [(u32, u32)]) -> Network {
+  Network {
+    forward: Exits(node_count, ends, turns),
+    backward: Exits(node_count, ends.map(((a, b)) => (b, a)), turns.map(((a, b)) => (b, a))),
+  }
+}
+
+// The costs of the *links*, which are the edges and then the listed turns, and of unlisted U-turns.
+pub data Prices { metric: read AnyMetric, places: read Places, u_turn: Wide }
+
+inline fn Prices.of(self, link: u32) -> Wide { @metric.edge_cost(@places.of(link)) }
+
+// A route's distance, and the indexes of its edges from each stop to the next, with the last leg
+// first. There's no distance if it's more than an Int holds.
+pub data Round { distance: Int?, legs: List<List<u32>> }
+
+// Returns a shortest route by way of some nodes, or none if there's no such route. There have to be
+// two or more, and none may be listed twice in a row.
+pub fn Network.round(self, prices: Prices, stops: [u32]) -> Round? {
+  weights = @forward.weights(prices)
+  var choices = List<List<Way>>()
+  for i in 1..stops.size {
+    var search = Search(@forward, prices, weights)
+    if choices.last() is some(ways_in) {
+      for way in ways_in { search.resume(way.exits[0], way.total) }
+    } else {
+      search.depart(stops[0])
+    }
+
+    ways_in = search.ways_to(stops[i], is_last: i == stops.size - 1)
+    if ways_in.is_empty() { return none }
+    choices.push(ways_in)
+  }
+
+  var legs = List<List<u32>>(), joint: u32? = none
+  for i, ways_in in reverse choices {
+    way = ways_in.first_where(each => joint is none or each.exits[0] == joint)
+      else panic("a leg follows one that was found")
+    var leg = copy way.exits
+    if i > 0 { joint = leg.pop() }
+    legs.push(leg.reversed().map(exit => @forward.list[exit].edge))
+  }
+
+  Round { distance: Int.of(choices[choices.size - 1][0].total), legs }
+}
+
+// Returns a row for each source, with its distance to each target. It takes a search for each node
+// on the shorter side.
+pub fn Network.table(self, prices: Prices, sources: [u32], targets: [u32]) -> List<List<Int?>> {
+  claim result.size == sources.size and every row in result { row.size == targets.size }
+
+  if sources.size <= targets.size { return @forward.table(prices, sources, targets) }
+  columns = @backward.table(prices, targets, sources)
+  List.filled_by(sources.size, row => List.filled_by(targets.size, column => columns[column][row]))
+}
+
+// The edges are in the order of the nodes that they leave, and then of those that they lead to.
+// Here each is known by its position in that order.
+data Exits {
+  list: List<Exit>,
+  // Where each node's exits start. One more item says where the last node's end.
+  firsts: List<u32>,
+  // The edges into each node.
+  entries: Rows<u32>,
+  // The listed turns after each edge, in the order of their exits.
+  listed: Rows<Listed>,
+}
+
+data Exit { edge: u32, from: u32, to: u32, has_listed_turn: Bool }
+
+data Listed { exit: u32, link: u32 }
+
+fn Exits.new(node_count: Size, ends: [(u32, u32)], turns: [(u32, u32)]) -> Exits {
+  edges = List.filled_by(ends.size, edge => u32(edge)).sorted_by(edge => ends[edge])
+  var positions = List.filled(ends.size, u32(0))
+  for position, edge in edges { positions[edge] = u32(position) }
+
+  var pairs = List.filled_by(turns.size, i => {
+    (positions[turns[i].0], Listed { exit: positions[turns[i].1], link: u32(ends.size + i) })
+  })
+
+  pairs.sort_by_int(pair => pair.1.exit)
+  listed = Rows<Listed>.grouped(ends.size, pairs)
+  list = edges.map(edge => {
+    (from, to) = ends[edge]
+    Exit { edge, from, to, has_listed_turn: not listed.row(positions[edge]).is_empty() }
+  })
+
+  Exits {
+    firsts: List.filled_by(node_count + 1, i => u32(list.partition_point(exit => exit.from < i))),
+    entries: Rows<u32>.grouped(node_count, List.filled_by(list.size, i => (list[i].to, u32(i)))),
+    list,
+    listed,
+  }
+}
+
+// A search would otherwise spend a third of its time looking these up.
+fn Exits.weights(self, prices: Prices) -> List<Wide> { @list.map(exit => prices.of(exit.edge)) }
+
+// Returns the range of exits that would be U-turns after an entry.
+fn Exits.ways_back(self, entry: u32) -> (u32, u32) {
+  Exit { from, to, .. } = @list[entry]
+  first = @firsts[to]
+  if from == to { return (first, first) }
+  own = @list[first..@firsts[to + 1]]
+  (
+    first + u32(own.partition_point(exit => exit.to < from)),
+    first + u32(own.partition_point(exit => exit.to <= from)),
+  )
+}
+
+inline fn Exits.listed_link(self, entry: u32, exit: u32) -> u32? {
+  if not @list[entry].has_listed_turn { return none }
+  turns = @listed.row(entry)
+  turn = try turns.get(turns.partition_point(each => each.exit < exit))
+  if turn.exit == exit { turn.link } else { none }
+}
+
+fn Exits.table(self, prices: Prices, sources: [u32], targets: [u32]) -> List<List<Int?>> {
+  claim result.size == sources.size and every row in result { row.size == targets.size }
+
+  weights = @weights(prices)
+  parallel.map(sources, source => {
+    var search = Search(self, prices, weights)
+    search.depart(source)
+    targets.map(target => {
+      while search.step(below: search.nodes[target].nearest) {}
+      total = search.nodes[target].nearest
+      if total == unreached { none } else { some(Int(total)) }
+    })
+  })
+}
+
+// A round may be of any length. Every total that's more than an Int holds counts as this one.
+const too_long: u64 = 1 << 63
+
+const unreached = u64.max_value()
+
+// The cost of a way to the end of an exit.
+data Label { total: u64, exit: u32 }
+
+fn is_cheaper(a: Label, b: Label) -> Bool { a.total < b.total }
+
+// A way into a stop, with its exits from the last to the first. If it follows a way into an earlier
+// stop, its first exit is that one's last.
+data Way { total: u64, exits: List<u32> }
+
+// What's known of the ways into a node. The cheapest costs `nearest`, and `origin` is the neighbor
+// that it comes from, unless it has a listed turn. Every exit can be reached for `enough`.
+data Arrivals { nearest: u64 = unreached, origin: u32? = none, enough: u64 = unreached }
+
+// A node with more exits than this is never crossed at once.
+const max_crossed_exits = 8
+
+data Search {
+  exits: read Exits,
+  prices: Prices,
+  weights: [Wide],
+  queue: Heap<Label> = Heap(),
+  nodes: List<Arrivals>,
+  // The cheapest way yet to the end of each exit, and the exit before it. A way's first exit
+  // follows itself.
+  totals: List<u64>,
+  befores: List<u32>,
+  // The exits that no entry from the queue has offered a free turn, and the same for U-turns.
+  without_free_turn: Untried,
+  without_u_turn: Untried,
+}
+
+fn Search.new(exits: Exits, prices: Prices, weights: [Wide]) -> Search {
+  Search {
+    exits,
+    prices,
+    weights,
+    nodes: List.filled(exits.entries.count(), Arrivals {}),
+    totals: List.filled(exits.list.size, unreached),
+    befores: List.filled(exits.list.size, u32(0)),
+    without_free_turn: Untried(exits.list.size),
+    without_u_turn: Untried(exits.list.size),
+  }
+}
+
+fn Search.depart(edit self, node: u32) {
+  @nodes[node] = Arrivals { nearest: 0, enough: 0 }
+  for exit in @exits.firsts[node]..@exits.firsts[node + 1] {
+    @offer(exit, before: exit, so_far: 0, turn_cost: 0)
+  }
+}
+
+// Starts from the end of an exit, which has cost `total` to reach.
+fn Search.resume(edit self, exit: u32, total: u64) {
+  if @keep(exit, before: exit, total) { @queue.push(Label { total, exit }, is_cheaper) }
+}
+
+// Returns the ways into a stop that a shortest route may take. At the last, they all cost the same.
+fn Search.ways_to(edit self, node: u32, is_last: Bool) -> List<Way> {
+  while @step(below: @nodes[node].limit(is_last)) {}
+  limit = min(@nodes[node].limit(is_last), too_long)
+  @exits.entries.row(node).filter(entry => @totals[entry] <= limit).map(entry => {
+    var exits: List<u32> = [entry], at = entry
+    while @befores[at] != at {
+      at = @befores[at]
+      exits.push(at)
+    }
+
+    Way { total: @totals[entry], exits }
+  })
+}
+
+fn Arrivals.limit(self, is_last: Bool) -> u64 {
+  if is_last { @nearest } else { @enough }
+}
+
+// Goes on from the cheapest label in the queue, and returns false if there's none below a total.
+fn Search.step(edit self, below: u64) -> Bool {
+  if (@queue.peek()?.total else unreached) >= below { return false }
+  Label { total, exit: entry } = @queue.pop(is_cheaper) else panic("the queue has a label")
+  exits = @exits
+  node = exits.list[entry].to
+  if total > min(@totals[entry], @nodes[node].enough) { return true }
+
+  for turn in exits.listed.row(entry) { @offer(turn.exit, entry, total, @prices.of(turn.link)) }
+
+  (first, end) = (exits.firsts[node], exits.firsts[node + 1])
+  (first_back, end_back) = exits.ways_back(entry)
+  for (low, high, is_u_turn) in [
+    (first, first_back, false),
+    (first_back, end_back, true),
+    (end_back, end, false),
+  ] {
+    var exit = low
+    loop {
+      edit untried = if is_u_turn { @without_u_turn } else { @without_free_turn }
+      exit = untried.first_from(exit)
+      if exit >= high { break }
+      if exits.listed_link(entry, exit) is none {
+        untried.remove(exit)
+        @offer(exit, entry, total, if is_u_turn { @prices.u_turn } else { 0 })
+      }
+
+      exit += 1
+    }
+  }
+
+  if @without_free_turn.first_from(first) >= end { @nodes[node].enough = total }
+  true
+}
+
+// Offers a turn into an exit. If that leads to a small node, it also offers each turn there.
+fn Search.offer(edit self, exit: u32, before: u32, so_far: u64, turn_cost: Wide) {
+  total = @drive(exit, before, so_far, turn_cost) else return
+  exits = @exits
+  Exit { from, to: node, .. } = exits.list[exit]
+  (first, end) = (exits.firsts[node], exits.firsts[node + 1])
+  if end - first > max_crossed_exits { return @queue.push(Label { total, exit }, is_cheaper) }
+
+  for next in first..end {
+    unlisted = if exits.list[next].to == from and from != node { @prices.u_turn } else { 0 }
+    cost = if exits.listed_link(exit, next) is some(link) { @prices.of(link) } else { unlisted }
+    if @drive(next, exit, total, cost) is some(onward) {
+      @queue.push(Label { total: onward, exit: next }, is_cheaper)
+    }
+  }
+}
+
+// Turns into an exit and follows it. It returns the total at the end, if that way is worth keeping.
+inline fn Search.drive(edit self, exit: u32, before: u32, so_far: u64, turn_cost: Wide) -> u64? {
+  weight = @weights[exit]
+  if turn_cost == impassable or weight == impassable { return none }
+  total = min(so_far + u64(turn_cost + weight), too_long)
+  if @keep(exit, before, total) { total } else { none }
+}
+
+// Records a way to the end of an exit, and returns false if it's no better than those that are
+// known.
+inline fn Search.keep(edit self, exit: u32, before: u32, total: u64) -> Bool {
+  Exit { from, to, has_listed_turn, .. } = @exits.list[exit]
+  edit arrivals = @nodes[to]
+  if total >= min(arrivals.enough, @totals[exit]) { return false }
+  (@totals[exit], @befores[exit]) = (total, before)
+
+  if not has_listed_turn and arrivals.origin is some(other) and other != from {
+    arrivals.enough = max(total, arrivals.nearest)
+  }
+
+  if total < arrivals.nearest {
+    (arrivals.nearest, arrivals.origin) = (total, if has_listed_turn { none } else { some(from) })
+  }
+
+  true
+}
+
+// A set of exits that only shrinks. One that's been removed has the length of a run of removed ones
+// that starts there, and any other has 0.
+data Untried { skips: List<u32> }
+
+fn Untried.new(count: Size) -> Untried { Untried { skips: List.filled(count + 1, u32(0)) } }
+
+inline fn Untried.remove(edit self, exit: u32) { @skips[exit] = 1 }
+
+// Returns the first that's left from `start` on, or else the number that there were.
+inline fn Untried.first_from(edit self, start: u32) -> u32 {
+  var at = start
+  while @skips[at] > 0 {
+    @skips[at] += @skips[at + @skips[at]]
+    at += @skips[at]
+  }
+
+  at
+}
