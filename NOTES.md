@@ -29,6 +29,7 @@ With turns:
 - A U-turn is an edge from A to B followed by any edge from B to A, where A and B differ. A listed one has only its own cost or ban. The others share one, which only `customize` sets. Every other unlisted turn is free.
 - An update checks its edges before its turns. It refuses an unlisted turn by name, and a turn with an unknown edge counts as unlisted.
 - Weights, turn costs and the U-turn cost share one limit. It's at least 100 billion for a million nodes, 2.5 million edges and a million turns.
+- A graph whose hierarchy would be too large for its number of edges is searched instead, and is never refused for that. Its `arc_count()` is 0, and its answers, its refusals and its limit on weights are the same either way.
 - No turn is paid at the start or the end of a route.
 - A route from `route` may pass a node twice. It never uses an edge twice, returns to its source or goes on from its target.
 

@@ -1,4 +1,4 @@
-// Chooses how a route by way of stops enters and leaves each of them.
+// Chooses how a route by way of stops enters and leaves each of them, in a hierarchy.
 //
 // The turn at a stop counts like any other, so the shortest way there may be a poor start for what
 // follows. This keeps the best way in by each of a stop's edges, and only chooses at the last stop.
@@ -12,20 +12,17 @@ data Leg { from: Spot, to: Spot, total: i128, after: Size }
 // A point where a leg may begin.
 data Opening { start: Start, after: Size }
 
-// Returns a shortest route's legs, from the last to the first. No node may be listed twice in a
-// row.
-fn TurnWeighting.best_legs(self, nodes: [u32]) -> List<Leg>? {
-  if nodes.size == 1 { return [] }
-
+// There have to be two nodes or more.
+fn TurnWeighting.best_legs(self, points: Points, nodes: [u32]) -> Round? {
   graph = @hierarchy.graph
-  (first, last) = (graph.stops[nodes[0]], graph.stops[nodes[nodes.size - 1]])
+  (first, last) = (points.stops[nodes[0]], points.stops[nodes[nodes.size - 1]])
   var openings: List<Opening> = [
     Opening { start: Start { spot: first.departure, cost: 0 }, after: 0 },
   ]
   var choices = List<List<Leg?>>()
   for node in nodes[1..nodes.size - 1] {
-    ways_in = @legs_to(graph.entries.row(node).map(edge => graph.spot(end_of(edge))), openings)
-    openings = @openings_at(node, ways_in)
+    ways_in = @legs_to(points.entries.row(node).map(edge => graph.spot(end_of(edge))), openings)
+    openings = @openings_at(points, node, ways_in)
     if openings.is_empty() { return none }
     choices.push(ways_in)
   }
@@ -35,7 +32,7 @@ fn TurnWeighting.best_legs(self, nodes: [u32]) -> List<Leg>? {
     legs.push(ways_in[legs[legs.size - 1].after] else panic("a leg follows one that was found"))
   }
 
-  legs
+  Round { distance: Int.of(legs[0].total), legs: legs.map(leg => @edges_on(points, leg)) }
 }
 
 fn TurnWeighting.legs_to(self, targets: [Spot], openings: [Opening]) -> List<Leg?> {
@@ -48,25 +45,25 @@ fn TurnWeighting.legs_to(self, targets: [Spot], openings: [Opening]) -> List<Leg
 
 // `ways_in` has a leg, or none, for each of the node's entries. The expansion has the turns that go
 // on from those, apart from some U-turns that can only pay at a stop. So this makes the U-turns.
-fn TurnWeighting.openings_at(self, node: u32, ways_in: [Leg?]) -> List<Opening> {
+fn TurnWeighting.openings_at(self, points: Points, node: u32, ways_in: [Leg?]) -> List<Opening> {
   var openings = List<Opening>()
   for after, way in ways_in {
     leg = way else continue
     openings.push(Opening { start: Start { spot: leg.to, cost: leg.total }, after })
   }
 
-  if @u_turn_cost == impassable { openings } else { openings + @u_turns_at(node, openings) }
+  if @u_turn_cost == impassable { openings } else { openings + @u_turns_at(points, node, openings) }
 }
 
 // Returns the cheapest unlisted U-turn into each of a node's exits, from the ends of its entries.
-fn TurnWeighting.u_turns_at(self, node: u32, arrivals: [Opening]) -> List<Opening> {
+fn TurnWeighting.u_turns_at(self, points: Points, node: u32, arrivals: [Opening]) -> List<Opening> {
   graph = @hierarchy.graph
-  (edges, entries) = (graph.edges[..], graph.entries.row(node))
+  (edges, entries) = (graph.edges[..], points.entries.row(node))
   cheapest_first = arrivals.sorted_by(arrival => arrival.start.cost)
   by_origin = cheapest_first.group_by(arrival => copy edges[entries[arrival.after]].from)
 
   var openings = List<Opening>()
-  for exit in graph.exits.row(node) {
+  for exit in points.exits.row(node) {
     back = edges[exit]
     if back.from == back.to { continue }
     Opening { start, after } = (by_origin.get(back.to) else continue).first_where(arrival => {
@@ -83,10 +80,8 @@ fn TurnWeighting.u_turns_at(self, node: u32, arrivals: [Opening]) -> List<Openin
 // Every point is a junction.
 fn Graph.spot(self, point: u32) -> Spot { junction_spot(@shape.tree, point) }
 
-fn TurnWeighting.edges_on(self, leg: Leg) -> List<Edge<Node, Id>> {
-  claim @hierarchy.owns(result)
-
+fn TurnWeighting.edges_on(self, points: Points, leg: Leg) -> List<u32> {
   graph = @hierarchy.graph
   path = @metric.path(graph.shape, leg.from, leg.to) else panic("a leg has a path")
-  graph.edges_in(path.spans)
+  points.edges_in(path.spans, graph.edges.size)
 }

@@ -104,15 +104,18 @@ spec fn are_among<Node, Id>(edges: [Edge<Node, Id>], all: [Edge<Node, Id>]) -> B
 }
 
 // The cost of the cheapest way up the hierarchy's arcs and down them again, or none if there's no
-// such way. That this is the length of a shortest walk is only tested.
+// such way. With no arcs, it's what the search finds. That either is the length of a shortest walk
+// is only tested.
 pub spec fn TurnWeighting.cheapest_way(self, from: Node, to: Node) -> Int? {
   graph = @hierarchy.graph
-  source = try graph.stops.get(try graph.nodes.position(from))
-  target = try graph.stops.get(try graph.nodes.position(to))
-  if from == to {
-    0
-  } else {
-    @metric.cheapest_way(graph.shape, source.departure, target.arrival)
+  (source, target) = (try graph.nodes.position(from), try graph.nodes.position(to))
+  if from == to { return 0 }
+  match graph.router {
+    :hierarchy(points) => {
+      (start, end) = (try points.stops.get(source), try points.stops.get(target))
+      @metric.cheapest_way(graph.shape, start.departure, end.arrival)
+    }
+    :search(network) => network.trip(@prices(), try u32.of(source), try u32.of(target))?.distance
   }
 }
 

@@ -6,7 +6,7 @@
 
 pub module
 
-part turn_legs, turn_terms
+part turn_legs, turn_routers, turn_terms
 
 import parallel
 import ./cch {
@@ -17,6 +17,8 @@ import ./cch {
 import ./engine/costs { Wide, impassable }
 import ./engine/expansion { Expansion, end_of, start_of }
 import ./engine/nearest { Start }
+import ./engine/network { Network, Prices, Round, Trip }
+import ./engine/parts { work_of }
 import ./engine/places { every_place_is_taken }
 import ./engine/rows { Rows, neighbor_rows }
 import ./engine/shape { Layout, Shape, Span, Spot, junction_spot }
@@ -70,28 +72,19 @@ pub type TurnHierarchy<Node: Key + Copy + Owned, Id: Key + Copy + Owned> {
   graph: Frozen<Graph<Node, Id>>,
 }
 
-// The engine's nodes and edges are the points and links of an Expansion.
 type Graph<Node: Key + Copy + Owned, Id: Key + Copy + Owned> {
   nodes: Set<Node>,
-  // The nodes' spots, in the same order.
-  stops: List<Stop>,
-  // The indexes of the edges into and out of each node.
-  entries: Rows<u32>,
-  exits: Rows<u32>,
   edges: List<Edge<Node, Id>>,
   // The edges' ids, in the same order.
   ids: Set<Id>,
   turns: Set<Turn<Id>>,
   point_count: Size,
   first_free_link: Size,
-  // The link in each place.
-  placed_links: List<u32>,
   shape: Shape,
+  router: Router,
 }
   claim @ids.size == @edges.size and every i, edge in @edges { @ids.position(edge.id) == i }
   claim @edges.size + @turns.size <= @shape.places.edges.size
-
-data Stop { departure: Spot, arrival: Spot }
 
 // A hierarchy with one set of weights and turn costs, ready for queries.
 pub type TurnWeighting<Node: Key + Copy + Owned, Id: Key + Copy + Owned> {
@@ -143,32 +136,26 @@ pub fn TurnHierarchy.new(
   ids = ids_of(edges)
   (known, listed) = (Set.of(nodes), Set.of(turns))
   ends = parallel.map(edges, edge => (index_of(edge.from, known), index_of(edge.to, known)))
-  expansion = Expansion(known.size, ends, listed.map(turn => edges_of(turn, ids, ends)))
+  pairs = listed.map(turn => edges_of(turn, ids, ends))
+  expansion = Expansion(known.size, ends, pairs)
   if expansion.links.size > max_count { fail TooLarge {} }
 
-  layout = lay_out(expansion)
-  if layout.shape.places.count() < edges.size + listed.size {
+  (point_count, first_free_link) = (expansion.point_count, expansion.first_free_link)
+  (shape, router) = by_hierarchy(expansion) else by_search(known.size, ends, pairs)
+  if shape.places.count() < edges.size + listed.size {
     panic("there's a place for each edge and each turn")
   }
-
-  stops = List.filled_by(known.size, node => Stop {
-    departure: layout.spots[expansion.departure(node)],
-    arrival: layout.spots[expansion.arrival(node)],
-  })
 
   TurnHierarchy {
     graph: Frozen.of(Graph {
       nodes: known,
-      stops,
-      entries: take expansion.entries,
-      exits: take expansion.exits,
       edges,
       ids,
       turns: listed,
-      point_count: expansion.point_count,
-      first_free_link: expansion.first_free_link,
-      placed_links: take layout.edges,
-      shape: take layout.shape,
+      point_count,
+      first_free_link,
+      shape,
+      router,
     }),
   }
 }
@@ -189,14 +176,6 @@ fn edges_of<Id: Key + Copy + Owned>(
   (u32(first), u32(second))
 }
 
-fn lay_out(expansion: Expansion) -> Layout {
-  tree = Tree(neighbor_rows(expansion.point_count, expansion.links), expansion.order)
-
-  // The order has every point, so each has to be a junction.
-  streets = Streets(expansion.point_count, expansion.links, max_length: 1)
-  Layout(tree, streets, expansion.point_count)
-}
-
 pub fn TurnHierarchy.node_count(self) -> Size { @graph.nodes.size }
 
 // Returns the edges, in the order that they were given.
@@ -205,7 +184,8 @@ pub fn TurnHierarchy.edges(self) -> [Edge<Node, Id>] { @graph.edges }
 // Returns each listed turn once, in the order first listed.
 pub fn TurnHierarchy.turns(self) -> List<Turn<Id>> { @graph.turns.keys() }
 
-// Returns the number of arcs, to which a weighting's size is in proportion.
+// Returns the number of arcs, to which a weighting's size is in proportion. It's 0 if they would
+// have been so many that each query searches the edges instead.
 pub fn TurnHierarchy.arc_count(self) -> Size { @graph.shape.tree.arc_count() }
 
 // Returns the most that an edge may weigh, and that a turn or a U-turn may cost.
@@ -378,9 +358,14 @@ pub fn TurnWeighting.distance(self, from: Node, to: Node) -> Int? fails UnknownN
   claim if succeeds { result == @cheapest_way(from, to) }
 
   graph = @hierarchy.graph
-  (source, target) = (graph.stop(from), graph.stop(to))
+  (source, target) = (index_of(from, graph.nodes), index_of(to, graph.nodes))
   if from == to { return 0 }
-  @metric.distance(graph.shape, source.departure, target.arrival)
+  match graph.router {
+    :hierarchy(points) => {
+      @metric.distance(graph.shape, points.stops[source].departure, points.stops[target].arrival)
+    }
+    :search(network) => network.trip(@prices(), source, target)?.distance
+  }
 }
 
 // Returns a way whose length is the distance, or none if there's no way. It may pass a node twice,
@@ -403,16 +388,27 @@ pub fn TurnWeighting.route(self, from: Node, to: Node) -> Route<Node, Id>? fails
   }
 
   graph = @hierarchy.graph
-  (source, target) = (graph.stop(from), graph.stop(to))
+  (source, target) = (index_of(from, graph.nodes), index_of(to, graph.nodes))
   if from == to { return Route { distance: 0, edges: [] } }
 
-  path = try @metric.path(graph.shape, source.departure, target.arrival)
-  edges = trimmed(graph.edges_in(path.spans), from, to)
-  if not is_connected(edges, from, to) or not @adds_up(edges, path.distance) {
+  (distance, indexes) = match graph.router {
+    :hierarchy(points) => {
+      (start, end) = (points.stops[source].departure, points.stops[target].arrival)
+      path = try @metric.path(graph.shape, start, end)
+      (path.distance, points.edges_in(path.spans, graph.edges.size))
+    }
+    :search(network) => {
+      Trip { distance: length, edges: driven } = try network.trip(@prices(), source, target)
+      (length, driven)
+    }
+  }
+
+  edges = trimmed(graph.edges_at(indexes), from, to)
+  if not is_connected(edges, from, to) or not @adds_up(edges, distance) {
     panic("an unpacked path can be driven, and adds up to its distance")
   }
 
-  Route { distance: path.distance, edges }
+  Route { distance, edges }
 }
 
 // Returns a shortest route that starts at the first stop, reaches the others in order and ends at
@@ -448,8 +444,8 @@ pub fn TurnWeighting.route_via(self, stops: [Node]) -> Route<Node, Id>?
 
   var nodes = stops.map(stop => index_of(stop, @hierarchy.graph.nodes))
   nodes.dedup()
-  var legs = try @best_legs(nodes), edges = List<Edge<Node, Id>>()
-  distance = Int.of(legs.first()?.total else 0) else fail TooLong {}
+  var round = try @best_round(nodes), edges = List<Edge<Node, Id>>()
+  distance = round.distance else fail TooLong {}
   for i in 1..stops.size {
     invariant @hierarchy.owns(edges)
 
@@ -459,7 +455,7 @@ pub fn TurnWeighting.route_via(self, stops: [Node]) -> Route<Node, Id>?
     leg: List<Edge<Node, Id>> = if stops[i - 1] == stops[i] {
       []
     } else {
-      @edges_on(legs.pop() else panic("each change of stop has a leg"))
+      @hierarchy.graph.edges_at(round.legs.pop() else panic("each change of stop has a leg"))
     }
 
     if not is_connected(leg, stops[i - 1], stops[i]) { panic("a leg leads to the next stop") }
@@ -484,10 +480,15 @@ pub fn TurnWeighting.table(self, sources: [Node], targets: [Node]) -> List<List<
   graph = @hierarchy.graph
   froms = sources.map(node => index_of(node, graph.nodes))
   tos = targets.map(node => index_of(node, graph.nodes))
+  points = match graph.router {
+    :hierarchy(found) => found
+    :search(network) => return network.table(@prices(), froms, tos)
+  }
+
   var rows = @metric.table(
     graph.shape,
-    froms.map(node => graph.stops[node].departure),
-    tos.map(node => graph.stops[node].arrival),
+    froms.map(node => points.stops[node].departure),
+    tos.map(node => points.stops[node].arrival),
   )
 
   // From a node to itself, the engine has found a round trip.
@@ -500,15 +501,23 @@ pub fn TurnWeighting.table(self, sources: [Node], targets: [Node]) -> List<List<
   rows
 }
 
-fn Graph.stop(self, node: Node) -> Stop { @stops[index_of(node, @nodes)] }
+// No node may be listed twice in a row.
+fn TurnWeighting.best_round(self, nodes: [u32]) -> Round? {
+  if nodes.size == 1 { return Round { distance: 0, legs: [] } }
+  match @hierarchy.graph.router {
+    :hierarchy(points) => @best_legs(points, nodes)
+    :search(network) => network.round(@prices(), nodes)
+  }
+}
 
-fn Graph.edges_in(self, spans: [Span]) -> List<Edge<Node, Id>> {
+fn TurnWeighting.prices(self) -> Prices {
+  Prices { metric: @metric, places: @hierarchy.graph.shape.places, u_turn: @u_turn_cost }
+}
+
+fn Graph.edges_at(self, indexes: [u32]) -> List<Edge<Node, Id>> {
   claim are_among(result, @edges)
 
-  var links = List<u32>()
-  for span in spans { links.extend(@placed_links[span.start..span.end]) }
-  links.retain(link => link < @edges.size)
-  links.map(link => @edges[link])
+  indexes.map(index => @edges[index])
 }
 
 // A shortest path of points can pass its own source or target, where that's free. This keeps just

@@ -1,6 +1,17 @@
 // An edge that's named for its ends.
 fn road(id: Str) -> Edge<Text, Text> { Edge { id, from: id[..1], to: id[1..] } }
 
+// Returns the same graph as it would be if its hierarchy were too large, which a small one's never
+// is.
+pub fn without_arcs(hierarchy: TurnHierarchy<Int, Int>) -> TurnHierarchy<Int, Int>
+    fails DisconnectedTurn<Int> | UnknownNode<Int> | UnknownTurnEdge<Int> {
+  graph = hierarchy.graph
+  ends = graph.edges.map(edge => (index_of(edge.from, graph.nodes), index_of(edge.to, graph.nodes)))
+  pairs = graph.turns.map(listed => edges_of(listed, graph.ids, ends))
+  (shape, router) = by_search(graph.nodes.size, ends, pairs)
+  TurnHierarchy { graph: Frozen.of(Graph { ..graph, shape, router }) }
+}
+
 fn turn(from: Str, to: Str) -> Turn<Text> { Turn { from, to } }
 
 // A way from a to c through b, where one can also turn back at d or go round by d and e.

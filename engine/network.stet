@@ -64,6 +64,14 @@ pub fn Network.round(self, prices: Prices, stops: [u32]) -> Round? {
   Round { distance: Int.of(choices[choices.size - 1][0].total), legs }
 }
 
+pub data Trip { distance: Int, edges: List<u32> }
+
+// Returns a shortest route between two different nodes.
+pub fn Network.trip(self, prices: Prices, from: u32, to: u32) -> Trip? {
+  Round { distance, legs } = try @round(prices, [from, to])
+  Trip { distance: distance else panic("one leg can't overflow"), edges: legs[0] }
+}
+
 // Returns a row for each source, with its distance to each target. It takes a search for each node
 // on the shorter side.
 pub fn Network.table(self, prices: Prices, sources: [u32], targets: [u32]) -> List<List<Int?>> {

@@ -108,6 +108,6 @@ fn choose_tops(blocks: [Block], part_work: Int) -> List<Int> {
 }
 
 // The estimate is capped, so that sums of them can't overflow.
-fn work_of(block: Block) -> Int {
+pub fn work_of(block: Block) -> Int {
   100 + min(block.arc_count(), 1 << 27) * (6 + Int(block.front_size) / 8)
 }

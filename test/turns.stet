@@ -1,5 +1,6 @@
 // Compares every kind of query with a proved search, on large graphs with turns. It also fails if a
-// hierarchy has grown well past its usual size, or if threads disturb each other's weightings.
+// hierarchy has grown well past its usual size or been given up, or if threads disturb each other's
+// weightings.
 
 import cch { Edge }
 import parallel
@@ -15,6 +16,7 @@ data WrongAnswer { call: Text, source: Int, target: Int }
 data WrongRound { stops: List<Int> }
 data SlowRound { time: Duration }
 data TooManyArcs { arc_count: Int }
+data NoArcs {}
 data LowLimit { max_weight: Int }
 data Interference {}
 
@@ -28,6 +30,9 @@ fn main() {
     ("roads with a hub", graphs.with_hub(graphs.roads(60, 60), spacing: 20), 250_000),
     ("grid", graphs.grid(50, 50), 500_000),
     ("tangle", graphs.tangle(200, 600, edit rng), 220_000),
+    // These two are searched instead.
+    ("large tangle", graphs.tangle(2000, 6000, edit rng), 0),
+    ("depots", graphs.depots(3000, 300, links_each: 3, (_, _) => rng.below(300)), 0),
   ] {
     Console.print(name)
     var trial = Trial.of(TurnMap.of_sample(sample), share: 0.3)
@@ -64,6 +69,7 @@ fn Trial.hierarchy(self, max_arcs: Int) -> TurnHierarchy<Int, Int> {
   hierarchy = @map.hierarchy()
   Console.print("{hierarchy.arc_count()} arcs")
   if hierarchy.arc_count() > max_arcs { fail TooManyArcs { arc_count: hierarchy.arc_count() } }
+  if hierarchy.arc_count() == 0 and max_arcs > 0 { fail NoArcs {} }
   hierarchy
 }
 

@@ -2,7 +2,7 @@
 
 import cch { Edge, Route }
 import random
-import cch/turns { Turn, TurnCost, TurnHierarchy, TurnWeighting }
+import cch/turns { Turn, TurnCost, TurnHierarchy, TurnWeighting, without_arcs }
 import ../samples/rounds { next_due }
 import ./plain { Case, any_case, any_weight }
 
@@ -12,9 +12,11 @@ pub data TurnCase {
   listed: List<Turn<Int>>,
   costs: Map<Turn<Int>, TurnCost> = Map(),
   u_turns: TurnCost = :banned,
+  has_arcs: Bool,
 }
 
-// It lists none of the graph's turns, a few, many or all.
+// It lists none of the graph's turns, a few, many or all. A test runs once with a hierarchy, and
+// once with a search.
 pub fn any_turn_case(edit rng: random.Rng, max_side: Int) -> TurnCase {
   graph = any_case(edit rng, max_side)
   share = [0.0, 0.03, 0.1, 0.3, 0.6, 1.0][rng.below(6)]
@@ -28,7 +30,7 @@ pub fn any_turn_case(edit rng: random.Rng, max_side: Int) -> TurnCase {
   }
 
   rng.shuffle(edit listed)
-  TurnCase { graph, listed }
+  TurnCase { graph, listed, has_arcs: each(true, false) }
 }
 
 pub fn any_cost(edit rng: random.Rng, limit: Int) -> TurnCost {
@@ -37,8 +39,9 @@ pub fn any_cost(edit rng: random.Rng, limit: Int) -> TurnCost {
 
 // Gives the case new weights and costs, and returns a weighting that has them.
 pub fn TurnCase.weigh(edit self, edit rng: random.Rng) -> TurnWeighting<Int, Int> {
-  hierarchy =
+  var hierarchy =
     TurnHierarchy.new(List.filled_by(@graph.node_count, node => node), @graph.edges, @listed)
+  if not @has_arcs { hierarchy = without_arcs(hierarchy) }
 
   // A low limit makes for ties and cycles that cost nothing.
   limit = [1, 3, 1000, 1 << 29, hierarchy.max_weight() + 1][rng.below(5)]

@@ -1,0 +1,63 @@
+// Chooses between a hierarchy and a search, for a graph with turns.
+//
+// A depot is one node of a separator, but it takes many points to keep its turns apart, and turns
+// that are listed at a hub tie its edges to each other. So an expansion may have no small
+// separators, even though its graph has.
+
+part of turns
+
+// How queries are answered. With a hierarchy, the engine's nodes and edges are the points and links
+// of an Expansion. With a search, the engine only holds the costs of the edges and listed turns.
+type Router = hierarchy(Points) | search(Network)
+
+data Points {
+  // The nodes' spots, in order.
+  stops: List<Stop>,
+  // The indexes of the edges into and out of each node.
+  entries: Rows<u32>,
+  exits: Rows<u32>,
+  // The link in each place.
+  placed_links: List<u32>,
+}
+
+data Stop { departure: Spot, arrival: Spot }
+
+// Returns the indexes of the edges among a path's links.
+fn Points.edges_in(self, spans: [Span], edge_count: Size) -> List<u32> {
+  var links = List<u32>()
+  for span in spans { links.extend(@placed_links[span.start..span.end]) }
+  links.retain(link => link < edge_count)
+  links
+}
+
+// Returns none if the hierarchy would be too large.
+fn by_hierarchy(take expansion: Expansion) -> (Shape, Router)? {
+  tree = Tree(neighbor_rows(expansion.point_count, expansion.links), expansion.order)
+  if not is_worth_fitting(tree, expansion.edge_count) { return none }
+
+  // The order has every point, so each has to be a junction.
+  streets = Streets(expansion.point_count, expansion.links, max_length: 1)
+  Layout { shape, spots, edges } = Layout(tree, streets, expansion.point_count)
+  stops = List.filled_by(expansion.exits.count(), node => Stop {
+    departure: spots[expansion.departure(node)],
+    arrival: spots[expansion.arrival(node)],
+  })
+
+  Expansion { entries, exits, .. } = take expansion
+  (shape, :hierarchy(Points { stops, entries, exits, placed_links: edges }))
+}
+
+fn by_search(node_count: Size, ends: [(u32, u32)], turns: [(u32, u32)]) -> (Shape, Router) {
+  (Layout.bare(ends.size + turns.size).shape, :search(Network(node_count, ends, turns)))
+}
+
+// A smaller graph is allowed as much as one with this many edges, which is about a second's work
+// and a gigabyte.
+const min_edges_allowed_for = 300_000
+
+// A full grid with turns takes about 80 arcs for each edge, and work of 4 times its edges to the
+// power of 1.5. The limits grow in the same way, so no road map loses its hierarchy for its size.
+fn is_worth_fitting(tree: Tree, edge_count: Size) -> Bool {
+  edges = max(edge_count, min_edges_allowed_for)
+  tree.arc_count() <= 128 * edges and tree.blocks.sum(work_of) <= 12 * edges * edges.isqrt()
+}
