@@ -29,6 +29,7 @@ fn main() {
 
   check_shared_customers()
   check_listed_turns()
+  check_calls_at_depots()
 }
 
 // From a few depots to thousands, or from a few turns at a hub to many for each customer.
@@ -95,6 +96,18 @@ fn check_listed_turns() {
   weighting.update([], [(Turn { from: 0, to: 10_000 + 1 }, :allowed(2))])
   check(weighting, [0, 1], 4)
   check(weighting, [0, 2], 5)
+}
+
+fn check_calls_at_depots() {
+  var map = depots.all_linked(30_000, depots: 5)
+  hierarchy = map.hierarchy()
+  stops = List.filled_by(50, i => if i % 2 == 0 { i / 2 } else { 30_000 + i / 2 % 5 })
+  weighting = map.weighting(hierarchy)
+  in_time("round", 1s, () => check(weighting, stops, 49))
+  check(weighting, [0, 30_000, 0], 4)
+
+  map.u_turns = 1
+  check(map.weighting(hierarchy), [0, 30_000, 0], 3)
 }
 
 fn check(weighting: TurnWeighting<Int, Int>, stops: [Int], expected: Int?) {
