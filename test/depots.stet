@@ -19,6 +19,7 @@ fn main() {
     ("the same at random", depots.any_three(20_000, depots: 200, edit rng)),
     ("turns listed at one hub", listed_turns()),
     ("the same at random", depots.any_hub(10_000, ban_count: 30_000, edit rng)),
+    ("five depots with the same customers", depots.all_linked(30_000, depots: 5)),
   ] {
     Console.print(name)
     check_speed(map, slack: 1, edit rng)
@@ -143,9 +144,11 @@ fn check_speed(take map: TurnMap, slack: Int, edit rng: random.Rng) {
 
     // The first half of the roads lead from a customer to a depot.
     links = List.filled_by(50, _ => map.roads[rng.below(map.roads.size / 2)])
-    stops = links.map(link => Int(link.from))
-    route = in_time("round", 1s * slack, () => weighting.route_via(stops))
-    if has_costs and route is none { fail WrongAnswer { stops, distance: none } }
+    for depot_share in [0.0, 0.5, 1.0] {
+      stops = links.map(link => Int(if rng.chance(depot_share) { link.to } else { link.from }))
+      route = in_time("round", 1s * slack, () => weighting.route_via(stops))
+      if has_costs and route is none { fail WrongAnswer { stops, distance: none } }
+    }
   }
 
   :ok(_, _, bytes) = Process.resource_usage() else panic("a process can read its own memory")
