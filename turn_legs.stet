@@ -2,6 +2,7 @@
 //
 // The turn at a stop counts like any other, so the shortest way there may be a poor start for what
 // follows. This keeps the best way in by each of a stop's edges, and only chooses at the last stop.
+// At a hub, it first leaves out the edges that can't matter.
 
 part of turns
 
@@ -12,6 +13,13 @@ data Leg { from: Spot, to: Spot, total: i128, after: Size }
 // A point where a leg may begin.
 data Opening { start: Start, after: Size }
 
+// The edges at a stop that legs are found to: the ends of some entries, and then the starts of some
+// exits.
+data Gates { entries: List<u32>, exits: List<u32> = [] }
+
+// At a stop with more entries than this, it pays to search once more, to choose among them.
+const max_tried_entries = 32
+
 // There have to be two nodes or more.
 fn TurnWeighting.best_legs(self, points: Points, nodes: [u32]) -> Round? {
   graph = @hierarchy.graph
@@ -21,8 +29,10 @@ fn TurnWeighting.best_legs(self, points: Points, nodes: [u32]) -> Round? {
   ]
   var choices = List<List<Leg?>>()
   for node in nodes[1..nodes.size - 1] {
-    ways_in = @legs_to(points.entries.row(node).map(edge => graph.spot(end_of(edge))), openings)
-    openings = @openings_at(points, node, ways_in)
+    Gates { entries, exits } = try @gates_at(points, node, openings)
+    targets = entries.map(edge => end_of(edge)) + exits.map(edge => start_of(edge))
+    ways_in = @legs_to(targets.map(point => graph.spot(point)), openings)
+    openings = @openings_at(entries, points.exits.row(node), ways_in)
     if openings.is_empty() { return none }
     choices.push(ways_in)
   }
@@ -35,6 +45,24 @@ fn TurnWeighting.best_legs(self, points: Points, nodes: [u32]) -> Round? {
   Round { distance: Int.of(legs[0].total), legs: legs.map(leg => @edges_on(points, leg)) }
 }
 
+// A hub's nearest entry is the best way to every exit that it turns into for free. That leaves the
+// other exits, and the entries from which they're U-turns. It returns none if no opening leads to
+// the hub.
+fn TurnWeighting.gates_at(self, points: Points, node: u32, openings: [Opening]) -> Gates? {
+  entries = points.entries.row(node)
+  if entries.size <= max_tried_entries { return Gates { entries } }
+
+  edges = @hierarchy.graph.edges[..]
+  leg = try @legs_to([points.stops[node].arrival], openings)[0]
+  nearest = @edges_on(points, leg).last() else panic("a leg has an edge")
+  exits = points.exits.row(node).filter(exit => @cost_between(edges[nearest], edges[exit]) > 0)
+  neighbors = Set.of(exits.map(exit => copy edges[exit].to))
+  Gates {
+    entries: entries.filter(entry => entry == nearest or neighbors.has(edges[entry].from)),
+    exits,
+  }
+}
+
 fn TurnWeighting.legs_to(self, targets: [Spot], openings: [Opening]) -> List<Leg?> {
   found = @metric.nearest(@hierarchy.graph.shape, openings.map(opening => opening.start), targets)
   List.filled_by(targets.size, i => found[i].map(nearest => {
@@ -43,27 +71,33 @@ fn TurnWeighting.legs_to(self, targets: [Spot], openings: [Opening]) -> List<Leg
   }))
 }
 
-// `ways_in` has a leg, or none, for each of the node's entries. The expansion has the turns that go
-// on from those, apart from some U-turns that can only pay at a stop. So this makes the U-turns.
-fn TurnWeighting.openings_at(self, points: Points, node: u32, ways_in: [Leg?]) -> List<Opening> {
+// `ways_in` has a leg, or none, for each of a stop's gates. The expansion has the turns that go on
+// from its entries, apart from some U-turns that can only pay at a stop. So this makes the U-turns.
+fn TurnWeighting.openings_at(self, entries: [u32], exits: [u32], ways_in: [Leg?]) -> List<Opening> {
   var openings = List<Opening>()
   for after, way in ways_in {
     leg = way else continue
     openings.push(Opening { start: Start { spot: leg.to, cost: leg.total }, after })
   }
 
-  if @u_turn_cost == impassable { openings } else { openings + @u_turns_at(points, node, openings) }
+  if @u_turn_cost == impassable { return openings }
+  openings + @u_turns_at(entries, exits, openings.filter(opening => opening.after < entries.size))
 }
 
-// Returns the cheapest unlisted U-turn into each of a node's exits, from the ends of its entries.
-fn TurnWeighting.u_turns_at(self, points: Points, node: u32, arrivals: [Opening]) -> List<Opening> {
+// Returns the cheapest unlisted U-turn into each of a node's exits, from the ends of some entries.
+fn TurnWeighting.u_turns_at(
+  self,
+  entries: [u32],
+  exits: [u32],
+  arrivals: [Opening],
+) -> List<Opening> {
   graph = @hierarchy.graph
-  (edges, entries) = (graph.edges[..], points.entries.row(node))
+  edges = graph.edges[..]
   cheapest_first = arrivals.sorted_by(arrival => arrival.start.cost)
   by_origin = cheapest_first.group_by(arrival => copy edges[entries[arrival.after]].from)
 
   var openings = List<Opening>()
-  for exit in points.exits.row(node) {
+  for exit in exits {
     back = edges[exit]
     if back.from == back.to { continue }
     Opening { start, after } = (by_origin.get(back.to) else continue).first_where(arrival => {

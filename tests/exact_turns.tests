@@ -1,9 +1,10 @@
 import cch { TooLong }
 import random
 import cch/turns { TurnWeighting }
+import ../samples/graphs
 import ../samples/rounds { calls_at }
-import ./plain { any_weight }
-import ./plain_turns { TurnCase, any_cost, any_turn_case }
+import ./plain { any_case_of, any_weight }
+import ./plain_turns { TurnCase, any_cost, any_turn_case, with_any_turns }
 
 fn check_routes(weighting: TurnWeighting<Int, Int>, case: TurnCase, source: Int) {
   for target, distance in case.distances_from(source) {
@@ -42,6 +43,23 @@ test "with turns, a route by way of stops agrees with a plain search" (seed: u32
   var case = any_turn_case(edit rng, max_side: 6)
   weighting = case.weigh(edit rng)
   for _ in 0..8 { check_round(weighting, case, case.graph.any_stops(edit rng)) }
+}
+
+test "with turns, so does a round that calls at depots with many links" (seed: u32) {
+  var rng = random.new(seed)
+  (customers, depots) = (rng.between(3, 20), rng.between(1, 2))
+  links_each = (40 * depots).ceil_div(customers)
+  var sample = graphs.depots(customers, depots, links_each, (_, _) => rng.below(depots))
+  sample.links.append(graphs.tangle(sample.node_count, rng.below(10), edit rng).links)
+  var case = with_any_turns(any_case_of(sample, edit rng), edit rng)
+  weighting = case.weigh(edit rng)
+  for _ in 0..4 {
+    stops = List.filled_by(5, _ => {
+      if rng.chance(0.5) { rng.below(customers) } else { customers + rng.below(depots) }
+    })
+
+    check_round(weighting, case, stops)
+  }
 }
 
 // A graph this small allows weights that are heavy enough to overflow.

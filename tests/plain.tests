@@ -2,7 +2,7 @@
 
 import cch { Edge, Hierarchy, Route, Weight }
 import random
-import ../samples/graphs
+import ../samples/graphs { Sample }
 
 // Nodes and edges are numbered from 0, and `weights` has one for each edge.
 pub data Case { node_count: Size, edges: List<Edge<Int, Int>>, weights: List<Weight> }
@@ -19,6 +19,11 @@ pub fn any_case(edit rng: random.Rng, max_side: Int) -> Case {
     else => graphs.tangle(count, rng.below(4 * count), edit rng)
   }
 
+  any_case_of(sample, edit rng)
+}
+
+pub fn any_case_of(sample: Sample, edit rng: random.Rng) -> Case {
+  count = sample.node_count
   var edges = List<Edge<Int, Int>>()
   for (a, b) in sample.links {
     for (from, to) in [(a, b), (b, a)] {

@@ -15,10 +15,13 @@ pub data TurnCase {
   has_arcs: Bool,
 }
 
+pub fn any_turn_case(edit rng: random.Rng, max_side: Int) -> TurnCase {
+  with_any_turns(any_case(edit rng, max_side), edit rng)
+}
+
 // It lists none of the graph's turns, a few, many or all. A test runs once with a hierarchy, and
 // once with a search.
-pub fn any_turn_case(edit rng: random.Rng, max_side: Int) -> TurnCase {
-  graph = any_case(edit rng, max_side)
+pub fn with_any_turns(take graph: Case, edit rng: random.Rng) -> TurnCase {
   share = [0.0, 0.03, 0.1, 0.3, 0.6, 1.0][rng.below(6)]
   var listed = List<Turn<Int>>()
   for first in graph.edges {
