@@ -1,7 +1,7 @@
 // Examples of routes by way of stops, mostly on one small map.
 
 import cch { Edge, Hierarchy, NoStops, Route, TooLong, UnknownNode, Weight, Weighting }
-import cch/turns { Turn, TurnCost, TurnHierarchy, TurnWeighting }
+import cch/turns { Turn, TurnCost, TurnHierarchy, TurnWeighting, without_arcs }
 
 fn nodes(letters: Str) -> List<Text> { letters.char_list().map(letter => "{letter}") }
 
@@ -148,4 +148,26 @@ test "with turns, a way that's dearer by nearly the largest Int is kept, in case
   weighting.update([(4, :open(1))], [])
   expect weighting.route_via(laps + [2]) fails TooLong {}
   expect weighting.route_via(laps + [2, 0]) is none
+}
+
+// Node 0 is a depot with 40 customers. Node 41 leads to the first three, at a cost of 1, 2 and 9,
+// and every other edge weighs 1. One turn at the depot is banned.
+fn depot_with_ban(from: Int, to: Int, u_turns: TurnCost) -> TurnWeighting<Int, Int> {
+  var ends: List<(Int, Int)> = [(41, 1), (41, 2), (41, 3)]
+  for customer in 1..=40 { ends.extend([(customer, 0), (0, customer)]) }
+  edges = List.filled_by(ends.size, id => Edge { id, from: ends[id].0, to: ends[id].1 })
+  ban = Turn { from: 2 * from + 1, to: 2 * to + 2 }
+  usual_kind = TurnHierarchy<Int, Int>.new(List.filled_by(42, node => node), edges, [ban])
+  hierarchy = if each(true, false) { usual_kind } else { without_arcs(usual_kind) }
+  hierarchy.customize(edge => :open([1, 2, 9].get(edge.id) else 1), _ => :banned, u_turns)
+}
+
+test "a round may enter a depot by a dearer way, to turn back where its nearest way is banned" {
+  weighting = depot_with_ban(from: 1, to: 2, u_turns: :allowed(1))
+  expect weighting.route_via([41, 0, 2])?.distance == 2 + 1 + 1 + 1
+}
+
+test "it enters by its third way if the first would be a U-turn, and the second is banned" {
+  weighting = depot_with_ban(from: 2, to: 1, u_turns: :banned)
+  expect weighting.route_via([41, 0, 1])?.distance == 9 + 1 + 1
 }
