@@ -4,6 +4,7 @@
 import random
 import cch/turns { Turn }
 import ./graphs
+import ./reference { Road }
 import ./turning { TurnMap }
 
 // Each customer is linked to three depots at random.
@@ -25,4 +26,16 @@ pub fn hub(customers: Size, bans: [(Int, Int)]) -> TurnMap {
 
 pub fn any_hub(customers: Size, ban_count: Size, edit rng: random.Rng) -> TurnMap {
   hub(customers, List.filled_by(ban_count, _ => (rng.below(customers), rng.below(customers))))
+}
+
+// Adds depots to a map, and links each to some of its nodes at random, by roads of ten minutes.
+pub fn add_depots(edit map: TurnMap, depots: Size, links_each: Size, edit rng: random.Rng) {
+  for depot in map.node_count..map.node_count + depots {
+    for _ in 0..links_each {
+      road = Road { from: u32(depot), to: u32(rng.below(map.node_count)), weight: 600_000 }
+      map.roads.extend([road, Road { ..road, from: road.to, to: road.from }])
+    }
+  }
+
+  map.node_count += depots
 }
