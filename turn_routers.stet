@@ -55,11 +55,11 @@ fn by_search(node_count: Size, ends: [(u32, u32)], turns: [(u32, u32)]) -> (Shap
 // and a gigabyte.
 const min_edges_allowed_for = 300_000
 
-// For each edge, a full grid with turns has about 80 arcs, 5 cells in its largest front, and work
-// of 4 times the square root of its edges. So no road map loses its hierarchy for its size.
+// A search slows down as a graph grows, so the limits on time grow faster than any road map's
+// needs. A full grid with turns has about 80 arcs for each edge, and is far within the other two.
 fn is_worth_fitting(tree: Tree, edge_count: Size) -> Bool {
   edges = max(edge_count, min_edges_allowed_for)
   tree.arc_count() <= 128 * edges
-    and tree.blocks.all(block => block.front_size <= (12 * edges).isqrt())
-    and tree.blocks.sum(work_of) <= 12 * edges.isqrt() * edges
+    and tree.blocks.all(block => block.front_size <= edges / 160)
+    and tree.blocks.sum(work_of) <= edges * edges / 45
 }
