@@ -171,3 +171,15 @@ test "it enters by its third way if the first would be a U-turn, and the second 
   weighting = depot_with_ban(from: 2, to: 1, u_turns: :banned)
   expect weighting.route_via([41, 0, 1])?.distance == 9 + 1 + 1
 }
+
+test "a round's first part shows which stop is a dead end, and a dear U-turn lets a van out" {
+  stops = [41, 1, 0, 5, 6, 0]
+  weighting = depot_with_ban(from: 1, to: 2, u_turns: :banned)
+  for count in 1..=stops.size {
+    expect (weighting.route_via(stops[..count]) is none) == (count > 4)
+  }
+
+  expect weighting.distance(5, 6) == 2
+  turning = weighting.hierarchy.customize(_ => :open(1), _ => :banned, :allowed(1000))
+  expect turning.route_via(stops)?.distance == 6 + 2 * 1000
+}
