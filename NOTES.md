@@ -1,7 +1,7 @@
 # Notes
 
 ## Open questions
-- May a van turn freely at a stop? The ticket for `route_via` doesn't say, and none of its cases tells. Rule 3 covers every route, so the turn at a stop is paid, or banned, like any other. A round can then be longer than its legs' distances add up to, and with U-turns banned, a stop in a dead end leaves no route.
+None.
 
 ## Rules that must always hold
 1. A distance, alone or in a table, is the one that a plain shortest-path search finds under the same weights and turns, on any graph.
@@ -32,8 +32,13 @@ With turns:
 - A graph whose hierarchy would be too large for its number of edges is searched instead, and is never refused for that. Its `arc_count()` is 0, and its answers, its refusals and its limit on weights are the same either way.
 - No turn is paid at the start or the end of a route.
 - A route from `route` may pass a node twice. It never uses an edge twice, returns to its source or goes on from its target.
+- These three graphs, whether drawn at random or not, are prepared in seconds and take under 2 GB with one weighting. With any weights, costs and bans, customizing or any update takes at most 3 s, and a round of 50 stops about a second, even if it keeps calling at depots:
+  - 20,000 customers that are each linked to three of 200 depots
+  - 10,000 customers of one hub, at which 30,000 turns are listed
+  - five depots that are each linked to the same 30,000 customers
 
 By way of stops:
+- The turn at a stop is paid, or banned, like any other. So a round can be longer than its legs' distances add up to, and with U-turns banned, a stop in a dead end leaves no route.
 - Passing a stop before it's due doesn't count as calling there. The route may pass any node, or use an edge, more than once.
 - A node may be listed more than once, and twice in a row counts as once. A single stop gives 0 and no edges.
 - An empty list is refused. So is one with an unknown node, even if an earlier stop can't be reached, and the refusal names the first such node.

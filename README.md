@@ -137,7 +137,11 @@ The other calls are the same as without turns, and `hierarchy.turns()` returns e
 
 A **U-turn** is an edge from A to B followed by any edge from B to A, where A and B differ. A listed one has only its own cost or ban. Any other turn that isn't listed is free, and no turn is paid at the start or the end. A **route** from `route` may pass a node twice, but never uses an edge twice, returns to its source or goes on from its target.
 
-In `route_via`, **the turn at a stop** on the way is paid, or banned, like any other. So a round can be longer than its legs' distances add up to, and may take a longer way into a stop for a better way out. With U-turns banned, a stop in a dead end leaves no route. To let a van turn around there, list that U-turn and give it a cost.
+In `route_via`, **the turn at a stop** on the way is paid, or banned, like any other. So a round can be longer than its legs' distances add up to, and may take a longer way into a stop for a better way out. With U-turns banned, a stop in a dead end leaves no route, and many real rounds have one.
+
+**To find the stop at fault,** ask for the first part of the list, as in `traffic.route_via(stops[..count])`. Once a part has no route, no longer one has, so you can halve your way to the shortest that has none. Then ask for the `distance` between its last two stops. If there's none, the last can't be reached from the one before. Otherwise the fault is at the one before the last: a van that has called there can't turn to go on.
+
+**To let a van out of a dead end,** give U-turns a high cost in place of a ban, as in `u_turns: :allowed(600_000)`. That only takes another `customize`, and the map needn't be prepared again. A van then turns around only where nothing else is cheaper, and the cost counts in the distance. To allow just one U-turn, list it when you prepare the map.
 
 Weights and turn costs share one **limit**, `max_weight()`. It's 2^62 divided by two for each node and two or three for each edge, so over 480 billion for a million nodes and 2.5 million edges, however many turns are listed. `TooLarge` counts the expanded graph that's described below, which has four or five edges for each of a road map's.
 
@@ -145,28 +149,51 @@ These times are for the map of the planner's day, with every turn listed at one 
 
 | Call | Time |
 |-|-:|
-| Prepare | 17 s |
-| Customize | 800 ms |
-| Update 1, 5 and 100 turns | 0.15 ms, 0.7 ms, 19 ms |
-| Update 1, 5 and 100 edges | 0.6 ms, 3 ms, 54 ms |
-| Update 5,000 turns, and 5,000 edges | 0.7 s, 1.7 s |
-| Distance across the map | 0.12 ms |
-| Route across the map | 0.8 ms |
-| Round of 50 stops across the map | 50 ms |
-| Table of 1,000 by 1,000 across the map | 28 ms |
-| Plain Dijkstra across the map, with the same turns | 850 ms |
+| Prepare | 9 s |
+| Customize | 450 ms |
+| Update 1, 5 and 100 turns | 0.07 ms, 0.3 ms, 11 ms |
+| Update 1, 5 and 100 edges | 0.3 ms, 1.6 ms, 26 ms |
+| Update 5,000 turns, and 5,000 edges | 0.4 s, 0.9 s |
+| Distance across the map | 0.05 ms |
+| Route across the map | 0.35 ms |
+| Round of 50 stops across the map | 45 ms |
+| Table of 1,000 by 1,000 across the map | 17 ms |
+| Plain Dijkstra across the map, with the same turns | 630 ms |
 
-So a distance is about 7,000 times as fast as the plain search, and a route 1,000 times. The hierarchy takes **0.7 GB**, or 1.3 while it's being prepared, and each weighting or copy of one takes **1 GB**. There are 59 million arcs, which is 14 times as many as without turns. That hardly depends on how many are listed, so use a plain Hierarchy if you have none. A graph whose nodes have many neighbors grows by more: 40 times for a random one, 70 for a star, and 170 for five depots that are each linked to 10,000 customers. A stop on the way takes longer the more edges it has, and about 60 ms at one of those depots.
+So a distance is over 10,000 times as fast as the plain search, and a route nearly 2,000 times. The hierarchy takes **0.7 GB**, or 1.3 while it's being prepared, and each weighting or copy of one takes **1 GB**. There are 59 million arcs, which is 14 times as many as without turns. On a road map that hardly depends on how many are listed, so use a plain Hierarchy if you have none.
+
+### Depots and hubs
+With turns, a hierarchy grows far more where many depots share their customers, or thousands of turns are listed at one hub. If it would be too large for the number of edges, `TurnHierarchy.new` makes none, and **each query searches the edges instead.** `arc_count()` is then 0. The answers, the refusals and the limit on weights are the same, and customizing and updating take milliseconds. But a distance takes time in proportion to the edges, and a table takes that for each node on its shorter side.
+
+A link is an edge each way. Here links and listed turns are drawn at random, every turn has a cost, and memory is the program's peak. To measure a row, run `stet build bench/depots.stet -o tmp/depots`, and then `tmp/depots` with the words in its first column.
+
+| Graph | Arcs | Prepare | Customize | Update 100 edges | Distance | Table of 1,000 by 1,000 | Round of 50, and with 25 at depots | Memory |
+|-|-:|-:|-:|-:|-:|-:|-:|-:|
+| 20,000 customers, each linked to 3 of 200 depots (`three 20000 200`) | 0 | 1.3 s | 2 ms | 0.7 ms | 4 ms | 1 s | 0.2 s, 0.2 s | 0.2 GB |
+| The same with 15 depots (`three 20000 15`) | 28 million | 2 s | 0.5 s | 0.2 s | 0.2 ms | 45 ms | 0.15 s, 0.2 s | 1.3 GB |
+| 10,000 customers of one hub, with 30,000 turns listed (`hub 10000 30000`) | 0 | 0.4 s | 1 ms | 0.3 ms | 0.4 ms | 0.1 s | 45 ms, 30 ms | 0.1 GB |
+| 30,000 customers, each linked to all of 5 depots (`all 30000 5`) | 26 million | 2.6 s | 0.2 s | 20 ms | 0.02 ms | 16 ms | 12 ms, 21 ms | 0.7 GB |
+
+In the last of those, an update of thousands of edges, or of the best ways into a depot, takes up to 1.3 s.
+
+**Two shapes still grow badly with turns.** One is a large road map with depots whose links reach far. Its arcs and times grow quickly with the depots, until it's searched instead, which is slow on a map of that size. The other is any large graph with no small separators, such as customers who share hundreds of depots, where each query's time grows with the whole graph.
+
+| Graph | Arcs | Prepare | Customize | Update 100 edges | Distance | Table of 1,000 by 1,000 | Round of 50, and with 25 at depots | Memory |
+|-|-:|-:|-:|-:|-:|-:|-:|-:|
+| The planner's map with 100 depots, each linked to 100 random nodes (`country 20 100`) | 105 million | 9 s | 3 s | 3.5 s | 2 ms | 0.3 s | 2 s, 2.1 s | 4.7 GB |
+| The same with 200 depots (`country 20 200`) | 212 million | 13 s | 24 s | 34 s | 22 ms | 2.7 s | 13 s, 19 s | 10.5 GB |
+| The same with 300 depots (`country 20 300`) | 0 | 11 s | 30 ms | 15 ms | 0.4 s | 210 s | over 20 s, 24 s | 1.4 GB |
+| 100,000 customers, each linked to 3 of 200 depots (`three 100000 200`) | 0 | 6 s | 7 ms | 3 ms | 30 ms | 6.4 s | 1.2 s, 1.1 s | 1.1 GB |
 
 ## How it works
 engine/ first finds the chains of nodes between junctions, and leaves them out of the hierarchy. order/ chooses the order in which to contract the junctions. It peels off nodes of low degree, and dissects the rest by multilevel vertex separators, which need no coordinates, and which maximum flows then shrink. engine/ groups the contracted nodes into a tree of dense blocks, so that fitting and searching are vector loops. Start with engine/tree.stet, and then engine/widths.stet, which leads to each kind of call. engine/ways.stet is the plain version that the search is proved against.
 
-With turns, engine/expansion.stet first makes a larger graph without any, in which each of your edges and each listed turn is an edge. The rest of the engine works on that as usual. For a route by way of stops, turn_legs.stet keeps the best way into each stop by each of its edges, and engine/nearest.stet searches on from all of those at once.
+With turns, engine/expansion.stet first makes a larger graph without any, in which each of your edges and each listed turn is an edge. The rest of the engine works on that as usual. For a route by way of stops, turn_legs.stet keeps the best way into each stop by each of its edges, and engine/nearest.stet searches on from all of those at once. At a hub it keeps only the few that can matter. turn_routers.stet decides whether the hierarchy is worth having, and if it isn't, engine/network.stet answers each query by Dijkstra's search.
 
 ## What's proved, and what's tested
 The claims are in cch.stet, turns.stet and proved.stet, and terms.stet and turn_terms.stet define their words. They're about calls that return, so they don't rule out a panic. They're proved for the types of node and id and the weight functions that this project uses. To rely on one for your own, claim it on your function that makes the call. In a program that imports the package, the first `stet prove` takes about half a minute.
 
-With turns and without, **it's only tested that an answer is the shortest in your graph,** and that a target that's called unreachable really is. The search through the hierarchy is proved, but not that the hierarchy and its shortcuts match your graph.
+With turns and without, **it's only tested that an answer is the shortest in your graph,** and that a target that's called unreachable really is. The search through the hierarchy is proved, but not that the hierarchy and its shortcuts match your graph. The search of a graph that has no hierarchy is only tested.
 
 Each route is checked against your own edges and turns before it's returned, so it can be driven and is never too short. `distance` and `table` make no such check, so it's only tested that they avoid closed edges and banned turns, and count every cost. To be sure that a distance can be driven, ask for its route.
 
@@ -203,7 +230,7 @@ The tests compare distances, routes, rounds and tables with plain searches on sm
 - `customize` succeeds exactly when every weight, every turn's cost and the U-turn cost is closed, banned or in range. The weighting then holds those values, and a refusal names one that's out of range. That's for functions with no side effects. A `price` that keeps a list of its calls is proved to be called once for each of `turns()`, in order.
 - `update` succeeds exactly when its edges are known, its turns are listed and all its values are in range. Each then has its last entry, while the other edges and turns, and the U-turn cost, stay as they were. A refusal names a real fault, and changes nothing.
 - `distance`, `route` and `table` are refused exactly when one of their nodes is unknown, and the refusal names such a node. A table has a row for each source, and a cell for each target.
-- `distance` and `route` always agree. They give 0 from a node to itself, and otherwise the cost of the cheapest way through the hierarchy.
+- `distance` and `route` always agree. They give 0 from a node to itself. Otherwise, if the graph has a hierarchy, they give the cost of the cheapest way through it.
 - `route_via` fails with `NoStops` exactly when it has none, and with `UnknownNode` exactly when a stop is unknown, naming the first. With two known stops it succeeds, and agrees with `distance`.
 
 **Checked as it runs,** with a proof that the check is enough. A failed check panics.
@@ -214,9 +241,11 @@ The tests compare distances, routes, rounds and tables with plain searches on sm
 **Only tested:**
 - `TurnHierarchy.new` accepts a valid graph, and doesn't refuse it as `TooLarge`.
 - The expanded graph and its hierarchy are right, and the search pays the U-turn cost that the weighting holds, or obeys that ban.
+- Where there's no hierarchy, the search finds the shortest way, and obeys the costs and bans that the weighting holds.
 - A table's distances, and that a route from `route` uses no edge twice.
 - With one stop, or more than two, `route_via` finds the shortest route, gives none only when there's none, and is `TooLong` only when the shortest is.
 - `turns()` is in the order first listed, and the limit is above 100 billion on the planner's map.
-- Weightings don't affect each other on different threads, and hierarchies stay small on roads, with a hub too. They don't if thousands of turns are listed at one hub, as REVIEWS.md shows.
+- Weightings don't affect each other on different threads, and hierarchies stay small on roads, with a hub too.
+- Graphs with depots or a hub, of up to 30,000 customers, are quick and take under 2 GB. test/depots.stet times them, with light weights and the heaviest.
 
-The size at which a graph with turns becomes `TooLarge` is neither proved nor tested. The tests compare every kind of answer with a plain search that obeys turns, on small random graphs. test/turns.stet compares them with the proved search, on graphs of up to a million nodes and a million turns. The rounds that it compares have up to four stops. For one of 50, it only checks that the route can be driven, adds up and takes under a second to find.
+The size at which a graph with turns becomes `TooLarge` is neither proved nor tested. The tests compare every kind of answer with a plain search that obeys turns, on small random graphs, each with a hierarchy and without. test/turns.stet compares them with the proved search, on graphs of up to a million nodes and a million turns. The rounds that it compares have up to four stops. For one of 50, it only checks that the route can be driven, adds up and takes under a second to find.

@@ -1,5 +1,5 @@
 // Times each call on a graph with turns that has depots or a hub. Listed turns and U-turns have
-// costs, so that every round has a route.
+// costs, so that a dead end doesn't cut a round short.
 
 import cch { Weight }
 import random
