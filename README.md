@@ -246,6 +246,6 @@ The tests compare distances, routes, rounds and tables with plain searches on sm
 - With one stop, or more than two, `route_via` finds the shortest route, gives none only when there's none, and is `TooLong` only when the shortest is.
 - `turns()` is in the order first listed, and the limit is above 100 billion on the planner's map.
 - Weightings don't affect each other on different threads, and hierarchies stay small on roads, with a hub too.
-- Graphs with depots or a hub, of up to 30,000 customers, are quick and take under 2 GB. test/depots.stet times them, with light weights and the heaviest.
+- Graphs with depots or a hub, of up to 30,000 customers, are quick and take under 2 GB. test/depots.stet and slow/depots.stet time them, with light weights and the heaviest.
 
 The size at which a graph with turns becomes `TooLarge` is neither proved nor tested. The tests compare every kind of answer with a plain search that obeys turns, on small random graphs, each with a hierarchy and without. test/turns.stet compares them with the proved search, on graphs of up to a million nodes and a million turns. The rounds that it compares have up to four stops. For one of 50, it only checks that the route can be driven, adds up and takes under a second to find.

@@ -28,6 +28,16 @@ pub fn any_hub(customers: Size, ban_count: Size, edit rng: random.Rng) -> TurnMa
   hub(customers, List.filled_by(ban_count, _ => (rng.below(customers), rng.below(customers))))
 }
 
+// From a few depots to thousands, or from a few turns at a hub to many for each customer.
+pub fn any_map(edit rng: random.Rng) -> TurnMap {
+  (customers, count) = (rng.between(5000, 20_000), rng.between(3, 5) << rng.below(10))
+  if rng.chance(0.6) {
+    any_three(customers, depots: count, edit rng)
+  } else {
+    any_hub(customers, ban_count: 100 * count, edit rng)
+  }
+}
+
 // Adds depots to a map, and links each to some of its nodes at random, by roads of ten minutes.
 pub fn add_depots(edit map: TurnMap, depots: Size, links_each: Size, edit rng: random.Rng) {
   for depot in map.node_count..map.node_count + depots {

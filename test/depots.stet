@@ -1,16 +1,16 @@
 // Checks answers, times and memory on graphs with turns in which a few nodes have very many links.
+// A script's build fits a large hierarchy ten times too slowly, so slow/depots.stet times that.
 
 import cch { Weight }
 import random
-import unix
 import cch/turns { Turn, TurnWeighting }
+import ../bench/limits { check_speed, in_time }
 import ../samples/depots
 import ../samples/graphs
 import ../samples/turning { TurnMap }
 
 data WrongAnswer { stops: List<Int>, distance: Int? }
-data TooSlow { call: Text, time: Duration }
-data TooMuchMemory { bytes: Int }
+data WrongSize { arc_count: Int }
 
 fn main() {
   var rng = random.new(1)
@@ -19,30 +19,20 @@ fn main() {
     ("the same at random", depots.any_three(20_000, depots: 200, edit rng)),
     ("turns listed at one hub", listed_turns()),
     ("the same at random", depots.any_hub(10_000, ban_count: 30_000, edit rng)),
-    ("five depots with the same customers", depots.all_linked(30_000, depots: 5)),
   ] {
     Console.print(name)
     check_speed(map, slack: 1, edit rng)
   }
 
-  // Some of these take a good part of the limits, and the other scripts run beside this one.
-  for _ in 0..10 { check_speed(any_map(edit rng), slack: 3, edit rng) }
+  // At up to 40 bytes for each, this many arcs are within 2 GB.
+  for _ in 0..10 {
+    arc_count = depots.any_map(edit rng).hierarchy().arc_count()
+    if arc_count > 45_000_000 { fail WrongSize { arc_count } }
+  }
 
   check_shared_customers()
   check_listed_turns()
   check_calls_at_depots()
-}
-
-// From a few depots to thousands, or from a few turns at a hub to many for each customer.
-fn any_map(edit rng: random.Rng) -> TurnMap {
-  (customers, count) = (rng.between(5000, 20_000), rng.between(3, 5) << rng.below(10))
-  if rng.chance(0.6) {
-    Console.print("{customers} customers and {count} depots")
-    depots.any_three(customers, depots: count, edit rng)
-  } else {
-    Console.print("{customers} customers and {100 * count} turns")
-    depots.any_hub(customers, ban_count: 100 * count, edit rng)
-  }
 }
 
 fn shared_customers() -> TurnMap {
@@ -102,6 +92,8 @@ fn check_listed_turns() {
 fn check_calls_at_depots() {
   var map = depots.all_linked(30_000, depots: 5)
   hierarchy = map.hierarchy()
+  if hierarchy.arc_count() == 0 { fail WrongSize { arc_count: 0 } }
+
   stops = List.filled_by(50, i => if i % 2 == 0 { i / 2 } else { 30_000 + i / 2 % 5 })
   weighting = map.weighting(hierarchy)
   in_time("round", 1s, () => check(weighting, stops, 49))
@@ -120,45 +112,4 @@ fn check(weighting: TurnWeighting<Int, Int>, stops: [Int], expected: Int?) {
   for distance in answers {
     if distance != expected { fail WrongAnswer { stops, distance } }
   }
-}
-
-// Times each call with turns banned and with costs, and with light weights and the heaviest.
-// `slack` multiplies the times that are allowed.
-fn check_speed(take map: TurnMap, slack: Int, edit rng: random.Rng) {
-  hierarchy = in_time("prepare", 30s, () => map.hierarchy())
-  for (limit, has_costs) in [(100, false), (100, true), (hierarchy.max_weight(), true)] {
-    for edit road in map.roads { road.weight = rng.between(1, limit) }
-    if has_costs {
-      for turn in map.listed.keys() { map.listed[turn] = rng.below(limit) }
-      map.u_turns = rng.below(limit)
-    }
-
-    var weighting = in_time("customize", 3s * slack, () => map.weighting(hierarchy))
-    for size in [1, 100, 5000, map.roads.size] {
-      weights = List.filled_by(size, _ => {
-        (rng.below(map.roads.size), Weight.open(rng.between(1, limit)))
-      })
-
-      in_time("update", 3s * slack, () => weighting.update(weights, []))
-    }
-
-    // The first half of the roads lead from a customer to a depot.
-    links = List.filled_by(50, _ => map.roads[rng.below(map.roads.size / 2)])
-    for depot_share in [0.0, 0.5, 1.0] {
-      stops = links.map(link => Int(if rng.chance(depot_share) { link.to } else { link.from }))
-      route = in_time("round", 1s * slack, () => weighting.route_via(stops))
-      if has_costs and route is none { fail WrongAnswer { stops, distance: none } }
-    }
-  }
-
-  :ok(_, _, bytes) = Process.resource_usage() else panic("a process can read its own memory")
-  if bytes > 2_000_000_000 { fail TooMuchMemory { bytes } }
-}
-
-fn in_time<T: Owned, E>(call: Str, limit: Duration, work: fn() -> T fails E) -> T {
-  start = Clock.monotonic()
-  answer = work()
-  time = Clock.monotonic() - start
-  if time > limit { fail TooSlow { call, time } }
-  answer
 }
