@@ -137,7 +137,7 @@ The other calls are the same as without turns, and `hierarchy.turns()` returns e
 
 A **U-turn** is an edge from A to B followed by any edge from B to A, where A and B differ. A listed one has only its own cost or ban. Any other turn that isn't listed is free, and no turn is paid at the start or the end. A **route** from `route` may pass a node twice, but never uses an edge twice, returns to its source or goes on from its target.
 
-In `route_via`, **the turn at a stop** on the way is paid, or banned, like any other. So a round can be longer than its legs' distances add up to, and may take a longer way into a stop for a better way out. With U-turns banned, a stop in a dead end leaves no route, and many real rounds have one.
+In `route_via`, **the turn at a stop** on the way is paid, or banned, like any other. So a round can be longer than its legs' distances add up to, and may take a longer way into a stop for a better way out. With U-turns banned, a stop in a dead end leaves no route, and that happens to many real rounds.
 
 **To find the stop at fault,** ask for the first part of the list, as in `traffic.route_via(stops[..count])`. Once a part has no route, no longer one has, so you can halve your way to the shortest that has none. Then ask for the `distance` between its last two stops. If there's none, the last can't be reached from the one before. Otherwise the fault is at the one before the last: a van that has called there can't turn to go on.
 
