@@ -1,5 +1,4 @@
-// An edge that's named for its ends.
-fn road(id: Str) -> Edge<Text, Text> { Edge { id, from: id[..1], to: id[1..] } }
+import ./tests/block { block_edges, describe, nodes, roads, usual }
 
 // Returns the same graph as it would be if its hierarchy were too large, which a small one's never
 // is.
@@ -14,19 +13,9 @@ pub fn without_arcs(hierarchy: TurnHierarchy<Int, Int>) -> TurnHierarchy<Int, In
 
 fn turn(from: Str, to: Str) -> Turn<Text> { Turn { from, to } }
 
-// A way from a to c through b, where one can also turn back at d or go round by d and e.
 fn block(turns: [Turn<Text>]) -> TurnHierarchy<Text, Text> {
-  roads = ["ab", "bc", "bd", "db", "de", "eb"].map(id => road(id))
-  TurnHierarchy.new(["a", "b", "c", "d", "e"], roads, turns)
+  TurnHierarchy.new(nodes("abcde"), roads(block_edges), turns)
 }
-
-table minutes(id: Str) -> Int {
-  "bd" or "db" => 1
-  "bc"         => 3
-  else         => 2
-}
-
-fn usual(edge: Edge<Text, Text>) -> Weight { :open(minutes(edge.id)) }
 
 fn weighted_block(straight_on: TurnCost, u_turns: TurnCost) -> TurnWeighting<Text, Text> {
   block([turn("ab", "bc")]).customize(usual, _ => straight_on, u_turns)
@@ -36,20 +25,19 @@ fn weighted_block(straight_on: TurnCost, u_turns: TurnCost) -> TurnWeighting<Tex
 fn a_to_c(weighting: TurnWeighting<Text, Text>) -> Text {
   route = weighting.route("a", "c")
   expect route?.distance == weighting.distance("a", "c")
-  found = route else return "unreachable"
-  "{found.distance} by {found.edges.map(edge => edge.id).join(" ")}"
+  describe(route)
 }
 
 test "a turn is paid between edges, and not at the start or the end" {
   weighting = weighted_block(:allowed(4), u_turns: :banned)
-  expect a_to_c(weighting) == "9 by ab bc"
+  expect a_to_c(weighting) == "9 by [ab bc]"
   expect weighting.distance("a", "b") == 2 and weighting.distance("b", "c") == 3
   expect weighting.distance("b", "b") == 0 and weighting.distance("c", "a") is none
 }
 
 test "a banned turn is avoided by a U-turn, or else by going round the block" {
-  expect a_to_c(weighted_block(:banned, u_turns: :allowed(1))) == "8 by ab bd db bc"
-  expect a_to_c(weighted_block(:banned, u_turns: :banned)) == "10 by ab bd de eb bc"
+  expect a_to_c(weighted_block(:banned, u_turns: :allowed(1))) == "8 by [ab bd db bc]"
+  expect a_to_c(weighted_block(:banned, u_turns: :banned)) == "10 by [ab bd de eb bc]"
 }
 
 test "a node's distance to itself is 0, with no edges, and in a table too" {
@@ -60,12 +48,12 @@ test "a node's distance to itself is 0, with no edges, and in a table too" {
 }
 
 test "a route is cut where it returns to its source or goes on from its target" {
-  edges = ["ab", "ba", "ac", "ca", "ad", "de", "ea", "af", "fe"].map(id => road(id))
-  expect trimmed<Text, Text>(edges, "a", "e") == [road("ad"), road("de")]
+  edges = roads("ab ba ac ca ad de ea af fe")
+  expect trimmed<Text, Text>(edges, "a", "e") == roads("ad de")
 }
 
 test "the check on a route rejects a banned turn and a wrong sum" {
-  (straight, back) = ([road("ab"), road("bc")], [road("bd"), road("db")])
+  (straight, back) = (roads("ab bc"), roads("bd db"))
   allowed = weighted_block(:allowed(4), u_turns: :allowed(1))
   banned = weighted_block(:banned, u_turns: :banned)
   for total in 0..12 {
@@ -79,18 +67,18 @@ test "an update changes edges and turns together, and only in its own weighting"
   first = weighted_block(:allowed(4), u_turns: :banned)
   var live = copy first
   live.update([], [(turn("ab", "bc"), :banned)])
-  expect a_to_c(live) == "10 by ab bd de eb bc" and a_to_c(first) == "9 by ab bc"
+  expect a_to_c(live) == "10 by [ab bd de eb bc]" and a_to_c(first) == "9 by [ab bc]"
   expect live.table(["a", "b"], ["c", "b"]) == [[10, 2], [3, 0]]
 
   live.update([("de", :closed)], [])
-  expect a_to_c(live) == "unreachable" and a_to_c(first) == "9 by ab bc"
+  expect a_to_c(live) == "no route" and a_to_c(first) == "9 by [ab bc]"
   expect live.distance("a", "b") == 2 and live.distance("b", "c") == 3
 
   live.update(
     [("de", :open(1))],
     [(turn("ab", "bc"), :allowed(0)), (turn("ab", "bc"), :allowed(6))],
   )
-  expect a_to_c(live) == "9 by ab bd de eb bc" and a_to_c(first) == "9 by ab bc"
+  expect a_to_c(live) == "9 by [ab bd de eb bc]" and a_to_c(first) == "9 by [ab bc]"
   expect first.distance("a", "b") == 2 and first.distance("b", "c") == 3
 }
 
@@ -101,17 +89,17 @@ test "an update that's refused changes neither edges nor turns" {
     turn: Turn { from: "bd", to: "de" },
   }
 
-  expect a_to_c(weighting) == "9 by ab bc"
+  expect a_to_c(weighting) == "9 by [ab bc]"
 
   expect weighting.update([("ab", :closed)], [(listed, :allowed(bad))]) fails BadTurnCost { .. }
-  expect a_to_c(weighting) == "9 by ab bc"
+  expect a_to_c(weighting) == "9 by [ab bc]"
 
   expect weighting.update([("bc", :open(bad))], [(listed, :banned)]) fails BadWeight { .. }
-  expect a_to_c(weighting) == "9 by ab bc"
+  expect a_to_c(weighting) == "9 by [ab bc]"
 
   expect weighting.update([("zz", :closed)], [(listed, :banned)]) fails UnknownEdge { edge: "zz" }
   expect weighting.update([], [(turn("ab", "zz"), :banned)]) fails UnlistedTurn { .. }
-  expect a_to_c(weighting) == "9 by ab bc"
+  expect a_to_c(weighting) == "9 by [ab bc]"
 }
 
 test "each turn is asked about once, in the order first listed" {
@@ -132,17 +120,12 @@ fn block_with_listed_u_turn(cost: TurnCost, u_turns: TurnCost) -> TurnWeighting<
 
 test "a listed U-turn has only its own cost or ban" {
   weighting = block_with_listed_u_turn(:allowed(2), u_turns: each(:banned, :allowed(1)))
-  expect a_to_c(weighting) == "9 by ab bd db bc"
-  expect a_to_c(block_with_listed_u_turn(:banned, u_turns: :allowed(0))) == "10 by ab bd de eb bc"
+  expect a_to_c(weighting) == "9 by [ab bd db bc]"
+  expect a_to_c(block_with_listed_u_turn(:banned, u_turns: :allowed(0))) == "10 by [ab bd de eb bc]"
 }
 
 test "parallel edges have their own turns, and a loop is no U-turn" {
-  edges: List<Edge<Text, Text>> = [
-    Edge { id: "p", from: "a", to: "b" },
-    Edge { id: "q", from: "a", to: "b" },
-    road("bb"),
-    road("bc"),
-  ]
+  edges = ["p", "q"].map(id => Edge<Text, Text> { id, from: "a", to: "b" }) + roads("bb bc")
   hierarchy = TurnHierarchy<Text, Text>.new(["a", "b", "c"], edges, [turn("p", "bc")])
   var weights = Map<Text, Weight>.of_pairs([
     ("p", :open(1)),
@@ -151,14 +134,15 @@ test "parallel edges have their own turns, and a loop is no U-turn" {
     ("bc", :open(1)),
   ])
   expect a_to_c(hierarchy.customize(edge => weights[edge.id], _ => :banned, :banned))
-    == "4 by p bb bc"
+    == "4 by [p bb bc]"
 
   weights["bb"] = :closed
-  expect a_to_c(hierarchy.customize(edge => weights[edge.id], _ => :banned, :banned)) == "6 by q bc"
+  expect a_to_c(hierarchy.customize(edge => weights[edge.id], _ => :banned, :banned))
+    == "6 by [q bc]"
 }
 
 test "the list of turns may be empty, and so may the graph" {
-  expect a_to_c(block([]).customize(usual, _ => :banned, :banned)) == "5 by ab bc"
+  expect a_to_c(block([]).customize(usual, _ => :banned, :banned)) == "5 by [ab bc]"
 
   empty = TurnHierarchy<Int, Int>.new([], [], [])
   expect empty.customize(_ => :closed, _ => :banned, :banned).hierarchy.arc_count() == 0
@@ -177,10 +161,8 @@ test "a turn is refused if an edge is unknown, or if its edges don't meet" {
 }
 
 test "unknown nodes and repeated edge ids are refused" {
-  expect TurnHierarchy<Text, Text>.new(["a"], [road("ab")], []) fails UnknownNode { node: "b" }
-  expect TurnHierarchy<Text, Text>.new(["a"], [road("aa"), road("aa")], []) fails DuplicateEdge {
-    edge: "aa",
-  }
+  expect TurnHierarchy<Text, Text>.new(["a"], roads("ab"), []) fails UnknownNode { node: "b" }
+  expect TurnHierarchy<Text, Text>.new(["a"], roads("aa aa"), []) fails DuplicateEdge { edge: "aa" }
 
   weighting = weighted_block(:banned, u_turns: :banned)
   (from, to) = each(("q", "a"), ("a", "q"), ("q", "q"))
@@ -198,7 +180,7 @@ test "the heaviest weights and costs add up exactly" {
     :allowed(limit),
   )
 
-  expect a_to_c(weighting) == "{5 * limit} by ab bd db bc"
+  expect a_to_c(weighting) == "{5 * limit} by [ab bd db bc]"
 }
 
 test "a cost outside the range is refused, and the refusal says which" {

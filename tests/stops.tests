@@ -2,29 +2,13 @@
 
 import cch { Edge, Hierarchy, NoStops, Route, TooLong, UnknownNode, Weight, Weighting }
 import cch/turns { Turn, TurnCost, TurnHierarchy, TurnWeighting, without_arcs }
+import ./block { block_edges, describe, nodes, roads, usual }
 
-fn nodes(letters: Str) -> List<Text> { letters.char_list().map(letter => "{letter}") }
-
-// Each edge is named for its ends.
-fn roads() -> List<Edge<Text, Text>> {
-  ["ab", "bc", "bd", "db", "de", "eb", "cf"].map(id => Edge { id, from: id[..1], to: id[1..] })
-}
-
-table minutes(id: Str) -> Int {
-  "bd" or "db" or "cf" => 1
-  "bc"                 => 3
-  else                 => 2
-}
-
-fn usual(edge: Edge<Text, Text>) -> Weight { :open(minutes(edge.id)) }
+// The block, with a way on from c.
+fn town() -> List<Edge<Text, Text>> { roads("{block_edges} cf") }
 
 fn without_turns() -> Weighting<Text, Text> {
-  Hierarchy.new(nodes("abcdef"), roads()).customize(usual)
-}
-
-fn describe(route: Route<Text, Text>?) -> Text {
-  found = route else return "no route"
-  "{found.distance} by [{found.edges.map(edge => edge.id).join(" ")}]"
+  Hierarchy.new(nodes("abcdef"), town()).customize(usual)
 }
 
 fn via(weighting: Weighting<Text, Text>, stops: Str) -> Text {
@@ -83,7 +67,7 @@ test "a refused round says what was wrong" {
 const straight_on = Turn<Text> { from: "ab", to: "bc" }
 
 fn with_turns(u_turns: TurnCost) -> TurnWeighting<Text, Text> {
-  hierarchy = TurnHierarchy.new(nodes("abcdef"), roads(), [straight_on])
+  hierarchy = TurnHierarchy.new(nodes("abcdef"), town(), [straight_on])
   hierarchy.customize(usual, _ => :allowed(4), u_turns)
 }
 
