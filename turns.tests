@@ -2,13 +2,21 @@ import ./tests/block { block_edges, describe, nodes, roads, usual }
 
 // Returns the same graph as it would be if its hierarchy were too large, which a small one's never
 // is.
-pub fn without_arcs(hierarchy: TurnHierarchy<Int, Int>) -> TurnHierarchy<Int, Int>
-    fails DisconnectedTurn<Int> | UnknownNode<Int> | UnknownTurnEdge<Int> {
+pub fn without_arcs<Node: Key + Copy + Owned, Id: Key + Copy + Owned>(
+  hierarchy: TurnHierarchy<Node, Id>,
+) -> TurnHierarchy<Node, Id> fails DisconnectedTurn<Id> | UnknownNode<Node> | UnknownTurnEdge<Id> {
   graph = hierarchy.graph
   ends = graph.edges.map(edge => (index_of(edge.from, graph.nodes), index_of(edge.to, graph.nodes)))
   pairs = graph.turns.map(listed => edges_of(listed, graph.ids, ends))
   (shape, router) = by_search(graph.nodes.size, ends, pairs)
   TurnHierarchy { graph: Frozen.of(Graph { ..graph, shape, router }) }
+}
+
+// A test that calls this runs once with a hierarchy, and once with a search.
+pub fn each_way<Node: Key + Copy + Owned, Id: Key + Copy + Owned>(
+  hierarchy: TurnHierarchy<Node, Id>,
+) -> TurnHierarchy<Node, Id> fails DisconnectedTurn<Id> | UnknownNode<Node> | UnknownTurnEdge<Id> {
+  if each(true, false) { hierarchy } else { without_arcs(hierarchy) }
 }
 
 fn turn(from: Str, to: Str) -> Turn<Text> { Turn { from, to } }
@@ -102,6 +110,21 @@ test "an update that's refused changes neither edges nor turns" {
   expect a_to_c(weighting) == "9 by [ab bc]"
 }
 
+test "an update is refused for its edges before its turns" {
+  var weighting = weighted_block(:allowed(4), u_turns: :banned)
+  expect weighting.update(
+    [("ab", :closed), ("zz", :open(1))],
+    [(turn("bd", "de"), :allowed(1))],
+  ) fails UnknownEdge { edge: "zz" }
+
+  expect weighting.update([("ab", :open(-1))], [(turn("ab", "bc"), :allowed(-3))]) fails BadWeight {
+    edge: "ab",
+    ..,
+  }
+
+  expect a_to_c(weighting) == "9 by [ab bc]"
+}
+
 test "each turn is asked about once, in the order first listed" {
   hierarchy = block([turn("ab", "bc"), turn("bd", "db"), turn("ab", "bc")])
   var asked = List<Turn<Text>>()
@@ -141,6 +164,15 @@ test "parallel edges have their own turns, and a loop is no U-turn" {
     == "6 by [q bc]"
 }
 
+test "a way round banned turns may take two loops at one node" {
+  loops = ["p", "q"].map(id => Edge<Text, Text> { id, from: "c", to: "c" })
+  bans = [turn("bc", "cd"), turn("bc", "q"), turn("p", "cd")]
+  hierarchy = each_way(TurnHierarchy.new(nodes("abcd"), roads("ab bc cd") + loops, bans))
+  weighting = hierarchy.customize(_ => :open(1), _ => :banned, :banned)
+  expect describe(weighting.route("a", "d")) == "5 by [ab bc p q cd]"
+  expect weighting.distance("a", "d") == 5 and weighting.distance("b", "d") == 4
+}
+
 test "the list of turns may be empty, and so may the graph" {
   expect a_to_c(block([]).customize(usual, _ => :banned, :banned)) == "5 by [ab bc]"
 
@@ -158,6 +190,11 @@ test "a turn is refused if an edge is unknown, or if its edges don't meet" {
   }
 
   expect block([turn("zz", "ab")]) fails UnknownTurnEdge { edge: "zz", .. }
+}
+
+test "an unknown node is refused before a turn whose edges don't meet" {
+  turns = [turn("ab", "de")]
+  expect TurnHierarchy.new(nodes("abcd"), roads(block_edges), turns) fails UnknownNode { node: "e" }
 }
 
 test "unknown nodes and repeated edge ids are refused" {
@@ -194,6 +231,28 @@ test "a cost outside the range is refused, and the refusal says which" {
 
   expect hierarchy.customize(_ => :open(cost), _ => :banned, :banned) fails BadWeight {
     edge: "ab",
+    ..,
+  }
+}
+
+fn negative_at_d(edge: Edge<Text, Text>) -> Weight {
+  match edge.id {
+    "bd" => :open(-2)
+    "de" => :open(-4)
+    else => usual(edge)
+  }
+}
+
+test "the U-turn cost is refused first, and then the first bad weight" {
+  hierarchy = block([turn("ab", "bc")])
+  expect hierarchy.customize(negative_at_d, _ => :allowed(-3), :allowed(-1)) fails BadUTurnCost {
+    cost: -1,
+    ..,
+  }
+
+  expect hierarchy.customize(negative_at_d, _ => :allowed(-3), :banned) fails BadWeight {
+    edge: "bd",
+    weight: -2,
     ..,
   }
 }

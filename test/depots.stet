@@ -3,7 +3,7 @@
 
 import cch { Weight }
 import random
-import cch/turns { Turn, TurnWeighting }
+import cch/turns { BadTurnCost, Turn, TurnWeighting }
 import ../bench/limits { check_speed, in_time }
 import ../samples/depots
 import ../samples/graphs
@@ -11,6 +11,8 @@ import ../samples/turning { TurnMap }
 
 data WrongAnswer { stops: List<Int>, distance: Int? }
 data WrongSize { arc_count: Int }
+data WrongTable { sources: List<Int>, targets: List<Int> }
+data NotRefused {}
 
 fn main() {
   var rng = random.new(1)
@@ -76,8 +78,13 @@ fn listed_turns() -> TurnMap {
 fn check_listed_turns() {
   var map = listed_turns()
   hierarchy = map.hierarchy()
-  check(map.weighting(hierarchy), [0, 4], 2)
-  check(map.weighting(hierarchy), [0, 1], none)
+  if hierarchy.arc_count() > 0 { fail WrongSize { arc_count: hierarchy.arc_count() } }
+
+  banned = map.weighting(hierarchy)
+  check(banned, [0, 4], 2)
+  check(banned, [0, 1], none)
+  check_tables_at_hub(banned)
+  check_limit_at_hub(banned)
 
   map.u_turns = 1
   var weighting = map.weighting(hierarchy)
@@ -87,6 +94,32 @@ fn check_listed_turns() {
   weighting.update([], [(Turn { from: 0, to: 10_000 + 1 }, :allowed(2))])
   check(weighting, [0, 1], 4)
   check(weighting, [0, 2], 5)
+}
+
+fn check_tables_at_hub(banned: TurnWeighting<Int, Int>) {
+  check_rows(banned, [0, 1, 2], [1, 0], [[none, 0], [0, 2], [2, 2]])
+  check_rows(banned, [1, 0], [0, 1, 2], [[2, 0, 2], [0, none, none]])
+  check_rows(banned, [0, 1], [], [[], []])
+  check_rows(banned, [], [0, 1], [])
+}
+
+fn check_limit_at_hub(banned: TurnWeighting<Int, Int>) {
+  (limit, turn) = (banned.hierarchy.max_weight(), Turn { from: 0, to: 10_000 + 1 })
+  var live = copy banned
+  live.update([], [(turn, :allowed(limit))])
+  check(live, [0, 1], limit + 2)
+  check(banned, [0, 1], none)
+
+  var is_refused = false
+  live.update([(0, :closed)], [(turn, :allowed(limit + 1))]) catch BadTurnCost(_) {
+    is_refused = true
+  }
+
+  if not is_refused { fail NotRefused {} }
+  check(live, [0, 1], limit + 2)
+
+  heaviest = banned.hierarchy.customize(_ => :open(limit), _ => :banned, :allowed(limit))
+  check(heaviest, [0, 1], 5 * limit)
 }
 
 fn check_calls_at_depots() {
@@ -112,4 +145,13 @@ fn check(weighting: TurnWeighting<Int, Int>, stops: [Int], expected: Int?) {
   for distance in answers {
     if distance != expected { fail WrongAnswer { stops, distance } }
   }
+}
+
+fn check_rows(
+  weighting: TurnWeighting<Int, Int>,
+  sources: [Int],
+  targets: [Int],
+  expected: [List<Int?>],
+) {
+  if weighting.table(sources, targets) != expected { fail WrongTable { sources, targets } }
 }

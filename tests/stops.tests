@@ -1,7 +1,7 @@
 // Examples of routes by way of stops, mostly on one small map.
 
 import cch { Edge, Hierarchy, NoStops, Route, TooLong, UnknownNode, Weight, Weighting }
-import cch/turns { Turn, TurnCost, TurnHierarchy, TurnWeighting, without_arcs }
+import cch/turns { Turn, TurnCost, TurnHierarchy, TurnWeighting, each_way }
 import ./block { block_edges, describe, nodes, roads, usual }
 
 // The block, with a way on from c.
@@ -113,6 +113,23 @@ test "turning back at a stop is a U-turn" {
   expect turning_via(weighting, "adc") == "no route"
 }
 
+fn with_loop(u_turns: TurnCost) -> TurnWeighting<Text, Text> {
+  hierarchy = each_way(TurnHierarchy.new(nodes("ab"), roads("ab ba bb"), []))
+  weights = Map<Text, Int>.of_pairs([("ab", 2), ("ba", 3), ("bb", 4)])
+  hierarchy.customize(edge => :open(weights[edge.id]), _ => :banned, u_turns)
+}
+
+test "a round turns back by a loop at its stop, unless a U-turn is cheaper" {
+  expect turning_via(with_loop(u_turns: :allowed(3)), "aba") == "8 by [ab ba]"
+  expect turning_via(with_loop(u_turns: :allowed(5)), "aba") == "9 by [ab bb ba]"
+
+  var weighting = with_loop(u_turns: :banned)
+  expect turning_via(weighting, "aba") == "9 by [ab bb ba]"
+
+  weighting.update([("bb", :closed)], [])
+  expect turning_via(weighting, "aba") == "no route"
+}
+
 test "with turns, a way that's dearer by nearly the largest Int is kept, in case it's needed" {
   // There's a free ring through 0 and 1, and a dear one. Only the dear one leads on to 2, and no
   // turn leads from one ring to the other.
@@ -141,8 +158,7 @@ fn depot_with_ban(from: Int, to: Int, u_turns: TurnCost) -> TurnWeighting<Int, I
   for customer in 1..=40 { ends.extend([(customer, 0), (0, customer)]) }
   edges = List.filled_by(ends.size, id => Edge { id, from: ends[id].0, to: ends[id].1 })
   ban = Turn { from: 2 * from + 1, to: 2 * to + 2 }
-  usual_kind = TurnHierarchy<Int, Int>.new(List.filled_by(42, node => node), edges, [ban])
-  hierarchy = if each(true, false) { usual_kind } else { without_arcs(usual_kind) }
+  hierarchy = each_way(TurnHierarchy.new(List.filled_by(42, node => node), edges, [ban]))
   hierarchy.customize(edge => :open([1, 2, 9].get(edge.id) else 1), _ => :banned, u_turns)
 }
 
