@@ -23,7 +23,7 @@ const max_tried_entries = 32
 // There have to be two nodes or more.
 fn TurnWeighting.best_legs(self, points: Points, nodes: [u32]) -> Round? {
   graph = @hierarchy.graph
-  (first, last) = (points.stops[nodes[0]], points.stops[nodes[nodes.size - 1]])
+  (first, last) = (points.terminals[nodes[0]], points.terminals[nodes[nodes.size - 1]])
   var openings: List<Opening> = [
     Opening { start: Start { spot: first.departure, cost: 0 }, after: 0 },
   ]
@@ -53,7 +53,7 @@ fn TurnWeighting.gates_at(self, points: Points, node: u32, openings: [Opening]) 
   if entries.size <= max_tried_entries { return Gates { entries } }
 
   edges = @hierarchy.graph.edges[..]
-  leg = try @legs_to([points.stops[node].arrival], openings)[0]
+  leg = try @legs_to([points.terminals[node].arrival], openings)[0]
   nearest = @edges_on(points, leg).last() else panic("a leg has an edge")
   exits = points.exits.row(node).filter(exit => @cost_between(edges[nearest], edges[exit]) > 0)
   neighbors = Set.of(exits.map(exit => copy edges[exit].to))

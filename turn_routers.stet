@@ -6,45 +6,45 @@
 
 part of turns
 
-// How queries are answered. With a hierarchy, the engine's nodes and edges are the points and links
+// How queries are answered. With a hierarchy, the engine's nodes and edges are the points and moves
 // of an Expansion. With a search, the engine only holds the costs of the edges and listed turns.
 type Router = hierarchy(Points) | search(Network)
 
 data Points {
-  // The nodes' spots, in order.
-  stops: List<Stop>,
+  terminals: List<Terminals>,
   // The indexes of the edges into and out of each node.
   entries: Rows<u32>,
   exits: Rows<u32>,
-  // The link in each place.
-  placed_links: List<u32>,
+  // The move in each place.
+  placed_moves: List<u32>,
 }
 
-data Stop { departure: Spot, arrival: Spot }
+// The spots where trips from a node begin, and where trips to it end.
+data Terminals { departure: Spot, arrival: Spot }
 
-// Returns the indexes of the edges among a path's links.
+// Returns the indexes of the edges among a path's moves.
 fn Points.edges_in(self, spans: [Span], edge_count: Size) -> List<u32> {
-  var links = List<u32>()
-  for span in spans { links.extend(@placed_links[span.start..span.end]) }
-  links.retain(link => link < edge_count)
-  links
+  var moves = List<u32>()
+  for span in spans { moves.extend(@placed_moves[span.start..span.end]) }
+  moves.retain(move => move < edge_count)
+  moves
 }
 
 // Returns none if the hierarchy would be too large.
 fn by_hierarchy(take expansion: Expansion) -> (Shape, Router)? {
-  tree = Tree(neighbor_rows(expansion.point_count, expansion.links), expansion.order)
+  tree = Tree(neighbor_rows(expansion.point_count, expansion.moves), expansion.order)
   if not is_worth_fitting(tree, expansion.edge_count) { return none }
 
   // The order has every point, so each has to be a junction.
-  streets = Streets(expansion.point_count, expansion.links, max_length: 1)
+  streets = Streets(expansion.point_count, expansion.moves, max_length: 1)
   Layout { shape, spots, edges } = Layout(tree, streets, expansion.point_count)
-  stops = List.filled_by(expansion.exits.count(), node => Stop {
+  terminals = List.filled_by(expansion.exits.count(), node => Terminals {
     departure: spots[expansion.departure(node)],
     arrival: spots[expansion.arrival(node)],
   })
 
   Expansion { entries, exits, .. } = take expansion
-  (shape, :hierarchy(Points { stops, entries, exits, placed_links: edges }))
+  (shape, :hierarchy(Points { terminals, entries, exits, placed_moves: edges }))
 }
 
 fn by_search(node_count: Size, ends: [(u32, u32)], turns: [(u32, u32)]) -> (Shape, Router) {

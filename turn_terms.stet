@@ -63,10 +63,10 @@ pub spec fn TurnWeighting.listed_cost(self, turn: Turn<Id>) -> TurnCost? {
 
 pub spec fn TurnWeighting.u_turns(self) -> TurnCost { turn_cost_of(@u_turn_cost) }
 
-spec fn TurnWeighting.stored_cost(self, link: Int) -> Wide {
-  require 0 <= link < @metric.edge_count()
+spec fn TurnWeighting.stored_cost(self, index: Int) -> Wide {
+  require 0 <= index < @metric.edge_count()
 
-  @metric.edge_cost(@hierarchy.graph.shape.places.place(link))
+  @metric.edge_cost(@hierarchy.graph.shape.places.place(index))
 }
 
 spec fn turn_cost_of(cost: Wide) -> TurnCost {
@@ -112,14 +112,14 @@ pub spec fn TurnWeighting.cheapest_way(self, from: Node, to: Node) -> Int? {
   if from == to { return 0 }
   match graph.router {
     :hierarchy(points) => {
-      (start, end) = (try points.stops.get(source), try points.stops.get(target))
+      (start, end) = (try points.terminals.get(source), try points.terminals.get(target))
       @metric.cheapest_way(graph.shape, start.departure, end.arrival)
     }
     :search(network) => network.trip(@prices(), try u32.of(source), try u32.of(target))?.distance
   }
 }
 
-// The draft has the costs of the shape's first `count` links, and each is in range.
+// The draft has the shape's first `count` costs, and each is in range.
 spec fn is_filled(draft: Draft, shape: Shape, count: Int, max_weight: Int) -> Bool {
   identical(draft.shape, shape)
     and draft.costs.size == count

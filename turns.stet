@@ -79,7 +79,7 @@ type Graph<Node: Key + Copy + Owned, Id: Key + Copy + Owned> {
   ids: Set<Id>,
   turns: Set<Turn<Id>>,
   point_count: Size,
-  first_free_link: Size,
+  first_free_move: Size,
   shape: Shape,
   router: Router,
 }
@@ -94,7 +94,7 @@ pub type TurnWeighting<Node: Key + Copy + Owned, Id: Key + Copy + Owned> {
 }
   claim @metric.edge_count() == @hierarchy.graph.shape.places.edges.size and @metric.is_safe()
 
-  // No link has a cost that could make a distance overflow.
+  // Nothing has a cost that could make a distance overflow.
   claim every place in 0..@metric.edge_count() {
     @metric.edge_cost(place) == impassable or @metric.edge_cost(place) <= @hierarchy.max_weight()
   }
@@ -138,9 +138,9 @@ pub fn TurnHierarchy.new(
   ends = parallel.map(edges, edge => (index_of(edge.from, known), index_of(edge.to, known)))
   pairs = listed.map(turn => edges_of(turn, ids, ends))
   expansion = Expansion(known.size, ends, pairs)
-  if expansion.links.size > max_count { fail TooLarge {} }
+  if expansion.moves.size > max_count { fail TooLarge {} }
 
-  (point_count, first_free_link) = (expansion.point_count, expansion.first_free_link)
+  (point_count, first_free_move) = (expansion.point_count, expansion.first_free_move)
   (shape, router) = by_hierarchy(expansion) else by_search(known.size, ends, pairs)
   if shape.places.count() < edges.size + listed.size {
     panic("there's a place for each edge and each turn")
@@ -153,7 +153,7 @@ pub fn TurnHierarchy.new(
       ids,
       turns: listed,
       point_count,
-      first_free_link,
+      first_free_move,
       shape,
       router,
     }),
@@ -255,7 +255,7 @@ pub fn TurnHierarchy.customize<Node, Id, E>(
   spec weighed = draft.costs
   for i, turn in turns {
     invariant is_filled(draft, @graph.shape, edges.size + i, max_weight)
-    invariant every link, cost in weighed { draft.costs[link] == cost }
+    invariant every index, cost in weighed { draft.costs[index] == cost }
     invariant every done in 0..i {
       price(turns[done]) returns cost and cost == turn_cost_of(draft.costs[edges.size + done])
     }
@@ -264,11 +264,11 @@ pub fn TurnHierarchy.customize<Node, Id, E>(
   }
 
   spec priced = draft.costs
-  for link in edges.size + turns.size..@graph.shape.places.count() {
-    invariant is_filled(draft, @graph.shape, link, max_weight)
+  for index in edges.size + turns.size..@graph.shape.places.count() {
+    invariant is_filled(draft, @graph.shape, index, max_weight)
     invariant every done, cost in priced { draft.costs[done] == cost }
 
-    draft.add(link, if link < @graph.first_free_link { u_turn_cost } else { 0 })
+    draft.add(index, if index < @graph.first_free_move { u_turn_cost } else { 0 })
   }
 
   proof every_place_is_taken(@graph.shape.places)
@@ -338,13 +338,13 @@ pub fn TurnWeighting.update(edit self, weights: [(Id, Weight)], costs: [(Turn<Id
   max_weight = @hierarchy.max_weight()
   graph = @hierarchy.graph
   edge_changes = weights.map(((id, weight)) => {
-    link = graph.ids.position(id) else fail UnknownEdge { edge: id }
-    Change { place: graph.shape.places.of(link), cost: cost_of(id, weight, max_weight) }
+    index = graph.ids.position(id) else fail UnknownEdge { edge: id }
+    Change { place: graph.shape.places.of(index), cost: cost_of(id, weight, max_weight) }
   })
 
   turn_changes = costs.map(((turn, cost)) => {
-    link = graph.link_of(turn) else fail UnlistedTurn { turn }
-    Change { place: graph.shape.places.of(link), cost: cost_of_turn(turn, cost, max_weight) }
+    index = graph.cost_index(turn) else fail UnlistedTurn { turn }
+    Change { place: graph.shape.places.of(index), cost: cost_of_turn(turn, cost, max_weight) }
   })
 
   @metric.change(graph.shape, edge_changes + turn_changes)
@@ -362,7 +362,11 @@ pub fn TurnWeighting.distance(self, from: Node, to: Node) -> Int? fails UnknownN
   if from == to { return 0 }
   match graph.router {
     :hierarchy(points) => {
-      @metric.distance(graph.shape, points.stops[source].departure, points.stops[target].arrival)
+      @metric.distance(
+        graph.shape,
+        points.terminals[source].departure,
+        points.terminals[target].arrival,
+      )
     }
     :search(network) => network.trip(@prices(), source, target)?.distance
   }
@@ -393,7 +397,7 @@ pub fn TurnWeighting.route(self, from: Node, to: Node) -> Route<Node, Id>? fails
 
   (distance, indexes) = match graph.router {
     :hierarchy(points) => {
-      (start, end) = (points.stops[source].departure, points.stops[target].arrival)
+      (start, end) = (points.terminals[source].departure, points.terminals[target].arrival)
       path = try @metric.path(graph.shape, start, end)
       (path.distance, points.edges_in(path.spans, graph.edges.size))
     }
@@ -487,8 +491,8 @@ pub fn TurnWeighting.table(self, sources: [Node], targets: [Node]) -> List<List<
 
   var rows = @metric.table(
     graph.shape,
-    froms.map(node => points.stops[node].departure),
-    tos.map(node => points.stops[node].arrival),
+    froms.map(node => points.terminals[node].departure),
+    tos.map(node => points.terminals[node].arrival),
   )
 
   // From a node to itself, the engine has found a round trip.
@@ -511,7 +515,13 @@ fn TurnWeighting.best_round(self, nodes: [u32]) -> Round? {
 }
 
 fn TurnWeighting.prices(self) -> Prices {
-  Prices { metric: @metric, places: @hierarchy.graph.shape.places, u_turn: @u_turn_cost }
+  graph = @hierarchy.graph
+  Prices {
+    metric: @metric,
+    places: graph.shape.places,
+    edge_count: graph.edges.size,
+    u_turn: @u_turn_cost,
+  }
 }
 
 fn Graph.edges_at(self, indexes: [u32]) -> List<Edge<Node, Id>> {
@@ -550,7 +560,7 @@ fn TurnWeighting.adds_up(self, edges: [Edge<Node, Id>], distance: Int) -> Bool {
   for i, edge in edges {
     invariant @length(edges[..i]) == distance - remaining
 
-    weight = @link_cost(@hierarchy.graph.ids.position(edge.id) else return false)
+    weight = @cost_at(@hierarchy.graph.ids.position(edge.id) else return false)
     turn = if i == 0 { 0 } else { @cost_between(edges[i - 1], edge) }
     if weight == impassable or turn == impassable or weight + turn > remaining { return false }
     remaining -= weight + turn
@@ -562,8 +572,8 @@ fn TurnWeighting.adds_up(self, edges: [Edge<Node, Id>], distance: Int) -> Bool {
 fn TurnWeighting.cost_between(self, first: Edge<Node, Id>, second: Edge<Node, Id>) -> Wide {
   claim turn_cost_of(result) == @turn_cost(first, second)
 
-  if @hierarchy.graph.link_of(Turn { from: first.id, to: second.id }) is some(link) {
-    @link_cost(link)
+  if @hierarchy.graph.cost_index(Turn { from: first.id, to: second.id }) is some(index) {
+    @cost_at(index)
   } else if second.to == first.from and second.from == first.to and first.from != first.to {
     @u_turn_cost
   } else {
@@ -571,11 +581,12 @@ fn TurnWeighting.cost_between(self, first: Edge<Node, Id>, second: Edge<Node, Id
   }
 }
 
-fn TurnWeighting.link_cost(self, link: Int) -> Wide {
-  @metric.edge_cost(@hierarchy.graph.shape.places.of(link))
+// The edges' weights have the first indexes, and the listed turns' costs the next.
+fn TurnWeighting.cost_at(self, index: Int) -> Wide {
+  @metric.edge_cost(@hierarchy.graph.shape.places.of(index))
 }
 
-fn Graph.link_of(self, turn: Turn<Id>) -> Int? { @edges.size + try @turns.position(turn) }
+fn Graph.cost_index(self, turn: Turn<Id>) -> Int? { @edges.size + try @turns.position(turn) }
 
 fn cost_of_turn<Id: Copy + Owned>(turn: Turn<Id>, cost: TurnCost, max_weight: Int) -> Wide {
   :allowed(amount) = cost else return impassable

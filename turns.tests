@@ -2,7 +2,7 @@ import ./tests/block { block_edges, describe, nodes, roads, usual }
 
 // Returns the same graph as it would be if its hierarchy were too large, which a small one's never
 // is.
-pub fn without_arcs<Node: Key + Copy + Owned, Id: Key + Copy + Owned>(
+pub fn as_searched<Node: Key + Copy + Owned, Id: Key + Copy + Owned>(
   hierarchy: TurnHierarchy<Node, Id>,
 ) -> TurnHierarchy<Node, Id> fails DisconnectedTurn<Id> | UnknownNode<Node> | UnknownTurnEdge<Id> {
   graph = hierarchy.graph
@@ -16,7 +16,7 @@ pub fn without_arcs<Node: Key + Copy + Owned, Id: Key + Copy + Owned>(
 pub fn each_way<Node: Key + Copy + Owned, Id: Key + Copy + Owned>(
   hierarchy: TurnHierarchy<Node, Id>,
 ) -> TurnHierarchy<Node, Id> fails DisconnectedTurn<Id> | UnknownNode<Node> | UnknownTurnEdge<Id> {
-  if each(true, false) { hierarchy } else { without_arcs(hierarchy) }
+  if each(true, false) { hierarchy } else { as_searched(hierarchy) }
 }
 
 fn turn(from: Str, to: Str) -> Turn<Text> { Turn { from, to } }

@@ -1,12 +1,12 @@
 // Expands a graph with turns into one without, on which the rest of the engine works as usual.
 //
-// The expanded graph has *points* and *links*. Each edge is a link from its own start point to its
+// The expanded graph has *points* and *moves*. Each edge is a move from its own start point to its
 // own end point, and each turn leads from the end of one edge to the start of the next. A node has
 // one point that trips depart from and another where they arrive. No path passes through either, so
 // none can use them to avoid a turn.
 //
-// A link for each turn would be far too many at a hub. So a hub's exits are the leaves of a binary
-// tree of *forks*, and a few links to those lead to any range of the exits.
+// A move for each turn would be far too many at a hub. So a hub's exits are the leaves of a binary
+// tree of *forks*, and a few moves to those lead to any range of the exits.
 
 import parallel
 import ../order/dissection { dissection_order }
@@ -16,13 +16,13 @@ import ./tree { Tree }
 // A node with more exits than this is a hub.
 const max_direct_exits = 8
 
-// The first links are the edges, in order. Next come the listed turns, in order, then the unlisted
-// U-turns, and then the links that are always free.
+// The first moves are the edges, in order. Next come the listed turns, in order, then the unlisted
+// U-turns, and then the moves that are always free.
 pub data Expansion {
   edge_count: Size,
   point_count: Size,
-  links: List<(u32, u32)>,
-  first_free_link: Size,
+  moves: List<(u32, u32)>,
+  first_free_move: Size,
   // The points, in the order in which to contract them.
   order: List<u32> = [],
   // The edges into and out of each node.
@@ -35,13 +35,13 @@ pub fn Expansion.new(node_count: Size, ends: [(u32, u32)], turns: [(u32, u32)]) 
   var expansion = Expansion {
     edge_count: ends.size,
     point_count: 2 * (ends.size + node_count),
-    links: List.filled_by(ends.size, edge => (start_of(edge), end_of(edge))),
-    first_free_link: 0,
+    moves: List.filled_by(ends.size, edge => (start_of(edge), end_of(edge))),
+    first_free_move: 0,
   }
 
   var has_listed_turn = List.filled(node_count, false)
   for (first, second) in turns {
-    expansion.links.push((end_of(first), start_of(second)))
+    expansion.moves.push((end_of(first), start_of(second)))
     has_listed_turn[ends[first].1] = true
   }
 
@@ -51,26 +51,26 @@ pub fn Expansion.new(node_count: Size, ends: [(u32, u32)], turns: [(u32, u32)]) 
   for node in 0..node_count {
     fan = Fan { exits: crossings.exits.row(node), first_fork: expansion.point_count }
     expansion.point_count += fan.add_forks(edit free)
-    fan.link_range(expansion.departure(node), 0, fan.exits.size, edit free)
+    fan.add_range(expansion.departure(node), 0, fan.exits.size, edit free)
 
     for edge in crossings.entries.row(node) {
       (point, skipped) = (end_of(edge), listed.row(edge))
       (first_back, end_back) = crossings.ways_back(edge)
       free.push((point, expansion.arrival(node)))
-      fan.link_unlisted(point, 0, first_back, skipped, edit free)
-      fan.link_unlisted(point, end_back, fan.exits.size, skipped, edit free)
+      fan.add_unlisted(point, 0, first_back, skipped, edit free)
+      fan.add_unlisted(point, end_back, fan.exits.size, skipped, edit free)
 
       // Going out and back can only pay if it avoids a listed turn. Any other turn that it avoids
       // is free, or is a U-turn of the same cost. It can also pay by reaching a stop, but
       // turn_legs.stet makes those U-turns itself.
       if has_listed_turn[ends[edge].0] {
-        fan.link_unlisted(point, first_back, end_back, skipped, edit expansion.links)
+        fan.add_unlisted(point, first_back, end_back, skipped, edit expansion.moves)
       }
     }
   }
 
-  expansion.first_free_link = expansion.links.size
-  expansion.links.append(free)
+  expansion.first_free_move = expansion.moves.size
+  expansion.moves.append(free)
   expansion.order = expansion.contraction_order(crossings)
   (expansion.entries, expansion.exits) = (take crossings.entries, take crossings.exits)
   expansion
@@ -107,7 +107,7 @@ fn Expansion.contraction_order(self, crossings: Crossings) -> List<u32> {
 
   var is_left = List.filled(@point_count, true), members = List<(u32, u32)>()
   for point in order { is_left[point] = false }
-  for (from, to) in @links {
+  for (from, to) in @moves {
     if is_left[from] and is_left[to] { joined.push((leaders[from], leaders[to])) }
   }
 
@@ -202,41 +202,41 @@ fn Fan.point(self, branch: Int) -> u32 {
 }
 
 // Returns how many forks there are.
-fn Fan.add_forks(self, edit links: List<(u32, u32)>) -> Size {
+fn Fan.add_forks(self, edit moves: List<(u32, u32)>) -> Size {
   if not @is_hub() { return 0 }
-  for branch in 2..2 * @exits.size { links.push((@point(branch / 2), @point(branch))) }
+  for branch in 2..2 * @exits.size { moves.push((@point(branch / 2), @point(branch))) }
   @exits.size - 1
 }
 
 // Leads from a point to a range of the exits, apart from those at the `listed` positions.
-fn Fan.link_unlisted(
+fn Fan.add_unlisted(
   self,
   from: u32,
   start: Int,
   end: Int,
   listed: [u32],
-  edit links: List<(u32, u32)>,
+  edit moves: List<(u32, u32)>,
 ) {
   var next = start
   for position in listed {
     if not start <= position < end { continue }
-    @link_range(from, next, position, edit links)
+    @add_range(from, next, position, edit moves)
     next = position + 1
   }
 
-  @link_range(from, next, end, edit links)
+  @add_range(from, next, end, edit moves)
 }
 
-fn Fan.link_range(self, from: u32, start: Int, end: Int, edit links: List<(u32, u32)>) {
+fn Fan.add_range(self, from: u32, start: Int, end: Int, edit moves: List<(u32, u32)>) {
   if not @is_hub() {
-    for exit in @exits[start..end] { links.push((from, start_of(exit))) }
+    for exit in @exits[start..end] { moves.push((from, start_of(exit))) }
     return
   }
 
   var low = @exits.size + start, high = @exits.size + end
   while low < high {
-    if low % 2 == 1 { links.push((from, @point(low))) }
-    if high % 2 == 1 { links.push((from, @point(high - 1))) }
+    if low % 2 == 1 { moves.push((from, @point(low))) }
+    if high % 2 == 1 { moves.push((from, @point(high - 1))) }
     (low, high) = ((low + 1) / 2, high / 2)
   }
 }

@@ -6,13 +6,13 @@ fn Expansion.ways(self, point: u32, edge: Int, turn_count: Size) -> List<Text> {
   if point == start_of(edge) { return ["free"] }
 
   var found = List<Text>()
-  for link, (from, to) in @links {
-    if from != point or link < @edge_count { continue }
+  for move, (from, to) in @moves {
+    if from != point or move < @edge_count { continue }
     for kind in @ways(to, edge, turn_count) {
       found.push(
-        if link < @edge_count + turn_count {
-          "turn {link - @edge_count}"
-        } else if link < @first_free_link {
+        if move < @edge_count + turn_count {
+          "turn {move - @edge_count}"
+        } else if move < @first_free_move {
           "U-turn"
         } else {
           kind
@@ -55,7 +55,7 @@ test "each turn has just one way, of its own kind, at a hub too" (seed: u32) {
   }
 }
 
-test "a hub has a few links for each edge, even if they're parallel or each has a listed turn" {
+test "a hub has a few moves for each edge, even if they're parallel or each has a listed turn" {
   (spokes, leaves) = (1000, each(1, 1000))
   ends = List.filled_by(2 * spokes, edge => {
     leaf = u32(1 + edge / 2 % leaves)
@@ -63,7 +63,7 @@ test "a hub has a few links for each edge, even if they're parallel or each has 
   })
 
   turns = List.filled_by(spokes, spoke => (u32(2 * spoke), u32(2 * (7 * spoke % spokes) + 1)))
-  expect Expansion(1 + leaves, ends, turns).links.size < 30 * ends.size
+  expect Expansion(1 + leaves, ends, turns).moves.size < 30 * ends.size
 }
 
 test "the order keeps a road map's hierarchy small, with a hub too, however its nodes are numbered" {
@@ -73,6 +73,6 @@ test "the order keeps a road map's hierarchy small, with a hub too, however its 
   rng.shuffle(edit numbers)
   there = sample.links.map(((a, b)) => (numbers[a], numbers[b]))
   expansion = Expansion(sample.node_count, there + there.map(((a, b)) => (b, a)), [])
-  tree = Tree(neighbor_rows(expansion.point_count, expansion.links), expansion.order)
+  tree = Tree(neighbor_rows(expansion.point_count, expansion.moves), expansion.order)
   expect tree.arc_count() <= max_arcs
 }

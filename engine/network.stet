@@ -15,20 +15,25 @@ import ./rows { Rows }
 import ./widths { AnyMetric }
 
 // `backward` is the same graph with every edge and turn reversed.
-pub type Network { forward: Exits, backward: Exits }
+pub type Network { forward: Adjacency, backward: Adjacency }
 
 // `ends` has each edge's nodes, and `turns` has distinct pairs of edges that meet.
 pub fn Network.new(node_count: Size, ends: [(u32, u32)], turns: [(u32, u32)]) -> Network {
   Network {
-    forward: Exits(node_count, ends, turns),
-    backward: Exits(node_count, ends.map(((a, b)) => (b, a)), turns.map(((a, b)) => (b, a))),
+    forward: Adjacency(node_count, ends, turns),
+    backward: Adjacency(node_count, ends.map(((a, b)) => (b, a)), turns.map(((a, b)) => (b, a))),
   }
 }
 
-// The costs of the *links*, which are the edges and then the listed turns, and of unlisted U-turns.
-pub data Prices { metric: read AnyMetric, places: read Places, u_turn: Wide }
+// The metric has the edges' weights, and then the listed turns' costs. `u_turn` is the cost of an
+// unlisted U-turn.
+pub data Prices { metric: read AnyMetric, places: read Places, edge_count: Size, u_turn: Wide }
 
-inline fn Prices.of(self, link: u32) -> Wide { @metric.edge_cost(@places.of(link)) }
+inline fn Prices.weight(self, edge: u32) -> Wide { @metric.edge_cost(@places.of(edge)) }
+
+inline fn Prices.listed_cost(self, turn: u32) -> Wide {
+  @metric.edge_cost(@places.of(@edge_count + turn))
+}
 
 // A route's distance, and the indexes of its edges from each stop to the next, with the last leg
 // first. There's no distance if it's more than an Int holds.
@@ -58,7 +63,7 @@ pub fn Network.round(self, prices: Prices, stops: [u32]) -> Round? {
       else panic("a leg follows one that was found")
     var leg = copy way.exits
     if i > 0 { joint = leg.pop() }
-    legs.push(leg.reversed().map(exit => @forward.list[exit].edge))
+    legs.push(leg.reversed().map(exit => @forward.exits[exit].edge))
   }
 
   Round { distance: Int.of(choices[choices.size - 1][0].total), legs }
@@ -82,10 +87,11 @@ pub fn Network.table(self, prices: Prices, sources: [u32], targets: [u32]) -> Li
   List.filled_by(sources.size, row => List.filled_by(targets.size, column => columns[column][row]))
 }
 
-// The edges are in the order of the nodes that they leave, and then of those that they lead to.
-// Here each is known by its position in that order.
-data Exits {
-  list: List<Exit>,
+// A whole graph, in one direction. Its edges are in the order of the nodes that they leave, and
+// then of those that they lead to. Here each is known by its position in that order, and is an
+// *exit* of the node that it leaves and an *entry* of the one that it leads to.
+data Adjacency {
+  exits: List<Exit>,
   // Where each node's exits start. One more item says where the last node's end.
   firsts: List<u32>,
   // The edges into each node.
@@ -96,55 +102,58 @@ data Exits {
 
 data Exit { edge: u32, from: u32, to: u32, has_listed_turn: Bool }
 
-data Listed { exit: u32, link: u32 }
+// A listed turn into an exit, and its index among the listed turns.
+data Listed { exit: u32, index: u32 }
 
-fn Exits.new(node_count: Size, ends: [(u32, u32)], turns: [(u32, u32)]) -> Exits {
+fn Adjacency.new(node_count: Size, ends: [(u32, u32)], turns: [(u32, u32)]) -> Adjacency {
   edges = List.filled_by(ends.size, edge => u32(edge)).sorted_by(edge => ends[edge])
   var positions = List.filled(ends.size, u32(0))
   for position, edge in edges { positions[edge] = u32(position) }
 
   var pairs = List.filled_by(turns.size, i => {
-    (positions[turns[i].0], Listed { exit: positions[turns[i].1], link: u32(ends.size + i) })
+    (positions[turns[i].0], Listed { exit: positions[turns[i].1], index: u32(i) })
   })
 
   pairs.sort_by_int(pair => pair.1.exit)
   listed = Rows<Listed>.grouped(ends.size, pairs)
-  list = edges.map(edge => {
+  exits = edges.map(edge => {
     (from, to) = ends[edge]
     Exit { edge, from, to, has_listed_turn: not listed.row(positions[edge]).is_empty() }
   })
 
-  Exits {
-    firsts: List.filled_by(node_count + 1, i => u32(list.partition_point(exit => exit.from < i))),
-    entries: Rows<u32>.grouped(node_count, List.filled_by(list.size, i => (list[i].to, u32(i)))),
-    list,
+  Adjacency {
+    firsts: List.filled_by(node_count + 1, i => u32(exits.partition_point(exit => exit.from < i))),
+    entries: Rows<u32>.grouped(node_count, List.filled_by(exits.size, i => (exits[i].to, u32(i)))),
+    exits,
     listed,
   }
 }
 
 // A search would otherwise spend a third of its time looking these up.
-fn Exits.weights(self, prices: Prices) -> List<Wide> { @list.map(exit => prices.of(exit.edge)) }
+fn Adjacency.weights(self, prices: Prices) -> List<Wide> {
+  @exits.map(exit => prices.weight(exit.edge))
+}
 
 // Returns the range of exits that would be U-turns after an entry.
-fn Exits.ways_back(self, entry: u32) -> (u32, u32) {
-  Exit { from, to, .. } = @list[entry]
+fn Adjacency.ways_back(self, entry: u32) -> (u32, u32) {
+  Exit { from, to, .. } = @exits[entry]
   first = @firsts[to]
   if from == to { return (first, first) }
-  own = @list[first..@firsts[to + 1]]
+  own = @exits[first..@firsts[to + 1]]
   (
     first + u32(own.partition_point(exit => exit.to < from)),
     first + u32(own.partition_point(exit => exit.to <= from)),
   )
 }
 
-inline fn Exits.listed_link(self, entry: u32, exit: u32) -> u32? {
-  if not @list[entry].has_listed_turn { return none }
+inline fn Adjacency.listed_turn(self, entry: u32, exit: u32) -> u32? {
+  if not @exits[entry].has_listed_turn { return none }
   turns = @listed.row(entry)
   turn = try turns.get(turns.partition_point(each => each.exit < exit))
-  if turn.exit == exit { turn.link } else { none }
+  if turn.exit == exit { turn.index } else { none }
 }
 
-fn Exits.table(self, prices: Prices, sources: [u32], targets: [u32]) -> List<List<Int?>> {
+fn Adjacency.table(self, prices: Prices, sources: [u32], targets: [u32]) -> List<List<Int?>> {
   claim result.size == sources.size and every row in result { row.size == targets.size }
 
   weights = @weights(prices)
@@ -181,7 +190,7 @@ data Arrivals { nearest: u64 = unreached, origin: u32? = none, enough: u64 = unr
 const max_crossed_exits = 8
 
 data Search {
-  exits: read Exits,
+  graph: read Adjacency,
   prices: Prices,
   weights: [Wide],
   queue: Heap<Label> = Heap(),
@@ -195,22 +204,22 @@ data Search {
   without_u_turn: Untried,
 }
 
-fn Search.new(exits: Exits, prices: Prices, weights: [Wide]) -> Search {
+fn Search.new(graph: Adjacency, prices: Prices, weights: [Wide]) -> Search {
   Search {
-    exits,
+    graph,
     prices,
     weights,
-    nodes: List.filled(exits.entries.count(), Arrivals {}),
-    totals: List.filled(exits.list.size, unreached),
-    befores: List.filled(exits.list.size, u32(0)),
-    without_free_turn: Untried(exits.list.size),
-    without_u_turn: Untried(exits.list.size),
+    nodes: List.filled(graph.entries.count(), Arrivals {}),
+    totals: List.filled(graph.exits.size, unreached),
+    befores: List.filled(graph.exits.size, u32(0)),
+    without_free_turn: Untried(graph.exits.size),
+    without_u_turn: Untried(graph.exits.size),
   }
 }
 
 fn Search.depart(edit self, node: u32) {
   @nodes[node] = Arrivals { nearest: 0, enough: 0 }
-  for exit in @exits.firsts[node]..@exits.firsts[node + 1] {
+  for exit in @graph.firsts[node]..@graph.firsts[node + 1] {
     @offer(exit, before: exit, so_far: 0, turn_cost: 0)
   }
 }
@@ -224,7 +233,7 @@ fn Search.resume(edit self, exit: u32, total: u64) {
 fn Search.ways_to(edit self, node: u32, is_last: Bool) -> List<Way> {
   while @step(below: @nodes[node].limit(is_last)) {}
   limit = min(@nodes[node].limit(is_last), too_long)
-  @exits.entries.row(node).filter(entry => @totals[entry] <= limit).map(entry => {
+  @graph.entries.row(node).filter(entry => @totals[entry] <= limit).map(entry => {
     var exits: List<u32> = [entry], at = entry
     while @befores[at] != at {
       at = @befores[at]
@@ -243,14 +252,16 @@ fn Arrivals.limit(self, is_last: Bool) -> u64 {
 fn Search.step(edit self, below: u64) -> Bool {
   if (@queue.peek()?.total else unreached) >= below { return false }
   Label { total, exit: entry } = @queue.pop(is_cheaper) else panic("the queue has a label")
-  exits = @exits
-  node = exits.list[entry].to
+  graph = @graph
+  node = graph.exits[entry].to
   if total > min(@totals[entry], @nodes[node].enough) { return true }
 
-  for turn in exits.listed.row(entry) { @offer(turn.exit, entry, total, @prices.of(turn.link)) }
+  for turn in graph.listed.row(entry) {
+    @offer(turn.exit, entry, total, @prices.listed_cost(turn.index))
+  }
 
-  (first, end) = (exits.firsts[node], exits.firsts[node + 1])
-  (first_back, end_back) = exits.ways_back(entry)
+  (first, end) = (graph.firsts[node], graph.firsts[node + 1])
+  (first_back, end_back) = graph.ways_back(entry)
   for (low, high, is_u_turn) in [
     (first, first_back, false),
     (first_back, end_back, true),
@@ -261,7 +272,7 @@ fn Search.step(edit self, below: u64) -> Bool {
       edit untried = if is_u_turn { @without_u_turn } else { @without_free_turn }
       exit = untried.first_from(exit)
       if exit >= high { break }
-      if exits.listed_link(entry, exit) is none {
+      if graph.listed_turn(entry, exit) is none {
         untried.remove(exit)
         @offer(exit, entry, total, if is_u_turn { @prices.u_turn } else { 0 })
       }
@@ -277,14 +288,19 @@ fn Search.step(edit self, below: u64) -> Bool {
 // Offers a turn into an exit. If that leads to a small node, it also offers each turn there.
 fn Search.offer(edit self, exit: u32, before: u32, so_far: u64, turn_cost: Wide) {
   total = @drive(exit, before, so_far, turn_cost) else return
-  exits = @exits
-  Exit { from, to: node, .. } = exits.list[exit]
-  (first, end) = (exits.firsts[node], exits.firsts[node + 1])
+  graph = @graph
+  Exit { from, to: node, .. } = graph.exits[exit]
+  (first, end) = (graph.firsts[node], graph.firsts[node + 1])
   if end - first > max_crossed_exits { return @queue.push(Label { total, exit }, is_cheaper) }
 
   for next in first..end {
-    unlisted = if exits.list[next].to == from and from != node { @prices.u_turn } else { 0 }
-    cost = if exits.listed_link(exit, next) is some(link) { @prices.of(link) } else { unlisted }
+    unlisted = if graph.exits[next].to == from and from != node { @prices.u_turn } else { 0 }
+    cost = if graph.listed_turn(exit, next) is some(turn) {
+      @prices.listed_cost(turn)
+    } else {
+      unlisted
+    }
+
     if @drive(next, exit, total, cost) is some(onward) {
       @queue.push(Label { total: onward, exit: next }, is_cheaper)
     }
@@ -302,7 +318,7 @@ inline fn Search.drive(edit self, exit: u32, before: u32, so_far: u64, turn_cost
 // Records a way to the end of an exit, and returns false if it's no better than those that are
 // known.
 inline fn Search.keep(edit self, exit: u32, before: u32, total: u64) -> Bool {
-  Exit { from, to, has_listed_turn, .. } = @exits.list[exit]
+  Exit { from, to, has_listed_turn, .. } = @graph.exits[exit]
   edit arrivals = @nodes[to]
   if total >= min(arrivals.enough, @totals[exit]) { return false }
   (@totals[exit], @befores[exit]) = (total, before)

@@ -15,7 +15,7 @@ import ./tree { Block, Direction, Tree, pair_count }
 import ./ways {
   Ascent, Level, Summit, best_summit, carried, carries_alike, cheapest_way, direct_way,
   finds_settled, has_found, is_at_most, is_carried_alike, is_offered, joined, labels_grow, least_of,
-  shared_count, stub_cost, turns,
+  shared_count, stub_cost, summit_costs,
 }
 
 // A block on the way to the root. Its front's labels begin at `first_label`, and are padded.
@@ -79,10 +79,10 @@ pub simd fn meet<L: Holds<C>, C: Cost>(
     backward.climb_to(common - 1, tree, metric)
   }
 
-  // The proof follows the cheapest way, which costs `best` and turns at `summit`.
+  // The proof follows the cheapest way, which costs `best` and passes `summit`.
   spec (plain_ups, plain_downs) = (forward.plain, backward.plain)
   spec direct = direct_way(shape, metric, from, to)
-  spec best = least_of(turns(plain_ups, plain_downs, common))
+  spec best = least_of(summit_costs(plain_ups, plain_downs, common))
   spec summit = best_summit(plain_ups, plain_downs, common)
   for level in reverse 0..common {
     invariant forward.plain == plain_ups and backward.plain == plain_downs
@@ -96,7 +96,7 @@ pub simd fn meet<L: Holds<C>, C: Cost>(
       }
     }
 
-    prove best <= turns(plain_ups, plain_downs, common)[level]
+    prove best <= summit_costs(plain_ups, plain_downs, common)[level]
     found = join_at(
       edit forward,
       edit backward,
@@ -120,8 +120,8 @@ pub simd fn meet<L: Holds<C>, C: Cost>(
   if distance == impassable { none } else { Meeting { distance, depth, forward, backward } }
 }
 
-// Follows both searches through a block that they share, and returns the cheapest way that turns
-// there. It returns none if neither that block nor any above it can do better than `distance`.
+// Follows both searches through a block that they share, and returns the cheapest way whose summit
+// is there. It returns none if neither that block nor any above it can do better than `distance`.
 inline fn join_at<L: Holds<C>, C: Cost>(
   edit forward: Search<L>,
   edit backward: Search<L>,

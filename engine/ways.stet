@@ -8,12 +8,12 @@ import ./lanes { lane_count, padded, source_lane }
 import ./shape { Shape, Spot }
 import ./tree { Block, Direction, Piece, Tree }
 
-// The least of the way along one street, and of those that turn at a block above both spots.
+// The least of the way along one street, and of those whose summits are above both spots.
 pub spec fn cheapest_way<C: Cost>(shape: Shape, metric: Metric<C>, from: Spot, to: Spot) -> Wide {
   ups = Ascent.of(shape, metric, from, :up)
   downs = Ascent.of(shape, metric, to, :down)
   count = shared_count(shape.tree.lineage(from.block), shape.tree.lineage(to.block), 0)
-  min(direct_way(shape, metric, from, to), least_of(turns(ups, downs, count)))
+  min(direct_way(shape, metric, from, to), least_of(summit_costs(ups, downs, count)))
 }
 
 pub spec fn direct_way<C: Cost>(shape: Shape, metric: Metric<C>, from: Spot, to: Spot) -> Wide {
@@ -34,8 +34,9 @@ pub spec fn shared_count(ups: [Block], downs: [Block], known: Int) -> Int {
   shared_count(ups, downs, known + 1)
 }
 
-// The cheapest way that turns at each of the first `count` depths.
-pub spec fn turns(ups: Ascent, downs: Ascent, count: Int) -> [Wide] {
+// The cheapest way whose *summit*, where it stops going up and starts going down, is at each of the
+// first `count` depths.
+pub spec fn summit_costs(ups: Ascent, downs: Ascent, count: Int) -> [Wide] {
   require 0 <= count <= min(ups.levels.size, downs.levels.size)
 
   range_list(0, count).map(depth => least_of(joined(ups.leaving(depth), downs.leaving(depth))))
@@ -245,7 +246,7 @@ proof fn stays_above(level: Level, labels: [Wide], member: Int, low: Int) {
   if member < level.block.front_size { stays_above(level, labels, member + 1, low) }
 }
 
-// Where a way turns, and what it costs on each side.
+// Where a way has its summit, and what it costs on each side.
 pub spec data Summit { depth: Int, position: Int, up: Wide, down: Wide }
 
 pub spec fn Summit.is_on(self, ups: Ascent, downs: Ascent) -> Bool {
@@ -254,18 +255,18 @@ pub spec fn Summit.is_on(self, ups: Ascent, downs: Ascent) -> Bool {
     and downs.leaving(@depth).get(@position) == @down
 }
 
-// Where the cheapest way turns, if there is one.
+// The summit of the cheapest way, if there is one.
 pub spec fn best_summit(ups: Ascent, downs: Ascent, count: Int) -> Summit {
   opaque
 
   require 0 <= count <= min(ups.levels.size, downs.levels.size)
 
-  spec least = least_of(turns(ups, downs, count))
+  spec least = least_of(summit_costs(ups, downs, count))
   claim least == impassable
     or (result.is_on(ups, downs) and result.depth < count and result.up + result.down == least)
 
   nowhere = Summit { depth: 0, position: 0, up: 0, down: 0 }
-  costs = turns(ups, downs, count)
+  costs = summit_costs(ups, downs, count)
   depth = costs.find(least_of(costs)) else return nowhere
   (firsts, seconds) = (ups.leaving(depth), downs.leaving(depth))
   position = joined(firsts, seconds).find(costs[depth]) else return nowhere

@@ -2,7 +2,7 @@
 
 import cch { Edge, Route }
 import random
-import cch/turns { Turn, TurnCost, TurnHierarchy, TurnWeighting, without_arcs }
+import cch/turns { Turn, TurnCost, TurnHierarchy, TurnWeighting, as_searched }
 import ../samples/rounds { next_due }
 import ./plain { Case, any_case, any_weight }
 
@@ -12,7 +12,7 @@ pub data TurnCase {
   listed: List<Turn<Int>>,
   costs: Map<Turn<Int>, TurnCost> = Map(),
   u_turns: TurnCost = :banned,
-  has_arcs: Bool,
+  is_searched: Bool,
 }
 
 pub fn any_turn_case(edit rng: random.Rng, max_side: Int) -> TurnCase {
@@ -33,7 +33,7 @@ pub fn with_any_turns(take graph: Case, edit rng: random.Rng) -> TurnCase {
   }
 
   rng.shuffle(edit listed)
-  TurnCase { graph, listed, has_arcs: each(true, false) }
+  TurnCase { graph, listed, is_searched: each(false, true) }
 }
 
 pub fn any_cost(edit rng: random.Rng, limit: Int) -> TurnCost {
@@ -44,7 +44,7 @@ pub fn any_cost(edit rng: random.Rng, limit: Int) -> TurnCost {
 pub fn TurnCase.weigh(edit self, edit rng: random.Rng) -> TurnWeighting<Int, Int> {
   var hierarchy =
     TurnHierarchy.new(List.filled_by(@graph.node_count, node => node), @graph.edges, @listed)
-  if not @has_arcs { hierarchy = without_arcs(hierarchy) }
+  if @is_searched { hierarchy = as_searched(hierarchy) }
 
   // A low limit makes for ties and cycles that cost nothing.
   limit = [1, 3, 1000, 1 << 29, hierarchy.max_weight() + 1][rng.below(5)]

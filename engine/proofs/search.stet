@@ -94,7 +94,7 @@ spec fn may_hide<L: Cost>(ups: [L], downs: [L], cost: Int) -> Bool {
   cost >= L.ceiling and not (are_safe(ups) and are_safe(downs))
 }
 
-// The searches will still find the way that turns at `summit`, or have left a sign that they may
+// The searches will still find the way that passes `summit`, or have left a sign that they may
 // not.
 spec fn can_enter<L: Cost>(
   forward: Search<L>,
