@@ -31,8 +31,15 @@ pub data Prices { metric: read AnyMetric, places: read Places, edge_count: Size,
 
 inline fn Prices.weight(self, edge: u32) -> Wide { @metric.edge_cost(@places.of(edge)) }
 
-inline fn Prices.listed_cost(self, turn: u32) -> Wide {
-  @metric.edge_cost(@places.of(@edge_count + turn))
+// A listed turn has its index among those.
+pub type TurnKind = listed(u32) | u_turn | free
+
+inline fn Prices.turn_cost(self, kind: TurnKind) -> Wide {
+  match kind {
+    :listed(index) => @metric.edge_cost(@places.of(@edge_count + index))
+    :u_turn => @u_turn
+    :free => 0
+  }
 }
 
 // A route's distance, and the indexes of its edges from each stop to the next, with the last leg
@@ -134,23 +141,29 @@ fn Adjacency.weights(self, prices: Prices) -> List<Wide> {
   @exits.map(exit => prices.weight(exit.edge))
 }
 
+inline fn Adjacency.exits_of(self, node: u32) -> (u32, u32) { (@firsts[node], @firsts[node + 1]) }
+
 // Returns the range of exits that would be U-turns after an entry.
 fn Adjacency.ways_back(self, entry: u32) -> (u32, u32) {
   Exit { from, to, .. } = @exits[entry]
-  first = @firsts[to]
+  (first, end) = @exits_of(to)
   if from == to { return (first, first) }
-  own = @exits[first..@firsts[to + 1]]
+  own = @exits[first..end]
   (
     first + u32(own.partition_point(exit => exit.to < from)),
     first + u32(own.partition_point(exit => exit.to <= from)),
   )
 }
 
-inline fn Adjacency.listed_turn(self, entry: u32, exit: u32) -> u32? {
-  if not @exits[entry].has_listed_turn { return none }
-  turns = @listed.row(entry)
-  turn = try turns.get(turns.partition_point(each => each.exit < exit))
-  if turn.exit == exit { turn.index } else { none }
+inline fn Adjacency.turn_kind(self, entry: u32, exit: u32) -> TurnKind {
+  Exit { from, to, has_listed_turn, .. } = @exits[entry]
+  if has_listed_turn {
+    turns = @listed.row(entry)
+    at = turns.partition_point(turn => turn.exit < exit)
+    if turns.get(at) is some(turn) and turn.exit == exit { return :listed(turn.index) }
+  }
+
+  if @exits[exit].to == from and from != to { :u_turn } else { :free }
 }
 
 fn Adjacency.table(self, prices: Prices, sources: [u32], targets: [u32]) -> List<List<Int?>> {
@@ -219,9 +232,10 @@ fn Search.new(graph: Adjacency, prices: Prices, weights: [Wide]) -> Search {
 
 fn Search.depart(edit self, node: u32) {
   @nodes[node] = Arrivals { nearest: 0, enough: 0 }
-  for exit in @graph.firsts[node]..@graph.firsts[node + 1] {
-    @offer(exit, before: exit, so_far: 0, turn_cost: 0)
-  }
+  (first, end) = @graph.exits_of(node)
+
+  // A way's first exit follows itself, with nothing to pay for the turn.
+  for exit in first..end { @offer(Label { total: 0, exit }, exit, turn_cost: 0) }
 }
 
 // Starts from the end of an exit, which has cost `total` to reach.
@@ -251,68 +265,75 @@ fn Arrivals.limit(self, is_last: Bool) -> u64 {
 // Goes on from the cheapest label in the queue, and returns false if there's none below a total.
 fn Search.step(edit self, below: u64) -> Bool {
   if (@queue.peek()?.total else unreached) >= below { return false }
-  Label { total, exit: entry } = @queue.pop(is_cheaper) else panic("the queue has a label")
-  graph = @graph
-  node = graph.exits[entry].to
-  if total > min(@totals[entry], @nodes[node].enough) { return true }
+  entry = @queue.pop(is_cheaper) else panic("the queue has a label")
+  node = @graph.exits[entry.exit].to
+  if entry.total > min(@totals[entry.exit], @nodes[node].enough) { return true }
 
-  for turn in graph.listed.row(entry) {
-    @offer(turn.exit, entry, total, @prices.listed_cost(turn.index))
-  }
-
-  (first, end) = (graph.firsts[node], graph.firsts[node + 1])
-  (first_back, end_back) = graph.ways_back(entry)
-  for (low, high, is_u_turn) in [
-    (first, first_back, false),
-    (first_back, end_back, true),
-    (end_back, end, false),
-  ] {
-    var exit = low
-    loop {
-      edit untried = if is_u_turn { @without_u_turn } else { @without_free_turn }
-      exit = untried.first_from(exit)
-      if exit >= high { break }
-      if graph.listed_turn(entry, exit) is none {
-        untried.remove(exit)
-        @offer(exit, entry, total, if is_u_turn { @prices.u_turn } else { 0 })
-      }
-
-      exit += 1
-    }
-  }
-
-  if @without_free_turn.first_from(first) >= end { @nodes[node].enough = total }
+  @offer_listed_turns(entry)
+  @offer_unlisted_turns(entry, node)
+  @close_if_done(node, entry.total)
   true
 }
 
-// Offers a turn into an exit. If that leads to a small node, it also offers each turn there.
-fn Search.offer(edit self, exit: u32, before: u32, so_far: u64, turn_cost: Wide) {
-  total = @drive(exit, before, so_far, turn_cost) else return
+inline fn Search.offer_listed_turns(edit self, entry: Label) {
   graph = @graph
-  Exit { from, to: node, .. } = graph.exits[exit]
-  (first, end) = (graph.firsts[node], graph.firsts[node + 1])
-  if end - first > max_crossed_exits { return @queue.push(Label { total, exit }, is_cheaper) }
+  for turn in graph.listed.row(entry.exit) {
+    @offer(entry, turn.exit, @prices.turn_cost(:listed(turn.index)))
+  }
+}
 
-  for next in first..end {
-    unlisted = if graph.exits[next].to == from and from != node { @prices.u_turn } else { 0 }
-    cost = if graph.listed_turn(exit, next) is some(turn) {
-      @prices.listed_cost(turn)
-    } else {
-      unlisted
+// The ways back are one range of the node's exits, and those on either side of it are free.
+inline fn Search.offer_unlisted_turns(edit self, entry: Label, node: u32) {
+  (first, end) = @graph.exits_of(node)
+  (first_back, end_back) = @graph.ways_back(entry.exit)
+  @offer_untried(entry, first, first_back, :free)
+  @offer_untried(entry, first_back, end_back, :u_turn)
+  @offer_untried(entry, end_back, end, :free)
+}
+
+// Offers each turn of one kind into a range of exits, unless a cheaper entry has offered that exit
+// the same kind.
+inline fn Search.offer_untried(edit self, entry: Label, start: u32, end: u32, kind: TurnKind) {
+  var exit = start
+  loop {
+    edit untried = if kind is :u_turn { @without_u_turn } else { @without_free_turn }
+    exit = untried.first_from(exit)
+    if exit >= end { return }
+    if @graph.turn_kind(entry.exit, exit) == kind {
+      untried.remove(exit)
+      @offer(entry, exit, @prices.turn_cost(kind))
     }
 
-    if @drive(next, exit, total, cost) is some(onward) {
-      @queue.push(Label { total: onward, exit: next }, is_cheaper)
+    exit += 1
+  }
+}
+
+// Once each of a node's exits has been offered a free turn, no dearer way into it is of any use.
+inline fn Search.close_if_done(edit self, node: u32, total: u64) {
+  (first, end) = @graph.exits_of(node)
+  if @without_free_turn.first_from(first) >= end { @nodes[node].enough = total }
+}
+
+// Offers a turn into an exit. If that leads to a small node, it also offers each turn there.
+fn Search.offer(edit self, entry: Label, exit: u32, turn_cost: Wide) {
+  label = @drive(entry, exit, turn_cost) else return
+  graph = @graph
+  (first, end) = graph.exits_of(graph.exits[exit].to)
+  if end - first > max_crossed_exits { return @queue.push(label, is_cheaper) }
+
+  for next in first..end {
+    if @drive(label, next, @prices.turn_cost(graph.turn_kind(exit, next))) is some(onward) {
+      @queue.push(onward, is_cheaper)
     }
   }
 }
 
-// Turns into an exit and follows it. It returns the total at the end, if that way is worth keeping.
-inline fn Search.drive(edit self, exit: u32, before: u32, so_far: u64, turn_cost: Wide) -> u64? {
+// Turns into an exit and follows it. It returns the label at the end, if that way is worth keeping.
+inline fn Search.drive(edit self, entry: Label, exit: u32, turn_cost: Wide) -> Label? {
   weight = @weights[exit]
   if turn_cost == impassable or weight == impassable { return none }
-  total = min(so_far + u64(turn_cost + weight), too_long)
-  if @keep(exit, before, total) { total } else { none }
+  total = min(entry.total + u64(turn_cost + weight), too_long)
+  if @keep(exit, before: entry.exit, total) { Label { total, exit } } else { none }
 }
 
 // Records a way to the end of an exit, and returns false if it's no better than those that are
