@@ -48,7 +48,7 @@ fn by_hierarchy(take expansion: Expansion) -> (Shape, Router)? {
 }
 
 fn by_search(node_count: Size, ends: [(u32, u32)], turns: [(u32, u32)]) -> (Shape, Router) {
-  (Layout.bare(ends.size + turns.size).shape, :search(Network(node_count, ends, turns)))
+  (Shape.for_costs(ends.size + turns.size), :search(Network(node_count, ends, turns)))
 }
 
 // A smaller graph is allowed as much as one with this many edges, which is about a second's work

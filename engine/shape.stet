@@ -5,7 +5,7 @@
 
 import parallel
 import ./places { Places }
-import ./rows { neighbor_rows }
+import ./rows { Rows }
 import ./streets { Street, Streets }
 import ./tree { Direction, Tree }
 
@@ -94,11 +94,14 @@ pub fn Layout.new(take tree: Tree, streets: Streets, node_count: Size) -> Layout
   Layout { shape: Shape { tree, runs, first_runs, places: Places(edges) }, spots, edges }
 }
 
-// A layout with no arcs, whose metrics only hold the edges' own costs. It treats every edge as a
-// loop at one junction.
-pub fn Layout.bare(edge_count: Size) -> Layout {
-  loops = List.filled(edge_count, (u32(0), u32(0)))
-  Layout(Tree(neighbor_rows(1, loops), order: [0]), Streets(1, loops), node_count: 1)
+// A shape with no junctions, runs or arcs. Its metrics only hold `count` costs, in the order given.
+pub fn Shape.for_costs(count: Size) -> Shape {
+  Shape {
+    tree: Tree(Rows(), order: []),
+    runs: [Run { first_place: 0, from: 0, to: 0 }],
+    first_runs: [0],
+    places: Places(List.filled_by(count, index => u32(index))),
+  }
 }
 
 pub fn Shape.span(self, run: Int) -> Span {
