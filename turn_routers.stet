@@ -1,4 +1,4 @@
-// Chooses between a hierarchy and a search, for a graph with turns.
+// Chooses between a hierarchy and a search for a graph with turns, and hands each query to it.
 //
 // A depot is one node of a separator, but it takes many points to keep its turns apart, and turns
 // that are listed at a hub tie its edges to each other. So an expansion may have no small
@@ -6,45 +6,52 @@
 
 part of turns
 
-// How queries are answered. With a hierarchy, the engine's nodes and edges are the points and moves
-// of an Expansion. With a search, the engine only holds the costs of the edges and listed turns.
+// With a search, the engine only holds the costs of the edges and listed turns.
 type Router = hierarchy(Points) | search(Network)
 
-data Points {
-  terminals: List<Terminals>,
-  // The indexes of the edges into and out of each node.
-  entries: Rows<u32>,
-  exits: Rows<u32>,
-  // The move in each place.
-  placed_moves: List<u32>,
+// The two nodes have to differ.
+fn Router.distance(self, prices: Prices, from: u32, to: u32) -> Int? {
+  match self {
+    :hierarchy(points) => points.distance(prices, from, to)
+    :search(network) => network.trip(prices, from, to)?.distance
+  }
 }
 
-// The spots where trips from a node begin, and where trips to it end.
-data Terminals { departure: Spot, arrival: Spot }
+// The two nodes have to differ. The trip may pass either of them on its way, where that's free.
+fn Router.trip(self, prices: Prices, from: u32, to: u32) -> Trip? {
+  match self {
+    :hierarchy(points) => points.trip(prices, from, to)
+    :search(network) => network.trip(prices, from, to)
+  }
+}
 
-// Returns the indexes of the edges among a path's moves.
-fn Points.edges_in(self, spans: [Span], edge_count: Size) -> List<u32> {
-  var moves = List<u32>()
-  for span in spans { moves.extend(@placed_moves[span.start..span.end]) }
-  moves.retain(move => move < edge_count)
-  moves
+fn Router.table(self, prices: Prices, sources: [u32], targets: [u32]) -> List<List<Int?>> {
+  match self {
+    :hierarchy(points) => points.table(prices, sources, targets)
+    :search(network) => network.table(prices, sources, targets)
+  }
+}
+
+// There has to be a stop, and none may be listed twice in a row.
+fn Router.round<Node: Key + Copy + Owned, Id: Key + Copy + Owned>(
+  self,
+  prices: Prices,
+  graph: Graph<Node, Id>,
+  stops: [u32],
+) -> Round? {
+  if stops.size == 1 { return Round { distance: 0, legs: [] } }
+  match self {
+    :hierarchy(points) => points.round(prices, graph, stops)
+    :search(network) => network.round(prices, stops)
+  }
 }
 
 // Returns none if the hierarchy would be too large.
 fn by_hierarchy(take expansion: Expansion) -> (Shape, Router)? {
   tree = Tree(neighbor_rows(expansion.point_count, expansion.moves), expansion.order)
   if not is_worth_fitting(tree, expansion.edge_count) { return none }
-
-  // The order has every point, so each has to be a junction.
-  streets = Streets(expansion.point_count, expansion.moves, max_length: 1)
-  Layout { shape, spots, edges } = Layout(tree, streets, expansion.point_count)
-  terminals = List.filled_by(expansion.exits.count(), node => Terminals {
-    departure: spots[expansion.departure(node)],
-    arrival: spots[expansion.arrival(node)],
-  })
-
-  Expansion { entries, exits, .. } = take expansion
-  (shape, :hierarchy(Points { terminals, entries, exits, placed_moves: edges }))
+  (shape, points) = lay_out(expansion, tree)
+  (shape, :hierarchy(points))
 }
 
 fn by_search(node_count: Size, ends: [(u32, u32)], turns: [(u32, u32)]) -> (Shape, Router) {

@@ -6,7 +6,7 @@
 
 pub module
 
-part turn_legs, turn_routers, turn_terms
+part turn_points, turn_routers, turn_terms
 
 import parallel
 import ./cch {
@@ -17,11 +17,12 @@ import ./cch {
 import ./engine/costs { Wide, impassable }
 import ./engine/expansion { Expansion, end_of, start_of }
 import ./engine/nearest { Start }
-import ./engine/network { Network, Prices, Round, Trip }
+import ./engine/network { Network }
 import ./engine/parts { work_of }
 import ./engine/places { every_place_is_taken }
+import ./engine/routing { Prices, Round, Trip, TurnKind }
 import ./engine/rows { Rows, neighbor_rows }
-import ./engine/shape { Layout, Shape, Span, Spot, junction_spot }
+import ./engine/shape { Layout, Shape, Spot, junction_spot }
 import ./engine/streets { Streets }
 import ./engine/tree { Tree }
 import ./engine/widths { AnyMetric, Change, Draft }
@@ -360,16 +361,7 @@ pub fn TurnWeighting.distance(self, from: Node, to: Node) -> Int? fails UnknownN
   graph = @hierarchy.graph
   (source, target) = (index_of(from, graph.nodes), index_of(to, graph.nodes))
   if from == to { return 0 }
-  match graph.router {
-    :hierarchy(points) => {
-      @metric.distance(
-        graph.shape,
-        points.terminals[source].departure,
-        points.terminals[target].arrival,
-      )
-    }
-    :search(network) => network.trip(@prices(), source, target)?.distance
-  }
+  graph.router.distance(@prices(), source, target)
 }
 
 // Returns a way whose length is the distance, or none if there's no way. It may pass a node twice,
@@ -395,18 +387,7 @@ pub fn TurnWeighting.route(self, from: Node, to: Node) -> Route<Node, Id>? fails
   (source, target) = (index_of(from, graph.nodes), index_of(to, graph.nodes))
   if from == to { return Route { distance: 0, edges: [] } }
 
-  (distance, indexes) = match graph.router {
-    :hierarchy(points) => {
-      (start, end) = (points.terminals[source].departure, points.terminals[target].arrival)
-      path = try @metric.path(graph.shape, start, end)
-      (path.distance, points.edges_in(path.spans, graph.edges.size))
-    }
-    :search(network) => {
-      Trip { distance: length, edges: driven } = try network.trip(@prices(), source, target)
-      (length, driven)
-    }
-  }
-
+  Trip { distance, edges: indexes } = try graph.router.trip(@prices(), source, target)
   edges = trimmed(graph.edges_at(indexes), from, to)
   if not is_connected(edges, from, to) or not @adds_up(edges, distance) {
     panic("an unpacked path can be driven, and adds up to its distance")
@@ -446,10 +427,12 @@ pub fn TurnWeighting.route_via(self, stops: [Node]) -> Route<Node, Id>?
   // With no stop on the way, this is faster, and is sure to agree with `distance`.
   if stops.size == 2 { return @route(stops[0], stops[1]) }
 
-  var nodes = stops.map(stop => index_of(stop, @hierarchy.graph.nodes))
+  graph = @hierarchy.graph
+  var nodes = stops.map(stop => index_of(stop, graph.nodes))
   nodes.dedup()
-  var round = try @best_round(nodes), edges = List<Edge<Node, Id>>()
+  round = try graph.router.round(@prices(), graph, nodes)
   distance = round.distance else fail TooLong {}
+  var edges = List<Edge<Node, Id>>(), leg_count = 0
   for i in 1..stops.size {
     invariant @hierarchy.owns(edges)
 
@@ -459,7 +442,8 @@ pub fn TurnWeighting.route_via(self, stops: [Node]) -> Route<Node, Id>?
     leg: List<Edge<Node, Id>> = if stops[i - 1] == stops[i] {
       []
     } else {
-      @hierarchy.graph.edges_at(round.legs.pop() else panic("each change of stop has a leg"))
+      leg_count += 1
+      graph.edges_at(round.legs[leg_count - 1])
     }
 
     if not is_connected(leg, stops[i - 1], stops[i]) { panic("a leg leads to the next stop") }
@@ -484,44 +468,12 @@ pub fn TurnWeighting.table(self, sources: [Node], targets: [Node]) -> List<List<
   graph = @hierarchy.graph
   froms = sources.map(node => index_of(node, graph.nodes))
   tos = targets.map(node => index_of(node, graph.nodes))
-  points = match graph.router {
-    :hierarchy(found) => found
-    :search(network) => return network.table(@prices(), froms, tos)
-  }
-
-  var rows = @metric.table(
-    graph.shape,
-    froms.map(node => points.terminals[node].departure),
-    tos.map(node => points.terminals[node].arrival),
-  )
-
-  // From a node to itself, the engine has found a round trip.
-  for row, edit cells in rows {
-    for column, to in tos {
-      if froms[row] == to { cells[column] = 0 }
-    }
-  }
-
-  rows
-}
-
-// No node may be listed twice in a row.
-fn TurnWeighting.best_round(self, nodes: [u32]) -> Round? {
-  if nodes.size == 1 { return Round { distance: 0, legs: [] } }
-  match @hierarchy.graph.router {
-    :hierarchy(points) => @best_legs(points, nodes)
-    :search(network) => network.round(@prices(), nodes)
-  }
+  graph.router.table(@prices(), froms, tos)
 }
 
 fn TurnWeighting.prices(self) -> Prices {
   graph = @hierarchy.graph
-  Prices {
-    metric: @metric,
-    places: graph.shape.places,
-    edge_count: graph.edges.size,
-    u_turn: @u_turn_cost,
-  }
+  Prices(@metric, graph.shape, graph.edges.size, @u_turn_cost)
 }
 
 fn Graph.edges_at(self, indexes: [u32]) -> List<Edge<Node, Id>> {

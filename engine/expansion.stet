@@ -62,7 +62,7 @@ pub fn Expansion.new(node_count: Size, ends: [(u32, u32)], turns: [(u32, u32)]) 
 
       // Going out and back can only pay if it avoids a listed turn. Any other turn that it avoids
       // is free, or is a U-turn of the same cost. It can also pay by reaching a stop, but
-      // turn_legs.stet makes those U-turns itself.
+      // turn_points.stet makes those U-turns itself.
       if has_listed_turn[ends[edge].0] {
         fan.add_unlisted(point, first_back, end_back, skipped, edit expansion.moves)
       }

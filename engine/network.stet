@@ -10,9 +10,8 @@
 
 import parallel
 import ./costs { Wide, impassable }
-import ./places { Places }
+import ./routing { Prices, Round, Trip, TurnKind }
 import ./rows { Rows }
-import ./widths { AnyMetric }
 
 // `backward` is the same graph with every edge and turn reversed.
 pub type Network { forward: Adjacency, backward: Adjacency }
@@ -24,27 +23,6 @@ pub fn Network.new(node_count: Size, ends: [(u32, u32)], turns: [(u32, u32)]) ->
     backward: Adjacency(node_count, ends.map(((a, b)) => (b, a)), turns.map(((a, b)) => (b, a))),
   }
 }
-
-// The metric has the edges' weights, and then the listed turns' costs. `u_turn` is the cost of an
-// unlisted U-turn.
-pub data Prices { metric: read AnyMetric, places: read Places, edge_count: Size, u_turn: Wide }
-
-inline fn Prices.weight(self, edge: u32) -> Wide { @metric.edge_cost(@places.of(edge)) }
-
-// A listed turn has its index among those.
-pub type TurnKind = listed(u32) | u_turn | free
-
-inline fn Prices.turn_cost(self, kind: TurnKind) -> Wide {
-  match kind {
-    :listed(index) => @metric.edge_cost(@places.of(@edge_count + index))
-    :u_turn => @u_turn
-    :free => 0
-  }
-}
-
-// A route's distance, and the indexes of its edges from each stop to the next, with the last leg
-// first. There's no distance if it's more than an Int holds.
-pub data Round { distance: Int?, legs: List<List<u32>> }
 
 // Returns a shortest route by way of some nodes, or none if there's no such route. There have to be
 // two or more, and none may be listed twice in a row.
@@ -64,6 +42,7 @@ pub fn Network.round(self, prices: Prices, stops: [u32]) -> Round? {
     choices.push(ways_in)
   }
 
+  // The way into the last stop says which was taken into the one before, and so on back.
   var legs = List<List<u32>>(), joint: u32? = none
   for i, ways_in in reverse choices {
     way = ways_in.first_where(each => joint is none or each.exits[0] == joint)
@@ -73,10 +52,9 @@ pub fn Network.round(self, prices: Prices, stops: [u32]) -> Round? {
     legs.push(leg.reversed().map(exit => @forward.exits[exit].edge))
   }
 
+  legs.reverse()
   Round { distance: Int.of(choices[choices.size - 1][0].total), legs }
 }
-
-pub data Trip { distance: Int, edges: List<u32> }
 
 // Returns a shortest route between two different nodes.
 pub fn Network.trip(self, prices: Prices, from: u32, to: u32) -> Trip? {

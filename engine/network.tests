@@ -9,12 +9,7 @@ test "many parallel edges don't each try all the ways back" {
   var draft = Draft(shape)
   for edge in 0..shape.places.count() { draft.add(edge, 1) }
   metric = draft.fitted()
-  prices = Prices {
-    metric,
-    places: shape.places,
-    edge_count: ends.size,
-    u_turn: each(1, impassable),
-  }
+  prices = Prices(metric, shape, ends.size, u_turn: each(1, impassable))
 
   // Node 2 can't be reached, so the search has to try every edge.
   expect Network(3, ends, []).table(prices, [0], [1, 2]) == [[1, none]]

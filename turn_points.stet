@@ -1,0 +1,200 @@
+// Answers queries with turns from a hierarchy, whose nodes and edges are the points and moves of an
+// Expansion. Its calls are those of engine/network.stet's search.
+
+part of turns
+
+data Points {
+  terminals: List<Terminals>,
+  // The indexes of the edges into and out of each node.
+  entries: Rows<u32>,
+  exits: Rows<u32>,
+  // The move in each place.
+  placed_moves: List<u32>,
+}
+
+// The spots where trips from a node begin, and where trips to it end.
+data Terminals { departure: Spot, arrival: Spot }
+
+// `tree` has contracted the expansion's points.
+fn lay_out(take expansion: Expansion, take tree: Tree) -> (Shape, Points) {
+  // The tree has every point, so each has to be a junction.
+  streets = Streets(expansion.point_count, expansion.moves, max_length: 1)
+  Layout { shape, spots, edges } = Layout(tree, streets, expansion.point_count)
+  terminals = List.filled_by(expansion.exits.count(), node => Terminals {
+    departure: spots[expansion.departure(node)],
+    arrival: spots[expansion.arrival(node)],
+  })
+
+  Expansion { entries, exits, .. } = take expansion
+  (shape, Points { terminals, entries, exits, placed_moves: edges })
+}
+
+fn Points.distance(self, prices: Prices, from: u32, to: u32) -> Int? {
+  prices.metric.distance(prices.shape, @terminals[from].departure, @terminals[to].arrival)
+}
+
+fn Points.trip(self, prices: Prices, from: u32, to: u32) -> Trip? {
+  @trip_between(prices, @terminals[from].departure, @terminals[to].arrival)
+}
+
+fn Points.trip_between(self, prices: Prices, from: Spot, to: Spot) -> Trip? {
+  path = try prices.metric.path(prices.shape, from, to)
+  var moves = List<u32>()
+  for span in path.spans { moves.extend(@placed_moves[span.start..span.end]) }
+  moves.retain(move => move < prices.edge_count)
+  Trip { distance: path.distance, edges: moves }
+}
+
+fn Points.table(self, prices: Prices, sources: [u32], targets: [u32]) -> List<List<Int?>> {
+  claim result.size == sources.size and every row in result { row.size == targets.size }
+
+  var rows = prices.metric.table(
+    prices.shape,
+    sources.map(node => @terminals[node].departure),
+    targets.map(node => @terminals[node].arrival),
+  )
+
+  // From a node to itself, the engine has found a round trip.
+  for row, edit cells in rows {
+    for column, target in targets {
+      if sources[row] == target { cells[column] = 0 }
+    }
+  }
+
+  rows
+}
+
+// The turn at a stop counts like any other, so the shortest way there may be a poor start for what
+// follows. This keeps the best way in by each of a stop's edges, and only chooses at the last stop.
+fn Points.round<Node: Key + Copy + Owned, Id: Key + Copy + Owned>(
+  self,
+  prices: Prices,
+  graph: Graph<Node, Id>,
+  stops: [u32],
+) -> Round? {
+  planner = Planner { points: self, prices, graph }
+  legs = try planner.best_legs(stops)
+  Round {
+    distance: Int.of(legs[legs.size - 1].total),
+    legs: legs.map(leg => planner.edges_on(leg)),
+  }
+}
+
+// All that a round is planned from. The graph says which turns at a stop are listed, or U-turns.
+data Planner<Node: Key + Copy + Owned, Id: Key + Copy + Owned> {
+  points: read Points,
+  prices: Prices,
+  graph: read Graph<Node, Id>,
+}
+
+// A way from a point at one stop to a point at the next. `total` is the route's distance so far,
+// and `after` says which of the ways into the earlier stop it follows.
+data Leg { from: Spot, to: Spot, total: i128, after: Size }
+
+// A point where a leg may begin.
+data Opening { start: Start, after: Size }
+
+// The edges at a stop that legs are found to: the ends of some entries, and then the starts of some
+// exits.
+data Gates { entries: List<u32>, exits: List<u32> = [] }
+
+// At a stop with more entries than this, it pays to search once more, to choose among them.
+const max_tried_entries = 32
+
+fn Planner.best_legs(self, stops: [u32]) -> List<Leg>? {
+  (first, last) = (@points.terminals[stops[0]], @points.terminals[stops[stops.size - 1]])
+  var openings: List<Opening> = [
+    Opening { start: Start { spot: first.departure, cost: 0 }, after: 0 },
+  ]
+  var choices = List<List<Leg?>>()
+  for node in stops[1..stops.size - 1] {
+    Gates { entries, exits } = try @gates_at(node, openings)
+    targets = entries.map(edge => end_of(edge)) + exits.map(edge => start_of(edge))
+    ways_in = @legs_to(targets.map(point => @spot(point)), openings)
+    openings = @openings_at(entries, @points.exits.row(node), ways_in)
+    if openings.is_empty() { return none }
+    choices.push(ways_in)
+  }
+
+  var legs: List<Leg> = [try @legs_to([last.arrival], openings)[0]]
+  for ways_in in reverse choices {
+    legs.push(ways_in[legs[legs.size - 1].after] else panic("a leg follows one that was found"))
+  }
+
+  legs.reversed()
+}
+
+// A hub's nearest entry is the best way to every exit that it turns into for free. That leaves the
+// other exits, and the entries from which they're U-turns. It returns none if no opening leads to
+// the hub.
+fn Planner.gates_at(self, node: u32, openings: [Opening]) -> Gates? {
+  entries = @points.entries.row(node)
+  if entries.size <= max_tried_entries { return Gates { entries } }
+
+  edges = @graph.edges[..]
+  leg = try @legs_to([@points.terminals[node].arrival], openings)[0]
+  nearest = @edges_on(leg).last() else panic("a leg has an edge")
+  exits = @points.exits.row(node).filter(exit => @prices.turn_cost(@turn_kind(nearest, exit)) > 0)
+  neighbors = Set.of(exits.map(exit => copy edges[exit].to))
+  Gates {
+    entries: entries.filter(entry => entry == nearest or neighbors.has(edges[entry].from)),
+    exits,
+  }
+}
+
+fn Planner.legs_to(self, targets: [Spot], openings: [Opening]) -> List<Leg?> {
+  found = @prices.metric.nearest(@prices.shape, openings.map(opening => opening.start), targets)
+  List.filled_by(targets.size, i => found[i].map(nearest => {
+    Opening { start, after } = openings[nearest.start]
+    Leg { from: start.spot, to: targets[i], total: nearest.cost, after }
+  }))
+}
+
+// `ways_in` has a leg, or none, for each of a stop's gates. The expansion has the turns that go on
+// from its entries, apart from some U-turns that can only pay at a stop. So this makes the U-turns.
+fn Planner.openings_at(self, entries: [u32], exits: [u32], ways_in: [Leg?]) -> List<Opening> {
+  var openings = List<Opening>()
+  for after, way in ways_in {
+    leg = way else continue
+    openings.push(Opening { start: Start { spot: leg.to, cost: leg.total }, after })
+  }
+
+  if @prices.u_turn == impassable { return openings }
+  openings + @u_turns_at(entries, exits, openings.filter(opening => opening.after < entries.size))
+}
+
+// Returns the cheapest unlisted U-turn into each of a node's exits, from the ends of some entries.
+fn Planner.u_turns_at(self, entries: [u32], exits: [u32], arrivals: [Opening]) -> List<Opening> {
+  edges = @graph.edges[..]
+  cheapest_first = arrivals.sorted_by(arrival => arrival.start.cost)
+  by_origin = cheapest_first.group_by(arrival => copy edges[entries[arrival.after]].from)
+
+  var openings = List<Opening>()
+  for exit in exits {
+    if edges[exit].from == edges[exit].to { continue }
+    Opening { start, after } = (by_origin.get(edges[exit].to) else continue).first_where(
+      arrival => { @turn_kind(entries[arrival.after], exit) is :u_turn }
+    ) else continue
+
+    turned = Start { spot: @spot(start_of(exit)), cost: start.cost + @prices.u_turn }
+    openings.push(Opening { start: turned, after })
+  }
+
+  openings
+}
+
+fn Planner.turn_kind(self, entry: u32, exit: u32) -> TurnKind {
+  (first, second) = (@graph.edges[entry], @graph.edges[exit])
+  if @graph.turns.position(Turn { from: first.id, to: second.id }) is some(turn) {
+    return :listed(u32(turn))
+  }
+
+  if second.to == first.from and first.from != first.to { :u_turn } else { :free }
+}
+
+// Every point is a junction.
+fn Planner.spot(self, point: u32) -> Spot { junction_spot(@prices.shape.tree, point) }
+
+fn Planner.edges_on(self, leg: Leg) -> List<u32> {
+  (@points.trip_between(@prices, leg.from, leg.to) else panic("a leg has a path")).edges
+}
