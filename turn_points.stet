@@ -88,15 +88,25 @@ data Planner<Node: Key + Copy + Owned, Id: Key + Copy + Owned> {
 }
 
 // A way from a point at one stop to a point at the next. `total` is the route's distance so far,
-// and `after` says which of the ways into the earlier stop it follows.
+// and `after` is the index of the way into the earlier stop that it follows.
 data Leg { from: Spot, to: Spot, total: i128, after: Size }
 
-// A point where a leg may begin.
-data Opening { start: Start, after: Size }
+// Where a leg may end at a stop on the way: at the end of an edge into it, or after the turn there,
+// at the start of an edge out.
+type Gate = entry(u32) | exit(u32)
 
-// The edges at a stop that legs are found to: the ends of some entries, and then the starts of some
-// exits.
-data Gates { entries: List<u32>, exits: List<u32> = [] }
+fn Gate.point(self) -> u32 {
+  match self {
+    :entry(edge) => end_of(edge)
+    :exit(edge) => start_of(edge)
+  }
+}
+
+// The best leg to one of a stop's gates.
+data WayIn { gate: Gate, leg: Leg }
+
+// A point where a leg may begin, and the index of the way in that leads to it.
+data Opening { start: Start, after: Size }
 
 // At a stop with more entries than this, it pays to search once more, to choose among them.
 const max_tried_entries = 32
@@ -106,40 +116,43 @@ fn Planner.best_legs(self, stops: [u32]) -> List<Leg>? {
   var openings: List<Opening> = [
     Opening { start: Start { spot: first.departure, cost: 0 }, after: 0 },
   ]
-  var choices = List<List<Leg?>>()
-  for node in stops[1..stops.size - 1] {
-    Gates { entries, exits } = try @gates_at(node, openings)
-    targets = entries.map(edge => end_of(edge)) + exits.map(edge => start_of(edge))
-    ways_in = @legs_to(targets.map(point => @spot(point)), openings)
-    openings = @openings_at(entries, @points.exits.row(node), ways_in)
-    if openings.is_empty() { return none }
+  var choices = List<List<WayIn>>()
+  for stop in stops[1..stops.size - 1] {
+    ways_in = @ways_to(try @gates_at(stop, openings), openings)
+    if ways_in.is_empty() { return none }
+    openings = @openings_at(stop, ways_in)
     choices.push(ways_in)
   }
 
   var legs: List<Leg> = [try @legs_to([last.arrival], openings)[0]]
-  for ways_in in reverse choices {
-    legs.push(ways_in[legs[legs.size - 1].after] else panic("a leg follows one that was found"))
-  }
-
+  for ways_in in reverse choices { legs.push(ways_in[legs[legs.size - 1].after].leg) }
   legs.reversed()
 }
 
-// A hub's nearest entry is the best way to every exit that it turns into for free. That leaves the
-// other exits, and the entries from which they're U-turns. It returns none if no opening leads to
-// the hub.
-fn Planner.gates_at(self, node: u32, openings: [Opening]) -> Gates? {
-  entries = @points.entries.row(node)
-  if entries.size <= max_tried_entries { return Gates { entries } }
+// A small stop's gates are all its entries. A hub's nearest entry is the best way to every exit
+// that it turns into for free. That leaves the other exits, and the entries from which they're
+// U-turns. It returns none if no opening leads to the hub.
+fn Planner.gates_at(self, stop: u32, openings: [Opening]) -> List<Gate>? {
+  entries = @points.entries.row(stop)
+  if entries.size <= max_tried_entries { return entries.map(entry => Gate.entry(entry)) }
 
   edges = @graph.edges[..]
-  leg = try @legs_to([@points.terminals[node].arrival], openings)[0]
+  leg = try @legs_to([@points.terminals[stop].arrival], openings)[0]
   nearest = @edges_on(leg).last() else panic("a leg has an edge")
-  exits = @points.exits.row(node).filter(exit => @prices.turn_cost(@turn_kind(nearest, exit)) > 0)
+  exits = @points.exits.row(stop).filter(exit => @prices.turn_cost(@turn_kind(nearest, exit)) > 0)
   neighbors = Set.of(exits.map(exit => copy edges[exit].to))
-  Gates {
-    entries: entries.filter(entry => entry == nearest or neighbors.has(edges[entry].from)),
-    exits,
+  useful = entries.filter(entry => entry == nearest or neighbors.has(edges[entry].from))
+  useful.map(entry => Gate.entry(entry)) + exits.map(exit => Gate.exit(exit))
+}
+
+// It leaves out the gates that no opening leads to.
+fn Planner.ways_to(self, gates: [Gate], openings: [Opening]) -> List<WayIn> {
+  var ways_in = List<WayIn>()
+  for i, found in @legs_to(gates.map(gate => @spot(gate.point())), openings) {
+    if found is some(leg) { ways_in.push(WayIn { gate: gates[i], leg }) }
   }
+
+  ways_in
 }
 
 fn Planner.legs_to(self, targets: [Spot], openings: [Opening]) -> List<Leg?> {
@@ -150,34 +163,39 @@ fn Planner.legs_to(self, targets: [Spot], openings: [Opening]) -> List<Leg?> {
   }))
 }
 
-// `ways_in` has a leg, or none, for each of a stop's gates. The expansion has the turns that go on
-// from its entries, apart from some U-turns that can only pay at a stop. So this makes the U-turns.
-fn Planner.openings_at(self, entries: [u32], exits: [u32], ways_in: [Leg?]) -> List<Opening> {
-  var openings = List<Opening>()
-  for after, way in ways_in {
-    leg = way else continue
-    openings.push(Opening { start: Start { spot: leg.to, cost: leg.total }, after })
-  }
+// The next leg may begin wherever a way in ends. The expansion has the turns that go on from there,
+// apart from some U-turns that can only pay at a stop. So this makes the U-turns.
+fn Planner.openings_at(self, stop: u32, ways_in: [WayIn]) -> List<Opening> {
+  openings = List.filled_by(ways_in.size, after => {
+    Opening { start: Start { spot: ways_in[after].leg.to, cost: ways_in[after].leg.total }, after }
+  })
 
-  if @prices.u_turn == impassable { return openings }
-  openings + @u_turns_at(entries, exits, openings.filter(opening => opening.after < entries.size))
+  if @prices.u_turn == impassable { openings } else { openings + @u_turns_at(stop, ways_in) }
 }
 
-// Returns the cheapest unlisted U-turn into each of a node's exits, from the ends of some entries.
-fn Planner.u_turns_at(self, entries: [u32], exits: [u32], arrivals: [Opening]) -> List<Opening> {
+// A way in that ends with an entry, and so still has its turn to make.
+data Arrival { entry: u32, total: i128, after: Size }
+
+// Returns the cheapest unlisted U-turn into each of a stop's exits.
+fn Planner.u_turns_at(self, stop: u32, ways_in: [WayIn]) -> List<Opening> {
+  var arrivals = List<Arrival>()
+  for after, WayIn { gate, leg } in ways_in {
+    if gate is :entry(entry) { arrivals.push(Arrival { entry, total: leg.total, after }) }
+  }
+
   edges = @graph.edges[..]
-  cheapest_first = arrivals.sorted_by(arrival => arrival.start.cost)
-  by_origin = cheapest_first.group_by(arrival => copy edges[entries[arrival.after]].from)
+  arrivals.sort_by(arrival => arrival.total)
+  by_origin = arrivals.group_by(arrival => copy edges[arrival.entry].from)
 
   var openings = List<Opening>()
-  for exit in exits {
-    if edges[exit].from == edges[exit].to { continue }
-    Opening { start, after } = (by_origin.get(edges[exit].to) else continue).first_where(
-      arrival => { @turn_kind(entries[arrival.after], exit) is :u_turn }
-    ) else continue
-
-    turned = Start { spot: @spot(start_of(exit)), cost: start.cost + @prices.u_turn }
-    openings.push(Opening { start: turned, after })
+  for exit in @points.exits.row(stop) {
+    back = edges[exit]
+    if back.from == back.to { continue }
+    from_there = by_origin.get(back.to) else continue
+    best =
+      from_there.first_where(arrival => @turn_kind(arrival.entry, exit) is :u_turn) else continue
+    turned = Start { spot: @spot(start_of(exit)), cost: best.total + @prices.u_turn }
+    openings.push(Opening { start: turned, after: best.after })
   }
 
   openings
