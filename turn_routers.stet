@@ -62,11 +62,20 @@ fn by_search(node_count: Size, ends: [(u32, u32)], turns: [(u32, u32)]) -> (Shap
 // and a gigabyte.
 const min_edges_allowed_for = 300_000
 
-// A search slows down as a graph grows, so the limits on time grow faster than any road map's
-// needs. A full grid with turns has about 80 arcs for each edge, and is far within the other two.
+// This bounds a weighting's memory. A full grid with turns has about 80.
+const max_arcs_per_edge = 128
+
+// This bounds a query's time, which grows with the square of the largest front that it passes.
+const min_edges_per_front_point = 160
+
+// This bounds a fit's time, which may be a unit of `work_of` for this many pairs of edges.
+const min_edge_pairs_per_work = 45
+
+// A search slows down as a graph grows, so the two limits on time grow faster than any road map's
+// needs. A full grid is far within them.
 fn is_worth_fitting(tree: Tree, edge_count: Size) -> Bool {
   edges = max(edge_count, min_edges_allowed_for)
-  tree.arc_count() <= 128 * edges
-    and tree.blocks.all(block => block.front_size <= edges / 160)
-    and tree.blocks.sum(work_of) <= edges * edges / 45
+  tree.arc_count() <= max_arcs_per_edge * edges
+    and tree.blocks.all(block => block.front_size <= edges / min_edges_per_front_point)
+    and tree.blocks.sum(work_of) <= edges * edges / min_edge_pairs_per_work
 }
