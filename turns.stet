@@ -132,6 +132,17 @@ pub fn TurnHierarchy.new(
     every turn: Turn<Id> { result.lists(turn) == turns.has(turn) }
   }
 
+  prepare(nodes, edges, turns, must_search: false)
+}
+
+// A small graph's hierarchy is never too large, so tests ask for the search with `must_search`.
+fn prepare<Node: Key + Copy + Owned, Id: Key + Copy + Owned>(
+  nodes: [Node],
+  take edges: List<Edge<Node, Id>>,
+  turns: [Turn<Id>],
+  must_search: Bool,
+) -> TurnHierarchy<Node, Id>
+    fails DisconnectedTurn<Id> | DuplicateEdge<Id> | TooLarge | UnknownNode<Node> | UnknownTurnEdge<Id> {
   if 2 * nodes.size + 3 * edges.size > max_count { fail TooLarge {} }
 
   ids = ids_of(edges)
@@ -142,7 +153,8 @@ pub fn TurnHierarchy.new(
   if expansion.moves.size > max_count { fail TooLarge {} }
 
   (point_count, first_free_move) = (expansion.point_count, expansion.first_free_move)
-  (shape, router) = by_hierarchy(expansion) else by_search(known.size, ends, pairs)
+  contracted = if must_search { none } else { by_hierarchy(expansion) }
+  (shape, router) = contracted else by_search(known.size, ends, pairs)
   if shape.places.count() < edges.size + listed.size {
     panic("there's a place for each edge and each turn")
   }

@@ -1,22 +1,13 @@
 import ./tests/block { block_edges, describe, nodes, roads, usual }
 
-// Returns the same graph as it would be if its hierarchy were too large, which a small one's never
-// is.
-pub fn as_searched<Node: Key + Copy + Owned, Id: Key + Copy + Owned>(
-  hierarchy: TurnHierarchy<Node, Id>,
-) -> TurnHierarchy<Node, Id> fails DisconnectedTurn<Id> | UnknownNode<Node> | UnknownTurnEdge<Id> {
-  graph = hierarchy.graph
-  ends = graph.edges.map(edge => (index_of(edge.from, graph.nodes), index_of(edge.to, graph.nodes)))
-  pairs = graph.turns.map(listed => edges_of(listed, graph.ids, ends))
-  (shape, router) = by_search(graph.nodes.size, ends, pairs)
-  TurnHierarchy { graph: Frozen.of(Graph { ..graph, shape, router }) }
-}
-
 // A test that calls this runs once with a hierarchy, and once with a search.
-pub fn each_way<Node: Key + Copy + Owned, Id: Key + Copy + Owned>(
-  hierarchy: TurnHierarchy<Node, Id>,
-) -> TurnHierarchy<Node, Id> fails DisconnectedTurn<Id> | UnknownNode<Node> | UnknownTurnEdge<Id> {
-  if each(true, false) { hierarchy } else { as_searched(hierarchy) }
+pub fn prepare_each_way<Node: Key + Copy + Owned, Id: Key + Copy + Owned>(
+  nodes: [Node],
+  take edges: List<Edge<Node, Id>>,
+  turns: [Turn<Id>],
+) -> TurnHierarchy<Node, Id>
+    fails DisconnectedTurn<Id> | DuplicateEdge<Id> | TooLarge | UnknownNode<Node> | UnknownTurnEdge<Id> {
+  prepare(nodes, edges, turns, must_search: each(false, true))
 }
 
 fn turn(from: Str, to: Str) -> Turn<Text> { Turn { from, to } }
@@ -167,7 +158,7 @@ test "parallel edges have their own turns, and a loop is no U-turn" {
 test "a way round banned turns may take two loops at one node" {
   loops = ["p", "q"].map(id => Edge<Text, Text> { id, from: "c", to: "c" })
   bans = [turn("bc", "cd"), turn("bc", "q"), turn("p", "cd")]
-  hierarchy = each_way(TurnHierarchy.new(nodes("abcd"), roads("ab bc cd") + loops, bans))
+  hierarchy = prepare_each_way(nodes("abcd"), roads("ab bc cd") + loops, bans)
   weighting = hierarchy.customize(_ => :open(1), _ => :banned, :banned)
   expect describe(weighting.route("a", "d")) == "5 by [ab bc p q cd]"
   expect weighting.distance("a", "d") == 5 and weighting.distance("b", "d") == 4

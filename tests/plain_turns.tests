@@ -2,7 +2,7 @@
 
 import cch { Edge, Route }
 import random
-import cch/turns { Turn, TurnCost, TurnHierarchy, TurnWeighting, as_searched }
+import cch/turns { Turn, TurnCost, TurnWeighting, prepare_each_way }
 import ../samples/rounds { next_due }
 import ./plain { Case, any_case, any_weight }
 
@@ -12,15 +12,13 @@ pub data TurnCase {
   listed: List<Turn<Int>>,
   costs: Map<Turn<Int>, TurnCost> = Map(),
   u_turns: TurnCost = :banned,
-  is_searched: Bool,
 }
 
 pub fn any_turn_case(edit rng: random.Rng, max_side: Int) -> TurnCase {
   with_any_turns(any_case(edit rng, max_side), edit rng)
 }
 
-// It lists none of the graph's turns, a few, many or all. A test runs once with a hierarchy, and
-// once with a search.
+// It lists none of the graph's turns, a few, many or all.
 pub fn with_any_turns(take graph: Case, edit rng: random.Rng) -> TurnCase {
   share = [0.0, 0.03, 0.1, 0.3, 0.6, 1.0][rng.below(6)]
   var listed = List<Turn<Int>>()
@@ -33,7 +31,7 @@ pub fn with_any_turns(take graph: Case, edit rng: random.Rng) -> TurnCase {
   }
 
   rng.shuffle(edit listed)
-  TurnCase { graph, listed, is_searched: each(false, true) }
+  TurnCase { graph, listed }
 }
 
 pub fn any_cost(edit rng: random.Rng, limit: Int) -> TurnCost {
@@ -42,9 +40,8 @@ pub fn any_cost(edit rng: random.Rng, limit: Int) -> TurnCost {
 
 // Gives the case new weights and costs, and returns a weighting that has them.
 pub fn TurnCase.weigh(edit self, edit rng: random.Rng) -> TurnWeighting<Int, Int> {
-  var hierarchy =
-    TurnHierarchy.new(List.filled_by(@graph.node_count, node => node), @graph.edges, @listed)
-  if @is_searched { hierarchy = as_searched(hierarchy) }
+  hierarchy =
+    prepare_each_way(List.filled_by(@graph.node_count, node => node), @graph.edges, @listed)
 
   // A low limit makes for ties and cycles that cost nothing.
   limit = [1, 3, 1000, 1 << 29, hierarchy.max_weight() + 1][rng.below(5)]

@@ -1,7 +1,7 @@
 // Examples of routes by way of stops, mostly on one small map.
 
 import cch { Edge, Hierarchy, NoStops, Route, TooLong, UnknownNode, Weight, Weighting }
-import cch/turns { Turn, TurnCost, TurnHierarchy, TurnWeighting, each_way }
+import cch/turns { Turn, TurnCost, TurnHierarchy, TurnWeighting, prepare_each_way }
 import ./block { block_edges, describe, nodes, roads, usual }
 
 // The block, with a way on from c.
@@ -114,7 +114,7 @@ test "turning back at a stop is a U-turn" {
 }
 
 fn with_loop(u_turns: TurnCost) -> TurnWeighting<Text, Text> {
-  hierarchy = each_way(TurnHierarchy.new(nodes("ab"), roads("ab ba bb"), []))
+  hierarchy = prepare_each_way(nodes("ab"), roads("ab ba bb"), [])
   weights = Map<Text, Int>.of_pairs([("ab", 2), ("ba", 3), ("bb", 4)])
   hierarchy.customize(edge => :open(weights[edge.id]), _ => :banned, u_turns)
 }
@@ -158,7 +158,7 @@ fn depot_with_ban(from: Int, to: Int, u_turns: TurnCost) -> TurnWeighting<Int, I
   for customer in 1..=40 { ends.extend([(customer, 0), (0, customer)]) }
   edges = List.filled_by(ends.size, id => Edge { id, from: ends[id].0, to: ends[id].1 })
   ban = Turn { from: 2 * from + 1, to: 2 * to + 2 }
-  hierarchy = each_way(TurnHierarchy.new(List.filled_by(42, node => node), edges, [ban]))
+  hierarchy = prepare_each_way(List.filled_by(42, node => node), edges, [ban])
   hierarchy.customize(edge => :open([1, 2, 9].get(edge.id) else 1), _ => :banned, u_turns)
 }
 
