@@ -8,7 +8,7 @@ import cch/turns { TurnWeighting }
 import ../samples/country { Country }
 import ../samples/depots
 import ../samples/turning { TurnMap }
-import ./measure { timed }
+import ./timing { timed }
 
 fn main() -> u8 {
   [shape, first, second] = Env.args() else return usage()

@@ -4,6 +4,7 @@ import cch { Edge, Hierarchy, Weight, Weighting }
 import graph { Network }
 import random
 import ../samples/graphs { Sample }
+import ./timing { timed }
 
 pub data WrongAnswer { source: Int, target: Int }
 
@@ -87,13 +88,4 @@ fn check(weighting: Weighting<Int, Int>, weights: [u32], sources: [Int], targets
       }
     }
   }
-}
-
-// Prints how long each of the `count` calls in `work` took.
-pub fn timed<T: Owned, E>(name: Str, count: Int, work: fn() -> T fails E) -> T fails E {
-  start = Clock.monotonic()
-  answer = work()
-  ms = (Clock.monotonic() - start).float_seconds() * 1000.0 / F64(count)
-  Console.print("{name.pad_end(28)}{ms.to_fixed(3).pad_start(10)} ms")
-  answer
 }

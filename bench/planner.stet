@@ -4,7 +4,7 @@ import cch { Hierarchy, Weight, Weighting }
 import random
 import ../samples/country { Country }
 import ../samples/rounds { any_round }
-import ./measure { timed }
+import ./timing { timed }
 
 // Prints how long each kind of call took, and returns a sum of all the answers.
 pub fn plan_day(span: Size, rounds: Int) -> Int {

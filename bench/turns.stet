@@ -7,7 +7,8 @@ import cch/turns { TurnWeighting }
 import ../samples/country { Country }
 import ../samples/rounds { any_round }
 import ../samples/turning { TurnMap, turn_cost }
-import ./measure { WrongAnswer, timed }
+import ./measure { WrongAnswer }
+import ./timing { timed }
 
 const query_count = 1000
 

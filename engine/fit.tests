@@ -6,8 +6,12 @@ import ./shape { Layout }
 import ./streets { Streets }
 import ./tree { Tree }
 
+// Returns the cost of going from one node to another, which must be joined by an arc.
 fn Metric.cost(self, tree: Tree, from: u32, to: u32) -> C {
-  @costs(tree.blocks[tree.block_of[max(from, to)]])[tree.slot(from, to)]
+  (lower, upper) = (max(from, to), min(from, to))
+  block = tree.blocks[tree.block_of[lower]]
+  row = block.row_start(block.member_position(lower), if from == lower { :up } else { :down })
+  @costs(block)[row + tree.position_of(upper, block)]
 }
 
 test "each arc costs as much as the cheapest path below its ends" (seed: u32) {

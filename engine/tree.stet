@@ -308,14 +308,6 @@ pub fn Block.member_position(self, member: u32) -> Int {
 
 pub fn Tree.arc_count(self) -> Size { @parts.list.sum(part => Int(part.slot_count)) / 2 }
 
-// Returns the slot for going from one node to another, which must be joined by an arc.
-pub fn Tree.slot(self, from: u32, to: u32) -> Int {
-  (lower, upper) = (max(from, to), min(from, to))
-  block = @blocks[@block_of[lower]]
-  direction: Direction = if from == lower { :up } else { :down }
-  block.row_start(block.member_position(lower), direction) + @position_of(upper, block)
-}
-
 // Returns the slot of the arc from a member to position 0. Its other arcs follow in order.
 pub fn Block.row_start(self, position: Int, direction: Direction) -> Int {
   claim result == @row(position, direction)

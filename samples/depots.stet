@@ -7,6 +7,11 @@ import ./graphs
 import ./reference { Road }
 import ./turning { TurnMap }
 
+// The two ends of a road between a customer and a depot, whichever way it leads.
+pub fn customer_of(road: Road) -> Int { min(road.from, road.to) }
+
+pub fn depot_of(road: Road) -> Int { max(road.from, road.to) }
+
 // Each customer is linked to three depots at random.
 pub fn any_three(customers: Size, depots: Size, edit rng: random.Rng) -> TurnMap {
   TurnMap.of_sample(graphs.depots(customers, depots, links_each: 3, (_, _) => rng.below(depots)))

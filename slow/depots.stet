@@ -2,7 +2,7 @@
 // has to be optimized, so run `stet build slow/depots.stet -o tmp/slow` and then `tmp/slow`.
 
 import random
-import ../bench/limits { check_speed }
+import ../checks/limits { check_speed }
 import ../samples/depots
 
 fn main() {

@@ -4,7 +4,7 @@
 import cch { Weight }
 import random
 import cch/turns { BadTurnCost, Turn, TurnWeighting }
-import ../bench/limits { check_speed, in_time }
+import ../checks/limits { check_speed, in_time }
 import ../samples/depots
 import ../samples/graphs
 import ../samples/turning { TurnMap }
@@ -40,7 +40,7 @@ fn main() {
 fn shared_customers() -> TurnMap {
   sample = graphs.depots(20_000, 200, links_each: 3, (customer, i) => customer % [200, 199, 197][i])
   var map = TurnMap.of_sample(sample)
-  for edit road in map.roads { road.weight = 1 + Int(min(road.from, road.to)) % 97 }
+  for edit road in map.roads { road.weight = 1 + depots.customer_of(road) % 97 }
   map
 }
 

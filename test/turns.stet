@@ -6,6 +6,7 @@ import cch { Edge }
 import parallel
 import random
 import cch/turns { TurnHierarchy, TurnWeighting }
+import ../checks/limits { in_time }
 import ../samples/country { Country }
 import ../samples/graphs
 import ../samples/reference { Road, distances_from }
@@ -14,7 +15,6 @@ import ../samples/turning { TurnMap, turn_cost }
 
 data WrongAnswer { call: Text, source: Int, target: Int }
 data WrongRound { stops: List<Int> }
-data SlowRound { time: Duration }
 data TooManyArcs { arc_count: Int }
 data NoArcs {}
 data LowLimit { max_weight: Int }
@@ -184,10 +184,7 @@ fn Trial.check_long_round(edit self, weighting: TurnWeighting<Int, Int>) {
     () => @rng.below(@map.node_count),
     round => weighting.route_via(round) is not none,
   )
-  start = Clock.monotonic()
-  route = weighting.route_via(stops)
-  time = Clock.monotonic() - start
-  if time > 1s { fail SlowRound { time } }
+  route = in_time("round", 1s, () => weighting.route_via(stops))
   @check_round(weighting, stops, expected: route?.distance)
 }
 

@@ -1,16 +1,17 @@
-// Checks that a graph with depots or a hub keeps to the times and the memory in NOTES.md.
+// Checks that calls keep to the times and the memory in NOTES.md.
 
 import cch { Weight }
 import random
 import unix
+import ../samples/depots { customer_of, depot_of }
 import ../samples/turning { TurnMap }
 
 pub data NoRoute { stops: List<Int> }
 pub data TooSlow { call: Text, time: Duration }
 pub data TooMuchMemory { bytes: Int }
 
-// Times each call with turns banned and with costs, and with light weights and the heaviest.
-// `slack` multiplies the times that are allowed.
+// Times each call on a map of depots and customers, with turns banned and with costs, and with
+// light weights and the heaviest. `slack` multiplies the times that are allowed.
 pub fn check_speed(take map: TurnMap, slack: Int, edit rng: random.Rng) {
   hierarchy = in_time("prepare", 30s, () => map.hierarchy())
   for (limit, has_costs) in [(100, false), (100, true), (hierarchy.max_weight(), true)] {
@@ -29,10 +30,10 @@ pub fn check_speed(take map: TurnMap, slack: Int, edit rng: random.Rng) {
       in_time("update", 3s * slack, () => weighting.update(weights, []))
     }
 
-    // The first half of the roads lead from a customer to a depot.
-    links = List.filled_by(50, _ => map.roads[rng.below(map.roads.size / 2)])
+    roads = List.filled_by(50, _ => map.roads[rng.below(map.roads.size)])
     for depot_share in [0.0, 0.5, 1.0] {
-      stops = links.map(link => Int(if rng.chance(depot_share) { link.to } else { link.from }))
+      stops =
+        roads.map(road => if rng.chance(depot_share) { depot_of(road) } else { customer_of(road) })
       route = in_time("round", 1s * slack, () => weighting.route_via(stops))
       if has_costs and route is none { fail NoRoute { stops } }
     }
