@@ -7,7 +7,7 @@ import unix
 import cch/turns { TurnWeighting }
 import ../samples/country { Country }
 import ../samples/depots
-import ../samples/turning { TurnMap }
+import ../samples/maps { RoadMap }
 import ./timing { timed }
 
 fn main() -> u8 {
@@ -23,7 +23,7 @@ fn main() -> u8 {
   } else if shape == "hub" {
     depots.any_hub(size, count, edit rng)
   } else if shape == "country" {
-    TurnMap.of_country(Country(size))
+    RoadMap.of_country(Country(size))
   } else {
     return usage()
   }
@@ -37,9 +37,9 @@ fn main() -> u8 {
   for turn in map.listed.keys() { map.listed[turn] = rng.below(1000) }
   map.u_turns = 1000
 
-  hierarchy = timed("prepare", 1, () => map.hierarchy())
+  hierarchy = timed("prepare", 1, () => map.turn_hierarchy())
   Console.print("{map.node_count} nodes, {map.roads.size} edges, {hierarchy.arc_count()} arcs")
-  var weighting = timed("customize", 1, () => map.weighting(hierarchy))
+  var weighting = timed("customize", 1, () => map.turn_weighting(hierarchy))
   weights = List.filled_by(100, _ => (rng.below(map.roads.size), Weight.open(rng.between(1, 1000))))
   timed("update of 100 edges", 1, () => weighting.update(weights, []))
   time_queries(weighting, depot_count: if shape == "hub" { 1 } else { count }, edit rng)

@@ -1,9 +1,10 @@
 // Times each stage on one graph, and checks the answers against the graph library's Dijkstra.
 
-import cch { Edge, Hierarchy, Weight, Weighting }
+import cch { Hierarchy, Weight, Weighting }
 import graph { Network }
 import random
 import ../samples/graphs { Sample }
+import ../samples/maps { RoadMap }
 import ./timing { timed }
 
 pub data WrongAnswer { source: Int, target: Int }
@@ -12,14 +13,9 @@ const query_count = 1000
 
 // Returns the number of arcs in the hierarchy.
 pub fn measure(sample: Sample) -> ignorable Int {
-  var rng = random.new(7), edges = List<Edge<Int, Int>>()
-  for (a, b) in sample.links {
-    edges.push(Edge { id: edges.size, from: Int(a), to: Int(b) })
-    edges.push(Edge { id: edges.size, from: Int(b), to: Int(a) })
-  }
-
+  edges = RoadMap.of_sample(sample).edges()
   nodes = List.filled_by(sample.node_count, node => node)
-  var weights = edges.map(_ => any_weight(edit rng))
+  var rng = random.new(7), weights = edges.map(_ => any_weight(edit rng))
   sources = List.filled_by(query_count, _ => rng.below(nodes.size))
   targets = List.filled_by(query_count, _ => rng.below(nodes.size))
 

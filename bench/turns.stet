@@ -6,7 +6,7 @@ import random
 import cch/turns { TurnWeighting }
 import ../samples/country { Country }
 import ../samples/rounds { any_round }
-import ../samples/turning { TurnMap, turn_cost }
+import ../samples/maps { RoadMap, turn_cost }
 import ./measure { WrongAnswer }
 import ./timing { timed }
 
@@ -17,19 +17,19 @@ fn main() -> u8 {
   span = word.to_int() else return usage()
   if not 2 <= span <= 100 { return usage() }
 
-  var map = TurnMap.of_country(Country(span)), rng = random.new(7)
+  var map = RoadMap.of_country(Country(span), u_turns: none), rng = random.new(7)
   map.list_turns(0.1, edit rng)
-  hierarchy = timed("prepare", 1, () => map.hierarchy())
+  hierarchy = timed("prepare", 1, () => map.turn_hierarchy())
   Console.print("{map.node_count} nodes, {map.roads.size} edges, {map.listed.size} turns")
   Console.print("{hierarchy.arc_count()} arcs, weights up to {hierarchy.max_weight()}")
-  var weighting = timed("customize", 1, () => map.weighting(hierarchy))
+  var weighting = timed("customize", 1, () => map.turn_weighting(hierarchy))
   time_updates(edit weighting, edit map, edit rng)
   time_queries(weighting, map, edit rng)
   time_rounds(weighting, edit rng)
   0
 }
 
-fn time_updates(edit weighting: TurnWeighting<Int, Int>, edit map: TurnMap, edit rng: random.Rng) {
+fn time_updates(edit weighting: TurnWeighting<Int, Int>, edit map: RoadMap, edit rng: random.Rng) {
   listed = map.listed.keys()
   for (size, count) in [(1, 500), (5, 200), (100, 20), (5000, 2)] {
     timed("update of {size.with_noun("turn", "turns")}", count, () => {
@@ -56,7 +56,7 @@ fn time_updates(edit weighting: TurnWeighting<Int, Int>, edit map: TurnMap, edit
   }
 }
 
-fn time_queries(weighting: TurnWeighting<Int, Int>, map: TurnMap, edit rng: random.Rng) {
+fn time_queries(weighting: TurnWeighting<Int, Int>, map: RoadMap, edit rng: random.Rng) {
   trips = List.filled_by(query_count, _ => (rng.below(map.node_count), rng.below(map.node_count)))
   distances =
     timed("distance", trips.size, () => trips.map(((from, to)) => weighting.distance(from, to)))
@@ -83,7 +83,7 @@ fn time_rounds(weighting: TurnWeighting<Int, Int>, edit rng: random.Rng) {
 }
 
 // Building the search's graph isn't timed, and it stops at its target.
-fn time_plain_search(map: TurnMap, trips: [(Int, Int)]) -> List<Int?> {
+fn time_plain_search(map: RoadMap, trips: [(Int, Int)]) -> List<Int?> {
   moves = map.moves()
   weights = moves.map(move => u32(move.weight else panic("no road is closed")))
   ends = moves.map(move => (Int(move.from), Int(move.to)))

@@ -4,7 +4,7 @@ import cch { Weight }
 import random
 import unix
 import ../samples/depots { customer_of, depot_of }
-import ../samples/turning { TurnMap }
+import ../samples/maps { RoadMap }
 
 pub data NoRoute { stops: List<Int> }
 pub data TooSlow { call: Text, time: Duration }
@@ -12,8 +12,8 @@ pub data TooMuchMemory { bytes: Int }
 
 // Times each call on a map of depots and customers, with turns banned and with costs, and with
 // light weights and the heaviest. `slack` multiplies the times that are allowed.
-pub fn check_speed(take map: TurnMap, slack: Int, edit rng: random.Rng) {
-  hierarchy = in_time("prepare", 30s, () => map.hierarchy())
+pub fn check_speed(take map: RoadMap, slack: Int, edit rng: random.Rng) {
+  hierarchy = in_time("prepare", 30s, () => map.turn_hierarchy())
   for (limit, has_costs) in [(100, false), (100, true), (hierarchy.max_weight(), true)] {
     for edit road in map.roads { road.weight = rng.between(1, limit) }
     if has_costs {
@@ -21,7 +21,7 @@ pub fn check_speed(take map: TurnMap, slack: Int, edit rng: random.Rng) {
       map.u_turns = rng.below(limit)
     }
 
-    var weighting = in_time("customize", 3s * slack, () => map.weighting(hierarchy))
+    var weighting = in_time("customize", 3s * slack, () => map.turn_weighting(hierarchy))
     for size in [1, 100, 5000, map.roads.size] {
       weights = List.filled_by(size, _ => {
         (rng.below(map.roads.size), Weight.open(rng.between(1, limit)))

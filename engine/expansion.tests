@@ -71,8 +71,8 @@ test "the order keeps a road map's hierarchy small, with a hub too, however its 
   (sample, max_arcs) = each((roads, 130_000), (graphs.with_hub(roads, spacing: 3), 300_000))
   var numbers = List.filled_by(sample.node_count, node => u32(node)), rng = random.new(1)
   rng.shuffle(edit numbers)
-  there = sample.links.map(((a, b)) => (numbers[a], numbers[b]))
-  expansion = Expansion(sample.node_count, there + there.map(((a, b)) => (b, a)), [])
+  ends = sample.edge_ends().map(((a, b)) => (numbers[a], numbers[b]))
+  expansion = Expansion(sample.node_count, ends, [])
   tree = Tree(neighbor_rows(expansion.point_count, expansion.moves), expansion.order)
   expect tree.arc_count() <= max_arcs
 }

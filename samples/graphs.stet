@@ -5,6 +5,10 @@ import random
 // Each link stands for a two-way road.
 pub data Sample { node_count: Size, links: List<(u32, u32)> }
 
+// Returns the ends of each link's two edges, which have its own index, and that plus the number of
+// links.
+pub fn Sample.edge_ends(self) -> List<(u32, u32)> { @links + @links.map(((a, b)) => (b, a)) }
+
 pub fn grid(width: Size, height: Size) -> Sample { thinned_grid(width, height, _ => true) }
 
 // A grid that's cut by rivers. The longer a river is, the farther apart its bridges are. As in a

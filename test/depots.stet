@@ -7,7 +7,7 @@ import cch/turns { BadTurnCost, Turn, TurnWeighting }
 import ../checks/limits { check_speed, in_time }
 import ../samples/depots
 import ../samples/graphs
-import ../samples/turning { TurnMap }
+import ../samples/maps { RoadMap }
 
 data WrongAnswer { stops: List<Int>, distance: Int? }
 data WrongSize { arc_count: Int }
@@ -28,7 +28,7 @@ fn main() {
 
   // At up to 40 bytes for each, this many arcs are within 2 GB.
   for _ in 0..10 {
-    arc_count = depots.any_map(edit rng).hierarchy().arc_count()
+    arc_count = depots.any_map(edit rng).turn_hierarchy().arc_count()
     if arc_count > 45_000_000 { fail WrongSize { arc_count } }
   }
 
@@ -37,17 +37,17 @@ fn main() {
   check_calls_at_depots()
 }
 
-fn shared_customers() -> TurnMap {
+fn shared_customers() -> RoadMap {
   sample = graphs.depots(20_000, 200, links_each: 3, (customer, i) => customer % [200, 199, 197][i])
-  var map = TurnMap.of_sample(sample)
+  var map = RoadMap.of_sample(sample, u_turns: none)
   for edit road in map.roads { road.weight = 1 + depots.customer_of(road) % 97 }
   map
 }
 
 fn check_shared_customers() {
   var map = shared_customers()
-  hierarchy = map.hierarchy()
-  var weighting = map.weighting(hierarchy)
+  hierarchy = map.turn_hierarchy()
+  var weighting = map.turn_weighting(hierarchy)
   check(weighting, [1000, 19_999], 53)
   check(weighting, [1000, 5], 37)
   check(weighting, [5, 19_999], 30)
@@ -56,7 +56,7 @@ fn check_shared_customers() {
   // Customer 5 has three parallel links to one depot, and no other.
   check(weighting, [1000, 5, 19_999], none)
   map.u_turns = 10
-  check(map.weighting(hierarchy), [1000, 5, 19_999], 77)
+  check(map.turn_weighting(hierarchy), [1000, 5, 19_999], 77)
 
   leaving = hierarchy.edges().filter(edge => edge.from == 20_000)
   if leaving.size != 303 { panic("depot 0 has 303 exits") }
@@ -66,7 +66,7 @@ fn check_shared_customers() {
   check(weighting, [1000, 19_999], 53)
 }
 
-fn listed_turns() -> TurnMap {
+fn listed_turns() -> RoadMap {
   bans = List.filled_by(30_000, i => {
     customer = i / 3
     (customer, [7 * customer + 1, 131 * customer + 2, 1009 * customer + 3][i % 3] % 10_000)
@@ -77,17 +77,17 @@ fn listed_turns() -> TurnMap {
 
 fn check_listed_turns() {
   var map = listed_turns()
-  hierarchy = map.hierarchy()
+  hierarchy = map.turn_hierarchy()
   if hierarchy.arc_count() > 0 { fail WrongSize { arc_count: hierarchy.arc_count() } }
 
-  banned = map.weighting(hierarchy)
+  banned = map.turn_weighting(hierarchy)
   check(banned, [0, 4], 2)
   check(banned, [0, 1], none)
   check_tables_at_hub(banned)
   check_limit_at_hub(banned)
 
   map.u_turns = 1
-  var weighting = map.weighting(hierarchy)
+  var weighting = map.turn_weighting(hierarchy)
   check(weighting, [0, 1], 5)
   check(weighting, List.filled_by(50, i => i), 149)
 
@@ -124,16 +124,16 @@ fn check_limit_at_hub(banned: TurnWeighting<Int, Int>) {
 
 fn check_calls_at_depots() {
   var map = depots.all_linked(30_000, depots: 5)
-  hierarchy = map.hierarchy()
+  hierarchy = map.turn_hierarchy()
   if hierarchy.arc_count() == 0 { fail WrongSize { arc_count: 0 } }
 
   stops = List.filled_by(50, i => if i % 2 == 0 { i / 2 } else { 30_000 + i / 2 % 5 })
-  weighting = map.weighting(hierarchy)
+  weighting = map.turn_weighting(hierarchy)
   in_time("round", 1s, () => check(weighting, stops, 49))
   check(weighting, [0, 30_000, 0], 4)
 
   map.u_turns = 1
-  check(map.weighting(hierarchy), [0, 30_000, 0], 3)
+  check(map.turn_weighting(hierarchy), [0, 30_000, 0], 3)
 }
 
 fn check(weighting: TurnWeighting<Int, Int>, stops: [Int], expected: Int?) {

@@ -2,19 +2,20 @@
 // to be shared among threads. They have closed, one-way and parallel edges, and weights from 0 to
 // the most that's allowed.
 
-import cch { Edge, Hierarchy, Weight, Weighting }
+import cch { Edge, Hierarchy, Weighting }
 import parallel
 import random
 import ../samples/country { Country }
 import ../samples/graphs { Sample }
+import ../samples/maps { RoadMap, any_cost }
 import ../samples/reference { Road, distances_from }
 import ../samples/rounds { calls_at }
 
 data WrongAnswer { call: Text, source: Int, target: Int }
 data WrongRound { stops: List<Int> }
 
-// An edge's id is its index in `roads`, which has the weights that it should have.
-data Trial { node_count: Size, roads: List<Road>, rng: random.Rng }
+// `map` has the weights that the weighting should have.
+data Trial { map: RoadMap, rng: random.Rng }
 
 fn main() {
   var rng = random.new(1)
@@ -29,7 +30,7 @@ fn main() {
     ("tangle", graphs.tangle(1000, 3000, edit rng)),
   ] {
     var trial = Trial.of_sample(sample, seed: rng.below(1 << 30))
-    hierarchy = trial.hierarchy()
+    hierarchy = trial.map.hierarchy()
     for limit in [2, 100_000, 1 << 27, hierarchy.max_weight()] {
       Console.print("{name}, with weights up to {limit}")
       trial.run(hierarchy, limit, source_count: 17)
@@ -37,51 +38,21 @@ fn main() {
   }
 
   Console.print("the planner's map")
-  var trial = Trial.of_country(Country(20))
-  trial.run(trial.hierarchy(), limit: 30_000, source_count: 2)
+  var trial = Trial { map: RoadMap.of_country(Country(20)), rng: random.new(2) }
+  trial.run(trial.map.hierarchy(), limit: 30_000, source_count: 2)
 }
 
 // A few links are one-way, and a few are doubled.
 fn Trial.of_sample(sample: Sample, seed: Int) -> Trial {
-  var rng = random.new(seed), roads = List<Road>()
-  for (a, b) in sample.links {
-    for (from, to) in [(a, b), (b, a)] {
-      count = if rng.chance(0.95) { 1 } else { 2 * rng.below(2) }
-      roads.grow_by(count, Road { from, to, weight: none })
-    }
-  }
-
-  rng.shuffle(edit roads)
-  Trial { node_count: sample.node_count, roads, rng }
-}
-
-fn Trial.of_country(country: Country) -> Trial {
-  nodes = Set.of(country.nodes)
-  roads = country.edges.map(edge => Road {
-    from: number(edge.from, nodes),
-    to: number(edge.to, nodes),
-    weight: none,
-  })
-
-  Trial { node_count: nodes.size, roads, rng: random.new(2) }
-}
-
-fn number(node: Int, nodes: Set<Int>) -> u32 {
-  u32(nodes.position(node) else panic("a node is listed"))
-}
-
-fn Trial.nodes(self) -> List<Int> { List.filled_by(@node_count, node => node) }
-
-fn Trial.edge(self, id: Int) -> Edge<Int, Int> {
-  Edge { id, from: @roads[id].from, to: @roads[id].to }
-}
-
-fn Trial.hierarchy(self) -> Hierarchy<Int, Int> {
-  Hierarchy.new(@nodes(), List.filled_by(@roads.size, id => @edge(id)))
+  var map = RoadMap.of_sample(sample), rng = random.new(seed)
+  map.repeat_roads(() => if rng.chance(0.95) { 1 } else { 2 * rng.below(2) })
+  rng.shuffle(edit map.roads)
+  Trial { map, rng }
 }
 
 fn Trial.run(edit self, hierarchy: Hierarchy<Int, Int>, limit: Int, source_count: Size) {
-  var weighting = hierarchy.customize(edge => @reweigh(edge.id, limit))
+  for edit road in @map.roads { road.weight = any_cost(edit @rng, limit, none_share: 0.01) }
+  var weighting = @map.weighting(hierarchy)
   @check(weighting, source_count)
 
   // Small updates are followed arc by arc.
@@ -95,29 +66,21 @@ fn Trial.run(edit self, hierarchy: Hierarchy<Int, Int>, limit: Int, source_count
 }
 
 fn Trial.update(edit self, edit weighting: Weighting<Int, Int>, count: Size, limit: Int) {
-  ids = List.filled_by(count, _ => @rng.below(@roads.size))
-  weighting.update(ids.map(id => (id, @reweigh(id, limit))))
-}
-
-// Gives a road a new weight, which is often 0 or `limit` itself.
-fn Trial.reweigh(edit self, id: Int, limit: Int) -> Weight {
-  @roads[id].weight = match @rng.below(100) {
-    0 => none
-    1..=10 => 0
-    11..=20 => limit
-    else => @rng.below(limit)
+  ids = List.filled_by(count, _ => @rng.below(@map.roads.size))
+  for id in ids {
+    @map.roads[id].weight = any_cost(edit @rng, limit, none_share: 0.01)
   }
 
-  if @roads[id].weight is some(weight) { :open(weight) } else { :closed }
+  weighting.update(ids.map(id => (id, @map.weight(id))))
 }
 
 fn Trial.check(edit self, weighting: Weighting<Int, Int>, source_count: Size) {
-  nodes = @nodes()
-  sources = List.filled_by(source_count, _ => @rng.below(@node_count))
-  rows = parallel.map(sources, source => distances_from(u32(source), @node_count, @roads))
+  nodes = @map.nodes()
+  sources = List.filled_by(source_count, _ => @rng.below(@map.node_count))
+  rows = parallel.map(sources, source => distances_from(u32(source), @map.node_count, @map.roads))
   for i, source in sources {
     for _ in 0..40 {
-      target = @rng.below(@node_count)
+      target = @rng.below(@map.node_count)
       @check_pair(weighting, source, target, rows[i][target])
     }
   }
@@ -126,12 +89,12 @@ fn Trial.check(edit self, weighting: Weighting<Int, Int>, source_count: Size) {
 
   // A table to every node is swept, and so is one from every node. Those between a few are joined.
   check_table(weighting, sources, nodes, (row, column) => rows[row][column])
-  backward = @roads.map(road => Road { ..road, from: road.to, to: road.from })
-  column = distances_from(u32(sources[0]), @node_count, backward)
+  backward = @map.roads.map(road => Road { ..road, from: road.to, to: road.from })
+  column = distances_from(u32(sources[0]), @map.node_count, backward)
   check_table(weighting, nodes, sources[..1], (row, _) => column[row])
   for (height, width) in [(1, 1), (5, 40), (40, 5), (230, 250), (250, 230)] {
     picks = List.filled_by(height, _ => @rng.below(source_count))
-    targets = List.filled_by(width, _ => @rng.below(@node_count))
+    targets = List.filled_by(width, _ => @rng.below(@map.node_count))
     check_table(
       weighting,
       picks.map(i => sources[i]),
@@ -155,7 +118,7 @@ fn Trial.check_round(
   route = weighting.route_via(stops)
   if route?.distance != expected
       or (route is some(found)
-        and not (calls_at(found.edges, stops) and @cost(found.edges) == expected)) {
+        and not (calls_at(found.edges, stops) and @map.length(found.edges) == expected)) {
     fail WrongRound { stops }
   }
 }
@@ -185,18 +148,7 @@ fn Trial.length(self, edges: [Edge<Int, Int>], source: Int, target: Int) -> Int?
     if not visited.put(edge.to) { return none }
   }
 
-  if calls_at(edges, [source, target]) { @cost(edges) } else { none }
-}
-
-// Returns none unless the edges are the graph's own, and open.
-fn Trial.cost(self, edges: [Edge<Int, Int>]) -> Int? {
-  var total = 0
-  for edge in edges {
-    if edge != @edge(edge.id) { return none }
-    total += try @roads[edge.id].weight
-  }
-
-  total
+  if calls_at(edges, [source, target]) { @map.length(edges) } else { none }
 }
 
 fn check_table(

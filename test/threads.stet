@@ -1,21 +1,15 @@
 // Several threads make and update weightings of one hierarchy while they all query another. Each
 // has to get the answers that it gets alone.
 
-import cch { Edge, Hierarchy, Weight, Weighting }
+import cch { Weight, Weighting }
 import parallel
 import ../samples/graphs
+import ../samples/maps { RoadMap }
 
 data Interference {}
 
 fn main() {
-  sample = graphs.grid(100, 100)
-  var edges = List<Edge<Int, Int>>()
-  for (a, b) in sample.links {
-    edges.push(Edge { id: edges.size, from: Int(a), to: Int(b) })
-    edges.push(Edge { id: edges.size, from: Int(b), to: Int(a) })
-  }
-
-  hierarchy = Hierarchy.new(List.filled_by(sample.node_count, node => node), edges)
+  hierarchy = RoadMap.of_sample(graphs.grid(100, 100)).hierarchy()
   common = hierarchy.customize(edge => :open(edge.id % 17))
   alone = List.filled_by(32, caller => answers(caller, common))
   if parallel.filled_by(32, caller => answers(caller, common)) != alone { fail Interference {} }

@@ -11,7 +11,7 @@ import ../samples/country { Country }
 import ../samples/graphs
 import ../samples/reference { Road, distances_from }
 import ../samples/rounds { any_round, calls_at }
-import ../samples/turning { TurnMap, turn_cost }
+import ../samples/maps { RoadMap, any_cost, turn_cost }
 
 data WrongAnswer { call: Text, source: Int, target: Int }
 data WrongRound { stops: List<Int> }
@@ -21,7 +21,7 @@ data LowLimit { max_weight: Int }
 data Interference {}
 
 // `map` has the weights and costs that the weighting should have.
-data Trial { map: TurnMap, rng: random.Rng }
+data Trial { map: RoadMap, rng: random.Rng }
 
 fn main() {
   var rng = random.new(1)
@@ -35,7 +35,7 @@ fn main() {
     ("depots", graphs.depots(3000, 300, links_each: 3, (_, _) => rng.below(300)), 0),
   ] {
     Console.print(name)
-    var trial = Trial.of(TurnMap.of_sample(sample), share: 0.3)
+    var trial = Trial.of(RoadMap.of_sample(sample), share: 0.3)
     hierarchy = trial.hierarchy(max_arcs)
     for limit in [1, 100_000, 1 << 27, hierarchy.max_weight()] {
       trial.run(hierarchy, limit, u_turns: none)
@@ -46,27 +46,27 @@ fn main() {
   }
 
   Console.print("the planner's map")
-  var trial = Trial.of(TurnMap.of_country(Country(20)), share: 0.27)
+  var trial = Trial.of(RoadMap.of_country(Country(20), u_turns: none), share: 0.27)
   if trial.map.listed.size < 1_000_000 { panic("the map has a million turns") }
   hierarchy = trial.hierarchy(max_arcs: 62_000_000)
   if hierarchy.max_weight() < 100_000_000_000 {
     fail LowLimit { max_weight: hierarchy.max_weight() }
   }
 
-  var weighting = trial.map.weighting(hierarchy)
+  var weighting = trial.map.turn_weighting(hierarchy)
   for _ in 0..30 { trial.update(edit weighting, count: 5, limit: 30_000) }
   trial.check(weighting, source_count: 2)
   trial.check_long_round(weighting)
 }
 
-fn Trial.of(take map: TurnMap, share: F64) -> Trial {
+fn Trial.of(take map: RoadMap, share: F64) -> Trial {
   var rng = random.new(2)
   map.list_turns(share, edit rng)
   Trial { map, rng }
 }
 
 fn Trial.hierarchy(self, max_arcs: Int) -> TurnHierarchy<Int, Int> {
-  hierarchy = @map.hierarchy()
+  hierarchy = @map.turn_hierarchy()
   Console.print("{hierarchy.arc_count()} arcs")
   if hierarchy.arc_count() > max_arcs { fail TooManyArcs { arc_count: hierarchy.arc_count() } }
   if hierarchy.arc_count() == 0 and max_arcs > 0 { fail NoArcs {} }
@@ -80,7 +80,7 @@ fn Trial.run(edit self, hierarchy: TurnHierarchy<Int, Int>, limit: Int, u_turns:
   }
 
   @map.u_turns = u_turns
-  var weighting = @map.weighting(hierarchy)
+  var weighting = @map.turn_weighting(hierarchy)
   @check(weighting, source_count: 3)
 
   // Small updates are followed arc by arc.
@@ -108,16 +108,6 @@ fn Trial.update(edit self, edit weighting: TurnWeighting<Int, Int>, count: Size,
     ids.map(id => (id, @map.weight(id))),
     chosen.map(turn => (turn, turn_cost(@map.listed[turn]))),
   )
-}
-
-// It's often 0, or `limit` itself.
-fn any_cost(edit rng: random.Rng, limit: Int, none_share: F64) -> Int? {
-  if rng.chance(none_share) { return none }
-  match rng.below(10) {
-    0 => 0
-    1 => limit
-    else => rng.below(limit)
-  }
 }
 
 fn Trial.check(edit self, weighting: TurnWeighting<Int, Int>, source_count: Size) {
@@ -172,7 +162,7 @@ fn Trial.check_round(self, weighting: TurnWeighting<Int, Int>, stops: [Int], exp
   route = weighting.route_via(stops)
   if route?.distance != expected
       or (route is some(found)
-        and not (calls_at(found.edges, stops) and @cost(found.edges) == expected)) {
+        and not (calls_at(found.edges, stops) and @map.length(found.edges) == expected)) {
     fail WrongRound { stops }
   }
 }
@@ -214,30 +204,18 @@ fn Trial.length(self, edges: [Edge<Int, Int>], source: Int, target: Int) -> Int?
     if not used.put(edge.id) or edge.to == source or edge.from == target { return none }
   }
 
-  if calls_at(edges, [source, target]) { @cost(edges) } else { none }
-}
-
-// Returns none unless the edges are the map's own, are open and make no banned turn.
-fn Trial.cost(self, edges: [Edge<Int, Int>]) -> Int? {
-  var total = 0
-  for i, edge in edges {
-    if edge != @map.edge(edge.id) { return none }
-    if i > 0 { total += try @map.cost_between(edges[i - 1].id, edge.id) }
-    total += try @map.roads[edge.id].weight
-  }
-
-  total
+  if calls_at(edges, [source, target]) { @map.length(edges) } else { none }
 }
 
 // Several threads update copies of a weighting while they all query it. Each has to get the answers
 // that it gets alone.
-fn check_threads(map: TurnMap, hierarchy: TurnHierarchy<Int, Int>) {
-  common = map.weighting(hierarchy)
+fn check_threads(map: RoadMap, hierarchy: TurnHierarchy<Int, Int>) {
+  common = map.turn_weighting(hierarchy)
   alone = List.filled_by(8, caller => answers(caller, map, common))
   if parallel.filled_by(8, caller => answers(caller, map, common)) != alone { fail Interference {} }
 }
 
-fn answers(caller: Int, map: TurnMap, common: TurnWeighting<Int, Int>) -> List<Int?> {
+fn answers(caller: Int, map: RoadMap, common: TurnWeighting<Int, Int>) -> List<Int?> {
   var trial = Trial { map, rng: random.new(caller) }, own = copy common
   trial.update(edit own, count: 20, limit: 1000)
   targets = List.filled_by(30, _ => trial.rng.below(map.node_count))
