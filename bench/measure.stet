@@ -3,11 +3,10 @@
 import cch { Hierarchy, Weight, Weighting }
 import graph { Network }
 import random
+import ../checks/answers { check_answer }
 import ../samples/graphs { Sample }
 import ../samples/maps { RoadMap }
 import ./timing { timed }
-
-pub data WrongAnswer { source: Int, target: Int }
 
 const query_count = 1000
 
@@ -31,18 +30,18 @@ pub fn measure(sample: Sample) -> ignorable Int {
   })
 
   for i in 0..query_count {
-    if lengths[i] != distances[i] { fail WrongAnswer { source: sources[i], target: targets[i] } }
+    check_answer("route", [sources[i], targets[i]], lengths[i], distances[i])
   }
 
   table =
     timed("table of {query_count} by {query_count}", 1, () => weighting.table(sources, targets))
   for i in 0..query_count {
-    if table[i][i] != distances[i] { fail WrongAnswer { source: sources[i], target: targets[i] } }
+    check_answer("table", [sources[i], targets[i]], table[i][i], distances[i])
   }
 
   row = timed("table of 1 by every node", 1, () => weighting.table(sources[..1], nodes))[0]
   for i, target in targets {
-    if row[target] != table[0][i] { fail WrongAnswer { source: sources[0], target } }
+    check_answer("table", [sources[0], target], row[target], table[0][i])
   }
 
   check(weighting, weights, sources[..5], targets)
@@ -79,9 +78,8 @@ fn check(weighting: Weighting<Int, Int>, weights: [u32], sources: [Int], targets
 
   for i, source in sources {
     for target in targets {
-      if weighting.distance(source, target) != trees[i].cost(target) {
-        fail WrongAnswer { source, target }
-      }
+      found = weighting.distance(source, target)
+      check_answer("distance", [source, target], found, trees[i].cost(target))
     }
   }
 }

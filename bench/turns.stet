@@ -4,10 +4,10 @@
 import graph { Network }
 import random
 import cch/turns { TurnWeighting }
+import ../checks/answers { check_answer }
 import ../samples/country { Country }
 import ../samples/rounds { any_round }
 import ../samples/maps { RoadMap, turn_cost }
-import ./measure { WrongAnswer }
 import ./timing { timed }
 
 const query_count = 1000
@@ -67,9 +67,10 @@ fn time_queries(weighting: TurnWeighting<Int, Int>, map: RoadMap, edit rng: rand
   })
 
   for i, expected in time_plain_search(map, trips[..20]) {
-    if distances[i] != expected or lengths[i] != expected or table[i][i] != expected {
-      fail WrongAnswer { source: trips[i].0, target: trips[i].1 }
-    }
+    ends = [trips[i].0, trips[i].1]
+    check_answer("distance", ends, distances[i], expected)
+    check_answer("route", ends, lengths[i], expected)
+    check_answer("table", ends, table[i][i], expected)
   }
 }
 

@@ -4,14 +4,13 @@
 import cch { Weight }
 import random
 import cch/turns { BadTurnCost, Turn, TurnWeighting }
+import ../checks/answers { check_answer, check_table }
 import ../checks/limits { check_speed, in_time }
 import ../samples/depots
 import ../samples/graphs
 import ../samples/maps { RoadMap }
 
-data WrongAnswer { stops: List<Int>, distance: Int? }
 data WrongSize { arc_count: Int }
-data WrongTable { sources: List<Int>, targets: List<Int> }
 data NotRefused {}
 
 fn main() {
@@ -137,13 +136,10 @@ fn check_calls_at_depots() {
 }
 
 fn check(weighting: TurnWeighting<Int, Int>, stops: [Int], expected: Int?) {
-  var answers: List<Int?> = [weighting.route_via(stops)?.distance]
+  check_answer("route_via", stops, weighting.route_via(stops)?.distance, expected)
   if stops is [from, to] {
-    answers.extend([weighting.distance(from, to), weighting.table([from], [to])[0][0]])
-  }
-
-  for distance in answers {
-    if distance != expected { fail WrongAnswer { stops, distance } }
+    check_answer("distance", stops, weighting.distance(from, to), expected)
+    check_rows(weighting, [from], [to], [[expected]])
   }
 }
 
@@ -153,5 +149,5 @@ fn check_rows(
   targets: [Int],
   expected: [List<Int?>],
 ) {
-  if weighting.table(sources, targets) != expected { fail WrongTable { sources, targets } }
+  check_table(:with_turns(weighting), sources, targets, (row, column) => expected[row][column])
 }

@@ -2,17 +2,14 @@
 // to be shared among threads. They have closed, one-way and parallel edges, and weights from 0 to
 // the most that's allowed.
 
-import cch { Edge, Hierarchy, Weighting }
+import cch { Hierarchy, Weighting }
 import parallel
 import random
+import ../checks/answers { AnyWeighting, check_pair, check_round, check_table }
 import ../samples/country { Country }
 import ../samples/graphs { Sample }
 import ../samples/maps { RoadMap, any_cost }
 import ../samples/reference { Road, distances_from }
-import ../samples/rounds { calls_at }
-
-data WrongAnswer { call: Text, source: Int, target: Int }
-data WrongRound { stops: List<Int> }
 
 // `map` has the weights that the weighting should have.
 data Trial { map: RoadMap, rng: random.Rng }
@@ -53,16 +50,16 @@ fn Trial.of_sample(sample: Sample, seed: Int) -> Trial {
 fn Trial.run(edit self, hierarchy: Hierarchy<Int, Int>, limit: Int, source_count: Size) {
   for edit road in @map.roads { road.weight = any_cost(edit @rng, limit, none_share: 0.01) }
   var weighting = @map.weighting(hierarchy)
-  @check(weighting, source_count)
+  @check(:plain(weighting), source_count)
 
   // Small updates are followed arc by arc.
   for _ in 0..30 { @update(edit weighting, count: 1 + @rng.below(8), limit) }
-  @check(weighting, source_count: 2)
+  @check(:plain(weighting), source_count: 2)
 
   // A large one fits everything afresh, and a heavy one changes a narrow weighting to 64 bits.
   @update(edit weighting, count: 5000, limit)
   @update(edit weighting, count: 20, limit: hierarchy.max_weight())
-  @check(weighting, source_count: 2)
+  @check(:plain(weighting), source_count: 2)
 }
 
 fn Trial.update(edit self, edit weighting: Weighting<Int, Int>, count: Size, limit: Int) {
@@ -74,18 +71,18 @@ fn Trial.update(edit self, edit weighting: Weighting<Int, Int>, count: Size, lim
   weighting.update(ids.map(id => (id, @map.weight(id))))
 }
 
-fn Trial.check(edit self, weighting: Weighting<Int, Int>, source_count: Size) {
+fn Trial.check(edit self, weighting: AnyWeighting, source_count: Size) {
   nodes = @map.nodes()
   sources = List.filled_by(source_count, _ => @rng.below(@map.node_count))
   rows = parallel.map(sources, source => distances_from(u32(source), @map.node_count, @map.roads))
   for i, source in sources {
     for _ in 0..40 {
       target = @rng.below(@map.node_count)
-      @check_pair(weighting, source, target, rows[i][target])
+      check_pair(weighting, @map, source, target, rows[i][target])
     }
   }
 
-  @check_round(weighting, sources, rows)
+  @check_any_round(weighting, sources, rows)
 
   // A table to every node is swept, and so is one from every node. Those between a few are joined.
   check_table(weighting, sources, nodes, (row, column) => rows[row][column])
@@ -105,64 +102,10 @@ fn Trial.check(edit self, weighting: Weighting<Int, Int>, source_count: Size) {
 }
 
 // Draws 50 stops from among the sources, each of which has its distances in `rows`.
-fn Trial.check_round(
-  edit self,
-  weighting: Weighting<Int, Int>,
-  sources: [Int],
-  rows: [List<Int?>],
-) {
+fn Trial.check_any_round(edit self, weighting: AnyWeighting, sources: [Int], rows: [List<Int?>]) {
   picks = List.filled_by(50, _ => @rng.below(sources.size))
   stops = picks.map(i => sources[i])
   legs = List.filled_by(stops.size - 1, i => rows[picks[i]][stops[i + 1]])
   expected: Int? = if legs.has(none) { none } else { legs.filter_map(leg => leg).sum() }
-  route = weighting.route_via(stops)
-  if route?.distance != expected
-      or (route is some(found)
-        and not (calls_at(found.edges, stops) and @map.length(found.edges) == expected)) {
-    fail WrongRound { stops }
-  }
-}
-
-fn Trial.check_pair(
-  self,
-  weighting: Weighting<Int, Int>,
-  source: Int,
-  target: Int,
-  expected: Int?,
-) {
-  if weighting.distance(source, target) != expected {
-    fail WrongAnswer { call: "distance", source, target }
-  }
-
-  route = weighting.route(source, target)
-  if route?.distance != expected
-      or (route is some(found) and @length(found.edges, source, target) != expected) {
-    fail WrongAnswer { call: "route", source, target }
-  }
-}
-
-// Returns none unless the edges are open, lead from the source to the target and repeat no node.
-fn Trial.length(self, edges: [Edge<Int, Int>], source: Int, target: Int) -> Int? {
-  var visited = Set.of([source])
-  for edge in edges {
-    if not visited.put(edge.to) { return none }
-  }
-
-  if calls_at(edges, [source, target]) { @map.length(edges) } else { none }
-}
-
-fn check_table(
-  weighting: Weighting<Int, Int>,
-  sources: [Int],
-  targets: [Int],
-  expected: fn(Int, Int) -> Int?,
-) {
-  table = weighting.table(sources, targets)
-  for row, source in sources {
-    for column, target in targets {
-      if table[row][column] != expected(row, column) {
-        fail WrongAnswer { call: "table", source, target }
-      }
-    }
-  }
+  check_round(weighting, @map, stops, expected)
 }

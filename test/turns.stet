@@ -2,23 +2,22 @@
 // hierarchy has grown well past its usual size or been given up, or if threads disturb each other's
 // weightings.
 
-import cch { Edge }
 import parallel
 import random
 import cch/turns { TurnHierarchy, TurnWeighting }
+import ../checks/answers {
+  AnyWeighting, answers_from, check_pair, check_round, check_table, check_threads,
+}
 import ../checks/limits { in_time }
 import ../samples/country { Country }
 import ../samples/graphs
 import ../samples/reference { Road, distances_from }
-import ../samples/rounds { any_round, calls_at }
+import ../samples/rounds { any_round }
 import ../samples/maps { RoadMap, any_cost, turn_cost }
 
-data WrongAnswer { call: Text, source: Int, target: Int }
-data WrongRound { stops: List<Int> }
 data TooManyArcs { arc_count: Int }
 data NoArcs {}
 data LowLimit { max_weight: Int }
-data Interference {}
 
 // `map` has the weights and costs that the weighting should have.
 data Trial { map: RoadMap, rng: random.Rng }
@@ -42,7 +41,8 @@ fn main() {
       trial.run(hierarchy, limit, u_turns: limit / 2)
     }
 
-    check_threads(trial.map, hierarchy)
+    common = trial.map.turn_weighting(hierarchy)
+    check_threads(8, caller => follow_traffic(caller, trial.map, common))
   }
 
   Console.print("the planner's map")
@@ -55,7 +55,7 @@ fn main() {
 
   var weighting = trial.map.turn_weighting(hierarchy)
   for _ in 0..30 { trial.update(edit weighting, count: 5, limit: 30_000) }
-  trial.check(weighting, source_count: 2)
+  trial.check(:with_turns(weighting), source_count: 2)
   trial.check_long_round(weighting)
 }
 
@@ -81,16 +81,16 @@ fn Trial.run(edit self, hierarchy: TurnHierarchy<Int, Int>, limit: Int, u_turns:
 
   @map.u_turns = u_turns
   var weighting = @map.turn_weighting(hierarchy)
-  @check(weighting, source_count: 3)
+  @check(:with_turns(weighting), source_count: 3)
 
   // Small updates are followed arc by arc.
   for _ in 0..10 { @update(edit weighting, count: 1 + @rng.below(4), limit) }
-  @check(weighting, source_count: 3)
+  @check(:with_turns(weighting), source_count: 3)
 
   // A large one fits everything afresh, and a heavy one changes a narrow weighting to 64 bits.
   @update(edit weighting, count: 2000, limit)
   @update(edit weighting, count: 20, limit: hierarchy.max_weight())
-  @check(weighting, source_count: 3)
+  @check(:with_turns(weighting), source_count: 3)
 }
 
 fn Trial.update(edit self, edit weighting: TurnWeighting<Int, Int>, count: Size, limit: Int) {
@@ -110,7 +110,7 @@ fn Trial.update(edit self, edit weighting: TurnWeighting<Int, Int>, count: Size,
   )
 }
 
-fn Trial.check(edit self, weighting: TurnWeighting<Int, Int>, source_count: Size) {
+fn Trial.check(edit self, weighting: AnyWeighting, source_count: Size) {
   (nodes, moves) = (@map.nodes(), @map.moves())
   sources = List.filled_by(source_count, _ => @rng.below(nodes.size))
   rows = parallel.map(sources, source => {
@@ -121,23 +121,18 @@ fn Trial.check(edit self, weighting: TurnWeighting<Int, Int>, source_count: Size
   // A table to every node is swept, and one between a few is joined.
   few = List.filled_by(30, _ => @rng.below(nodes.size))
   for targets in [nodes, few] {
-    table = weighting.table(sources, targets)
-    for row, source in sources {
-      for column, target in targets {
-        if table[row][column] != rows[row][target] {
-          fail WrongAnswer { call: "table", source, target }
-        }
-      }
-    }
+    check_table(weighting, sources, targets, (row, column) => rows[row][targets[column]])
   }
 
   for row, source in sources {
-    for target in few { @check_pair(weighting, source, target, rows[row][target]) }
+    for target in few {
+      check_pair(weighting, @map, source, target, rows[row][target])
+    }
   }
 
   // A sample's hub is its last node.
   for stops in [sources + sources[..1], [few[0], nodes.size - 1, few[1]][..]] {
-    @check_round(weighting, stops, expected: @distance_via(stops, moves))
+    check_round(weighting, @map, stops, expected: @distance_via(stops, moves))
   }
 }
 
@@ -158,15 +153,6 @@ fn Trial.distance_via(self, stops: [Int], moves: [Road]) -> Int? {
   openings.filter_map(opening => opening.weight).min()
 }
 
-fn Trial.check_round(self, weighting: TurnWeighting<Int, Int>, stops: [Int], expected: Int?) {
-  route = weighting.route_via(stops)
-  if route?.distance != expected
-      or (route is some(found)
-        and not (calls_at(found.edges, stops) and @map.length(found.edges) == expected)) {
-    fail WrongRound { stops }
-  }
-}
-
 // The plain search would take minutes for 50 stops, so this doesn't check that it's the shortest.
 fn Trial.check_long_round(edit self, weighting: TurnWeighting<Int, Int>) {
   stops = any_round(
@@ -175,56 +161,14 @@ fn Trial.check_long_round(edit self, weighting: TurnWeighting<Int, Int>) {
     round => weighting.route_via(round) is not none,
   )
   route = in_time("round", 1s, () => weighting.route_via(stops))
-  @check_round(weighting, stops, expected: route?.distance)
+  check_round(:with_turns(weighting), @map, stops, expected: route?.distance)
 }
 
-fn Trial.check_pair(
-  self,
-  weighting: TurnWeighting<Int, Int>,
-  source: Int,
-  target: Int,
-  expected: Int?,
-) {
-  if weighting.distance(source, target) != expected {
-    fail WrongAnswer { call: "distance", source, target }
-  }
-
-  route = weighting.route(source, target)
-  if route?.distance != expected
-      or (route is some(found) and @length(found.edges, source, target) != expected) {
-    fail WrongAnswer { call: "route", source, target }
-  }
-}
-
-// Returns none unless the edges can be driven from the source to the target, and none of them is
-// repeated, leads to the source or leaves the target.
-fn Trial.length(self, edges: [Edge<Int, Int>], source: Int, target: Int) -> Int? {
-  var used = Set<Int>()
-  for edge in edges {
-    if not used.put(edge.id) or edge.to == source or edge.from == target { return none }
-  }
-
-  if calls_at(edges, [source, target]) { @map.length(edges) } else { none }
-}
-
-// Several threads update copies of a weighting while they all query it. Each has to get the answers
-// that it gets alone.
-fn check_threads(map: RoadMap, hierarchy: TurnHierarchy<Int, Int>) {
-  common = map.turn_weighting(hierarchy)
-  alone = List.filled_by(8, caller => answers(caller, map, common))
-  if parallel.filled_by(8, caller => answers(caller, map, common)) != alone { fail Interference {} }
-}
-
-fn answers(caller: Int, map: RoadMap, common: TurnWeighting<Int, Int>) -> List<Int?> {
+// Updates a copy of a weighting that other callers share, and queries both.
+fn follow_traffic(caller: Int, map: RoadMap, common: TurnWeighting<Int, Int>) -> List<Int?> {
   var trial = Trial { map, rng: random.new(caller) }, own = copy common
   trial.update(edit own, count: 20, limit: 1000)
   targets = List.filled_by(30, _ => trial.rng.below(map.node_count))
-  answers_from(own, caller, targets) + answers_from(common, caller, targets)
-}
-
-fn answers_from(weighting: TurnWeighting<Int, Int>, source: Int, targets: [Int]) -> List<Int?> {
-  targets.map(target => weighting.distance(source, target))
-    + targets.map(target => weighting.route(source, target)?.edges.size)
-    + weighting.table([source], targets)[0]
-    + targets.chunks(3).map(stops => weighting.route_via(stops)?.distance)
+  answers_from(:with_turns(own), caller, targets, stop_count: 3)
+    + answers_from(:with_turns(common), caller, targets, stop_count: 3)
 }
