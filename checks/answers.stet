@@ -1,6 +1,6 @@
 // Checks a weighting's answers against those that a plain search gave, with turns or without.
 
-import cch { Edge, Route, Weighting }
+import cch { Edge, Route, TooLong, Weighting }
 import parallel
 import cch/turns { TurnWeighting }
 import ../samples/maps { RoadMap }
@@ -9,6 +9,7 @@ import ../samples/rounds { calls_at }
 pub data WrongAnswer { call: Text, nodes: List<Int>, found: Int?, expected: Int? }
 pub data WrongRoute { call: Text, nodes: List<Int> }
 pub data WrongTableSize {}
+pub data NotRefused { nodes: List<Int> }
 pub data Interference {}
 
 pub type AnyWeighting = plain(read Weighting<Int, Int>) | with_turns(read TurnWeighting<Int, Int>)
@@ -40,6 +41,11 @@ fn AnyWeighting.is_direct(self, edges: [Edge<Int, Int>], from: Int, to: Int) -> 
 
 pub fn check_round(weighting: AnyWeighting, map: RoadMap, stops: [Int], expected: Int?) {
   check_route("route_via", stops, weighting.route_via(stops), map, expected)
+}
+
+pub fn check_too_long(weighting: AnyWeighting, stops: [Int]) {
+  _ = weighting.route_via(stops) catch TooLong(_) { return }
+  fail NotRefused { nodes: stops }
 }
 
 // The route has to be of the expected length, call at the stops, be drivable and add up.

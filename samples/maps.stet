@@ -67,7 +67,8 @@ pub fn RoadMap.list_turns(edit self, share: F64, edit rng: random.Rng) {
   }
 }
 
-fn RoadMap.roads_by(self, node_of: fn(Road) -> u32) -> List<List<Int>> {
+// Returns the ids of each node's roads.
+pub fn RoadMap.roads_by(self, node_of: fn(Road) -> u32) -> List<List<Int>> {
   var ids = List.filled(@node_count, List<Int>())
   for id, road in @roads { ids[node_of(road)].push(id) }
   ids
@@ -81,8 +82,10 @@ pub fn RoadMap.edge(self, id: Int) -> Edge<Int, Int> {
 
 pub fn RoadMap.edges(self) -> List<Edge<Int, Int>> { List.filled_by(@roads.size, id => @edge(id)) }
 
-pub fn RoadMap.weight(self, id: Int) -> Weight {
-  if @roads[id].weight is some(weight) { :open(weight) } else { :closed }
+pub fn RoadMap.weight(self, id: Int) -> Weight { edge_weight(@roads[id].weight) }
+
+pub fn edge_weight(weight: Int?) -> Weight {
+  if weight is some(amount) { :open(amount) } else { :closed }
 }
 
 pub fn turn_cost(cost: Int?) -> TurnCost {

@@ -11,7 +11,7 @@ import ../samples/graphs
 import ../samples/maps { RoadMap }
 
 data WrongSize { arc_count: Int }
-data NotRefused {}
+data UpdateAccepted {}
 
 fn main() {
   var rng = random.new(1)
@@ -114,7 +114,7 @@ fn check_limit_at_hub(banned: TurnWeighting<Int, Int>) {
     is_refused = true
   }
 
-  if not is_refused { fail NotRefused {} }
+  if not is_refused { fail UpdateAccepted {} }
   check(live, [0, 1], limit + 2)
 
   heaviest = banned.hierarchy.customize(_ => :open(limit), _ => :banned, :allowed(limit))
