@@ -139,7 +139,7 @@ fn Planner.gates_at(self, stop: u32, openings: [Opening]) -> List<Gate>? {
   edges = @graph.edges[..]
   leg = try @legs_to([@points.terminals[stop].arrival], openings)[0]
   nearest = @edges_on(leg).last() else panic("a leg has an edge")
-  exits = @points.exits.row(stop).filter(exit => @prices.turn_cost(@turn_kind(nearest, exit)) > 0)
+  exits = @points.exits.row(stop).filter(exit => @turn_cost(nearest, exit) > 0)
   neighbors = Set.of(exits.map(exit => copy edges[exit].to))
   useful = entries.filter(entry => entry == nearest or neighbors.has(edges[entry].from))
   useful.map(entry => Gate.entry(entry)) + exits.map(exit => Gate.exit(exit))
@@ -193,7 +193,7 @@ fn Planner.u_turns_at(self, stop: u32, ways_in: [WayIn]) -> List<Opening> {
     if back.from == back.to { continue }
     from_there = by_origin.get(back.to) else continue
     best =
-      from_there.first_where(arrival => @turn_kind(arrival.entry, exit) is :u_turn) else continue
+      from_there.first_where(arrival => @listed_turn(arrival.entry, exit) is none) else continue
     turned = Start { spot: @spot(start_of(exit)), cost: best.total + @prices.u_turn }
     openings.push(Opening { start: turned, after: best.after })
   }
@@ -201,13 +201,15 @@ fn Planner.u_turns_at(self, stop: u32, ways_in: [WayIn]) -> List<Opening> {
   openings
 }
 
-fn Planner.turn_kind(self, entry: u32, exit: u32) -> TurnKind {
-  (first, second) = (@graph.edges[entry], @graph.edges[exit])
-  if @graph.turns.position(Turn { from: first.id, to: second.id }) is some(turn) {
-    return :listed(u32(turn))
-  }
+fn Planner.listed_turn(self, entry: u32, exit: u32) -> Int? {
+  @graph.turns.position(Turn { from: @graph.edges[entry].id, to: @graph.edges[exit].id })
+}
 
-  if second.to == first.from and first.from != first.to { :u_turn } else { :free }
+// The check on a route has its own `cost_between`, so that it doesn't rest on what finds the route.
+fn Planner.turn_cost(self, entry: u32, exit: u32) -> Wide {
+  if @listed_turn(entry, exit) is some(turn) { return @prices.listed_cost(turn) }
+  (first, second) = (@graph.edges[entry], @graph.edges[exit])
+  if second.to == first.from and first.from != first.to { @prices.u_turn } else { 0 }
 }
 
 // Every point is a junction.

@@ -20,7 +20,7 @@ import ./engine/nearest { Start }
 import ./engine/network { Network }
 import ./engine/parts { work_of }
 import ./engine/places { every_place_is_taken }
-import ./engine/routing { Prices, Round, Trip, TurnKind }
+import ./engine/routing { Prices, Round, Trip }
 import ./engine/rows { Rows, neighbor_rows }
 import ./engine/shape { Layout, Shape, Spot, junction_spot }
 import ./engine/streets { Streets }

@@ -10,7 +10,7 @@
 
 import parallel
 import ./costs { Wide, impassable }
-import ./routing { Prices, Round, Trip, TurnKind }
+import ./routing { Prices, Round, Trip }
 import ./rows { Rows }
 
 // `backward` is the same graph with every edge and turn reversed.
@@ -133,15 +133,11 @@ fn Adjacency.ways_back(self, entry: u32) -> (u32, u32) {
   )
 }
 
-inline fn Adjacency.turn_kind(self, entry: u32, exit: u32) -> TurnKind {
-  Exit { from, to, has_listed_turn, .. } = @exits[entry]
-  if has_listed_turn {
-    turns = @listed.row(entry)
-    at = turns.partition_point(turn => turn.exit < exit)
-    if turns.get(at) is some(turn) and turn.exit == exit { return :listed(turn.index) }
-  }
-
-  if @exits[exit].to == from and from != to { :u_turn } else { :free }
+inline fn Adjacency.listed_turn(self, entry: u32, exit: u32) -> u32? {
+  if not @exits[entry].has_listed_turn { return none }
+  turns = @listed.row(entry)
+  turn = try turns.get(turns.partition_point(each => each.exit < exit))
+  if turn.exit == exit { turn.index } else { none }
 }
 
 fn Adjacency.table(self, prices: Prices, sources: [u32], targets: [u32]) -> List<List<Int?>> {
@@ -256,7 +252,7 @@ fn Search.step(edit self, below: u64) -> Bool {
 inline fn Search.offer_listed_turns(edit self, entry: Label) {
   graph = @graph
   for turn in graph.listed.row(entry.exit) {
-    @offer(entry, turn.exit, @prices.turn_cost(:listed(turn.index)))
+    @offer(entry, turn.exit, @prices.listed_cost(turn.index))
   }
 }
 
@@ -264,22 +260,26 @@ inline fn Search.offer_listed_turns(edit self, entry: Label) {
 inline fn Search.offer_unlisted_turns(edit self, entry: Label, node: u32) {
   (first, end) = @graph.exits_of(node)
   (first_back, end_back) = @graph.ways_back(entry.exit)
-  @offer_untried(entry, first, first_back, :free)
-  @offer_untried(entry, first_back, end_back, :u_turn)
-  @offer_untried(entry, end_back, end, :free)
+  @offer_untried(entry, first, first_back, are_u_turns: false)
+  @offer_untried(entry, first_back, end_back, are_u_turns: true)
+  @offer_untried(entry, end_back, end, are_u_turns: false)
 }
 
-// Offers each turn of one kind into a range of exits, unless a cheaper entry has offered that exit
-// the same kind.
-inline fn Search.offer_untried(edit self, entry: Label, start: u32, end: u32, kind: TurnKind) {
+// Offers the unlisted turn into each of a range of exits, unless a cheaper entry has offered that
+// exit the same kind of turn.
+inline fn Search.offer_untried(edit self, entry: Label, start: u32, end: u32, are_u_turns: Bool) {
+  if start == end { return }
+
+  // The range's unlisted turns are all of one kind, so they all cost the same.
+  turn_cost = @unlisted_cost(entry.exit, start)
   var exit = start
   loop {
-    edit untried = if kind is :u_turn { @without_u_turn } else { @without_free_turn }
+    edit untried = if are_u_turns { @without_u_turn } else { @without_free_turn }
     exit = untried.first_from(exit)
     if exit >= end { return }
-    if @graph.turn_kind(entry.exit, exit) == kind {
+    if @graph.listed_turn(entry.exit, exit) is none {
       untried.remove(exit)
-      @offer(entry, exit, @prices.turn_cost(kind))
+      @offer(entry, exit, turn_cost)
     }
 
     exit += 1
@@ -295,15 +295,24 @@ inline fn Search.close_if_done(edit self, node: u32, total: u64) {
 // Offers a turn into an exit. If that leads to a small node, it also offers each turn there.
 fn Search.offer(edit self, entry: Label, exit: u32, turn_cost: Wide) {
   label = @drive(entry, exit, turn_cost) else return
-  graph = @graph
-  (first, end) = graph.exits_of(graph.exits[exit].to)
+  (first, end) = @graph.exits_of(@graph.exits[exit].to)
   if end - first > max_crossed_exits { return @queue.push(label, is_cheaper) }
 
   for next in first..end {
-    if @drive(label, next, @prices.turn_cost(graph.turn_kind(exit, next))) is some(onward) {
+    if @drive(label, next, @turn_cost(exit, next)) is some(onward) {
       @queue.push(onward, is_cheaper)
     }
   }
+}
+
+inline fn Search.turn_cost(self, entry: u32, exit: u32) -> Wide {
+  unlisted = @unlisted_cost(entry, exit)
+  if @graph.listed_turn(entry, exit) is some(turn) { @prices.listed_cost(turn) } else { unlisted }
+}
+
+inline fn Search.unlisted_cost(self, entry: u32, exit: u32) -> Wide {
+  Exit { from, to, .. } = @graph.exits[entry]
+  if @graph.exits[exit].to == from and from != to { @prices.u_turn } else { 0 }
 }
 
 // Turns into an exit and follows it. It returns the label at the end, if that way is worth keeping.

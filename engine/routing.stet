@@ -21,16 +21,10 @@ pub fn Prices.new(metric: AnyMetric, shape: Shape, edge_count: Size, u_turn: Wid
   Prices { metric, shape, edge_count, u_turn }
 }
 
-pub type TurnKind = listed(u32) | u_turn | free
-
 pub inline fn Prices.weight(self, edge: u32) -> Wide { @metric.edge_cost(@shape.places.of(edge)) }
 
-pub inline fn Prices.turn_cost(self, kind: TurnKind) -> Wide {
-  match kind {
-    :listed(turn) => @metric.edge_cost(@shape.places.of(@edge_count + turn))
-    :u_turn => @u_turn
-    :free => 0
-  }
+pub inline fn Prices.listed_cost(self, turn: Int) -> Wide {
+  @metric.edge_cost(@shape.places.of(@edge_count + turn))
 }
 
 // A route from one node to another.
