@@ -6,8 +6,8 @@ import random
 import cch/turns { TurnWeighting }
 import ../checks/answers { check_answer }
 import ../samples/country { Country }
-import ../samples/rounds { any_round }
 import ../samples/maps { RoadMap, turn_cost }
+import ../samples/rounds { any_round }
 import ./timing { timed }
 
 const query_count = 1000

@@ -4,8 +4,8 @@
 import random
 import cch/turns { Turn }
 import ./graphs
-import ./reference { Road }
 import ./maps { RoadMap }
+import ./reference { Road }
 
 // The two ends of a road between a customer and a depot, whichever way it leads.
 pub fn customer_of(road: Road) -> Int { min(road.from, road.to) }

@@ -11,9 +11,9 @@ import ../checks/answers {
 import ../checks/limits { in_time }
 import ../samples/country { Country }
 import ../samples/graphs
+import ../samples/maps { RoadMap, any_cost, turn_cost }
 import ../samples/reference { Road, distances_from }
 import ../samples/rounds { any_round }
-import ../samples/maps { RoadMap, any_cost, turn_cost }
 
 data TooManyArcs { arc_count: Int }
 data NoArcs {}
